@@ -1,0 +1,23 @@
+// The everyday words that a list or a file's name has around its documents.
+
+fn set_of(words: Str) -> Set<Text> { Set.of(words.words().map(word => Text(word))) }
+
+// These say nothing about which document is meant.
+pub const fillers = set_of("""
+  a an the our your we i you is are have has be will it this these here herewith hereby also each
+  all both please find see below enclosed enclose enclosing enclosures attached attachment
+  attachments following follow follows as in original originals copy copies signed stamped final
+  scan scans scanned img image dsc full set sets doc docs document documents file files x no nos nr
+  n num number numbers ref reference between v rev version pdf jpg jpeg png tif tiff
+  """)
+
+pub const joiners = set_of("and plus with incl including")
+
+// What follows one of these is something else that the document is about.
+pub const relations = set_of("for of re per against under covering to from on by dated dd date")
+
+pub const exceptions = set_of("except excluding excl without but not")
+pub const range_words = set_of("to through thru till until")
+
+// A number may be run together with one of these, which is no part of it.
+pub const number_signs = set_of("no nos nr num ref")

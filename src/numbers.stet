@@ -1,0 +1,174 @@
+// Finds where a reference number starts and ends, and whether it begins a range.
+part of pieces
+
+data Found { reference: Reference, end: Int }
+
+// Reads a number, a range or a series such as 4410/4411/4412, and returns where it ends.
+fn Reader.read_numbers(edit self, at: Int) -> Int? {
+  first = try @reference_at(at)
+  if @range_end_after(at, first.end) is some(last) {
+    @pieces.push(match Range.between(first.reference, last.reference) {
+      some(range) => :range(range)
+      none => :bad_range(first.reference, last.reference)
+    })
+
+    return last.end
+  }
+
+  if @dashed_range(first) is some((range, end)) {
+    @pieces.push(:range(range))
+    return end
+  }
+
+  is_listed = @source is :name(listed) and listed.has(first.reference.key)
+  several = if is_listed { none } else { @as_several(at, first) }
+  @pieces.append(several else [:number(first.reference)])
+  first.end
+}
+
+// Finds the second number in "4410 to 4416", "4410..4416" or "between 4410 and 4416".
+fn Reader.range_end_after(self, start: Int, end: Int) -> Found? {
+  gap = try @gap_before(end)
+  if gap.trim() is ".." | "..." | "~" { return @number_of_same_kind(end) }
+
+  is_between = @is_text(start - 1, "between") and @is_text(end, "and")
+  if is_between or @is_word_in(end, english.range_words) {
+    @number_of_same_kind(end + 1)
+  } else {
+    none
+  }
+}
+
+// Finds a range such as "4410 - 4416" or INV4410-INV4416, whose ends were read as two numbers.
+fn Reader.dashed_range(self, first: Found) -> (Range, Int)? {
+  if (try @gap_before(first.end)).trim_chars(spacing) != "-" { return none }
+  last = try @number_of_same_kind(first.end)
+  range = try Range.between(first.reference, last.reference)
+  if range.is_close() or @follows_plural() { (range, last.end) } else { none }
+}
+
+const spacing = ascii_set(" _")
+
+// The end of a range may repeat the kind, as in "invoice no. 4410 to invoice no. 4416".
+fn Reader.number_of_same_kind(self, start: Int) -> Found? {
+  var at = start
+  if @starts_kind(at) and @kinds[at] is some(phrase) {
+    if @last_meaning()?.kind != phrase.meaning.kind { return none }
+    at += phrase.token_count
+  }
+
+  @reference_at(if @is_word_in(at, english.number_signs) { at + 1 } else { at })
+}
+
+fn Reader.last_meaning(self) -> Meaning? {
+  match try @pieces.last_where(piece => piece is :kind(_) | :mention(_)) {
+    :kind(meaning) | :mention(meaning) => meaning
+    else => none
+  }
+}
+
+fn Reader.follows_plural(self) -> Bool { @last_meaning() is some(meaning) and meaning.is_plural }
+
+// Decides whether what looks like one number, such as 4410-4416, is a range or a series.
+fn Reader.as_several(self, start: Int, whole: Found) -> List<Piece>? {
+  if whole.reference.is_like_date() { return none }
+  var cuts: List<Int> = [start]
+  for at in start + 1..whole.end {
+    if @words[at].gap != "" and @words[at - 1].is_number { cuts.push(at) }
+  }
+
+  cuts.push(whole.end)
+  parts = List.filled_by(cuts.size - 1, i => @joined(cuts[i], cuts[i + 1]))
+
+  is_series = every i in 1..parts.size { references.is_close_after(parts[i - 1], parts[i]) }
+  is_dashed_pair = parts.size == 2 and @words[cuts[1]].gap == "-"
+  if parts.size > 1 and is_series and not is_dashed_pair {
+    return parts.map(part => Piece.number(part))
+  }
+
+  // The ends of 2027/0041-2027/0045 have several parts each.
+  for cut in cuts[1..cuts.size - 1] {
+    if @words[cut].gap != "-" { continue }
+    range = Range.between(@joined(start, cut), @joined(cut, whole.end)) else continue
+    if range.is_close() or @follows_plural() { return [:range(range)] }
+    if range.size <= 100 { return [:maybe_range(whole.reference, range)] }
+  }
+
+  none
+}
+
+// A listed number is looked for across at most this many spaces and underscores.
+const max_listed_parts = 4
+
+fn Reader.reference_at(self, start: Int) -> Found? {
+  var end = @reference_end(start)
+  if @source is :name(listed) {
+    var next = start
+    for _ in 0..max_listed_parts {
+      if next >= @words.size or @starts_kind(next) { break }
+      if next > start and @words[next].follows_joiner() { break }
+      next = @reference_end(next) else next + 1
+      if listed.has(@joined(start, next).key) { end = next }
+    }
+  }
+
+  found = try end
+  Found { reference: @joined(start, found), end: found }
+}
+
+// Returns the end of the number that starts here, going by its punctuation alone.
+fn Reader.reference_end(self, start: Int) -> Int? {
+  if start >= @words.size or @starts_kind(start) { return none }
+  if @is_word_in(start, english.number_signs) { return none }
+
+  var end = start, has_digits = false
+  loop {
+    if @words[end].is_number { has_digits = true }
+    end += 1
+    if end == @words.size or @starts_kind(end) or not @continues_reference(end, has_digits) {
+      break
+    }
+  }
+
+  if has_digits { end } else { none }
+}
+
+// Whether the word at `at` belongs with the one before it.
+fn Reader.continues_reference(self, at: Int, has_digits: Bool) -> Bool {
+  (previous, word) = (@words[at - 1], @words[at])
+  if word.gap == "" { return word.is_number or previous.is_number }
+
+  if not has_digits {
+    is_tied = word.gap is "-" | "/" or (word.gap == " " and @source is :list and is_code(previous))
+    return is_tied and @can_be_in_number(previous) and (word.is_number or word.gap != " ")
+  }
+
+  if word.is_number {
+    return word.gap is "-" | "/" | "." or (word.gap == "_" and word.text.size <= 2)
+  }
+
+  if word.gap is "-" | "/" { return @can_be_in_number(word) }
+  word.gap is " " | "_" and word.text.size == 1 and is_code(word) and word.text != "x"
+}
+
+// Whether it looks like the letters in ABC-4410 or 4410 B.
+fn is_code(word: Token) -> Bool {
+  word.typed.size <= 4 and word.typed.bytes.all(byte => byte is 'A'..='Z')
+}
+
+// A file's name has hyphens in place of spaces, so there they tie only a code to a number.
+fn Reader.can_be_in_number(self, word: Token) -> Bool {
+  if word.text.size == 1 { return word.text != "x" }
+  word_piece(word) is some(:word(_)) and (@source is :list or is_code(word))
+}
+
+fn Reader.joined(self, start: Int, end: Int) -> Reference {
+  var key = "", typed = ""
+  for index, word in @words[start..end] {
+    references.add_to_key(edit key, word.text)
+    if index > 0 { typed.add(word.gap) }
+    typed.add(word.typed)
+  }
+
+  Reference { key, typed }
+}

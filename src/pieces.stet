@@ -1,0 +1,110 @@
+// Reads a line of the list, or the name of a file or a folder, as a row of meaningful pieces.
+part numbers
+
+import ./english
+import ./references { Range, Reference }
+import ./tokens { Token }
+import ./vocabulary { Meaning, Phrase, Vocabulary }
+
+pub type Piece =
+  | kind(Meaning)
+  | mention(Meaning)  // a kind that's referred to, as in "for invoice 4410"
+  | number(Reference)
+  | range(Range)
+  | maybe_range(Reference, Range)    // 4410-16, which is one number or seven
+  | bad_range(Reference, Reference)  // 4410 to 4146
+  | word(Token)
+  | relation(Token)
+  | joiner
+  | comma
+  | exception
+
+// A file's name is read in the light of the list, whose numbers' keys are `listed`. That's how
+// 2027_0041 is known to be one number.
+pub type Source = list | name(listed: read Set<Text>)
+
+type Reader {
+  words: List<Token>,
+  kinds: List<Phrase?>,  // the kind that starts at each word
+  source: Source,
+  pieces: List<Piece> = [],
+}
+
+pub fn read_pieces(text: Str, known: Vocabulary, source: Source) -> List<Piece> {
+  words = tokens.split(text)
+  kinds = List.filled_by(words.size, at => kind_at(words, at, known))
+  var reader = Reader { words, kinds, source }, at = 0
+  while at < reader.words.size { at = reader.read_piece(at) }
+  take reader.pieces
+}
+
+fn kind_at(words: [Token], at: Size, known: Vocabulary) -> Phrase? {
+  phrase = try known.phrase_at_start(words[at..])
+  next = words.get(at + phrase.token_count)
+
+  // The letters in 12CI34 are part of a number.
+  follows_digits = at > 0 and words[at - 1].is_number and words[at].gap == ""
+  if follows_digits and next is some(word) and word.is_number and word.gap == "" { return none }
+
+  // "Pls find" isn't about packing lists.
+  if words[at].text == "pls" and next?.text is some("find" | "see") { return none }
+  phrase
+}
+
+// Reads what starts at the word `at`, and returns where that ends.
+fn Reader.read_piece(edit self, at: Int) -> Int {
+  word = @words[at]
+  if word.follows_joiner() {
+    @pieces.push(if word.gap.has(',') or word.gap.has(';') { :comma } else { :joiner })
+  }
+
+  if @kinds[at] is some(phrase) {
+    end = at + phrase.token_count
+    @pieces.push(
+      if @is_mention(at, end) { :mention(phrase.meaning) } else { :kind(phrase.meaning) }
+    )
+    return end
+  }
+
+  if @read_numbers(at) is some(end) { return end }
+  if word_piece(word) is some(piece) { @pieces.push(piece) }
+  at + 1
+}
+
+fn word_piece(word: Token) -> Piece? {
+  if english.fillers.has(word.text) or word.text == "pls" { return none }
+  if english.joiners.has(word.text) { return :joiner }
+  if english.relations.has(word.text) { return :relation(word) }
+  if english.exceptions.has(word.text) { return :exception }
+  :word(word)
+}
+
+fn Reader.is_mention(self, at: Int, end: Int) -> Bool {
+  match @pieces[..] {
+    // Something has to do the referring, which "copy of invoice 4410" lacks.
+    [.., :kind(_) | :word(_) | :number(_) | :range(_), :relation(_)] => true
+    // In "packing list INV-4410", the second kind is only the start of the number.
+    [.., :kind(_)] => @words.get(end) is some(next)
+      and next.is_number
+      and next.gap is "" | "-" | "/"
+      and next.gap != @words[at].gap
+    else => false
+  }
+}
+
+fn Reader.is_word_in(self, at: Int, set: Set<Text>) -> Bool {
+  @words.get(at) is some(word) and set.has(word.text)
+}
+
+fn Reader.is_text(self, at: Int, text: Str) -> Bool {
+  @words.get(at) is some(word) and word.text == text
+}
+
+// Returns how many digits the word has, which is 0 if it isn't a number or the text has ended.
+fn Reader.digit_count(self, at: Int) -> Int {
+  if @words.get(at) is some(word) and word.is_number { word.text.size } else { 0 }
+}
+
+fn Reader.gap_before(self, at: Int) -> Str? { (try @words.get(at)).gap[..] }
+
+fn Reader.starts_kind(self, at: Int) -> Bool { at < @kinds.size and @kinds[at] is not none }
