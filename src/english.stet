@@ -21,3 +21,30 @@ pub const range_words = set_of("to through thru till until")
 
 // A number may be run together with one of these, which is no part of it.
 pub const number_signs = set_of("no nos nr num ref")
+
+// A short number after one of these counts scans or versions.
+pub const counters =
+  set_of("scan scanned img image dsc doc document file v rev version copy page pg part")
+
+// A short number before one of these measures something.
+pub const units = set_of("pages pgs pp copies kg kgs pcs cartons ctns pallets")
+pub const currencies = set_of("usd eur gbp chf cny rmb jpy")
+
+pub const months = set_of("""
+  jan january feb february mar march apr april may jun june jul july aug august sep sept september
+  oct october nov november dec december
+  """)
+
+const number_words: List<Text> = """
+  one two three four five six seven eight nine ten eleven twelve thirteen fourteen fifteen sixteen
+  seventeen eighteen nineteen
+  """.words()
+  .map(word => Text(word))
+
+const tens_words: List<Text> =
+  "twenty thirty forty fifty sixty seventy eighty ninety".words().map(word => Text(word))
+
+pub fn number_word(word: Str) -> Int? {
+  if number_words.find_where(each => each == word) is some(index) { return index + 1 }
+  20 + 10 * (try tens_words.find_where(each => each == word))
+}

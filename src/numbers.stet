@@ -121,6 +121,9 @@ fn Reader.reference_end(self, start: Int) -> Int? {
   if start >= @words.size or @starts_kind(start) { return none }
   if @is_word_in(start, english.number_signs) { return none }
 
+  // A date in a name stands apart, as in 2027-01-08-invoice-4410-2027-01-09.
+  if @source is :name(_) and @starts_date(start) { return start + 3 }
+
   var end = start, has_digits = false
   loop {
     if @words[end].is_number { has_digits = true }
@@ -136,7 +139,9 @@ fn Reader.reference_end(self, start: Int) -> Int? {
 // Whether the word at `at` belongs with the one before it.
 fn Reader.continues_reference(self, at: Int, has_digits: Bool) -> Bool {
   (previous, word) = (@words[at - 1], @words[at])
+  if has_digits and @starts_counter(at) { return false }
   if word.gap == "" { return word.is_number or previous.is_number }
+  if @source is :name(_) and @starts_date(at) { return false }
 
   if not has_digits {
     is_tied = word.gap is "-" | "/" or (word.gap == " " and @source is :list and is_code(previous))

@@ -1,5 +1,5 @@
 // Reads a line of the list, or the name of a file or a folder, as a row of meaningful pieces.
-part numbers
+part numbers, quantities
 
 import ./english
 import ./references { Range, Reference }
@@ -13,6 +13,7 @@ pub type Piece =
   | range(Range)
   | maybe_range(Reference, Range)    // 4410-16, which is one number or seven
   | bad_range(Reference, Reference)  // 4410 to 4146
+  | count(Int)
   | word(Token)
   | relation(Token)
   | joiner
@@ -66,9 +67,17 @@ fn Reader.read_piece(edit self, at: Int) -> Int {
     return end
   }
 
-  if @read_numbers(at) is some(end) { return end }
+  if @aside_end(at) is some(end) { return end }
+  if @read_count(at) is some(end) { return end }
+
+  // V2 is a version, unless the list has a document with that number.
+  is_listed = @source is :name(listed)
+    and @reference_at(at) is some(found)
+    and listed.has(found.reference.key)
+  is_counter = @starts_counter(at) and not is_listed and not @names_number(at)
+  if not is_counter and @read_numbers(at) is some(end) { return end }
   if word_piece(word) is some(piece) { @pieces.push(piece) }
-  at + 1
+  if is_counter { at + 2 } else { at + 1 }
 }
 
 fn word_piece(word: Token) -> Piece? {

@@ -6,6 +6,7 @@ fn shown(piece: Piece) -> Text {
     :range(range) => shown_range(range)
     :maybe_range(whole, range) => "#{whole.key}?{shown_range(range)}"
     :bad_range(first, last) => "#{first.key}!#{last.key}"
+    :count(count) => "{count}x"
     :word(word) | :relation(word) => word.text
     :joiner => "&"
     :comma => ","
@@ -84,4 +85,36 @@ test "a kind that's only referred to" {
   expect in_list("copy of invoice 4410") == "of <invoice> #4410"
   expect in_name("CI-PL-4410") == "<invoice> <packing list> #4410"
   expect in_name("CI+PL, BL") == "<invoice> & <packing list> , <bill of lading>"
+}
+
+test "counts" {
+  expect in_list(each("two packing lists", "2 signed PLs", "2x P/L", "2 × pl", "2 pl"))
+    == "2x <packing list>"
+  expect in_list(each("packing list x2", "packing lists (2)")) == "<packing list> 2x"
+  expect in_list("twenty-one invoices") == "21x <invoice>"
+  expect in_list("2 radiation statements") == "2x radiation statements"
+  expect in_list("invoices 10, 11 and 2 PLs") == "<invoice> #10 , #11 & 2x <packing list>"
+}
+
+test "small numbers that aren't counts" {
+  expect in_list("invoice 12 packing list 13") == "<invoice> #12 <packing list> #13"
+  expect in_list("441 invoice") == "#441 <invoice>"
+  expect in_list("invoices 10 (Acme), 11 (Bolt)") == "<invoice> #10 acme , #11 bolt"
+  expect in_list("B/L ONE123456") == "<bill of lading> #one123456"
+  expect in_name("2 invoice") == "#2 <invoice>"
+}
+
+test "dates, amounts and versions aren't numbers" {
+  aside = each("8 Jan 2027", "8th of January", "Jan 8, 2027", "USD 12,500.00", "(3 pages)", "v2")
+  expect in_list("invoice 4410 {aside}") == "<invoice> #4410"
+  expect in_list(each("3/3 B/L 123", "three copies B/L 123")) == "<bill of lading> #123"
+  expect in_name(each("inv 4410 (2)", "inv-4410-v2", "scan0007 inv 4410", "inv 4410 copy"))
+    == "<invoice> #4410"
+  expect in_name("PL 1 of 3") == "<packing list> #1"
+  expect in_name("inv-4410-2027-01-08") == "<invoice> #4410 #2027-01-08"
+}
+
+test "a number that looks like a version is kept if the list gives it" {
+  expect in_list("invoice V12") == "<invoice> #v12"
+  expect in_name("invoice V12", ["v12"]) == "<invoice> #v12"
 }

@@ -1,0 +1,158 @@
+// The numbers that aren't reference numbers: counts of documents, dates, amounts and page numbers.
+part of pieces
+
+// Reads "two", "2x", "x2" or the 2 in "2 packing lists", and returns where it ends.
+fn Reader.read_count(edit self, at: Int) -> Int? {
+  (count, end) = try (@count_in_words(at) else @count_in_digits(at))
+  if @is_word_in(end, english.units) or @is_text(end, "page") { return end + 1 }
+  @pieces.push(:count(count))
+  end
+}
+
+fn Reader.count_in_words(self, at: Int) -> (Int, Int)? {
+  count = try english.number_word(@words[at].text)
+
+  // A carrier's code, as in ONE123456, isn't a count.
+  if @digit_count(at + 1) > 2 { return none }
+  is_tens = count >= 20 and at + 1 < @words.size
+  if is_tens and english.number_word(@words[at + 1].text) is some(ones) and ones < 10 {
+    return (count + ones, at + 2)
+  }
+
+  (count, at + 1)
+}
+
+fn Reader.count_in_digits(self, at: Int) -> (Int, Int)? {
+  if @is_times_sign(at) { return (try @small_number(at + 1), at + 2) }
+  count = try @small_number(at)
+  if @is_times_sign(at + 1) and @digit_count(at + 2) == 0 { return (count, at + 2) }
+
+  is_bracketed = @words[at].gap.ends_with("(") and (@gap_before(at + 1) else ")").starts_with(")")
+  if is_bracketed and @source is :list and @follows_plural() { return (count, at + 1) }
+  if @counts_what_follows(at) { (count, at + 1) } else { none }
+}
+
+fn Reader.is_times_sign(self, at: Int) -> Bool {
+  @words.get(at) is some(word)
+    and (word.typed == "x" or (word.typed == "X" and @gap_before(at + 1) == " "))
+}
+
+// Returns a number from 1 to 999 that has no zeros in front.
+fn Reader.small_number(self, at: Int) -> Int? {
+  if not (1 <= @digit_count(at) <= 3) or @words[at].text.starts_with("0") { return none }
+  @words[at].text.to_int()
+}
+
+// Tells "2 signed packing lists" from "invoice 12 packing list 13" and "441 invoice".
+fn Reader.counts_what_follows(self, at: Int) -> Bool {
+  if @pieces.last() is some(:kind(_) | :mention(_)) or @is_word_in(at - 1, english.number_signs) {
+    return false
+  }
+
+  is_short = @digit_count(at) <= 2
+  var has_words = false
+  for next in at + 1..@words.size {
+    word = @words[next]
+    if word.gap is not " " | "_" and not (word.gap == "" and @starts_kind(next)) { break }
+    if @kinds[next] is some(phrase) {
+      return phrase.meaning.is_plural or (is_short and @source is :list)
+    }
+
+    if word.is_number or word_piece(word) is not none | some(:word(_)) { break }
+    if word_piece(word) is not none { has_words = true }
+  }
+
+  // It may count a kind that nobody has told the program about.
+  is_short and has_words and @source is :list and @pieces.last() is none | some(:joiner | :comma)
+}
+
+// Returns the end of a date, an amount or the like that starts here.
+fn Reader.aside_end(self, at: Int) -> Int? {
+  @written_date_end(at) else @amount_end(at) else @counter_end(at)
+}
+
+// Finds "8 Jan 2027", "8th of January" or "Jan 8, 2027".
+fn Reader.written_date_end(self, at: Int) -> Int? {
+  var end = at
+  if 1 <= @digit_count(at) <= 2 and @pieces.last() is not some(:kind(_)) {
+    end = @day_end(at)
+    if @is_text(end, "of") { end += 1 }
+    if not @is_word_in(end, english.months) { return none }
+    end += 1
+  } else {
+    // MAR-0412 may be a reference number, so a space has to follow the month.
+    if not @is_word_in(at, english.months) or @gap_before(at + 1) is not some(" " | ". ") {
+      return none
+    }
+
+    end = if 1 <= @digit_count(at + 1) <= 2 { @day_end(at + 1) } else { at + 1 }
+  }
+
+  is_year = @digit_count(end) == 4 and @words[end].text.starts_with("20")
+  if is_year { end + 1 } else { end }
+}
+
+fn Reader.day_end(self, at: Int) -> Int {
+  if @words.get(at + 1)?.text is some("st" | "nd" | "rd" | "th") { at + 2 } else { at + 1 }
+}
+
+// Finds "USD 12,500.00", "$80" or "3 pages".
+fn Reader.amount_end(self, at: Int) -> Int? {
+  if @is_word_in(at, english.currencies) and @gap_before(at + 1) == " " {
+    return @figure_end(at + 1)
+  }
+
+  end = try @figure_end(at)
+  if ["$", "€", "£"].any(sign => @words[at].gap.contains(sign)) { return end }
+
+  is_short = end > at + 1 or @digit_count(at) <= 3
+  has_unit = @is_word_in(end, english.units)
+    or (@is_text(at, "1") and (@is_text(end, "page") or @is_text(end, "copy")))
+  if is_short and has_unit and @gap_before(end) is some("" | " " | "_") { end + 1 } else { none }
+}
+
+fn Reader.figure_end(self, at: Int) -> Int? {
+  if @digit_count(at) == 0 { return none }
+  var end = at + 1
+  while 1 <= @digit_count(end) <= 3 and @gap_before(end) is some("," | ".") { end += 1 }
+  end
+}
+
+// Finds the "of 3" in "1 of 3", the 3/3 of a full set of originals, and a copy's "(2)".
+fn Reader.counter_end(self, at: Int) -> Int? {
+  if @is_text(at, "of") and 1 <= @digit_count(at - 1) <= 2 and 1 <= @digit_count(at + 1) <= 2 {
+    return at + 2
+  }
+
+  is_full_set = @digit_count(at) == 1
+    and @gap_before(at + 1) == "/"
+    and @is_text(at + 1, @words[at].text)
+    and @digit_count(at + 2) == 0
+  if is_full_set { return at + 2 }
+
+  is_short = 1 <= @digit_count(at) <= 2
+  if is_short and @source is :name(_) and @words[at].gap.ends_with("(") { at + 1 } else { none }
+}
+
+// Whether it's the word in "v2", "page 1" or "scan0007".
+fn Reader.starts_counter(self, at: Int) -> Bool {
+  if not @is_word_in(at, english.counters) or @digit_count(at + 1) == 0 { return false }
+  @digit_count(at + 1) <= 2
+    or @words[at + 1].text.starts_with("0")
+    or @words[at].text is "img" | "dsc"
+}
+
+// On the list, "invoice V12" and "invoice DOC-0041" give the invoice's number.
+fn Reader.names_number(self, at: Int) -> Bool {
+  @source is :list and @pieces.last() is some(:kind(_)) and @gap_before(at + 1) != " "
+}
+
+// Whether a date such as 2027-01-08 starts here.
+fn Reader.starts_date(self, at: Int) -> Bool {
+  @digit_count(at) > 0
+    and @digit_count(at + 1) > 0
+    and @digit_count(at + 2) > 0
+    and @words[at + 1].gap == @words[at + 2].gap
+    and max(@digit_count(at), @digit_count(at + 2)) == 4
+    and @joined(at, at + 3).is_like_date()
+}
