@@ -1,0 +1,165 @@
+// Divides a line such as "invoices 4410 to 4416 and two packing lists" into one clause for each
+// kind of document.
+import ./pieces { Piece }
+import ./references { Reference }
+import ./tokens { Token }
+import ./vocabulary { Meaning }
+
+pub data Numbered { reference: Reference, words: List<Token> = [] }
+
+pub data Clause {
+  meaning: Meaning? = none,
+  count: Int? = none,
+  words: List<Token> = [],  // those that describe all of its documents
+  numbers: List<Numbered> = [],
+  is_after_and: Bool = false,
+  oddities: List<Oddity> = [],
+}
+
+pub type Oddity =
+  | unused_number(Reference)
+  | bad_range(Reference, Reference)
+  | maybe_range(Reference)
+
+fn Clause.is_blank(self) -> Bool {
+  @meaning is none and @count is none and @words.is_empty() and @numbers.is_empty()
+}
+
+// What a number would mean at this point in a clause.
+type Mode =
+  | listing    // it's a document's own
+  | referring  // it's another document's, as in "invoice 4410 for PO 7788"
+  | excepting  // it isn't expected after all
+
+type Splitter {
+  clauses: List<Clause> = [],
+  clause: Clause = Clause {},
+  mode: Mode = :listing,
+  previous: Piece? = none,
+  is_plural: Bool = false,
+  // How many of the clause's numbers came before its kind, as in "4410 invoice".
+  early_numbers: Size = 0,
+}
+
+pub fn split(line: [Piece]) -> List<Clause> {
+  var splitter = Splitter {}
+  for index, piece in line {
+    splitter.add(piece, line[index + 1..])
+    splitter.previous = piece
+  }
+
+  splitter.start_clause()
+  take splitter.clauses
+}
+
+fn Splitter.start_clause(edit self) {
+  finished = replace(edit @clause, Clause { is_after_and: @previous is some(:joiner) })
+  if not finished.is_blank() { @clauses.push(finished) }
+  @mode = :listing
+  @is_plural = false
+  @early_numbers = 0
+}
+
+fn Splitter.follows_joiner(self) -> Bool { @previous is some(:joiner | :comma) }
+
+fn Splitter.add(edit self, piece: Piece, rest: [Piece]) {
+  match piece {
+    :kind(meaning) => @add_kind(meaning)
+    :mention(meaning) => @is_plural = @is_plural or meaning.is_plural
+    :count(count) => {
+      is_trailing = @clause.count is none and rest.first() is none | some(:joiner | :comma)
+      if not is_trailing and (@follows_joiner() or @clause.meaning is not none) {
+        if rest.first() is some(:kind(_) | :word(_)) or @follows_joiner() { @start_clause() }
+      }
+
+      @clause.count = count
+    }
+    :number(reference) => if not @is_date(reference) { @add_numbers([reference]) }
+    :range(range) => @add_numbers(range.references())
+    :maybe_range(whole, _) => {
+      @add_numbers([whole])
+      @clause.oddities.push(:maybe_range(whole))
+    }
+    :bad_range(first, last) => {
+      @add_numbers([first, last])
+      @clause.oddities.push(:bad_range(first, last))
+    }
+    :word(word) => @add_word(word)
+    :relation(_) => if not @clause.numbers.is_empty() { @mode = :referring }
+    :exception => if not @clause.numbers.is_empty() { @mode = :excepting }
+    :joiner | :comma => {}
+  }
+}
+
+fn Splitter.add_kind(edit self, meaning: Meaning) {
+  // "Bill of lading (B/L)" names one kind twice.
+  is_restated = @previous is some(:kind(before)) and before.kind == meaning.kind
+  if is_restated { return }
+
+  has_subject = @clause.meaning is not none or (@follows_joiner() and not @clause.words.is_empty())
+  if has_subject { @start_clause() }
+  @clause.meaning = meaning
+  @is_plural = meaning.is_plural
+  @mode = :listing
+  @early_numbers = @clause.numbers.size
+}
+
+fn Splitter.add_word(edit self, word: Token) {
+  if @follows_joiner() { @start_clause() }
+  if @clause.numbers.size > @early_numbers and @clause.meaning is not none {
+    @clause.numbers[@clause.numbers.size - 1].words.push(word)
+    return
+  }
+
+  // This keeps "letter of indemnity" readable.
+  if @previous is some(:relation(link)) and not @clause.words.is_empty() {
+    @clause.words.push(link)
+  }
+
+  @clause.words.push(word)
+}
+
+// Some shippers number their documents by the date, so one counts if nothing marks it as a date.
+fn Splitter.is_date(self, reference: Reference) -> Bool {
+  is_dated = @previous is some(:relation(word)) and word.text is "dated" | "dd" | "date"
+  if is_dated and reference.key.has('-') { return true }
+  reference.is_like_date()
+    and (@previous is some(:relation(_))
+      or @clause.numbers.any(number => not number.reference.is_like_date()))
+}
+
+fn Splitter.add_numbers(edit self, numbers: [Reference]) {
+  if @early_numbers > 0 and @follows_joiner() { @start_clause() }
+
+  // In "shipment 8841: invoice 4410", the first number turns out not to be the invoice's.
+  for early in @clause.numbers[..@early_numbers].map(number => number.reference) {
+    @clause.oddities.push(:unused_number(early))
+  }
+
+  @clause.numbers.remove_range(0, @early_numbers)
+  @early_numbers = 0
+
+  if @mode is :excepting {
+    for number in numbers { @leave_out(number) }
+  } else if @accepts(numbers[0]) {
+    @clause.numbers.append(numbers.map(reference => Numbered { reference }))
+    @mode = :listing
+  } else if @mode is :listing or @follows_joiner() {
+    @clause.oddities.push(:unused_number(numbers[0]))
+  }
+}
+
+fn Splitter.accepts(self, next: Reference) -> Bool {
+  last = @clause.numbers.last() else return true
+  is_in_series = references.is_close_after(last.reference, next)
+  if @mode is :referring { return @follows_joiner() and is_in_series }
+  @follows_joiner() or is_in_series or (@is_plural and @previous is not some(:word(_)))
+}
+
+fn Splitter.leave_out(edit self, unwanted: Reference) {
+  if @clause.numbers.all(number => number.reference.key != unwanted.key) {
+    @clause.oddities.push(:unused_number(unwanted))
+  }
+
+  @clause.numbers.retain(number => number.reference.key != unwanted.key)
+}

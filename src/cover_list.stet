@@ -1,0 +1,108 @@
+// Expands the shipper's list into the documents that it leads the desk to expect.
+import ./clauses { Clause, Numbered, Oddity }
+import ./english
+import ./pieces { Piece }
+import ./references { Reference }
+import ./vocabulary { Kind, Vocabulary }
+
+pub data Expected {
+  title: Text,
+  kind: Kind?,        // none if the list uses words that the desk doesn't know
+  words: List<Text>,  // those words, or any that describe a known kind further
+  reference: Reference?,
+  ordinal: Int? = none,  // which one it is of several that are alike
+}
+
+// Something that the clerk should know about how a line was read.
+pub data Remark {
+  line: Int,
+  text: Text,
+  // Whether the line may expect a document that isn't among the expected ones.
+  is_serious: Bool,
+}
+
+pub data CoverList { expected: List<Expected> = [], remarks: List<Remark> = [] }
+
+pub fn parse(text: Str, known: Vocabulary) -> CoverList {
+  var list = CoverList {}
+  for index, line in text.lines() {
+    for clause in clauses.split(pieces.read_pieces(line, known, :list)) {
+      list.add_clause(clause, index + 1)
+    }
+  }
+
+  list
+}
+
+fn CoverList.remark(edit self, line: Int, text: Str, is_serious: Bool = false) {
+  @remarks.push(Remark { line, text, is_serious })
+}
+
+fn CoverList.add_clause(edit self, clause: Clause, line: Int) {
+  for oddity in clause.oddities { @remarks.push(remark_on(oddity, line)) }
+  if clause.meaning is none and not clause.words.is_empty() {
+    @remark(line, "\"{document(clause, none).title}\" isn't a known kind of document")
+  }
+
+  numbers = clause.numbers
+  count = clause.count else max(numbers.size, 1)
+  if clause.count is none and count == 1 and clause.meaning is some(meaning) and meaning.is_plural {
+    @remark(line, "it doesn't say how many, so one {meaning.kind} is expected", is_serious: true)
+  }
+
+  if numbers.size <= 1 {
+    @add_alike(document(clause, numbers.first()), count)
+    return
+  }
+
+  for number in numbers { @add_alike(document(clause, number), 1) }
+  if count != numbers.size {
+    @remark(line, "it counts {count}, but gives {numbers.size} numbers", is_serious: true)
+    @add_alike(document(clause, none), max(count - numbers.size, 0))
+  }
+}
+
+fn CoverList.add_alike(edit self, document: Expected, count: Int) {
+  if count == 1 {
+    @expected.push(document)
+    return
+  }
+
+  for ordinal in 1..=count {
+    @expected.push(Expected {
+      ..document,
+      ordinal,
+      title: "{document.title} ({ordinal} of {count})",
+    })
+  }
+}
+
+fn document(clause: Clause, number: Numbered?) -> Expected {
+  words = clause.words + (number?.words else [])
+  description = words.map(word => word.typed).join(" ")
+  suffix = if number is some(given) { " {given.reference.typed}" } else { "" }
+  title = match clause.meaning {
+    some(meaning) if words.is_empty() => "{meaning.kind}{suffix}"
+    some(meaning) => "{meaning.kind}{suffix} ({description})"
+    none if words.is_empty() => "document{suffix}"
+    none => "{description}{suffix}"
+  }
+
+  Expected {
+    title,
+    kind: clause.meaning?.kind,
+    words: words.map(word => word.text).filter(word => not english.relations.has(word)),
+    reference: number?.reference,
+  }
+}
+
+fn remark_on(oddity: Oddity, line: Int) -> Remark {
+  text = match oddity {
+    :unused_number(number) => "{number.typed} isn't taken as the number of an expected document"
+    :bad_range(first, last) =>
+      "{first.typed} to {last.typed} isn't a likely range, so only those two are expected"
+    :maybe_range(number) => "{number.typed} is taken as one number, and not as a range"
+  }
+
+  Remark { line, text, is_serious: oddity is not :maybe_range(_) }
+}

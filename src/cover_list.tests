@@ -1,0 +1,66 @@
+fn titles(text: Str) -> Text {
+  parse(text, Vocabulary.built_in()).expected.map(document => document.title).join("; ")
+}
+
+fn remarks(text: Str) -> Text {
+  shown = parse(text, Vocabulary.built_in()).remarks.map(remark => {
+    "{remark.line}{if remark.is_serious { "!" } else { ":" }} {remark.text}"
+  })
+
+  shown.join("; ")
+}
+
+test "the spec's line" {
+  text = each(
+    "invoices 4410 to 4412 and two packing lists",
+    "Invoices 4410-4412\n\n2 P/L\n",
+    "3 inv: 4410, 4411 & 4412; packing list x2",
+    "invs 4410 4411 4412 2 packing lists",
+  )
+  expect titles(text)
+    == "invoice 4410; invoice 4411; invoice 4412; packing list (1 of 2); packing list (2 of 2)"
+  expect remarks(text) == ""
+}
+
+test "several kinds on a line" {
+  expect titles("invoice, packing list and B/L MAEU123")
+    == "invoice; packing list; bill of lading MAEU123"
+  expect titles("4410 invoice, 7701 B/L") == "invoice 4410; bill of lading 7701"
+  expect titles("bill of lading (B/L) 77 with COO") == "bill of lading 77; certificate of origin"
+}
+
+test "a document that's only referred to isn't expected" {
+  expect titles("packing lists for invoices 4410 and 4411")
+    == "packing list 4410; packing list 4411"
+  expect titles("invoice 4410 for PO 7788, 4411 for PO 7789") == "invoice 4410; invoice 4411"
+  expect remarks("invoice 4410 for PO 7788, 4411 for PO 7789") == ""
+}
+
+test "exceptions, dates and descriptions" {
+  expect titles("invoices 4410 to 4413 except 4411 and 4412") == "invoice 4410; invoice 4413"
+  expect titles(each("invoice 4410 dated 8/1", "invoice 4410, 08.01.2027", "4410 invoice"))
+    == "invoice 4410"
+  expect titles("invoice of 2027-01-08") == "invoice"
+  expect titles("invoice 20270108") == "invoice 20270108"
+  expect titles("packing list for Hamburg") == "packing list (Hamburg)"
+  expect titles("invoices 10 (Acme), 11 (Bolt)") == "invoice 10 (Acme); invoice 11 (Bolt)"
+}
+
+test "a kind that the desk doesn't know is expected in the list's own words" {
+  expect titles("invoice 7, letter of indemnity 55") == "invoice 7; letter of indemnity 55"
+  expect remarks("letter of indemnity 55")
+    == `1: "letter of indemnity" isn't a known kind of document`
+  expect titles("4410") == "document 4410"
+}
+
+test "a line that may hide a document gets a serious remark" {
+  expect titles("invoices 4410 to 44160") == "invoice 4410; invoice 44160"
+  expect remarks("invoices 4410 to 44160")
+    == "1! 4410 to 44160 isn't a likely range, so only those two are expected"
+  expect titles("3 invoices 4410, 4411") == "invoice 4410; invoice 4411; invoice"
+  expect remarks("2 invoices 4410 to 4412") == "1! it counts 2, but gives 3 numbers"
+  expect remarks("\npacking lists") == "2! it doesn't say how many, so one packing list is expected"
+  expect remarks(each("invoice 4410 resp. 9000", "job 9000: invoice 4410", "inv 1 to 3 not 9000"))
+    == "1! 9000 isn't taken as the number of an expected document"
+  expect remarks("invoice 4410-27") == "1: 4410-27 is taken as one number, and not as a range"
+}
