@@ -1,11 +1,12 @@
 // Expands the shipper's list into the documents that it leads the desk to expect.
 import ./clauses { Clause, Numbered, Oddity }
 import ./english
-import ./pieces { Piece }
+import ./entries
 import ./references { Reference }
 import ./vocabulary { Kind, Vocabulary }
 
 pub data Expected {
+  line: Int,
   title: Text,
   kind: Kind?,        // none if the list uses words that the desk doesn't know
   words: List<Text>,  // those words, or any that describe a known kind further
@@ -25,13 +26,54 @@ pub data CoverList { expected: List<Expected> = [], remarks: List<Remark> = [] }
 
 pub fn parse(text: Str, known: Vocabulary) -> CoverList {
   var list = CoverList {}
-  for index, line in text.lines() {
-    for clause in clauses.split(pieces.read_pieces(line, known, :list)) {
-      list.add_clause(clause, index + 1)
+  for entry in entries.split(text, known) {
+    found = if entry.is_about_documents { clauses.split(entry.pieces) } else { [] }
+    if found.is_empty() {
+      list.remark(entry.line, "\"{entry.text}\" isn't read as a document")
+    }
+
+    for index, clause in found {
+      if found.get(index + 1) is some(next) and shares_numbers(clause, next) {
+        list.add_clause(Clause { ..clause, numbers: next.numbers }, entry.line)
+      } else {
+        list.add_clause(clause, entry.line)
+      }
     }
   }
 
+  list.remove_repeats()
   list
+}
+
+// A packing list usually bears its invoice's number, so "invoice and packing list 4410" gives both
+// theirs. "Invoice and B/L 77" doesn't.
+fn shares_numbers(clause: Clause, next: Clause) -> Bool {
+  next.is_after_and
+    and clause.numbers.is_empty()
+    and clause.count is none
+    and [clause.meaning?.kind, next.meaning?.kind].all(
+      kind => kind is some("invoice" | "packing list")
+    )
+}
+
+// A numbered document is one document, however often it's listed.
+fn CoverList.remove_repeats(edit self) {
+  var seen = Set<(Kind?, List<Text>, Text, Int?)>()
+  for document in replace(edit @expected, []) {
+    if document.reference is some(reference) {
+      identity = (document.kind, document.words, reference.key, document.ordinal)
+      if seen.has(identity) {
+        @remark(document.line, "{document.title} is listed again, and is expected only once")
+        continue
+      }
+
+      seen.add(identity)
+    }
+
+    @expected.push(document)
+  }
+
+  @remarks.sort_by(remark => remark.line)
 }
 
 fn CoverList.remark(edit self, line: Int, text: Str, is_serious: Bool = false) {
@@ -41,7 +83,7 @@ fn CoverList.remark(edit self, line: Int, text: Str, is_serious: Bool = false) {
 fn CoverList.add_clause(edit self, clause: Clause, line: Int) {
   for oddity in clause.oddities { @remarks.push(remark_on(oddity, line)) }
   if clause.meaning is none and not clause.words.is_empty() {
-    @remark(line, "\"{document(clause, none).title}\" isn't a known kind of document")
+    @remark(line, "\"{document(clause, none, line).title}\" isn't a known kind of document")
   }
 
   numbers = clause.numbers
@@ -51,14 +93,14 @@ fn CoverList.add_clause(edit self, clause: Clause, line: Int) {
   }
 
   if numbers.size <= 1 {
-    @add_alike(document(clause, numbers.first()), count)
+    @add_alike(document(clause, numbers.first(), line), count)
     return
   }
 
-  for number in numbers { @add_alike(document(clause, number), 1) }
+  for number in numbers { @add_alike(document(clause, number, line), 1) }
   if count != numbers.size {
     @remark(line, "it counts {count}, but gives {numbers.size} numbers", is_serious: true)
-    @add_alike(document(clause, none), max(count - numbers.size, 0))
+    @add_alike(document(clause, none, line), max(count - numbers.size, 0))
   }
 }
 
@@ -77,7 +119,7 @@ fn CoverList.add_alike(edit self, document: Expected, count: Int) {
   }
 }
 
-fn document(clause: Clause, number: Numbered?) -> Expected {
+fn document(clause: Clause, number: Numbered?, line: Int) -> Expected {
   words = clause.words + (number?.words else [])
   description = words.map(word => word.typed).join(" ")
   suffix = if number is some(given) { " {given.reference.typed}" } else { "" }
@@ -89,6 +131,7 @@ fn document(clause: Clause, number: Numbered?) -> Expected {
   }
 
   Expected {
+    line,
     title,
     kind: clause.meaning?.kind,
     words: words.map(word => word.text).filter(word => not english.relations.has(word)),

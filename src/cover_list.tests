@@ -64,3 +64,51 @@ test "a line that may hide a document gets a serious remark" {
     == "1! 9000 isn't taken as the number of an expected document"
   expect remarks("invoice 4410-27") == "1: 4410-27 is taken as one number, and not as a range"
 }
+
+test "a list that's pasted from a letter" {
+  letter = """
+    Dear Ann,
+    Please find enclosed:
+    1. Invoices:
+       - 4410
+       - 4411 to 4412
+    2) Packing list
+    -----
+    Best regards
+    Jo Smith
+    040 123456
+    """
+  expect titles(letter) == "invoice 4410; invoice 4411; invoice 4412; packing list"
+  list = parse(letter, Vocabulary.built_in())
+  expect list.remarks.map(remark => remark.line) == [1, 2, 8, 9, 10]
+  expect list.remarks[0]
+    == Remark { line: 1, text: `"Dear Ann," isn't read as a document`, is_serious: false }
+}
+
+test "a heading gives its kind to the numbers below it" {
+  expect titles("Radiation statements:\n55\n56")
+    == "Radiation statements 55; Radiation statements 56"
+  expect titles("Invoices:\nB/L 7") == "invoice; bill of lading 7"
+}
+
+test "an invoice and a packing list may share their numbers" {
+  expect titles("invoices and packing lists 4410-4411")
+    == "invoice 4410; invoice 4411; packing list 4410; packing list 4411"
+  expect titles("CI/PL 4410") == "invoice 4410; packing list 4410"
+  expect titles("invoice and B/L 77") == "invoice; bill of lading 77"
+}
+
+test "a numbered document that's listed twice is expected once" {
+  expect titles("invoices 4410-4411\nINV 4411\nPL 4411")
+    == "invoice 4410; invoice 4411; packing list 4411"
+  expect remarks("inv 4411\ninv 4411")
+    == "2: invoice 4411 is listed again, and is expected only once"
+  expect titles("packing list\npacking list") == "packing list; packing list"
+}
+
+test "documents aren't mistaken for the letter around them" {
+  expect titles("Thanks for the booking\nRe-export permit 12\nCover note 55")
+    == "export permit 12; Cover note 55"
+  expect titles("Regards\nPS: invoices\n4410\n4411") == "invoice 4410 (PS); invoice 4411 (PS)"
+  expect titles("invoices 4410 to\n4412") == "invoice 4410; invoice 4411; invoice 4412"
+}

@@ -19,6 +19,15 @@ pub const relations = set_of("for of re per against under covering to from on by
 pub const exceptions = set_of("except excluding excl without but not")
 pub const range_words = set_of("to through thru till until")
 
+// A line that starts with one of these, and names no kind, is part of the letter around the list.
+pub const openings: List<Text> = [
+  "dear ", "hi ", "hi,", "hello", "good morning", "good afternoon", "thank", "cover list",
+  "subject:", "re:", "from:", "to:", "date:", "attn",
+]
+
+// A line of nothing but these is followed by a signature.
+pub const sign_offs = set_of("best kind regards rgds yours sincerely many thanks thank you cheers")
+
 // A number may be run together with one of these, which is no part of it.
 pub const number_signs = set_of("no nos nr num ref")
 

@@ -55,6 +55,7 @@ fn kind_at(words: [Token], at: Size, known: Vocabulary) -> Phrase? {
 // Reads what starts at the word `at`, and returns where that ends.
 fn Reader.read_piece(edit self, at: Int) -> Int {
   word = @words[at]
+  if word.gap.trim() == "/" and @starts_kind(at) { @pieces.push(:joiner) }
   if word.follows_joiner() {
     @pieces.push(if word.gap.has(',') or word.gap.has(';') { :comma } else { :joiner })
   }

@@ -9,8 +9,6 @@ pub data Token {
   is_number: Bool,
 }
 
-pub fn Token.is_word(self, words: [Text]) -> Bool { words.any(word => word == @text) }
-
 // Whether the punctuation before it says "and also".
 pub fn Token.follows_joiner(self) -> Bool { @gap.bytes.any(byte => byte is ',' | ';' | '+' | '&') }
 

@@ -1,0 +1,76 @@
+// Sorts the lines of a list, which may be pasted from a letter, into entries and other text.
+import ./english
+import ./pieces { Piece }
+import ./tokens
+import ./vocabulary { Vocabulary }
+
+// A line, with any lines of bare numbers that follow it.
+pub data Entry { line: Int, text: Text, pieces: List<Piece>, is_about_documents: Bool }
+
+pub fn split(text: Str, known: Vocabulary) -> List<Entry> {
+  var entries = List<Entry>(), has_signed_off = false
+  for (number, line) in unwrapped_lines(text) {
+    content = without_numbering(line)
+    words = tokens.split(content)
+    if words.is_empty() { continue }
+    row = pieces.read_pieces(content, known, :list)
+    names_kind = row.any(piece => piece is :kind(_) | :mention(_))
+
+    if not names_kind
+        and starts_with_number(row)
+        and not has_signed_off
+        and edit entries.last() is some(above)
+        and can_be_continued(above) {
+      above.pieces.push(:comma)
+      above.pieces.append(row)
+      above.is_about_documents = true
+      continue
+    }
+
+    is_sign_off = words.all(word => english.sign_offs.has(word.text))
+    has_signed_off = (has_signed_off or is_sign_off) and not names_kind
+    is_prose = has_signed_off or is_opening(line) or is_heading(line)
+    is_about_documents = names_kind or not is_prose
+    entries.push(Entry { line: number, text: line.trim(), pieces: row, is_about_documents })
+  }
+
+  entries
+}
+
+// Returns the lines with their numbers, and mends a range that a line break has cut in two.
+fn unwrapped_lines(text: Str) -> List<(Int, Text)> {
+  var lines = List<(Int, Text)>(), is_cut = false
+  for index, line in text.lines() {
+    if is_cut { lines[lines.size - 1].1.add(" {line}") } else { lines.push((index + 1, line)) }
+    is_cut = tokens.split(line)[..] is [.., first, link]
+      and first.is_number
+      and english.range_words.has(link.text)
+  }
+
+  lines
+}
+
+fn is_opening(line: Str) -> Bool {
+  lower = line.trim().lower_ascii()
+  english.openings.any(opening => lower.starts_with(opening))
+}
+
+fn is_heading(line: Str) -> Bool { line.trim().ends_with(":") }
+
+fn can_be_continued(entry: Entry) -> Bool { entry.is_about_documents or is_heading(entry.text) }
+
+fn starts_with_number(row: [Piece]) -> Bool {
+  row.first() is some(:number(_) | :range(_) | :maybe_range(_, _) | :bad_range(_, _))
+}
+
+const bullets = ascii_set(" \t-*>(")
+
+// Removes the "1." or "b)" in front of a line, which would otherwise count or describe a document.
+fn without_numbering(line: Str) -> Str {
+  rest = line.trim_start_chars(bullets)
+  end = rest.bytes.find_where(byte => not byte.is_digit() and not byte.is_letter()) else return line
+  (label, after) = (rest[..end], rest[end..])
+  is_label = label.size == 1 or (label.size == 2 and label.to_int() is not none)
+  is_marked = after.starts_with(")") or after.starts_with(". ") or after.starts_with(".\t")
+  if is_label and is_marked { after[1..] } else { line }
+}
