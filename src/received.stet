@@ -1,0 +1,44 @@
+// Which of the things in a folder can stand for a document.
+import io
+import system { FsError }
+
+// Only one of these can answer an item of the list. For a link, `stat` describes what it leads to.
+pub type Received { pub readonly path: Text, pub readonly stat: io.Stat }
+  // Empty files and broken links satisfy nothing.
+  claim @stat.kind is :file and @stat.size > 0
+
+// Why something in the folder answers nothing.
+pub type Flaw =
+  | empty
+  | broken_link
+  | link_loop
+  | link_out
+  | link_to_folder
+  | not_a_file
+  | hidden_or_temporary
+  | unreadable(FsError)
+
+pub data Unusable { path: Text, flaw: Flaw }
+
+// `target` is what `path` leads to once links are followed, or none if that's nothing.
+pub fn receive(path: Str, target: io.Stat?) -> Received fails Flaw {
+  claim succeeds == (target is some(found) and found.kind is :file and found.size > 0)
+  claim if succeeds { result.path == path and target == result.stat }
+
+  stat = target else fail Flaw.broken_link
+  if stat.kind is :folder { fail Flaw.link_to_folder }
+  if stat.kind is not :file { fail Flaw.not_a_file }
+  if stat.size <= 0 { fail Flaw.empty }
+  Received { path, stat }
+}
+
+// Whether a program made it, and not the shipper. Such a file is often named after a document, as
+// a Mac's ._invoice.pdf, Word's ~$invoice.docx and a browser's invoice.pdf.part are.
+pub fn is_hidden_or_temporary(path: Str) -> Bool {
+  name = path.split('/').last() else path
+  lower = name.lower_ascii()
+  lower.starts_with(".")
+    or lower.starts_with("~$")
+    or lower is "thumbs.db" | "desktop.ini" | "__macosx"
+    or [".part", ".partial", ".crdownload", ".tmp"].any(ending => lower.ends_with(ending))
+}
