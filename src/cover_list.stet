@@ -45,15 +45,11 @@ pub fn parse(text: Str, known: Vocabulary) -> CoverList {
   list
 }
 
-// A packing list usually bears its invoice's number, so "invoice and packing list 4410" gives both
-// theirs. "Invoice and B/L 77" doesn't.
 fn shares_numbers(clause: Clause, next: Clause) -> Bool {
   next.is_after_and
     and clause.numbers.is_empty()
     and clause.count is none
-    and [clause.meaning?.kind, next.meaning?.kind].all(
-      kind => kind is some("invoice" | "packing list")
-    )
+    and vocabulary.share_numbers(clause.meaning?.kind, next.meaning?.kind)
 }
 
 // A numbered document is one document, however often it's listed.

@@ -8,6 +8,12 @@ pub type Kind = Text
 // Whether one is a special sort of the other, as a house bill of lading is of a bill of lading.
 pub fn are_related(a: Kind, b: Kind) -> Bool { a.ends_with(" {b}") or b.ends_with(" {a}") }
 
+// A packing list usually bears its invoice's number, so "invoice and packing list 4410" gives both
+// theirs. "Invoice and B/L 77" doesn't.
+pub fn share_numbers(a: Kind?, b: Kind?) -> Bool {
+  a != b and [a, b].all(kind => kind is some("invoice" | "packing list"))
+}
+
 pub data Meaning { kind: Kind, is_plural: Bool }
 
 // A phrase's key is its tokens run together, so B/L, b.l. and BL are one abbreviation.

@@ -1,0 +1,133 @@
+// Works out from a file's path which documents it may hold.
+import ./doubts { Doubt }
+import ./pieces { Piece }
+import ./references { Reference }
+import ./sections { Run, Section }
+import ./vocabulary { Kind, Vocabulary }
+
+// One way to take a name.
+pub data Reading { kind: Kind?, reference: Reference?, doubts: List<Doubt> = [] }
+
+// One document in a file, which can answer one item. Its likeliest reading is first.
+pub data Offer { readings: List<Reading> }
+
+pub data Label {
+  offers: List<Offer>,
+  words: List<Text>,  // those of the file's own name that are neither kinds nor fillers
+  folder_words: List<Text>,
+}
+
+// Reads the names in one folder, in the light of one list.
+pub type LabelReader { known: read Vocabulary, listed: Set<Text>, lists_dates: Bool }
+
+pub fn LabelReader.new(known: Vocabulary, listed: [Reference]) -> LabelReader {
+  LabelReader {
+    known,
+    listed: Set.of(listed.map(reference => reference.key)),
+    lists_dates: listed.any(reference => reference.is_like_date()),
+  }
+}
+
+pub fn LabelReader.label(self, path: Str) -> Label {
+  name = @pieces_of(without_extension(path.split('/').last() else path))
+  Label { offers: offers_in(name), words: words_in(name), folder_words: [] }
+}
+
+// A date in a name is only a date, unless the shipper numbers documents that way.
+fn LabelReader.pieces_of(self, name: Str) -> List<Piece> {
+  pieces.read_pieces(name, @known, :name(@listed))
+    .filter(piece => @lists_dates or not (piece is :number(number) and number.is_like_date()))
+}
+
+fn without_extension(name: Str) -> Str {
+  (stem, some(extension)) = name.cut_last('.') else return name
+  is_extension = 2 <= extension.size <= 4 and extension.bytes.count(byte => byte.is_letter()) >= 2
+  if is_extension { stem } else { name }
+}
+
+fn words_in(name: [Piece]) -> List<Text> {
+  name.filter_map(piece => if piece is :word(word) { some(word.text) } else { none })
+}
+
+fn offers_in(name: [Piece]) -> List<Offer> {
+  all = sections.split(name)
+  var offers = List<Offer>(), seen = Set<(Kind?, Text)>()
+  for index, section in all {
+    for offer in offers_of(with_shared_numbers(section, index, all)) {
+      // "Invoice 4410 and 4410" is still one document.
+      first = offer.readings[0]
+      if first.reference is some(reference) {
+        if seen.has((first.kind, reference.key)) { continue }
+        seen.add((first.kind, reference.key))
+      }
+
+      offers.push(offer)
+    }
+  }
+
+  offers
+}
+
+// Gives both kinds in "CI+PL 4410" the number.
+fn with_shared_numbers(section: Section, index: Int, all: [Section]) -> Section {
+  meaning = section.meaning else return section
+  if not section.runs.is_empty() or section.count > 1 { return section }
+  for at in [index + 1, index - 1] {
+    other = all.get(at) else continue
+    run = other.runs[other.main_run() else continue]
+
+    // "Invoices 4410-4416 and packing list" has just one packing list.
+    fits = at > index or meaning.is_plural or run.references.size == 1
+    if fits and vocabulary.share_numbers(meaning.kind, other.meaning?.kind) {
+      return Section { ..section, runs: [Run { ..run, owner: meaning.kind }] }
+    }
+  }
+
+  section
+}
+
+fn offers_of(section: Section) -> List<Offer> {
+  kind = section.meaning?.kind
+  main = section.main_run().map(at => section.runs[at])
+  is_sure = section.is_sure and main?.whole is none and (main is not none or section.count == 1)
+  doubts: List<Doubt> = if is_sure { [] } else { [:maybe_combined] }
+  numbers: List<Reference?> = match main {
+    some(run) => run.references.map(number => some(number))
+    none => List.filled(section.count, none)
+  }
+
+  var offers = numbers.map(reference => Offer { readings: [Reading { kind, reference, doubts }] })
+  offers[0].readings.append(side_readings(section, numbers[0]))
+  offers
+}
+
+// The other things that a name mentions may be what the file really is, but only one of them.
+fn side_readings(section: Section, main_number: Reference?) -> List<Reading> {
+  kind = section.meaning?.kind
+  var readings = List<Reading>()
+  for at, run in section.runs {
+    if run.whole is some(reference) {
+      readings.push(Reading { kind, reference, doubts: [:side_number] })
+    }
+
+    for reference in run.references {
+      if at != section.main_run() {
+        readings.push(Reading { kind, reference, doubts: [:side_number] })
+      }
+
+      if run.owner is some(owner)
+          and owner != kind
+          and (kind is none or section.side_kinds.has(owner)) {
+        readings.push(Reading { kind: owner, reference, doubts: [:side_kind] })
+      }
+    }
+  }
+
+  for side_kind in section.side_kinds {
+    if section.runs.all(run => run.owner != side_kind) {
+      readings.push(Reading { kind: side_kind, reference: main_number, doubts: [:side_kind] })
+    }
+  }
+
+  readings
+}

@@ -1,0 +1,58 @@
+fn shown(reading: Reading) -> Text {
+  number = if reading.reference is some(reference) { " {reference.key}" } else { "" }
+  "{reading.kind else "*"}{number}{if reading.doubts.is_empty() { "" } else { "?" }}"
+}
+
+// Documents are separated by +, and the readings of one document by |.
+fn holds(path: Str, listed: [Text] = []) -> Text {
+  known = Vocabulary.built_in()
+  reader = LabelReader(known, listed.map(key => Reference { key, typed: key }))
+  offers = reader.label(path).offers
+  offers.map(offer => offer.readings.map(reading => shown(reading)).join(" | ")).join(" + ")
+}
+
+test "a name that gives one document" {
+  name = each(
+    "INV_4410.pdf",
+    "4410-invoice.PDF",
+    "Smith & Sons invioce no 4410 (signed) 2027-01-08.pdf",
+    "20270108_inv.4410",
+    "invoice 4410 and 4410.pdf",
+  )
+  expect holds(name) == "invoice 4410"
+  expect holds("packing list for invoice 4410.pdf") == "packing list 4410"
+  expect holds("scan0001.pdf") == "*"
+  expect holds("invoice 20270108.pdf", ["20270109"]) == "invoice 20270108"
+}
+
+test "a name that says it holds several" {
+  name = each(
+    "inv 4410-4412.pdf",
+    "invoices_4410_to_12.pdf",
+    "inv_4410_4411_4412.pdf",
+    "INV4410 INV4411 INV4412.pdf",
+    "inv 4410, 4411 & inv 4412.pdf",
+    "4410-4412 invoices.pdf",
+    "invoices 4410-4413 without 4413.pdf",
+  )
+  expect holds(name) == "invoice 4410 + invoice 4411 + invoice 4412"
+  expect holds(each("CI+PL 4410.pdf", "invoice 4410 with packing list.pdf"))
+    == "invoice 4410 + packing list 4410"
+  expect holds("inv 4410-4411 and PL.pdf") == "invoice 4410 + invoice 4411 + packing list"
+}
+
+test "a name that doesn't say so is one document, whatever else it mentions" {
+  expect holds("invoices.pdf") == "invoice"
+  expect holds(each("invoice 4410 9000.pdf", "job 9000 invoice 4410.pdf"))
+    == "invoice 4410 | invoice 9000?"
+  expect holds("invoice 4411 replaces 4412.pdf") == "invoice 4411 | invoice 4412?"
+  expect holds("invoice 4410 PO 77.pdf") == "invoice 4410 | invoice 77? | purchase order 77?"
+  expect holds("payment for invoice 4410.pdf") == "* 4410 | invoice 4410?"
+  expect holds("invoices 4410 to 44160.pdf") == "invoice 4410 | invoice 44160?"
+}
+
+test "a name that only hints at several" {
+  expect holds("CI_PL_4410.pdf") == "invoice 4410 + packing list 4410?"
+  expect holds("2 packing lists.pdf") == "packing list? + packing list?"
+  expect holds("inv 4410-11.pdf") == "invoice 4410? | invoice 4410-11? + invoice 4411?"
+}
