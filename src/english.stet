@@ -28,6 +28,12 @@ pub const openings: List<Text> = [
 // A line of nothing but these is followed by a signature.
 pub const sign_offs = set_of("best kind regards rgds yours sincerely many thanks thank you cheers")
 
+// A file that's marked with one of these may not be the whole, valid document.
+pub const warnings: List<Text> = [
+  "draft", "drafts", "void", "cancelled", "canceled", "superseded", "template", "page", "pg",
+  "part",
+]
+
 // A number may be run together with one of these, which is no part of it.
 pub const number_signs = set_of("no nos nr num ref")
 

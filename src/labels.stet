@@ -1,5 +1,6 @@
 // Works out from a file's path which documents it may hold.
 import ./doubts { Doubt }
+import ./english
 import ./pieces { Piece }
 import ./references { Reference }
 import ./sections { Run, Section }
@@ -13,8 +14,9 @@ pub data Offer { readings: List<Reading> }
 
 pub data Label {
   offers: List<Offer>,
-  words: List<Text>,  // those of the file's own name that are neither kinds nor fillers
-  folder_words: List<Text>,
+  words: List<Text>,        // those of the file's own name that are neither kinds nor fillers
+  folder_words: Set<Text>,  // the same for the folders above it, and the keys of their numbers
+  warnings: List<Text>,     // any words in the path that warn against the file, such as "draft"
 }
 
 // Reads the names in one folder, in the light of one list.
@@ -29,8 +31,70 @@ pub fn LabelReader.new(known: Vocabulary, listed: [Reference]) -> LabelReader {
 }
 
 pub fn LabelReader.label(self, path: Str) -> Label {
-  name = @pieces_of(without_extension(path.split('/').last() else path))
-  Label { offers: offers_in(name), words: words_in(name), folder_words: [] }
+  parts = path.split('/').list()
+  name = @pieces_of(without_extension(parts[parts.size - 1]))
+  var folders = Folders {}
+  for folder in parts[..parts.size - 1] { folders.enter(@pieces_of(folder)) }
+
+  words = words_in(name)
+  names_kind = name.any(piece => piece is :kind(_) | :mention(_))
+  offers = offers_in(name).map(offer => {
+    var readings = folders.with_number(offer.readings[0]) + offer.readings[1..]
+    if not names_kind {
+      has_own_words = words.any(word => word.size > 1) and offer.readings[0].reference is none
+      readings = readings.flat_map(reading => folders.with_kind(reading, has_own_words))
+    }
+
+    Offer { readings }
+  })
+
+  warnings = english.warnings.filter(word => words.has(word) or folders.words.has(word))
+  Label { offers, words, folder_words: folders.words, warnings }
+}
+
+// What the folders above a file say. They fill in what its name leaves out, with the nearest one
+// winning, but they never make one file into several documents.
+data Folders { kinds: List<Kind> = [], number: Reference? = none, words: Set<Text> = Set() }
+
+fn Folders.enter(edit self, name: [Piece]) {
+  var kinds = List<Kind>()
+  for piece in name {
+    if piece is :kind(meaning) { kinds.push_unique(meaning.kind) }
+  }
+
+  numbers = name.flat_map(piece => sections.numbers_in(piece))
+  if not kinds.is_empty() { @kinds = kinds }
+  if numbers.any(number => not sections.is_like_counter(number)) or numbers.size == 1 {
+    @number = if numbers.size == 1 { some(numbers[0]) } else { none }
+  }
+
+  @words.extend(words_in(name) + numbers.map(number => number.key))
+}
+
+// The folder's number may be the shipment's, and a name's short number may only put the files in
+// order. So such a file can also be read as having no number.
+fn Folders.with_number(self, reading: Reading) -> List<Reading> {
+  var readings: List<Reading> = [reading]
+  if reading.reference is some(own) and not sections.is_like_counter(own) { return readings }
+  if reading.reference is not none { readings.push(Reading { ..reading, reference: none }) }
+  if @number is some(reference) {
+    extra: List<Doubt> = if reading.reference is none { [] } else { [:side_number] }
+    readings.push(Reading { ..reading, reference, doubts: reading.doubts + extra })
+  }
+
+  readings
+}
+
+// Invoices/4410.pdf and Invoices/scan1.pdf are invoices, but Invoices/terms.pdf may not be.
+fn Folders.with_kind(self, reading: Reading, has_own_words: Bool) -> List<Reading> {
+  if @kinds.is_empty() { return [reading] }
+  var doubts = copy reading.doubts
+  if @kinds.size > 1 { doubts.push(:side_kind) }
+  if has_own_words { doubts.push(:only_folder) }
+
+  // A name with words of its own may be a kind that only the list knows.
+  unchanged: List<Reading> = if has_own_words { [reading] } else { [] }
+  @kinds.map(kind => Reading { ..reading, kind, doubts }) + unchanged
 }
 
 // A date in a name is only a date, unless the shipper numbers documents that way.

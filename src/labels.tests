@@ -56,3 +56,22 @@ test "a name that only hints at several" {
   expect holds("2 packing lists.pdf") == "packing list? + packing list?"
   expect holds("inv 4410-11.pdf") == "invoice 4410? | invoice 4410-11? + invoice 4411?"
 }
+
+test "folders fill in what a name leaves out" {
+  expect holds("Invoices/4410.pdf") == "invoice 4410"
+  expect holds(each("4410/invoice.pdf", "Invoice 4410/scan 1.pdf", "Invoices/4410/IMG_0007.jpg"))
+    == "invoice | invoice 4410"
+  expect holds("Invoices/Packing lists/77001.pdf") == "packing list 77001"
+  expect holds("Invoice 4410/1.pdf") == "invoice 1 | invoice | invoice 4410?"
+}
+
+test "a name outranks its folders" {
+  expect holds("Invoice 4410/PL 4411.pdf") == "packing list 4411"
+  expect holds("Invoices/terms.pdf") == "invoice? | *"
+  expect holds("Invoices/payment for invoice 4410.pdf") == "* 4410 | invoice 4410?"
+}
+
+test "a folder's name never makes a file into several documents" {
+  expect holds("Invoices 4410-4416/scan.pdf") == "invoice"
+  expect holds("Invoices and PLs/4410.pdf") == "invoice 4410? | packing list 4410?"
+}

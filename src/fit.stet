@@ -1,0 +1,144 @@
+// Judges how well one document in a file answers one item of the list.
+import ./cover_list { Expected }
+import ./doubts { Doubt }
+import ./labels { Label, Offer, Reading }
+import ./references { Reference }
+import ./slips
+import ./vocabulary
+
+pub type Fit {
+  pub readonly wanted: Reference?,  // the list's number
+  pub readonly found: Reference?,   // the number in the file's path
+  pub readonly doubts: List<Doubt>,
+  shared_words: Size,
+}
+  // A match is only confirmed if the file has exactly the number that the list gives.
+  claim if @doubts.is_empty() and @wanted is some(number) {
+    @found is some(other) and other.key == number.key
+  }
+
+pub fn Fit.is_confirmed(self) -> Bool { @doubts.is_empty() }
+
+// Returns none if the offer can't be that document.
+pub fn best(item: Expected, offer: Offer, label: Label) -> Fit? {
+  claim if result is some(fit) { fit.wanted == item.reference }
+  claim if result is some(fit) {
+    offer.readings.any(reading => reading.reference == fit.found)
+  }
+
+  var chosen: Fit? = none
+  for reading in offer.readings {
+    fit = judge(item, reading, label) else continue
+    if chosen is some(other) and other.rank() >= fit.rank() { continue }
+    chosen = fit
+  }
+
+  chosen
+}
+
+fn Fit.rank(self) -> (Bool, Int) { (@is_confirmed(), @score()) }
+
+fn judge(item: Expected, reading: Reading, label: Label) -> Fit? {
+  claim if result is some(fit) {
+    fit.wanted == item.reference and fit.found == reading.reference
+  }
+
+  of_kind = try kind_doubts(item, reading, label)
+  of_number = try number_doubts(item.reference, reading.reference)
+  Fit {
+    wanted: item.reference,
+    found: reading.reference,
+    doubts: of_number + of_kind + reading.doubts + word_doubts(item, label),
+    shared_words: shared_words(item, reading, label),
+  }
+}
+
+fn number_doubts(wanted: Reference?, found: Reference?) -> List<Doubt>? {
+  number = wanted else return []
+  other = found else return [:no_number]
+  if number.key == other.key { return [] }
+  [:number_differs(other.typed, try number.difference(other))]
+}
+
+fn kind_doubts(item: Expected, reading: Reading, label: Label) -> List<Doubt>? {
+  wanted = item.kind else return unknown_kind_doubts(item, reading, label)
+  found = reading.kind else {
+    // Only its number can tie such a file to the item.
+    return if item.reference is none or reading.reference is none { none } else { [:no_kind] }
+  }
+
+  if wanted == found { return [] }
+  if vocabulary.are_related(wanted, found) { [:other_kind(found)] } else { none }
+}
+
+// A kind that the desk doesn't know is recognized by its words, or by its number.
+fn unknown_kind_doubts(item: Expected, reading: Reading, label: Label) -> List<Doubt>? {
+  has_numbers = item.reference is not none and reading.reference is not none
+  if item.words.is_empty() {
+    return if has_numbers { [] } else { none }
+  }
+
+  has_most_words = 2 * item.words.count(word => mentions(label, word)) > item.words.size
+  match reading.kind {
+    some(found) => if has_most_words { [:other_kind(found)] } else { none }
+    none => if has_most_words or has_numbers { [] } else { none }
+  }
+}
+
+fn word_doubts(item: Expected, label: Label) -> List<Doubt> {
+  var doubts = List<Doubt>()
+
+  // A kind and a number are enough to tell a document by. Without both, the other words matter.
+  if item.kind is none or item.reference is none {
+    for word in item.words {
+      if not mentions(label, word) { doubts.push(:word_missing(word)) }
+    }
+  }
+
+  for word in label.warnings {
+    if not item.words.has(word) { doubts.push(:warning_word(word)) }
+  }
+
+  doubts
+}
+
+fn mentions(label: Label, word: Str) -> Bool {
+  label.folder_words.has(word) or label.words.any(other => is_same_word(word, other))
+}
+
+// Allows for a slip, a plural, or a word that's cut short, as "cert" is.
+fn is_same_word(a: Str, b: Str) -> Bool {
+  a == b
+    or slips.is_misspelling(a, b)
+    or (min(a.size, b.size) >= 4 and (a.starts_with(b) or b.starts_with(a)))
+}
+
+// Counts the small signs that settle a tie, such as which of two packing lists is Hamburg's.
+fn shared_words(item: Expected, reading: Reading, label: Label) -> Size {
+  is_in_folder = item.reference is some(number) and label.folder_words.has(number.key)
+  is_same_ordinal = item.ordinal is some(ordinal) and reading.reference?.key == "{ordinal}"
+  item.words.count(word => mentions(label, word)) + [is_in_folder, is_same_ordinal].count(it => it)
+}
+
+pub const max_score = 4000
+
+// Says how good a match is beside others. One with the exact number outweighs two without, and each
+// doubt outweighs all the small signs.
+pub fn Fit.score(self) -> Int {
+  claim 1 <= result <= max_score
+
+  has_exact_number = @wanted is some(number) and @found?.key == number.key
+  base = if has_exact_number { 3000 } else { 1000 }
+  base - min(@doubts.sum(doubt => Int(penalty(doubt))), 900) + min(@shared_words, 9)
+}
+
+fn penalty(doubt: Doubt) -> u8 {
+  match doubt {
+    :number_differs(_, :written_differently) => 30
+    :number_differs(_, :swapped_digits) => 40
+    :no_number => 120
+    :number_differs(_, :one_character) => 140
+    :side_number | :side_kind | :maybe_combined | :word_missing(_) | :warning_word(_) => 50
+    :no_kind | :other_kind(_) | :only_folder => 110
+  }
+}

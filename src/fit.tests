@@ -1,0 +1,62 @@
+import ./labels { LabelReader }
+import ./vocabulary { Vocabulary }
+
+fn fit_of(line: Str, path: Str) -> Fit? {
+  known = Vocabulary.built_in()
+  item = cover_list.parse(line, known).expected[0]
+  label = LabelReader(known, [item].filter_map(each => each.reference)).label(path)
+  best(item, label.offers[0], label)
+}
+
+fn doubts_of(line: Str, path: Str) -> List<Doubt>? { fit_of(line, path)?.doubts }
+
+fn score_of(line: Str, path: Str) -> Int { (fit_of(line, path) else panic("no match")).score() }
+
+test "the same kind and number confirm a match" {
+  path = each("INV_4410.pdf", "invioce 4410.pdf", "Invoices/4410.pdf", "4410/ci.pdf")
+  expect doubts_of(each("invoice 4410", "Acme inv. 4410", "4410"), path) == []
+  expect doubts_of("inv 2027/0041", "inv_2027_0041.pdf") == []
+  expect doubts_of("packing list", each("PL.pdf", "PL 77.pdf", "Packing/scan 2.pdf")) == []
+}
+
+test "a differing number is doubtful, or no match at all" {
+  expect doubts_of("invoice 4413", "inv 4431.pdf") == [:number_differs("4431", :swapped_digits)]
+  expect doubts_of("invoice 4413", "inv 04413.pdf")
+    == [:number_differs("04413", :written_differently)]
+  expect doubts_of("invoice ABC-4413", "inv XYZ-4413.pdf")
+    == [:number_differs("XYZ-4413", :written_differently)]
+  expect doubts_of("invoice 4413", "4413/inv 4414.pdf") == [:number_differs("4414", :one_character)]
+  expect doubts_of("invoice 4413", "inv 9000.pdf") is none
+}
+
+test "a name that leaves something out is doubtful" {
+  expect doubts_of("invoice 4410", each("invoice.pdf", "job 8841/invoice.pdf")) == [:no_number]
+  expect doubts_of("invoice 4410", "4410.pdf") == [:no_kind]
+  expect doubts_of("packing list for Hamburg", "PL.pdf") == [:word_missing("hamburg")]
+  expect doubts_of(each("invoice 4410", "invoice", "two"), "scan.pdf") is none
+}
+
+test "another kind is no match, unless it's related" {
+  expect doubts_of("invoice 4410", "PL 4410.pdf") is none
+  expect doubts_of("B/L 77", "HBL 77.pdf") == [:other_kind("house bill of lading")]
+}
+
+test "a draft or a single page is doubtful" {
+  expect doubts_of("B/L 77", each("BL 77 draft.pdf", "Draft/BL 77.pdf")) == [:warning_word("draft")]
+  expect doubts_of("draft B/L 77", "BL 77 draft.pdf") == []
+  expect doubts_of("packing list", "PL page 2.jpg") == [:warning_word("page")]
+}
+
+test "an unknown kind is matched by its words" {
+  expect doubts_of("radiation certificate", each("Radiation_Cert.pdf", "radiaton certificate.pdf"))
+    == []
+  expect doubts_of("radiation certificate", "halal certificate.pdf") is none
+  expect doubts_of("permit 5501", "5501.pdf") == [:word_missing("permit")]
+  expect doubts_of("permit 5501", "invoice 5501.pdf") is none
+}
+
+test "likelier slips score higher" {
+  paths = ["4413.pdf", "inv 4431.pdf", "Invoices 4410-4416/scan.pdf", "inv.pdf", "inv 4414.pdf"]
+  scores = paths.map(path => score_of("invoice 4413", path))
+  for i in 1..scores.size { expect scores[i - 1] > scores[i] }
+}
