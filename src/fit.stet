@@ -1,4 +1,5 @@
 // Judges how well one document in a file answers one item of the list.
+import ./assignment { Score }
 import ./cover_list { Expected }
 import ./doubts { Doubt }
 import ./labels { Label, Offer, Reading }
@@ -120,13 +121,9 @@ fn shared_words(item: Expected, reading: Reading, label: Label) -> Size {
   item.words.count(word => mentions(label, word)) + [is_in_folder, is_same_ordinal].count(it => it)
 }
 
-pub const max_score = 4000
-
 // Says how good a match is beside others. One with the exact number outweighs two without, and each
 // doubt outweighs all the small signs.
-pub fn Fit.score(self) -> Int {
-  claim 1 <= result <= max_score
-
+pub fn Fit.score(self) -> Score {
   has_exact_number = @wanted is some(number) and @found?.key == number.key
   base = if has_exact_number { 3000 } else { 1000 }
   base - min(@doubts.sum(doubt => Int(penalty(doubt))), 900) + min(@shared_words, 9)

@@ -1,0 +1,72 @@
+// Finds the best overall way to pair the items of the list with the documents in the files.
+import graph
+
+pub const max_score = 4000
+pub type Score = Int where 1 <= it <= max_score
+
+// A pair that could be made.
+pub data Candidate { item: Size, offer: Size, is_confirmed: Bool, score: Score }
+
+// Returns each item's position in `candidates`, or none if nothing answers it. The pairing has as
+// many confirmed pairs as possible, and then the highest total score.
+pub fn assign(item_count: Size, offer_count: Size, candidates: [Candidate]) -> List<Size?> {
+  claim result.size == item_count
+  claim every item, choice in result {
+    if choice is some(at) { at < candidates.size and candidates[at].item == item }
+  }
+
+  // No document in a file answers two items.
+  claim every a, first in result {
+    every b, second in result {
+      if a != b and first is some(x) and second is some(y) {
+        candidates[x].offer != candidates[y].offer
+      }
+    }
+  }
+
+  var choices: List<Size?> = List.filled(item_count, none)
+  var is_taken = List.filled(offer_count, false)
+  for at in cheapest_flow(item_count, offer_count, candidates) {
+    candidate = candidates[at]
+    if is_taken[candidate.offer] { panic("the flow used an offer twice") }
+    is_taken[candidate.offer] = true
+    choices[candidate.item] = at
+  }
+
+  choices
+}
+
+// Sends one unit from each item to the sink, either through an offer or, at the highest cost,
+// directly. Returns the positions of the candidates that carry one.
+fn cheapest_flow(item_count: Size, offer_count: Size, candidates: [Candidate]) -> List<Size> {
+  // One more confirmed pair is worth more than all the scores together.
+  confirmed_bonus = max_score * min(item_count, offer_count) + 1
+  unanswered_cost = confirmed_bonus + max_score
+  (source, sink) = (item_count + offer_count, item_count + offer_count + 1)
+
+  var edges = List<(Int, Int)>(), costs = List<u32>()
+  for candidate in candidates {
+    gain = candidate.score + if candidate.is_confirmed { confirmed_bonus } else { 0 }
+    edges.push((candidate.item, item_count + candidate.offer))
+    costs.push(u32(unanswered_cost - gain))
+  }
+
+  for item in 0..item_count {
+    edges.extend([(source, item), (item, sink)])
+    costs.extend([0, u32(unanswered_cost)])
+  }
+
+  for offer in 0..offer_count {
+    edges.push((item_count + offer, sink))
+    costs.push(0)
+  }
+
+  network = graph.Network.from_edges(sink + 1, edges) else panic("over a billion candidates")
+  flow = network.min_cost_flow(source, sink, List.filled(edges.size, u32(1)), costs, item_count)
+  var used = List<Size>()
+  for at in 0..candidates.size {
+    if flow.edge_flows[at] > 0 { used.push(at) }
+  }
+
+  used
+}
