@@ -12,6 +12,13 @@ pub data Reading { kind: Kind?, reference: Reference?, doubts: List<Doubt> = [] 
 // One document in a file, which can answer one item. Its likeliest reading is first.
 pub data Offer { readings: List<Reading> }
 
+pub fn Offer.is_sure(self) -> Bool { @readings[0].doubts.is_empty() }
+
+pub fn Offer.title(self) -> Text {
+  kind = @readings[0].kind else "document"
+  if @readings[0].reference is some(number) { "{kind} {number.typed}" } else { kind }
+}
+
 pub data Label {
   offers: List<Offer>,
   words: List<Text>,        // those of the file's own name that are neither kinds nor fillers

@@ -1,0 +1,49 @@
+import system { FakeDisk }
+import ./folder
+
+fn findings_for(list: Str, paths: [Text]) -> Findings {
+  var disk = FakeDisk.new()
+  for path in paths { disk.files["box/{path}"] = ['x'] }
+  files = with Fs, Disk, FileInfo, FileControl = take disk { folder.scan("box", []).files }
+  known = Vocabulary.built_in()
+  compare(cover_list.parse(list, known).expected, files, known)
+}
+
+// Gives each item's file, with a ? if it's doubtful, or a - if there's none.
+fn answers(list: Str, paths: [Text]) -> Text {
+  shown = findings_for(list, paths).outcomes.map(outcome => {
+    "{outcome.answer?.file.path else "-"}{if outcome.status() is :doubtful { "?" } else { "" }}"
+  })
+
+  shown.join(", ")
+}
+
+test "a file goes to the item with its number, and not to an earlier one that it resembles" {
+  expect answers("inv 4410, 4401", ["inv 4401"]) == "-, inv 4401"
+  expect answers("inv 4410, 4401", ["inv 4401", "inv 4402"]) == "-, inv 4401"
+  expect answers("an invoice\ninvoice 4410", ["inv 4410"]) == "-, inv 4410"
+  expect answers("an invoice\ninvoice 4410", ["inv 4410", "inv 9000"]) == "inv 9000, inv 4410"
+}
+
+test "a swapped number goes to the item that it's a swap of" {
+  expect answers("invoices 4411 to 4413", ["inv 4411", "inv 4431"]) == "inv 4411, -, inv 4431?"
+}
+
+test "one file answers several items only when its name says so" {
+  expect answers("inv 4410-4412", ["inv 4410-4411"]) == "inv 4410-4411, inv 4410-4411, -"
+  expect answers("inv 4410-4411", ["invoices"]) == "invoices?, -"
+  expect answers("two packing lists", ["packing lists"]) == "packing lists, -"
+  expect answers("inv 4410\nPL 4410", ["4410"]) == "4410?, -"
+  expect answers("inv 4410\nPL", ["PL for invoice 4410"]) == "-, PL for invoice 4410"
+}
+
+test "small signs settle a tie" {
+  expect answers("PL Hamburg\nPL Oslo", ["PL Oslo"]) == "-, PL Oslo"
+  expect answers("3 packing lists", ["PL 2 of 3"]) == "-, PL 2 of 3, -"
+  expect answers("inv 10 (Acme), 10 (Bolt)", ["Bolt/inv 10"]) == "-, Bolt/inv 10"
+}
+
+test "extras are unused files, and the unlisted documents in combined ones" {
+  expect findings_for("inv 4410-4411", ["inv 4410-4412", "menu"]).extras
+    == [Extra { path: "inv 4410-4412", unlisted: ["invoice 4412"] }, Extra { path: "menu" }]
+}
