@@ -27,18 +27,16 @@ pub data CoverList { expected: List<Expected> = [], remarks: List<Remark> = [] }
 pub fn parse(text: Str, known: Vocabulary) -> CoverList {
   var list = CoverList {}
   for entry in entries.split(text, known) {
-    found = if entry.is_about_documents { clauses.split(entry.pieces) } else { [] }
+    var found = if entry.is_about_documents { clauses.split(entry.pieces) } else { [] }
     if found.is_empty() {
       list.remark(entry.line, "\"{entry.text}\" isn't read as a document")
     }
 
-    for index, clause in found {
-      if found.get(index + 1) is some(next) and shares_numbers(clause, next) {
-        list.add_clause(Clause { ..clause, numbers: next.numbers }, entry.line)
-      } else {
-        list.add_clause(clause, entry.line)
-      }
+    for at in 1..found.size {
+      if shares_numbers(found[at - 1], found[at]) { found[at - 1].numbers = copy found[at].numbers }
     }
+
+    for clause in found { list.add_clause(clause, entry.line) }
   }
 
   list.remove_repeats()

@@ -18,6 +18,19 @@ pub type Flaw =
   | hidden_or_temporary
   | unreadable(FsError)
 
+pub fn Flaw.explanation(self) -> Text {
+  match self {
+    :empty => "it's empty"
+    :broken_link => "it's a broken link"
+    :link_loop => "it's a link that goes round in a loop"
+    :link_out => "it's a link to somewhere outside the folder"
+    :link_to_folder => "it's a link to a folder"
+    :not_a_file => "it isn't a regular file"
+    :hidden_or_temporary => "it's hidden or temporary"
+    :unreadable(reason) => "it can't be read: {reason}"
+  }
+}
+
 pub data Unusable { path: Text, flaw: Flaw }
 
 // `target` is what `path` leads to once links are followed, or none if that's nothing.

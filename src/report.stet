@@ -1,0 +1,69 @@
+// Writes up the findings for the clerk.
+import printf
+import unicode
+import ./cover_list { Remark }
+import ./findings { Extra, Findings, Outcome }
+import ./received { Unusable }
+
+pub data Report {
+  confirmed: List<Outcome>,
+  doubtful: List<Outcome>,
+  missing: List<Outcome>,
+  extras: List<Extra>,
+  unusable: List<Unusable>,
+  remarks: List<Remark>,
+}
+
+pub fn Report.new(found: Findings, unusable: [Unusable], remarks: [Remark]) -> Report {
+  Report {
+    confirmed: found.outcomes.filter(outcome => outcome.status() is :confirmed),
+    doubtful: found.outcomes.filter(outcome => outcome.status() is :doubtful),
+    missing: found.outcomes.filter(outcome => outcome.status() is :missing),
+    extras: found.extras,
+    unusable,
+    remarks,
+  }
+}
+
+// Whether the clerk has nothing to check and nothing to request.
+pub fn Report.is_all_clear(self) -> Bool {
+  @doubtful.is_empty() and @missing.is_empty() and not @remarks.any(remark => remark.is_serious)
+}
+
+pub fn Report.full_text(self) -> Text {
+  total = @confirmed.size + @doubtful.size + @missing.size
+  sections = [
+    "{total} expected: {@confirmed.size} confirmed, {@doubtful.size} doubtful, {@missing.size} to request\n",
+    section("Confirmed", @confirmed.flat_map(outcome => outcome_rows(outcome))),
+    section("Doubtful", @doubtful.flat_map(outcome => outcome_rows(outcome))),
+    section("Extras", @extras.map(extra => extra_row(extra))),
+    section("Unusable", @unusable.map(each => [each.path, each.flaw.explanation()])),
+    section("About the list", @remarks.map(remark => remark_row(remark))),
+    section("To request", @missing.flat_map(outcome => outcome_rows(outcome))),
+  ]
+  sections.filter(text => not text.is_empty()).join("\n")
+}
+
+// Names come from the shipper, so nothing in one may start a line or steer the terminal.
+fn section(heading: Str, rows: [List<Text>]) -> Text {
+  if rows.is_empty() { return "" }
+  cells = rows.map(row => row.map(cell => printf.replace_control_chars(cell)))
+  lines = unicode.format_table(cells, []).lines().map(line => "  {line}\n")
+  "{heading}\n{lines.join("")}"
+}
+
+fn outcome_rows(outcome: Outcome) -> List<List<Text>> {
+  answer = outcome.answer else return [[outcome.item.title]]
+  var rows: List<List<Text>> = [[outcome.item.title, answer.file.path]]
+  for doubt in answer.fit.doubts { rows.push(["", "- {doubt.explanation()}"]) }
+  rows
+}
+
+fn extra_row(extra: Extra) -> List<Text> {
+  if extra.unlisted.is_empty() { return [extra.path] }
+  [extra.path, "also holds {extra.unlisted.join(", ")}"]
+}
+
+fn remark_row(remark: Remark) -> List<Text> {
+  ["line {remark.line}: {if remark.is_serious { "CHECK: " } else { "" }}{remark.text}"]
+}
