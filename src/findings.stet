@@ -21,16 +21,57 @@ pub fn Outcome.status(self) -> Status {
   if answer.fit.is_confirmed() { :confirmed } else { :doubtful }
 }
 
-// A file that answers nothing, or a combined one with documents that the list doesn't have.
-pub data Extra { path: Text, unlisted: List<Text> = [] }
+pub data Extra { path: Text, reason: ExtraReason = :unused }
+
+pub type ExtraReason =
+  | unused
+  | also_holds(List<Text>)  // a combined file, with the titles of the documents that aren't listed
+  | same_file_as(Text)
 
 pub data Findings { outcomes: List<Outcome>, extras: List<Extra> }
 
 pub fn compare(items: [Expected], files: [Received], known: Vocabulary) -> Findings {
   reader = LabelReader(known, items.filter_map(item => item.reference))
   names = files.map(file => reader.label(file.path))
-  outcomes = match_up(items, files, names)
-  Findings { outcomes, extras: extras(outcomes, files, names) }
+  chosen = best_names(items, files, names)
+  distinct = chosen.values().map(at => files[at])
+  distinct_names = chosen.values().map(at => names[at])
+  outcomes = match_up(items, distinct, distinct_names)
+
+  var unmatched = extras(outcomes, distinct, distinct_names)
+  for at, file in files {
+    best = chosen.get(file.identity()) else panic("every file has a best name")
+    if best != at {
+      unmatched.push(Extra { path: file.path, reason: :same_file_as(files[best].path) })
+    }
+  }
+
+  Findings { outcomes, extras: unmatched.sorted_by(extra => extra.path[..]) }
+}
+
+// Links give one file several names, but it's still one file. So it goes by the name that suits the
+// list best, or in a tie by its real one. Returns that name's position for each file's identity.
+fn best_names(items: [Expected], files: [Received], names: [Label]) -> Map<(Int, Int), Size> {
+  var chosen = Map<(Int, Int), Size>()
+  for at, file in files {
+    if chosen.get(file.identity()) is some(rival) {
+      rank = (worth(names[at], items), not file.is_link)
+      if rank <= (worth(names[rival], items), not files[rival].is_link) { continue }
+    }
+
+    chosen[file.identity()] = at
+  }
+
+  chosen
+}
+
+// Returns how many documents a name would confirm if it had no competition, and their total score.
+fn worth(label: Label, items: [Expected]) -> (Int, Int) {
+  fits = label.offers.filter_map(offer => {
+    items.filter_map(item => fit.best(item, offer, label)).max_by(each => each.rank())
+  })
+
+  (fits.count(each => each.is_confirmed()), fits.sum(each => Int(each.score())))
 }
 
 fn match_up(items: [Expected], files: [Received], names: [Label]) -> List<Outcome> {
@@ -88,7 +129,7 @@ fn extras(outcomes: [Outcome], files: [Received], names: [Label]) -> List<Extra>
     if not is_used {
       found.push(Extra { path: files[file].path })
     } else if not unlisted.is_empty() {
-      found.push(Extra { path: files[file].path, unlisted })
+      found.push(Extra { path: files[file].path, reason: :also_holds(unlisted) })
     }
   }
 

@@ -1,3 +1,4 @@
+import file_details
 import system { FakeDisk }
 import ./folder
 
@@ -44,6 +45,27 @@ test "small signs settle a tie" {
 }
 
 test "extras are unused files, and the unlisted documents in combined ones" {
-  expect findings_for("inv 4410-4411", ["inv 4410-4412", "menu"]).extras
-    == [Extra { path: "inv 4410-4412", unlisted: ["invoice 4412"] }, Extra { path: "menu" }]
+  expect findings_for("inv 4410-4411", ["inv 4410-4412", "menu"]).extras == [
+    Extra { path: "inv 4410-4412", reason: :also_holds(["invoice 4412"]) },
+    Extra { path: "menu" },
+  ]
+}
+
+test "a file with several names is one file, and goes by the most useful"
+    with Fs, Disk, FileInfo, FileControl = FakeDisk.new() {
+  Fs.files["box/PL b"] = ['x']
+  Fs.files["box/scan"] = ['x']
+  file_details.make_symlink("PL b", "box/PL a")
+  file_details.make_hard_link("box/PL b", "box/PL c")
+  file_details.make_symlink("scan", "box/inv 7")
+
+  known = Vocabulary.built_in()
+  items = cover_list.parse("inv 7, 2 PLs", known).expected
+  found = compare(items, folder.scan("box", []).files, known)
+  expect found.outcomes.map(outcome => outcome.answer?.file.path else "-") == ["inv 7", "PL b", "-"]
+  expect found.extras == [
+    Extra { path: "PL a", reason: :same_file_as("PL b") },
+    Extra { path: "PL c", reason: :same_file_as("PL b") },
+    Extra { path: "scan", reason: :same_file_as("inv 7") },
+  ]
 }

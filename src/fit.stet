@@ -37,7 +37,7 @@ pub fn best(item: Expected, offer: Offer, label: Label) -> Fit? {
   chosen
 }
 
-fn Fit.rank(self) -> (Bool, Int) { (@is_confirmed(), @score()) }
+pub fn Fit.rank(self) -> (Bool, Int) { (@is_confirmed(), @score()) }
 
 fn judge(item: Expected, reading: Reading, label: Label) -> Fit? {
   claim if result is some(fit) {

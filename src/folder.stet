@@ -32,8 +32,9 @@ pub fn scan(top: Path, ignored: [io.Stat]) -> Contents {
 }
 
 fn examine(entry: io.WalkEntry) -> Received fails Flaw {
-  target = if entry.stat.kind is :link { follow(entry.path) } else { some(entry.stat) }
-  file = received.receive(entry.name, target)
+  is_link = entry.stat.kind is :link
+  target = if is_link { follow(entry.path) } else { some(entry.stat) }
+  file = received.receive(entry.name, target, is_link)
   _ = file_details.open_regular_file(entry.path) catch e { fail Flaw.unreadable(e.reason) }
   file
 }

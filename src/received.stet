@@ -3,9 +3,16 @@ import io
 import system { FsError }
 
 // Only one of these can answer an item of the list. For a link, `stat` describes what it leads to.
-pub type Received { pub readonly path: Text, pub readonly stat: io.Stat }
+pub type Received {
+  pub readonly path: Text,
+  pub readonly stat: io.Stat,
+  pub readonly is_link: Bool,
+}
   // Empty files and broken links satisfy nothing.
   claim @stat.kind is :file and @stat.size > 0
+
+// It's the same for every name of one file.
+pub fn Received.identity(self) -> (Int, Int) { (@stat.device, @stat.inode) }
 
 // Why something in the folder answers nothing.
 pub type Flaw =
@@ -34,7 +41,7 @@ pub fn Flaw.explanation(self) -> Text {
 pub data Unusable { path: Text, flaw: Flaw }
 
 // `target` is what `path` leads to once links are followed, or none if that's nothing.
-pub fn receive(path: Str, target: io.Stat?) -> Received fails Flaw {
+pub fn receive(path: Str, target: io.Stat?, is_link: Bool) -> Received fails Flaw {
   claim succeeds == (target is some(found) and found.kind is :file and found.size > 0)
   claim if succeeds { result.path == path and target == result.stat }
 
@@ -42,7 +49,7 @@ pub fn receive(path: Str, target: io.Stat?) -> Received fails Flaw {
   if stat.kind is :folder { fail Flaw.link_to_folder }
   if stat.kind is not :file { fail Flaw.not_a_file }
   if stat.size <= 0 { fail Flaw.empty }
-  Received { path, stat }
+  Received { path, stat, is_link }
 }
 
 // Whether a program made it, and not the shipper. Such a file is often named after a document, as

@@ -60,8 +60,11 @@ fn outcome_rows(outcome: Outcome) -> List<List<Text>> {
 }
 
 fn extra_row(extra: Extra) -> List<Text> {
-  if extra.unlisted.is_empty() { return [extra.path] }
-  [extra.path, "also holds {extra.unlisted.join(", ")}"]
+  match extra.reason {
+    :unused => [extra.path]
+    :also_holds(titles) => [extra.path, "also holds {titles.join(", ")}"]
+    :same_file_as(other) => [extra.path, "it's the same file as {other}"]
+  }
 }
 
 fn remark_row(remark: Remark) -> List<Text> {
