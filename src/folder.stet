@@ -1,6 +1,7 @@
 // Looks through the shipper's folder. It opens each file, but reads none.
 import file_details
 import io
+import system
 import ./received { Flaw, Received, Unusable }
 
 // Both lists are sorted by path.
@@ -19,7 +20,7 @@ pub fn scan(top: Path, ignored: [io.Stat]) -> Contents {
     if received.is_hidden_or_temporary(entry.name) {
       unusable.push(Unusable { path: entry.name, flaw: :hidden_or_temporary })
     } else if entry.stat.kind is not :folder {
-      file = examine(entry) catch flaw {
+      file = examine(top, entry) catch flaw {
         unusable.push(Unusable { path: entry.name, flaw })
         continue
       }
@@ -31,21 +32,37 @@ pub fn scan(top: Path, ignored: [io.Stat]) -> Contents {
   Contents { files, unusable: unusable.sorted_by(each => each.path[..]) }
 }
 
-fn examine(entry: io.WalkEntry) -> Received fails Flaw {
+fn examine(top: Path, entry: io.WalkEntry) -> Received fails Flaw {
   is_link = entry.stat.kind is :link
-  target = if is_link { follow(entry.path) } else { some(entry.stat) }
+  target = if is_link { follow(top, entry) } else { some(entry.stat) }
   file = received.receive(entry.name, target, is_link)
   _ = file_details.open_regular_file(entry.path) catch e { fail Flaw.unreadable(e.reason) }
   file
 }
 
 // The runtime refuses a link that leaves the folder, so a shipper can't point at the desk's files.
-fn follow(link: Path) -> io.Stat? fails Flaw {
-  io.stat(link) catch e {
+// It also logs advice that's meant for a programmer, so the plain cases are caught before it sees
+// them.
+fn follow(top: Path, link: io.WalkEntry) -> io.Stat? fails Flaw {
+  {
+    target = file_details.link_target(link.path)
+    if points_out(link.name, target, io.real_path(top)) { fail Flaw.link_out }
+    io.stat(link.path)
+  } catch io.Error(e) {
     fail match e.reason {
       :denied => Flaw.link_out
       :invalid => Flaw.link_loop
       else => Flaw.unreadable(e.reason)
     }
   }
+}
+
+// Goes by the text of the link's target alone. `top` is the folder's absolute path.
+fn points_out(link: Str, target: [u8], top: Str) -> Bool {
+  if target.starts_with("/") {
+    return not target.starts_with(system.raw_name_bytes("{top.trim_suffix("/")}/"))
+  }
+
+  climbs = target.split('/').list().find_where(name => name != "..") else target.split('/').count()
+  climbs > link.count("/")
 }

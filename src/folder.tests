@@ -26,13 +26,17 @@ test "a link counts only if it leads to a usable file in the folder" {
   file_details.make_symlink("loop", "box/loop")
   file_details.make_symlink("../secret", "box/out")
   file_details.make_symlink("real", "box/alias")
-  expect usable() == ["good", "real/a.pdf"]
+  file_details.make_symlink("./../secret", "box/out2")
+  file_details.make_symlink("../real/a.pdf", "box/real/round")
+  file_details.make_symlink("/here/box/real/a.pdf", "box/whole")
+  expect usable() == ["good", "real/a.pdf", "real/round", "whole"]
   expect flaws() == [
     ("alias", :link_to_folder),
     ("broken", :broken_link),
     ("hollow", :empty),
     ("loop", :link_loop),
     ("out", :link_out),
+    ("out2", :link_out),
     ("real/empty.pdf", :empty),
   ]
 }

@@ -43,7 +43,7 @@ END
 
 for folder in box box/ shortcut "$PWD/box"; do
   code=0
-  "$PROGRAM" list "$folder" > out || code=$?
+  "$PROGRAM" list "$folder" > out 2>&1 || code=$?
   diff expected out
   [ "$code" = 1 ]
 done
