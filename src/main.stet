@@ -1,8 +1,9 @@
-// covercheck LIST FOLDER
+// covercheck [OPTIONS] LIST FOLDER
 //
 // Checks a shipper's list of enclosed documents against the files that came with it.
 import cli
 import io
+import settings
 import system
 import ./cover_list
 import ./findings
@@ -13,11 +14,14 @@ import ./vocabulary { Vocabulary }
 // Checks a shipper's list of documents against the files in a folder. Exits with 0 if every
 // document is confirmed, 1 if there's something to check or to request, and 2 on an error.
 data Options {
-  list: cli.FileOrDash,  // the list, as UTF-8 text, or - for standard input
-  folder: cli.File,      // the folder that came with it
+  list: cli.FileOrDash,      // the list, as UTF-8 text, or - for standard input
+  folder: cli.File,          // the folder that came with it
+  abbreviations: cli.File?,  // the desk's own, in place of ~/.config/covercheck/abbreviations.txt
 }
 
-Options is cli.Cli { list as "LIST", folder as "FOLDER" }
+Options is cli.Cli {
+  list as "LIST", folder as "FOLDER", abbreviations as "-a --abbreviations FILE"
+}
 
 type BadInput { message: Text }
 
@@ -26,6 +30,24 @@ fn read_text(path: Path?, name: Str) -> Text {
   text = bytes.utf8() else fail BadInput { message: "{name}: it isn't UTF-8 text" }
   if text.has(0) { fail BadInput { message: "{name}: it isn't UTF-8 text" } }
   text.trim_prefix("\u{feff}")
+}
+
+// Returns the file with the desk's own abbreviations, if it has one.
+fn abbreviations_path(options: Options) -> Path? {
+  if options.abbreviations is some(file) { return file.path() }
+  usual = try (settings.path("XDG_CONFIG_HOME/covercheck/abbreviations.txt")
+    else settings.path("HOME/.config/covercheck/abbreviations.txt"))
+  if io.exists(usual) { usual } else { none }
+}
+
+fn load_vocabulary(abbreviations: Path?) -> Vocabulary {
+  var known = Vocabulary.built_in()
+  path = abbreviations else return known
+  known.learn(read_text(path, "{path}")) catch vocabulary.BadEntry(entry) {
+    fail BadInput { message: "{path}: line {entry.line}: {entry.problem.message}" }
+  }
+
+  known
 }
 
 // Returns the files that the check itself reads, which aren't documents even if they're in the
@@ -37,11 +59,12 @@ fn own_inputs(options: Options) -> List<io.Stat> {
     io.open_stdin().map(file => file.stat())
   }
 
-  [list].filter_map(stat => stat)
+  desk = if options.abbreviations is some(file) { io.stat(file.path()) } else { none }
+  [list, desk].filter_map(stat => stat)
 }
 
 fn check(options: Options) -> Report {
-  known = Vocabulary.built_in()
+  known = load_vocabulary(abbreviations_path(options))
   list = cover_list.parse(read_text(options.list.path(), options.list.text()), known)
 
   // An empty report would look like a complete shipment.
@@ -61,6 +84,7 @@ fn main() -> u8 {
     message = match e {
       BadInput(bad) => bad.message
       io.Error(error) => error.unquoted()
+      settings.Invalid(setting) => "{setting}"
     }
 
     return io.report(2, "covercheck: {system.unquoted_line(message)}")

@@ -101,3 +101,21 @@ test "a report that can't be written is an error" with scenarios {
     expect process.wait_for_exit(1m) == 2
   })
 }
+
+test "the desk's abbreviations apply to the list and to the files" with scenarios {
+  with_shipment("RG 7", ["fac_7.pdf"], () => {
+    expect run_command("list box").exit_code == 1
+    write_file("box/desk.txt", "rg, fac = invoice\n")
+    expect run_command("-a box/desk.txt list box")
+      == CommandResult { stdout: all_clear.replace("inv 7.pdf", "fac_7.pdf") }
+  })
+}
+
+test "a bad abbreviations file is an error" with scenarios {
+  with_shipment("invoice 7", ["inv 7.pdf"], () => {
+    expect run_command("-a desk list box") == failure("desk: no such file or folder")
+    write_file("desk", "rg = invoice\nrg = packing list")
+    expect run_command("-a desk list box")
+      == failure("desk: line 2: an earlier line gives this abbreviation another meaning")
+  })
+}

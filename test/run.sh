@@ -1,6 +1,7 @@
 #!/bin/sh
 # Runs the built program, $PROGRAM, on the odd things that a real folder can hold.
 set -eu
+export XDG_CONFIG_HOME="$PWD/config"
 
 mkdir -p box/scans elsewhere
 echo 'invoices 101 to 108' > list
@@ -47,3 +48,10 @@ for folder in box box/ shortcut "$PWD/box"; do
   diff expected out
   [ "$code" = 1 ]
 done
+
+# The desk's abbreviations are found in either of their usual places.
+mkdir -p config/covercheck home/.config/covercheck
+echo 'rg = invoice' > config/covercheck/abbreviations.txt
+echo 'fac = invoice' > home/.config/covercheck/abbreviations.txt
+echo 'rg 101' | "$PROGRAM" - box > out
+echo 'fac 101' | env -u XDG_CONFIG_HOME HOME="$PWD/home" "$PROGRAM" - box > out
