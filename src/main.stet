@@ -17,10 +17,14 @@ data Options {
   list: cli.FileOrDash,      // the list, as UTF-8 text, or - for standard input
   folder: cli.File,          // the folder that came with it
   abbreviations: cli.File?,  // the desk's own, in place of ~/.config/covercheck/abbreviations.txt
+  requests: Bool,            // print only the documents to request, ready to paste into a mail
 }
 
 Options is cli.Cli {
-  list as "LIST", folder as "FOLDER", abbreviations as "-a --abbreviations FILE"
+  list as "LIST",
+  folder as "FOLDER",
+  abbreviations as "-a --abbreviations FILE",
+  requests as "-r --requests"
 }
 
 type BadInput { message: Text }
@@ -90,8 +94,14 @@ fn main() -> u8 {
     return io.report(2, "covercheck: {system.unquoted_line(message)}")
   }
 
-  io.write_stdout(result.full_text()) catch e {
+  io.write_stdout(
+    if options.requests { result.requests_text() } else { result.full_text() }
+  ) catch e {
     return io.report(2, "covercheck: the report is incomplete: {e}")
+  }
+
+  if options.requests and result.has_open_questions() {
+    Log.line("covercheck: there may be more to request, so see the full report")
   }
 
   if result.is_all_clear() { 0 } else { 1 }

@@ -119,3 +119,19 @@ test "a bad abbreviations file is an error" with scenarios {
       == failure("desk: line 2: an earlier line gives this abbreviation another meaning")
   })
 }
+
+test "the requests alone, with a warning if they may not be all" with scenarios {
+  with_shipment("inv 4411-4413, COO", ["inv 4411.pdf"], () => {
+    expect run_command("--requests list box") == CommandResult {
+      exit_code: 1,
+      stdout: "invoice 4412\ninvoice 4413\ncertificate of origin\n",
+    }
+
+    write_file("box/inv 4431.pdf", "%PDF")
+    expect run_command("-r list box") == CommandResult {
+      exit_code: 1,
+      stdout: "invoice 4412\ncertificate of origin\n",
+      stderr: "covercheck: there may be more to request, so see the full report\n",
+    }
+  })
+}

@@ -25,9 +25,15 @@ pub fn Report.new(found: Findings, unusable: [Unusable], remarks: [Remark]) -> R
   }
 }
 
-// Whether the clerk has nothing to check and nothing to request.
-pub fn Report.is_all_clear(self) -> Bool {
-  @doubtful.is_empty() and @missing.is_empty() and not @remarks.any(remark => remark.is_serious)
+// Whether there's a match or a line of the list that the clerk has to check by eye.
+pub fn Report.has_open_questions(self) -> Bool {
+  not @doubtful.is_empty() or @remarks.any(remark => remark.is_serious)
+}
+
+pub fn Report.is_all_clear(self) -> Bool { @missing.is_empty() and not @has_open_questions() }
+
+pub fn Report.requests_text(self) -> Text {
+  @missing.map(outcome => "{printf.replace_control_chars(outcome.item.title)}\n").join("")
 }
 
 pub fn Report.full_text(self) -> Text {
