@@ -64,8 +64,9 @@ fn number_doubts(wanted: Reference?, found: Reference?) -> List<Doubt>? {
 fn kind_doubts(item: Expected, reading: Reading, label: Label) -> List<Doubt>? {
   wanted = item.kind else return unknown_kind_doubts(item, reading, label)
   found = reading.kind else {
-    // Only its number can tie such a file to the item.
-    return if item.reference is none or reading.reference is none { none } else { [:no_kind] }
+    // Only its number can tie such a file to the item, and a neighboring number is too little.
+    is_neighbor = (try item.reference).difference(try reading.reference) is some(:one_character)
+    return if is_neighbor { none } else { [:no_kind] }
   }
 
   if wanted == found { return [] }

@@ -32,6 +32,7 @@ test "a differing number is doubtful, or no match at all" {
 test "a name that leaves something out is doubtful" {
   expect doubts_of("invoice 4410", each("invoice.pdf", "job 8841/invoice.pdf")) == [:no_number]
   expect doubts_of("invoice 4410", "4410.pdf") == [:no_kind]
+  expect doubts_of("invoice 4410", each("4411.pdf", "441/photo.jpg")) is none
   expect doubts_of("packing list for Hamburg", "PL.pdf") == [:word_missing("hamburg")]
   expect doubts_of(each("invoice 4410", "invoice", "two"), "scan.pdf") is none
 }

@@ -153,7 +153,8 @@ fn Reader.continues_reference(self, at: Int, has_digits: Bool) -> Bool {
   }
 
   if word.gap is "-" | "/" { return @can_be_in_number(word) }
-  word.gap is " " | "_" and word.text.size == 1 and is_code(word) and word.text != "x"
+  is_article = @source is :list and word.typed == "a"
+  word.gap is " " | "_" and word.text.size == 1 and word.text != "x" and not is_article
 }
 
 // Whether it looks like the letters in ABC-4410 or 4410 B.

@@ -39,7 +39,7 @@ test "a number is told from the kind and the words around it" {
 test "a number keeps its letters and its parts" {
   expect in_list(each("B/L MAEU123", "B/L MAEU 123", "B/L maeu-123")) == "<bill of lading> #maeu123"
   expect in_list("inv EXP/2027/041") == "<invoice> #exp2027-041"
-  expect in_name(each("inv 4410A", "inv_4410_A", "inv-4410-a")) == "<invoice> #4410a"
+  expect in_name(each("inv 4410A", "inv_4410_A", "inv-4410-a", "inv 4410 a")) == "<invoice> #4410a"
   expect in_name("inv XYZ-4410") == "<invoice> #xyz4410"
   expect in_name("inv_4410_2") == "<invoice> #4410-2"
   expect in_name("12CI34") == "#12ci34"

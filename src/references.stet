@@ -36,12 +36,15 @@ pub fn Reference.difference(self, other: Reference) -> Difference? {
   if is_long and slips.is_one_edit(@key, other.key) { :one_character } else { none }
 }
 
+const not_digits = ascii_set_where(c => not c.is_digit())
+
 // Whether these digits are all of the other's digits, or a run of three or more among them, apart
 // from zeros in front. That holds for 4410 in 004410, A4410, 44/10 and 4410/27.
 fn Reference.is_main_number_of(self, other: Reference) -> Bool {
   digits = significant_digits(@key)
   digits == significant_digits(other.key)
-    or other.key.split('-').any(run => run.size >= 3 and significant_digits(run) == digits)
+    or other.key.split_in(not_digits)
+      .any(run => run.size >= 3 and significant_digits(run) == digits)
 }
 
 fn significant_digits(key: Str) -> List<u8> {

@@ -11,7 +11,7 @@ test "a difference that a slip can explain is named" {
   expect difference("4413", "4431") == :swapped_digits
   expect difference("12", "21") == :swapped_digits
   expect difference("4413", each("4414", "443", "44133")) == :one_character
-  expect difference("4410", each("004410", "a4410", "4410a", "44-10", "4410-27"))
+  expect difference("4410", each("004410", "a4410", "4410a", "44-10", "4410-27", "4410r1"))
     == :written_differently
   expect difference("41", "2027-0041") == :written_differently
 }

@@ -29,10 +29,9 @@ fn difference(longer: [u8], shorter: [u8]) -> (Size, Size) {
   (start, end + extra)
 }
 
-// In a shorter word, one slip too often makes another real word.
-const min_misspelled_size = 6
+// From a shorter word, one slip too often makes another real one, as "landing" is from "lading".
+const min_misspelled_size = 7
 
 pub fn is_misspelling(typed: Str, word: Str) -> Bool {
-  max(typed.size, word.size) >= min_misspelled_size
-    and (is_swap(typed, word) or is_one_edit(typed, word))
+  word.size >= min_misspelled_size and (is_swap(typed, word) or is_one_edit(typed, word))
 }

@@ -24,7 +24,7 @@ test "the longest phrase wins, and takes no neighbor with it" {
 test "a long word may be misspelled" {
   expect meaning_of(each("invioce", "invoce")) == "invoice"
   expect meaning_of("pakcing lists") == "packing list (plural)"
-  expect meaning_of(each("ivn", "voice", "emport licence", "")) == "unknown"
+  expect meaning_of(each("ivn", "voice", "photos", "landing", "emport licence", "")) == "unknown"
 }
 
 test "a desk adds kinds and abbreviations, and may replace one" {
