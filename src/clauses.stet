@@ -86,7 +86,7 @@ fn Splitter.add(edit self, piece: Piece, rest: [Piece]) {
     }
     :word(word) => @add_word(word)
     :relation(_) => if not @clause.numbers.is_empty() { @mode = :referring }
-    :exception => if not @clause.numbers.is_empty() { @mode = :excepting }
+    :exception => @mode = :excepting
     :joiner | :comma => {}
   }
 }
@@ -153,7 +153,9 @@ fn Splitter.accepts(self, next: Reference) -> Bool {
   last = @clause.numbers.last() else return true
   is_in_series = references.is_close_after(last.reference, next)
   if @mode is :referring { return @follows_joiner() and is_in_series }
-  @follows_joiner() or is_in_series or (@is_plural and @previous is not some(:word(_)))
+
+  // A word between two numbers may make a range of them, in a language that isn't known here.
+  @follows_joiner() or ((is_in_series or @is_plural) and @previous is not some(:word(_)))
 }
 
 fn Splitter.leave_out(edit self, unwanted: Reference) {

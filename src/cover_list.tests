@@ -112,3 +112,18 @@ test "documents aren't mistaken for the letter around them" {
   expect titles("Regards\nPS: invoices\n4410\n4411") == "invoice 4410 (PS); invoice 4411 (PS)"
   expect titles("invoices 4410 to\n4412") == "invoice 4410; invoice 4411; invoice 4412"
 }
+
+test "the number of originals is neither a count nor a reference number" {
+  text =
+    each("B/L 7701 (3 originals)", "B/L 7701, 1 original", "2 - B/L 7701", "3 originals B/L 7701")
+  expect titles(text) == "bill of lading 7701" and remarks(text) == ""
+}
+
+test "shorthand, letters and negations" {
+  expect titles("invoices 4410, 11 and 15") == "invoice 4410; invoice 4411; invoice 4415"
+  expect titles("packing list A, packing list B") == "packing list (A); packing list (B)"
+  expect titles(each("inv 101-102 except inv 102", "inv 101 without PL", "inv 101-102 but not 102"))
+    == "invoice 101"
+  expect titles("COO not required") == "certificate of origin (not required)"
+  expect remarks("inv 7001 bis 7003") == "1! 7003 isn't taken as the number of an expected document"
+}

@@ -8,7 +8,7 @@ pub const fillers = set_of("""
   all both please find see below enclosed enclose enclosing enclosures attached attachment
   attachments following follow follows as in original originals copy copies signed stamped final
   scan scans scanned img image dsc full set sets doc docs document documents file files x no nos nr
-  n num number numbers ref reference between v rev version pdf jpg jpeg png tif tiff
+  n num number numbers ref reference between but v rev version pdf jpg jpeg png tif tiff
   """)
 
 pub const joiners = set_of("and plus with incl including")
@@ -16,7 +16,7 @@ pub const joiners = set_of("and plus with incl including")
 // What follows one of these is something else that the document is about.
 pub const relations = set_of("for of re per against under covering to from on by dated dd date")
 
-pub const exceptions = set_of("except excluding excl without but not")
+pub const exceptions = set_of("except excluding excl without")
 pub const range_words = set_of("to through thru till until")
 
 // A line that starts with one of these, and names no kind, is part of the letter around the list.
@@ -42,7 +42,7 @@ pub const counters =
   set_of("scan scanned img image dsc doc document file v rev version copy page pg part")
 
 // A short number before one of these measures something.
-pub const units = set_of("pages pgs pp copies kg kgs pcs cartons ctns pallets")
+pub const units = set_of("pages pgs pp copies originals sets kg kgs pcs cartons ctns pallets")
 pub const currencies = set_of("usd eur gbp chf cny rmb jpy")
 
 pub const months = set_of("""

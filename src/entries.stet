@@ -65,12 +65,14 @@ fn starts_with_number(row: [Piece]) -> Bool {
 
 const bullets = ascii_set(" \t-*>(")
 
-// Removes the "1." or "b)" in front of a line, which would otherwise count or describe a document.
+// Removes the "1.", "2 -" or "c)" in front of a line, which would otherwise count or describe a
+// document.
 fn without_numbering(line: Str) -> Str {
   rest = line.trim_start_chars(bullets)
   end = rest.bytes.find_where(byte => not byte.is_digit() and not byte.is_letter()) else return line
   (label, after) = (rest[..end], rest[end..])
   is_label = label.size == 1 or (label.size == 2 and label.to_int() is not none)
   is_marked = after.starts_with(")") or after.starts_with(". ") or after.starts_with(".\t")
+  if is_label and after.starts_with(" - ") { return after }
   if is_label and is_marked { after[1..] } else { line }
 }

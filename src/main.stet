@@ -94,9 +94,8 @@ fn main() -> u8 {
     return io.report(2, "covercheck: {system.unquoted_line(message)}")
   }
 
-  io.write_stdout(
-    if options.requests { result.requests_text() } else { result.full_text() }
-  ) catch e {
+  text = if options.requests { result.requests_text() } else { result.full_text() }
+  io.with_stdout(add => add(text)) catch e {
     return io.report(2, "covercheck: the report is incomplete: {e}")
   }
 

@@ -94,11 +94,11 @@ test "input that can't be used gives no report" with scenarios {
   })
 }
 
-test "a report that can't be written is an error" with scenarios {
+test "a reader that goes away ends the tool quietly" with scenarios {
   with_shipment("invoice 7", ["inv 7.pdf"], () => {
     process = start_command("list box")
     process.close_output()
-    expect process.wait_for_exit(1m) == 2
+    expect process.wait_for_exit(1m) == 141
   })
 }
 

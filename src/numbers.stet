@@ -22,8 +22,16 @@ fn Reader.read_numbers(edit self, at: Int) -> Int? {
 
   is_listed = @source is :name(listed) and listed.has(first.reference.key)
   several = if is_listed { none } else { @as_several(at, first) }
-  @pieces.append(several else [:number(first.reference)])
+  @pieces.append(several else [:number(@completed(first.reference))])
   first.end
+}
+
+// Reads the 11 in "4410, 11 and 12" as 4411.
+fn Reader.completed(self, number: Reference) -> Reference {
+  [.., :number(before), :comma | :joiner] = @pieces[..] else return number
+  range = Range.between(before, number) else return number
+  is_shorthand = range.is_shortened and number.key.size == 2 and before.key.size >= 4
+  if is_shorthand { range.references()[range.size - 1] } else { number }
 }
 
 // Finds the second number in "4410 to 4416", "4410..4416" or "between 4410 and 4416".

@@ -77,8 +77,19 @@ fn Reader.read_piece(edit self, at: Int) -> Int {
     and listed.has(found.reference.key)
   is_counter = @starts_counter(at) and not is_listed and not @names_number(at)
   if not is_counter and @read_numbers(at) is some(end) { return end }
-  if word_piece(word) is some(piece) { @pieces.push(piece) }
+  if @word_piece_at(at) is some(piece) { @pieces.push(piece) }
   if is_counter { at + 2 } else { at + 1 }
+}
+
+fn Reader.word_piece_at(self, at: Int) -> Piece? {
+  word = @words[at]
+
+  // "Not 4413" leaves a document out, but "not signed" describes one.
+  if word.text == "not" and (@digit_count(at + 1) > 0 or @starts_kind(at + 1)) { return :exception }
+
+  // The A in "packing list A" isn't an article.
+  if word.typed == "A" and @pieces.last() is some(:kind(_) | :word(_)) { return :word(word) }
+  word_piece(word)
 }
 
 fn word_piece(word: Token) -> Piece? {
@@ -93,6 +104,7 @@ fn Reader.is_mention(self, at: Int, end: Int) -> Bool {
   match @pieces[..] {
     // Something has to do the referring, which "copy of invoice 4410" lacks.
     [.., :kind(_) | :word(_) | :number(_) | :range(_), :relation(_)] => true
+    [.., :exception] => true
     // In "packing list INV-4410", the second kind is only the start of the number.
     [.., :kind(_)] => @words.get(end) is some(next)
       and next.is_number

@@ -107,7 +107,7 @@ fn Reader.amount_end(self, at: Int) -> Int? {
 
   is_short = end > at + 1 or @digit_count(at) <= 3
   has_unit = @is_word_in(end, english.units)
-    or (@is_text(at, "1") and (@is_text(end, "page") or @is_text(end, "copy")))
+    or (@is_text(at, "1") and @words.get(end)?.text is some("page" | "copy" | "original" | "set"))
   if is_short and has_unit and @gap_before(end) is some("" | " " | "_") { end + 1 } else { none }
 }
 

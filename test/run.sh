@@ -55,3 +55,9 @@ echo 'rg = invoice' > config/covercheck/abbreviations.txt
 echo 'fac = invoice' > home/.config/covercheck/abbreviations.txt
 echo 'rg 101' | "$PROGRAM" - box > out
 echo 'fac 101' | env -u XDG_CONFIG_HOME HOME="$PWD/home" "$PROGRAM" - box > out
+
+# A report that can't be written is an error.
+code=0
+"$PROGRAM" list box > /dev/full 2> err || code=$?
+[ "$code" = 2 ]
+grep -q 'the report is incomplete' err
