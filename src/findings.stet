@@ -31,6 +31,17 @@ pub type ExtraReason =
 pub data Findings { outcomes: List<Outcome>, extras: List<Extra> }
 
 pub fn compare(items: [Expected], files: [Received], known: Vocabulary) -> Findings {
+  // Every expected document has exactly one outcome.
+  claim result.outcomes.size == items.size
+  claim every at, outcome in result.outcomes { outcome.item == items[at] }
+
+  // Nothing is confirmed by a file with another number, or with none.
+  claim every outcome in result.outcomes {
+    if outcome.status() is :confirmed and outcome.item.reference is some(number) {
+      outcome.answer is some(answer) and answer.fit.found is some(found) and found.key == number.key
+    }
+  }
+
   reader = LabelReader(known, items.filter_map(item => item.reference))
   names = files.map(file => reader.label(file.path))
   chosen = best_names(items, files, names)
@@ -74,12 +85,95 @@ fn worth(label: Label, items: [Expected]) -> (Int, Int) {
   (fits.count(each => each.is_confirmed()), fits.sum(each => Int(each.score())))
 }
 
+spec fn has_listed_number(outcome: Outcome, names: [Label]) -> Bool {
+  answer = outcome.answer else return false
+  number = outcome.item.reference else return true
+  place = answer.place
+  place.file < names.size
+    and place.offer < names[place.file].offers.size
+    and names[place.file].offers[place.offer].readings.any(reading => {
+      reading.reference is some(found) and found.key == number.key
+    })
+}
+
+// `names` has each file's label.
 fn match_up(items: [Expected], files: [Received], names: [Label]) -> List<Outcome> {
-  var places = List<Place>()
-  for file, label in names {
-    for offer in 0..label.offers.size { places.push(Place { file, offer }) }
+  claim result.size == items.size
+  claim every at, outcome in result { outcome.item == items[at] }
+
+  // An answer is one of the documents that its file's name offers.
+  claim every outcome in result {
+    if outcome.answer is some(answer) {
+      answer.place.file < files.size
+        and answer.file == files[answer.place.file]
+        and answer.place.file < names.size
+        and answer.place.offer < names[answer.place.file].offers.size
+    }
   }
 
+  // No such document answers two items, so a name that offers one answers at most one.
+  claim every a, first in result {
+    every b, second in result {
+      if a != b and first.answer is some(x) and second.answer is some(y) { x.place != y.place }
+    }
+  }
+
+  claim every outcome in result {
+    if outcome.answer is some(answer) { answer.fit.wanted == outcome.item.reference }
+  }
+
+  // A confirmed item's own number was read from the path of its file.
+  claim every outcome in result {
+    if outcome.status() is :confirmed { has_listed_number(outcome, names) }
+  }
+
+  places = all_places(names)
+  candidates = all_candidates(items, places, names)
+  choices = assignment.assign(items.size, places.size, candidates)
+  var outcomes = List<Outcome>()
+  for at, item in items {
+    var answer: Answer? = none
+    if choices[at] is some(choice) {
+      place = places[candidates[choice].offer]
+      found = fit_at(item, place, names) else panic("a candidate has a fit")
+      answer = Answer { place, file: files[place.file], fit: found }
+    }
+
+    outcomes.push(Outcome { item, answer })
+  }
+
+  outcomes
+}
+
+fn all_places(names: [Label]) -> List<Place> {
+  claim every j in 0..result.size {
+    every i in 0..j { result[i] != result[j] }
+  }
+
+  var places = List<Place>()
+  for file, label in names {
+    invariant every place in places { place.file < file }
+    invariant every j in 0..places.size {
+      every i in 0..j { places[i] != places[j] }
+    }
+
+    for offer in 0..label.offers.size {
+      invariant every place in places {
+        place.file < file or (place.file == file and place.offer < offer)
+      }
+
+      invariant every j in 0..places.size {
+        every i in 0..j { places[i] != places[j] }
+      }
+
+      places.push(Place { file, offer })
+    }
+  }
+
+  places
+}
+
+fn all_candidates(items: [Expected], places: [Place], names: [Label]) -> List<Candidate> {
   var candidates = List<Candidate>()
   for item, expected in items {
     for offer, place in places {
@@ -93,19 +187,7 @@ fn match_up(items: [Expected], files: [Received], names: [Label]) -> List<Outcom
     }
   }
 
-  choices = assignment.assign(items.size, places.size, candidates)
-  List.filled_by(items.size, at => {
-    answer = choices[at].map(choice => {
-      place = places[candidates[choice].offer]
-      Answer {
-        place,
-        file: files[place.file],
-        fit: fit_at(items[at], place, names) else panic("a candidate has a fit"),
-      }
-    })
-
-    Outcome { item: items[at], answer }
-  })
+  candidates
 }
 
 fn fit_at(item: Expected, place: Place, names: [Label]) -> Fit? {

@@ -15,6 +15,18 @@ pub data Report {
 }
 
 pub fn Report.new(found: Findings, unusable: [Unusable], remarks: [Remark]) -> Report {
+  // Each outcome is in exactly one section.
+  claim is_permutation(result.confirmed + result.doubtful + result.missing, found.outcomes)
+  claim every outcome in result.confirmed {
+    outcome.answer is some(answer) and answer.fit.doubts.is_empty()
+  }
+
+  claim every outcome in result.doubtful {
+    outcome.answer is some(answer) and not answer.fit.doubts.is_empty()
+  }
+
+  claim every outcome in result.missing { outcome.answer is none }
+
   Report {
     confirmed: found.outcomes.filter(outcome => outcome.status() is :confirmed),
     doubtful: found.outcomes.filter(outcome => outcome.status() is :doubtful),
