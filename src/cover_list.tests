@@ -110,6 +110,7 @@ test "documents aren't mistaken for the letter around them" {
   expect titles("Thanks for the booking\nRe-export permit 12\nCover note 55")
     == "export permit 12; Cover note 55"
   expect titles("Regards\nPS: invoices\n4410\n4411") == "invoice 4410 (PS); invoice 4411 (PS)"
+  expect remarks("1)") == `1: "1)" isn't read as a document`
   expect titles("invoices 4410 to\n4412") == "invoice 4410; invoice 4411; invoice 4412"
 }
 

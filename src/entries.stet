@@ -10,10 +10,9 @@ pub data Entry { line: Int, text: Text, pieces: List<Piece>, is_about_documents:
 pub fn split(text: Str, known: Vocabulary) -> List<Entry> {
   var entries = List<Entry>(), has_signed_off = false
   for (number, line) in unwrapped_lines(text) {
-    content = without_numbering(line)
-    words = tokens.split(content)
+    words = tokens.split(line)
     if words.is_empty() { continue }
-    row = pieces.read_pieces(content, known, :list)
+    row = pieces.read_pieces(without_numbering(line), known, :list)
     names_kind = row.any(piece => piece is :kind(_) | :mention(_))
 
     if not names_kind

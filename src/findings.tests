@@ -1,4 +1,5 @@
 import file_details
+import random
 import system { FakeDisk }
 import ./folder
 
@@ -68,4 +69,56 @@ test "a file with several names is one file, and goes by the most useful"
     Extra { path: "PL c", reason: :same_file_as("PL b") },
     Extra { path: "scan", reason: :same_file_as("inv 7") },
   ]
+}
+
+const fragments: List<Text> = [
+  "inv", "invoices", "PL", "B/L", "EUR1", "4410", "4412", "11", "2", "1", "0", "007", "2027", "08",
+  "99999999999999999999", "to", "and", "for", "of", "not", "except", "between", "no", "x", "v", "A",
+  "two", "twenty", "Jan", "USD", "pages", "scan", "dated", "Acme", "é", "٤", "regards",
+]
+
+const separators: List<Text> = [
+  "", " ", " ", " ", "-", "_", "/", ".", ", ", "+", " (", ")", ":", "\n", "..",
+]
+
+type Jumble = List<(u8, u8)> where it.size <= 12
+
+fn jumbled(jumble: Jumble) -> Text {
+  jumble
+    .map(((word, gap)) => {
+      fragments[Int(word) % fragments.size] + separators[Int(gap) % separators.size]
+    })
+    .join("")
+}
+
+// Returns the runs of digits in a text, without relying on how the program reads it.
+fn digits_in(text: Str) -> Text {
+  Text(text.replace("٤", "4").bytes.filter(byte => byte.is_digit()).utf8_lossy())
+}
+
+test "any jumble can be checked, and a lone number is only confirmed by its own digits" (
+  line: Jumble,
+  name: Jumble,
+  number: u16,
+) {
+  path = "a{jumbled(name).replace("/", "_/_")}.pdf"
+  _ = findings_for(jumbled(line), [path])
+
+  outcome = findings_for("invoice {number}", [path]).outcomes[0]
+  is_single = LabelReader(Vocabulary.built_in(), []).label(path).offers.size == 1
+  if outcome.status() is :confirmed and is_single { expect digits_in(path).contains("{number}") }
+}
+
+test "many jumbles in a row" (seed: u8) {
+  var rng = random.new(Int(seed))
+  known = Vocabulary.built_in()
+  for _ in 0..20 {
+    text = jumbled(List.filled_by(rng.below(12), _ => (u8(rng.below(256)), u8(rng.below(256)))))
+    list = cover_list.parse(text, known)
+    label = LabelReader(known, list.expected.filter_map(item => item.reference)).label(text)
+
+    // Nothing is dropped without a word.
+    expect text.is_empty() or not list.expected.is_empty() or not list.remarks.is_empty()
+    expect not label.offers.is_empty()
+  }
 }

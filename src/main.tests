@@ -135,3 +135,84 @@ test "the requests alone, with a warning if they may not be all" with scenarios 
     }
   })
 }
+
+// These few numbers are swaps and neighbors of each other, so most files resemble several items.
+table Number | value: Int {
+  a          | 4412
+  b          | 4413
+  c          | 4414
+  d          | 4421
+  e          | 4431
+}
+
+table Sort | title: Str     | short: Str {
+  invoice  | "invoice"      | "INV"
+  packing  | "packing list" | "PL"
+}
+
+type Style = plain | glued | in_kind_folder | in_number_folder | with_next | no_number
+data Item { sort: Sort, number: Number }
+data Sent { sort: Sort, number: Number, style: Style, is_empty: Bool }
+type Items = List<Item> where 1 <= it.size <= 8
+type Shipment = List<Sent> where it.size <= 8
+
+fn Sent.path(self) -> Text {
+  number = @number.value
+  match @style {
+    :plain => "{@sort.title} {number}.pdf"
+    :glued => "Acme_{@sort.short}{number}_2027-01-08.pdf"
+    :in_kind_folder => "{@sort.title}s/{number}.pdf"
+    :in_number_folder => "{number}/{@sort.short}.pdf"
+    :with_next => "{@sort.short}_{number}-{number + 1}.pdf"
+    :no_number => "{@sort.short}.pdf"
+  }
+}
+
+// The titles of the documents that the file's name was made from.
+fn Sent.titles(self) -> List<Text> {
+  count = match @style {
+    :no_number => 0
+    :with_next => 2
+    else => 1
+  }
+
+  List.filled_by(count, offset => "{@sort.title} {@number.value + offset}")
+}
+
+// Returns the first and last cell of each row under a heading, leaving out the reasons for doubt.
+fn rows_under(heading: Str, report: Str) -> List<(Text, Text)> {
+  part =
+    report.split_text("\n\n").first_where(each => each.starts_with("{heading}\n")) else return []
+  rows = part.lines()[1..].map(line => line.trim().split_text("  ").map(cell => Text(cell.trim())))
+  rows.filter(row => not row[0].starts_with("- ")).map(row => (row[0], row[row.size - 1]))
+}
+
+test "the printed report keeps every rule" (items: Items, shipment: Shipment) with scenarios {
+  listed = items.map(item => "{item.sort.title} {item.number.value}")
+  files = Map.of(shipment, sent => (sent.path(), sent))
+  with_shipment(listed.join("\n"), [".keep"], () => {
+    for path, sent in files {
+      write_file("box/{path}", if sent.is_empty { "" } else { "x" })
+    }
+
+    result = run_command("list box")
+    confirmed = rows_under("Confirmed", result.stdout)
+    answered = confirmed + rows_under("Doubtful", result.stdout)
+    shown = (answered + rows_under("To request", result.stdout)).map(row => row.0)
+    expect shown.sorted() == Set.of(listed).keys().sorted()
+
+    // Just the items that a file was really made for are confirmed, and by such a file.
+    present =
+      Set.of(files.values().filter(sent => not sent.is_empty).flat_map(sent => sent.titles()))
+    expect Set.of(confirmed.map(row => row.0)) == Set.of(listed).intersection(present)
+    for (title, path) in confirmed { expect (try files.get(path)).titles().has(title) }
+    expect result.exit_code == if confirmed.size == shown.size { 0 } else { 1 }
+
+    for path, sent in files {
+      use_count = answered.count(row => row.1 == path)
+      expect use_count <= if sent.is_empty { 0 } else { max(sent.titles().size, 1) }
+      heading = if sent.is_empty { "Unusable" } else { "Extras" }
+      expect use_count > 0 or rows_under(heading, result.stdout).any(row => row.0 == path)
+    }
+  })
+}

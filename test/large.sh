@@ -1,0 +1,16 @@
+#!/bin/sh
+# Runs the built program, $PROGRAM, on the longest range and the largest count that a line can give,
+# with files that could each answer any of those items.
+set -eu
+export XDG_CONFIG_HOME="$PWD/config"
+
+mkdir -p box/Invoices
+printf 'invoices 1000 to 1999 and 999 packing lists\nB/L 5000-5999\nB/Ls 7000-7999\n' > list
+for number in $(seq 1000 1999); do
+  echo x > "box/Invoices/scan0$number.pdf"
+  echo x > "box/PL $number.pdf"
+done
+echo x > 'box/BL 7000 to 7999.pdf'
+
+"$PROGRAM" list box > out || [ $? = 1 ]
+[ "$(head -n 1 out)" = '3000 expected: 1999 confirmed, 1000 doubtful, 1 to request' ]
