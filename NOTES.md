@@ -1,5 +1,13 @@
 # Notes
 
+## Open questions
+- **Should a link to a file outside the folder count?** For now it's unusable and its document is
+  requested, since the shipper didn't send that file. It isn't followed, even to see if it's broken.
+- **How long can a real range be?** The spec gives no limit. One of over 1,000 numbers is taken for
+  a slip, like "4410 to 44160", and so is a backward one. Only its ends are expected, with a CHECK.
+- **Should a doubtful match be requested too?** For now it isn't, as each document appears once.
+- **Should two copies of one packing list count as two?** They do, as contents aren't compared.
+
 ## Rules that must always hold
 1. A file whose reference number differs from the list's is never shown as confirmed.
 2. One file answers several items only when its name says so.
@@ -8,3 +16,39 @@
 5. A sure match is never given up to make room for guesses.
 6. No line of the list and no file in the folder is dropped without a word.
 7. The check changes nothing on the disk.
+
+## Reading the list
+- Its everyday words, such as "to", "and" and "two", are English.
+- A line can have several kinds. A line of bare numbers continues the one above.
+- "4410-4416" is a range after a plural, or if it has at most 100 numbers of three digits or more.
+  Otherwise it's one number, as 2027-0041 is. "4410 to 16", "4410, 11" and "except 4413" work too.
+- "Packing list for invoice 4410" expects packing list 4410, and no invoice.
+- "Invoice and packing list 4410" gives both the number. No other two kinds share one.
+- Dates, amounts, versions, "2 copies" and "3 originals" add no documents.
+- A count is from 1 to 999. If it's above the numbers given, the rest are expected without numbers.
+  Any count that disagrees with several numbers gets a CHECK.
+- A plural with no count and at most one number expects one document, with a CHECK.
+- A numbered document that's listed twice is expected once.
+- Words that name no known kind are expected as a document in those words, with a remark.
+  Greetings, headings and signatures are skipped, with a remark.
+- A document is expected whatever is said of it, even "to follow" or "not required".
+- A list with no documents is an error.
+
+## Reading the folder
+- Folders fill in a kind or a number that a name lacks, the nearest first. FOLDER's own name doesn't.
+- A name says that it holds several by a range, a series (4410_4411), or "and", "with", "+", "&" or
+  a comma. CI_PL_4410, "inv 4410-16" and "2 packing lists" only hint at it, which is doubtful.
+- Hidden and temporary files, pipes, devices, links to folders and what can't be opened are
+  unusable. A hidden folder is reported once, and isn't entered.
+- A file with several names, by links, goes by the one that suits the list best.
+- The list, and a file that `--abbreviations` names, are left out if they're in the folder.
+
+## Matching
+- The best match has the most confirmed items, and then the likeliest doubtful ones.
+- A number with swapped digits, one character wrong, missing or extra, or other letters, zeros or
+  grouping is doubtful. A number that's further off is no match.
+- One slip in a kind's name of seven letters or more doesn't make a match doubtful.
+- A match is doubtful if the path lacks the kind or the number, names a related kind (a house bill of
+  lading for a bill of lading), or says draft, void, page or the like.
+- An item without a number takes any file of its kind. That's doubtful if the path lacks a word that
+  describes the item, such as Hamburg.

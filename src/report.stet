@@ -50,8 +50,9 @@ pub fn Report.requests_text(self) -> Text {
 
 pub fn Report.full_text(self) -> Text {
   total = @confirmed.size + @doubtful.size + @missing.size
+  summary = "{@confirmed.size} confirmed, {@doubtful.size} doubtful, {@missing.size} to request"
   sections = [
-    "{total} expected: {@confirmed.size} confirmed, {@doubtful.size} doubtful, {@missing.size} to request\n",
+    "{total} expected: {summary}\n",
     section("Confirmed", @confirmed.flat_map(outcome => outcome_rows(outcome))),
     section("Doubtful", @doubtful.flat_map(outcome => outcome_rows(outcome))),
     section("Extras", @extras.map(extra => extra_row(extra))),
