@@ -1,12 +1,7 @@
 # Notes
 
 ## Open questions
-- **Should a link to a file outside the folder count?** For now it's unusable and its document is
-  requested, since the shipper didn't send that file. It isn't followed, even to see if it's broken.
-- **How long can a real range be?** The spec gives no limit. One of over 1,000 numbers is taken for
-  a slip, like "4410 to 44160", and so is a backward one. Only its ends are expected, with a CHECK.
-- **Should a doubtful match be requested too?** For now it isn't, as each document appears once.
-- **Should two copies of one packing list count as two?** They do, as contents aren't compared.
+There are none.
 
 ## Rules that must always hold
 1. A file whose reference number differs from the list's is never shown as confirmed.
@@ -22,6 +17,8 @@
 - A line can have several kinds. A line of bare numbers continues the one above.
 - "4410-4416" is a range after a plural, or if it has at most 100 numbers of three digits or more.
   Otherwise it's one number, as 2027-0041 is. "4410 to 16", "4410, 11" and "except 4413" work too.
+- A range has at most 1,000 numbers. A longer one, like "4410 to 44160", is taken for a slip, and so
+  is a backward one. Only its ends are expected, with a CHECK.
 - "Packing list for invoice 4410" expects packing list 4410, and no invoice.
 - "Invoice and packing list 4410" gives both the number. No other two kinds share one.
 - Dates, amounts, versions, "2 copies" and "3 originals" add no documents.
@@ -40,6 +37,8 @@
   a comma. CI_PL_4410, "inv 4410-16" and "2 packing lists" only hint at it, which is doubtful.
 - Hidden and temporary files, pipes, devices, links to folders and what can't be opened are
   unusable. A hidden folder is reported once, and isn't entered.
+- A link that leaves the folder is unusable, and isn't followed, even to see if it's broken.
+- Contents aren't compared, so two copies of one packing list count as two.
 - A file with several names, by links, goes by the one that suits the list best.
 - The list, and a file that `--abbreviations` names, are left out if they're in the folder.
 
@@ -50,5 +49,6 @@
 - One slip in a kind's name of seven letters or more doesn't make a match doubtful.
 - A match is doubtful if the path lacks the kind or the number, names a related kind (a house bill of
   lading for a bill of lading), or says draft, void, page or the like.
+- A doubtful match isn't requested.
 - An item without a number takes any file of its kind. That's doubtful if the path lacks a word that
   describes the item, such as Hamburg.
