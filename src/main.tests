@@ -216,3 +216,44 @@ test "the printed report keeps every rule" (items: Items, shipment: Shipment) wi
     }
   })
 }
+
+test "invoices that each come with a packing list" with scenarios {
+  list = "invoices 4410 to 4412, each with packing list\n"
+  with_shipment(list, ["inv 4410-4412.pdf", "PL 4410.pdf"], () => {
+    report = """
+      6 expected: 4 confirmed, 0 doubtful, 2 to request
+
+      Confirmed
+        invoice 4410       inv 4410-4412.pdf
+        invoice 4411       inv 4410-4412.pdf
+        invoice 4412       inv 4410-4412.pdf
+        packing list 4410  PL 4410.pdf
+
+      To request
+        packing list 4411
+        packing list 4412
+
+      """
+    expect run_command("list box") == CommandResult { exit_code: 1, stdout: report }
+  })
+}
+
+test "a document for each invoice is requested where its own line is" with scenarios {
+  list = "one packing list per invoice\ninvoices 4410 and 4411\na delivery note for each invoice\n"
+  with_shipment(list, ["inv 4410.pdf", "PL 4411.pdf", "DN 4410.pdf"], () => {
+    expect run_command("--requests list box") == CommandResult {
+      exit_code: 1,
+      stdout: "packing list 4410\ninvoice 4411\ndelivery note 4411\n",
+    }
+  })
+}
+
+test "one packing list per container isn't all clear" with scenarios {
+  list = "invoice 4410\none packing list per container\n"
+  with_shipment(list, ["inv 4410.pdf", "packing list container 1.pdf"], () => {
+    expect run_command("--requests list box") == CommandResult {
+      exit_code: 1,
+      stderr: "covercheck: there may be more to request, so see the full report\n",
+    }
+  })
+}
