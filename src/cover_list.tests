@@ -128,3 +128,48 @@ test "shorthand, letters and negations" {
   expect titles("COO not required") == "certificate of origin (not required)"
   expect remarks("inv 7001 bis 7003") == "1! 7003 isn't taken as the number of an expected document"
 }
+
+table Sort | title: Str              | short: Str {
+  invoice  | "invoice"               | "inv"
+  packing  | "packing list"          | "P/L"
+  origin   | "certificate of origin" | "COO"
+  order    | "purchase order"        | "PO"
+}
+
+type Wording = each_with | for_each | per
+type Layout = one_line | line_below | line_above
+type Offset = Int where 0 <= it <= 5
+type Offsets = List<Offset> where it.size <= 4
+
+test "each numbered document gets its companion, and any other case gets a CHECK" (
+  subject: Sort,
+  companion: Sort,
+  offsets: Offsets,
+  wording: Wording,
+  layout: Layout,
+) {
+  if subject == companion { return }
+  numbers = Set.of(offsets.map(offset => 4410 + offset)).keys()
+  subjects = "{subject.short} {numbers.map(number => "{number}").join(", ")}"
+  companions = match wording {
+    :each_with => "each with {companion.title}"
+    :for_each => "a {companion.short} for each {subject.title}"
+    :per => "one {companion.title} per {subject.short}"
+  }
+
+  is_above = layout is :line_above and wording is not :each_with
+  text = if is_above {
+    "{companions}\nB/L 77\n{subjects}"
+  } else {
+    "B/L 77\n{subjects}{if layout is :one_line { ", " } else { "\n" }}{companions}"
+  }
+
+  suffixes: List<Text> = if numbers.is_empty() { [""] } else { numbers.map(number => " {number}") }
+  listed = "bill of lading 77; {suffixes.map(suffix => "{subject.title}{suffix}").join("; ")}"
+  added = suffixes.map(suffix => "{companion.title}{suffix}").join("; ")
+  expect titles(text) == if is_above { "{added}; {listed}" } else { "{listed}; {added}" }
+
+  line = if is_above { 1 } else if layout is :one_line { 2 } else { 3 }
+  found = parse(text, Vocabulary.built_in()).remarks.map(remark => (remark.line, remark.is_serious))
+  expect found == if numbers.is_empty() { [(line, true)] } else { [] }
+}
