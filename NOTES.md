@@ -20,6 +20,10 @@ There are none.
 - A range has at most 1,000 numbers. A longer one, like "4410 to 44160", is taken for a slip, and so
   is a backward one. Only its ends are expected, with a CHECK.
 - "Packing list for invoice 4410" expects packing list 4410, and no invoice.
+- "Each with" refers to the run of one kind just before it, on the lines above if it starts its line.
+  "For each invoice" and "per invoice" refer to every invoice on the list.
+- If only some of those have numbers, they get their documents, and the line gets a CHECK.
+- A document that's added this way takes its invoice's description only if two invoices share a number.
 - "Invoice and packing list 4410" gives both the number. No other two kinds share one.
 - Dates, amounts, versions, "2 copies" and "3 originals" add no documents.
 - A count is from 1 to 999. If it's above the numbers given, the rest are expected without numbers.

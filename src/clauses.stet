@@ -3,7 +3,7 @@
 import ./pieces { Piece }
 import ./references { Reference }
 import ./tokens { Token }
-import ./vocabulary { Meaning }
+import ./vocabulary { Kind, Meaning }
 
 pub data Numbered { reference: Reference, words: List<Token> = [] }
 
@@ -13,8 +13,15 @@ pub data Clause {
   words: List<Token> = [],  // those that describe all of its documents
   numbers: List<Numbered> = [],
   is_after_and: Bool = false,
+  each: Each? = none,
   oddities: List<Oddity> = [],
 }
+
+// The documents that a clause asks for one of its own to go with.
+pub type Each =
+  | of_kind(Kind)  // "a packing list for each invoice" or "one packing list per invoice"
+  | just_named     // "invoices 4410 to 4412, each with packing list"
+  | unclear        // "one packing list per container"
 
 pub type Oddity =
   | unused_number(Reference)
@@ -39,6 +46,8 @@ type Splitter {
   is_plural: Bool = false,
   // How many of the clause's numbers came before its kind, as in "4410 invoice".
   early_numbers: Size = 0,
+  // What an "each with" says of the next document to be named.
+  coming_each: Each? = none,
 }
 
 pub fn split(line: [Piece]) -> List<Clause> {
@@ -67,7 +76,8 @@ fn Splitter.add(edit self, piece: Piece, rest: [Piece]) {
     :kind(meaning) => @add_kind(meaning)
     :mention(meaning) => @is_plural = @is_plural or meaning.is_plural
     :count(count) => {
-      is_trailing = @clause.count is none and rest.first() is none | some(:joiner | :comma)
+      is_trailing = @clause.count is none
+        and rest is [] | [:joiner | :comma, ..] | [:each | :each_of_cargo, :joiner, ..]
       if not is_trailing and (@follows_joiner() or @clause.meaning is not none) {
         if rest.first() is some(:kind(_) | :word(_)) or @follows_joiner() { @start_clause() }
       }
@@ -87,7 +97,26 @@ fn Splitter.add(edit self, piece: Piece, rest: [Piece]) {
     :word(word) => @add_word(word)
     :relation(_) => if not @clause.numbers.is_empty() { @mode = :referring }
     :exception => @mode = :excepting
-    :joiner | :comma => {}
+    :each => @add_each(rest)
+    :each_of_cargo => @coming_each = :unclear
+    :comma => @coming_each = none
+    :joiner => {}
+  }
+}
+
+fn Splitter.add_each(edit self, rest: [Piece]) {
+  if rest is [:joiner, ..] {
+    @coming_each = :just_named
+    return
+  }
+
+  // "Invoice 4410 per PO" and "invoice per contract 7788" only say what it's based on.
+  is_basis = rest is [:relation(link), :word(_), :number(_), ..] and link.text == "per"
+  if not @clause.numbers.is_empty() or (is_basis and @clause.count is none) { return }
+  @clause.each = match rest {
+    [_, :mention(meaning), ..] => :of_kind(meaning.kind)
+    [_] | [_, :joiner | :comma, ..] => :just_named
+    else => :unclear
   }
 }
 
@@ -99,6 +128,7 @@ fn Splitter.add_kind(edit self, meaning: Meaning) {
   has_subject = @clause.meaning is not none or (@follows_joiner() and not @clause.words.is_empty())
   if has_subject { @start_clause() }
   @clause.meaning = meaning
+  @clause.each = @coming_each.take() else @clause.each
   @is_plural = meaning.is_plural
   @mode = :listing
   @early_numbers = @clause.numbers.size
@@ -106,6 +136,7 @@ fn Splitter.add_kind(edit self, meaning: Meaning) {
 
 fn Splitter.add_word(edit self, word: Token) {
   if @follows_joiner() { @start_clause() }
+  @clause.each = @coming_each.take() else @clause.each
   if @clause.numbers.size > @early_numbers and @clause.meaning is not none {
     @clause.numbers[@clause.numbers.size - 1].words.push(word)
     return

@@ -1,7 +1,8 @@
 // Expands the shipper's list into the documents that it leads the desk to expect.
 import ./clauses { Clause, Numbered, Oddity }
+import ./companions
 import ./english
-import ./entries
+import ./entries { Entry }
 import ./references { Reference }
 import ./vocabulary { Kind, Vocabulary }
 
@@ -25,28 +26,37 @@ pub data Remark {
 pub data CoverList { expected: List<Expected> = [], remarks: List<Remark> = [] }
 
 pub fn parse(text: Str, known: Vocabulary) -> CoverList {
+  all = entries.split(text, known)
+  var lines = all.map(entry => clauses_of(entry))
+  companions.settle(edit lines)
+
   var list = CoverList {}
-  for entry in entries.split(text, known) {
-    var found = if entry.is_about_documents { clauses.split(entry.pieces) } else { [] }
-    if found.is_empty() {
+  for at, entry in all {
+    if lines[at].is_empty() {
       list.remark(entry.line, "\"{entry.text}\" isn't read as a document")
     }
 
-    for at in 1..found.size {
-      if shares_numbers(found[at - 1], found[at]) { found[at - 1].numbers = copy found[at].numbers }
-    }
-
-    for clause in found { list.add_clause(clause, entry.line) }
+    for clause in lines[at] { list.add_clause(clause, entry.line) }
   }
 
   list.remove_repeats()
   list
 }
 
+fn clauses_of(entry: Entry) -> List<Clause> {
+  var found = if entry.is_about_documents { clauses.split(entry.pieces) } else { [] }
+  for at in 1..found.size {
+    if shares_numbers(found[at - 1], found[at]) { found[at - 1].numbers = copy found[at].numbers }
+  }
+
+  found
+}
+
 fn shares_numbers(clause: Clause, next: Clause) -> Bool {
   next.is_after_and
     and clause.numbers.is_empty()
     and clause.count is none
+    and clause.each is none | some(:unclear)
     and vocabulary.share_numbers(clause.meaning?.kind, next.meaning?.kind)
 }
 
@@ -78,6 +88,11 @@ fn CoverList.add_clause(edit self, clause: Clause, line: Int) {
   for oddity in clause.oddities { @remarks.push(remark_on(oddity, line)) }
   if clause.meaning is none and not clause.words.is_empty() {
     @remark(line, "\"{document(clause, none, line).title}\" isn't a known kind of document")
+  }
+
+  if clause.each is some(:unclear) {
+    title = document(clause, none, line).title
+    @remark(line, "the list doesn't settle how many of \"{title}\" are due", is_serious: true)
   }
 
   numbers = clause.numbers

@@ -173,3 +173,54 @@ test "each numbered document gets its companion, and any other case gets a CHECK
   found = parse(text, Vocabulary.built_in()).remarks.map(remark => (remark.line, remark.is_serious))
   expect found == if numbers.is_empty() { [(line, true)] } else { [] }
 }
+
+test "\"each with\" refers to the documents just before it, and \"per\" to all of their kind" {
+  expect titles("inv 7\ninvoice 8, invoice 9, each with its own PL")
+    == "invoice 7; invoice 8; invoice 9; packing list 8; packing list 9"
+  expect titles(each("inv 8\ninv 9\neach with PL", "inv 8\ninv 9 and 1 PL per invoice"))
+    == "invoice 8; invoice 9; packing list 8; packing list 9"
+  expect titles("inv 8, 9 and a PL for each")
+    == "invoice 8; invoice 9; packing list 8; packing list 9"
+  expect titles("one COO per PL\ninv 8, each with PL")
+    == "certificate of origin 8; invoice 8; packing list 8"
+  expect titles("permits 8, 9, each with test report")
+    == "permits 8; permits 9; test report 8; test report 9"
+}
+
+test "two invoices with one number each get a packing list" {
+  expect titles("inv 10 (Acme), 10 (Bolt), 11 (Acme)\none PL per invoice")
+    .ends_with("(Acme); packing list 10 (Acme); packing list 10 (Bolt); packing list 11")
+}
+
+test "a line may give the numbers that it goes by" {
+  text = each("one PL per invoice 8 to 9", "a PL for each invoice (8, 9)")
+  expect titles(text) == "packing list 8; packing list 9" and remarks(text) == ""
+  expect remarks(each("2 PLs per invoice 8", "inv 1, 2, each with PL 8, 9")) == ""
+}
+
+test "companions that the list doesn't settle get a CHECK" {
+  (text, expected) = each(
+    ("3 invoices, each with PL", "invoice (3 of 3); packing list"),
+    ("B/L 77 for 3 pallets, each with PL", "bill of lading 77; packing list"),
+    ("inv 8 and credit note 9, each with PL", "credit note 9; packing list"),
+    ("inv 8, 9, each with PL 77", "invoice 9; packing list 77"),
+    ("inv 8, 9 and 2 PLs per invoice", "invoice 9; packing list (1 of 2); packing list (2 of 2)"),
+    ("inv 8, an invoice, one PL per invoice", "invoice 8; invoice; packing list 8"),
+  )
+  expect titles(text).ends_with(expected)
+  expect remarks(text) == `1! the list doesn't settle how many of "packing list" are due`
+}
+
+test "companions that only refer to each other get a CHECK" {
+  text = "one PL per invoice\none invoice per PL"
+  expect titles(text) == "packing list; invoice"
+  expect parse(text, Vocabulary.built_in()).remarks.count(remark => remark.is_serious) == 2
+}
+
+test "other uses of \"each\" and \"per\" add no documents" {
+  tail = each(", 3 originals each", ", each with 3 originals", " as per PO 7788", " per PO")
+  expect titles("PO 7788\ninvoices 8 to 9{tail}\nPL")
+    == "purchase order 7788; invoice 8; invoice 9; packing list"
+  expect remarks("PO 7788\ninvoices 8 to 9{tail}\nPL") == ""
+  expect remarks(each("B/L per courier", "invoice per contract 7788", "PO 7\nB/L as per PO")) == ""
+}

@@ -16,6 +16,9 @@ pub const joiners = set_of("and plus with incl including")
 // What follows one of these is something else that the document is about.
 pub const relations = set_of("for of re per against under covering to from on by dated dd date")
 
+// "Per courier" says how a document comes, and not how many of it there are.
+pub const ways_to_send = set_of("courier post mail email e fax")
+
 pub const exceptions = set_of("except excluding excl without")
 pub const range_words = set_of("to through thru till until")
 
@@ -43,6 +46,7 @@ pub const counters =
 
 // A short number before one of these measures something.
 pub const units = set_of("pages pgs pp copies originals sets kg kgs pcs cartons ctns pallets")
+pub const cargo = set_of("container containers pallet pallets carton cartons ctns pcs")
 pub const currencies = set_of("usd eur gbp chf cny rmb jpy")
 
 pub const months = set_of("""

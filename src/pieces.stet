@@ -19,6 +19,8 @@ pub type Piece =
   | joiner
   | comma
   | exception
+  | each           // just before the joiner in "each with", or the relation in "for each" and "per"
+  | each_of_cargo  // the same in "3 containers, each with", which isn't about any documents
 
 // A file's name is read in the light of the list, whose numbers' keys are `listed`. That's how
 // 2027_0041 is known to be one number.
@@ -60,6 +62,7 @@ fn Reader.read_piece(edit self, at: Int) -> Int {
     @pieces.push(if word.gap.has(',') or word.gap.has(';') { :comma } else { :joiner })
   }
 
+  if @source is :list and @each_at(at) is some(piece) { @pieces.push(piece) }
   if @kinds[at] is some(phrase) {
     end = at + phrase.token_count
     @pieces.push(
@@ -81,11 +84,28 @@ fn Reader.read_piece(edit self, at: Int) -> Int {
   if is_counter { at + 2 } else { at + 1 }
 }
 
+fn Reader.each_at(self, at: Int) -> Piece? {
+  is_each = match @words[at].text {
+    "for" => @is_text(at + 1, "each")
+    "per" => not @is_text(at - 1, "as") and not @is_word_in(at + 1, english.ways_to_send)
+    "with" => @is_text(at - 1, "each") and not @words[at].follows_joiner()
+    else => false
+  }
+
+  if not is_each or @starts_kind(at) { return none }
+  last_kind = @kinds[..at].find_last_where(kind => kind is not none) else 0
+  is_cargo = @words[last_kind..at].any(word => english.cargo.has(word.text))
+  if is_cargo and @is_text(at, "with") { :each_of_cargo } else { :each }
+}
+
 fn Reader.word_piece_at(self, at: Int) -> Piece? {
   word = @words[at]
 
   // "Not 4413" leaves a document out, but "not signed" describes one.
   if word.text == "not" and (@digit_count(at + 1) > 0 or @starts_kind(at + 1)) { return :exception }
+
+  // "Each with its own packing list" doesn't describe the packing list.
+  if @pieces[..] is [.., :each, :joiner] and word.text is "its" | "their" | "own" { return none }
 
   // The A in "packing list A" isn't an article.
   if word.typed == "A" and @pieces.last() is some(:kind(_) | :word(_)) { return :word(word) }
@@ -104,6 +124,7 @@ fn Reader.is_mention(self, at: Int, end: Int) -> Bool {
   match @pieces[..] {
     // Something has to do the referring, which "copy of invoice 4410" lacks.
     [.., :kind(_) | :word(_) | :number(_) | :range(_), :relation(_)] => true
+    [.., :kind(_) | :word(_) | :number(_) | :range(_), :each, :relation(_)] => true
     [.., :exception] => true
     // In "packing list INV-4410", the second kind is only the start of the number.
     [.., :kind(_)] => @words.get(end) is some(next)

@@ -11,6 +11,7 @@ fn shown(piece: Piece) -> Text {
     :joiner => "&"
     :comma => ","
     :exception => "except"
+    :each | :each_of_cargo => "each"
   }
 }
 

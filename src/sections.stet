@@ -51,7 +51,14 @@ pub fn split(name: [Piece]) -> List<Section> {
       :bad_range(first, last) => for reference in [first, last] {
         section.runs.push(Run { references: [reference], owner })
       }
-      :count(_) | :word(_) | :relation(_) | :joiner | :comma | :exception => {}
+      :count(_)
+        | :word(_)
+        | :relation(_)
+        | :joiner
+        | :comma
+        | :exception
+        | :each
+        | :each_of_cargo => {}
     }
   }
 
