@@ -23,6 +23,7 @@ There are none.
 - "Each with" refers to the run of one kind just before it, on the lines above if it starts its line.
   "For each invoice" and "per invoice" refer to every invoice on the list.
 - If only some of those have numbers, they get their documents, and the line gets a CHECK.
+- "Each with packing list and COO" asks for both each time, and "except 4411" after it leaves one out.
 - A document that's added this way takes its invoice's description only if two invoices share a number.
 - "Invoice and packing list 4410" gives both the number. No other two kinds share one.
 - Dates, amounts, versions, "2 copies" and "3 originals" add no documents.

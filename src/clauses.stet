@@ -13,6 +13,7 @@ pub data Clause {
   words: List<Token> = [],  // those that describe all of its documents
   numbers: List<Numbered> = [],
   is_after_and: Bool = false,
+  is_after_comma: Bool = false,  // which may have an "and" after it
   each: Each? = none,
   oddities: List<Oddity> = [],
 }
@@ -25,6 +26,7 @@ pub type Each =
 
 pub type Oddity =
   | unused_number(Reference)
+  | unused_exception(Reference)
   | bad_range(Reference, Reference)
   | maybe_range(Reference)
 
@@ -43,6 +45,7 @@ type Splitter {
   clause: Clause = Clause {},
   mode: Mode = :listing,
   previous: Piece? = none,
+  is_after_comma: Bool = false,
   is_plural: Bool = false,
   // How many of the clause's numbers came before its kind, as in "4410 invoice".
   early_numbers: Size = 0,
@@ -55,14 +58,41 @@ pub fn split(line: [Piece]) -> List<Clause> {
   for index, piece in line {
     splitter.add(piece, line[index + 1..])
     splitter.previous = piece
+    if piece is not :joiner { splitter.is_after_comma = piece is :comma }
   }
 
   splitter.start_clause()
+  spread_each(edit splitter.clauses)
   take splitter.clauses
 }
 
+// "Each with packing list and COO" asks for both each time. Whether the COO is meant too isn't
+// clear in "each with packing list, COO and DN", or in "a COO and a packing list for each invoice".
+fn spread_each(edit line: List<Clause>) {
+  for at in 1..line.size {
+    if line[at - 1].each is not some(:just_named) or not line[at].is_bare() { continue }
+    if line[at].is_joined() {
+      line[at].each = :just_named
+    } else if line[at + 1..].any(later => later.is_after_and and later.is_bare()) {
+      line[at].each = :unclear
+    }
+  }
+
+  for at in 1..line.size {
+    is_pair = line[at].is_joined() and line[at - 1].count == line[at].count
+    if is_pair and line[at].each is some(:of_kind(_)) and line[at - 1].is_bare() {
+      line[at - 1].each = :unclear
+    }
+  }
+}
+
+fn Clause.is_bare(self) -> Bool { @numbers.is_empty() and @each is none }
+
+fn Clause.is_joined(self) -> Bool { @is_after_and and not @is_after_comma }
+
 fn Splitter.start_clause(edit self) {
-  finished = replace(edit @clause, Clause { is_after_and: @previous is some(:joiner) })
+  next = Clause { is_after_and: @previous is some(:joiner), is_after_comma: @is_after_comma }
+  finished = replace(edit @clause, next)
   if not finished.is_blank() { @clauses.push(finished) }
   @mode = :listing
   @is_plural = false
@@ -74,7 +104,15 @@ fn Splitter.follows_joiner(self) -> Bool { @previous is some(:joiner | :comma) }
 fn Splitter.add(edit self, piece: Piece, rest: [Piece]) {
   match piece {
     :kind(meaning) => @add_kind(meaning)
-    :mention(meaning) => @is_plural = @is_plural or meaning.is_plural
+    :mention(meaning) => {
+      @is_plural = @is_plural or meaning.is_plural
+
+      // The order in "one packing list per invoice as per PO 7788" doesn't number the packing
+      // lists.
+      is_aside =
+        @clause.each is not none | some(:unclear) and @clause.each != :of_kind(meaning.kind)
+      if is_aside and @previous is some(:relation(_)) { @mode = :referring }
+    }
     :count(count) => {
       is_trailing = @clause.count is none
         and rest is [] | [:joiner | :comma, ..] | [:each | :each_of_cargo, :joiner, ..]
@@ -181,7 +219,7 @@ fn Splitter.add_numbers(edit self, numbers: [Reference]) {
 }
 
 fn Splitter.accepts(self, next: Reference) -> Bool {
-  last = @clause.numbers.last() else return true
+  last = @clause.numbers.last() else return @mode is :listing or @clause.each is none
   is_in_series = references.is_close_after(last.reference, next)
   if @mode is :referring { return @follows_joiner() and is_in_series }
 
@@ -191,7 +229,7 @@ fn Splitter.accepts(self, next: Reference) -> Bool {
 
 fn Splitter.leave_out(edit self, unwanted: Reference) {
   if @clause.numbers.all(number => number.reference.key != unwanted.key) {
-    @clause.oddities.push(:unused_number(unwanted))
+    @clause.oddities.push(:unused_exception(unwanted))
   }
 
   @clause.numbers.retain(number => number.reference.key != unwanted.key)

@@ -1,5 +1,5 @@
 // Numbers the documents that go with others, as in "one packing list per invoice".
-import ./clauses { Clause, Each, Numbered }
+import ./clauses { Clause, Each, Numbered, Oddity }
 import ./tokens { Token }
 
 // Gives each such clause the numbers of the documents that it refers to, and marks it as unclear if
@@ -75,9 +75,11 @@ fn take_numbers(edit clause: Clause, each: Each, subjects: [Clause]) -> Bool {
   numbers = distinct_numbers(subjects)
   is_one_each = clause.count is none | some(1)
   if clause.numbers.is_empty() {
-    if numbers.is_empty() or not is_one_each { return false }
-    clause.count = numbers.size
-    clause.numbers = numbers
+    kept = numbers.filter(number => not clause.oddities.any(oddity => leaves_out(oddity, number)))
+    if kept.is_empty() or not is_one_each { return false }
+    clause.oddities.retain(oddity => not numbers.any(number => leaves_out(oddity, number)))
+    clause.count = kept.size
+    clause.numbers = kept
     return subjects.all(subject => subject.numbers.size >= (subject.count else 1))
   }
 
@@ -90,6 +92,11 @@ fn take_numbers(edit clause: Clause, each: Each, subjects: [Clause]) -> Bool {
     :just_named => clause.numbers.size >= numbers.size
     :unclear => false
   }
+}
+
+// The "except 4411" in "each with packing list except 4411" had no number to leave out until now.
+fn leaves_out(oddity: Oddity, number: Numbered) -> Bool {
+  oddity is :unused_exception(unwanted) and unwanted.key == number.reference.key
 }
 
 // Returns a number for each document. It keeps its description only where that tells two documents

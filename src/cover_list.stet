@@ -150,7 +150,8 @@ fn document(clause: Clause, number: Numbered?, line: Int) -> Expected {
 
 fn remark_on(oddity: Oddity, line: Int) -> Remark {
   text = match oddity {
-    :unused_number(number) => "{number.typed} isn't taken as the number of an expected document"
+    :unused_number(number) | :unused_exception(number) =>
+      "{number.typed} isn't taken as the number of an expected document"
     :bad_range(first, last) =>
       "{first.typed} to {last.typed} isn't a likely range, so only those two are expected"
     :maybe_range(number) => "{number.typed} is taken as one number, and not as a range"

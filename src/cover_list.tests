@@ -218,9 +218,41 @@ test "companions that only refer to each other get a CHECK" {
 }
 
 test "other uses of \"each\" and \"per\" add no documents" {
-  tail = each(", 3 originals each", ", each with 3 originals", " as per PO 7788", " per PO")
+  tail = each(
+    ", 3 originals each",
+    ", each with 3 originals",
+    " as per PO 7788",
+    ", as per PO 7788",
+    " per PO",
+  )
   expect titles("PO 7788\ninvoices 8 to 9{tail}\nPL")
     == "purchase order 7788; invoice 8; invoice 9; packing list"
   expect remarks("PO 7788\ninvoices 8 to 9{tail}\nPL") == ""
   expect remarks(each("B/L per courier", "invoice per contract 7788", "PO 7\nB/L as per PO")) == ""
+}
+
+test "\"each with\" covers the kinds that \"and\" joins to it" {
+  (tail, added) = each(
+    (" and COO", "certificate of origin 8; certificate of origin 9"),
+    (", COO", "certificate of origin"),
+    (", and a COO", "certificate of origin"),
+    (" and B/L 77", "bill of lading 77"),
+  )
+  expect titles("inv 8, 9, each with PL{tail}").ends_with("packing list 9; {added}")
+  expect remarks("inv 8, 9, each with PL{tail}") == ""
+}
+
+test "a kind that may or may not be meant each time gets a CHECK" {
+  text = each("inv 8, 9, each with PL, COO and DN", "inv 8, 9, a COO and a PL for each invoice")
+  expect titles(text).contains("; certificate of origin; ")
+  expect remarks(text) == `1! the list doesn't settle how many of "certificate of origin" are due`
+}
+
+test "companions may have exceptions, and may cite an order" {
+  wording = each("each with PL", "one PL per invoice")
+  expect titles("inv 8, 9, {wording} except 8") == "invoice 8; invoice 9; packing list 9"
+  expect remarks("inv 8, 9, {wording} except 8") == ""
+  expect remarks("inv 8, {wording} except 8").contains("1! the list doesn't settle")
+  expect titles("inv 8, 9, {wording} as per PO 7788")
+    == "invoice 8; invoice 9; packing list 8; packing list 9"
 }

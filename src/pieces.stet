@@ -125,6 +125,8 @@ fn Reader.is_mention(self, at: Int, end: Int) -> Bool {
     // Something has to do the referring, which "copy of invoice 4410" lacks.
     [.., :kind(_) | :word(_) | :number(_) | :range(_), :relation(_)] => true
     [.., :kind(_) | :word(_) | :number(_) | :range(_), :each, :relation(_)] => true
+    [.., :number(_) | :range(_), :comma, :relation(_)] => @follows_as_per(at)
+    [.., :each, :relation(_), :mention(_), :relation(_)] => @follows_as_per(at)
     [.., :exception] => true
     // In "packing list INV-4410", the second kind is only the start of the number.
     [.., :kind(_)] => @words.get(end) is some(next)
@@ -133,6 +135,10 @@ fn Reader.is_mention(self, at: Int, end: Int) -> Bool {
       and next.gap != @words[at].gap
     else => false
   }
+}
+
+fn Reader.follows_as_per(self, at: Int) -> Bool {
+  @source is :list and @is_text(at - 2, "as") and @is_text(at - 1, "per")
 }
 
 fn Reader.is_word_in(self, at: Int, set: Set<Text>) -> Bool {
