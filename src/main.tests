@@ -257,3 +257,35 @@ test "one packing list per container isn't all clear" with scenarios {
     }
   })
 }
+
+test "a spare copy doesn't hide a missing invoice" with scenarios {
+  paths: List<Text> = ["inv 4410.pdf", "inv 4410.xlsx", "inv 4411.pdf", "inv 4411.xlsx"]
+  with_shipment("invoices 4410 to 4413\n", paths, () => {
+    expect run_command("--requests list box")
+      == CommandResult { exit_code: 1, stdout: "invoice 4412\ninvoice 4413\n" }
+  })
+}
+
+test "a spare draft is an extra, while an unlisted near number is still doubtful" with scenarios {
+  paths: List<Text> = ["inv 4411.pdf", "inv 4411 draft.pdf", "inv 4431.pdf"]
+  with_shipment("invoices 4411 to 4413\n", paths, () => {
+    report = """
+      3 expected: 1 confirmed, 1 doubtful, 1 to request
+
+      Confirmed
+        invoice 4411  inv 4411.pdf
+
+      Doubtful
+        invoice 4413  inv 4431.pdf
+                      - the file's number is 4431: two digits are swapped
+
+      Extras
+        inv 4411 draft.pdf
+
+      To request
+        invoice 4412
+
+      """
+    expect run_command("list box") == CommandResult { exit_code: 1, stdout: report }
+  })
+}
