@@ -2,7 +2,7 @@
 import ./assignment { Candidate }
 import ./cover_list { Expected }
 import ./fit { Fit }
-import ./labels { Label, LabelReader }
+import ./labels { Label, LabelReader, Offer }
 import ./received { Received }
 import ./vocabulary { Vocabulary }
 
@@ -96,6 +96,16 @@ spec fn has_listed_number(outcome: Outcome, names: [Label]) -> Bool {
     })
 }
 
+// Whether the likeliest reading of a document's name gives just this item's kind and number.
+spec fn is_named_as(offer: Offer, item: Expected) -> Bool {
+  reading = offer.readings.first() else return false
+  item.kind is not none
+    and reading.kind == item.kind
+    and item.reference is some(number)
+    and reading.reference is some(found)
+    and found.key == number.key
+}
+
 // `names` has each file's label.
 fn match_up(items: [Expected], files: [Received], names: [Label]) -> List<Outcome> {
   claim result.size == items.size
@@ -125,6 +135,17 @@ fn match_up(items: [Expected], files: [Received], names: [Label]) -> List<Outcom
   // A confirmed item's own number was read from the path of its file.
   claim every outcome in result {
     if outcome.status() is :confirmed { has_listed_number(outcome, names) }
+  }
+
+  // A document that's named as a listed one never keeps another number from being requested.
+  claim every outcome in result {
+    if outcome.answer is some(answer) and outcome.item.reference is some(number) {
+      every item in items {
+        if is_named_as(names[answer.place.file].offers[answer.place.offer], item) {
+          item.reference?.key == number.key
+        }
+      }
+    }
   }
 
   places = all_places(names)

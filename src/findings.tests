@@ -122,3 +122,52 @@ test "many jumbles in a row" (seed: u8) {
     expect not label.offers.is_empty()
   }
 }
+
+table Sort | title: Str {
+  invoice  | "invoice"
+  house    | "house bill of lading"
+  lading   | "bill of lading"
+  unknown  | "permit"
+}
+
+// The short ones also look like numbers that only put files in order.
+table Number | value: Int {
+  a          | 12
+  b          | 21
+  c          | 4412
+  d          | 4413
+  e          | 4421
+}
+
+type Naming = plain | draft | in_kind_folder | in_number_folder | page_in_folder | combined | citing
+data Listed { sort: Sort, number: Number, copies: List<Naming> } where copies.size <= 3
+type Listing = List<Listed> where it.size <= 6
+
+fn Listed.path(self, naming: Naming) -> Text {
+  (title, number) = (@sort.title, @number.value)
+  match naming {
+    :plain => "{title} {number}.pdf"
+    :draft => "{title} {number} draft.pdf"
+    :in_kind_folder => "{title}/{number}.pdf"
+    :in_number_folder => "{number}/{title}.pdf"
+    :page_in_folder => "{title} {number}/2.pdf"
+    :combined => "{title} {number} and {title} 9000.pdf"
+    :citing => "{title} {number} replaces {if number < 100 { 21 } else { 4413 }}.pdf"
+  }
+}
+
+test "a number that no file was made for is requested, however many copies the others have" (
+  listing: Listing,
+) {
+  var paths: List<Text> = ["menu.pdf"]
+  for document in listing {
+    for naming in document.copies { paths.push("scan {paths.size}/{document.path(naming)}") }
+  }
+
+  text = listing.map(document => "{document.sort.title} {document.number.value}\n").join("")
+  sent = listing.filter(document => not document.copies.is_empty())
+  for outcome in findings_for(text, paths).outcomes {
+    is_sent = sent.any(document => outcome.item.reference?.key == "{document.number.value}")
+    expect is_sent or outcome.status() is :missing
+  }
+}
