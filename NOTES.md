@@ -11,6 +11,8 @@ There are none.
 5. A sure match is never given up to make room for guesses.
 6. No line of the list and no file in the folder is dropped without a word.
 7. The check changes nothing on the disk.
+8. A file that plainly is one listed document never keeps another number off the list of what to
+   request.
 
 ## Reading the list
 - Its everyday words, such as "to", "and" and "two", are English.
@@ -51,6 +53,8 @@ There are none.
 - The best match has the most confirmed items, and then the likeliest doubtful ones.
 - A number with swapped digits, one character wrong, missing or extra, or other letters, zeros or
   grouping is doubtful. A number that's further off is no match.
+- A document that has a listed kind and number, by its name or its folders, answers no other number.
+  A spare one is an extra, unless an item without a number takes it.
 - One slip in a kind's name of seven letters or more doesn't make a match doubtful.
 - A match is doubtful if the path lacks the kind or the number, names a related kind (a house bill of
   lading for a bill of lading), or says draft, void, page or the like.

@@ -195,10 +195,12 @@ fn all_places(names: [Label]) -> List<Place> {
 }
 
 fn all_candidates(items: [Expected], places: [Place], names: [Label]) -> List<Candidate> {
+  listed = places.map(place => listed_at(items, place, names))
   var candidates = List<Candidate>()
   for item, expected in items {
     for offer, place in places {
       found = fit_at(expected, place, names) else continue
+      if found.hides_number(listed[offer]) { continue }
       candidates.push(Candidate {
         item,
         offer,
@@ -214,6 +216,11 @@ fn all_candidates(items: [Expected], places: [Place], names: [Label]) -> List<Ca
 fn fit_at(item: Expected, place: Place, names: [Label]) -> Fit? {
   label = names[place.file]
   fit.best(item, label.offers[place.offer], label)
+}
+
+fn listed_at(items: [Expected], place: Place, names: [Label]) -> fit.ListedAs {
+  label = names[place.file]
+  fit.listed_as(items, label.offers[place.offer], label)
 }
 
 fn extras(outcomes: [Outcome], files: [Received], names: [Label]) -> List<Extra> {

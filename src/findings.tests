@@ -39,6 +39,21 @@ test "one file answers several items only when its name says so" {
   expect answers("inv 4410\nPL", ["PL for invoice 4410"]) == "-, PL for invoice 4410"
 }
 
+test "a spare copy answers no other number, but may answer an item without one" {
+  expect answers("inv 4410-4413", ["inv 4410-4411.pdf", "inv 4410-4411.xls"]).ends_with(", -, -")
+  expect answers("inv 10, 11", ["inv 10.pdf", "inv 10.xls"]).ends_with(", -")
+  expect answers("inv 4410, PO 7788", ["inv 4410 PO 7788.pdf", "inv 4410 PO 7788.xls"])
+    .ends_with(", -")
+  expect answers("inv 4410, an invoice", ["inv 4410.pdf", "inv 4410.xls"]).contains("-") == false
+}
+
+test "a near number is still doubtful if no listed document has it with that kind" {
+  expect answers("inv 4413, PL 4431", ["inv 4431", "PL 4431"]) == "inv 4431?, PL 4431"
+  expect answers("inv 4413, PO 7788", ["inv 4431 PO 7788", "PO 7788"])
+    == "inv 4431 PO 7788?, PO 7788"
+  expect answers("PO 7788, 7789", ["inv 4431 PO 7788", "PO 7788"]) == "PO 7788, -"
+}
+
 test "small signs settle a tie" {
   expect answers("PL Hamburg\nPL Oslo", ["PL Oslo"]) == "-, PL Oslo"
   expect answers("3 packing lists", ["PL 2 of 3"]) == "-, PL 2 of 3, -"

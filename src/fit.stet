@@ -39,6 +39,40 @@ pub fn best(item: Expected, offer: Offer, label: Label) -> Fit? {
 
 pub fn Fit.rank(self) -> (Bool, Int) { (@is_confirmed(), @score()) }
 
+// The keys of the listed numbers that a document in a file has exactly, with their kinds.
+pub type ListedAs =
+  | itself(Text)           // it's that listed document, or a copy of it
+  | mentioned(List<Text>)  // its name at most mentions some, as "invoice 9000 PO 7788" does
+
+pub fn listed_as(items: [Expected], offer: Offer, label: Label) -> ListedAs {
+  var mentioned = List<Text>()
+  for at, reading in offer.readings {
+    number = reading.reference else continue
+    if not items.any(item => is_exactly(item, reading, label)) { continue }
+    if at < offer.own_count { return :itself(number.key) }
+    mentioned.push(number.key)
+  }
+
+  :mentioned(mentioned)
+}
+
+fn is_exactly(item: Expected, reading: Reading, label: Label) -> Bool {
+  (some(wanted), some(found)) = (item.reference, reading.reference) else return false
+  if wanted.key != found.key { return false }
+  if item.kind is not none { return reading.kind == item.kind }
+  kind_doubts(item, reading, label) == [] and item.words.all(word => mentions(label, word))
+}
+
+// Whether the match would pass a listed document off as one with another number, which would then
+// not be requested.
+pub fn Fit.hides_number(self, listed: ListedAs) -> Bool {
+  wanted = @wanted else return false
+  match listed {
+    :itself(key) => key != wanted.key
+    :mentioned(keys) => @found is some(found) and found.key != wanted.key and keys.has(found.key)
+  }
+}
+
 fn judge(item: Expected, reading: Reading, label: Label) -> Fit? {
   claim if result is some(fit) {
     fit.wanted == item.reference and fit.found == reading.reference

@@ -10,7 +10,11 @@ import ./vocabulary { Kind, Vocabulary }
 pub data Reading { kind: Kind?, reference: Reference?, doubts: List<Doubt> = [] }
 
 // One document in a file, which can answer one item. Its likeliest reading is first.
-pub data Offer { readings: List<Reading> }
+pub data Offer {
+  readings: List<Reading>,
+  // How many readings say what it is. The rest come from other things that its name mentions.
+  own_count: Int where it >= 1 = 1,
+}
 
 pub fn Offer.is_sure(self) -> Bool { @readings[0].doubts.is_empty() }
 
@@ -46,13 +50,14 @@ pub fn LabelReader.label(self, path: Str) -> Label {
   words = words_in(name)
   names_kind = name.any(piece => piece is :kind(_) | :mention(_))
   offers = offers_in(name).map(offer => {
-    var readings = folders.with_number(offer.readings[0]) + offer.readings[1..]
+    var own = folders.with_number(offer.readings[0]), others = copy offer.readings[1..]
     if not names_kind {
       has_own_words = words.any(word => word.size > 1) and offer.readings[0].reference is none
-      readings = readings.flat_map(reading => folders.with_kind(reading, has_own_words))
+      own = own.flat_map(reading => folders.with_kind(reading, has_own_words))
+      others = others.flat_map(reading => folders.with_kind(reading, has_own_words))
     }
 
-    Offer { readings }
+    Offer { readings: own + others, own_count: own.size }
   })
 
   warnings = english.warnings.filter(word => words.has(word) or folders.words.has(word))
