@@ -256,3 +256,9 @@ test "companions may have exceptions, and may cite an order" {
   expect titles("inv 8, 9, {wording} as per PO 7788")
     == "invoice 8; invoice 9; packing list 8; packing list 9"
 }
+
+test "a note on one number of a range doesn't add a document" {
+  text = each("Invoices 4410 to 4412 (4411 cancelled)", "3 invoices 4410 to 4412 (4411 cancelled)")
+  expect titles(text) == "invoice 4410; invoice 4411; invoice 4412"
+  expect remarks(text) == "1: invoice 4411 (cancelled) is listed again, and is expected only once"
+}

@@ -289,3 +289,32 @@ test "a spare draft is an extra, while an unlisted near number is still doubtful
     expect run_command("list box") == CommandResult { exit_code: 1, stdout: report }
   })
 }
+
+test "an invoice that's listed again with a description is one document" with scenarios {
+  list = "invoices 4410 to 4412\ninvoice 4411 (corrected)\n"
+  with_shipment(list, ["inv 4410.pdf", "inv 4411.pdf", "inv 4412.pdf"], () => {
+    report = """
+      3 expected: 3 confirmed, 0 doubtful, 0 to request
+
+      Confirmed
+        invoice 4410  inv 4410.pdf
+        invoice 4411  inv 4411.pdf
+        invoice 4412  inv 4412.pdf
+
+      About the list
+        line 2: invoice 4411 (corrected) is listed again, and is expected only once
+
+      """
+    expect run_command("list box") == CommandResult { stdout: report }
+  })
+}
+
+test "the first mention keeps its title, and differing descriptions stay two" with scenarios {
+  list = "invoice 4411 (corrected)\ninvoices 4410 to 4412\ninvoice 10 (Acme)\ninvoice 10 (Bolt)\n"
+  with_shipment(list, ["inv 4410.pdf", "Acme/inv 10.pdf"], () => {
+    expect run_command("--requests list box") == CommandResult {
+      exit_code: 1,
+      stdout: "invoice 4411 (corrected)\ninvoice 4412\ninvoice 10 (Bolt)\n",
+    }
+  })
+}
