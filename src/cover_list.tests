@@ -262,3 +262,36 @@ test "a note on one number of a range doesn't add a document" {
   expect titles(text) == "invoice 4410; invoice 4411; invoice 4412"
   expect remarks(text) == "1: invoice 4411 (cancelled) is listed again, and is expected only once"
 }
+
+type Description = plain | acme | bolt
+data Mention { is_invoice: Bool, is_ten: Bool, description: Description }
+type Mentions = List<Mention> where it.size <= 8
+
+fn Mention.document(self) -> Text {
+  "{if @is_invoice { "invoice" } else { "packing list" }} {if @is_ten { 10 } else { 11 }}"
+}
+
+fn Mention.title(self) -> Text {
+  if @description is :plain { @document() } else { "{@document()} ({@description.name})" }
+}
+
+test "a kind and a number are one document, or one for each description" (mentions: Mentions) {
+  list = parse(mentions.map(mention => mention.title()).join("\n"), Vocabulary.built_in())
+  for at, mention in mentions {
+    earlier = mentions[..at].filter(other => other.document() == mention.document())
+    described = earlier.filter(other => other.description is not :plain)
+    is_another = mention.description is not :plain and not described.is_empty()
+    is_new = earlier.is_empty() or (is_another and not described.has(mention))
+
+    added = list.expected.filter(document => document.line == at + 1).map(each => each.title)
+    said = list.remarks.filter(remark => remark.line == at + 1).map(remark => remark.text)
+    if is_new {
+      expect added == [mention.title()] and said.is_empty()
+    } else {
+      expect added.is_empty()
+      expect said == ["{mention.title()} is listed again, and is expected only once"]
+    }
+  }
+
+  expect list.expected.map(document => document.line).is_sorted()
+}
