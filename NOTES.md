@@ -32,7 +32,10 @@ There are none.
 - A count is from 1 to 999. If it's above the numbers given, the rest are expected without numbers.
   Any count that disagrees with several numbers gets a CHECK.
 - A plural with no count and at most one number expects one document, with a CHECK.
-- A numbered document that's listed twice is expected once.
+- A numbered document that's listed twice is expected once, with its first title and place, and it
+  counts once toward its line's count. Only differing descriptions make two: "invoice 10", "invoice 10
+  (Acme)" and "invoice 10 (Bolt)" are "invoice 10", which is Acme's, and "invoice 10 (Bolt)".
+- A later mention that says draft, cancelled or the like doesn't confirm a file that says so.
 - Words that name no known kind are expected as a document in those words, with a remark.
   Greetings, headings and signatures are skipped, with a remark.
 - A document is expected whatever is said of it, even "to follow" or "not required".

@@ -86,7 +86,7 @@ fn take_numbers(edit clause: Clause, each: Each, subjects: [Clause]) -> Bool {
   // It has numbers of its own, as "one packing list per invoice 4410 to 4412" does.
   match each {
     :of_kind(_) => {
-      if clause.count == 1 { clause.count = clause.numbers.size }
+      if clause.count == 1 { clause.count = none }
       is_one_each or clause.numbers.size == 1
     }
     :just_named => clause.numbers.size >= numbers.size

@@ -62,22 +62,44 @@ fn shares_numbers(clause: Clause, next: Clause) -> Bool {
 
 // A numbered document is one document, however often it's listed.
 fn CoverList.remove_repeats(edit self) {
-  var seen = Set<(Kind?, List<Text>, Text, Int?)>()
-  for document in replace(edit @expected, []) {
-    if document.reference is some(reference) {
-      identity = (document.kind, document.words, reference.key, document.ordinal)
-      if seen.has(identity) {
-        @remark(document.line, "{document.title} is listed again, and is expected only once")
-        continue
-      }
+  var mentions = replace(edit @expected, [])
+  firsts = first_mentions(mentions)
+  for at, first in firsts {
+    if first == at { continue }
+    @remark(mentions[at].line, "{mentions[at].title} is listed again, and is expected only once")
 
-      seen.add(identity)
-    }
+    // A later description helps to choose the file, but mustn't let a draft pass for the document.
+    words = mentions[at].words.filter(word => not english.warnings.has(word))
+    for word in words { mentions[first].words.push_unique(word) }
+  }
 
-    @expected.push(document)
+  for at, mention in take mentions {
+    if firsts[at] == at { @expected.push(mention) }
   }
 
   @remarks.sort_by(remark => remark.line)
+}
+
+// Returns the position at which each mention's document was first listed.
+fn first_mentions(mentions: [Expected]) -> List<Size> {
+  var firsts = List<Size>(), seen = Map<(Kind?, Text, Int), Map<List<Text>, Size>>()
+  for at, mention in mentions {
+    reference = mention.reference else {
+      firsts.push(at)
+      continue
+    }
+
+    edit by_words = seen.get_or_insert((mention.kind, reference.key, mention.ordinal else 1), Map())
+
+    // It takes two differing descriptions to make two documents. The words of an unknown kind are
+    // its name, so they always matter.
+    is_undescribed = mention.words.is_empty() or by_words.all((words, _) => words.is_empty())
+    is_same = mention.kind is not none and is_undescribed
+    first = if is_same { by_words.values().first() else at } else { at }
+    firsts.push(by_words.get_or_insert(mention.words, first))
+  }
+
+  firsts
 }
 
 fn CoverList.remark(edit self, line: Int, text: Str, is_serious: Bool = false) {
@@ -106,10 +128,12 @@ fn CoverList.add_clause(edit self, clause: Clause, line: Int) {
     return
   }
 
-  for number in numbers { @add_alike(document(clause, number, line), 1) }
-  if count != numbers.size {
-    @remark(line, "it counts {count}, but gives {numbers.size} numbers", is_serious: true)
-    @add_alike(document(clause, none, line), max(count - numbers.size, 0))
+  mentions = numbers.map(number => document(clause, number, line))
+  given = Set.of(first_mentions(mentions)).size
+  @expected.append(mentions)
+  if clause.count is not none and count != given {
+    @remark(line, "it counts {count}, but gives {given} numbers", is_serious: true)
+    @add_alike(document(clause, none, line), max(count - given, 0))
   }
 }
 

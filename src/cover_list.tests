@@ -295,3 +295,16 @@ test "a kind and a number are one document, or one for each description" (mentio
 
   expect list.expected.map(document => document.line).is_sorted()
 }
+
+test "a repeat counts once, wherever it is" {
+  expect remarks("4 invoices 4410 to 4412 (4411 void)").contains("1! it counts 4, but gives 3")
+  expect titles("2 PLs 4410\nPL 4410 (corrected)")
+    == "packing list 4410 (1 of 2); packing list 4410 (2 of 2)"
+  text = "inv 8, 9\ninv 9 (corrected)\none PL per invoice"
+  expect titles(text) == "invoice 8; invoice 9; packing list 8; packing list 9"
+  expect remarks(text) == "2: invoice 9 (corrected) is listed again, and is expected only once"
+}
+
+test "unknown kinds with one number stay apart" {
+  expect titles("55\nHello\npermit 55\nlicence 55") == "document 55; permit 55; licence 55"
+}

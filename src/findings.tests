@@ -58,6 +58,11 @@ test "small signs settle a tie" {
   expect answers("PL Hamburg\nPL Oslo", ["PL Oslo"]) == "-, PL Oslo"
   expect answers("3 packing lists", ["PL 2 of 3"]) == "-, PL 2 of 3, -"
   expect answers("inv 10 (Acme), 10 (Bolt)", ["Bolt/inv 10"]) == "-, Bolt/inv 10"
+  expect answers("inv 10\ninv 10 (Acme), 10 (Bolt)", ["Acme/inv 10"]) == "Acme/inv 10, -"
+}
+
+test "listing a draft too doesn't let it pass for the document" {
+  expect answers("B/L 77\ndraft B/L 77", ["BL 77 draft"]) == "BL 77 draft?"
 }
 
 test "extras are unused files, and the unlisted documents in combined ones" {
