@@ -318,3 +318,26 @@ test "the first mention keeps its title, and differing descriptions stay two" wi
     }
   })
 }
+
+test "dates and weights aren't documents" with scenarios {
+  list = """
+    B/L 556677, ETA 14 Feb 2027
+    invoice 4410, ETD 14/01
+    packing list, 12 pallets, 4500 kg
+    delivery note for 3 containers
+
+    """
+  with_shipment(list, ["BL 556677.pdf", "inv 4410.pdf", "packing list.pdf", "DN.pdf"], () => {
+    report = """
+      4 expected: 4 confirmed, 0 doubtful, 0 to request
+
+      Confirmed
+        bill of lading 556677  BL 556677.pdf
+        invoice 4410           inv 4410.pdf
+        packing list           packing list.pdf
+        delivery note          DN.pdf
+
+      """
+    expect run_command("list box") == CommandResult { stdout: report }
+  })
+}
