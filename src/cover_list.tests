@@ -308,3 +308,68 @@ test "a repeat counts once, wherever it is" {
 test "unknown kinds with one number stay apart" {
   expect titles("55\nHello\npermit 55\nlicence 55") == "document 55; permit 55; licence 55"
 }
+
+const hosts: List<(Text, Text)> = [
+  ("B/L 556677", ""),
+  ("packing list", ""),
+  ("invoices 4410 to 4412", ", each with packing list"),
+  ("invoice 4410", ", 4412"),
+  ("B/L MAEU 123", " and 2 packing lists"),
+  ("Invoices:\n4410", "\n4411"),
+  ("radiation statement", "; COO"),
+]
+
+const surroundings: List<(Text, Text)> = [
+  (" ", ""),
+  (", ", ""),
+  (" (", ")"),
+  (" - ", ""),
+  ("; ", ""),
+  (" / ", ""),
+]
+
+const date_forms: List<Text> = [
+  "D Feb", "D Feb 2027", "D Feb 27", "Dth of February", "Feb D", "Feb D, 2027", "D-Feb-27",
+  "DFEB27", "D/02", "2/D", "D.02.", "D.02.2027", "D/02/27", "2027-02-D", "D. Feb 2027",
+  "D Feb 10:30", "D-28 Feb", "Dth", "Hamburg D Feb", "on Mon D/02",
+]
+
+type Port = eta | etd | ata | atd
+type Weight = kg | kgs | lbs | tons | cbm
+type Day = Int where 1 <= it <= 28
+type Figure = whole | grouped | decimal
+type Detail = date(Port, Day, u8) | weight(u32, Figure, Weight) | containers(Day)
+
+fn pick<T>(choices: [T], choice: u8) -> read T { choices[Int(choice) % choices.size] }
+
+fn Detail.written(self, is_tight: Bool) -> Text {
+  match self {
+    :date(label, day, form) => {
+      date = pick(date_forms, form).replace("D", "{day}")
+      "{label.name.upper_ascii()}{if is_tight { " " } else { ": " }}{date}"
+    }
+    :weight(amount, figure, unit) => {
+      digits = match figure {
+        :whole => "{amount}"
+        :grouped => Int(amount).with_commas()
+        :decimal => "{amount}.{amount}"
+      }
+
+      "{digits}{if is_tight { "" } else { " " }}{unit.name}"
+    }
+    :containers(count) => "{count} containers"
+  }
+}
+
+test "a line reads the same with a port date, a weight or its containers" (
+  detail: Detail,
+  is_tight: Bool,
+  host: u8,
+  surrounding: u8,
+) {
+  (start, end) = pick(hosts, host)
+  (before, after) = pick(surroundings, surrounding)
+  text = "{start}{before}{detail.written(is_tight)}{after}{end}"
+  plain = if detail is :containers(_) { text.replace("containers", "pallets") } else { start + end }
+  expect titles(text) == titles(plain) and remarks(text) == remarks(plain)
+}
