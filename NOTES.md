@@ -29,6 +29,7 @@ There are none.
 - A document that's added this way takes its invoice's description only if two invoices share a number.
 - "Invoice and packing list 4410" gives both the number. No other two kinds share one.
 - Dates, amounts, versions, "2 copies" and "3 originals" add no documents.
+- A line of nothing but a date or a weight doesn't end the run of bare numbers above it.
 - A count is from 1 to 999. If it's above the numbers given, the rest are expected without numbers.
   Any count that disagrees with several numbers gets a CHECK.
 - A plural with no count and at most one number expects one document, with a CHECK.
@@ -45,6 +46,8 @@ There are none.
 - Folders fill in a kind or a number that a name lacks, the nearest first. FOLDER's own name doesn't.
 - A name says that it holds several by a range, a series (4410_4411), or "and", "with", "+", "&" or
   a comma. CI_PL_4410, "inv 4410-16" and "2 packing lists" only hint at it, which is doubtful.
+- Port dates and weights in a name are left out as on the list, unless the list has that very number
+  and it's over three digits long.
 - Hidden and temporary files, pipes, devices, links to folders and what can't be opened are
   unusable. A hidden folder is reported once, and isn't entered.
 - A link that leaves the folder is unusable, and isn't followed, even to see if it's broken.

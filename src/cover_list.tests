@@ -373,3 +373,28 @@ test "a line reads the same with a port date, a weight or its containers" (
   plain = if detail is :containers(_) { text.replace("containers", "pallets") } else { start + end }
   expect titles(text) == titles(plain) and remarks(text) == remarks(plain)
 }
+
+test "a line of nothing but a date or a weight adds nothing, but isn't dropped in silence" {
+  line = each("ETA 14 Feb", "4500 kg", "ETD 14/01, ETA 14/02", "3 containers")
+  expect titles("B/L 7701\n{line}\n7702") == "bill of lading 7701; bill of lading 7702"
+  expect remarks("B/L 7701\n{line}\n7702") == "2: \"{line}\" isn't read as a document"
+}
+
+test "the numbers beside a date or a weight are kept" {
+  text = each(
+    "invoices 2010 ETD 14 Jan, 2011 ETD 15 Jan",
+    "invoice 2010 ETD 14 Jan 2000 kg, 2011",
+    "invoices 2010 450 kg - 2011-2100 kg",
+    "ETA 14/02 invoices 2010,2011 40 x 25 kg",
+  )
+  expect titles(text) == "invoice 2010; invoice 2011" and remarks(text) == ""
+  expect titles(each("inv 41/2026", "inv 41/2026 of 9 Dec 2026") + ", ETA Feb 14, 2027")
+    == "invoice 41/2026"
+  expect titles("ETA 14 Feb 12 invoices").ends_with("invoice (12 of 12)")
+}
+
+test "what only looks like a port date or a weight" {
+  number = each("ATA-14/02", "ETA 4410", "ATA 12/3456", "AB123KG", "123KG45")
+  expect titles("invoice {number}") == "invoice {number}"
+  expect titles("ATA Carnet 14/02") == "ATA Carnet 14/02"
+}

@@ -45,7 +45,13 @@ pub const counters =
   set_of("scan scanned img image dsc doc document file v rev version copy page pg part")
 
 // A short number before one of these measures something.
-pub const units = set_of("pages pgs pp copies originals sets kg kgs pcs cartons ctns pallets")
+pub const units = set_of("""
+  pages pgs pp copies originals sets kg kgs lbs tons cbm pcs cartons ctns pallets containers
+  """)
+
+// So does a number of any length before one of these.
+pub const weights = set_of("kg kgs lbs tons cbm")
+
 pub const cargo = set_of("container containers pallet pallets carton cartons ctns pcs")
 pub const currencies = set_of("usd eur gbp chf cny rmb jpy")
 
@@ -53,6 +59,14 @@ pub const months = set_of("""
   jan january feb february mar march apr april may jun june jul july aug august sep sept september
   oct october nov november dec december
   """)
+
+// The estimated or actual time of arrival or departure, and the words around its date.
+pub const port_dates = set_of("eta etd ata atd")
+pub const before_dates = set_of("on at in is the of date approx about around early mid late end")
+pub const date_endings = set_of("st nd rd th am pm h hrs")
+
+// An ATA carnet and an ETA notice are documents, even with a date after them.
+pub const port_documents = set_of("carnet carnets notice advice")
 
 const number_words: List<Text> = """
   one two three four five six seven eight nine ten eleven twelve thirteen fourteen fifteen sixteen

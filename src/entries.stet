@@ -18,7 +18,7 @@ pub fn split(text: Str, known: Vocabulary) -> List<Entry> {
     if not names_kind
         and starts_with_number(row)
         and not has_signed_off
-        and edit entries.last() is some(above)
+        and edit entries.last_where(entry => not is_only_figures(entry)) is some(above)
         and can_be_continued(above) {
       above.pieces.push(:comma)
       above.pieces.append(row)
@@ -55,6 +55,13 @@ fn is_opening(line: Str) -> Bool {
 }
 
 fn is_heading(line: Str) -> Bool { line.trim().ends_with(":") }
+
+// A line such as "ETA 14 Feb" or "4500 kg" doesn't end the numbers of the line above it.
+fn is_only_figures(entry: Entry) -> Bool {
+  entry.is_about_documents
+    and entry.pieces.all(piece => piece is :comma)
+    and entry.text.bytes.any(byte => byte.is_digit())
+}
 
 fn can_be_continued(entry: Entry) -> Bool { entry.is_about_documents or is_heading(entry.text) }
 

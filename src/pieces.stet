@@ -1,5 +1,5 @@
 // Reads a line of the list, or the name of a file or a folder, as a row of meaningful pieces.
-part numbers, quantities
+part details, numbers, quantities
 
 import ./english
 import ./references { Range, Reference }
@@ -34,11 +34,16 @@ type Reader {
 }
 
 pub fn read_pieces(text: Str, known: Vocabulary, source: Source) -> List<Piece> {
-  words = tokens.split(text)
-  kinds = List.filled_by(words.size, at => kind_at(words, at, known))
-  var reader = Reader { words, kinds, source }, at = 0
+  var reader = Reader(tokens.split(text), known, source), at = 0
+  words = reader.without_details()
+  if words.size < reader.words.size { reader = Reader(words, known, source) }
   while at < reader.words.size { at = reader.read_piece(at) }
   take reader.pieces
+}
+
+fn Reader.new(take words: List<Token>, known: Vocabulary, source: Source) -> Reader {
+  kinds = List.filled_by(words.size, at => kind_at(words, at, known))
+  Reader { words, kinds, source }
 }
 
 fn kind_at(words: [Token], at: Size, known: Vocabulary) -> Phrase? {

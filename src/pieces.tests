@@ -115,6 +115,12 @@ test "dates, amounts and versions aren't numbers" {
   expect in_name("inv-4410-2027-01-08") == "<invoice> #4410 #2027-01-08"
 }
 
+test "a name's port dates and weights aren't numbers, unless the list gives them" {
+  expect in_name(each("PL 4410, 4500 kg", "PL_4410_4500kg", "PL 4410 ETA 14-02"))
+    == "<packing list> #4410"
+  expect in_name("inv 4410 KG Logistics", ["4410"]) == "<invoice> #4410 kg logistics"
+}
+
 test "a number that looks like a version is kept if the list gives it" {
   expect in_list("invoice V12") == "<invoice> #v12"
   expect in_name("invoice V12", ["v12"]) == "<invoice> #v12"

@@ -88,8 +88,7 @@ fn Reader.written_date_end(self, at: Int) -> Int? {
     end = if 1 <= @digit_count(at + 1) <= 2 { @day_end(at + 1) } else { at + 1 }
   }
 
-  is_year = @digit_count(end) == 4 and @words[end].text.starts_with("20")
-  if is_year { end + 1 } else { end }
+  if @words.get(end) is some(next) and is_year(next) { end + 1 } else { end }
 }
 
 fn Reader.day_end(self, at: Int) -> Int {
@@ -108,7 +107,8 @@ fn Reader.amount_end(self, at: Int) -> Int? {
   is_short = end > at + 1 or @digit_count(at) <= 3
   has_unit = @is_word_in(end, english.units)
     or (@is_text(at, "1") and @words.get(end)?.text is some("page" | "copy" | "original" | "set"))
-  if is_short and has_unit and @gap_before(end) is some("" | " " | "_") { end + 1 } else { none }
+  if not is_short or not has_unit or (@is_glued(end) and @is_glued(end + 1)) { return none }
+  if @gap_before(end) is some("" | " " | "_") { end + 1 } else { none }
 }
 
 fn Reader.figure_end(self, at: Int) -> Int? {
