@@ -1,8 +1,8 @@
 // Compares the list with the folder.
 import ./assignment { Candidate }
 import ./cover_list { Expected }
-import ./fit { Fit }
-import ./labels { Label, LabelReader, Offer }
+import ./fit { Fit, ListedAs }
+import ./labels { Label, LabelReader }
 import ./received { Received }
 import ./vocabulary { Vocabulary }
 
@@ -96,14 +96,14 @@ spec fn has_listed_number(outcome: Outcome, names: [Label]) -> Bool {
     })
 }
 
-// Whether the likeliest reading of a document's name gives just this item's kind and number.
-spec fn is_named_as(offer: Offer, item: Expected) -> Bool {
-  reading = offer.readings.first() else return false
-  item.kind is not none
-    and reading.kind == item.kind
-    and item.reference is some(number)
-    and reading.reference is some(found)
-    and found.key == number.key
+// Whether every item that the document at `place` is named as has the number that `wanted` gives.
+spec fn hides_nothing(wanted: Expected, place: Place, items: [Expected], names: [Label]) -> Bool {
+  number = wanted.reference else return true
+  place.file < names.size and place.offer < names[place.file].offers.size and every item in items {
+    if fit.is_named_as(names[place.file].offers[place.offer], item) {
+      item.reference?.key == number.key
+    }
+  }
 }
 
 // `names` has each file's label.
@@ -139,13 +139,7 @@ fn match_up(items: [Expected], files: [Received], names: [Label]) -> List<Outcom
 
   // A document that's named as a listed one never keeps another number from being requested.
   claim every outcome in result {
-    if outcome.answer is some(answer) and outcome.item.reference is some(number) {
-      every item in items {
-        if is_named_as(names[answer.place.file].offers[answer.place.offer], item) {
-          item.reference?.key == number.key
-        }
-      }
-    }
+    if outcome.answer is some(answer) { hides_nothing(outcome.item, answer.place, items, names) }
   }
 
   places = all_places(names)
@@ -195,6 +189,12 @@ fn all_places(names: [Label]) -> List<Place> {
 }
 
 fn all_candidates(items: [Expected], places: [Place], names: [Label]) -> List<Candidate> {
+  claim every pair in result {
+    pair.item < items.size
+      and pair.offer < places.size
+      and hides_nothing(items[pair.item], places[pair.offer], items, names)
+  }
+
   listed = places.map(place => listed_at(items, place, names))
   var candidates = List<Candidate>()
   for item, expected in items {
@@ -218,7 +218,7 @@ fn fit_at(item: Expected, place: Place, names: [Label]) -> Fit? {
   fit.best(item, label.offers[place.offer], label)
 }
 
-fn listed_at(items: [Expected], place: Place, names: [Label]) -> fit.ListedAs {
+fn listed_at(items: [Expected], place: Place, names: [Label]) -> ListedAs {
   label = names[place.file]
   fit.listed_as(items, label.offers[place.offer], label)
 }

@@ -44,7 +44,21 @@ pub type ListedAs =
   | itself(Text)           // it's that listed document, or a copy of it
   | mentioned(List<Text>)  // its name at most mentions some, as "invoice 9000 PO 7788" does
 
+// Whether the likeliest reading of a document's name gives just this item's kind and number.
+pub spec fn is_named_as(offer: Offer, item: Expected) -> Bool {
+  reading = offer.readings.first() else return false
+  item.kind is not none
+    and reading.kind == item.kind
+    and item.reference is some(number)
+    and reading.reference is some(found)
+    and found.key == number.key
+}
+
 pub fn listed_as(items: [Expected], offer: Offer, label: Label) -> ListedAs {
+  claim every item in items {
+    if is_named_as(offer, item) { result is :itself(key) and item.reference?.key == key }
+  }
+
   var mentioned = List<Text>()
   for at, reading in offer.readings {
     number = reading.reference else continue
