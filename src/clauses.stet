@@ -107,8 +107,7 @@ fn Splitter.add(edit self, piece: Piece, rest: [Piece]) {
     :mention(meaning) => {
       @is_plural = @is_plural or meaning.is_plural
 
-      // The order in "one packing list per invoice as per PO 7788" doesn't number the packing
-      // lists.
+      // In "one packing list per invoice as per PO 7788", the number is only the order's.
       is_aside =
         @clause.each is not none | some(:unclear) and @clause.each != :of_kind(meaning.kind)
       if is_aside and @previous is some(:relation(_)) { @mode = :referring }
@@ -151,10 +150,10 @@ fn Splitter.add_each(edit self, rest: [Piece]) {
   // "Invoice 4410 per PO" and "invoice per contract 7788" only say what it's based on.
   is_basis = rest is [:relation(link), :word(_), :number(_), ..] and link.text == "per"
   if not @clause.numbers.is_empty() or (is_basis and @clause.count is none) { return }
-  @clause.each = match rest {
-    [_, :mention(meaning), ..] => :of_kind(meaning.kind)
-    [_] | [_, :joiner | :comma, ..] => :just_named
-    else => :unclear
+  @clause.each = if rest is [:relation(_), :mention(meaning), ..] {
+    :of_kind(meaning.kind)
+  } else {
+    :unclear
   }
 }
 

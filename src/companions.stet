@@ -59,9 +59,11 @@ fn named_before(lines: [List<Clause>], place: Place) -> List<Place> {
   other = before.find_last_where(each => not is_same_kind(clause_at(lines, each), last))
   start = (other else return before) + 1
 
-  // In "invoice 4410 and credit note 77, each with packing list", both kinds may be meant.
-  is_alone = start == before.size - 1 and last.numbers.size == 1
-  if is_alone and last.is_after_and and last.each is none { [] } else { before[start..] }
+  // "Each" is about more than the last document in "invoice 4410 and credit note 77, each with",
+  // and in "invoices 4410 to 4412 (PO 7788), each with".
+  is_alone = start == before.size - 1 and last.numbers.size == 1 and last.each is none
+  has_rival = last.is_after_and or clause_at(lines, before[start - 1]).numbers.size > 1
+  if is_alone and has_rival { [] } else { before[start..] }
 }
 
 fn is_same_kind(a: Clause, b: Clause) -> Bool {

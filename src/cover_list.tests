@@ -177,10 +177,13 @@ test "each numbered document gets its companion, and any other case gets a CHECK
 test "\"each with\" refers to the documents just before it, and \"per\" to all of their kind" {
   expect titles("inv 7\ninvoice 8, invoice 9, each with its own PL")
     == "invoice 7; invoice 8; invoice 9; packing list 8; packing list 9"
-  expect titles(each("inv 8\ninv 9\neach with PL", "inv 8\ninv 9 and 1 PL per invoice"))
-    == "invoice 8; invoice 9; packing list 8; packing list 9"
-  expect titles("inv 8, 9 and a PL for each")
-    == "invoice 8; invoice 9; packing list 8; packing list 9"
+  expect titles(
+    each(
+      "inv 8\ninv 9\neach with PL",
+      "inv 8, 9, each incl. PL",
+      "inv 8\ninv 9 and 1 PL per invoice",
+    )
+  ) == "invoice 8; invoice 9; packing list 8; packing list 9"
   expect titles("one COO per PL\ninv 8, each with PL")
     == "certificate of origin 8; invoice 8; packing list 8"
   expect titles("permits 8, 9, each with test report")
@@ -203,6 +206,10 @@ test "companions that the list doesn't settle get a CHECK" {
     ("3 invoices, each with PL", "invoice (3 of 3); packing list"),
     ("B/L 77 for 3 pallets, each with PL", "bill of lading 77; packing list"),
     ("inv 8 and credit note 9, each with PL", "credit note 9; packing list"),
+    ("inv 8, 9 (PO 77), each with PL", "purchase order 77; packing list"),
+    ("inv 8, 9 and a PL for each", "invoice 9; packing list"),
+    ("inv 8, 9 with one PL each", "invoice 9; packing list"),
+    ("inv 8, 9 and one PL per 3 pallets", "invoice 9; packing list"),
     ("inv 8, 9, each with PL 77", "invoice 9; packing list 77"),
     ("inv 8, 9 and 2 PLs per invoice", "invoice 9; packing list (1 of 2); packing list (2 of 2)"),
     ("inv 8, an invoice, one PL per invoice", "invoice 8; invoice; packing list 8"),
@@ -228,6 +235,8 @@ test "other uses of \"each\" and \"per\" add no documents" {
   expect titles("PO 7788\ninvoices 8 to 9{tail}\nPL")
     == "purchase order 7788; invoice 8; invoice 9; packing list"
   expect remarks("PO 7788\ninvoices 8 to 9{tail}\nPL") == ""
+  expect titles("inv 8\nB/L, 3 originals for each") == "invoice 8; bill of lading"
+  expect remarks(each("inv 8\nB/L 3 originals each", "inv 8\nB/L, 1 original each")) == ""
   expect remarks(each("B/L per courier", "invoice per contract 7788", "PO 7\nB/L as per PO")) == ""
 }
 

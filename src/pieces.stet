@@ -19,8 +19,8 @@ pub type Piece =
   | joiner
   | comma
   | exception
-  | each           // just before the joiner in "each with", or the relation in "for each" and "per"
-  | each_of_cargo  // the same in "3 containers, each with", which isn't about any documents
+  | each           // before the joiner in "each with", or the relation in "for each" and "per"
+  | each_of_cargo  // the same in "3 containers, each with", which isn't about documents
 
 // A file's name is read in the light of the list, whose numbers' keys are `listed`. That's how
 // 2027_0041 is known to be one number.
@@ -93,14 +93,19 @@ fn Reader.each_at(self, at: Int) -> Piece? {
   is_each = match @words[at].text {
     "for" => @is_text(at + 1, "each")
     "per" => not @is_text(at - 1, "as") and not @is_word_in(at + 1, english.ways_to_send)
-    "with" => @is_text(at - 1, "each") and not @words[at].follows_joiner()
+    "with" | "incl" | "including" => @is_text(at - 1, "each") and not @words[at].follows_joiner()
+    // "With one packing list each", but not "B/L 3 originals each".
+    "each" => @pieces.last() is some(:kind(_))
+      and not @is_word_in(at - 1, english.units)
+      and not @is_word_in(at - 1, english.fillers)
+      and (@gap_before(at + 1) else ",").has(',')
     else => false
   }
 
   if not is_each or @starts_kind(at) { return none }
   last_kind = @kinds[..at].find_last_where(kind => kind is not none) else 0
   is_cargo = @words[last_kind..at].any(word => english.cargo.has(word.text))
-  if is_cargo and @is_text(at, "with") { :each_of_cargo } else { :each }
+  if is_cargo and @is_word_in(at, english.joiners) { :each_of_cargo } else { :each }
 }
 
 fn Reader.word_piece_at(self, at: Int) -> Piece? {
