@@ -14,3 +14,14 @@ echo x > 'box/BL 7000 to 7999.pdf'
 
 "$PROGRAM" list box > out || [ $? = 1 ]
 [ "$(head -n 1 out)" = '3000 expected: 1999 confirmed, 1000 doubtful, 1 to request' ]
+
+# The longest range with companions, where half of the invoices came twice and the rest not at all.
+mkdir spares
+printf 'invoices 1000 to 1999, 4500 kg, each with packing list\none COO per packing list\n' > list
+for number in $(seq 1000 1499); do
+  echo x > "spares/inv $number.pdf"
+  echo x > "spares/inv $number.xlsx"
+done
+
+"$PROGRAM" list spares > out || [ $? = 1 ]
+[ "$(head -n 1 out)" = '3000 expected: 500 confirmed, 0 doubtful, 2500 to request' ]
