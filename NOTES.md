@@ -1,7 +1,11 @@
 # Notes
 
 ## Open questions
-There are none.
+- **Should a line of nothing but "ETA 14 Feb" or "4500 kg" get no remark at all?** For now it gets
+  "isn't read as a document", with no CHECK, because of rule 6.
+- **Should "two packing lists per invoice" expect two for each invoice?** For now it expects two in
+  all, with a CHECK.
+- **Should "as per PO 7788" on a line of its own expect the order?** For now it does.
 
 ## Rules that must always hold
 1. A file whose reference number differs from the list's is never shown as confirmed.
@@ -23,10 +27,11 @@ There are none.
   is a backward one. Only its ends are expected, with a CHECK.
 - "Packing list for invoice 4410" expects packing list 4410, and no invoice.
 - "Each with" refers to the run of one kind just before it, on the lines above if it starts its line.
-  "For each invoice" and "per invoice" refer to every invoice on the list.
-- If only some of those have numbers, they get their documents, and the line gets a CHECK.
-- "Each with packing list and COO" asks for both each time, and "except 4411" after it leaves one out.
-- A document that's added this way takes its invoice's description only if two invoices share a number.
+  After containers or pallets, or a lone document that follows others, it gets a CHECK instead.
+- "Each with packing list and COO" asks for both each time, and "except 4411" leaves one out.
+- If only some invoices have numbers, "one packing list per invoice" adds theirs, with a CHECK.
+- Such a packing list takes its invoice's description only if two invoices share the number.
+- "Per courier", "per email" and "per contract 7788" don't ask for one document each.
 - "Invoice and packing list 4410" gives both the number. No other two kinds share one.
 - Dates, amounts, versions, "2 copies" and "3 originals" add no documents.
 - A line of nothing but a date or a weight doesn't end the run of bare numbers above it.
@@ -46,8 +51,8 @@ There are none.
 - Folders fill in a kind or a number that a name lacks, the nearest first. FOLDER's own name doesn't.
 - A name says that it holds several by a range, a series (4410_4411), or "and", "with", "+", "&" or
   a comma. CI_PL_4410, "inv 4410-16" and "2 packing lists" only hint at it, which is doubtful.
-- Port dates and weights in a name are left out as on the list, unless the list has that very number
-  and it's over three digits long.
+- An ETA or a weight in a name is left out as on the list. But "inv 4410 KG" keeps its number if
+  that's listed, and is over three digits long.
 - Hidden and temporary files, pipes, devices, links to folders and what can't be opened are
   unusable. A hidden folder is reported once, and isn't entered.
 - A link that leaves the folder is unusable, and isn't followed, even to see if it's broken.
@@ -59,8 +64,7 @@ There are none.
 - The best match has the most confirmed items, and then the likeliest doubtful ones.
 - A number with swapped digits, one character wrong, missing or extra, or other letters, zeros or
   grouping is doubtful. A number that's further off is no match.
-- A document that has a listed kind and number, by its name or its folders, answers no other number.
-  A spare one is an extra, unless an item without a number takes it.
+- A spare copy of a listed document may answer an item without a number.
 - One slip in a kind's name of seven letters or more doesn't make a match doubtful.
 - A match is doubtful if the path lacks the kind or the number, names a related kind (a house bill of
   lading for a bill of lading), or says draft, void, page or the like.

@@ -50,6 +50,48 @@ To request
 A section "About the list" names each line that was skipped or was unclear. CHECK there means that
 the line may expect more documents than the report shows.
 
+## How a list is read, and the limits of that
+
+**One document for each of several others.** These expect a packing list with each invoice's number,
+and work for any two kinds:
+
+    invoices 4410 to 4412, each with packing list
+    a packing list for each invoice
+    one packing list per invoice
+
+The first refers to the documents just before it, and the others to every invoice on the list.
+- If the list doesn't settle which documents are due, the line expects only what it counts itself, and
+  gets a CHECK. That goes for "per container", invoices without numbers, "two packing lists per
+  invoice", and the COO in "a COO and a packing list for each invoice". The kind after "for each" or
+  "per" has to be a known one.
+- Other wordings, such as "for every invoice" or "each invoice has a packing list", aren't
+  understood, and may get no CHECK.
+- "3 originals each" and "invoice 4410 as per PO 7788" add nothing. But "as per PO 7788" expects the
+  order if it starts a line, or if it follows a comma that has no number just before it.
+
+**Repeats.** "Invoice 4411 (corrected)" is the same document as "invoice 4411", but "invoice 10
+(Acme)" and "invoice 10 (Bolt)" are two. Descriptions are compared word for word, so "corrected" and
+"revised" make two as well. For a kind that isn't known, any differing word does. A document that's
+marked as cancelled is still expected.
+
+**Spare copies.** A second file for a listed document is an extra, and is never taken for a slip of
+another number. So a 4412 that was misnamed as the listed 4411 is requested.
+
+**Dates.** ETA, ETD, ATA or ATD is left out with its date, such as 14 Feb 2027, Feb 14, 14FEB27, 14/02
+or 2027-02-14. A port with a capital letter may come between them.
+- Months are English. "ETA 14", "ETA week 7", "ETA tbc" and "E.T.A." aren't recognized, and may be
+  expected as documents.
+- "Invoice ATA-14/02" gives the invoice's number, and an ATA carnet is a document.
+
+**Weights.** A number directly before kg, kgs, lbs, tons or cbm is left out, even in "invoice 4410 KG".
+So is one of up to three digits before "containers" or "pallets".
+- Other units, and singulars such as "1 container", aren't recognized.
+- Digits that are grouped by spaces are separate numbers, so "24 500 kg" leaves a 24.
+- Words beside a date or a weight are read as usual, so ", gross weight 4500 kg" expects a document
+  called "gross weight", with a remark.
+
+A line with only a date or a weight adds nothing, and is named under "About the list" with no CHECK.
+
 ## The desk's abbreviations
 
 The usual ones are built in, from [src/kinds.txt](src/kinds.txt). Put the desk's own in
@@ -69,6 +111,8 @@ loi = letter of indemnity
 Proved:
 - An item with a number is only confirmed if that same number was read from the file's path. Reading
   numbers out of lines and names, which leaves out case and punctuation, is only tested.
+- A document in a file whose name is read as a listed kind and number never answers an item with
+  another number. That's only tested where a folder gives the number, or the kind isn't a known one.
 - Only a regular file that the system reports as not empty can answer an item. Looking files up and
   following links is only tested.
 - Each expected document goes into exactly one of Confirmed, Doubtful and To request, and a match
