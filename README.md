@@ -111,8 +111,9 @@ loi = letter of indemnity
 Proved:
 - An item with a number is only confirmed if that same number was read from the file's path. Reading
   numbers out of lines and names, which leaves out case and punctuation, is only tested.
-- A document in a file whose name is read as a listed kind and number never answers an item with
-  another number. That's only tested where a folder gives the number, or the kind isn't a known one.
+- If the likeliest reading of a file's name gives a listed kind and number, that document never answers
+  an item with another number. The same rule for a number that a folder gives, or for an unknown
+  kind, is only tested.
 - Only a regular file that the system reports as not empty can answer an item. Looking files up and
   following links is only tested.
 - Each expected document goes into exactly one of Confirmed, Doubtful and To request, and a match
