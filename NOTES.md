@@ -64,7 +64,8 @@
 - The best match has the most confirmed items, and then the likeliest doubtful ones.
 - A number with swapped digits, one character wrong, missing or extra, or other letters, zeros or
   grouping is doubtful. A number that's further off is no match.
-- A spare copy of a listed document may answer an item without a number.
+- An item without a number never takes a file away from an item that it would confirm by number. A
+  spare copy of a listed document may answer it.
 - One slip in a kind's name of seven letters or more doesn't make a match doubtful.
 - A match is doubtful if the path lacks the kind or the number, names a related kind (a house bill of
   lading for a bill of lading), or says draft, void, page or the like.

@@ -1,7 +1,7 @@
 // Finds the best overall way to pair the items of the list with the documents in the files.
 import graph
 
-pub const max_score = 4000
+pub const max_score = 6000
 pub type Score = Int where 1 <= it <= max_score
 
 // A pair that could be made.

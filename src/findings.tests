@@ -27,6 +27,11 @@ test "a file goes to the item with its number, and not to an earlier one that it
   expect answers("an invoice\ninvoice 4410", ["inv 4410", "inv 9000"]) == "inv 9000, inv 4410"
 }
 
+test "an item keeps its own file, even if one without a number could then be confirmed instead" {
+  expect answers("invoice 4410\nan invoice", ["inv 4410", "4410"]) == "inv 4410, -"
+  expect answers("an invoice\ninvoice 4410", ["inv 4410", "4410"]) == "-, inv 4410"
+}
+
 test "a swapped number goes to the item that it's a swap of" {
   expect answers("invoices 4411 to 4413", ["inv 4411", "inv 4431"]) == "inv 4411, -, inv 4431?"
 }

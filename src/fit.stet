@@ -170,11 +170,12 @@ fn shared_words(item: Expected, reading: Reading, label: Label) -> Size {
   item.words.count(word => mentions(label, word)) + [is_in_folder, is_same_ordinal].count(it => it)
 }
 
-// Says how good a match is beside others. One with the exact number outweighs two without, and each
-// doubt outweighs all the small signs.
+// Says how good a match is beside others. One with the exact number outweighs two without, and if
+// it's confirmed, it outweighs a doubtful one with that number as well as one without. Each doubt
+// outweighs all the small signs.
 pub fn Fit.score(self) -> Score {
   has_exact_number = @wanted is some(number) and @found?.key == number.key
-  base = if has_exact_number { 3000 } else { 1000 }
+  base = if not has_exact_number { 1000 } else if @is_confirmed() { 5000 } else { 3000 }
   base - min(@doubts.sum(doubt => Int(penalty(doubt))), 900) + min(@shared_words, 9)
 }
 
