@@ -52,6 +52,11 @@ test "a spare copy answers no other number, but may answer an item without one" 
   expect answers("inv 4410, an invoice", ["inv 4410.pdf", "inv 4410.xls"]).contains("-") == false
 }
 
+test "a spare of an unknown kind answers no other number, even in another kind's folder" {
+  paths: List<Text> = ["Invoices/permit 4412.pdf", "Invoices/permit 4412.xls"]
+  expect answers("permit 4412\n{each("permit", "invoice")} 4413", paths).ends_with("?, -")
+}
+
 test "a near number is still doubtful if no listed document has it with that kind" {
   expect answers("inv 4413, PL 4431", ["inv 4431", "PL 4431"]) == "inv 4431?, PL 4431"
   expect answers("inv 4413, PO 7788", ["inv 4431 PO 7788", "PO 7788"])

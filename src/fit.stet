@@ -74,7 +74,9 @@ fn is_exactly(item: Expected, reading: Reading, label: Label) -> Bool {
   (some(wanted), some(found)) = (item.reference, reading.reference) else return false
   if wanted.key != found.key { return false }
   if item.kind is not none { return reading.kind == item.kind }
-  kind_doubts(item, reading, label) == [] and item.words.all(word => mentions(label, word))
+
+  // Its words are its kind, even if a folder's name gives the reading a known one.
+  item.words.all(word => mentions(label, word))
 }
 
 // Whether the match would pass a listed document off as one with another number, which would then
