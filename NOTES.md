@@ -57,7 +57,8 @@
   unusable. A hidden folder is reported once, and isn't entered.
 - A link that leaves the folder is unusable, and isn't followed, even to see if it's broken.
 - Contents aren't compared, so two copies of one packing list count as two.
-- A file with several names, by links, goes by the one that suits the list best.
+- A file with several names, by links, goes by the one that would confirm the most items, and then by
+  the one that gives the most listed documents. Its other names are extras, and answer nothing.
 - The list, and a file that `--abbreviations` names, are left out if they're in the folder.
 
 ## Matching

@@ -76,13 +76,25 @@ fn best_names(items: [Expected], files: [Received], names: [Label]) -> Map<(Int,
   chosen
 }
 
-// Returns how many documents a name would confirm if it had no competition, and their total score.
-fn worth(label: Label, items: [Expected]) -> (Int, Int) {
-  fits = label.offers.filter_map(offer => {
-    items.filter_map(item => fit.best(item, offer, label)).max_by(each => each.rank())
-  })
+// Returns how many items a name would confirm if it had no competition, how many listed documents
+// it's named as, and its total score. So no number of guesses outweighs a listed document.
+fn worth(label: Label, items: [Expected]) -> (Int, Int, Int) {
+  var best_fits = List<Fit>(), confirmable = Set<Int>()
+  for offer in label.offers {
+    var fits = List<Fit>()
+    for at, item in items {
+      found = fit.best(item, offer, label) else continue
+      if found.is_confirmed() { confirmable.add(at) }
+      fits.push(found)
+    }
 
-  (fits.count(each => each.is_confirmed()), fits.sum(each => Int(each.score())))
+    if fits.max_by(each => each.rank()) is some(best) { best_fits.push(best) }
+  }
+
+  // Several documents in one file may all suit the same item, which only one of them can have.
+  confirmed = min(best_fits.count(each => each.is_confirmed()), confirmable.size)
+  listed = label.offers.count(offer => fit.listed_as(items, offer, label) is :itself(_))
+  (confirmed, listed, best_fits.sum(each => Int(each.score())))
 }
 
 spec fn has_listed_number(outcome: Outcome, names: [Label]) -> Bool {

@@ -1,12 +1,23 @@
 import file_details
+import io
 import random
 import system { FakeDisk }
 import ./folder
 
+// A path such as "a -> b" is a link.
 fn findings_for(list: Str, paths: [Text]) -> Findings {
-  var disk = FakeDisk.new()
-  for path in paths { disk.files["box/{path}"] = ['x'] }
-  files = with Fs, Disk, FileInfo, FileControl = take disk { folder.scan("box", []).files }
+  files = with Fs, Disk, FileInfo, FileControl = FakeDisk.new() {
+    for path in paths {
+      match path.cut_text(" -> ") {
+        (link, some(target)) =>
+          file_details.make_symlink_below(io.Folder.open_to_edit("box"), link, target)
+        else => Fs.files["box/{path}"] = ['x']
+      }
+    }
+
+    folder.scan("box", []).files
+  }
+
   known = Vocabulary.built_in()
   compare(cover_list.parse(list, known).expected, files, known)
 }
@@ -99,6 +110,17 @@ test "a file with several names is one file, and goes by the most useful"
     Extra { path: "PL c", reason: :same_file_as("PL b") },
     Extra { path: "scan", reason: :same_file_as("inv 7") },
   ]
+}
+
+test "a listed document doesn't go by a linked name that only resembles other numbers" {
+  expect answers("inv 4410-4414", ["inv 4410 draft", "inv 4511-4514 -> inv 4410 draft"])
+    == "inv 4410 draft?, -, -, -, -"
+}
+
+test "a linked name gets no credit for confirming one item twice" {
+  paths: List<Text> = ["inv 4410", "PL 7701-7702 -> inv 4410"]
+  expect answers("inv 4410\na packing list", paths) == "inv 4410, -"
+  expect answers("inv 4410\n2 packing lists", paths) == "-, PL 7701-7702, PL 7701-7702"
 }
 
 const fragments: List<Text> = [
