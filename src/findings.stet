@@ -6,7 +6,8 @@ import ./labels { Label, LabelReader }
 import ./received { Received }
 import ./vocabulary { Vocabulary }
 
-// The position of a file, and of one document among those that its name offers.
+// The position of a file among those received, and of one document among those that its name
+// offers.
 pub data Place { file: Size, offer: Size }
 
 pub data Answer { place: Place, file: Received, fit: Fit }
@@ -30,10 +31,59 @@ pub type ExtraReason =
 
 pub data Findings { outcomes: List<Outcome>, extras: List<Extra> }
 
+// Whether two names lead to one file.
+spec fn is_one_file(a: Received, b: Received) -> Bool {
+  a.stat.device == b.stat.device and a.stat.inode == b.stat.inode
+}
+
+spec fn is_offered(place: Place, names: [Label]) -> Bool {
+  place.file < names.size and place.offer < names[place.file].offers.size
+}
+
+spec fn has_listed_number(outcome: Outcome, names: [Label]) -> Bool {
+  answer = outcome.answer else return false
+  number = outcome.item.reference else return true
+  place = answer.place
+  is_offered(place, names) and names[place.file].offers[place.offer].readings.any(reading => {
+    reading.reference is some(found) and found.key == number.key
+  })
+}
+
+// Whether every item that the document at `place` is named as has the number that `wanted` gives.
+spec fn hides_nothing(wanted: Expected, place: Place, items: [Expected], names: [Label]) -> Bool {
+  number = wanted.reference else return true
+  is_offered(place, names) and every item in items {
+    if fit.is_named_as(names[place.file].offers[place.offer], item) {
+      item.reference?.key == number.key
+    }
+  }
+}
+
 pub fn compare(items: [Expected], files: [Received], known: Vocabulary) -> Findings {
+  spec as_read = read_names(items, files, known)
+
   // Every expected document has exactly one outcome.
   claim result.outcomes.size == items.size
   claim every at, outcome in result.outcomes { outcome.item == items[at] }
+
+  // An answer is one of the given files, and one of the documents that its name offers.
+  claim every outcome in result.outcomes {
+    if outcome.answer is some(answer) {
+      files.get(answer.place.file) == answer.file and is_offered(answer.place, as_read)
+    }
+  }
+
+  // A file answers two items only as two documents of one name, however many names links give it.
+  claim every a, first in result.outcomes {
+    every b, second in result.outcomes {
+      if a != b
+          and first.answer is some(x)
+          and second.answer is some(y)
+          and is_one_file(x.file, y.file) {
+        x.place.file == y.place.file and x.place.offer != y.place.offer
+      }
+    }
+  }
 
   // Nothing is confirmed by a file with another number, or with none.
   claim every outcome in result.outcomes {
@@ -42,14 +92,22 @@ pub fn compare(items: [Expected], files: [Received], known: Vocabulary) -> Findi
     }
   }
 
-  reader = LabelReader(known, items.filter_map(item => item.reference))
-  names = files.map(file => reader.label(file.path))
-  chosen = best_names(items, files, names)
-  distinct = chosen.values().map(at => files[at])
-  distinct_names = chosen.values().map(at => names[at])
-  outcomes = match_up(items, distinct, distinct_names)
+  // A confirmed item's own number was read from the path of its file.
+  claim every outcome in result.outcomes {
+    if outcome.status() is :confirmed { has_listed_number(outcome, as_read) }
+  }
 
-  var unmatched = extras(outcomes, distinct, distinct_names)
+  // A document that's named as a listed one never keeps another number from being requested.
+  claim every outcome in result.outcomes {
+    if outcome.answer is some(answer) { hides_nothing(outcome.item, answer.place, items, as_read) }
+  }
+
+  names = read_names(items, files, known)
+  chosen = best_names(items, files, names)
+  kept = chosen.values()
+  outcomes = match_up(items, files, names, kept)
+
+  var unmatched = extras(outcomes, files, names, kept)
   for at, file in files {
     best = chosen.get(file.identity()) else panic("every file has a best name")
     if best != at {
@@ -60,9 +118,26 @@ pub fn compare(items: [Expected], files: [Received], known: Vocabulary) -> Findi
   Findings { outcomes, extras: unmatched.sorted_by(extra => extra.path[..]) }
 }
 
+fn read_names(items: [Expected], files: [Received], known: Vocabulary) -> List<Label> {
+  // Each label is read from its own file's path.
+  claim result.size == files.size
+  claim every at, file in files {
+    identical(result[at], reader_for(items, known).label(file.path))
+  }
+
+  reader = reader_for(items, known)
+  files.map(file => reader.label(file.path))
+}
+
+fn reader_for(items: [Expected], known: Vocabulary) -> LabelReader {
+  LabelReader(known, items.filter_map(item => item.reference))
+}
+
 // Links give one file several names, but it's still one file. So it goes by the name that suits the
 // list best, or in a tie by its real one. Returns that name's position for each file's identity.
 fn best_names(items: [Expected], files: [Received], names: [Label]) -> Map<(Int, Int), Size> {
+  claim every identity, at in result { at < files.size and files[at].identity() == identity }
+
   var chosen = Map<(Int, Int), Size>()
   for at, file in files {
     if chosen.get(file.identity()) is some(rival) {
@@ -97,39 +172,21 @@ fn worth(label: Label, items: [Expected]) -> (Int, Int, Int) {
   (confirmed, listed, best_fits.sum(each => Int(each.score())))
 }
 
-spec fn has_listed_number(outcome: Outcome, names: [Label]) -> Bool {
-  answer = outcome.answer else return false
-  number = outcome.item.reference else return true
-  place = answer.place
-  place.file < names.size
-    and place.offer < names[place.file].offers.size
-    and names[place.file].offers[place.offer].readings.any(reading => {
-      reading.reference is some(found) and found.key == number.key
-    })
-}
-
-// Whether every item that the document at `place` is named as has the number that `wanted` gives.
-spec fn hides_nothing(wanted: Expected, place: Place, items: [Expected], names: [Label]) -> Bool {
-  number = wanted.reference else return true
-  place.file < names.size and place.offer < names[place.file].offers.size and every item in items {
-    if fit.is_named_as(names[place.file].offers[place.offer], item) {
-      item.reference?.key == number.key
-    }
+// `names` has each file's label, and `kept` the positions of the names that the files go by.
+fn match_up(items: [Expected], files: [Received], names: [Label], kept: [Size]) -> List<Outcome> {
+  proved require every j in 0..kept.size {
+    every i in 0..j { kept[i] != kept[j] }
   }
-}
 
-// `names` has each file's label.
-fn match_up(items: [Expected], files: [Received], names: [Label]) -> List<Outcome> {
   claim result.size == items.size
   claim every at, outcome in result { outcome.item == items[at] }
 
   // An answer is one of the documents that its file's name offers.
   claim every outcome in result {
     if outcome.answer is some(answer) {
-      answer.place.file < files.size
-        and answer.file == files[answer.place.file]
-        and answer.place.file < names.size
-        and answer.place.offer < names[answer.place.file].offers.size
+      files.get(answer.place.file) == answer.file
+        and is_offered(answer.place, names)
+        and kept.has(answer.place.file)
     }
   }
 
@@ -154,7 +211,7 @@ fn match_up(items: [Expected], files: [Received], names: [Label]) -> List<Outcom
     if outcome.answer is some(answer) { hides_nothing(outcome.item, answer.place, items, names) }
   }
 
-  places = all_places(names)
+  places = all_places(names, kept)
   candidates = all_candidates(items, places, names)
   choices = assignment.assign(items.size, places.size, candidates)
   var outcomes = List<Outcome>()
@@ -172,21 +229,26 @@ fn match_up(items: [Expected], files: [Received], names: [Label]) -> List<Outcom
   outcomes
 }
 
-fn all_places(names: [Label]) -> List<Place> {
+fn all_places(names: [Label], kept: [Size]) -> List<Place> {
+  proved require every j in 0..kept.size {
+    every i in 0..j { kept[i] != kept[j] }
+  }
+
+  claim every place in result { kept.has(place.file) }
   claim every j in 0..result.size {
     every i in 0..j { result[i] != result[j] }
   }
 
   var places = List<Place>()
-  for file, label in names {
-    invariant every place in places { place.file < file }
+  for at, file in kept {
+    invariant every place in places { kept[..at].has(place.file) }
     invariant every j in 0..places.size {
       every i in 0..j { places[i] != places[j] }
     }
 
-    for offer in 0..label.offers.size {
+    for offer in 0..names[file].offers.size {
       invariant every place in places {
-        place.file < file or (place.file == file and place.offer < offer)
+        kept[..at].has(place.file) or (place.file == file and place.offer < offer)
       }
 
       invariant every j in 0..places.size {
@@ -235,12 +297,12 @@ fn listed_at(items: [Expected], place: Place, names: [Label]) -> ListedAs {
   fit.listed_as(items, label.offers[place.offer], label)
 }
 
-fn extras(outcomes: [Outcome], files: [Received], names: [Label]) -> List<Extra> {
+fn extras(outcomes: [Outcome], files: [Received], names: [Label], kept: [Size]) -> List<Extra> {
   used = Set.of(outcomes.filter_map(outcome => outcome.answer?.place))
   var found = List<Extra>()
-  for file, label in names {
+  for file in kept {
     var unlisted = List<Text>(), is_used = false
-    for at, offer in label.offers {
+    for at, offer in names[file].offers {
       if used.has(Place { file, offer: at }) {
         is_used = true
       } else if offer.is_sure() {

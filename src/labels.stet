@@ -34,6 +34,8 @@ pub data Label {
 pub type LabelReader { known: read Vocabulary, listed: Set<Text>, lists_dates: Bool }
 
 pub fn LabelReader.new(known: Vocabulary, listed: [Reference]) -> LabelReader {
+  from known
+
   LabelReader {
     known,
     listed: Set.of(listed.map(reference => reference.key)),
