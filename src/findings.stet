@@ -59,6 +59,11 @@ spec fn hides_nothing(wanted: Expected, place: Place, items: [Expected], names: 
   }
 }
 
+spec fn is_mentioned(file: Received, outcomes: [Outcome], unmatched: [Extra]) -> Bool {
+  outcomes.any(outcome => outcome.answer is some(answer) and answer.file == file)
+    or unmatched.any(extra => extra.path == file.path)
+}
+
 pub fn compare(items: [Expected], files: [Received], known: Vocabulary) -> Findings {
   spec as_read = read_names(items, files, known)
 
@@ -101,6 +106,9 @@ pub fn compare(items: [Expected], files: [Received], known: Vocabulary) -> Findi
   claim every outcome in result.outcomes {
     if outcome.answer is some(answer) { hides_nothing(outcome.item, answer.place, items, as_read) }
   }
+
+  // No file is dropped without a word.
+  claim every file in files { is_mentioned(file, result.outcomes, result.extras) }
 
   names = read_names(items, files, known)
   chosen = best_names(items, files, names)
@@ -297,10 +305,24 @@ fn listed_at(items: [Expected], place: Place, names: [Label]) -> ListedAs {
   fit.listed_as(items, label.offers[place.offer], label)
 }
 
+spec fn is_used_or_extra(
+  file: Int,
+  files: [Received],
+  outcomes: [Outcome],
+  found: [Extra],
+) -> Bool {
+  outcomes.any(outcome => outcome.answer?.place.file == file)
+    or found.any(extra => extra.path == files.get(file)?.path)
+}
+
 fn extras(outcomes: [Outcome], files: [Received], names: [Label], kept: [Size]) -> List<Extra> {
+  claim every file in kept { is_used_or_extra(file, files, outcomes, result) }
+
   used = Set.of(outcomes.filter_map(outcome => outcome.answer?.place))
   var found = List<Extra>()
-  for file in kept {
+  for done, file in kept {
+    invariant every earlier in kept[..done] { is_used_or_extra(earlier, files, outcomes, found) }
+
     var unlisted = List<Text>(), is_used = false
     for at, offer in names[file].offers {
       if used.has(Place { file, offer: at }) {

@@ -26,6 +26,7 @@ pub fn Report.new(found: Findings, unusable: [Unusable], remarks: [Remark]) -> R
   }
 
   claim every outcome in result.missing { outcome.answer is none }
+  claim result.extras == found.extras and result.unusable == unusable and result.remarks == remarks
 
   Report {
     confirmed: found.outcomes.filter(outcome => outcome.status() is :confirmed),
