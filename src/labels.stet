@@ -16,6 +16,24 @@ pub data Offer {
   own_count: Int where it >= 1 = 1,
 }
 
+// Whether no reading that's free of doubt follows a likelier one with another number.
+pub spec fn has_no_rival_numbers(readings: [Reading]) -> Bool {
+  every j in 0..readings.size {
+    every i in 0..j {
+      if readings[j].doubts.is_empty()
+          and readings[j].reference is some(sure)
+          and readings[i].reference is some(likelier) {
+        likelier.key == sure.key
+      }
+    }
+  }
+}
+
+// Whether all that its name merely mentions is doubtful.
+pub spec fn doubts_mentions(offer: Offer) -> Bool {
+  every at, reading in offer.readings { at < offer.own_count or not reading.doubts.is_empty() }
+}
+
 pub fn Offer.is_sure(self) -> Bool { @readings[0].doubts.is_empty() }
 
 pub fn Offer.title(self) -> Text {
@@ -44,6 +62,11 @@ pub fn LabelReader.new(known: Vocabulary, listed: [Reference]) -> LabelReader {
 }
 
 pub fn LabelReader.label(self, path: Str) -> Label {
+  // A path is sure of at most one number for each document, whatever others it has.
+  claim every offer in result.offers {
+    has_no_rival_numbers(offer.readings) and doubts_mentions(offer)
+  }
+
   parts = path.split('/').list()
   name = @pieces_of(without_extension(parts[parts.size - 1]))
   var folders = Folders {}
@@ -51,16 +74,7 @@ pub fn LabelReader.label(self, path: Str) -> Label {
 
   words = words_in(name)
   names_kind = name.any(piece => piece is :kind(_) | :mention(_))
-  offers = offers_in(name).map(offer => {
-    var own = folders.with_number(offer.readings[0]), others = copy offer.readings[1..]
-    if not names_kind {
-      has_own_words = words.any(word => word.size > 1) and offer.readings[0].reference is none
-      own = own.flat_map(reading => folders.with_kind(reading, has_own_words))
-      others = others.flat_map(reading => folders.with_kind(reading, has_own_words))
-    }
-
-    Offer { readings: own + others, own_count: own.size }
-  })
+  offers = offers_in(name).map(offer => folders.fill_in(offer, names_kind, words))
 
   warnings = english.warnings.filter(word => words.has(word) or folders.words.has(word))
   Label { offers, words, folder_words: folders.words, warnings }
@@ -85,6 +99,33 @@ fn Folders.enter(edit self, name: [Piece]) {
   @words.extend(words_in(name) + numbers.map(number => number.key))
 }
 
+// `offer` is read from the file's own name, which has these `words`.
+fn Folders.fill_in(self, offer: Offer, names_kind: Bool, words: [Text]) -> Offer {
+  proved require offer.own_count == 1 and doubts_mentions(offer)
+  claim has_no_rival_numbers(result.readings) and doubts_mentions(result)
+
+  // If the name has no number, the folder's counts as the document's own, and no other does.
+  claim if offer.readings.first() is some(named) and named.reference is none {
+    result.own_count <= result.readings.size
+      and result.readings[..result.own_count].any(reading => reading.reference == @number)
+      and every reading in result.readings[..result.own_count] {
+        reading.reference is none or reading.reference == @number
+      }
+  }
+
+  // If it has one, that comes first.
+  claim result.readings.first()?.reference == offer.readings.first()?.reference
+
+  var own = @with_number(offer.readings[0]), others = copy offer.readings[1..]
+  if not names_kind {
+    has_own_words = words.any(word => word.size > 1) and offer.readings[0].reference is none
+    own = @with_kinds(own, has_own_words)
+    others = @with_kinds(others, has_own_words)
+  }
+
+  Offer { readings: own + others, own_count: own.size }
+}
+
 // The folder's number may be the shipment's, and a name's short number may only put the files in
 // order. So such a file can also be read as having no number.
 fn Folders.with_number(self, reading: Reading) -> List<Reading> {
@@ -99,8 +140,39 @@ fn Folders.with_number(self, reading: Reading) -> List<Reading> {
   readings
 }
 
+fn Folders.with_kinds(self, readings: [Reading], has_own_words: Bool) -> List<Reading> {
+  claim if has_no_rival_numbers(readings) { has_no_rival_numbers(result) }
+  claim result.first()?.reference == readings.first()?.reference
+  claim every reading in readings { result.any(each => each.reference == reading.reference) }
+  claim every each in result { readings.any(reading => comes_from(each, reading)) }
+
+  var all = List<Reading>()
+  for at, reading in readings {
+    invariant if has_no_rival_numbers(readings) { has_no_rival_numbers(all) }
+    invariant all.is_empty() == (at == 0)
+    invariant all.first()?.reference == readings[..at].first()?.reference
+    invariant every earlier in readings[..at] {
+      all.any(each => each.reference == earlier.reference)
+    }
+
+    invariant every each in all { readings[..at].any(earlier => comes_from(each, earlier)) }
+
+    all.append(@with_kind(reading, has_own_words))
+  }
+
+  all
+}
+
+// A folder's kind changes no number, and removes no doubt.
+spec fn comes_from(reading: Reading, original: Reading) -> Bool {
+  reading.reference == original.reference
+    and (original.doubts.is_empty() or not reading.doubts.is_empty())
+}
+
 // Invoices/4410.pdf and Invoices/scan1.pdf are invoices, but Invoices/terms.pdf may not be.
 fn Folders.with_kind(self, reading: Reading, has_own_words: Bool) -> List<Reading> {
+  claim not result.is_empty() and every each in result { comes_from(each, reading) }
+
   if @kinds.is_empty() { return [reading] }
   var doubts = copy reading.doubts
   if @kinds.size > 1 { doubts.push(:side_kind) }
@@ -128,6 +200,8 @@ fn words_in(name: [Piece]) -> List<Text> {
 }
 
 fn offers_in(name: [Piece]) -> List<Offer> {
+  claim every offer in result { offer.own_count == 1 and doubts_mentions(offer) }
+
   all = sections.split(name)
   var offers = List<Offer>(), seen = Set<(Kind?, Text)>()
   for index, section in all {
@@ -165,6 +239,8 @@ fn with_shared_numbers(section: Section, index: Int, all: [Section]) -> Section 
 }
 
 fn offers_of(section: Section) -> List<Offer> {
+  claim every offer in result { offer.own_count == 1 and doubts_mentions(offer) }
+
   kind = section.meaning?.kind
   main = section.main_run().map(at => section.runs[at])
   is_sure = section.is_sure and main?.whole is none and (main is not none or section.count == 1)
@@ -181,6 +257,8 @@ fn offers_of(section: Section) -> List<Offer> {
 
 // The other things that a name mentions may be what the file really is, but only one of them.
 fn side_readings(section: Section, main_number: Reference?) -> List<Reading> {
+  claim every reading in result { not reading.doubts.is_empty() }
+
   kind = section.meaning?.kind
   var readings = List<Reading>()
   for at, run in section.runs {
