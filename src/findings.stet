@@ -49,14 +49,12 @@ spec fn has_listed_number(outcome: Outcome, names: [Label]) -> Bool {
   })
 }
 
-// Whether every item that the document at `place` is named as has the number that `wanted` gives.
+// Whether the document at `place` can answer `wanted` without being passed off as another number.
 spec fn hides_nothing(wanted: Expected, place: Place, items: [Expected], names: [Label]) -> Bool {
   number = wanted.reference else return true
-  is_offered(place, names) and every item in items {
-    if fit.is_named_as(names[place.file].offers[place.offer], item) {
-      item.reference?.key == number.key
-    }
-  }
+  if not is_offered(place, names) { return false }
+  label = names[place.file]
+  fit.keeps_its_number(label.offers[place.offer], label, number.key, items)
 }
 
 spec fn is_mentioned(file: Received, outcomes: [Outcome], unmatched: [Extra]) -> Bool {

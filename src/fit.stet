@@ -44,19 +44,35 @@ pub type ListedAs =
   | itself(Text)           // it's that listed document, or a copy of it
   | mentioned(List<Text>)  // its name at most mentions some, as "invoice 9000 PO 7788" does
 
-// Whether the likeliest reading of a document's name gives just this item's kind and number.
-pub spec fn is_named_as(offer: Offer, item: Expected) -> Bool {
-  reading = offer.readings.first() else return false
-  item.kind is not none
-    and reading.kind == item.kind
-    and item.reference is some(number)
-    and reading.reference is some(found)
-    and found.key == number.key
+// Whether a reading of a path gives just this item's kind and number. For a kind that the desk
+// doesn't know, the path has to have all of the item's words.
+pub spec fn is_named_as(reading: Reading, label: Label, item: Expected) -> Bool {
+  item.reference is some(number)
+    and reading.reference?.key == number.key
+    and if item.kind is none { has_words(label, item) } else { reading.kind == item.kind }
+}
+
+spec fn has_words(label: Label, item: Expected) -> Bool {
+  every word in item.words { label.words.has(word) or label.folder_words.has(word) }
+}
+
+// Whether answering the number `key` leaves a document as what it is. If its name or its folders
+// make it a listed one, it has to keep that number, or one that its path puts first, as the 1 in
+// "Invoice 4410/1.pdf" is.
+pub spec fn keeps_its_number(offer: Offer, label: Label, key: Text, items: [Expected]) -> Bool {
+  every at, reading in offer.readings {
+    if at < offer.own_count and items.any(item => is_named_as(reading, label, item)) {
+      any likelier in 0..=at { offer.readings[likelier].reference?.key == key }
+    }
+  }
 }
 
 pub fn listed_as(items: [Expected], offer: Offer, label: Label) -> ListedAs {
-  claim every item in items {
-    if is_named_as(offer, item) { result is :itself(key) and item.reference?.key == key }
+  claim match result {
+    :itself(key) => keeps_its_number(offer, label, key, items)
+    :mentioned(_) => every at, reading in offer.readings {
+      at >= offer.own_count or not items.any(item => is_named_as(reading, label, item))
+    }
   }
 
   var mentioned = List<Text>()
@@ -71,6 +87,8 @@ pub fn listed_as(items: [Expected], offer: Offer, label: Label) -> ListedAs {
 }
 
 fn is_exactly(item: Expected, reading: Reading, label: Label) -> Bool {
+  claim if is_named_as(reading, label, item) { result }
+
   (some(wanted), some(found)) = (item.reference, reading.reference) else return false
   if wanted.key != found.key { return false }
   if item.kind is not none { return reading.kind == item.kind }
