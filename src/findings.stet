@@ -40,13 +40,21 @@ spec fn is_offered(place: Place, names: [Label]) -> Bool {
   place.file < names.size and place.offer < names[place.file].offers.size
 }
 
-spec fn has_listed_number(outcome: Outcome, names: [Label]) -> Bool {
-  answer = outcome.answer else return false
-  number = outcome.item.reference else return true
-  place = answer.place
-  is_offered(place, names) and names[place.file].offers[place.offer].readings.any(reading => {
-    reading.reference is some(found) and found.key == number.key
-  })
+spec fn is_borne_out(outcome: Outcome, names: [Label]) -> Bool {
+  place = outcome.answer?.place else return false
+  is_offered(place, names)
+    and names[place.file].offers[place.offer].readings.any(
+      reading => fit.agrees(reading, outcome.item)
+    )
+}
+
+// Whether the likeliest number in the answering file's path isn't the item's.
+spec fn has_other_number(outcome: Outcome, names: [Label]) -> Bool {
+  place = outcome.answer?.place else return false
+  wanted = outcome.item.reference else return false
+  if not is_offered(place, names) { return false }
+  readings = names[place.file].offers[place.offer].readings
+  readings.first_where(reading => reading.reference is not none)?.reference?.key != wanted.key
 }
 
 // Whether the document at `place` can answer `wanted` without being passed off as another number.
@@ -95,9 +103,12 @@ pub fn compare(items: [Expected], files: [Received], known: Vocabulary) -> Findi
     }
   }
 
-  // A confirmed item's own number was read from the path of its file.
+  // A confirmed item's own kind and number were read from the path of its file, and a number that
+  // the path gives only besides another isn't enough.
   claim every outcome in result.outcomes {
-    if outcome.status() is :confirmed { has_listed_number(outcome, as_read) }
+    if outcome.status() is :confirmed {
+      is_borne_out(outcome, as_read) and not has_other_number(outcome, as_read)
+    }
   }
 
   // A document that's named as a listed one never keeps another number from being requested.
@@ -124,12 +135,22 @@ pub fn compare(items: [Expected], files: [Received], known: Vocabulary) -> Findi
   Findings { outcomes, extras: unmatched.sorted_by(extra => extra.path[..]) }
 }
 
+spec fn are_consistent(names: [Label]) -> Bool {
+  every label in names {
+    every offer in label.offers {
+      labels.has_no_rival_numbers(offer.readings) and labels.doubts_mentions(offer)
+    }
+  }
+}
+
 fn read_names(items: [Expected], files: [Received], known: Vocabulary) -> List<Label> {
   // Each label is read from its own file's path.
   claim result.size == files.size
   claim every at, file in files {
     identical(result[at], reader_for(items, known).label(file.path))
   }
+
+  claim are_consistent(result)
 
   reader = reader_for(items, known)
   files.map(file => reader.label(file.path))
@@ -207,9 +228,9 @@ fn match_up(items: [Expected], files: [Received], names: [Label], kept: [Size]) 
     if outcome.answer is some(answer) { answer.fit.wanted == outcome.item.reference }
   }
 
-  // A confirmed item's own number was read from the path of its file.
+  // A confirmed item's own kind and number were read from the path of its file.
   claim every outcome in result {
-    if outcome.status() is :confirmed { has_listed_number(outcome, names) }
+    if outcome.status() is :confirmed { is_borne_out(outcome, names) }
   }
 
   // A document that's named as a listed one never keeps another number from being requested.

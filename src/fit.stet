@@ -20,11 +20,22 @@ pub type Fit {
 
 pub fn Fit.is_confirmed(self) -> Bool { @doubts.is_empty() }
 
+// Whether a reading is free of doubt, and gives the item's kind and number where it has those.
+pub spec fn agrees(reading: Reading, item: Expected) -> Bool {
+  reading.doubts.is_empty()
+    and (item.kind is none or reading.kind == item.kind)
+    and (item.reference is none or reading.reference?.key == item.reference?.key)
+}
+
 // Returns none if the offer can't be that document.
 pub fn best(item: Expected, offer: Offer, label: Label) -> Fit? {
   claim if result is some(fit) { fit.wanted == item.reference }
   claim if result is some(fit) {
     offer.readings.any(reading => reading.reference == fit.found)
+  }
+
+  claim if result is some(fit) and fit.is_confirmed() {
+    offer.readings.any(reading => agrees(reading, item))
   }
 
   var chosen: Fit? = none
@@ -111,6 +122,8 @@ fn judge(item: Expected, reading: Reading, label: Label) -> Fit? {
   claim if result is some(fit) {
     fit.wanted == item.reference and fit.found == reading.reference
   }
+
+  claim if result is some(fit) and fit.is_confirmed() { agrees(reading, item) }
 
   of_kind = try kind_doubts(item, reading, label)
   of_number = try number_doubts(item.reference, reading.reference)
