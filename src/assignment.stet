@@ -7,6 +7,22 @@ pub type Score = Int where 1 <= it <= max_score
 // A pair that could be made.
 pub data Candidate { item: Size, offer: Size, is_confirmed: Bool, score: Score }
 
+// Whether a confirmed pair's item is confirmed, or else its offer confirms another item, and to
+// make the pair all the same wouldn't raise the total score.
+pub spec fn is_given_its_due(pair: Candidate, candidates: [Candidate], choices: [Size?]) -> Bool {
+  own = chosen_for(pair.item, candidates, choices)
+  own?.is_confirmed == true or any item in 0..choices.size {
+    chosen_for(item, candidates, choices) is some(rival)
+      and rival.offer == pair.offer
+      and rival.is_confirmed
+      and pair.score <= rival.score + (own?.score else 0)
+  }
+}
+
+pub spec fn chosen_for(item: Int, candidates: [Candidate], choices: [Size?]) -> Candidate? {
+  candidates.get(try (try choices.get(item)))
+}
+
 // Returns each item's position in `candidates`, or none if nothing answers it. The pairing has as
 // many confirmed pairs as possible, and then the highest total score.
 pub fn assign(item_count: Size, offer_count: Size, candidates: [Candidate]) -> List<Size?> {
@@ -22,6 +38,11 @@ pub fn assign(item_count: Size, offer_count: Size, candidates: [Candidate]) -> L
         candidates[x].offer != candidates[y].offer
       }
     }
+  }
+
+  // A sure match is never given up for guesses. This is checked, as the flow isn't proved.
+  claim every pair in candidates {
+    if pair.is_confirmed { is_given_its_due(pair, candidates, result) }
   }
 
   var choices: List<Size?> = List.filled(item_count, none)
@@ -51,7 +72,43 @@ pub fn assign(item_count: Size, offer_count: Size, candidates: [Candidate]) -> L
     choices[candidate.item] = at
   }
 
+  if passes_over_sure_pair(offer_count, candidates, choices) {
+    panic("the flow passed over a sure pair")
+  }
+
   choices
+}
+
+fn passes_over_sure_pair(offer_count: Size, candidates: [Candidate], choices: [Size?]) -> Bool {
+  claim result or every pair in candidates {
+    if pair.is_confirmed { is_given_its_due(pair, candidates, choices) }
+  }
+
+  chosen = choices.map(choice => choice.map(at => candidates[at]))
+
+  // The score with which each offer confirms an item, if it does.
+  var confirms: List<Score?> = List.filled(offer_count, none)
+  for choice in chosen {
+    invariant every offer, score in confirms {
+      score is none or any item in 0..choices.size {
+        chosen_for(item, candidates, choices) is some(rival)
+          and rival.offer == offer
+          and rival.is_confirmed
+          and rival.score == score
+      }
+    }
+
+    if choice is some(pair) and pair.is_confirmed { confirms[pair.offer] = pair.score }
+  }
+
+  for pair in candidates {
+    own = chosen[pair.item]
+    if not pair.is_confirmed or own?.is_confirmed == true { continue }
+    rival_score = confirms[pair.offer] else return true
+    if pair.score > rival_score + (own?.score else 0) { return true }
+  }
+
+  false
 }
 
 // Sends one unit from each item to the sink, either through an offer or, at the highest cost,

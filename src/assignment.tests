@@ -47,3 +47,20 @@ test "nothing to pair" {
   expect assign(0, each(0, 1), []).is_empty()
   expect assign(1, 0, []) == [none]
 }
+
+test "the check on the flow notices a sure pair that's passed over" {
+  candidates = [
+    pair(0, 0, true, 50),
+    pair(0, 1, false, 30),
+    pair(1, 0, true, 10),
+    pair(2, 0, false, 90),
+  ]
+  choices: List<Size?> = each(
+    [none, none, none],        // for nothing
+    [some(1), none, none],     // for a guess at its item
+    [none, none, some(3)],     // for a guess with its offer
+    [some(1), some(2), none],  // for two pairs that are worth less
+  )
+  expect passes_over_sure_pair(2, candidates, choices)
+  expect not passes_over_sure_pair(2, candidates, [some(0), none, none])
+}
