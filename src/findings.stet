@@ -1,4 +1,6 @@
 // Compares the list with the folder.
+part proofs/findings
+
 import ./assignment { Candidate }
 import ./cover_list { Expected }
 import ./fit { Fit, ListedAs }
@@ -65,6 +67,28 @@ spec fn hides_nothing(wanted: Expected, place: Place, items: [Expected], names: 
   fit.keeps_its_number(label.offers[place.offer], label, number.key, items)
 }
 
+// Whether every item that a document in the file at `file` plainly is gets its due.
+spec fn confirms_its_items(file: Int, outcomes: [Outcome], names: [Label]) -> Bool {
+  0 <= file < names.size and every offer, _ in names[file].offers {
+    every outcome in outcomes {
+      if fit.is_plainly(names[file].offers[offer], names[file], outcome.item) {
+        is_served(outcome, file, offer, outcomes)
+      }
+    }
+  }
+}
+
+// One document can't answer two items, so it may confirm another instead, with the same number.
+spec fn is_served(outcome: Outcome, file: Int, offer: Int, outcomes: [Outcome]) -> Bool {
+  outcome.status() is :confirmed or any other in outcomes {
+    other.status() is :confirmed
+      and other.answer?.place.file == file
+      and other.answer?.place.offer == offer
+      and (outcome.item.reference is none
+        or other.item.reference?.key == outcome.item.reference?.key)
+  }
+}
+
 spec fn is_mentioned(file: Received, outcomes: [Outcome], unmatched: [Extra]) -> Bool {
   outcomes.any(outcome => outcome.answer is some(answer) and answer.file == file)
     or unmatched.any(extra => extra.path == file.path)
@@ -114,6 +138,13 @@ pub fn compare(items: [Expected], files: [Received], known: Vocabulary) -> Findi
   // A document that's named as a listed one never keeps another number from being requested.
   claim every outcome in result.outcomes {
     if outcome.answer is some(answer) { hides_nothing(outcome.item, answer.place, items, as_read) }
+  }
+
+  // A file with exactly the listed kind and number is confirmed, under the name that it goes by.
+  claim every file in files {
+    any at, name in files {
+      is_one_file(name, file) and confirms_its_items(at, result.outcomes, as_read)
+    }
   }
 
   // No file is dropped without a word.
@@ -201,6 +232,7 @@ fn worth(label: Label, items: [Expected]) -> (Int, Int, Int) {
 
 // `names` has each file's label, and `kept` the positions of the names that the files go by.
 fn match_up(items: [Expected], files: [Received], names: [Label], kept: [Size]) -> List<Outcome> {
+  proved require are_consistent(names)
   proved require every j in 0..kept.size {
     every i in 0..j { kept[i] != kept[j] }
   }
@@ -238,11 +270,19 @@ fn match_up(items: [Expected], files: [Received], names: [Label], kept: [Size]) 
     if outcome.answer is some(answer) { hides_nothing(outcome.item, answer.place, items, names) }
   }
 
+  claim every file in kept { confirms_its_items(file, result, names) }
+
   places = all_places(names, kept)
   candidates = all_candidates(items, places, names)
   choices = assignment.assign(items.size, places.size, candidates)
   var outcomes = List<Outcome>()
   for at, item in items {
+    invariant outcomes.size == at
+    invariant every done, outcome in outcomes {
+      outcome.item == items[done]
+        and is_made_from(outcome, assignment.chosen_for(done, candidates, choices), places)
+    }
+
     var answer: Answer? = none
     if choices[at] is some(choice) {
       place = places[candidates[choice].offer]
@@ -253,7 +293,33 @@ fn match_up(items: [Expected], files: [Received], names: [Label], kept: [Size]) 
     outcomes.push(Outcome { item, answer })
   }
 
+  prove every outcome in outcomes {
+    if outcome.answer is some(answer) { hides_nothing(outcome.item, answer.place, items, names) }
+  }
+
+  prove every pair in candidates {
+    if pair.is_confirmed and is_plain_at(items[pair.item], places[pair.offer], names) {
+      is_served(outcomes[pair.item], places[pair.offer].file, places[pair.offer].offer, outcomes)
+    }
+  } by {
+    sure_pair_serves(pair, candidates, choices, places, outcomes, items, names)
+  }
+
+  prove every outcome in outcomes {
+    every place in places {
+      if is_plain_at(outcome.item, place, names) {
+        is_served(outcome, place.file, place.offer, outcomes)
+      }
+    }
+  }
+
   outcomes
+}
+
+spec fn has_all_offers(places: [Place], file: Int, names: [Label]) -> Bool {
+  0 <= file < names.size and every offer in 0..names[file].offers.size {
+    places.any(place => place.file == file and place.offer == offer)
+  }
 }
 
 fn all_places(names: [Label], kept: [Size]) -> List<Place> {
@@ -262,6 +328,7 @@ fn all_places(names: [Label], kept: [Size]) -> List<Place> {
   }
 
   claim every place in result { kept.has(place.file) }
+  claim every file in kept { has_all_offers(result, file, names) }
   claim every j in 0..result.size {
     every i in 0..j { result[i] != result[j] }
   }
@@ -289,11 +356,33 @@ fn all_places(names: [Label], kept: [Size]) -> List<Place> {
   places
 }
 
+spec fn is_plain_at(item: Expected, place: Place, names: [Label]) -> Bool {
+  is_offered(place, names)
+    and fit.is_plainly(names[place.file].offers[place.offer], names[place.file], item)
+}
+
 fn all_candidates(items: [Expected], places: [Place], names: [Label]) -> List<Candidate> {
+  proved require are_consistent(names)
   claim every pair in result {
     pair.item < items.size
       and pair.offer < places.size
       and hides_nothing(items[pair.item], places[pair.offer], items, names)
+  }
+
+  // Each pair is rated as its fit is.
+  claim every pair in result {
+    fit_at(items[pair.item], places[pair.offer], names) is some(found)
+      and pair.is_confirmed == found.is_confirmed()
+      and pair.score == found.score()
+  }
+
+  // No plain match is left out.
+  claim every item, expected in items {
+    every offer, place in places {
+      if is_plain_at(expected, place, names) {
+        result.any(pair => pair.item == item and pair.offer == offer and pair.is_confirmed)
+      }
+    }
   }
 
   listed = places.map(place => listed_at(items, place, names))

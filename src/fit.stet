@@ -27,6 +27,24 @@ pub spec fn agrees(reading: Reading, item: Expected) -> Bool {
     and (item.reference is none or reading.reference?.key == item.reference?.key)
 }
 
+// Whether a path says exactly what the item does, with nothing against it.
+pub spec fn is_plainly(offer: Offer, label: Label, item: Expected) -> Bool {
+  offer.readings.any(reading => is_plain_reading(reading, label, item))
+}
+
+spec fn is_plain_reading(reading: Reading, label: Label, item: Expected) -> Bool {
+  is_described = match (item.kind, item.reference) {
+    (some(_), some(_)) => true
+    (none, none) => not item.words.is_empty() and has_words(label, item)
+    else => has_words(label, item)
+  }
+
+  is_described
+    and agrees(reading, item)
+    and reading.kind == item.kind
+    and label.warnings.all(word => item.words.has(word))
+}
+
 // Returns none if the offer can't be that document.
 pub fn best(item: Expected, offer: Offer, label: Label) -> Fit? {
   claim if result is some(fit) { fit.wanted == item.reference }
@@ -37,6 +55,8 @@ pub fn best(item: Expected, offer: Offer, label: Label) -> Fit? {
   claim if result is some(fit) and fit.is_confirmed() {
     offer.readings.any(reading => agrees(reading, item))
   }
+
+  claim if is_plainly(offer, label, item) { result is some(fit) and fit.is_confirmed() }
 
   var chosen: Fit? = none
   for reading in offer.readings {
@@ -124,6 +144,8 @@ fn judge(item: Expected, reading: Reading, label: Label) -> Fit? {
   }
 
   claim if result is some(fit) and fit.is_confirmed() { agrees(reading, item) }
+
+  claim if is_plain_reading(reading, label, item) { result is some(fit) and fit.is_confirmed() }
 
   of_kind = try kind_doubts(item, reading, label)
   of_number = try number_doubts(item.reference, reading.reference)
