@@ -60,20 +60,107 @@ fn shares_numbers(clause: Clause, next: Clause) -> Bool {
     and vocabulary.share_numbers(clause.meaning?.kind, next.meaning?.kind)
 }
 
+// Whether two mentions give one kind and number. "2 packing lists 4410" makes two that don't.
+spec fn have_one_number(a: Expected, b: Expected) -> Bool {
+  a.reference is not none
+    and a.reference?.key == b.reference?.key
+    and a.kind == b.kind
+    and (a.ordinal else 1) == (b.ordinal else 1)
+}
+
+// Whether a mention names a document that's already listed. It takes two differing descriptions to
+// make two documents. The words of an unknown kind are its name, so they always matter.
+spec fn is_repeat(mentions: [Expected], at: Int) -> Bool {
+  mention = mentions.get(at) else return false
+  is_undescribed = mention.words.is_empty() or every before in 0..at {
+    not have_one_number(mentions[before], mention) or mentions[before].words.is_empty()
+  }
+
+  any before in 0..at {
+    have_one_number(mentions[before], mention)
+      and (mentions[before].words == mention.words or (mention.kind is not none and is_undescribed))
+  }
+}
+
+// Those among the first `count` mentions that aren't repeats.
+spec fn without_repeats(mentions: [Expected], count: Int) -> [Expected] {
+  mention = mentions.get(count - 1) else return []
+  earlier = without_repeats(mentions, count - 1)
+  if is_repeat(mentions, count - 1) { earlier } else { earlier + [mention] }
+}
+
+// Whether they're the same documents, apart from the words that repeats have added.
+spec fn are_alike(documents: [Expected], others: [Expected]) -> Bool {
+  documents.size == others.size and every at, each in documents { is_alike(each, others[at]) }
+}
+
+spec fn is_alike(a: Expected, b: Expected) -> Bool {
+  a.line == b.line
+    and a.title == b.title
+    and a.kind == b.kind
+    and a.reference == b.reference
+    and a.ordinal == b.ordinal
+}
+
+// Whether every mention is among the documents, or one with its kind and number is.
+spec fn loses_none(documents: [Expected], mentions: [Expected]) -> Bool {
+  every mention in mentions {
+    documents.any(each => is_alike(each, mention) or have_one_number(each, mention))
+  }
+}
+
+// Whether two documents only have one kind and number where the list words them differently.
+spec fn doubles_none(documents: [Expected], mentions: [Expected]) -> Bool {
+  every j in 0..documents.size {
+    every i in 0..j {
+      if have_one_number(documents[i], documents[j]) { is_worded_twice(documents[j], mentions) }
+    }
+  }
+}
+
+spec fn is_worded_twice(document: Expected, mentions: [Expected]) -> Bool {
+  any a in mentions {
+    any b in mentions {
+      have_one_number(a, document) and have_one_number(b, document) and a.words != b.words
+    }
+  }
+}
+
 // A numbered document is one document, however often it's listed.
 fn CoverList.remove_repeats(edit self) {
+  claim are_alike(@expected, without_repeats(old @expected, (old @expected).size))
+  claim loses_none(@expected, old @expected) and doubles_none(@expected, old @expected)
+
+  spec listed = @expected
   var mentions = replace(edit @expected, [])
   firsts = first_mentions(mentions)
   for at, first in firsts {
+    invariant are_alike(mentions, listed) and @expected.is_empty()
+
     if first == at { continue }
     @remark(mentions[at].line, "{mentions[at].title} is listed again, and is expected only once")
 
     // A later description helps to choose the file, but mustn't let a draft pass for the document.
     words = mentions[at].words.filter(word => not english.warnings.has(word))
-    for word in words { mentions[first].words.push_unique(word) }
+    for word in words {
+      invariant are_alike(mentions, listed)
+
+      mentions[first].words.push_unique(word)
+    }
   }
 
   for at, mention in take mentions {
+    invariant are_alike(@expected, without_repeats(listed, at))
+    invariant every done in 0..at {
+      if firsts[done] == done { @expected.any(each => is_alike(each, listed[done])) }
+    }
+
+    invariant every each in @expected {
+      any done in 0..at { is_alike(each, listed[done]) }
+    }
+
+    invariant doubles_none(@expected, listed)
+
     if firsts[at] == at { @expected.push(mention) }
   }
 
@@ -82,25 +169,70 @@ fn CoverList.remove_repeats(edit self) {
 
 // Returns the position at which each mention's document was first listed.
 fn first_mentions(mentions: [Expected]) -> List<Size> {
-  var firsts = List<Size>(), seen = Map<(Kind?, Text, Int), Map<List<Text>, Size>>()
+  claim result.size == mentions.size
+  claim every at, first in result { (first != at) == is_repeat(mentions, at) }
+  claim every at, first in result {
+    first == at
+      or (first < at and result[first] == first and have_one_number(mentions[first], mentions[at]))
+  }
+
+  var firsts = List<Size>(), described = Set<Id>()
+  var by_id = Map<Id, Size>(), by_words = Map<(Id, List<Text>), Size>()
   for at, mention in mentions {
-    reference = mention.reference else {
+    invariant firsts.size == at
+    invariant every done, first in firsts { (first != done) == is_repeat(mentions, done) }
+    invariant every done, first in firsts {
+      first == done
+        or (first < done
+          and firsts[first] == first
+          and have_one_number(mentions[first], mentions[done]))
+    }
+
+    invariant every id, first in by_id {
+      first < at and firsts[first] == first and mentions[first].id() == id
+    }
+
+    invariant every key, first in by_words {
+      first < at
+        and firsts[first] == first
+        and mentions[first].id() == key.0
+        and any done in 0..at {
+          mentions[done].id() == key.0 and mentions[done].words == key.1
+        }
+    }
+
+    invariant every id in described {
+      any done in 0..at {
+        mentions[done].id() == id and not mentions[done].words.is_empty()
+      }
+    }
+
+    invariant every done in 0..at {
+      if mentions[done].id() is some(id) {
+        by_id.has(id)
+          and by_words.has((id, mentions[done].words))
+          and (mentions[done].words.is_empty() or described.has(id))
+      }
+    }
+
+    id = mention.id() else {
       firsts.push(at)
       continue
     }
 
-    edit by_words = seen.get_or_insert((mention.kind, reference.key, mention.ordinal else 1), Map())
-
-    // It takes two differing descriptions to make two documents. The words of an unknown kind are
-    // its name, so they always matter.
-    is_undescribed = mention.words.is_empty() or by_words.all((words, _) => words.is_empty())
-    is_same = mention.kind is not none and is_undescribed
-    first = if is_same { by_words.values().first() else at } else { at }
-    firsts.push(by_words.get_or_insert(mention.words, first))
+    earliest = by_id.get_or_insert(id, at)
+    is_same = mention.kind is not none and (mention.words.is_empty() or not described.has(id))
+    firsts.push(by_words.get_or_insert((id, mention.words), if is_same { earliest } else { at }))
+    if not mention.words.is_empty() { described.add(id) }
   }
 
   firsts
 }
+
+// A document's kind, the key of its number, and its ordinal.
+type Id = (Kind?, Text, Int)
+
+fn Expected.id(self) -> Id? { (@kind, (try @reference).key, @ordinal else 1) }
 
 fn CoverList.remark(edit self, line: Int, text: Str, is_serious: Bool = false) {
   @remarks.push(Remark { line, text, is_serious })
