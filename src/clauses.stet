@@ -7,9 +7,12 @@ import ./vocabulary { Kind, Meaning }
 
 pub data Numbered { reference: Reference, words: List<Token> = [] }
 
+// A count of nothing would drop the document that it counts.
+pub type Count = Int where it >= 1
+
 pub data Clause {
   meaning: Meaning? = none,
-  count: Int? = none,
+  count: Count? = none,
   words: List<Token> = [],  // those that describe all of its documents
   numbers: List<Numbered> = [],
   is_after_and: Bool = false,

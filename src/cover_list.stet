@@ -25,22 +25,120 @@ pub data Remark {
 
 pub data CoverList { expected: List<Expected> = [], remarks: List<Remark> = [] }
 
+// Whether each number of a clause is expected, with the clause's kind.
+spec fn has_numbers(documents: [Expected], clause: Clause) -> Bool {
+  every number in clause.numbers {
+    documents.any(
+      each => each.kind == clause.meaning?.kind and each.reference?.key == number.reference.key
+    )
+  }
+}
+
+// Whether a document has a clause's kind, and no number but one of the clause's.
+spec fn is_from(document: Expected, clause: Clause) -> Bool {
+  document.kind == clause.meaning?.kind
+    and (document.reference is none
+      or clause.numbers.any(number => document.reference == number.reference))
+}
+
+// A clause mentions as many documents as it counts, or as it has numbers for.
+spec fn least_due(clause: Clause) -> Int { max(clause.count else 1, clause.numbers.size) }
+
+// But a number that it gives again doesn't go toward its count.
+spec fn most_due(clause: Clause) -> Int {
+  numbers = clause.numbers
+  are_distinct = every j in 0..numbers.size {
+    every i in 0..j { numbers[i].reference.key != numbers[j].reference.key }
+  }
+
+  if clause.count is some(count) and not are_distinct {
+    count + numbers.size
+  } else {
+    least_due(clause)
+  }
+}
+
 pub fn parse(text: Str, known: Vocabulary) -> CoverList {
+  spec read_as = settled_clauses(entries.split(text, known))
+  spec mentions = expand(entries.split(text, known), read_as).expected
+
+  // Each document that the list mentions is expected exactly once, in the list's order.
+  claim are_alike(result.expected, without_repeats(mentions, mentions.size))
+  claim loses_none(result.expected, mentions) and doubles_none(result.expected, mentions)
+
+  // No number that's read from a line is lost.
+  claim every line in read_as {
+    every clause in line { has_numbers(result.expected, clause) }
+  }
+
   all = entries.split(text, known)
+  var list = expand(all, settled_clauses(all))
+  list.remove_repeats()
+  list
+}
+
+// Returns the clauses of each entry.
+fn settled_clauses(all: [Entry]) -> List<List<Clause>> {
   var lines = all.map(entry => clauses_of(entry))
   companions.settle(edit lines)
+  lines
+}
+
+// Lists every mention of a document, even if it's a repeat.
+fn expand(all: [Entry], lines: [List<Clause>]) -> CoverList {
+  require lines.size == all.size
+  claim every line in lines {
+    every clause in line { has_numbers(result.expected, clause) }
+  }
+
+  // No document is made up, and no count is cut short or overrun.
+  claim every each in result.expected {
+    lines.any(line => line.any(clause => is_from(each, clause)))
+  }
+
+  claim result.expected.size >= lines.sum(line => line.sum(clause => least_due(clause)))
+  claim result.expected.size <= lines.sum(line => line.sum(clause => most_due(clause)))
 
   var list = CoverList {}
   for at, entry in all {
-    if lines[at].is_empty() {
-      list.remark(entry.line, "\"{entry.text}\" isn't read as a document")
+    invariant every line in lines[..at] {
+      every clause in line { has_numbers(list.expected, clause) }
     }
 
-    for clause in lines[at] { list.add_clause(clause, entry.line) }
+    invariant every each in list.expected {
+      lines.any(line => line.any(clause => is_from(each, clause)))
+    }
+
+    invariant list.expected.size >= lines[..at].sum(line => line.sum(clause => least_due(clause)))
+    invariant list.expected.size <= lines[..at].sum(line => line.sum(clause => most_due(clause)))
+
+    list.add_entry(entry, lines[at])
   }
 
-  list.remove_repeats()
   list
+}
+
+fn CoverList.add_entry(edit self, entry: Entry, line: [Clause]) {
+  spec start = (old @expected).size
+  claim (old @expected).is_prefix_of(@expected)
+  claim every clause in line { has_numbers(@expected[start..], clause) }
+  claim every each in @expected[start..] { line.any(clause => is_from(each, clause)) }
+  claim line.sum(clause => least_due(clause)) <= @expected.size - start
+  claim @expected.size - start <= line.sum(clause => most_due(clause))
+
+  if line.is_empty() {
+    @remark(entry.line, "\"{entry.text}\" isn't read as a document")
+  }
+
+  for at, clause in line {
+    invariant (old @expected).is_prefix_of(@expected)
+    invariant every done in line[..at] { has_numbers(@expected[start..], done) }
+    invariant every each in @expected[start..] { line.any(other => is_from(each, other)) }
+    invariant line[..at].sum(done => least_due(done)) <= @expected.size - start
+    invariant @expected.size - start <= line[..at].sum(done => most_due(done))
+
+    @add_clause(clause, entry.line)
+  }
 }
 
 fn clauses_of(entry: Entry) -> List<Clause> {
@@ -239,6 +337,12 @@ fn CoverList.remark(edit self, line: Int, text: Str, is_serious: Bool = false) {
 }
 
 fn CoverList.add_clause(edit self, clause: Clause, line: Int) {
+  spec start = (old @expected).size
+  claim (old @expected).is_prefix_of(@expected)
+  claim has_numbers(@expected[start..], clause)
+  claim every each in @expected[start..] { is_from(each, clause) }
+  claim least_due(clause) <= @expected.size - start <= most_due(clause)
+
   for oddity in clause.oddities { @remarks.push(remark_on(oddity, line)) }
   if clause.meaning is none and not clause.words.is_empty() {
     @remark(line, "\"{document(clause, none, line).title}\" isn't a known kind of document")
@@ -261,7 +365,7 @@ fn CoverList.add_clause(edit self, clause: Clause, line: Int) {
   }
 
   mentions = numbers.map(number => document(clause, number, line))
-  given = Set.of(first_mentions(mentions)).size
+  given = document_count(mentions)
   @expected.append(mentions)
   if clause.count is not none and count != given {
     @remark(line, "it counts {count}, but gives {given} numbers", is_serious: true)
@@ -269,7 +373,29 @@ fn CoverList.add_clause(edit self, clause: Clause, line: Int) {
   }
 }
 
+fn document_count(mentions: [Expected]) -> Size {
+  claim result <= mentions.size
+  claim if every at in 0..mentions.size { not is_repeat(mentions, at) } { result == mentions.size }
+
+  var count = 0
+  for at, first in first_mentions(mentions) {
+    if first == at { count += 1 }
+  }
+
+  count
+}
+
 fn CoverList.add_alike(edit self, document: Expected, count: Int) {
+  spec start = (old @expected).size
+  claim (old @expected).is_prefix_of(@expected) and @expected.size == start + max(count, 0)
+
+  // Their ordinals differ, so that none is taken for a repeat of another.
+  claim every at, each in @expected[start..] {
+    each.kind == document.kind
+      and each.reference == document.reference
+      and (count == 1 or each.ordinal == at + 1)
+  }
+
   if count == 1 {
     @expected.push(document)
     return
