@@ -68,6 +68,21 @@ fn own_inputs(options: Options) -> List<io.Stat> {
 }
 
 fn check(options: Options) -> Report {
+  // The whole list is compared with the whole folder, and the report has all that comes of it.
+  claim before findings.compare(items, files, _) {
+    (any cover_list.parse(_, _) returned parsed { items == parsed.expected })
+      and (any folder.scan(_, _) returned scanned { files == scanned.files })
+  }
+
+  claim if succeeds {
+    (any findings.compare(_, _, _) returned found {
+      is_permutation(result.confirmed + result.doubtful + result.missing, found.outcomes)
+        and result.extras == found.extras
+    })
+      and (any cover_list.parse(_, _) returned parsed { result.remarks == parsed.remarks })
+      and (any folder.scan(_, _) returned scanned { result.unusable == scanned.unusable })
+  }
+
   known = load_vocabulary(abbreviations_path(options))
   list = cover_list.parse(read_text(options.list.path(), options.list.text()), known)
 
@@ -83,8 +98,17 @@ fn check(options: Options) -> Report {
 fn main() -> u8 {
   claim never uses files except [files.read]
 
+  // A shipment is never all clear while there's something to check or to request.
+  claim every check(_) returned outcome {
+    result == 2
+      or (result == 0)
+        == (outcome.doubtful.is_empty()
+          and outcome.missing.is_empty()
+          and outcome.remarks.all(remark => not remark.is_serious))
+  }
+
   options = cli.read<Options>("covercheck") catch e { return cli.report(e) }
-  result = check(options) catch e {
+  checked = check(options) catch e {
     message = match e {
       BadInput(bad) => bad.message
       io.Error(error) => error.unquoted()
@@ -94,14 +118,14 @@ fn main() -> u8 {
     return io.report(2, "covercheck: {system.unquoted_line(message)}")
   }
 
-  text = if options.requests { result.requests_text() } else { result.full_text() }
+  text = if options.requests { checked.requests_text() } else { checked.full_text() }
   io.with_stdout(add => add(text)) catch e {
     return io.report(2, "covercheck: the report is incomplete: {e}")
   }
 
-  if options.requests and result.has_open_questions() {
+  if options.requests and checked.has_open_questions() {
     Log.line("covercheck: there may be more to request, so see the full report")
   }
 
-  if result.is_all_clear() { 0 } else { 1 }
+  if checked.is_all_clear() { 0 } else { 1 }
 }
