@@ -1,5 +1,6 @@
 // These tests run the real main on a simulated machine.
 import server/scenarios { CommandResult, run_command, start_command, write_file }
+import ./typed_lists { Lines, Model, Number, Sort }
 
 // Runs a test's commands on a machine with the list in "list" and these files in "box".
 fn with_shipment(list: Str, paths: [Text], scene: fn()) {
@@ -136,20 +137,6 @@ test "the requests alone, with a warning if they may not be all" with scenarios 
   })
 }
 
-// These few numbers are swaps and neighbors of each other, so most files resemble several items.
-table Number | value: Int {
-  a          | 4412
-  b          | 4413
-  c          | 4414
-  d          | 4421
-  e          | 4431
-}
-
-table Sort | title: Str     | short: Str {
-  invoice  | "invoice"      | "INV"
-  packing  | "packing list" | "PL"
-}
-
 type Style = plain | glued | in_kind_folder | in_number_folder | with_next | no_number
 data Item { sort: Sort, number: Number }
 data Sent { sort: Sort, number: Number, style: Style, is_empty: Bool }
@@ -214,6 +201,18 @@ test "the printed report keeps every rule" (items: Items, shipment: Shipment) wi
       heading = if sent.is_empty { "Unusable" } else { "Extras" }
       expect use_count > 0 or rows_under(heading, result.stdout).any(row => row.0 == path)
     }
+  })
+}
+
+test "each document of any list is printed exactly once" (lines: Lines) with scenarios {
+  model = Model(lines)
+  with_shipment(lines.map(line => line.typed()).join("\n"), [".keep"], () => {
+    titles = model.documents.map(due => due.title)
+    report = run_command("list box").stdout
+    expect rows_under("To request", report).map(row => row.0).sorted() == titles.sorted()
+    expect report.contains("CHECK") == model.needs_check
+    expect run_command("--requests list box").stdout.lines().map(line => Text(line)).sorted()
+      == titles.sorted()
   })
 }
 
