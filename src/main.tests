@@ -1,6 +1,8 @@
 // These tests run the real main on a simulated machine.
+import file_details
+import io
 import server/scenarios { CommandResult, run_command, start_command, write_file }
-import ./typed_lists { Lines, Model, Number, Sort }
+import ./typed_lists { Due, Lines, Model, Number, Sort }
 
 // Runs a test's commands on a machine with the list in "list" and these files in "box".
 fn with_shipment(list: Str, paths: [Text], scene: fn()) {
@@ -213,6 +215,140 @@ test "each document of any list is printed exactly once" (lines: Lines) with sce
     expect report.contains("CHECK") == model.needs_check
     expect run_command("--requests list box").stdout.lines().map(line => Text(line)).sorted()
       == titles.sorted()
+  })
+}
+
+// A link leads to an earlier entry, which is picked by the number. The first has none to lead to.
+type Form = file | draft | symlink(u8) | hard_link(u8)
+data Arrival { sent: Sent, form: Form }
+type Arrivals = List<Arrival> where it.size <= 8
+
+// `file` tells the files apart, and is none if the name leads to nothing or to an empty one.
+data Name { path: Text, sent: Sent, is_draft: Bool, file: Int? }
+
+fn write_names(arrivals: [Arrival]) -> List<Name> {
+  var names = List<Name>()
+  box = io.Folder.open_to_edit("box")
+  for at, arrival in arrivals {
+    (sent, is_draft) = (arrival.sent, arrival.form is :draft)
+    path = "{"abcdefgh"[at..at + 1].repeat(3)}{if is_draft { " draft" } else { "" }}/{sent.path()}"
+    box.make_folders(path.cut_last('/').0)
+    var file: Int? = none
+    match arrival.form {
+      :symlink(_) if at == 0 => file_details.make_symlink_below(box, path, "gone")
+      :symlink(pick) => {
+        target = names[Int(pick) % at]
+        file_details.make_symlink_below(box, path, "../".repeat(path.count("/")) + target.path)
+        file = target.file
+      }
+      :hard_link(pick) if at > 0 and arrivals[Int(pick) % at].form is :file | :draft => {
+        target = names[Int(pick) % at]
+        file_details.make_hard_link(in_box(target.path), in_box(path))
+        file = target.file
+      }
+      else => {
+        write_file("box/{path}", if sent.is_empty { "" } else { "x" })
+        if not sent.is_empty { file = at }
+      }
+    }
+
+    names.push(Name { path, sent, is_draft, file })
+  }
+
+  names
+}
+
+fn in_box(path: Str) -> Path {
+  box: Path = "box"
+  box.inside(path) else panic("a generated path stays in the folder")
+}
+
+fn Name.size(self) -> Int { max(@sent.titles().size, 1) }
+
+// Whether the name was made from that document, or from any of its kind if it has no number.
+fn Name.holds(self, due: Due) -> Bool {
+  number = due.number else return @sent.sort == due.sort
+  @sent.titles().has(typed_lists.title_of(due.sort, number))
+}
+
+fn Name.confirms(self, due: Due) -> Bool { not @is_draft and @holds(due) }
+
+data Match { due: Due, name: Name }
+
+fn matches_under(heading: Str, report: Str, dues: [Due], names: [Name]) -> List<Match> {
+  rows_under(heading, report).map(((title, path)) => Match {
+    due: dues.first_where(due => due.title == title) else panic("{title} isn't listed"),
+    name: names.first_where(name => name.path == path) else panic("{path} wasn't sent"),
+  })
+}
+
+// Returns the one name that each usable file goes by, and expects the report to explain the rest.
+fn names_gone_by(report: Str, names: [Name], dues: [Due]) -> List<Name> {
+  unusable = names.filter(name => name.file is none).map(name => name.path)
+  expect rows_under("Unusable", report).map(row => row.0) == [Text(".keep")] + unusable
+
+  aliases = rows_under("Extras", report).filter(row => row.1.starts_with("it's the same file"))
+  usable = names.filter(name => name.file is not none)
+  kept = usable.filter(name => aliases.all(row => row.0 != name.path))
+  for name in usable {
+    same = kept.filter(other => other.file == name.file)
+    expect same.size == 1
+    best = same[0]
+    expect best == name or aliases.has((name.path, "it's the same file as {best.path}"))
+    expect dues.any(due => best.confirms(due)) or not dues.any(due => name.confirms(due))
+  }
+
+  kept
+}
+
+// As many items are confirmed as there are documents for, and those with numbers come first.
+fn expect_all_confirmed(confirmed: [Match], dues: [Due], kept: [Name]) {
+  expect confirmed.all(each => each.name.confirms(each.due))
+  for due in dues {
+    alike = dues.filter(other => other.sort == due.sort and other.number == due.number)
+    sure = kept.filter(name => name.confirms(due))
+    numbered = confirmed.count(each => each.due.sort == due.sort and each.due.number is not none)
+    supply = if due.number is none { sure.sum(name => name.size()) - numbered } else { sure.size }
+    expect confirmed.count(each => alike.has(each.due)) == min(alike.size, supply)
+  }
+}
+
+test "the printed report keeps every rule for any list, with drafts and links" (
+  lines: Lines,
+  arrivals: Arrivals,
+) with scenarios {
+  model = Model(lines)
+  dues = model.documents
+  with_shipment(lines.map(line => line.typed()).join("\n"), [".keep"], () => {
+    names = write_names(arrivals)
+    result = run_command("list box")
+    report = result.stdout
+    confirmed = matches_under("Confirmed", report, dues, names)
+    doubtful = matches_under("Doubtful", report, dues, names)
+    requested = rows_under("To request", report).map(row => row.0)
+    answered = confirmed + doubtful
+
+    expect (answered.map(each => each.due.title) + requested).sorted()
+      == dues.map(due => due.title).sorted()
+    counts = "{confirmed.size} confirmed, {doubtful.size} doubtful, {requested.size} to request"
+    expect report.starts_with("{dues.size} expected: {counts}\n")
+    expect result.exit_code
+      == if confirmed.size == dues.size and not model.needs_check { 0 } else { 1 }
+    expect run_command("--requests list box").stdout == requested.map(title => "{title}\n").join("")
+
+    kept = names_gone_by(report, names, dues)
+    expect answered.all(each => kept.has(each.name))
+    expect_all_confirmed(confirmed, dues, kept)
+    for name in kept {
+      given = answered.filter(each => each.name == name).map(each => each.due)
+      expect given.size <= name.size()
+      expect not given.is_empty() or rows_under("Extras", report).has((name.path, name.path))
+
+      // Only a document that isn't listed may be taken for a slip of another number.
+      listed = Set.of(dues.filter(due => name.holds(due)).filter_map(due => due.number))
+      slips = given.count(due => due.number is some(number) and not listed.has(number))
+      expect slips <= name.size() - listed.size
+    }
   })
 }
 
