@@ -153,12 +153,19 @@ test "any jumble can be checked, and a lone number is only confirmed by its own 
   name: Jumble,
   number: u16,
 ) {
-  path = "a{jumbled(name).replace("/", "_/_")}.pdf"
-  _ = findings_for(jumbled(line), [path])
+  jumble = jumbled(name).replace("/", "_/_")
+  _ = findings_for(jumbled(line), ["a{jumble}.pdf"])
 
-  outcome = findings_for("invoice {number}", [path]).outcomes[0]
-  is_single = LabelReader(Vocabulary.built_in(), []).label(path).offers.size == 1
-  if outcome.status() is :confirmed and is_single { expect digits_in(path).contains("{number}") }
+  // A jumble seldom has a generated number, so those that jumbles are made of are tried too.
+  for path in ["a{jumble}.pdf", "inv {jumble}.pdf"] {
+    is_single = LabelReader(Vocabulary.built_in(), []).label(path).offers.size == 1
+    for wanted in [Int(number), 4410, 4412, 11] {
+      outcome = findings_for("invoice {wanted}", [path]).outcomes[0]
+      if outcome.status() is :confirmed and is_single {
+        expect digits_in(path).contains("{wanted}")
+      }
+    }
+  }
 }
 
 test "many jumbles in a row" (seed: u8) {
