@@ -58,9 +58,14 @@ spec fn most_due(clause: Clause) -> Int {
   }
 }
 
+spec fn speaks_of(list: CoverList, line: Int) -> Bool {
+  list.expected.any(each => each.line == line) or list.remarks.any(remark => remark.line == line)
+}
+
 pub fn parse(text: Str, known: Vocabulary) -> CoverList {
-  spec read_as = settled_clauses(entries.split(text, known))
-  spec mentions = expand(entries.split(text, known), read_as).expected
+  spec typed = entries.split(text, known)
+  spec read_as = settled_clauses(typed)
+  spec mentions = expand(typed, read_as).expected
 
   // Each document that the list mentions is expected exactly once, in the list's order.
   claim are_alike(result.expected, without_repeats(mentions, mentions.size))
@@ -70,6 +75,9 @@ pub fn parse(text: Str, known: Vocabulary) -> CoverList {
   claim every line in read_as {
     every clause in line { has_numbers(result.expected, clause) }
   }
+
+  // No entry is dropped without a word.
+  claim every entry in typed { speaks_of(result, entry.line) }
 
   all = entries.split(text, known)
   var list = expand(all, settled_clauses(all))
@@ -87,6 +95,7 @@ fn settled_clauses(all: [Entry]) -> List<List<Clause>> {
 // Lists every mention of a document, even if it's a repeat.
 fn expand(all: [Entry], lines: [List<Clause>]) -> CoverList {
   require lines.size == all.size
+  claim every entry in all { speaks_of(result, entry.line) }
   claim every line in lines {
     every clause in line { has_numbers(result.expected, clause) }
   }
@@ -101,6 +110,7 @@ fn expand(all: [Entry], lines: [List<Clause>]) -> CoverList {
 
   var list = CoverList {}
   for at, entry in all {
+    invariant every done in all[..at] { speaks_of(list, done.line) }
     invariant every line in lines[..at] {
       every clause in line { has_numbers(list.expected, clause) }
     }
@@ -121,6 +131,7 @@ fn expand(all: [Entry], lines: [List<Clause>]) -> CoverList {
 fn CoverList.add_entry(edit self, entry: Entry, line: [Clause]) {
   spec start = (old @expected).size
   claim (old @expected).is_prefix_of(@expected)
+  claim (old @remarks).is_prefix_of(@remarks) and speaks_of(self, entry.line)
   claim every clause in line { has_numbers(@expected[start..], clause) }
   claim every each in @expected[start..] { line.any(clause => is_from(each, clause)) }
   claim line.sum(clause => least_due(clause)) <= @expected.size - start
@@ -131,7 +142,8 @@ fn CoverList.add_entry(edit self, entry: Entry, line: [Clause]) {
   }
 
   for at, clause in line {
-    invariant (old @expected).is_prefix_of(@expected)
+    invariant (old @expected).is_prefix_of(@expected) and (old @remarks).is_prefix_of(@remarks)
+    invariant (at == 0 and not line.is_empty()) or speaks_of(self, entry.line)
     invariant every done in line[..at] { has_numbers(@expected[start..], done) }
     invariant every each in @expected[start..] { line.any(other => is_from(each, other)) }
     invariant line[..at].sum(done => least_due(done)) <= @expected.size - start
@@ -228,12 +240,19 @@ spec fn is_worded_twice(document: Expected, mentions: [Expected]) -> Bool {
 fn CoverList.remove_repeats(edit self) {
   claim are_alike(@expected, without_repeats(old @expected, (old @expected).size))
   claim loses_none(@expected, old @expected) and doubles_none(@expected, old @expected)
+  claim every line: Int {
+    if speaks_of(old self, line) { speaks_of(self, line) }
+  }
 
   spec listed = @expected
   var mentions = replace(edit @expected, [])
   firsts = first_mentions(mentions)
   for at, first in firsts {
     invariant are_alike(mentions, listed) and @expected.is_empty()
+    invariant (old @remarks).is_prefix_of(@remarks)
+    invariant every done in 0..at {
+      firsts[done] == done or @remarks.any(remark => remark.line == listed[done].line)
+    }
 
     if first == at { continue }
     @remark(mentions[at].line, "{mentions[at].title} is listed again, and is expected only once")
@@ -339,8 +358,9 @@ fn CoverList.remark(edit self, line: Int, text: Str, is_serious: Bool = false) {
 fn CoverList.add_clause(edit self, clause: Clause, line: Int) {
   spec start = (old @expected).size
   claim (old @expected).is_prefix_of(@expected)
+  claim (old @remarks).is_prefix_of(@remarks)
   claim has_numbers(@expected[start..], clause)
-  claim every each in @expected[start..] { is_from(each, clause) }
+  claim every each in @expected[start..] { each.line == line and is_from(each, clause) }
   claim least_due(clause) <= @expected.size - start <= most_due(clause)
 
   for oddity in clause.oddities { @remarks.push(remark_on(oddity, line)) }
@@ -391,7 +411,8 @@ fn CoverList.add_alike(edit self, document: Expected, count: Int) {
 
   // Their ordinals differ, so that none is taken for a repeat of another.
   claim every at, each in @expected[start..] {
-    each.kind == document.kind
+    each.line == document.line
+      and each.kind == document.kind
       and each.reference == document.reference
       and (count == 1 or each.ordinal == at + 1)
   }
