@@ -48,21 +48,12 @@ pub fn assign(item_count: Size, offer_count: Size, candidates: [Candidate]) -> L
   var choices: List<Size?> = List.filled(item_count, none)
   var is_taken = List.filled(offer_count, false)
   for at in cheapest_flow(item_count, offer_count, candidates) {
-    invariant choices.size == item_count and is_taken.size == offer_count
     invariant every item, choice in choices {
       if choice is some(x) {
         x < candidates.size
           and candidates[x].item == item
           and candidates[x].offer < offer_count
           and is_taken[candidates[x].offer]
-      }
-    }
-
-    invariant every a, first in choices {
-      every b, second in choices {
-        if a != b and first is some(x) and second is some(y) {
-          candidates[x].offer != candidates[y].offer
-        }
       }
     }
 

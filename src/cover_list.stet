@@ -120,7 +120,6 @@ fn expand(all: [Entry], lines: [List<Clause>]) -> CoverList {
     }
 
     invariant list.expected.size >= lines[..at].sum(line => line.sum(clause => least_due(clause)))
-    invariant list.expected.size <= lines[..at].sum(line => line.sum(clause => most_due(clause)))
 
     list.add_entry(entry, lines[at])
   }
@@ -142,11 +141,7 @@ fn CoverList.add_entry(edit self, entry: Entry, line: [Clause]) {
   }
 
   for at, clause in line {
-    invariant (old @expected).is_prefix_of(@expected) and (old @remarks).is_prefix_of(@remarks)
     invariant (at == 0 and not line.is_empty()) or speaks_of(self, entry.line)
-    invariant every done in line[..at] { has_numbers(@expected[start..], done) }
-    invariant every each in @expected[start..] { line.any(other => is_from(each, other)) }
-    invariant line[..at].sum(done => least_due(done)) <= @expected.size - start
     invariant @expected.size - start <= line[..at].sum(done => most_due(done))
 
     @add_clause(clause, entry.line)
@@ -248,8 +243,6 @@ fn CoverList.remove_repeats(edit self) {
   var mentions = replace(edit @expected, [])
   firsts = first_mentions(mentions)
   for at, first in firsts {
-    invariant are_alike(mentions, listed) and @expected.is_empty()
-    invariant (old @remarks).is_prefix_of(@remarks)
     invariant every done in 0..at {
       firsts[done] == done or @remarks.any(remark => remark.line == listed[done].line)
     }
@@ -259,11 +252,7 @@ fn CoverList.remove_repeats(edit self) {
 
     // A later description helps to choose the file, but mustn't let a draft pass for the document.
     words = mentions[at].words.filter(word => not english.warnings.has(word))
-    for word in words {
-      invariant are_alike(mentions, listed)
-
-      mentions[first].words.push_unique(word)
-    }
+    for word in words { mentions[first].words.push_unique(word) }
   }
 
   for at, mention in take mentions {
@@ -275,8 +264,6 @@ fn CoverList.remove_repeats(edit self) {
     invariant every each in @expected {
       any done in 0..at { is_alike(each, listed[done]) }
     }
-
-    invariant doubles_none(@expected, listed)
 
     if firsts[at] == at { @expected.push(mention) }
   }

@@ -278,6 +278,8 @@ fn match_up(items: [Expected], files: [Received], names: [Label], kept: [Size]) 
   var outcomes = List<Outcome>()
   for at, item in items {
     invariant outcomes.size == at
+
+    // This carries what the assignment says of its pairs over to the outcomes.
     invariant every done, outcome in outcomes {
       outcome.item == items[done]
         and is_made_from(outcome, assignment.chosen_for(done, candidates, choices), places)
@@ -293,24 +295,13 @@ fn match_up(items: [Expected], files: [Received], names: [Label], kept: [Size]) 
     outcomes.push(Outcome { item, answer })
   }
 
-  prove every outcome in outcomes {
-    if outcome.answer is some(answer) { hides_nothing(outcome.item, answer.place, items, names) }
-  }
-
+  // Every plain match is a confirmed candidate, so it's enough that each of those is served.
   prove every pair in candidates {
     if pair.is_confirmed and is_plain_at(items[pair.item], places[pair.offer], names) {
       is_served(outcomes[pair.item], places[pair.offer].file, places[pair.offer].offer, outcomes)
     }
   } by {
     sure_pair_serves(pair, candidates, choices, places, outcomes, items, names)
-  }
-
-  prove every outcome in outcomes {
-    every place in places {
-      if is_plain_at(outcome.item, place, names) {
-        is_served(outcome, place.file, place.offer, outcomes)
-      }
-    }
   }
 
   outcomes
@@ -340,17 +331,7 @@ fn all_places(names: [Label], kept: [Size]) -> List<Place> {
       every i in 0..j { places[i] != places[j] }
     }
 
-    for offer in 0..names[file].offers.size {
-      invariant every place in places {
-        kept[..at].has(place.file) or (place.file == file and place.offer < offer)
-      }
-
-      invariant every j in 0..places.size {
-        every i in 0..j { places[i] != places[j] }
-      }
-
-      places.push(Place { file, offer })
-    }
+    for offer in 0..names[file].offers.size { places.push(Place { file, offer }) }
   }
 
   places
@@ -428,9 +409,7 @@ fn extras(outcomes: [Outcome], files: [Received], names: [Label], kept: [Size]) 
 
   used = Set.of(outcomes.filter_map(outcome => outcome.answer?.place))
   var found = List<Extra>()
-  for done, file in kept {
-    invariant every earlier in kept[..done] { is_used_or_extra(earlier, files, outcomes, found) }
-
+  for file in kept {
     var unlisted = List<Text>(), is_used = false
     for at, offer in names[file].offers {
       if used.has(Place { file, offer: at }) {

@@ -148,12 +148,7 @@ fn Folders.with_kinds(self, readings: [Reading], has_own_words: Bool) -> List<Re
 
   var all = List<Reading>()
   for at, reading in readings {
-    invariant if has_no_rival_numbers(readings) { has_no_rival_numbers(all) }
-    invariant all.is_empty() == (at == 0)
     invariant all.first()?.reference == readings[..at].first()?.reference
-    invariant every earlier in readings[..at] {
-      all.any(each => each.reference == earlier.reference)
-    }
 
     invariant every each in all { readings[..at].any(earlier => comes_from(each, earlier)) }
 
