@@ -25,3 +25,16 @@ done
 
 "$PROGRAM" list spares > out || [ $? = 1 ]
 [ "$(head -n 1 out)" = '3000 expected: 500 confirmed, 0 doubtful, 2500 to request' ]
+
+# The longest range, where items without numbers and files without kinds compete for every match,
+# and each invoice has a second name.
+mkdir rivals
+printf 'invoices 1000 to 1999\n999 invoices\n' > list
+for number in $(seq 1000 1999); do
+  echo x > "rivals/inv $number.pdf"
+  echo x > "rivals/$number.pdf"
+  ln -s "inv $number.pdf" "rivals/copy of inv $number.pdf"
+done
+
+"$PROGRAM" list rivals > out || [ $? = 1 ]
+[ "$(head -n 1 out)" = '1999 expected: 1000 confirmed, 0 doubtful, 999 to request' ]
