@@ -6,13 +6,18 @@
 - **Should "two packing lists per invoice" expect two for each invoice?** For now it expects two in
   all, with a CHECK.
 - **Should "as per PO 7788" on a line of its own expect the order?** For now it does.
+- **Should a second copy of Bolt's invoice 10 confirm "invoice 10 (Acme)"?** For now it does, since a
+  kind and a number are enough, and descriptions only settle a tie. So that shipment is all clear.
+- **Should a file be doubtful if its linked names give two different listed documents?** For now it's
+  confirmed under one name, and the other document is requested.
 
 ## Rules that must always hold
 1. A file whose reference number differs from the list's is never shown as confirmed.
 2. One file answers several items only when its name says so.
 3. An empty file or a broken link never answers anything.
 4. Every document that the list expects is in the report exactly once.
-5. A sure match is never given up to make room for guesses.
+5. A sure match is never given up to make room for guesses. A file with exactly the listed kind and
+   number, and nothing against it, is confirmed or is a spare.
 6. No line of the list and no file in the folder is dropped without a word.
 7. The check changes nothing on the disk.
 8. A file that plainly is one listed document never keeps another number off the list of what to

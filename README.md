@@ -108,24 +108,50 @@ loi = letter of indemnity
 
 ## What's proved, and what's only tested
 
-Proved:
-- An item with a number is only confirmed if that same number was read from the file's path. Reading
-  numbers out of lines and names, which leaves out case and punctuation, is only tested.
-- If the likeliest reading of a file's name gives a listed kind and number, that document never answers
-  an item with another number. The same rule for a number that a folder gives, or for an unknown
-  kind, is only tested.
+The proofs start from what was read: the kinds, numbers and counts on each line of the list, and the
+documents that each path names. **That reading is only tested.** It covers abbreviations, ranges,
+"each with", what counts as the same number, which folder's number applies, and how many documents
+a name holds.
+
+Proved, of the list:
+- Every number that's read from a line is expected with its kind, and no other number is. A count
+  gives at least that many mentions, and no more unless its line has more numbers or repeats one.
+- Each mention is expected exactly once, in order, unless it repeats an earlier document. Two
+  documents share a kind and a number only if the list counts them, or words them differently.
+- Each entry gives a document or a remark. Joining lines into entries is only tested.
+
+Proved, of the match:
+- An item is only confirmed by a received file whose path gives the item's known kind and its number,
+  where it has those. The number has to be the likeliest one there, so "invoice 4411 replaces 4412"
+  can't confirm 4412.
+- If a document's name or its folders give a listed kind and number, it never answers an item with
+  another number. That includes an unknown kind whose words are all in the path, though misspelled
+  ones are only tested. The exception is a number that the path puts first: "Invoice 4410/1.pdf" may
+  answer a listed invoice 1.
+- A file answers under only one name, however many links it has. The rules here are about that name,
+  and that it's the best one is only tested.
+- Every usable file answers an item or is an extra.
 - Only a regular file that the system reports as not empty can answer an item. Looking files up and
   following links is only tested.
+
+Proved, of the report:
 - Each expected document goes into exactly one of Confirmed, Doubtful and To request, and a match
-  with any doubt is never in Confirmed. Expanding the list and printing the sections are only tested.
+  with any doubt is never in Confirmed. Printing the sections is only tested.
+- Unless there's an error, a check exits with 0 just if nothing is doubtful, to request or marked CHECK.
 - The program changes no file.
 
-Checked on every run: each document that a name offers answers at most one item. How many a name
-offers is only tested, and so is that two links to one file count once.
+The search for the best match isn't proved, so two rules about it are checked on every run, and the
+program stops rather than print a report that breaks them. The rest of each is proved.
+- Each document that a name holds answers at most one item.
+- A file with exactly the listed kind and number, and no word such as "draft", confirms that item,
+  unless the item is confirmed by another file, or the document confirms another item with the same
+  number. An item without a number only goes unconfirmed if every such document of its kind and
+  description confirms something else.
 
-Only tested: that the match is the best overall (against trying every pairing, on small cases), and
-that every line and every file is accounted for. Generated shipments check the printed report
-against these rules.
+Also only tested: that the match is the best overall (against trying every pairing, on small cases),
+which near misses are doubtful, and the reasons given for doubts and extras. Generated shipments check
+the printed report against a plain model, with ranges, counts, exceptions, described repeats, "each
+with" and "per invoice" lines, drafts, empty files, and hard, symbolic and broken links.
 
 Every item is compared with every file. A thousand of each take about 0.1 s, and five thousand
 about 2 s. Memory grows with the pairs that could match, at about 110 MB for a million.
