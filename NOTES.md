@@ -17,7 +17,7 @@
 3. An empty file or a broken link never answers anything.
 4. Every document that the list expects is in the report exactly once.
 5. A sure match is never given up to make room for guesses. A file with exactly the listed kind and
-   number, and nothing against it, is confirmed or is a spare.
+   number in the name that it goes by, and nothing against it, is confirmed or is a spare.
 6. No line of the list and no file in the folder is dropped without a word.
 7. The check changes nothing on the disk.
 8. A file that plainly is one listed document never keeps another number off the list of what to
