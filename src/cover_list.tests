@@ -407,3 +407,8 @@ test "what only looks like a port date or a weight" {
   expect titles("invoice {number}") == "invoice {number}"
   expect titles("ATA Carnet 14/02") == "ATA Carnet 14/02"
 }
+
+test "a range keeps its middle with number signs, or with \"and including\"" {
+  text = each("invoices #4410-#4412", "invoices 4410 up to and including 4412")
+  expect titles(text) == "invoice 4410; invoice 4411; invoice 4412"
+}
