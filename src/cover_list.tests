@@ -412,3 +412,39 @@ test "a range keeps its middle with number signs, or with \"and including\"" {
   text = each("invoices #4410-#4412", "invoices 4410 up to and including 4412")
   expect titles(text) == "invoice 4410; invoice 4411; invoice 4412"
 }
+
+const range_links: List<Text> = [
+  "-",
+  " - ",
+  "--",
+  " -> ",
+  " → ",
+  " > ",
+  "..",
+  " to ",
+  " up to ",
+  " through to ",
+  " to and including ",
+  " up to and incl. ",
+  " -\n",
+  " to\n\n",
+  "\nto ",
+  " up to and\nincluding ",
+]
+
+test "a range is expanded however it's linked, and a slip in it gets a CHECK" {
+  (link, sign) = (each(range_links), each("", "#", "no. "))
+  text = "invoices 4400, {sign}4410{link}{sign}4412"
+  expect titles(text) == "invoice 4400; invoice 4410; invoice 4411; invoice 4412"
+  expect remarks(text) == ""
+
+  // Without spaces, a hyphen may be part of one number.
+  if link == "-" and sign == "" { return }
+  expect remarks(text.replace("4412", each("4142", "44120"))).starts_with("1! ")
+}
+
+test "a range that something interrupts gets a CHECK" {
+  aside = each("(Acme)", "dated 8 Jan", "for Hamburg")
+  expect remarks("invoice 4410 {aside} to 4412")
+    == "1! 4412 isn't taken as the number of an expected document"
+}
