@@ -1,5 +1,6 @@
 // Divides a line such as "invoices 4410 to 4416 and two packing lists" into one clause for each
 // kind of document.
+import ./english
 import ./pieces { Piece }
 import ./references { Reference }
 import ./tokens { Token }
@@ -215,9 +216,17 @@ fn Splitter.add_numbers(edit self, numbers: [Reference]) {
   } else if @accepts(numbers[0]) {
     @clause.numbers.append(numbers.map(reference => Numbered { reference }))
     @mode = :listing
-  } else if @mode is :listing or @follows_joiner() {
+  } else if @mode is :listing or @follows_joiner() or @may_end_range(numbers[0]) {
     @clause.oddities.push(:unused_number(numbers[0]))
   }
+}
+
+// As the 4412 in "invoices 4410 (Acme) to 4412" does.
+fn Splitter.may_end_range(self, number: Reference) -> Bool {
+  @previous is some(:relation(link))
+    and english.range_words.has(link.text)
+    and @clause.numbers.last() is some(last)
+    and references.is_close_after(last.reference, number)
 }
 
 fn Splitter.accepts(self, next: Reference) -> Bool {

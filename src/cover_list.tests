@@ -448,3 +448,8 @@ test "a range that something interrupts gets a CHECK" {
   expect remarks("invoice 4410 {aside} to 4412")
     == "1! 4412 isn't taken as the number of an expected document"
 }
+
+test "a line that starts anew isn't the end of a range" {
+  expect titles(each("invoice 4410 to\n\n2. PL", "invoice 4410 -\n1 PL", "invoice 4410 -\n- PL"))
+    == "invoice 4410; packing list"
+}

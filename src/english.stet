@@ -1,4 +1,5 @@
 // The everyday words that a list or a file's name has around its documents.
+import ./tokens { Token }
 
 fn set_of(words: Str) -> Set<Text> { Set.of(words.words().map(word => Text(word))) }
 
@@ -21,6 +22,15 @@ pub const ways_to_send = set_of("courier post mail email e fax")
 
 pub const exceptions = set_of("except excluding excl without")
 pub const range_words = set_of("to through thru till until")
+
+// Whether the words make a range of the numbers around them, as "up to and including" does.
+pub fn is_range_link(words: [Token]) -> Bool {
+  start = if words.first()?.text == "up" { 1 } else { 0 }
+  rest = words[start..]
+  end = rest.find_where(word => not range_words.has(word.text)) else rest.size
+  after = rest[end..].map(word => word.text).join(" ")
+  end > 0 and after is "" | "incl" | "including" | "and incl" | "and including"
+}
 
 // A line that starts with one of these, and names no kind, is part of the letter around the list.
 pub const openings: List<Text> = [

@@ -38,15 +38,32 @@ pub fn split(text: Str, known: Vocabulary) -> List<Entry> {
 
 // Returns the lines with their numbers, and mends a range that a line break has cut in two.
 fn unwrapped_lines(text: Str) -> List<(Int, Text)> {
-  var lines = List<(Int, Text)>(), is_cut = false
+  var lines = List<(Int, Text)>()
   for index, line in text.lines() {
-    if is_cut { lines[lines.size - 1].1.add(" {line}") } else { lines.push((index + 1, line)) }
-    is_cut = tokens.split(line)[..] is [.., first, link]
-      and first.is_number
-      and english.range_words.has(link.text)
+    if line.is_blank() { continue }
+    if edit lines.last() is some(above) and cuts_range(above.1, line) {
+      above.1.add(" {line}")
+    } else {
+      lines.push((index + 1, line))
+    }
   }
 
   lines
+}
+
+fn cuts_range(above: Str, below: Str) -> Bool {
+  if without_numbering(below) != below { return false }
+  (before, after) = (tokens.split(above), tokens.split(below))
+  start = (before.find_last_where(word => word.is_number) else return false) + 1
+  end = after.find_where(word => word.is_number) else return false
+  link = before[start..] + after[..end].filter(word => not english.number_signs.has(word.text))
+  if link.is_empty() {
+    is_dashed = above.trim().ends_with("-") and not below.trim().starts_with("-")
+    return is_dashed and after[end].text.size >= 3
+  }
+
+  // A line that starts with "To" is more likely an address.
+  english.is_range_link(before[start..]) or (english.is_range_link(link) and link[0].typed != "To")
 }
 
 fn is_opening(line: Str) -> Bool {

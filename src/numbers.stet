@@ -15,8 +15,8 @@ fn Reader.read_numbers(edit self, at: Int) -> Int? {
     return last.end
   }
 
-  if @dashed_range(first) is some((range, end)) {
-    @pieces.push(:range(range))
+  if @dashed_range(first) is some((piece, end)) {
+    @pieces.push(piece)
     return end
   }
 
@@ -37,25 +37,39 @@ fn Reader.completed(self, number: Reference) -> Reference {
 // Finds the second number in "4410 to 4416", "4410..4416" or "between 4410 and 4416".
 fn Reader.range_end_after(self, start: Int, end: Int) -> Found? {
   gap = try @gap_before(end)
-  if gap.trim() is ".." | "..." | "~" { return @number_of_same_kind(end) }
-
-  is_between = @is_text(start - 1, "between") and @is_text(end, "and")
-  if is_between or @is_word_in(end, english.range_words) {
-    @number_of_same_kind(end + 1)
-  } else {
-    none
+  if gap.trim_chars(padding) is ".." | "..." | "~" { return @number_of_same_kind(end) }
+  if @is_text(start - 1, "between") and @is_text(end, "and") {
+    return @number_of_same_kind(end + 1)
   }
+
+  for next in reverse end + 1..=min(end + max_link_words, @words.size) {
+    if english.is_range_link(@words[end..next]) { return @number_of_same_kind(next) }
+  }
+
+  none
 }
 
+// As in "up through to and including".
+const max_link_words = 5
+
 // Finds a range such as "4410 - 4416" or INV4410-INV4416, whose ends were read as two numbers.
-fn Reader.dashed_range(self, first: Found) -> (Range, Int)? {
-  if (try @gap_before(first.end)).trim_chars(spacing) != "-" { return none }
+fn Reader.dashed_range(self, first: Found) -> (Piece, Int)? {
+  dash = (try @gap_before(first.end)).trim_chars(padding)
+  if dash is not "-" | "--" | "->" | "-->" | "=>" | ">" | "→" { return none }
   last = try @number_of_same_kind(first.end)
-  range = try Range.between(first.reference, last.reference)
-  if range.is_close() or @follows_plural() { (range, last.end) } else { none }
+  if Range.between(first.reference, last.reference) is some(range) {
+    return if range.is_close() or @follows_plural() { (:range(range), last.end) } else { none }
+  }
+
+  // Ends of about one length, as in "invoices 4410 - 4146", were meant for a range.
+  (a, b) = (first.reference.key.size, last.reference.key.size)
+  is_slip = min(a, b) >= 3 and (a - b).abs() <= 1 and @aside_end(first.end) is none
+  if not is_slip or @source is not :list or not @follows_plural() { return none }
+  (:bad_range(first.reference, last.reference), last.end)
 }
 
 const spacing = ascii_set(" _")
+const padding = ascii_set(" _#")
 
 // The end of a range may repeat the kind, as in "invoice no. 4410 to invoice no. 4416".
 fn Reader.number_of_same_kind(self, start: Int) -> Found? {
