@@ -453,3 +453,8 @@ test "a line that starts anew isn't the end of a range" {
   expect titles(each("invoice 4410 to\n\n2. PL", "invoice 4410 -\n1 PL", "invoice 4410 -\n- PL"))
     == "invoice 4410; packing list"
 }
+
+test "numbers that start with the year aren't dropped as dates" {
+  expect titles("invoices 20270099, 20270100, 20270101")
+    == "invoice 20270099; invoice 20270100; invoice 20270101"
+}
