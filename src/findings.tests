@@ -230,3 +230,17 @@ test "a number that no file was made for is requested, however many copies the o
     expect is_sent or outcome.status() is :missing
   }
 }
+
+// Those from 1 to 31 make a number look like a date.
+type Serial = Int where 0 <= it <= 50
+
+test "numbers with the year in them are listed and matched like any others" (
+  first: Serial,
+  second: Serial,
+) {
+  if first == second { return }
+  start = each("202701", "27-01-")
+  (a, b) = ("{start}{first.zero_pad(2)}", "{start}{second.zero_pad(2)}")
+  expect answers("invoices {a}, {b}", ["inv {a}", "inv {b}"]) == "inv {a}, inv {b}"
+  expect answers("invoice {a}", ["{a}/inv {b}"]) != "{a}/inv {b}"
+}
