@@ -195,9 +195,12 @@ fn Splitter.add_word(edit self, word: Token) {
 fn Splitter.is_date(self, reference: Reference) -> Bool {
   is_dated = @previous is some(:relation(word)) and word.text is "dated" | "dd" | "date"
   if is_dated and reference.key.has('-') { return true }
-  reference.is_like_date()
-    and (@previous is some(:relation(_))
-      or @clause.numbers.any(number => not number.reference.is_like_date()))
+  if not reference.is_like_date() { return false }
+  if @previous is some(:relation(_)) { return true }
+  @clause.numbers.any(number => not number.reference.is_like_date())
+    and not @clause.numbers.any(
+      number => references.have_one_form(number.reference.key, reference.key)
+    )
 }
 
 fn Splitter.add_numbers(edit self, numbers: [Reference]) {

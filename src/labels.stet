@@ -181,7 +181,13 @@ fn Folders.with_kind(self, reading: Reading, has_own_words: Bool) -> List<Readin
 // A date in a name is only a date, unless the shipper numbers documents that way.
 fn LabelReader.pieces_of(self, name: Str) -> List<Piece> {
   pieces.read_pieces(name, @known, :name(@listed))
-    .filter(piece => @lists_dates or not (piece is :number(number) and number.is_like_date()))
+    .filter(piece => not (piece is :number(number) and @is_date(number)))
+}
+
+fn LabelReader.is_date(self, number: Reference) -> Bool {
+  number.is_like_date()
+    and not @lists_dates
+    and not @listed.any(key => references.have_one_form(key, number.key))
 }
 
 fn without_extension(name: Str) -> Str {

@@ -65,6 +65,13 @@ pub fn Reference.is_like_date(self) -> Bool {
   }
 }
 
+// Whether the two could come from one shipper's numbering, as 20261299 and 20270101 could.
+pub fn have_one_form(a: Str, b: Str) -> Bool {
+  a.first_bytes(2) == b.first_bytes(2)
+    and a.count("-") == b.count("-")
+    and (a.has('-') or a.size == b.size)
+}
+
 fn is_date(year: Str, month: Str, day: Str) -> Bool {
   is_year = if year.size == 2 { is_between(year, 0, 99) } else { is_between(year, 1990, 2099) }
   is_year
