@@ -244,3 +244,9 @@ test "numbers with the year in them are listed and matched like any others" (
   expect answers("invoices {a}, {b}", ["inv {a}", "inv {b}"]) == "inv {a}, inv {b}"
   expect answers("invoice {a}", ["{a}/inv {b}"]) != "{a}/inv {b}"
 }
+
+test "a number beside \"originals\" or \"copy\" is still the document's" {
+  expect answers("invoices 101, 102, 103 originals by courier", ["inv 101", "inv 102"])
+    == "inv 101, inv 102, -"
+  expect answers("invoices 0411, 0412", ["invoice copy 0412"]) == "-, invoice copy 0412"
+}
