@@ -250,3 +250,15 @@ test "a number beside \"originals\" or \"copy\" is still the document's" {
     == "inv 101, inv 102, -"
   expect answers("invoices 0411, 0412", ["invoice copy 0412"]) == "-, invoice copy 0412"
 }
+
+type ThreeDigits = Int where 100 <= it <= 999
+
+test "no word for a copy takes a document's number, on the list or in a name" (
+  digits: ThreeDigits,
+) {
+  number = "{each("", "0")}{digits}"
+  word = each("copy", "copies", "original", "originals", "set", "sets")
+  worded = each("invoice {word} {number}", "invoice {number} {word}")
+  expect answers(worded, ["inv 77001", "inv {number}"]) == "inv {number}"
+  expect answers("invoice {number}", [worded]) == worded
+}
