@@ -40,7 +40,8 @@
 - Such a packing list takes its invoice's description only if two invoices share the number.
 - "Per courier", "per email" and "per contract 7788" don't ask for one document each.
 - "Invoice and packing list 4410" gives both the number. No other two kinds share one.
-- Dates, amounts, versions, "2 copies" and "3 originals" add no documents.
+- Dates, amounts, versions, "2 copies" and "3 originals" add no documents. Copies are counted in one
+  or two digits, so "invoice 103 originals" is invoice 103.
 - What looks like a date is a number if another has its form, as in "invoices 20270100, 20270101".
 - A line of nothing but a date or a weight doesn't end the run of bare numbers above it.
 - A count is from 1 to 999. If it's above the numbers given, the rest are expected without numbers.

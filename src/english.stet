@@ -59,7 +59,10 @@ pub const units = set_of("""
   pages pgs pp copies originals sets kg kgs lbs tons cbm pcs cartons ctns pallets containers
   """)
 
-// So does a number of any length before one of these.
+// These units count copies of one document.
+pub const copies = set_of("copies originals sets")
+
+// A number of any length before one of these measures something.
 pub const weights = set_of("kg kgs lbs tons cbm")
 
 pub const cargo = set_of("container containers pallet pallets carton cartons ctns pcs")

@@ -104,7 +104,13 @@ fn Reader.amount_end(self, at: Int) -> Int? {
   end = try @figure_end(at)
   if ["$", "€", "£"].any(sign => @words[at].gap.contains(sign)) { return end }
 
-  is_short = end > at + 1 or @digit_count(at) <= 3
+  // Nobody sends a hundred copies, so the 103 in "invoice 103 originals" is the invoice's.
+  is_short = if @is_word_in(end, english.copies) {
+    end == at + 1 and @digit_count(at) <= 2
+  } else {
+    end > at + 1 or @digit_count(at) <= 3
+  }
+
   has_unit = @is_word_in(end, english.units)
     or (@is_text(at, "1") and @words.get(end)?.text is some("page" | "copy" | "original" | "set"))
   if not is_short or not has_unit or (@is_glued(end) and @is_glued(end + 1)) { return none }
@@ -138,7 +144,7 @@ fn Reader.counter_end(self, at: Int) -> Int? {
 fn Reader.starts_counter(self, at: Int) -> Bool {
   if not @is_word_in(at, english.counters) or @digit_count(at + 1) == 0 { return false }
   @digit_count(at + 1) <= 2
-    or @words[at + 1].text.starts_with("0")
+    or (@words[at + 1].text.starts_with("0") and @words[at].text != "copy")
     or @words[at].text is "img" | "dsc"
 }
 
