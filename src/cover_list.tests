@@ -458,3 +458,8 @@ test "numbers that start with the year aren't dropped as dates" {
   expect titles("invoices 20270099, 20270100, 20270101")
     == "invoice 20270099; invoice 20270100; invoice 20270101"
 }
+
+test "a count after its document stays with it" {
+  expect titles("invoice x1 packing list x2 COO x1")
+    == "invoice; packing list (1 of 2); packing list (2 of 2); certificate of origin"
+}
