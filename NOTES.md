@@ -46,6 +46,7 @@
 - A line of nothing but a date or a weight doesn't end the run of bare numbers above it.
 - A count is from 1 to 999. If it's above the numbers given, the rest are expected without numbers.
   Any count that disagrees with several numbers gets a CHECK.
+- "x2" and "(2)" count the kind before them, if it has no count yet. "Two (2)" is one count.
 - A plural with no count and at most one number expects one document, with a CHECK.
 - A numbered document that's listed twice is expected once, with its first title and place, and it
   counts once toward its line's count. Only differing descriptions make two: "invoice 10", "invoice 10

@@ -116,14 +116,11 @@ fn Splitter.add(edit self, piece: Piece, rest: [Piece]) {
         @clause.each is not none | some(:unclear) and @clause.each != :of_kind(meaning.kind)
       if is_aside and @previous is some(:relation(_)) { @mode = :referring }
     }
-    :count(count) => {
-      is_trailing = @clause.count is none
-        and rest is [] | [:joiner | :comma, ..] | [:each | :each_of_cargo, :joiner, ..]
-      if not is_trailing and (@follows_joiner() or @clause.meaning is not none) {
-        if rest.first() is some(:kind(_) | :word(_)) or @follows_joiner() { @start_clause() }
-      }
-
+    :count(count) => @add_count(count, rest)
+    :late_count(count) => if @awaits_count(rest) {
       @clause.count = count
+    } else {
+      @add_count(count, rest)
     }
     :number(reference) => if not @is_date(reference) { @add_numbers([reference]) }
     :range(range) => @add_numbers(range.references())
@@ -143,6 +140,22 @@ fn Splitter.add(edit self, piece: Piece, rest: [Piece]) {
     :comma => @coming_each = none
     :joiner => {}
   }
+}
+
+fn Splitter.add_count(edit self, count: Int, rest: [Piece]) {
+  is_trailing = @clause.count is none
+    and rest is [] | [:joiner | :comma, ..] | [:each | :each_of_cargo, :joiner, ..]
+  if not is_trailing and (@follows_joiner() or @clause.meaning is not none) {
+    if rest.first() is some(:kind(_) | :word(_)) or @follows_joiner() { @start_clause() }
+  }
+
+  @clause.count = count
+}
+
+// Whether an "x2" counts what's before it. It doesn't in "invoice 4410 x2 packing lists".
+fn Splitter.awaits_count(self, rest: [Piece]) -> Bool {
+  is_for_next = rest is [:kind(next), ..] and next.is_plural and rest is not [_, :late_count(_), ..]
+  @clause.count is none and not @follows_joiner() and not is_for_next
 }
 
 fn Splitter.add_each(edit self, rest: [Piece]) {

@@ -14,6 +14,7 @@ pub type Piece =
   | maybe_range(Reference, Range)    // 4410-16, which is one number or seven
   | bad_range(Reference, Reference)  // 4410 to 4146
   | count(Int)
+  | late_count(Int)  // on the list, the "x2" or "(2)" that usually comes after what it counts
   | word(Token)
   | relation(Token)
   | joiner

@@ -6,7 +6,7 @@ fn shown(piece: Piece) -> Text {
     :range(range) => shown_range(range)
     :maybe_range(whole, range) => "#{whole.key}?{shown_range(range)}"
     :bad_range(first, last) => "#{first.key}!#{last.key}"
-    :count(count) => "{count}x"
+    :count(count) | :late_count(count) => "{count}x"
     :word(word) | :relation(word) => word.text
     :joiner => "&"
     :comma => ","

@@ -5,8 +5,13 @@ part of pieces
 fn Reader.read_count(edit self, at: Int) -> Int? {
   (count, end) = try (@count_in_words(at) else @count_in_digits(at))
   if @is_word_in(end, english.units) or @is_text(end, "page") { return end + 1 }
-  @pieces.push(:count(count))
+  is_late = @source is :list and (@is_times_sign(at) or @is_bracketed(at))
+  @pieces.push(if is_late { :late_count(count) } else { :count(count) })
   end
+}
+
+fn Reader.is_bracketed(self, at: Int) -> Bool {
+  @words[at].gap.ends_with("(") and (@gap_before(at + 1) else ")").starts_with(")")
 }
 
 fn Reader.count_in_words(self, at: Int) -> (Int, Int)? {
@@ -19,7 +24,9 @@ fn Reader.count_in_words(self, at: Int) -> (Int, Int)? {
     return (count + ones, at + 2)
   }
 
-  (count, at + 1)
+  // "Two (2) packing lists" gives one count twice.
+  is_restated = @small_number(at + 1) == count and @is_bracketed(at + 1)
+  (count, if is_restated { at + 2 } else { at + 1 })
 }
 
 fn Reader.count_in_digits(self, at: Int) -> (Int, Int)? {
@@ -27,8 +34,7 @@ fn Reader.count_in_digits(self, at: Int) -> (Int, Int)? {
   count = try @small_number(at)
   if @is_times_sign(at + 1) and @digit_count(at + 2) == 0 { return (count, at + 2) }
 
-  is_bracketed = @words[at].gap.ends_with("(") and (@gap_before(at + 1) else ")").starts_with(")")
-  if is_bracketed and @source is :list and @follows_plural() { return (count, at + 1) }
+  if @is_bracketed(at) and @source is :list and @follows_plural() { return (count, at + 1) }
   if @counts_what_follows(at) { (count, at + 1) } else { none }
 }
 
@@ -45,11 +51,12 @@ fn Reader.small_number(self, at: Int) -> Int? {
 
 // Tells "2 signed packing lists" from "invoice 12 packing list 13" and "441 invoice".
 fn Reader.counts_what_follows(self, at: Int) -> Bool {
-  if @pieces.last() is some(:kind(_) | :mention(_)) or @is_word_in(at - 1, english.number_signs) {
-    return false
-  }
-
   is_short = @digit_count(at) <= 2
+
+  // A line that counts one kind, as "2 invoices 3 packing lists" does, goes on that way.
+  is_counting = is_short and @source is :list and @pieces[..] is [.., :count(_), :kind(_)]
+  awaits_number = @pieces.last() is some(:kind(_) | :mention(_)) and not is_counting
+  if awaits_number or @is_word_in(at - 1, english.number_signs) { return false }
   var has_words = false
   for next in at + 1..@words.size {
     word = @words[next]

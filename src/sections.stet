@@ -52,6 +52,7 @@ pub fn split(name: [Piece]) -> List<Section> {
         section.runs.push(Run { references: [reference], owner })
       }
       :count(_)
+        | :late_count(_)
         | :word(_)
         | :relation(_)
         | :joiner
