@@ -61,3 +61,7 @@ test "likelier slips score higher" {
   scores = paths.map(path => score_of("invoice 4413", path))
   for i in 1..scores.size { expect scores[i - 1] > scores[i] }
 }
+
+test "a numbered draft is doubtful" {
+  expect doubts_of("B/L 7701", "BL 7701 draft2.pdf") == [:warning_word("draft")]
+}
