@@ -65,3 +65,15 @@ test "likelier slips score higher" {
 test "a numbered draft is doubtful" {
   expect doubts_of("B/L 7701", "BL 7701 draft2.pdf") == [:warning_word("draft")]
 }
+
+test "a warning keeps a file from being confirmed, however it's attached" {
+  word = each("draft", "Draft", "VOID", "voided", "cancelled", "page", "pages", "PART")
+  mark = word + each("", "2", "02", "-2", "_2", " 1-2", "20270108", "_v2")
+  path = each("BL 7701 #.pdf", "#_BL_7701.pdf", "#/BL 7701.pdf", "BL 7701 (#).pdf", "BL 7701.#")
+  expect fit_of(each("B/L 7701", "B/L"), path.replace("#", mark))?.is_confirmed() != true
+}
+
+test "a listed number or a count of pages is no warning" {
+  expect doubts_of("invoice PG4410", each("inv PG4410.pdf", "PG4410/invoice.pdf")) == []
+  expect doubts_of("B/L 7701", each("BL 7701 (3 pages).pdf", "BL 7701 1 page.pdf")) == []
+}
