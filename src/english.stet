@@ -43,8 +43,8 @@ pub const sign_offs = set_of("best kind regards rgds yours sincerely many thanks
 
 // A file that's marked with one of these may not be the whole, valid document.
 pub const warnings: List<Text> = [
-  "draft", "drafts", "void", "cancelled", "canceled", "superseded", "template", "page", "pg",
-  "part",
+  "draft", "drafts", "void", "voided", "cancelled", "canceled", "superseded", "template", "page",
+  "pages", "pg", "part",
 ]
 
 // A number may be run together with one of these, which is no part of it.

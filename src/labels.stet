@@ -4,6 +4,7 @@ import ./english
 import ./pieces { Piece }
 import ./references { Reference }
 import ./sections { Run, Section }
+import ./tokens
 import ./vocabulary { Kind, Vocabulary }
 
 // One way to take a name.
@@ -69,15 +70,31 @@ pub fn LabelReader.label(self, path: Str) -> Label {
 
   parts = path.split('/').list()
   name = @pieces_of(without_extension(parts[parts.size - 1]))
-  var folders = Folders {}
-  for folder in parts[..parts.size - 1] { folders.enter(@pieces_of(folder)) }
+  var folders = Folders {}, warnings = @warnings_in(name)
+  for part in parts[..parts.size - 1] {
+    folder = @pieces_of(part)
+    folders.enter(folder)
+    for word in @warnings_in(folder) { warnings.push_unique(word) }
+  }
 
   words = words_in(name)
   names_kind = name.any(piece => piece is :kind(_) | :mention(_))
   offers = offers_in(name).map(offer => folders.fill_in(offer, names_kind, words))
 
-  warnings = english.warnings.filter(word => words.has(word) or folders.words.has(word))
   Label { offers, words, folder_words: folders.words, warnings }
+}
+
+// One may be run together with digits, as in "draft2", unless the list has that number.
+fn LabelReader.warnings_in(self, name: [Piece]) -> List<Text> {
+  var words = words_in(name)
+  for piece in name {
+    number = sections.numbers_in(piece).first() else continue
+    if not @listed.has(number.key) {
+      words.append(tokens.split(number.typed).map(run => run.text))
+    }
+  }
+
+  english.warnings.filter(word => words.has(word))
 }
 
 // What the folders above a file say. They fill in what its name leaves out, with the nearest one
@@ -193,7 +210,7 @@ fn LabelReader.is_date(self, number: Reference) -> Bool {
 fn without_extension(name: Str) -> Str {
   (stem, some(extension)) = name.cut_last('.') else return name
   is_extension = 2 <= extension.size <= 4 and extension.bytes.count(byte => byte.is_letter()) >= 2
-  if is_extension { stem } else { name }
+  if is_extension and not english.warnings.has(extension.lower_ascii()) { stem } else { name }
 }
 
 fn words_in(name: [Piece]) -> List<Text> {
