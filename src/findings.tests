@@ -262,3 +262,7 @@ test "no word for a copy takes a document's number, on the list or in a name" (
   expect answers(worded, ["inv 77001", "inv {number}"]) == "inv {number}"
   expect answers("invoice {number}", [worded]) == worded
 }
+
+test "a packing list without prices keeps its number" {
+  expect answers("PL 4410, 4411", ["PL without prices 4411"]) == "-, PL without prices 4411"
+}
