@@ -266,3 +266,22 @@ test "no word for a copy takes a document's number, on the list or in a name" (
 test "a packing list without prices keeps its number" {
   expect answers("PL 4410, 4411", ["PL without prices 4411"]) == "-, PL without prices 4411"
 }
+
+test "what a document is without only describes it" {
+  lack = "{each("without", "excl", "excluding")} {each("prices", "Vat", "the stamp")}"
+  (text, rest) = each(
+    ("PL {lack} 4411", "-"),
+    ("PL 4411 {lack}", "-"),
+    ("PL {lack} for invoice 4411", "-"),
+    ("PL 4411 {lack} and invoice 4411", "PL 4411 {lack} and invoice 4411"),
+  )
+  expect answers("PL 4410, 4411\ninvoice 4411", [text]) == "-, {text}, {rest}"
+  expect answers("PL 4410", ["4410/{text}"]) != "4410/{text}"
+  expect answers(text, ["PL 4411", "PL 7000"]).starts_with("PL 4411")
+  expect answers("PL 4410 {lack}, 4411", ["PL 4410", "PL 4411"]) == "PL 4410, PL 4411"
+}
+
+test "a described document can still be left out of a range" {
+  name = "inv 4410-4411 {each("without", "excluding", "except")} the damaged 4411"
+  expect answers("inv 4410, 4411", [name]) == "{name}, -"
+}
