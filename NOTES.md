@@ -30,6 +30,7 @@
   Otherwise it's one number, as 2027-0041 is. "4410 to 16", "4410, 11" and "except 4413" work too.
 - An arrow or "--" is read as a spaced dash, and "up to and including" as "to". A range may wrap onto
   the next line. One that's interrupted, as in "4410 (Acme) to 4416", gets a CHECK.
+- "Without prices" and "excl. VAT" describe a document, on the list and in a name.
 - A range has at most 1,000 numbers. A longer one, like "4410 to 44160", is taken for a slip, and so
   is a backward one. Only its ends are expected, with a CHECK.
 - "Packing list for invoice 4410" expects packing list 4410, and no invoice.

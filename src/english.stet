@@ -21,6 +21,10 @@ pub const relations = set_of("for of re per against under covering to from on by
 pub const ways_to_send = set_of("courier post mail email e fax")
 
 pub const exceptions = set_of("except excluding excl without")
+
+// These exceptions may instead say what a document lacks.
+pub const lacks = set_of("excluding excl without")
+
 pub const range_words = set_of("to through thru till until")
 
 // Whether the words make a range of the numbers around them, as "up to and including" does.

@@ -115,12 +115,31 @@ fn Reader.word_piece_at(self, at: Int) -> Piece? {
   // "Not 4413" leaves a document out, but "not signed" describes one.
   if word.text == "not" and (@digit_count(at + 1) > 0 or @starts_kind(at + 1)) { return :exception }
 
+  if @says_what_it_lacks(at) { return :word(word) }
+
   // "Each with its own packing list" doesn't describe the packing list.
   if @pieces[..] is [.., :each, :joiner] and word.text is "its" | "their" | "own" { return none }
 
   // The A in "packing list A" isn't an article.
   if word.typed == "A" and @pieces.last() is some(:kind(_) | :word(_)) { return :word(word) }
   word_piece(word)
+}
+
+// "Without prices" describes a document, while "4410-4416 without the damaged 4413" leaves one out.
+fn Reader.says_what_it_lacks(self, at: Int) -> Bool {
+  if not @is_word_in(at, english.lacks) { return false }
+  has_numbers = @words[..at].any(word => word.is_number)
+  var has_words = false
+  for next in at + 1..@words.size {
+    if @words[next].follows_joiner() or @is_word_in(next, english.joiners) { break }
+    if @starts_kind(next) or @reference_end(next) is not none {
+      return has_words and not has_numbers
+    }
+
+    if word_piece(@words[next]) is some(:word(_)) { has_words = true }
+  }
+
+  has_words
 }
 
 fn word_piece(word: Token) -> Piece? {
