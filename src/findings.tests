@@ -285,3 +285,7 @@ test "a described document can still be left out of a range" {
   name = "inv 4410-4411 {each("without", "excluding", "except")} the damaged 4411"
   expect answers("inv 4410, 4411", [name]) == "{name}, -"
 }
+
+test "a packing list for a range of cartons is one packing list" {
+  expect answers("two packing lists", ["PL cartons 101-150"]).ends_with(", -")
+}
