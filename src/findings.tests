@@ -289,3 +289,21 @@ test "a described document can still be left out of a range" {
 test "a packing list for a range of cartons is one packing list" {
   expect answers("two packing lists", ["PL cartons 101-150"]).ends_with(", -")
 }
+
+test "the cartons or pages that a document covers don't multiply it" {
+  part = each("cartons", "carton", "ctns", "pallets", "boxes", "items", "pages", "cartons no.")
+  numbers = each("1-50", "101-150", "101 - 150", "1 to 3", "1 and 2", "1, 2 & 3", "101_102")
+  text = each("PL {part} {numbers}", "PL for {part} {numbers}", "{part} {numbers} PL")
+  expect findings_for("3 PLs", [text]).outcomes.count(outcome => outcome.answer is not none) == 1
+
+  // They tell it from another, though.
+  expect answers(text, [text]) == text
+  expect answers(text, ["PL {part} 101-160"]).ends_with("?")
+}
+
+test "cartons take no document's number or count with them" {
+  expect answers("PL 4410", ["PL cartons 1-50, 4410"]) == "PL cartons 1-50, 4410"
+  expect answers("PL cartons 1-50, 2 COOs", ["menu"]) == "-, -, -"
+  expect answers("inv 101 for pallets 1-3, 102 for pallets 4-6", ["inv 102"]) == "-, inv 102"
+  expect answers("packing lists for pallets 1 to 3", ["menu"]) == "-, -, -"
+}
