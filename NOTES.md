@@ -31,6 +31,8 @@
 - An arrow or "--" is read as a spaced dash, and "up to and including" as "to". A range may wrap onto
   the next line. One that's interrupted, as in "4410 (Acme) to 4416", gets a CHECK.
 - "Without prices" and "excl. VAT" describe a document, on the list and in a name.
+- "Packing list cartons 101-150" is one document with a description, on the list and in a name. So is
+  one for pallets, boxes, items or pages. "Packing lists for pallets 1 to 3" are three.
 - A range has at most 1,000 numbers. A longer one, like "4410 to 44160", is taken for a slip, and so
   is a backward one. Only its ends are expected, with a CHECK.
 - "Packing list for invoice 4410" expects packing list 4410, and no invoice.

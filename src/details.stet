@@ -125,7 +125,7 @@ fn Reader.continues_date(self, start: Int, at: Int, earlier: [Token]) -> Bool {
 
   // What's left is a short year, as in "14 Feb 27", unless it's a count, as in "14 Feb 12
   // invoices".
-  is_count = @starts_kind(at + 1) and @kinds[at + 1]?.meaning.is_plural == true
+  is_count = @starts_plural(at + 1)
   is_third = english.months.has(previous.text) or (at == start + 2 and word.gap == previous.gap)
   word.text.size == 2 and is_third and not (is_count and @gap_before(at + 1) == " ")
 }

@@ -70,6 +70,10 @@ pub const copies = set_of("copies originals sets")
 pub const weights = set_of("kg kgs lbs tons cbm")
 
 pub const cargo = set_of("container containers pallet pallets carton cartons ctns pcs")
+
+// Several numbers after one of these say what a single document covers.
+pub const parts = set_of("carton cartons ctn ctns pallet pallets box boxes item items page pages")
+
 pub const currencies = set_of("usd eur gbp chf cny rmb jpy")
 
 pub const months = set_of("""

@@ -303,6 +303,7 @@ test "the cartons or pages that a document covers don't multiply it" {
 
 test "cartons take no document's number or count with them" {
   expect answers("PL 4410", ["PL cartons 1-50, 4410"]) == "PL cartons 1-50, 4410"
+  expect answers("PL 4410, 4411", ["PL pallet 3 - 4411"]).starts_with("-, PL")
   expect answers("PL cartons 1-50, 2 COOs", ["menu"]) == "-, -, -"
   expect answers("inv 101 for pallets 1-3, 102 for pallets 4-6", ["inv 102"]) == "-, inv 102"
   expect answers("packing lists for pallets 1 to 3", ["menu"]) == "-, -, -"

@@ -211,8 +211,10 @@ fn mentions(label: Label, word: Str) -> Bool {
   label.folder_words.has(word) or label.words.any(other => is_same_word(word, other))
 }
 
-// Allows for a slip, a plural, or a word that's cut short, as "cert" is.
+// Allows for a slip, a plural, or a word that's cut short, as "cert" is. But the figures in
+// "cartons 1-50" have to be exact.
 fn is_same_word(a: Str, b: Str) -> Bool {
+  if a.bytes.any(byte => byte.is_digit()) { return a == b }
   a == b
     or slips.is_misspelling(a, b)
     or (min(a.size, b.size) >= 4 and (a.starts_with(b) or b.starts_with(a)))

@@ -79,6 +79,7 @@ fn Reader.read_piece(edit self, at: Int) -> Int {
 
   if @aside_end(at) is some(end) { return end }
   if @read_count(at) is some(end) { return end }
+  if @read_parts(at) is some(end) { return end }
 
   // V2 is a version, unless the list has a document with that number.
   is_listed = @source is :name(listed)
@@ -187,3 +188,7 @@ fn Reader.digit_count(self, at: Int) -> Int {
 fn Reader.gap_before(self, at: Int) -> Str? { (try @words.get(at)).gap[..] }
 
 fn Reader.starts_kind(self, at: Int) -> Bool { at < @kinds.size and @kinds[at] is not none }
+
+fn Reader.starts_plural(self, at: Int) -> Bool {
+  @starts_kind(at) and @kinds[at]?.meaning.is_plural == true
+}

@@ -73,6 +73,43 @@ fn Reader.counts_what_follows(self, at: Int) -> Bool {
   is_short and has_words and @source is :list and @pieces.last() is none | some(:joiner | :comma)
 }
 
+// Reads "cartons 101-150" or "pages 1 and 2" as a description, and returns where it ends.
+fn Reader.read_parts(edit self, at: Int) -> Int? {
+  if not @is_word_in(at, english.parts) or @follows_plural() or @has_number() { return none }
+  start = if @is_word_in(at + 1, english.number_signs) { at + 2 } else { at + 1 }
+  if @digit_count(start) == 0 { return none }
+  var end = start + 1
+  while @next_part(end) is some(next) { end = next + 1 }
+  if end == start + 1 { return none }
+
+  var typed = copy @words[start].typed
+  for word in @words[start + 1..end] { typed.add("{word.gap}{word.typed}") }
+  text = @words[start..end].filter(word => word.is_number).map(word => word.text).join("-")
+  @pieces.extend([:word(@words[at]), :word(Token { ..@words[start], text, typed })])
+  end
+}
+
+// Whether a number has been read since the last kind.
+fn Reader.has_number(self) -> Bool {
+  last = @pieces.last_where(piece => piece is not :word(_) | :relation(_))
+  last is some(:number(_) | :range(_) | :maybe_range(_, _) | :bad_range(_, _))
+}
+
+// Returns the position of the number that goes on with the parts that end at `end`.
+fn Reader.next_part(self, end: Int) -> Int? {
+  is_range_word = @is_word_in(end, english.range_words)
+  next = if is_range_word or @is_text(end, "and") { end + 1 } else { end }
+  if @digit_count(next) == 0 or @starts_date(next) { return none }
+  if is_range_word { return next }
+
+  // A longer number is the document's own, as in "PL pallet 3 - 4410".
+  (size, last_size) = (@digit_count(next), @digit_count(end - 1))
+  if size > 3 and last_size < 3 { return none }
+  if @words[next].gap.trim() == "-" { return next }
+  is_joined = next > end or @words[next].follows_joiner() or size == last_size
+  if is_joined and size <= 3 and not @starts_plural(next + 1) { next } else { none }
+}
+
 // Returns the end of a date, an amount or the like that starts here.
 fn Reader.aside_end(self, at: Int) -> Int? {
   @written_date_end(at) else @amount_end(at) else @counter_end(at)
