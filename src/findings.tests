@@ -308,3 +308,8 @@ test "cartons take no document's number or count with them" {
   expect answers("inv 101 for pallets 1-3, 102 for pallets 4-6", ["inv 102"]) == "-, inv 102"
   expect answers("packing lists for pallets 1 to 3", ["menu"]) == "-, -, -"
 }
+
+test "a count of pages or boxes isn't the short form of a number" {
+  expect answers("inv 4410, 4411", ["invoices 4410 - 1 page"]) == "invoices 4410 - 1 page, -"
+  expect answers("inv 4410, 4412", ["inv 4410, 12 boxes"]) == "inv 4410, 12 boxes, -"
+}
