@@ -313,3 +313,19 @@ test "a count of pages or boxes isn't the short form of a number" {
   expect answers("inv 4410, 4411", ["invoices 4410 - 1 page"]) == "invoices 4410 - 1 page, -"
   expect answers("inv 4410, 4412", ["inv 4410, 12 boxes"]) == "inv 4410, 12 boxes, -"
 }
+
+type Quantity = Int where 2 <= it <= 99
+
+test "a quantity after a number adds no document, on the list or in a name" (quantity: Quantity) {
+  unit = each("pages", "originals", "pallets", "boxes", "packages", "drums", "Jan")
+  text = "{each("inv", "invoices")} 4400, 4401{each(" - ", ", ", " and ", " ")}{quantity} {unit}"
+  expect answers(text, ["inv 4400", "inv 4401"]) == "inv 4400, inv 4401"
+  found = findings_for("inv 4400, 4401", [text])
+  expect found.outcomes.all(outcome => outcome.status() is :confirmed) and found.extras.is_empty()
+}
+
+test "a count after a dash isn't the end of a range" (count: Quantity) {
+  outcomes = findings_for("invoices 4400, 4401 - {count} packing lists", ["menu"]).outcomes
+  expect outcomes.count(outcome => outcome.item.kind == "invoice") == 2
+  expect outcomes.size == 2 + count
+}
