@@ -63,6 +63,9 @@ pub const units = set_of("""
   pages pgs pp copies originals sets kg kgs lbs tons cbm pcs cartons ctns pallets containers
   """)
 
+// These only count as units after a longer number, since "invoice 12 bags" may be invoice 12.
+pub const packages = set_of("boxes bags bales cases crates drums packages pieces pkgs rolls")
+
 // These units count copies of one document.
 pub const copies = set_of("copies originals sets")
 

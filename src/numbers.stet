@@ -58,6 +58,9 @@ fn Reader.dashed_range(self, first: Found) -> (Piece, Int)? {
   if dash is not "-" | "--" | "->" | "-->" | "=>" | ">" | "→" { return none }
   last = try @number_of_same_kind(first.end)
   if Range.between(first.reference, last.reference) is some(range) {
+    // The 3 in "4410 - 3 pages" isn't short for 4413.
+    is_quantity = @aside_end(first.end) is not none or @starts_plural(first.end + 1)
+    if range.is_shortened and is_quantity { return none }
     return if range.is_close() or @follows_plural() { (:range(range), last.end) } else { none }
   }
 

@@ -156,9 +156,15 @@ fn Reader.amount_end(self, at: Int) -> Int? {
   }
 
   has_unit = @is_word_in(end, english.units)
+    or (@is_word_in(end, english.packages) and @follows_longer_number(at))
     or (@is_text(at, "1") and @words.get(end)?.text is some("page" | "copy" | "original" | "set"))
   if not is_short or not has_unit or (@is_glued(end) and @is_glued(end + 1)) { return none }
   if @gap_before(end) is some("" | " " | "_") { end + 1 } else { none }
+}
+
+fn Reader.follows_longer_number(self, at: Int) -> Bool {
+  before = if @is_word_in(at - 1, english.joiners) { at - 2 } else { at - 1 }
+  @digit_count(before) > @digit_count(at)
 }
 
 fn Reader.figure_end(self, at: Int) -> Int? {
