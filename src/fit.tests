@@ -77,3 +77,8 @@ test "a listed number or a count of pages is no warning" {
   expect doubts_of("invoice PG4410", each("inv PG4410.pdf", "PG4410/invoice.pdf")) == []
   expect doubts_of("B/L 7701", each("BL 7701 (3 pages).pdf", "BL 7701 1 page.pdf")) == []
 }
+
+test "a proforma doesn't pass for the invoice" {
+  path = each("invoice 4410 proforma.pdf", "Proforma/invoice 4410.pdf")
+  expect doubts_of("invoice 4410", path) == [:side_kind]
+}
