@@ -82,3 +82,24 @@ test "a proforma doesn't pass for the invoice" {
   path = each("invoice 4410 proforma.pdf", "Proforma/invoice 4410.pdf")
   expect doubts_of("invoice 4410", path) == [:side_kind]
 }
+
+test "a path that names a special sort of the kind is doubtful, wherever it does" {
+  (kind, sort) = each(("invoice", "proforma"), ("inv", "PI"), ("BL", "HBL"), ("AWB", "MAWB"))
+  number = each("", " 4410")
+  path = each(
+    "{sort} {kind}{number}",
+    "{kind} {sort}{number}",
+    "{kind}{number} {sort}",
+    "{kind}{number} ({sort})",
+    "{kind} Acme {sort}{number}",
+    "{sort}/{kind}{number}",
+    "{sort}{number}/{kind}",
+    "Job 8841/{sort}/scans/{kind}{number}",
+  )
+  expect doubts_of(each(kind, "{kind}{number}"), "{path}.pdf") != []
+}
+
+test "a related document with a number of its own is only cited" {
+  path = each("inv 4410 PI 77.pdf", "PI 77/inv 4410.pdf", "Invoices and PIs/inv 4410.pdf")
+  expect doubts_of("invoice 4410", path) == []
+}
