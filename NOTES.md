@@ -83,6 +83,8 @@
 - One slip in a kind's name of seven letters or more doesn't make a match doubtful.
 - A match is doubtful if the path lacks the kind or the number, names a related kind (a house bill of
   lading for a bill of lading), or says draft, void, page or the like, even as "draft2".
+- So "invoice 4410 proforma" and "Proforma/invoice 4410" are doubtful for the invoice. "Invoice 4410 PI
+  77" isn't, since each kind has its own number.
 - A doubtful match isn't requested.
 - An item without a number takes any file of its kind. That's doubtful if the path lacks a word that
   describes the item, such as Hamburg.

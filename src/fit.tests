@@ -96,7 +96,7 @@ test "a path that names a special sort of the kind is doubtful, wherever it does
     "{sort}{number}/{kind}",
     "Job 8841/{sort}/scans/{kind}{number}",
   )
-  expect doubts_of(each(kind, "{kind}{number}"), "{path}.pdf") != []
+  expect doubts_of(each(kind, "{kind}{number}"), "{path}.pdf") is some([_, ..])
 }
 
 test "a related document with a number of its own is only cited" {

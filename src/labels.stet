@@ -79,7 +79,7 @@ pub fn LabelReader.label(self, path: Str) -> Label {
 
   words = words_in(name)
   names_kind = name.any(piece => piece is :kind(_) | :mention(_))
-  offers = offers_in(name).map(offer => folders.fill_in(offer, names_kind, words))
+  offers = offers_in(name, folders).map(offer => folders.fill_in(offer, names_kind, words))
 
   Label { offers, words, folder_words: folders.words, warnings }
 }
@@ -99,7 +99,12 @@ fn LabelReader.warnings_in(self, name: [Piece]) -> List<Text> {
 
 // What the folders above a file say. They fill in what its name leaves out, with the nearest one
 // winning, but they never make one file into several documents.
-data Folders { kinds: List<Kind> = [], number: Reference? = none, words: Set<Text> = Set() }
+data Folders {
+  kinds: List<Kind> = [],
+  kinds_have_number: Bool = false,  // as in "PI 77", but not "01 Proforma"
+  number: Reference? = none,
+  words: Set<Text> = Set(),
+}
 
 fn Folders.enter(edit self, name: [Piece]) {
   var kinds = List<Kind>()
@@ -108,7 +113,11 @@ fn Folders.enter(edit self, name: [Piece]) {
   }
 
   numbers = name.flat_map(piece => sections.numbers_in(piece))
-  if not kinds.is_empty() { @kinds = kinds }
+  if not kinds.is_empty() {
+    @kinds = kinds
+    @kinds_have_number = name is [.., :kind(_), :number(_)]
+  }
+
   if numbers.any(number => not sections.is_like_counter(number)) or numbers.size == 1 {
     @number = if numbers.size == 1 { some(numbers[0]) } else { none }
   }
@@ -217,13 +226,13 @@ fn words_in(name: [Piece]) -> List<Text> {
   name.filter_map(piece => if piece is :word(word) { some(word.text) } else { none })
 }
 
-fn offers_in(name: [Piece]) -> List<Offer> {
+fn offers_in(name: [Piece], folders: Folders) -> List<Offer> {
   claim every offer in result { offer.own_count == 1 and doubts_mentions(offer) }
 
   all = sections.split(name)
   var offers = List<Offer>(), seen = Set<(Kind?, Text)>()
   for index, section in all {
-    for offer in offers_of(with_shared_numbers(section, index, all)) {
+    for offer in offers_of(with_shared_numbers(section, index, all), folders) {
       // "Invoice 4410 and 4410" is still one document.
       first = offer.readings[0]
       if first.reference is some(reference) {
@@ -256,13 +265,28 @@ fn with_shared_numbers(section: Section, index: Int, all: [Section]) -> Section 
   section
 }
 
-fn offers_of(section: Section) -> List<Offer> {
+// Whether the path may call the document a special sort of its kind, as "invoice 4410 proforma" and
+// "Proforma/invoice 4410" do. If each has its own number, the other one is only cited.
+fn may_be_special(section: Section, folders: Folders) -> Bool {
+  kind = section.meaning?.kind else return false
+  is_numbered = section.has_number_of(kind) or section.has_number_of(none)
+  in_name = section.side_kinds.any(sort => {
+    section.is_narrowed_by(sort) and not (is_numbered and section.has_number_of(sort))
+  })
+
+  in_folder =
+    folders.kinds.any(sort => section.is_narrowed_by(sort)) and not folders.kinds.has(kind)
+  in_name or (in_folder and not (is_numbered and folders.kinds_have_number))
+}
+
+fn offers_of(section: Section, folders: Folders) -> List<Offer> {
   claim every offer in result { offer.own_count == 1 and doubts_mentions(offer) }
 
   kind = section.meaning?.kind
   main = section.main_run().map(at => section.runs[at])
   is_sure = section.is_sure and main?.whole is none and (main is not none or section.count == 1)
-  doubts: List<Doubt> = if is_sure { [] } else { [:maybe_combined] }
+  var doubts: List<Doubt> = if is_sure { [] } else { [:maybe_combined] }
+  if may_be_special(section, folders) { doubts.push(:side_kind) }
   numbers: List<Reference?> = match main {
     some(run) => run.references.map(number => some(number))
     none => List.filled(section.count, none)
@@ -298,7 +322,7 @@ fn side_readings(section: Section, main_number: Reference?) -> List<Reading> {
   }
 
   for side_kind in section.side_kinds {
-    if section.runs.all(run => run.owner != side_kind) {
+    if not section.has_number_of(side_kind) {
       readings.push(Reading { kind: side_kind, reference: main_number, doubts: [:side_kind] })
     }
   }

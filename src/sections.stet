@@ -91,10 +91,18 @@ fn Section.break_before(self, next: Meaning, before: [Piece]) -> Bool? {
   match before {
     [.., :joiner] | [.., :joiner | :comma, :count(_)] => true
     [.., :comma] => is_same_kind or @runs.is_empty()
-    [.., :kind(_)] if not is_same_kind and @runs.is_empty() => false
+    [.., :kind(_)] if not is_same_kind and @runs.is_empty() and not @is_narrowed_by(next.kind) =>
+      false
     else => none
   }
 }
+
+pub fn Section.is_narrowed_by(self, sort: Kind) -> Bool {
+  @meaning is some(meaning) and vocabulary.is_sort_of(sort, meaning.kind)
+}
+
+// Whether the number of a document of that kind is in the section.
+pub fn Section.has_number_of(self, kind: Kind?) -> Bool { @runs.any(run => run.owner == kind) }
 
 fn Section.add_numbers(edit self, numbers: [Reference], owner: Kind?, previous: Piece?) {
   if edit @runs.last() is some(run) and run.whole is none and run.owner == owner {

@@ -5,8 +5,10 @@ import ./tokens { Token }
 // A kind's full name, such as "packing list".
 pub type Kind = Text
 
-// Whether one is a special sort of the other, as a house bill of lading is of a bill of lading.
-pub fn are_related(a: Kind, b: Kind) -> Bool { a.ends_with(" {b}") or b.ends_with(" {a}") }
+// Whether it's a special sort of the kind, as a house bill of lading is of a bill of lading.
+pub fn is_sort_of(sort: Kind, kind: Kind) -> Bool { sort.ends_with(" {kind}") }
+
+pub fn are_related(a: Kind, b: Kind) -> Bool { is_sort_of(a, b) or is_sort_of(b, a) }
 
 // A packing list usually bears its invoice's number, so "invoice and packing list 4410" gives both
 // theirs. "Invoice and B/L 77" doesn't.
