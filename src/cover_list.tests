@@ -488,3 +488,8 @@ test "each kind gets its own count, however the counts are written" (
       + List.filled(origins, "certificate of origin")
   expect list.expected.all(document => document.reference is none) and list.remarks.is_empty()
 }
+
+test "an order in brackets doesn't take the next invoice" {
+  expect titles("invoices 4410 (PO 7788), 4411 (PO 7789)")
+    == "invoice 4410; invoice 4411; purchase order 7788; purchase order 7789"
+}
