@@ -493,3 +493,27 @@ test "an order in brackets doesn't take the next invoice" {
   expect titles("invoices 4410 (PO 7788), 4411 (PO 7789)")
     == "invoice 4410; invoice 4411; purchase order 7788; purchase order 7789"
 }
+
+data Cited { offset: Offset, order: Offset? }
+type Citations = List<Cited> where 2 <= it.size <= 5
+
+test "what's in brackets leaves the numbers around it to their own kind" (invoices: Citations) {
+  (open, close) = each((" (", ")"), (" [", "]"), (" (", " ETA 14 Feb)"))
+  parts = invoices.map(invoice => {
+    aside = if invoice.order is some(order) { "{open}PO {7700 + order}{close}" } else { "" }
+    "{4410 + 1000 * invoice.offset}{aside}"
+  })
+
+  var text = "inv {parts[0]}"
+  link = each(", ", " and ", "\n")
+  for at in 1..parts.size {
+    // A line that names a kind continues nothing.
+    needs_kind = link == "\n" and invoices[at].order is not none
+    text.add("{link}{if needs_kind { "inv " } else { "" }}{parts[at]}")
+  }
+
+  due = invoices.map(invoice => "invoice {4410 + 1000 * invoice.offset}")
+    + invoices.filter_map(invoice => invoice.order).map(order => "purchase order {7700 + order}")
+  expect Set.of(titles(text).split_text("; ").map(title => Text(title))) == Set.of(due)
+  expect not remarks(text).contains("!")
+}
