@@ -55,6 +55,8 @@ type Splitter {
   early_numbers: Size = 0,
   // What an "each with" says of the next document to be named.
   coming_each: Each? = none,
+  // Where the clause belongs among the others, if it was taken up again after brackets.
+  place: Size? = none,
 }
 
 pub fn split(line: [Piece]) -> List<Clause> {
@@ -97,10 +99,20 @@ fn Clause.is_joined(self) -> Bool { @is_after_and and not @is_after_comma }
 fn Splitter.start_clause(edit self) {
   next = Clause { is_after_and: @previous is some(:joiner), is_after_comma: @is_after_comma }
   finished = replace(edit @clause, next)
-  if not finished.is_blank() { @clauses.push(finished) }
+  place = @place.take() else @clauses.size
+  if not finished.is_blank() { @clauses.insert(place, finished) }
   @mode = :listing
   @is_plural = false
   @early_numbers = 0
+}
+
+// Goes on with the numbers of the last clause of that kind, if it has any.
+fn Splitter.resume(edit self, kind: Kind) {
+  place = @clauses.find_last_where(clause => clause.meaning?.kind == kind) else return
+  if @clauses[place].numbers.is_empty() { return }
+  @start_clause()
+  @clause = @clauses.remove(place)
+  @place = place
 }
 
 fn Splitter.follows_joiner(self) -> Bool { @previous is some(:joiner | :comma) }
@@ -135,6 +147,7 @@ fn Splitter.add(edit self, piece: Piece, rest: [Piece]) {
     :word(word) => @add_word(word)
     :relation(_) => if not @clause.numbers.is_empty() { @mode = :referring }
     :exception => @mode = :excepting
+    :resumed(kind) => @resume(kind)
     :each => @add_each(rest)
     :each_of_cargo => @coming_each = :unclear
     :comma => @coming_each = none

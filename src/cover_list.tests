@@ -492,6 +492,8 @@ test "each kind gets its own count, however the counts are written" (
 test "an order in brackets doesn't take the next invoice" {
   expect titles("invoices 4410 (PO 7788), 4411 (PO 7789)")
     == "invoice 4410; invoice 4411; purchase order 7788; purchase order 7789"
+  expect titles(each("inv 4410 (PO 7788,\n7789)", "inv 4410 (PO 7788) (PO 7789)"))
+    == "invoice 4410; purchase order 7788; purchase order 7789"
 }
 
 data Cited { offset: Offset, order: Offset? }

@@ -4,7 +4,7 @@ part details, numbers, quantities
 import ./english
 import ./references { Range, Reference }
 import ./tokens { Token }
-import ./vocabulary { Meaning, Phrase, Vocabulary }
+import ./vocabulary { Kind, Meaning, Phrase, Vocabulary }
 
 pub type Piece =
   | kind(Meaning)
@@ -22,6 +22,7 @@ pub type Piece =
   | exception
   | each           // before the joiner in "each with", or the relation in "for each" and "per"
   | each_of_cargo  // the same in "3 containers, each with", which isn't about documents
+  | resumed(Kind)  // on the list, the invoices after the brackets in "invoices 10 (PO 77), 11"
 
 // A file's name is read in the light of the list, whose numbers' keys are `listed`. That's how
 // 2027_0041 is known to be one number.
@@ -32,6 +33,7 @@ type Reader {
   kinds: List<Phrase?>,  // the kind that starts at each word
   source: Source,
   pieces: List<Piece> = [],
+  outer_kind: Kind? = none,  // inside brackets, the kind that was named before them
 }
 
 pub fn read_pieces(text: Str, known: Vocabulary, source: Source) -> List<Piece> {
@@ -39,6 +41,12 @@ pub fn read_pieces(text: Str, known: Vocabulary, source: Source) -> List<Piece> 
   words = reader.without_details()
   if words.size < reader.words.size { reader = Reader(words, known, source) }
   while at < reader.words.size { at = reader.read_piece(at) }
+
+  // If the line ends by closing brackets, the one below may go on with the numbers before them.
+  if text.bytes.last_where(byte => byte is '(' | '[' | ')' | ']') is some(')' | ']') {
+    reader.resume()
+  }
+
   take reader.pieces
 }
 
@@ -62,6 +70,7 @@ fn kind_at(words: [Token], at: Size, known: Vocabulary) -> Phrase? {
 
 // Reads what starts at the word `at`, and returns where that ends.
 fn Reader.read_piece(edit self, at: Int) -> Int {
+  if @source is :list { @follow_brackets(at) }
   word = @words[at]
   if word.gap.trim() == "/" and @starts_kind(at) { @pieces.push(:joiner) }
   if word.follows_joiner() {
@@ -89,6 +98,30 @@ fn Reader.read_piece(edit self, at: Int) -> Int {
   if not is_counter and @read_numbers(at) is some(end) { return end }
   if @word_piece_at(at) is some(piece) { @pieces.push(piece) }
   if is_counter { at + 2 } else { at + 1 }
+}
+
+fn Reader.follow_brackets(edit self, at: Int) {
+  // Empty ones stand for a date or a weight that was taken out.
+  gap = @words[at].gap.replace("()", "")
+  (opens, closes) = (gap.has('(') or gap.has('['), gap.has(')') or gap.has(']'))
+  if opens and @outer_kind is none { @outer_kind = @current_kind() }
+  if closes and not opens {
+    is_link = @is_word_in(at, english.joiners) or @is_word_in(at, english.range_words)
+    if @reference_end(if is_link { at + 1 } else { at }) is not none { @resume() }
+    @outer_kind = none
+  }
+}
+
+fn Reader.resume(edit self) {
+  if @outer_kind is some(kind) and kind != @current_kind() { @pieces.push(:resumed(kind)) }
+}
+
+fn Reader.current_kind(self) -> Kind? {
+  match try @pieces.last_where(piece => piece is :kind(_) | :resumed(_)) {
+    :kind(meaning) => meaning.kind
+    :resumed(kind) => kind
+    else => none
+  }
 }
 
 fn Reader.each_at(self, at: Int) -> Piece? {

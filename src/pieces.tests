@@ -8,6 +8,7 @@ fn shown(piece: Piece) -> Text {
     :bad_range(first, last) => "#{first.key}!#{last.key}"
     :count(count) | :late_count(count) => "{count}x"
     :word(word) | :relation(word) => word.text
+    :resumed(kind) => "back to <{kind}>"
     :joiner => "&"
     :comma => ","
     :exception => "except"

@@ -58,6 +58,7 @@ pub fn split(name: [Piece]) -> List<Section> {
         | :joiner
         | :comma
         | :exception
+        | :resumed(_)
         | :each
         | :each_of_cargo => {}
     }
