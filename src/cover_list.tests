@@ -519,3 +519,8 @@ test "what's in brackets leaves the numbers around it to their own kind" (invoic
   expect Set.of(titles(text).split_text("; ").map(title => Text(title))) == Set.of(due)
   expect not remarks(text).contains("!")
 }
+
+test "a certified copy of an invoice is that invoice" {
+  expect titles("Certified copy of invoice 4410") == "invoice 4410 (Certified)"
+  expect titles("invoice 4410 - copy of B/L 7701") == "invoice 4410; bill of lading 7701"
+}
