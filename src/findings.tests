@@ -329,3 +329,12 @@ test "a count after a dash isn't the end of a range" (count: Quantity) {
   expect outcomes.count(outcome => outcome.item.kind == "invoice") == 2
   expect outcomes.size == 2 + count
 }
+
+test "a copy of a document is that document, whatever comes before it" {
+  before = each("", "certified ", "non-negotiable ", "Acme's ")
+  text =
+    "{before}{each("copy", "copies", "original", "scan", "full set")} of {each("", "the ")}BL 77"
+  expect answers(text, ["BL 77"]) == "BL 77"
+  expect answers("B/L 77", [text]) == text
+  expect answers("inv 4410{each(" ", " - ", ". ")}{text}", ["inv 4410"]) == "inv 4410, -"
+}
