@@ -35,7 +35,8 @@
   one for pallets, boxes, items or pages. "Packing lists for pallets 1 to 3" are three.
 - A range has at most 1,000 numbers. A longer one, like "4410 to 44160", is taken for a slip, and so
   is a backward one. Only its ends are expected, with a CHECK.
-- "Packing list for invoice 4410" expects packing list 4410, and no invoice.
+- "Packing list for invoice 4410" expects packing list 4410, and no invoice. "Certified copy of invoice
+  4410" expects the invoice.
 - "Invoices 4410 (PO 7788), 4411" expects both invoices, and the order too.
 - "Each with" refers to the run of one kind just before it, on the lines above if it starts its line.
   After containers or pallets, or a lone document that follows others, it gets a CHECK instead.

@@ -17,6 +17,9 @@ pub const joiners = set_of("and plus with incl including")
 // What follows one of these is something else that the document is about.
 pub const relations = set_of("for of re per against under covering to from on by dated dd date")
 
+// But a copy of a document is that document.
+pub const reproductions = set_of("copy copies original originals scan scans set sets")
+
 // "Per courier" says how a document comes, and not how many of it there are.
 pub const ways_to_send = set_of("courier post mail email e fax")
 

@@ -185,8 +185,11 @@ fn word_piece(word: Token) -> Piece? {
 }
 
 fn Reader.is_mention(self, at: Int, end: Int) -> Bool {
+  link = @words[..at].find_last_where(word => not english.fillers.has(word.text)) else 0
+  if @is_text(link, "of") and @is_word_in(link - 1, english.reproductions) { return false }
+
   match @pieces[..] {
-    // Something has to do the referring, which "copy of invoice 4410" lacks.
+    // Something has to do the referring, which "re invoice 4410" lacks.
     [.., :kind(_) | :word(_) | :number(_) | :range(_), :relation(_)] => true
     [.., :kind(_) | :word(_) | :number(_) | :range(_), :each, :relation(_)] => true
     [.., :number(_) | :range(_), :comma, :relation(_)] => @follows_as_per(at)
