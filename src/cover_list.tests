@@ -524,3 +524,8 @@ test "a certified copy of an invoice is that invoice" {
   expect titles("Certified copy of invoice 4410") == "invoice 4410 (Certified)"
   expect titles("invoice 4410 - copy of B/L 7701") == "invoice 4410; bill of lading 7701"
 }
+
+test "an invoice's amount isn't requested" {
+  text = each("invoice 4410 EUR 1,200.00", "invoice 4410, 850.00 USD")
+  expect titles(text) == "invoice 4410" and remarks(text) == ""
+}
