@@ -529,3 +529,27 @@ test "an invoice's amount isn't requested" {
   text = each("invoice 4410 EUR 1,200.00", "invoice 4410, 850.00 USD")
   expect titles(text) == "invoice 4410" and remarks(text) == ""
 }
+
+type Thousands = Int where 0 <= it <= 12
+type Hundreds = Int where 0 <= it <= 999
+
+test "a line reads the same with an amount" (
+  thousands: Thousands,
+  rest: Hundreds,
+  surrounding: u8,
+) {
+  (group, point) = each((",", "."), (".", ","))
+  whole = if thousands == 0 { "{rest}" } else { "{thousands}{group}{rest.zero_pad(3)}" }
+  amount =
+    each("EUR #", "USD #", "EUR#", "€#", "# EUR", "# usd", "#USD").replace("#", "{whole}{point}50")
+  (before, after) = pick(surroundings, surrounding)
+  text = "invoice 4410{before}{amount}{after}, 4411"
+  expect titles(text) == "invoice 4410; invoice 4411" and remarks(text) == ""
+}
+
+test "what only looks like an amount" {
+  expect titles(each("EUR 1 55", "EUR.1 55", "EUR1 55", "EUR 1: 55")) == "movement certificate 55"
+  expect titles("invoices 10,11 USD 500") == "invoice 10; invoice 11"
+  expect titles("invoices 4410,11 USD").starts_with("invoice 4410")
+  expect titles("invoice 4410 EUR 1,200") == "invoice 4410"
+}
