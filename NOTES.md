@@ -48,6 +48,7 @@
 - Dates, amounts, versions, "2 copies" and "3 originals" add no documents. Copies are counted in one
   or two digits, so "invoice 103 originals" is invoice 103.
 - What looks like a date is a number if another has its form, as in "invoices 20270100, 20270101".
+- An amount needs its currency in front, or else cents: "4410, 1200 USD" is two numbers.
 - A line of nothing but a date or a weight doesn't end the run of bare numbers above it.
 - A count is from 1 to 999. If it's above the numbers given, the rest are expected without numbers.
   Any count that disagrees with several numbers gets a CHECK.

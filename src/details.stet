@@ -1,5 +1,5 @@
-// Takes a shipment's dates and weights, such as "ETA 14 Feb" and "4500 kg", out of a text. That's
-// done before the rest is read, since either could be taken for part of a number or a range.
+// Takes a shipment's dates, weights and prices, such as "ETA 14 Feb" and "4500 kg", out of a text.
+// That's done before the rest is read, since each could be taken for part of a number or a range.
 part of pieces
 
 fn Reader.without_details(self) -> List<Token> {
@@ -23,7 +23,7 @@ fn Reader.without_details(self) -> List<Token> {
 
 // `earlier` has the words before it that were kept.
 fn Reader.detail_end(self, at: Int, earlier: [Token]) -> Int? {
-  end = try (@weight_end(at) else @port_date_end(at, earlier))
+  end = try (@weight_end(at) else @price_end(at) else @port_date_end(at, earlier))
 
   // "Invoice 4410 KG Logistics.pdf" has a number that the list gives.
   is_listed = @source is :name(listed)
@@ -42,6 +42,27 @@ fn Reader.weight_end(self, at: Int) -> Int? {
   gap = @words[end].gap
   is_inside = gap == "" and (@is_glued(at) or @is_glued(end + 1))
   if is_inside or not gap.trim_chars(spacing).is_empty() { none } else { end + 1 }
+}
+
+// Finds "EUR 1,200" or "850.00 USD". Its punctuation tells the first from the form EUR 1, and its
+// cents tell the second from a document's number.
+fn Reader.price_end(self, at: Int) -> Int? {
+  if @is_word_in(at, english.currencies) and @gap_before(at + 1) is some("" | " ") {
+    end = try @figure_end(at + 1)
+    return if end > at + 2 { end } else { none }
+  }
+
+  end = try @figure_end(at)
+  if not @is_word_in(end, english.currencies) or @gap_before(end) is not some("" | " ") {
+    return none
+  }
+
+  // "4410,11" may be two numbers, and the currency in "10.11 USD 500" goes with the 500.
+  has_cents = end > at + 1
+    and @digit_count(end - 1) == 2
+    and (@gap_before(end - 1) == "." or @digit_count(at) <= 3)
+  is_for_next = @digit_count(end + 1) > 0 and @gap_before(end + 1) is some("" | " ")
+  if has_cents and not is_for_next { end + 1 } else { none }
 }
 
 fn Reader.is_glued(self, at: Int) -> Bool { at > 0 and @gap_before(at) == "" }

@@ -101,7 +101,7 @@ fn Reader.read_piece(edit self, at: Int) -> Int {
 }
 
 fn Reader.follow_brackets(edit self, at: Int) {
-  // Empty ones stand for a date or a weight that was taken out.
+  // Empty ones stand for a detail that was taken out.
   gap = @words[at].gap.replace("()", "")
   (opens, closes) = (gap.has('(') or gap.has('['), gap.has(')') or gap.has(']'))
   if opens and @outer_kind is none { @outer_kind = @current_kind() }

@@ -66,6 +66,7 @@ fn Reader.counts_what_follows(self, at: Int) -> Bool {
     }
 
     if word.is_number or word_piece(word) is not none | some(:word(_)) { break }
+    if @amount_end(next) is not none { break }
     if word_piece(word) is not none { has_words = true }
   }
 
