@@ -553,3 +553,8 @@ test "what only looks like an amount" {
   expect titles("invoices 4410,11 USD").starts_with("invoice 4410")
   expect titles("invoice 4410 EUR 1,200") == "invoice 4410"
 }
+
+test "a second range may be shortened too" {
+  expect titles("invoices 4410-11, 15-16")
+    == "invoice 4410; invoice 4411; invoice 4415; invoice 4416"
+}
