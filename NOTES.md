@@ -27,7 +27,7 @@
 - Its everyday words, such as "to", "and" and "two", are English.
 - A line can have several kinds. A line of bare numbers continues the one above.
 - "4410-4416" is a range after a plural, or if it has at most 100 numbers of three digits or more.
-  Otherwise it's one number, as 2027-0041 is. "4410 to 16", "4410, 11" and "except 4413" work too.
+  Otherwise it's one number, as 2027-0041 is. "4410 to 16", "4410, 11-14" and "except 4413" work too.
 - An arrow or "--" is read as a spaced dash, and "up to and including" as "to". A range may wrap onto
   the next line. One that's interrupted, as in "4410 (Acme) to 4416", gets a CHECK.
 - "Without prices" and "excl. VAT" describe a document, on the list and in a name.

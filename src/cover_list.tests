@@ -558,3 +558,8 @@ test "a second range may be shortened too" {
   expect titles("invoices 4410-11, 15-16")
     == "invoice 4410; invoice 4411; invoice 4415; invoice 4416"
 }
+
+test "numbers before the verb \"may\" aren't a date" {
+  expect titles(each("invoices 10, 11, 12 may follow", "invoices 10, 11-12 may follow"))
+    == "invoice 10; invoice 11; invoice 12"
+}

@@ -5,8 +5,8 @@ fn set_of(words: Str) -> Set<Text> { Set.of(words.words().map(word => Text(word)
 
 // These say nothing about which document is meant.
 pub const fillers = set_of("""
-  a an the our your we i you is are have has be will it this these here herewith hereby also each
-  all both please find see below enclosed enclose enclosing enclosures attached attachment
+  a an the our your we i you is are have has be will may it this these here herewith hereby also
+  each all both please find see below enclosed enclose enclosing enclosures attached attachment
   attachments following follow follows as in original originals copy copies signed stamped final
   scan scans scanned img image dsc full set sets doc docs document documents file files x no nos nr
   n num number numbers ref reference between but v rev version pdf jpg jpeg png tif tiff

@@ -7,7 +7,7 @@ data Found { reference: Reference, end: Int }
 fn Reader.read_numbers(edit self, at: Int) -> Int? {
   first = try @reference_at(at)
   if @range_end_after(at, first.end) is some(last) {
-    @pieces.push(match Range.between(first.reference, last.reference) {
+    @pieces.push(match Range.between(@completed(first.reference, last.end), last.reference) {
       some(range) => :range(range)
       none => :bad_range(first.reference, last.reference)
     })
@@ -22,16 +22,23 @@ fn Reader.read_numbers(edit self, at: Int) -> Int? {
 
   is_listed = @source is :name(listed) and listed.has(first.reference.key)
   several = if is_listed { none } else { @as_several(at, first) }
-  @pieces.append(several else [:number(@completed(first.reference))])
+  @pieces.append(several else [:number(@completed(first.reference, first.end))])
   first.end
 }
 
-// Reads the 11 in "4410, 11 and 12" as 4411.
-fn Reader.completed(self, number: Reference) -> Reference {
-  [.., :number(before), :comma | :joiner] = @pieces[..] else return number
+// Reads the 11 in "4410, 11 and 12" or "4410, 11-14" as 4411. It or its range stops at `end`.
+fn Reader.completed(self, number: Reference, end: Int) -> Reference {
+  before = match @pieces[..] {
+    [.., :number(last), :comma | :joiner] => copy last
+    [.., :range(range), :comma | :joiner] => range.last()
+    else => return number
+  }
+
+  // "4410, 14-16 pallets" has nothing to do with 4414.
+  if @is_word_in(end, english.cargo) { return number }
   range = Range.between(before, number) else return number
   is_shorthand = range.is_shortened and number.key.size == 2 and before.key.size >= 4
-  if is_shorthand { range.references()[range.size - 1] } else { number }
+  if is_shorthand { range.last() } else { number }
 }
 
 // Finds the second number in "4410 to 4416", "4410..4416" or "between 4410 and 4416".
@@ -57,7 +64,7 @@ fn Reader.dashed_range(self, first: Found) -> (Piece, Int)? {
   dash = (try @gap_before(first.end)).trim_chars(padding)
   if dash is not "-" | "--" | "->" | "-->" | "=>" | ">" | "→" { return none }
   last = try @number_of_same_kind(first.end)
-  if Range.between(first.reference, last.reference) is some(range) {
+  if Range.between(@completed(first.reference, last.end), last.reference) is some(range) {
     // The 3 in "4410 - 3 pages" isn't short for 4413.
     is_quantity = @aside_end(first.end) is not none or @starts_plural(first.end + 1)
     if range.is_shortened and is_quantity { return none }
@@ -114,7 +121,8 @@ fn Reader.as_several(self, start: Int, whole: Found) -> List<Piece>? {
   // The ends of 2027/0041-2027/0045 have several parts each.
   for cut in cuts[1..cuts.size - 1] {
     if @words[cut].gap != "-" { continue }
-    range = Range.between(@joined(start, cut), @joined(cut, whole.end)) else continue
+    first = @completed(@joined(start, cut), whole.end)
+    range = Range.between(first, @joined(cut, whole.end)) else continue
     if range.is_close() or @follows_plural() { return [:range(range)] }
     if range.size <= 100 { return [:maybe_range(whole.reference, range)] }
   }

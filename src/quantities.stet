@@ -116,13 +116,16 @@ fn Reader.aside_end(self, at: Int) -> Int? {
   @written_date_end(at) else @amount_end(at) else @counter_end(at)
 }
 
-// Finds "8 Jan 2027", "8th of January" or "Jan 8, 2027".
+// Finds "8 Jan 2027", "8th of January", "8-10 Jan" or "Jan 8, 2027".
 fn Reader.written_date_end(self, at: Int) -> Int? {
   var end = at
   if 1 <= @digit_count(at) <= 2 and @pieces.last() is not some(:kind(_)) {
     end = @day_end(at)
+    last_day = if @is_word_in(end, english.range_words) { end + 1 } else { end }
+    is_span = last_day > end or @gap_before(end) == "-"
+    if is_span and 1 <= @digit_count(last_day) <= 2 { end = @day_end(last_day) }
     if @is_text(end, "of") { end += 1 }
-    if not @is_word_in(end, english.months) { return none }
+    if not @is_month(end) { return none }
     end += 1
   } else {
     // MAR-0412 may be a reference number, so a space has to follow the month.
@@ -134,6 +137,13 @@ fn Reader.written_date_end(self, at: Int) -> Int? {
   }
 
   if @words.get(end) is some(next) and is_year(next) { end + 1 } else { end }
+}
+
+// "12 may follow" isn't a date.
+fn Reader.is_month(self, at: Int) -> Bool {
+  is_verb =
+    @words.get(at)?.typed == "may" and @gap_before(at + 1) == " " and @digit_count(at + 1) == 0
+  @is_word_in(at, english.months) and not is_verb
 }
 
 fn Reader.day_end(self, at: Int) -> Int {

@@ -140,6 +140,8 @@ pub fn Range.references(self) -> List<Reference> {
   })
 }
 
+pub fn Range.last(self) -> Reference { @references()[@size - 1] }
+
 // Whether the ends look like numbers that one shipper gave out at about the same time, so that
 // they need no word to show that they belong together.
 pub fn Range.is_close(self) -> Bool {
