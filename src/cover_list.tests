@@ -563,3 +563,7 @@ test "numbers before the verb \"may\" aren't a date" {
   expect titles(each("invoices 10, 11, 12 may follow", "invoices 10, 11-12 may follow"))
     == "invoice 10; invoice 11; invoice 12"
 }
+
+test "a line's number isn't its document's" {
+  expect titles("1.COO\n2.packing list") == "certificate of origin; packing list"
+}
