@@ -567,3 +567,14 @@ test "numbers before the verb \"may\" aren't a date" {
 test "a line's number isn't its document's" {
   expect titles("1.COO\n2.packing list") == "certificate of origin; packing list"
 }
+
+test "a line reads the same however it's numbered" (position: Day) {
+  line = each("B/L 556677", "packing list", "invoices 4410 to 4412", "Original COO")
+  mark = each("#.", "#. ", "#)", "(#) ", "[#] ", "#: ", "#-", "#- ", "# – ", "#.) ", "#/ ")
+  text = "{each("", "• ")}{mark.replace("#", "{position}")}{line}"
+  expect titles(text) == titles(line) and remarks(text) == ""
+}
+
+test "a number that starts a line without a kind is a document's" {
+  expect titles("Invoices:\n10: Acme\n11.2") == "invoice 10 (Acme); invoice 11.2"
+}
