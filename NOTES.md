@@ -26,6 +26,7 @@
 ## Reading the list
 - Its everyday words, such as "to", "and" and "two", are English.
 - A line can have several kinds. A line of bare numbers continues the one above.
+- A line's own number, as in "2.", "2)", "2:" or "2-", is left out. With no mark after it, it's a count.
 - "4410-4416" is a range after a plural, or if it has at most 100 numbers of three digits or more.
   Otherwise it's one number, as 2027-0041 is. "4410 to 16", "4410, 11-14" and "except 4413" work too.
 - An arrow or "--" is read as a spaced dash, and "up to and including" as "to". A range may wrap onto

@@ -12,8 +12,8 @@ pub fn split(text: Str, known: Vocabulary) -> List<Entry> {
   for (number, line) in unwrapped_lines(text) {
     words = tokens.split(line)
     if words.is_empty() { continue }
-    row = pieces.read_pieces(without_numbering(line), known, :list)
-    names_kind = row.any(piece => piece is :kind(_) | :mention(_))
+    row = pieces_of(line, known)
+    names_kind = has_kind(row)
 
     if not names_kind
         and starts_with_number(row)
@@ -35,6 +35,17 @@ pub fn split(text: Str, known: Vocabulary) -> List<Entry> {
 
   entries
 }
+
+fn pieces_of(line: Str, known: Vocabulary) -> List<Piece> {
+  if after_loose_numbering(line) is some(rest) {
+    row = pieces.read_pieces(rest, known, :list)
+    if has_kind(row) { return row }
+  }
+
+  pieces.read_pieces(without_numbering(line), known, :list)
+}
+
+fn has_kind(row: [Piece]) -> Bool { row.any(piece => piece is :kind(_) | :mention(_)) }
 
 // Returns the lines with their numbers, and mends a range that a line break has cut in two.
 fn unwrapped_lines(text: Str) -> List<(Int, Text)> {
@@ -98,4 +109,14 @@ fn without_numbering(line: Str) -> Str {
   is_marked = after.starts_with(")") or after.starts_with(". ") or after.starts_with(".\t")
   if is_label and after.starts_with(" - ") { return after }
   if is_label and is_marked { after[1..] } else { line }
+}
+
+// Returns what follows the "2." in "2.packing list", or a "2:" or "[2]". That's only the line's
+// number if a kind follows, as it doesn't in "10: Acme".
+fn after_loose_numbering(line: Str) -> Str? {
+  [label, next, ..] = tokens.split(line)[..] else return none
+  is_marked = next.gap.trim() is "." | ":" | "-" | "]" | ")" | ".)" or next.gap == "/ "
+  if not label.is_number or label.text.size > 2 or not is_marked { return none }
+  if next.is_number and not next.gap.ends_with(" ") { return none }
+  line.cut_text(label.typed).1
 }
