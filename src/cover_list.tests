@@ -578,3 +578,8 @@ test "a line reads the same however it's numbered" (position: Day) {
 test "a number that starts a line without a kind is a document's" {
   expect titles("Invoices:\n10: Acme\n11.2") == "invoice 10 (Acme); invoice 11.2"
 }
+
+test "a packing list for every invoice isn't one packing list" {
+  expect titles("invoices 8, 9 and a packing list for every invoice")
+    == "invoice 8; invoice 9; packing list 8; packing list 9"
+}
