@@ -583,3 +583,23 @@ test "a packing list for every invoice isn't one packing list" {
   expect titles("invoices 8, 9 and a packing list for every invoice")
     == "invoice 8; invoice 9; packing list 8; packing list 9"
 }
+
+test "any wording with \"each\" or \"every\" gives all the companions, or a CHECK" {
+  word = each("each", "every")
+  wording = each(
+    "a PL for {word} invoice",
+    "a PL for {word} container",
+    "a PL with {word} invoice",
+    "a PL to {word} invoice",
+    "{word} with PL",
+    "{word} one with a PL",
+    "{word} has a PL",
+    "{word} having its own PL",
+    "{word} accompanied by a PL",
+    "{word} of them comes with a PL",
+    "{word} invoice has a PL",
+  )
+  text = "invoices 8, 9{each(", ", "\n")}{wording}"
+  is_complete = titles(text) == "invoice 8; invoice 9; packing list 8; packing list 9"
+  expect is_complete or remarks(text).contains("! the list doesn't settle")
+}
