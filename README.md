@@ -64,8 +64,8 @@ The first refers to the documents just before it, and the others to every invoic
   gets a CHECK. That goes for "per container", invoices without numbers, "two packing lists per
   invoice", and the COO in "a COO and a packing list for each invoice". The kind after "for each" or
   "per" has to be a known one.
-- Other wordings, such as "for every invoice" or "each invoice has a packing list", aren't
-  understood, and may get no CHECK.
+- "Every" is read as "each". Other wordings with either word, such as "each invoice has a packing
+  list", get a CHECK. Those without, such as "with their packing list", may get none.
 - "3 originals each" and "invoice 4410 as per PO 7788" add nothing. But "as per PO 7788" expects the
   order if it starts a line, or if it follows a comma that has no number just before it.
 

@@ -149,7 +149,7 @@ fn Splitter.add(edit self, piece: Piece, rest: [Piece]) {
     :exception => @mode = :excepting
     :resumed(kind) => @resume(kind)
     :each => @add_each(rest)
-    :each_of_cargo => @coming_each = :unclear
+    :unclear_each => @coming_each = :unclear
     :comma => @coming_each = none
     :joiner => {}
   }
@@ -157,7 +157,7 @@ fn Splitter.add(edit self, piece: Piece, rest: [Piece]) {
 
 fn Splitter.add_count(edit self, count: Int, rest: [Piece]) {
   is_trailing = @clause.count is none
-    and rest is [] | [:joiner | :comma, ..] | [:each | :each_of_cargo, :joiner, ..]
+    and rest is [] | [:joiner | :comma, ..] | [:each | :unclear_each, :joiner, ..]
   if not is_trailing and (@follows_joiner() or @clause.meaning is not none) {
     if rest.first() is some(:kind(_) | :word(_)) or @follows_joiner() { @start_clause() }
   }

@@ -591,6 +591,7 @@ test "any wording with \"each\" or \"every\" gives all the companions, or a CHEC
     "a PL for {word} container",
     "a PL with {word} invoice",
     "a PL to {word} invoice",
+    "a PL per {word} invoice",
     "{word} with PL",
     "{word} one with a PL",
     "{word} has a PL",

@@ -6,10 +6,11 @@ fn set_of(words: Str) -> Set<Text> { Set.of(words.words().map(word => Text(word)
 // These say nothing about which document is meant.
 pub const fillers = set_of("""
   a an the our your we i you is are have has be will may it this these here herewith hereby also
-  each all both please find see below enclosed enclose enclosing enclosures attached attachment
-  attachments following follow follows as in original originals copy copies signed stamped final
-  scan scans scanned img image dsc full set sets doc docs document documents file files x no nos nr
-  n num number numbers ref reference between but v rev version pdf jpg jpeg png tif tiff
+  each every all both please find see below enclosed enclose enclosing enclosures attached
+  attachment attachments following follow follows as in original originals copy copies signed
+  stamped final scan scans scanned img image dsc full set sets doc docs document documents file
+  files x no nos nr n num number numbers ref reference between but v rev version pdf jpg jpeg png
+  tif tiff
   """)
 
 pub const joiners = set_of("and plus with incl including")
@@ -19,6 +20,8 @@ pub const relations = set_of("for of re per against under covering to from on by
 
 // But a copy of a document is that document.
 pub const reproductions = set_of("copy copies original originals scan scans set sets")
+
+pub const each_words = set_of("each every")
 
 // "Per courier" says how a document comes, and not how many of it there are.
 pub const ways_to_send = set_of("courier post mail email e fax")

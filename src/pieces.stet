@@ -20,8 +20,8 @@ pub type Piece =
   | joiner
   | comma
   | exception
-  | each           // before the joiner in "each with", or the relation in "for each" and "per"
-  | each_of_cargo  // the same in "3 containers, each with", which isn't about documents
+  | each  // before the joiner in "each with", or the relation in "for each" and "per"
+  | unclear_each  // in "3 containers, each with", or another wording that doesn't settle the number
   | resumed(Kind)  // on the list, the invoices after the brackets in "invoices 10 (PO 77), 11"
 
 // A file's name is read in the light of the list, whose numbers' keys are `listed`. That's how
@@ -126,21 +126,39 @@ fn Reader.current_kind(self) -> Kind? {
 
 fn Reader.each_at(self, at: Int) -> Piece? {
   is_each = match @words[at].text {
-    "for" => @is_text(at + 1, "each")
     "per" => not @is_text(at - 1, "as") and not @is_word_in(at + 1, english.ways_to_send)
-    "with" | "incl" | "including" => @is_text(at - 1, "each") and not @words[at].follows_joiner()
+    "with" | "incl" | "including" =>
+      @is_word_in(at - 1, english.each_words) and not @words[at].follows_joiner()
     // "With one packing list each", but not "B/L 3 originals each".
     "each" => @pieces.last() is some(:kind(_))
       and not @is_word_in(at - 1, english.units)
       and not @is_word_in(at - 1, english.fillers)
       and (@gap_before(at + 1) else ",").has(',')
-    else => false
+    // As in "for each" and "to every".
+    else => @is_word_in(at, english.relations) and @is_word_in(at + 1, english.each_words)
   }
 
-  if not is_each or @starts_kind(at) { return none }
+  if @starts_kind(at) {
+    return if @follows_unread_each(at) { :unclear_each } else { none }
+  }
+
+  if not is_each { return none }
   last_kind = @kinds[..at].find_last_where(kind => kind is not none) else 0
   is_cargo = @words[last_kind..at].any(word => english.cargo.has(word.text))
-  if is_cargo and @is_word_in(at, english.joiners) { :each_of_cargo } else { :each }
+  if is_cargo and @is_word_in(at, english.joiners) { :unclear_each } else { :each }
+}
+
+// Whether it's the kind in "each has a packing list" or "with every invoice". The "each" in "3
+// originals each" is about something else.
+fn Reader.follows_unread_each(self, at: Int) -> Bool {
+  for before in reverse 0..at {
+    if @words[before + 1].follows_joiner() or @is_text(before, "and") { break }
+    if not @is_word_in(before, english.each_words) { continue }
+    is_read = @is_word_in(before - 1, english.relations) or @is_word_in(before + 1, english.joiners)
+    return not is_read and not @is_word_in(before - 1, english.units)
+  }
+
+  false
 }
 
 fn Reader.word_piece_at(self, at: Int) -> Piece? {

@@ -12,7 +12,7 @@ fn shown(piece: Piece) -> Text {
     :joiner => "&"
     :comma => ","
     :exception => "except"
-    :each | :each_of_cargo => "each"
+    :each | :unclear_each => "each"
   }
 }
 

@@ -60,7 +60,7 @@ pub fn split(name: [Piece]) -> List<Section> {
         | :exception
         | :resumed(_)
         | :each
-        | :each_of_cargo => {}
+        | :unclear_each => {}
     }
   }
 
