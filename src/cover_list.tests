@@ -604,3 +604,8 @@ test "any wording with \"each\" or \"every\" gives all the companions, or a CHEC
   is_complete = titles(text) == "invoice 8; invoice 9; packing list 8; packing list 9"
   expect is_complete or remarks(text).contains("! the list doesn't settle")
 }
+
+test "thanks at the top of a letter don't end it" {
+  expect titles("Dear Ann,\nThank you.\ntest report 55\ninvoice 4410")
+    == "test report 55; invoice 4410"
+}
