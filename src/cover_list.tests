@@ -609,3 +609,19 @@ test "thanks at the top of a letter don't end it" {
   expect titles("Dear Ann,\nThank you.\ntest report 55\ninvoice 4410")
     == "test report 55; invoice 4410"
 }
+
+type Courtesy = dear | thanks | many_thanks | heading | blank
+type Opening = List<Courtesy> where it.size <= 4
+
+test "no opening of a letter changes what's expected" (opening: Opening) {
+  lines = opening.map(courtesy => match courtesy {
+    :dear => "Dear Ann,\n"
+    :thanks => "Thank you.\n"
+    :many_thanks => "Many thanks!\n"
+    :heading => "Enclosed are:\n"
+    :blank => "\n"
+  })
+
+  list = each("test report 55\ninvoice 4410", "2 permits", "invoice 4410\ntest report")
+  expect titles("{lines.join("")}{list}\nThanks\nJo Smith") == titles(list)
+}
