@@ -26,9 +26,11 @@ pub fn split(text: Str, known: Vocabulary) -> List<Entry> {
       continue
     }
 
-    is_sign_off = words.all(word => english.sign_offs.has(word.text))
+    // Thanks that come before the first document open the letter.
+    is_courtesy = words.all(word => english.sign_offs.has(word.text))
+    is_sign_off = is_courtesy and entries.any(entry => entry.is_about_documents)
     has_signed_off = (has_signed_off or is_sign_off) and not names_kind
-    is_prose = has_signed_off or is_opening(line) or is_heading(line)
+    is_prose = has_signed_off or is_courtesy or is_opening(line) or is_heading(line)
     is_about_documents = names_kind or not is_prose
     entries.push(Entry { line: number, text: line.trim(), pieces: row, is_about_documents })
   }
