@@ -86,6 +86,7 @@ or 2027-02-14. A port with a capital letter may come between them.
 **Weights.** A number directly before kg, kgs, lbs, tons or cbm is left out, even in "invoice 4410 KG".
 So is one of up to three digits before "containers" or "pallets".
 - A number before "boxes", "bags", "drums" or the like is only left out if it follows a longer one.
+  In a file's name, that goes for any word that ends in s, as in "inv 4410 and 15 photos".
 - Other units, and singulars such as "1 container", aren't recognized.
 - Digits that are grouped by spaces are separate numbers, so "24 500 kg" leaves a 24.
 - Words beside a date or a weight are read as usual, so ", gross weight 4500 kg" expects a document

@@ -365,3 +365,9 @@ test "a range of days isn't short for a range of numbers" {
   name = "invoices 4410, {each("14-16", "14 to 16")} Feb"
   expect answers("inv 4410, 4415", [name]) == "{name}, -"
 }
+
+test "a name's count of anything else is no document either" (quantity: Quantity) {
+  name = "{each("inv 4400, 4401", "invoices 4400-4401")} and {quantity} {each("photos", "Samples")}"
+  found = findings_for("inv 4400, 4401", [name])
+  expect found.outcomes.all(outcome => outcome.status() is :confirmed) and found.extras.is_empty()
+}

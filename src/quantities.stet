@@ -167,10 +167,17 @@ fn Reader.amount_end(self, at: Int) -> Int? {
   }
 
   has_unit = @is_word_in(end, english.units)
-    or (@is_word_in(end, english.packages) and @follows_longer_number(at))
+    or (@names_things(end) and @follows_longer_number(at))
     or (@is_text(at, "1") and @words.get(end)?.text is some("page" | "copy" | "original" | "set"))
   if not is_short or not has_unit or (@is_glued(end) and @is_glued(end + 1)) { return none }
   if @gap_before(end) is some("" | " " | "_") { end + 1 } else { none }
+}
+
+// Whether it's the word in "12 boxes". On the list, any other plural may be a kind of document.
+fn Reader.names_things(self, at: Int) -> Bool {
+  word = @words.get(at) else return false
+  is_plural = word.text.size > 3 and word.text.ends_with("s") and word_piece(word) is some(:word(_))
+  english.packages.has(word.text) or (@source is :name(_) and is_plural and not @starts_kind(at))
 }
 
 fn Reader.follows_longer_number(self, at: Int) -> Bool {
