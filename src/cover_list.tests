@@ -452,6 +452,7 @@ test "a range that something interrupts gets a CHECK" {
 test "a line that starts anew isn't the end of a range" {
   expect titles(each("invoice 4410 to\n\n2. PL", "invoice 4410 -\n1 PL", "invoice 4410 -\n- PL"))
     == "invoice 4410; packing list"
+  expect titles("invoice 4410\nto 12 Harbour Road") == "invoice 4410; Harbour Road 12"
 }
 
 test "numbers that start with the year aren't dropped as dates" {
@@ -577,6 +578,11 @@ test "a line reads the same however it's numbered" (position: Day) {
 
 test "a number that starts a line without a kind is a document's" {
   expect titles("Invoices:\n10: Acme\n11.2") == "invoice 10 (Acme); invoice 11.2"
+}
+
+test "a document's number isn't taken for a line's number or a count" {
+  expect remarks("27-INV-0041").starts_with("1! 27 ")
+  expect titles("1 invoice 12 packing list 13") == "invoice 12; packing list 13"
 }
 
 test "a packing list for every invoice isn't one packing list" {

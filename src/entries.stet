@@ -75,8 +75,9 @@ fn cuts_range(above: Str, below: Str) -> Bool {
     return is_dashed and after[end].text.size >= 3
   }
 
-  // A line that starts with "To" is more likely an address.
-  english.is_range_link(before[start..]) or (english.is_range_link(link) and link[0].typed != "To")
+  // A line that starts with "To" or "to 12" is more likely an address.
+  is_address = start == before.size and (link[0].typed == "To" or after[end].text.size < 3)
+  english.is_range_link(before[start..]) or (english.is_range_link(link) and not is_address)
 }
 
 fn is_opening(line: Str) -> Bool {
@@ -116,9 +117,13 @@ fn without_numbering(line: Str) -> Str {
 // Returns what follows the "2." in "2.packing list", or a "2:" or "[2]". That's only the line's
 // number if a kind follows, as it doesn't in "10: Acme".
 fn after_loose_numbering(line: Str) -> Str? {
-  [label, next, ..] = tokens.split(line)[..] else return none
+  words = tokens.split(line)
+  [label, next, ..] = words[..] else return none
   is_marked = next.gap.trim() is "." | ":" | "-" | "]" | ")" | ".)" or next.gap == "/ "
   if not label.is_number or label.text.size > 2 or not is_marked { return none }
+
+  // 11.2 and 27-INV-0041 are whole numbers.
   if next.is_number and not next.gap.ends_with(" ") { return none }
+  if next.gap == "-" and words.get(2)?.gap == "-" { return none }
   line.cut_text(label.typed).1
 }

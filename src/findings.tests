@@ -284,6 +284,7 @@ test "what a document is without only describes it" {
 test "a described document can still be left out of a range" {
   name = "inv 4410-4411 {each("without", "excluding", "except")} the damaged 4411"
   expect answers("inv 4410, 4411", [name]) == "{name}, -"
+  expect answers("PL", ["all docs without revised PL"]) == "-"
 }
 
 test "a packing list for a range of cartons is one packing list" {

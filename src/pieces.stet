@@ -180,13 +180,13 @@ fn Reader.word_piece_at(self, at: Int) -> Piece? {
 // "Without prices" describes a document, while "4410-4416 without the damaged 4413" leaves one out.
 fn Reader.says_what_it_lacks(self, at: Int) -> Bool {
   if not @is_word_in(at, english.lacks) { return false }
+  follows_kind = @current_kind() is not none
   has_numbers = @words[..at].any(word => word.is_number)
   var has_words = false
   for next in at + 1..@words.size {
     if @words[next].follows_joiner() or @is_word_in(next, english.joiners) { break }
-    if @starts_kind(next) or @reference_end(next) is not none {
-      return has_words and not has_numbers
-    }
+    if @starts_kind(next) { return has_words and follows_kind and not has_numbers }
+    if @reference_end(next) is not none { return has_words and not has_numbers }
 
     if word_piece(@words[next]) is some(:word(_)) { has_words = true }
   }

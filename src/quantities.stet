@@ -54,7 +54,8 @@ fn Reader.counts_what_follows(self, at: Int) -> Bool {
   is_short = @digit_count(at) <= 2
 
   // A line that counts one kind, as "2 invoices 3 packing lists" does, goes on that way.
-  is_counting = is_short and @source is :list and @pieces[..] is [.., :count(_), :kind(_)]
+  is_counting =
+    @digit_count(at) == 1 and @source is :list and @pieces[..] is [.., :count(_), :kind(_)]
   awaits_number = @pieces.last() is some(:kind(_) | :mention(_)) and not is_counting
   if awaits_number or @is_word_in(at - 1, english.number_signs) { return false }
   var has_words = false
