@@ -47,7 +47,7 @@
 - "Per courier", "per email" and "per contract 7788" don't ask for one document each.
 - "Invoice and packing list 4410" gives both the number. No other two kinds share one.
 - Dates, amounts, versions, "2 copies" and "3 originals" add no documents. Copies are counted in one
-  or two digits, so "invoice 103 originals" is invoice 103.
+  or two digits, so "invoice 103 originals" is invoice 103. "Invoices 11, 12 originals" are two.
 - What looks like a date is a number if another has its form, as in "invoices 20270100, 20270101".
 - An amount needs its currency in front, or else cents: "4410, 1200 USD" is two numbers.
 - A line of nothing but a date or a weight doesn't end the run of bare numbers above it.

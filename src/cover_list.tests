@@ -631,3 +631,9 @@ test "no opening of a letter changes what's expected" (opening: Opening) {
   list = each("test report 55\ninvoice 4410", "2 permits", "invoice 4410\ntest report")
   expect titles("{lines.join("")}{list}\nThanks\nJo Smith") == titles(list)
 }
+
+test "a short number that goes on with a series isn't a count of originals" {
+  expect titles("invoices 10, 11{each(",", " and")} 12 originals")
+    == "invoice 10; invoice 11; invoice 12"
+  expect titles(each("B/L 77, 10 copies", "B/L 77, 3 originals")) == "bill of lading 77"
+}

@@ -162,7 +162,7 @@ fn Reader.amount_end(self, at: Int) -> Int? {
 
   // Nobody sends a hundred copies, so the 103 in "invoice 103 originals" is the invoice's.
   is_short = if @is_word_in(end, english.copies) {
-    end == at + 1 and @digit_count(at) <= 2
+    end == at + 1 and @digit_count(at) <= 2 and not @continues_short_series(at)
   } else {
     end > at + 1 or @digit_count(at) <= 3
   }
@@ -172,6 +172,14 @@ fn Reader.amount_end(self, at: Int) -> Int? {
     or (@is_text(at, "1") and @words.get(end)?.text is some("page" | "copy" | "original" | "set"))
   if not is_short or not has_unit or (@is_glued(end) and @is_glued(end + 1)) { return none }
   if @gap_before(end) is some("" | " " | "_") { end + 1 } else { none }
+}
+
+// As the 12 in "invoices 10, 11, 12 originals" does.
+fn Reader.continues_short_series(self, at: Int) -> Bool {
+  [.., :number(before), :comma | :joiner] = @pieces[..] else return false
+  before.key.size == 2
+    and Range.between(before, @joined(at, at + 1)) is some(range)
+    and not range.is_shortened
 }
 
 // Whether it's the word in "12 boxes". On the list, any other plural may be a kind of document.
