@@ -38,7 +38,8 @@
   is a backward one. Only its ends are expected, with a CHECK.
 - "Packing list for invoice 4410" expects packing list 4410, and no invoice. "Certified copy of invoice
   4410" expects the invoice.
-- "Invoices 4410 (PO 7788), 4411" expects both invoices, and the order too.
+- "Invoices 4410 (PO 7788), 4411" expects both invoices, and the order too. Without the brackets, the
+  second number has to follow closely on the first.
 - "Each with" refers to the run of one kind just before it, on the lines above if it starts its line.
   After containers or pallets, or a lone document that follows others, it gets a CHECK instead.
 - "Each with packing list and COO" asks for both each time, and "except 4411" leaves one out.

@@ -55,7 +55,7 @@ type Splitter {
   early_numbers: Size = 0,
   // What an "each with" says of the next document to be named.
   coming_each: Each? = none,
-  // Where the clause belongs among the others, if it was taken up again after brackets.
+  // Where the clause belongs among the others, if it was taken up again.
   place: Size? = none,
 }
 
@@ -231,6 +231,7 @@ fn Splitter.is_date(self, reference: Reference) -> Bool {
 
 fn Splitter.add_numbers(edit self, numbers: [Reference]) {
   if @early_numbers > 0 and @follows_joiner() { @start_clause() }
+  if @kind_continued_by(numbers[0]) is some(kind) { @resume(kind) }
 
   // In "shipment 8841: invoice 4410", the first number turns out not to be the invoice's.
   for early in @clause.numbers[..@early_numbers].map(number => number.reference) {
@@ -248,6 +249,16 @@ fn Splitter.add_numbers(edit self, numbers: [Reference]) {
   } else if @mode is :listing or @follows_joiner() or @may_end_range(numbers[0]) {
     @clause.oddities.push(:unused_number(numbers[0]))
   }
+}
+
+// In "invoices 4410 PO 7788, 4411", nothing sets the order apart, and 4411 follows on from 4410.
+fn Splitter.kind_continued_by(self, next: Reference) -> Kind? {
+  is_set_apart = @clause.is_after_and or @clause.is_after_comma or @is_plural or @place is not none
+  if is_set_apart or @mode is not :listing or not @follows_joiner() { return none }
+  earlier = try @clauses.last()
+  (cited, last) = (try @clause.numbers.last(), try earlier.numbers.last())
+  if references.is_close_after(cited.reference, next) { return none }
+  if references.is_close_after(last.reference, next) { earlier.meaning?.kind } else { none }
 }
 
 // As the 4412 in "invoices 4410 (Acme) to 4412" does.

@@ -637,3 +637,12 @@ test "a short number that goes on with a series isn't a count of originals" {
     == "invoice 10; invoice 11; invoice 12"
   expect titles(each("B/L 77, 10 copies", "B/L 77, 3 originals")) == "bill of lading 77"
 }
+
+test "an order that's cited without brackets doesn't take the next invoice either" {
+  expect titles("invoices 4410 PO 7788, 4411 PO 7789")
+    == "invoice 4410; invoice 4411; purchase order 7788; purchase order 7789"
+  expect titles(each("inv 4410 PL 4410, 4411", "inv 4410, PL 4410, 4411"))
+    == "invoice 4410; packing list 4410; packing list 4411"
+  expect titles(each("inv 4410, PL 7701, 4411", "inv 4410 - PLs 7701, 4411"))
+    == "invoice 4410; packing list 7701; packing list 4411"
+}
