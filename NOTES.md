@@ -1,15 +1,28 @@
 # Notes
 
 ## Open questions
+These can make a shipment all clear while a document is missing:
+- **Should a second copy of Bolt's invoice 10 confirm "invoice 10 (Acme)"?** For now it does, since a
+  kind and a number are enough, and descriptions only settle a tie.
+- **Should PL.pdf and PL.xlsx confirm "two packing lists"?** For now they do.
+- **Should a file be doubtful if its linked names disagree?** For now it's confirmed under the best
+  one, even if another has a different number, says "draft", or is a partial download.
+- **Should a name's other words make it doubtful?** For now INV4410_PL confirms invoice 4410, "BL
+  instructions" a bill of lading, and "packing declaration" or "picking list" a packing list.
+- **Should "invoice 4410. Test report" expect two documents?** For now it's one, with a description.
+  Only a comma, "and" or the like, or a new line, sets an unknown kind apart.
+- **Should "invoice 4410 KG" keep its number?** For now that's a weight, so any invoice confirms it.
+- **Should "Invoice 4410/1.pdf" confirm a listed invoice 1?** For now it does.
+- **Is "insurance 2026-2027" or "PL containers 1 to 3" one document?** For now each is a range.
+
+These at worst ask for too much, or get a remark:
 - **Should a line of nothing but "ETA 14 Feb" or "4500 kg" get no remark at all?** For now it gets
   "isn't read as a document", with no CHECK, because of rule 6.
 - **Should "two packing lists per invoice" expect two for each invoice?** For now it expects two in
   all, with a CHECK.
 - **Should "as per PO 7788" on a line of its own expect the order?** For now it does.
-- **Should a second copy of Bolt's invoice 10 confirm "invoice 10 (Acme)"?** For now it does, since a
-  kind and a number are enough, and descriptions only settle a tie. So that shipment is all clear.
-- **Should a file be doubtful if its linked names give two different listed documents?** For now it's
-  confirmed under one name, and the other document is requested.
+- **Should "invoices 2027-41, 2027-42" be two numbers?** For now each is a range from 2027.
+- **Should "4410, 24 500 kg" be one number and a weight?** For now it also expects 4424.
 
 ## Rules that must always hold
 1. A file whose reference number differs from the list's is never shown as confirmed.
@@ -26,7 +39,8 @@
 ## Reading the list
 - Its everyday words, such as "to", "and" and "two", are English.
 - A line can have several kinds. A line of bare numbers continues the one above.
-- A line's own number, as in "2.", "2)", "2:" or "2-", is left out. With no mark after it, it's a count.
+- A line's own number, as in "2.", "2)", "2:" or "2-", is left out. With no mark after it, it's a
+  count.
 - "4410-4416" is a range after a plural, or if it has at most 100 numbers of three digits or more.
   Otherwise it's one number, as 2027-0041 is. "4410 to 16", "4410, 11-14" and "except 4413" work too.
 - An arrow or "--" is read as a spaced dash, and "up to and including" as "to". A range may wrap onto
@@ -36,8 +50,8 @@
   one for pallets, boxes, items or pages. "Packing lists for pallets 1 to 3" are three.
 - A range has at most 1,000 numbers. A longer one, like "4410 to 44160", is taken for a slip, and so
   is a backward one. Only its ends are expected, with a CHECK.
-- "Packing list for invoice 4410" expects packing list 4410, and no invoice. "Certified copy of invoice
-  4410" expects the invoice.
+- "Packing list for invoice 4410" expects packing list 4410, and no invoice. "Certified copy of
+  invoice 4410" expects the invoice.
 - "Invoices 4410 (PO 7788), 4411" expects both invoices, and the order too. Without the brackets, the
   second number has to follow closely on the first.
 - "Each with" refers to the run of one kind just before it, on the lines above if it starts its line.
@@ -57,8 +71,8 @@
 - "x2" and "(2)" count the kind before them, if it has no count yet. "Two (2)" is one count.
 - A plural with no count and at most one number expects one document, with a CHECK.
 - A numbered document that's listed twice is expected once, with its first title and place, and it
-  counts once toward its line's count. Only differing descriptions make two: "invoice 10", "invoice 10
-  (Acme)" and "invoice 10 (Bolt)" are "invoice 10", which is Acme's, and "invoice 10 (Bolt)".
+  counts once toward its line's count. Only differing descriptions make two: "invoice 10", "invoice
+  10 (Acme)" and "invoice 10 (Bolt)" are "invoice 10", which is Acme's, and "invoice 10 (Bolt)".
 - A later mention that says draft, cancelled or the like doesn't confirm a file that says so.
 - Words that name no known kind are expected as a document in those words, with a remark.
   Greetings, headings and signatures are skipped, with a remark.
@@ -88,8 +102,8 @@
 - One slip in a kind's name of seven letters or more doesn't make a match doubtful.
 - A match is doubtful if the path lacks the kind or the number, names a related kind (a house bill of
   lading for a bill of lading), or says draft, void, page or the like, even as "draft2".
-- So "invoice 4410 proforma" and "Proforma/invoice 4410" are doubtful for the invoice. "Invoice 4410 PI
-  77" isn't, since each kind has its own number.
+- So "invoice 4410 proforma" and "Proforma/invoice 4410" are doubtful for the invoice. "Invoice 4410
+  PI 77" isn't, since each kind has its own number.
 - A doubtful match isn't requested.
 - An item without a number takes any file of its kind. That's doubtful if the path lacks a word that
   describes the item, such as Hamburg.

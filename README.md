@@ -112,8 +112,8 @@ loi = letter of indemnity
 
 The proofs start from what was read: the kinds, numbers and counts on each line of the list, and the
 documents that each path names. **That reading is only tested.** It covers abbreviations, ranges,
-"each with", what counts as the same number, which folder's number applies, and how many documents
-a name holds.
+"each with", telling a document's number from a date, an amount or a count, what counts as the same
+number, which folder's number applies, and how many documents a name holds.
 
 Proved, of the list:
 - Every number that's read from a line is expected with its kind, and no other number is. A count
@@ -125,7 +125,8 @@ Proved, of the list:
 Proved, of the match:
 - An item is only confirmed by a received file whose path gives the item's known kind and its number,
   where it has those. The number has to be the likeliest one there, so "invoice 4411 replaces 4412"
-  can't confirm 4412.
+  can't confirm 4412. That a draft isn't confirmed, and that an unknown kind or a description has to
+  be in the path, are only tested.
 - If a document's name or its folders give a listed kind and number, it never answers an item with
   another number. That includes an unknown kind whose words are all in the path, though misspelled
   ones are only tested. The exception is a number that the path puts first: "Invoice 4410/1.pdf" may
