@@ -476,3 +476,64 @@ test "dates and weights aren't documents" with scenarios {
     expect run_command("list box") == CommandResult { stdout: report }
   })
 }
+
+test "paperwork about a document doesn't pass for it" with scenarios {
+  list = "bill of lading 7701\ncertificate of origin\nletter of instruction\npacking list\n"
+  paths: List<Text> = [
+    "BL 7701 instructions.pdf",
+    "COO application.pdf",
+    "shippers letter of instruction.pdf",
+    "packing declaration.pdf",
+    "picking list.pdf",
+  ]
+  with_shipment(list, paths, () => {
+    report = """
+      4 expected: 1 confirmed, 2 doubtful, 1 to request
+
+      Confirmed
+        letter of instruction  shippers letter of instruction.pdf
+
+      Doubtful
+        bill of lading 7701    BL 7701 instructions.pdf
+                               - the name says "instructions"
+        certificate of origin  COO application.pdf
+                               - the name says "application"
+
+      Extras
+        packing declaration.pdf
+        picking list.pdf
+
+      To request
+        packing list
+
+      """
+    expect run_command("list box") == CommandResult { exit_code: 1, stdout: report }
+  })
+}
+
+test "such paperwork is confirmed where the list asks for it" with scenarios {
+  list = "bill of lading\npacking list\npacking declaration\nCOO application\n"
+  paths: List<Text> = [
+    "BL instructions.pdf",
+    "BL.pdf",
+    "packing declaration.pdf",
+    "packing list.pdf",
+    "COO application.pdf",
+  ]
+  with_shipment(list, paths, () => {
+    report = """
+      4 expected: 4 confirmed, 0 doubtful, 0 to request
+
+      Confirmed
+        bill of lading                       BL.pdf
+        packing list                         packing list.pdf
+        packing declaration                  packing declaration.pdf
+        certificate of origin (application)  COO application.pdf
+
+      Extras
+        BL instructions.pdf
+
+      """
+    expect run_command("list box") == CommandResult { stdout: report }
+  })
+}
