@@ -372,3 +372,32 @@ test "a name's count of anything else is no document either" (quantity: Quantity
   found = findings_for("inv 4400, 4401", [name])
   expect found.outcomes.all(outcome => outcome.status() is :confirmed) and found.extras.is_empty()
 }
+
+test "paperwork about any document is doubtful, and never comes ahead of the document" {
+  kind = each("BL", "certificate of origin", "invoice", "letter of instruction", "permit")
+  word = each("instruction", "Application", "REQUEST") + each("", "s")
+  document = kind + each("", " 7701")
+  path = each("{document} {word}.pdf", "{word}_{document}.pdf", "{word}/{document}.pdf")
+  expect answers(document, [path]) == "{path}?"
+  expect answers(document, [path, "z/{document}.pdf"]) == "z/{document}.pdf"
+}
+
+test "a word that's part of a kind's name doesn't warn" {
+  name = each("letter of instruction", "Shipper's Letter of Instructions", "LetterOfInstruction")
+  path = each("{name} 77.pdf", "{name}/77.pdf")
+  expect answers("SLI 77", [path]) == path
+}
+
+test "a packing list and its look-alikes only answer their own kind" {
+  kinds: List<List<Text>> = [
+    ["packing list", "Packing_Lists", "packing slip", "pakcing list", "pcking list", "pck list"],
+    ["packing declaration", "PackingDeclarations", "packing delcaration"],
+    ["picking list", "PICKING-LISTS", "pickng list", "pick list", "picking slip"],
+  ]
+  (listed, sent) = (each(0..3), each(0..3))
+  name = kinds[sent][each(0..kinds[sent].size)]
+  path = each("{name} 4410.pdf", "{name}/4410.pdf")
+  expect answers(kinds[listed][0] + each("", " 4410"), [path])
+    == if listed == sent { path } else { "-" }
+  expect answers("{name} 4410", [kinds[listed][0] + " 4410"]).starts_with("-") == (listed != sent)
+}
