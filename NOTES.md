@@ -7,8 +7,7 @@ These can make a shipment all clear while a document is missing:
 - **Should PL.pdf and PL.xlsx confirm "two packing lists"?** For now they do.
 - **Should a file be doubtful if its linked names disagree?** For now it's confirmed under the best
   one, even if another has a different number, says "draft", or is a partial download.
-- **Should a name's other words make it doubtful?** For now INV4410_PL confirms invoice 4410, "BL
-  instructions" a bill of lading, and "packing declaration" or "picking list" a packing list.
+- **Should a name's other words make it doubtful?** For now INV4410_PL confirms invoice 4410.
 - **Should "invoice 4410. Test report" expect two documents?** For now it's one, with a description.
   Only a comma, "and" or the like, or a new line, sets an unknown kind apart.
 - **Should "invoice 4410 KG" keep its number?** For now that's a weight, so any invoice confirms it.
@@ -101,7 +100,8 @@ These at worst ask for too much, or get a remark:
   spare copy of a listed document may answer it.
 - One slip in a kind's name of seven letters or more doesn't make a match doubtful.
 - A match is doubtful if the path lacks the kind or the number, names a related kind (a house bill of
-  lading for a bill of lading), or says draft, void, page or the like, even as "draft2".
+  lading for a bill of lading), or says draft, void, page, instructions or the like, even as "draft2".
+- A packing declaration or a picking list is a kind of its own, and never answers a packing list.
 - So "invoice 4410 proforma" and "Proforma/invoice 4410" are doubtful for the invoice. "Invoice 4410
   PI 77" isn't, since each kind has its own number.
 - A doubtful match isn't requested.

@@ -51,10 +51,12 @@ pub const openings: List<Text> = [
 // A line of nothing but these is followed by a signature.
 pub const sign_offs = set_of("best kind regards rgds yours sincerely many thanks thank you cheers")
 
-// A file that's marked with one of these may not be the whole, valid document.
+// A file that's marked with one of these may not be the whole, valid document, or may only be
+// paperwork about it.
 pub const warnings: List<Text> = [
   "draft", "drafts", "void", "voided", "cancelled", "canceled", "superseded", "template", "page",
-  "pages", "pg", "part",
+  "pages", "pg", "part", "instruction", "instructions", "application", "applications", "request",
+  "requests",
 ]
 
 // A number may be run together with one of these, which is no part of it.

@@ -1,7 +1,9 @@
 # The kinds of document that every desk knows. A desk's own file has the same form.
 inv, invc, ci, commercial invoice, comm inv = invoice
 pi, proforma, proforma inv = proforma invoice
-pl, pkl, plist, pack list, pkg list, packing, packing slip = packing list
+pl, pkl, plist, pack list, pck list, pkg list, packing, packing slip = packing list
+packing declaration = packing declaration
+pick list, picking slip = picking list
 bl, bol, lading = bill of lading
 hbl, house bl, house bill = house bill of lading
 mbl, master bl, master bill = master bill of lading
