@@ -1,3 +1,4 @@
+import ./english
 import ./labels { LabelReader }
 import ./vocabulary { Vocabulary }
 
@@ -102,4 +103,20 @@ test "a path that names a special sort of the kind is doubtful, wherever it does
 test "a related document with a number of its own is only cited" {
   path = each("inv 4410 PI 77.pdf", "PI 77/inv 4410.pdf", "Invoices and PIs/inv 4410.pdf")
   expect doubts_of("invoice 4410", path) == []
+}
+
+// These are written out again, so that the loss of one from english.warnings fails a test.
+const warning_words: List<Text> = [
+  "draft", "drafts", "void", "voided", "cancelled", "canceled", "superseded", "template", "page",
+  "pages", "pg", "part", "instruction", "instructions", "application", "applications", "request",
+  "requests",
+]
+
+test "no warning word goes untested" { expect Set.of(english.warnings) == Set.of(warning_words) }
+
+test "each warning word makes a match doubtful, unless the list says it too" {
+  word = warning_words[each(0..warning_words.size)]
+  path = each("inv 4410 {word}.pdf", "{word.upper_ascii()}/inv 4410.pdf")
+  expect doubts_of(each("invoice 4410", "invoice"), path) == [:warning_word(word)]
+  expect doubts_of("{word} invoice 4410", path) == []
 }

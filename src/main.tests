@@ -537,3 +537,21 @@ test "such paperwork is confirmed where the list asks for it" with scenarios {
     expect run_command("list box") == CommandResult { stdout: report }
   })
 }
+
+test "a superseded invoice or a template isn't confirmed" with scenarios {
+  list = "invoice 4410\nbill of lading 7701\n"
+  paths: List<Text> = ["Superseded/inv 4410.pdf", "BL 7701 template.pdf"]
+  with_shipment(list, paths, () => {
+    report = """
+      2 expected: 0 confirmed, 2 doubtful, 0 to request
+
+      Doubtful
+        invoice 4410         Superseded/inv 4410.pdf
+                             - the name says "superseded"
+        bill of lading 7701  BL 7701 template.pdf
+                             - the name says "template"
+
+      """
+    expect run_command("list box") == CommandResult { exit_code: 1, stdout: report }
+  })
+}
