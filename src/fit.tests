@@ -120,3 +120,7 @@ test "each warning word makes a match doubtful, unless the list says it too" {
   expect doubts_of(each("invoice 4410", "invoice"), path) == [:warning_word(word)]
   expect doubts_of("{word} invoice 4410", path) == []
 }
+
+test "a number before \"instructions\" doesn't hide the word" {
+  expect doubts_of("B/L 7701", "BL 7701 01 instructions.pdf") == [:warning_word("instructions")]
+}
