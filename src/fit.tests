@@ -124,3 +124,13 @@ test "each warning word makes a match doubtful, unless the list says it too" {
 test "a number before \"instructions\" doesn't hide the word" {
   expect doubts_of("B/L 7701", "BL 7701 01 instructions.pdf") == [:warning_word("instructions")]
 }
+
+test "a warning word isn't left out with a count or a date beside it" {
+  word = warning_words[each(0..warning_words.size)]
+  marked = each("2 #", "and 15 #", "ETA # 14 Feb", "14 Feb #", "4500 kg #", "v2 #", "(1) #")
+
+  // This says how long the document is.
+  if word == "pages" and marked is "2 #" | "and 15 #" { return }
+  path = "BL 7701 {marked.replace("#", each(word, word.upper_ascii()))}.pdf"
+  expect doubts_of("B/L 7701", path) == [:warning_word(word)]
+}
