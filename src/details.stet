@@ -81,7 +81,9 @@ fn Reader.port_date_end(self, at: Int, earlier: [Token]) -> Int? {
   for start in at + 1..=at + 1 + max_words_before_date {
     word = try @words.get(start)
     if @date_end(start, earlier) is some(end) { return end }
-    is_place = word.typed[0] is 'A'..='Z' and not english.port_documents.has(word.text)
+    is_place = word.typed[0] is 'A'..='Z'
+      and not english.port_documents.has(word.text)
+      and not english.warnings.has(word.text)
     if not is_place and not english.before_dates.has(word.text) { break }
     if word.follows_joiner() or @starts_kind(start) { break }
   }

@@ -167,11 +167,14 @@ fn Reader.amount_end(self, at: Int) -> Int? {
     end > at + 1 or @digit_count(at) <= 3
   }
 
-  has_unit = @is_word_in(end, english.units)
-    or (@names_things(end) and @follows_longer_number(at))
+  is_unit = @is_word_in(end, english.units)
     or (@is_text(at, "1") and @words.get(end)?.text is some("page" | "copy" | "original" | "set"))
+  has_unit = is_unit or (@names_things(end) and @follows_longer_number(at))
   if not is_short or not has_unit or (@is_glued(end) and @is_glued(end + 1)) { return none }
-  if @gap_before(end) is some("" | " " | "_") { end + 1 } else { none }
+  if @gap_before(end) is not some("" | " " | "_") { return none }
+
+  // The word in "2 drafts" still warns.
+  if not is_unit and english.warnings.has(@words[end].text) { end } else { end + 1 }
 }
 
 // As the 12 in "invoices 10, 11, 12 originals" does.
