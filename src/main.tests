@@ -555,3 +555,30 @@ test "a superseded invoice or a template isn't confirmed" with scenarios {
     expect run_command("list box") == CommandResult { exit_code: 1, stdout: report }
   })
 }
+
+test "one document sent twice doesn't count as two" with scenarios {
+  list = "invoice 4410\ntwo packing lists\ntwo delivery notes\n"
+  paths: List<Text> = [
+    "inv 4410.pdf", "inv 4410 (1).pdf", "PL.pdf", "PL.xlsx", "DN (1).pdf", "DN (2).pdf",
+  ]
+  with_shipment(list, paths, () => {
+    report = """
+      5 expected: 4 confirmed, 1 doubtful, 0 to request
+
+      Confirmed
+        invoice 4410            inv 4410.pdf
+        packing list (1 of 2)   PL.pdf
+        delivery note (1 of 2)  DN (1).pdf
+        delivery note (2 of 2)  DN (2).pdf
+
+      Doubtful
+        packing list (2 of 2)  PL.xlsx
+                               - it may be a copy of PL.pdf
+
+      Extras
+        inv 4410 (1).pdf
+
+      """
+    expect run_command("list box") == CommandResult { exit_code: 1, stdout: report }
+  })
+}
