@@ -4,7 +4,6 @@
 These can make a shipment all clear while a document is missing:
 - **Should a second copy of Bolt's invoice 10 confirm "invoice 10 (Acme)"?** For now it does, since a
   kind and a number are enough, and descriptions only settle a tie.
-- **Should PL.pdf and PL.xlsx confirm "two packing lists"?** For now they do.
 - **Should a file be doubtful if its linked names disagree?** For now it's confirmed under the best
   one, even if another has a different number, says "draft", or is a partial download.
 - **Should a name's other words make it doubtful?** For now INV4410_PL confirms invoice 4410.
@@ -34,6 +33,7 @@ These at worst ask for too much, or get a remark:
 7. The check changes nothing on the disk.
 8. A file that plainly is one listed document never keeps another number off the list of what to
    request.
+9. A file and its copy never confirm two documents where the file alone confirms one.
 
 ## Reading the list
 - Its everyday words, such as "to", "and" and "two", are English.
@@ -87,7 +87,8 @@ These at worst ask for too much, or get a remark:
 - Hidden and temporary files, pipes, devices, links to folders and what can't be opened are
   unusable. A hidden folder is reported once, and isn't entered.
 - A link that leaves the folder is unusable, and isn't followed, even to see if it's broken.
-- Contents aren't compared, so two copies of one packing list count as two.
+- A file that may be a copy of another is doubtful if it answers an item, and otherwise an extra.
+  The reason gives the original's path.
 - A file with several names, by links, goes by the one that would confirm the most items, and then by
   the one that gives the most listed documents. Its other names are extras, and answer nothing.
 - The list, and a file that `--abbreviations` names, are left out if they're in the folder.

@@ -13,6 +13,7 @@ pub type Doubt =
   | maybe_combined
   | word_missing(Text)
   | warning_word(Text)
+  | maybe_copy(Text)
 
 pub fn Doubt.explanation(self) -> Text {
   match self {
@@ -26,5 +27,6 @@ pub fn Doubt.explanation(self) -> Text {
     :maybe_combined => "the name doesn't clearly say that the file holds several documents"
     :word_missing(word) => "the name doesn't say \"{word}\""
     :warning_word(word) => "the name says \"{word}\""
+    :maybe_copy(original) => "it may be a copy of {original}"
   }
 }

@@ -2,6 +2,7 @@
 part proofs/findings
 
 import ./assignment { Candidate }
+import ./copies
 import ./cover_list { Expected }
 import ./fit { Fit, ListedAs }
 import ./labels { Label, LabelReader }
@@ -178,13 +179,17 @@ fn read_names(items: [Expected], files: [Received], known: Vocabulary) -> List<L
   // Each label is read from its own file's path.
   claim result.size == files.size
   claim every at, file in files {
-    identical(result[at], reader_for(items, known).label(file.path))
+    identical(result[at], Label {
+      ..reader_for(items, known).label(file.path),
+      original: copies.originals(files).get(file.identity()),
+    })
   }
 
   claim are_consistent(result)
 
   reader = reader_for(items, known)
-  files.map(file => reader.label(file.path))
+  originals = copies.originals(files)
+  files.map(file => Label { ..reader.label(file.path), original: originals.get(file.identity()) })
 }
 
 fn reader_for(items: [Expected], known: Vocabulary) -> LabelReader {

@@ -43,6 +43,7 @@ spec fn is_plain_reading(reading: Reading, label: Label, item: Expected) -> Bool
     and agrees(reading, item)
     and reading.kind == item.kind
     and label.warnings.all(word => item.words.has(word))
+    and label.original is none
 }
 
 // Returns none if the offer can't be that document.
@@ -149,10 +150,12 @@ fn judge(item: Expected, reading: Reading, label: Label) -> Fit? {
 
   of_kind = try kind_doubts(item, reading, label)
   of_number = try number_doubts(item.reference, reading.reference)
+  var doubts = of_number + of_kind + reading.doubts + word_doubts(item, label)
+  if label.original is some(path) { doubts.push(:maybe_copy(path)) }
   Fit {
     wanted: item.reference,
     found: reading.reference,
-    doubts: of_number + of_kind + reading.doubts + word_doubts(item, label),
+    doubts,
     shared_words: shared_words(item, reading, label),
   }
 }
@@ -243,6 +246,6 @@ fn penalty(doubt: Doubt) -> u8 {
     :no_number => 120
     :number_differs(_, :one_character) => 140
     :side_number | :side_kind | :maybe_combined | :word_missing(_) | :warning_word(_) => 50
-    :no_kind | :other_kind(_) | :only_folder => 110
+    :no_kind | :other_kind(_) | :only_folder | :maybe_copy(_) => 110
   }
 }

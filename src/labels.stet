@@ -47,6 +47,7 @@ pub data Label {
   words: List<Text>,        // those of the file's own name that are neither kinds nor fillers
   folder_words: Set<Text>,  // the same for the folders above it, and the keys of their numbers
   warnings: List<Text>,     // any words in the path that warn against the file, such as "draft"
+  original: Text? = none,   // the path of the file that it may be a copy of
 }
 
 // Reads the names in one folder, in the light of one list.
@@ -216,7 +217,7 @@ fn LabelReader.is_date(self, number: Reference) -> Bool {
     and not @listed.any(key => references.have_one_form(key, number.key))
 }
 
-fn without_extension(name: Str) -> Str {
+pub fn without_extension(name: Str) -> Str {
   (stem, some(extension)) = name.cut_last('.') else return name
   is_extension = 2 <= extension.size <= 4 and extension.bytes.count(byte => byte.is_letter()) >= 2
   if is_extension and not english.warnings.has(extension.lower_ascii()) { stem } else { name }
