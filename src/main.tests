@@ -582,3 +582,12 @@ test "one document sent twice doesn't count as two" with scenarios {
     expect run_command("list box") == CommandResult { exit_code: 1, stdout: report }
   })
 }
+
+test "one supplier's invoice doesn't pass for another's" with scenarios {
+  list = "invoice 10 (Acme)\ninvoice 10 (Bolt)\n"
+  paths: List<Text> = ["Bolt/inv 10.pdf", "Bolt/inv 10 signed.pdf"]
+  with_shipment(list, paths, () => {
+    expect run_command("--requests list box")
+      == CommandResult { exit_code: 1, stdout: "invoice 10 (Acme)\n" }
+  })
+}
