@@ -474,3 +474,48 @@ test "the original has to be usable, and goes before its copy even if it's doubt
   expect answers("PL", ["PL (1).pdf", "PL.pdf -> gone"]) == "PL (1).pdf"
   expect answers("PL", ["PL draft.pdf", "PL draft (1).pdf"]) == "PL draft.pdf?"
 }
+
+type Word = acme | bolt | oslo
+type Description = List<Word> where 1 <= it.size <= 2
+type Descriptions = List<Description> where 1 <= it.size <= 4
+type PathWords = List<Word> where it.size <= 3
+
+fn written(words: [Word]) -> Text { words.map(word => word.name).join(" ") }
+
+test "a path with one listed description only answers those that it has all of" (
+  descriptions: Descriptions,
+  said: PathWords,
+) {
+  listed = Set.of(descriptions).keys()
+  list = listed.map(words => "invoice 4410 ({written(words)})\n").join("")
+  form = each("# docs/inv 4410", "inv 4410 (#)", "#2027/inv 4410", "# inv 4410 draft", "inv 4401 #")
+
+  // There's a file for every item, and another supplier's documents with other numbers or kinds.
+  paths = List.filled_by(listed.size, at => "scan {at}/{form.replace("#", written(said))}.pdf")
+  outcomes = findings_for("{list}invoice 77 (acme)\nB/L 4410 (bolt)", paths).outcomes
+  is_said = listed.map(words => words.all(word => said.has(word)))
+  for at in 0..listed.size {
+    expect (outcomes[at].answer is not none) == (is_said[at] or not is_said.has(true))
+  }
+}
+
+test "a description may be misspelled, but isn't taken for one that's like it" {
+  (own, other, typed) = each(
+    ("Bolt", "Bolton", "Bolt"),
+    ("Bolton", "Bolt", "Bolton"),
+    ("Schmidt", "Schmitt", "Schmidt"),
+    ("Hamburg", "Oslo", "Hambrug"),
+  )
+  paths: List<Text> = ["inv 10 {typed}", "inv 10 {typed} signed"]
+  expect answers("inv 10 ({other}), 10 ({own})", paths).starts_with("-, inv 10")
+}
+
+test "the suppliers of an unknown kind are kept apart too, but two unknown kinds are as they were" {
+  paths: List<Text> = ["Bolt/permit 55", "Bolt/permit 55 signed"]
+  expect answers("permit 55 (Acme)\npermit 55 (Bolt)", paths).starts_with("-, Bolt/")
+  expect answers("licence 55\npermit 55", paths).contains("?, Bolt/")
+}
+
+test "a document without a description takes no path from one that has it" {
+  expect confirmed_count("2 PLs 4410\nPL 4410 (corrected)", ["a/PL 4410", "b/PL 4410"]) == 2
+}
