@@ -2,8 +2,6 @@
 
 ## Open questions
 These can make a shipment all clear while a document is missing:
-- **Should a second copy of Bolt's invoice 10 confirm "invoice 10 (Acme)"?** For now it does, since a
-  kind and a number are enough, and descriptions only settle a tie.
 - **Should a file be doubtful if its linked names disagree?** For now it's confirmed under the best
   one, even if another has a different number, says "draft", or is a partial download.
 - **Should a name's other words make it doubtful?** For now INV4410_PL confirms invoice 4410.
@@ -105,6 +103,8 @@ These at worst ask for too much, or get a remark:
 - A packing declaration or a picking list is a kind of its own, and never answers a packing list.
 - So "invoice 4410 proforma" and "Proforma/invoice 4410" are doubtful for the invoice. "Invoice 4410
   PI 77" isn't, since each kind has its own number.
+- Where listed documents share a kind and a number, a path that has all of one's description, and
+  not all of the other's, never answers the other. Unknown kinds count as one if they share a word.
 - A doubtful match isn't requested.
 - An item without a number takes any file of its kind. That's doubtful if the path lacks a word that
   describes the item, such as Hamburg.

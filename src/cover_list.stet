@@ -13,6 +13,8 @@ pub data Expected {
   words: List<Text>,  // those words, or any that describe a known kind further
   reference: Reference?,
   ordinal: Int? = none,  // which one it is of several that are alike
+  // The differing descriptions of the other documents with its kind and number.
+  rivals: List<List<Text>> = [],
 }
 
 // Something that the clerk should know about how a line was read.
@@ -82,6 +84,7 @@ pub fn parse(text: Str, known: Vocabulary) -> CoverList {
   all = entries.split(text, known)
   var list = expand(all, settled_clauses(all))
   list.remove_repeats()
+  list.expected = with_rivals(list.expected)
   list
 }
 
@@ -337,6 +340,28 @@ fn first_mentions(mentions: [Expected]) -> List<Size> {
 type Id = (Kind?, Text, Int)
 
 fn Expected.id(self) -> Id? { (@kind, (try @reference).key, @ordinal else 1) }
+
+fn with_rivals(documents: [Expected]) -> List<Expected> {
+  var descriptions = Map<(Kind?, Text), List<List<Text>>>()
+  for each in documents {
+    if each.reference is some(number) and not each.words.is_empty() {
+      descriptions.get_or_insert((each.kind, number.key), []).push_unique(each.words)
+    }
+  }
+
+  documents.map(each => {
+    number = each.reference else return each
+    all = descriptions.get((each.kind, number.key)) else return each
+
+    // An unknown kind is among the words, so two documents of one such kind have a word in common.
+    Expected {
+      ..each,
+      rivals: all.filter(words => {
+        words != each.words and (each.kind is not none or words.any(word => each.words.has(word)))
+      }),
+    }
+  })
+}
 
 fn CoverList.remark(edit self, line: Int, text: Str, is_serious: Bool = false) {
   @remarks.push(Remark { line, text, is_serious })

@@ -44,6 +44,7 @@ spec fn is_plain_reading(reading: Reading, label: Label, item: Expected) -> Bool
     and reading.kind == item.kind
     and label.warnings.all(word => item.words.has(word))
     and label.original is none
+    and not is_a_rivals(item, label)
 }
 
 // Returns none if the offer can't be that document.
@@ -150,6 +151,7 @@ fn judge(item: Expected, reading: Reading, label: Label) -> Fit? {
 
   of_kind = try kind_doubts(item, reading, label)
   of_number = try number_doubts(item.reference, reading.reference)
+  if is_a_rivals(item, label) { return none }
   var doubts = of_number + of_kind + reading.doubts + word_doubts(item, label)
   if label.original is some(path) { doubts.push(:maybe_copy(path)) }
   Fit {
@@ -158,6 +160,21 @@ fn judge(item: Expected, reading: Reading, label: Label) -> Fit? {
     doubts,
     shared_words: shared_words(item, reading, label),
   }
+}
+
+// Whether the path is that of another listed document with the item's kind and number.
+fn is_a_rivals(item: Expected, label: Label) -> Bool {
+  item.rivals.any(rival => {
+    has_description(label, rival, item.words) and not has_description(label, item.words, rival)
+  })
+}
+
+// A word of the `other` description is never a slip of this one's, as Bolt might be of Bolton.
+fn has_description(label: Label, words: [Text], other: [Text]) -> Bool {
+  words.all(word => {
+    label.all_words.has(word)
+      or label.words.any(typed => is_same_word(word, typed) and not other.has(typed))
+  })
 }
 
 fn number_doubts(wanted: Reference?, found: Reference?) -> List<Doubt>? {

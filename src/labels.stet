@@ -46,6 +46,7 @@ pub data Label {
   offers: List<Offer>,
   words: List<Text>,        // those of the file's own name that are neither kinds nor fillers
   folder_words: Set<Text>,  // the same for the folders above it, and the keys of their numbers
+  all_words: Set<Text>,     // both of those, and any other in the path, as the Bolt in Bolt2027
   warnings: List<Text>,     // any words in the path that warn against the file, such as "draft"
   original: Text? = none,   // the path of the file that it may be a copy of
 }
@@ -81,8 +82,9 @@ pub fn LabelReader.label(self, path: Str) -> Label {
   words = words_in(name)
   names_kind = name.any(piece => piece is :kind(_) | :mention(_))
   offers = offers_in(name, folders).map(offer => folders.fill_in(offer, names_kind, words))
+  all_words = folders.words.union(Set.of(words + tokens.split(path).map(run => run.text)))
 
-  Label { offers, words, folder_words: folders.words, warnings }
+  Label { offers, words, folder_words: folders.words, all_words, warnings }
 }
 
 // One may be run together with digits, as in "draft2", unless the list has that number.
