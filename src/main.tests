@@ -591,3 +591,34 @@ test "one supplier's invoice doesn't pass for another's" with scenarios {
       == CommandResult { exit_code: 1, stdout: "invoice 10 (Acme)\n" }
   })
 }
+
+test "an invoice's packing list doesn't pass for the invoice" with scenarios {
+  list = "invoices 4410, 5520 and 6630\npacking lists 5520 and 6630\n"
+  paths: List<Text> = [
+    "INV4410_PL.pdf",
+    "INV5520_PL.pdf",
+    "INV6630.pdf",
+    "Invoice 6630 - packing list.pdf",
+  ]
+  with_shipment(list, paths, () => {
+    report = """
+      5 expected: 1 confirmed, 3 doubtful, 1 to request
+
+      Confirmed
+        invoice 6630  INV6630.pdf
+
+      Doubtful
+        invoice 4410       INV4410_PL.pdf
+                           - the file may be another kind of document
+        packing list 5520  INV5520_PL.pdf
+                           - the file may be another kind of document
+        packing list 6630  Invoice 6630 - packing list.pdf
+                           - the file may be another kind of document
+
+      To request
+        invoice 5520
+
+      """
+    expect run_command("list box") == CommandResult { exit_code: 1, stdout: report }
+  })
+}
