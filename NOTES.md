@@ -4,7 +4,6 @@
 These can make a shipment all clear while a document is missing:
 - **Should a file be doubtful if its linked names disagree?** For now it's confirmed under the best
   one, even if another has a different number, says "draft", or is a partial download.
-- **Should a name's other words make it doubtful?** For now INV4410_PL confirms invoice 4410.
 - **Should "invoice 4410. Test report" expect two documents?** For now it's one, with a description.
   Only a comma, "and" or the like, or a new line, sets an unknown kind apart.
 - **Should "invoice 4410 KG" keep its number?** For now that's a weight, so any invoice confirms it.
@@ -103,6 +102,8 @@ These at worst ask for too much, or get a remark:
 - A packing declaration or a picking list is a kind of its own, and never answers a packing list.
 - So "invoice 4410 proforma" and "Proforma/invoice 4410" are doubtful for the invoice. "Invoice 4410
   PI 77" isn't, since each kind has its own number.
+- INV4410_PL is doubtful for either kind, and answers one item at most. If several kinds need it for
+  that number, the last in the name gets it. The number may also come first, as in 4410_CI_PL.
 - Where listed documents share a kind and a number, a path that has all of one's description, and
   not all of the other's, never answers the other. Unknown kinds count as one if they share a word.
 - A doubtful match isn't requested.

@@ -12,6 +12,7 @@ pub type Fit {
   pub readonly found: Reference?,   // the number in the file's path
   pub readonly doubts: List<Doubt>,
   shared_words: Size,
+  kinds_after: Size,
 }
   // A match is only confirmed if the file has exactly the number that the list gives.
   claim if @doubts.is_empty() and @wanted is some(number) {
@@ -159,6 +160,7 @@ fn judge(item: Expected, reading: Reading, label: Label) -> Fit? {
     found: reading.reference,
     doubts,
     shared_words: shared_words(item, reading, label),
+    kinds_after: reading.kinds_after,
   }
 }
 
@@ -249,11 +251,12 @@ fn shared_words(item: Expected, reading: Reading, label: Label) -> Size {
 
 // Says how good a match is beside others. One with the exact number outweighs two without, and if
 // it's confirmed, it outweighs a doubtful one with that number as well as one without. Each doubt
-// outweighs all the small signs.
+// outweighs all the small signs, and so does each later kind in the name.
 pub fn Fit.score(self) -> Score {
   has_exact_number = @wanted is some(number) and @found?.key == number.key
   base = if not has_exact_number { 1000 } else if @is_confirmed() { 5000 } else { 3000 }
-  base - min(@doubts.sum(doubt => Int(penalty(doubt))), 900) + min(@shared_words, 9)
+  outranked = if @is_confirmed() { 0 } else { 10 * @kinds_after }
+  base - min(@doubts.sum(doubt => Int(penalty(doubt))) + outranked, 900) + min(@shared_words, 9)
 }
 
 fn penalty(doubt: Doubt) -> u8 {

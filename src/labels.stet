@@ -8,7 +8,12 @@ import ./tokens
 import ./vocabulary { Kind, Vocabulary }
 
 // One way to take a name.
-pub data Reading { kind: Kind?, reference: Reference?, doubts: List<Doubt> = [] }
+pub data Reading {
+  kind: Kind?,
+  reference: Reference?,
+  doubts: List<Doubt> = [],
+  kinds_after: Size = 0,  // how many kinds are later in the name, and so likelier
+}
 
 // One document in a file, which can answer one item. Its likeliest reading is first.
 pub data Offer {
@@ -295,9 +300,36 @@ fn offers_of(section: Section, folders: Folders) -> List<Offer> {
     none => List.filled(section.count, none)
   }
 
-  var offers = numbers.map(reference => Offer { readings: [Reading { kind, reference, doubts }] })
+  var offers = if section.later_kinds.is_empty() {
+    numbers.map(reference => Offer { readings: [Reading { kind, reference, doubts }] })
+  } else {
+    [offer_of_any_kind(section, numbers, doubts)]
+  }
+
   offers[0].readings.append(side_readings(section, numbers[0]))
   offers
+}
+
+// INV4410_PL is one document, which may be of either kind. So is INV4410-4412_PL, with any one of
+// its numbers. The `doubts` are those about its first kind.
+fn offer_of_any_kind(section: Section, numbers: [Reference?], doubts: [Doubt]) -> Offer {
+  var readings = List<Reading>(), own = copy doubts
+  own.push_unique(:side_kind)
+  count = section.later_kinds.size
+  for reference in numbers {
+    readings.push(Reading {
+      kind: section.meaning?.kind,
+      reference,
+      doubts: own,
+      kinds_after: count,
+    })
+
+    for at, kind in section.later_kinds {
+      readings.push(Reading { kind, reference, doubts: [:side_kind], kinds_after: count - at - 1 })
+    }
+  }
+
+  Offer { readings }
 }
 
 // The other things that a name mentions may be what the file really is, but only one of them.
@@ -325,7 +357,7 @@ fn side_readings(section: Section, main_number: Reference?) -> List<Reading> {
   }
 
   for side_kind in section.side_kinds {
-    if not section.has_number_of(side_kind) {
+    if not section.has_number_of(side_kind) and not section.later_kinds.has(side_kind) {
       readings.push(Reading { kind: side_kind, reference: main_number, doubts: [:side_kind] })
     }
   }

@@ -14,6 +14,8 @@ pub data Run {
 pub data Section {
   meaning: Meaning? = none,
   side_kinds: List<Kind> = [],  // such as the PO in "invoice 4410 PO 7788"
+  // Those that follow a number, with none of their own and no joining word, as in INV4410_PL.
+  later_kinds: List<Kind> = [],
   runs: List<Run> = [],
   count: Int = 1,
   // Whether the name clearly sets it apart from the section before.
@@ -34,6 +36,7 @@ pub fn split(name: [Piece]) -> List<Section> {
           sections.push(replace(edit section, Section { meaning, is_sure }))
         } else if meaning.kind != section.meaning?.kind {
           section.side_kinds.push(meaning.kind)
+          if section.runs_on(before) { section.later_kinds.push_unique(meaning.kind) }
         }
 
         if before.last() is some(:count(count))
@@ -72,6 +75,7 @@ pub fn split(name: [Piece]) -> List<Section> {
     }
 
     each.runs.retain(run => not run.references.is_empty())
+    each.later_kinds = each.later_kinds.filter(kind => not each.has_number_of(kind))
   }
 
   sections
@@ -96,6 +100,12 @@ fn Section.break_before(self, next: Meaning, before: [Piece]) -> Bool? {
       false
     else => none
   }
+}
+
+// Whether the section has a number, and nothing joins what comes next to it.
+fn Section.runs_on(self, before: [Piece]) -> Bool {
+  last = before.last_where(piece => piece is :joiner | :comma or not numbers_in(piece).is_empty())
+  not @runs.is_empty() and last is not some(:joiner | :comma)
 }
 
 pub fn Section.is_narrowed_by(self, sort: Kind) -> Bool {
