@@ -622,3 +622,23 @@ test "an invoice's packing list doesn't pass for the invoice" with scenarios {
     expect run_command("list box") == CommandResult { exit_code: 1, stdout: report }
   })
 }
+
+test "words after a full stop may be another document" with scenarios {
+  list = "Invoice 4410. Test report.\nInv. No. 4411. Signed packing list.\n"
+  paths: List<Text> = ["inv 4410.pdf", "inv 4411.pdf", "PL.pdf"]
+  with_shipment(list, paths, () => {
+    report = """
+      3 expected: 3 confirmed, 0 doubtful, 0 to request
+
+      Confirmed
+        invoice 4410 (Test report)  inv 4410.pdf
+        invoice 4411                inv 4411.pdf
+        packing list                PL.pdf
+
+      About the list
+        line 1: CHECK: "Test report" may be another document
+
+      """
+    expect run_command("list box") == CommandResult { exit_code: 1, stdout: report }
+  })
+}
