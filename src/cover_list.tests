@@ -646,3 +646,45 @@ test "an order that's cited without brackets doesn't take the next invoice eithe
   expect titles(each("inv 4410, PL 7701, 4411", "inv 4410 - PLs 7701, 4411"))
     == "invoice 4410; packing list 7701; packing list 4411"
 }
+
+test "a description after a full stop gets a CHECK, and is read as it is without the stop" {
+  document = each(
+    "Invoice 4410",
+    "Inv. No. 4410",
+    "4410 invoice",
+    "B/L 77, invoices 4410 to 4412",
+    "invoices 4410 to 4412 except 4411",
+    "invoice 4410 (Acme)",
+    "invoice 4410 dated 8 Jan",
+    "invoice 4410 ETA 14 Feb",
+    "invoices 4410, 4411, each with PL",
+    "Invoices:\n4410",
+    "permit 55",
+  )
+  rest = each("Test report", "The signed Test report.", "(Test report)", "3 originals Test report")
+  (stopped, plain) = ("{document}. {rest}", "{document} - {rest}")
+  expect titles(stopped) == titles(plain) and not remarks(plain).contains("!")
+  expect remarks(stopped).split_text("; ").filter(remark => remark.contains("!"))
+    == [`1! "Test report" may be another document`]
+}
+
+test "each sentence that describes a document gets its own CHECK" {
+  expect remarks("Invoice 4410. Test report. Photos, B/L 77 Oslo")
+    == `1! "Test report" may be another document; 1! "Photos" may be another document`
+}
+
+test "other full stops get no CHECK" {
+  text = each(
+    "Inv. No. 4410 Acme.",
+    "Acme Ltd. invoice 4410 Oslo",
+    "Invoice 4410. Signed packing list Oslo",
+    "Invoice 4410. Originals enclosed.",
+    "Invoices 4410. 4411 Acme",
+    "Invoice 4410. Two permits",
+    "Packing list. Oslo",
+    "Invoice 4410 excl. VAT",
+    "Invoice 4410 Acme Co. Ltd",
+    "Invoice 4410 (St. Louis)",
+  )
+  expect not remarks(text).contains("!")
+}
