@@ -4,8 +4,6 @@
 These can make a shipment all clear while a document is missing:
 - **Should a file be doubtful if its linked names disagree?** For now it's confirmed under the best
   one, even if another has a different number, says "draft", or is a partial download.
-- **Should "invoice 4410. Test report" expect two documents?** For now it's one, with a description.
-  Only a comma, "and" or the like, or a new line, sets an unknown kind apart.
 - **Should "invoice 4410 KG" keep its number?** For now that's a weight, so any invoice confirms it.
 - **Should "Invoice 4410/1.pdf" confirm a listed invoice 1?** For now it does.
 - **Is "insurance 2026-2027" or "PL containers 1 to 3" one document?** For now each is a range.
@@ -70,6 +68,8 @@ These at worst ask for too much, or get a remark:
   counts once toward its line's count. Only differing descriptions make two: "invoice 10", "invoice
   10 (Acme)" and "invoice 10 (Bolt)" are "invoice 10", which is Acme's, and "invoice 10 (Bolt)".
 - A later mention that says draft, cancelled or the like doesn't confirm a file that says so.
+- "Invoice 4410. Test report" is one document with a description, and gets a CHECK for each such
+  sentence. So does "each with packing list. Test report".
 - Words that name no known kind are expected as a document in those words, with a remark.
   Greetings, headings and signatures are skipped, with a remark.
 - A document is expected whatever is said of it, even "to follow" or "not required".

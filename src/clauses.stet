@@ -33,6 +33,7 @@ pub type Oddity =
   | unused_exception(Reference)
   | bad_range(Reference, Reference)
   | maybe_range(Reference)
+  | maybe_document(List<Token>)  // the description in "invoice 4410. Test report"
 
 fn Clause.is_blank(self) -> Bool {
   @meaning is none and @count is none and @words.is_empty() and @numbers.is_empty()
@@ -57,12 +58,21 @@ type Splitter {
   coming_each: Each? = none,
   // Where the clause belongs among the others, if it was taken up again.
   place: Size? = none,
+  // The words since a full stop that came after the clause's number.
+  sentence: List<Token>? = none,
 }
 
 pub fn split(line: [Piece]) -> List<Clause> {
-  var splitter = Splitter {}
-  for index, piece in line {
-    splitter.add(piece, line[index + 1..])
+  var splitter = Splitter {}, done = 0
+  without_stops = line.filter(piece => piece is not :full_stop)
+  for piece in line {
+    if piece is :full_stop {
+      splitter.start_sentence()
+      continue
+    }
+
+    done += 1
+    splitter.add(piece, without_stops[done..])
     splitter.previous = piece
     if piece is not :joiner { splitter.is_after_comma = piece is :comma }
   }
@@ -96,7 +106,23 @@ fn Clause.is_bare(self) -> Bool { @numbers.is_empty() and @each is none }
 
 fn Clause.is_joined(self) -> Bool { @is_after_and and not @is_after_comma }
 
+fn Splitter.start_sentence(edit self) {
+  @end_sentence()
+  is_named = @clause.meaning is not none or not @clause.words.is_empty()
+
+  // A document that goes with each of several others will get their numbers.
+  is_numbered = not @clause.numbers.is_empty() or @clause.each is not none
+  if is_named and is_numbered { @sentence = [] }
+}
+
+fn Splitter.end_sentence(edit self) {
+  if @sentence.take() is some(words) and not words.is_empty() {
+    @clause.oddities.push(:maybe_document(words))
+  }
+}
+
 fn Splitter.start_clause(edit self) {
+  @end_sentence()
   next = Clause { is_after_and: @previous is some(:joiner), is_after_comma: @is_after_comma }
   finished = replace(edit @clause, next)
   place = @place.take() else @clauses.size
@@ -151,7 +177,7 @@ fn Splitter.add(edit self, piece: Piece, rest: [Piece]) {
     :each => @add_each(rest)
     :unclear_each => @coming_each = :unclear
     :comma => @coming_each = none
-    :joiner => {}
+    :joiner | :full_stop => {}
   }
 }
 
@@ -204,6 +230,7 @@ fn Splitter.add_kind(edit self, meaning: Meaning) {
 fn Splitter.add_word(edit self, word: Token) {
   if @follows_joiner() { @start_clause() }
   @clause.each = @coming_each.take() else @clause.each
+  if edit @sentence is some(words) { words.push(word) }
   if @clause.numbers.size > @early_numbers and @clause.meaning is not none {
     @clause.numbers[@clause.numbers.size - 1].words.push(word)
     return
@@ -246,6 +273,7 @@ fn Splitter.add_numbers(edit self, numbers: [Reference]) {
   } else if @accepts(numbers[0]) {
     @clause.numbers.append(numbers.map(reference => Numbered { reference }))
     @mode = :listing
+    @end_sentence()
   } else if @mode is :listing or @follows_joiner() or @may_end_range(numbers[0]) {
     @clause.oddities.push(:unused_number(numbers[0]))
   }

@@ -470,6 +470,8 @@ fn remark_on(oddity: Oddity, line: Int) -> Remark {
     :bad_range(first, last) =>
       "{first.typed} to {last.typed} isn't a likely range, so only those two are expected"
     :maybe_range(number) => "{number.typed} is taken as one number, and not as a range"
+    :maybe_document(words) =>
+      "\"{words.map(word => word.typed).join(" ")}\" may be another document"
   }
 
   Remark { line, text, is_serious: oddity is not :maybe_range(_) }

@@ -658,7 +658,7 @@ test "a description after a full stop gets a CHECK, and is read as it is without
     "invoice 4410 dated 8 Jan",
     "invoice 4410 ETA 14 Feb",
     "invoices 4410, 4411, each with PL",
-    "Invoices:\n4410",
+    "Invoice:\n4410",
     "permit 55",
   )
   rest = each("Test report", "The signed Test report.", "(Test report)", "3 originals Test report")

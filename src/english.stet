@@ -31,6 +31,9 @@ pub const exceptions = set_of("except excluding excl without")
 // These exceptions may instead say what a document lacks.
 pub const lacks = set_of("excluding excl without")
 
+// The full stop in "Acme Co. Ltd" ends no sentence.
+pub const company_forms = set_of("ltd inc llc kg")
+
 pub const range_words = set_of("to through thru till until")
 
 // Whether the words make a range of the numbers around them, as "up to and including" does.

@@ -90,7 +90,7 @@ fn is_heading(line: Str) -> Bool { line.trim().ends_with(":") }
 // A line such as "ETA 14 Feb" or "4500 kg" doesn't end the numbers of the line above it.
 fn is_only_figures(entry: Entry) -> Bool {
   entry.is_about_documents
-    and entry.pieces.all(piece => piece is :comma)
+    and entry.pieces.all(piece => piece is :comma | :full_stop)
     and entry.text.bytes.any(byte => byte.is_digit())
 }
 

@@ -23,6 +23,7 @@ pub type Piece =
   | each  // before the joiner in "each with", or the relation in "for each" and "per"
   | unclear_each  // in "3 containers, each with", or another wording that doesn't settle the number
   | resumed(Kind)  // on the list, the invoices after the brackets in "invoices 10 (PO 77), 11"
+  | full_stop  // on the list, one that may end a sentence
 
 // A file's name is read in the light of the list, whose numbers' keys are `listed`. That's how
 // 2027_0041 is known to be one number.
@@ -40,13 +41,17 @@ pub fn read_pieces(text: Str, known: Vocabulary, source: Source) -> List<Piece> 
   var reader = Reader(tokens.split(text), known, source), at = 0
   words = reader.without_details()
   if words.size < reader.words.size { reader = Reader(words, known, source) }
-  while at < reader.words.size { at = reader.read_piece(at) }
-
-  // If the line ends by closing brackets, the one below may go on with the numbers before them.
-  if text.bytes.last_where(byte => byte is '(' | '[' | ')' | ']') is some(')' | ']') {
-    reader.resume()
+  var stops = List<Size>()
+  while at < reader.words.size {
+    if source is :list and reader.follows_full_stop(at) { stops.push(reader.pieces.size) }
+    at = reader.read_piece(at)
   }
 
+  // If the line ends by closing brackets, the one below may go on with the numbers before them.
+  if last_bracket(text) is some(')' | ']') { reader.resume() }
+
+  // They go in last, since they change the meaning of no other piece.
+  for stop in reverse stops { reader.pieces.insert(stop, :full_stop) }
   take reader.pieces
 }
 
@@ -99,6 +104,20 @@ fn Reader.read_piece(edit self, at: Int) -> Int {
   if @word_piece_at(at) is some(piece) { @pieces.push(piece) }
   if is_counter { at + 2 } else { at + 1 }
 }
+
+// Those in "No. 4410", "excl. VAT", "Co. Ltd" and "4410 (St. Louis)" don't count.
+fn Reader.follows_full_stop(self, at: Int) -> Bool {
+  (before, some(_)) = @words[at].gap.cut_text(". ") else return false
+  is_number_sign = @is_word_in(at - 1, english.number_signs) and @reference_end(at) is not none
+  if @pieces.is_empty() or is_number_sign { return false }
+  if @pieces.last() is not some(:word(_)) { return true }
+  if @is_text(at - 1, "excl") or @is_word_in(at, english.company_forms) { return false }
+  start = (@words[..at].find_last_where(word => word.is_number) else return true) + 1
+  gaps = @words[start..at].map(word => word.gap).join("") + before
+  last_bracket(gaps) is not some('(' | '[')
+}
+
+fn last_bracket(text: Str) -> u8? { text.bytes.last_where(byte => byte is '(' | '[' | ')' | ']') }
 
 fn Reader.follow_brackets(edit self, at: Int) {
   // Empty ones stand for a detail that was taken out.

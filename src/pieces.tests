@@ -11,6 +11,7 @@ fn shown(piece: Piece) -> Text {
     :resumed(kind) => "back to <{kind}>"
     :joiner => "&"
     :comma => ","
+    :full_stop => "."
     :exception => "except"
     :each | :unclear_each => "each"
   }

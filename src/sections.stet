@@ -62,6 +62,7 @@ pub fn split(name: [Piece]) -> List<Section> {
         | :comma
         | :exception
         | :resumed(_)
+        | :full_stop
         | :each
         | :unclear_each => {}
     }
