@@ -642,3 +642,12 @@ test "words after a full stop may be another document" with scenarios {
     expect run_command("list box") == CommandResult { exit_code: 1, stdout: report }
   })
 }
+
+test "numbers that start with a year aren't ranges" with scenarios {
+  list = "invoices 2027-041 and 2027-042\ndelivery notes 5510-11, 5520-21\n"
+  paths: List<Text> = ["inv 2027-041.pdf", "DN 5510.pdf", "DN 5511.pdf", "DN 5520.pdf"]
+  with_shipment(list, paths, () => {
+    expect run_command("--requests list box")
+      == CommandResult { exit_code: 1, stdout: "invoice 2027-042\ndelivery note 5521\n" }
+  })
+}
