@@ -688,3 +688,35 @@ test "other full stops get no CHECK" {
   )
   expect not remarks(text).contains("!")
 }
+
+type Serial = Int where 1 <= it <= 130
+type Serials = List<Serial> where 2 <= it.size <= 4
+
+test "numbers in a run that share what's before the hyphen are each one number" (drawn: Serials) {
+  serials = Set.of(drawn).keys()
+  if serials.size < 2 { return }
+  (start, width) = each(("2027", 2), ("2027", 3), ("27", 2), ("EXP-2027", 3), ("100", 3))
+  numbers = serials.map(serial => "{start}-{serial.zero_pad(width)}")
+  text = each("Invoices ", "inv ", "Invoices:\n") + numbers.join(each(", ", " and ", "\n"))
+  expect titles(text) == numbers.map(number => "invoice {number}").join("; ")
+  expect remarks(text) == ""
+}
+
+test "such a run may have descriptions, orders, a range and exceptions" {
+  text = each(
+    "2 invoices 2027-041 for PO 77, 2027-042 for PO 78",
+    "invoices 2027-041 to 2027-043 except 2027-043",
+    "invoices 2027-041 2027-042",
+  )
+  expect titles(text) == "invoice 2027-041; invoice 2027-042" and remarks(text) == ""
+  expect titles("invoices 2027-041 (Acme), 2027-042 to 2027-043")
+    == "invoice 2027-041 (Acme); invoice 2027-042; invoice 2027-043"
+}
+
+test "a range stays one if only something outside its run starts as it does" {
+  other = each(" and PLs 10-13", "\ninvoices 10-12", " dated 10-01", " for POs 10-13", ", 10-12")
+  expect titles("invoices 10-12{other}").starts_with("invoice 10; invoice 11; invoice 12")
+  expect titles("invoices 4410-4413 except 4410-4411") == "invoice 4412; invoice 4413"
+  expect titles("invoices 2027-41, 2027-42 and DNs 2027-28")
+    .ends_with("; delivery note 2027; delivery note 2028")
+}
