@@ -14,7 +14,6 @@ These at worst ask for too much, or get a remark:
 - **Should "two packing lists per invoice" expect two for each invoice?** For now it expects two in
   all, with a CHECK.
 - **Should "as per PO 7788" on a line of its own expect the order?** For now it does.
-- **Should "invoices 2027-41, 2027-42" be two numbers?** For now each is a range from 2027.
 - **Should "4410, 24 500 kg" be one number and a weight?** For now it also expects 4424.
 
 ## Rules that must always hold
@@ -37,6 +36,8 @@ These at worst ask for too much, or get a remark:
   count.
 - "4410-4416" is a range after a plural, or if it has at most 100 numbers of three digits or more.
   Otherwise it's one number, as 2027-0041 is. "4410 to 16", "4410, 11-14" and "except 4413" work too.
+- Hyphenated numbers in one run that share the part before the hyphen are each one number, with no
+  remark. What follows "except" is read as the run is, so "4410-4416 except 4410-4411" has two ranges.
 - An arrow or "--" is read as a spaced dash, and "up to and including" as "to". A range may wrap onto
   the next line. One that's interrupted, as in "4410 (Acme) to 4416", gets a CHECK.
 - "Without prices" and "excl. VAT" describe a document, on the list and in a name.

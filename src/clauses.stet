@@ -20,6 +20,7 @@ pub data Clause {
   is_after_comma: Bool = false,  // which may have an "and" after it
   each: Each? = none,
   oddities: List<Oddity> = [],
+  positions: List<Size> = [],  // those of its pieces in the line
 }
 
 // The documents that a clause asks for one of its own to go with.
@@ -62,10 +63,42 @@ type Splitter {
   sentence: List<Token>? = none,
 }
 
+// "Invoices 2027-041 and 2027-042" has no ranges, since its numbers start alike. Which numbers go
+// together shows when the line is divided as if it had none.
 pub fn split(line: [Piece]) -> List<Clause> {
+  wholes = line.map(piece => as_one_number(piece))
+  var settled = copy line
+  for clause in divide(wholes) {
+    stems = shared_stems(clause.numbers)
+    for at in clause.positions {
+      if wholes[at] is :number(number) and number.stem() is some(stem) and stems.has(stem) {
+        settled[at] = wholes[at]
+      }
+    }
+  }
+
+  divide(settled)
+}
+
+fn as_one_number(piece: Piece) -> Piece {
+  (:range(range) | :maybe_range(_, range)) = piece else return piece
+  :number(range.whole else return piece)
+}
+
+fn shared_stems(numbers: [Numbered]) -> Set<Text> {
+  var first_keys = Map<Text, Text>(), shared_ones = Set<Text>()
+  for number in numbers {
+    (key, some(stem)) = (number.reference.key, number.reference.stem()) else continue
+    if first_keys.get_or_insert(stem, key) != key { shared_ones.add(stem) }
+  }
+
+  shared_ones
+}
+
+fn divide(line: [Piece]) -> List<Clause> {
   var splitter = Splitter {}, done = 0
   without_stops = line.filter(piece => piece is not :full_stop)
-  for piece in line {
+  for at, piece in line {
     if piece is :full_stop {
       splitter.start_sentence()
       continue
@@ -73,6 +106,7 @@ pub fn split(line: [Piece]) -> List<Clause> {
 
     done += 1
     splitter.add(piece, without_stops[done..])
+    splitter.clause.positions.push(at)
     splitter.previous = piece
     if piece is not :joiner { splitter.is_after_comma = piece is :comma }
   }

@@ -697,7 +697,7 @@ test "numbers in a run that share what's before the hyphen are each one number" 
   if serials.size < 2 { return }
   (start, width) = each(("2027", 2), ("2027", 3), ("27", 2), ("EXP-2027", 3), ("100", 3))
   numbers = serials.map(serial => "{start}-{serial.zero_pad(width)}")
-  text = each("Invoices ", "inv ", "Invoices:\n") + numbers.join(each(", ", " and ", "\n"))
+  text = each("Invoices ", "inv ", "Invoices:\n") + numbers.join(each(", ", " and ", "\n", "/"))
   expect titles(text) == numbers.map(number => "invoice {number}").join("; ")
   expect remarks(text) == ""
 }

@@ -110,7 +110,7 @@ fn Reader.as_several(self, start: Int, whole: Found) -> List<Piece>? {
   }
 
   cuts.push(whole.end)
-  parts = List.filled_by(cuts.size - 1, i => @joined(cuts[i], cuts[i + 1]))
+  parts = @parts_between(cuts)
 
   is_series = every i in 1..parts.size { references.is_close_after(parts[i - 1], parts[i]) }
   is_dashed_pair = parts.size == 2 and @words[cuts[1]].gap == "-"
@@ -118,16 +118,31 @@ fn Reader.as_several(self, start: Int, whole: Found) -> List<Piece>? {
     return parts.map(part => Piece.number(part))
   }
 
+  // 2027-041/2027-042 is two numbers that start alike.
+  slashed =
+    @parts_between(cuts.filter(cut => cut == start or cut == whole.end or @words[cut].gap == "/"))
+  if slashed.size > 1
+      and slashed[0].stem() is some(stem)
+      and slashed.all(part => part.stem() == stem) {
+    return slashed.flat_map(part => [Piece.comma, :number(part)])[1..]
+  }
+
   // The ends of 2027/0041-2027/0045 have several parts each.
   for cut in cuts[1..cuts.size - 1] {
     if @words[cut].gap != "-" { continue }
     first = @completed(@joined(start, cut), whole.end)
-    range = Range.between(first, @joined(cut, whole.end)) else continue
+    last = @joined(cut, whole.end)
+    var range = Range.between(first, last) else continue
+    if last.stem() is none { range.whole = whole.reference }
     if range.is_close() or @follows_plural() { return [:range(range)] }
     if range.size <= 100 { return [:maybe_range(whole.reference, range)] }
   }
 
   none
+}
+
+fn Reader.parts_between(self, cuts: [Int]) -> List<Reference> {
+  List.filled_by(cuts.size - 1, i => @joined(cuts[i], cuts[i + 1]))
 }
 
 // A listed number is looked for across at most this many spaces and underscores.

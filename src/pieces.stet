@@ -227,9 +227,10 @@ fn Reader.is_mention(self, at: Int, end: Int) -> Bool {
 
   match @pieces[..] {
     // Something has to do the referring, which "re invoice 4410" lacks.
-    [.., :kind(_) | :word(_) | :number(_) | :range(_), :relation(_)] => true
-    [.., :kind(_) | :word(_) | :number(_) | :range(_), :each, :relation(_)] => true
-    [.., :number(_) | :range(_), :comma, :relation(_)] => @follows_as_per(at)
+    [.., :kind(_) | :word(_) | :number(_) | :range(_) | :maybe_range(_, _), :relation(_)] => true
+    [.., :kind(_) | :word(_) | :number(_) | :range(_) | :maybe_range(_, _), :each, :relation(_)] =>
+      true
+    [.., :number(_) | :range(_) | :maybe_range(_, _), :comma, :relation(_)] => @follows_as_per(at)
     [.., :each, :relation(_), :mention(_), :relation(_)] => @follows_as_per(at)
     [.., :exception] => true
     // In "packing list INV-4410", the second kind is only the start of the number.

@@ -65,6 +65,12 @@ pub fn Reference.is_like_date(self) -> Bool {
   }
 }
 
+// What comes before its last hyphen, such as the year in 2027-041.
+pub fn Reference.stem(self) -> Text? {
+  (before, some(_)) = @typed.cut_last('-') else return none
+  before.lower_ascii()
+}
+
 // Whether the two could come from one shipper's numbering, as 20261299 and 20270101 could.
 pub fn have_one_form(a: Str, b: Str) -> Bool {
   a.first_bytes(2) == b.first_bytes(2)
@@ -108,6 +114,8 @@ pub type Range {
   pub readonly size: Int where 2 <= it <= max_range_size,
   // Whether the end gave only its last digits, as in "4410 to 16".
   pub readonly is_shortened: Bool,
+  // The one number that it may be instead, as 2027-041 may.
+  pub whole: Reference? = none,
 }
 
 // Returns none unless `last` comes after `first` in one series. It may leave out the series'
