@@ -246,6 +246,7 @@ fn CoverList.remove_repeats(edit self) {
   var mentions = replace(edit @expected, [])
   firsts = first_mentions(mentions)
   for at, first in firsts {
+    invariant are_alike(mentions, listed)
     invariant every done in 0..at {
       firsts[done] == done or @remarks.any(remark => remark.line == listed[done].line)
     }
@@ -342,24 +343,29 @@ type Id = (Kind?, Text, Int)
 fn Expected.id(self) -> Id? { (@kind, (try @reference).key, @ordinal else 1) }
 
 fn with_rivals(documents: [Expected]) -> List<Expected> {
-  var descriptions = Map<(Kind?, Text), List<List<Text>>>()
+  claim are_alike(result, documents)
+
+  var descriptions = Descriptions()
   for each in documents {
     if each.reference is some(number) and not each.words.is_empty() {
       descriptions.get_or_insert((each.kind, number.key), []).push_unique(each.words)
     }
   }
 
-  documents.map(each => {
-    number = each.reference else return each
-    all = descriptions.get((each.kind, number.key)) else return each
+  documents.map(each => Expected { ..each, rivals: rivals_of(each, descriptions) })
+}
 
-    // An unknown kind is among the words, so two documents of one such kind have a word in common.
-    Expected {
-      ..each,
-      rivals: all.filter(words => {
-        words != each.words and (each.kind is not none or words.any(word => each.words.has(word)))
-      }),
-    }
+// The descriptions that the list gives for each kind and number.
+type Descriptions = Map<(Kind?, Text), List<List<Text>>>
+
+fn rivals_of(document: Expected, descriptions: Descriptions) -> List<List<Text>> {
+  number = document.reference else return []
+  all = descriptions.get((document.kind, number.key)) else return []
+
+  // An unknown kind is among the words, so two documents of one such kind have a word in common.
+  all.filter(words => {
+    words != document.words
+      and (document.kind is not none or words.any(word => document.words.has(word)))
   })
 }
 
