@@ -64,6 +64,18 @@ spec fn speaks_of(list: CoverList, line: Int) -> Bool {
   list.expected.any(each => each.line == line) or list.remarks.any(remark => remark.line == line)
 }
 
+spec fn has_all_rivals(documents: [Expected]) -> Bool {
+  every a in documents {
+    every b in documents {
+      is_namesake = a.kind is not none
+        and a.kind == b.kind
+        and a.reference is not none
+        and a.reference?.key == b.reference?.key
+      if is_namesake and not b.words.is_empty() and a.words != b.words { a.rivals.has(b.words) }
+    }
+  }
+}
+
 pub fn parse(text: Str, known: Vocabulary) -> CoverList {
   spec typed = entries.split(text, known)
   spec read_as = settled_clauses(typed)
@@ -77,6 +89,9 @@ pub fn parse(text: Str, known: Vocabulary) -> CoverList {
   claim every line in read_as {
     every clause in line { has_numbers(result.expected, clause) }
   }
+
+  // Documents that share a known kind and a number have each other's descriptions as rivals.
+  claim has_all_rivals(result.expected)
 
   // No entry is dropped without a word.
   claim every entry in typed { speaks_of(result, entry.line) }
@@ -343,10 +358,16 @@ type Id = (Kind?, Text, Int)
 fn Expected.id(self) -> Id? { (@kind, (try @reference).key, @ordinal else 1) }
 
 fn with_rivals(documents: [Expected]) -> List<Expected> {
-  claim are_alike(result, documents)
+  claim are_alike(result, documents) and has_all_rivals(result)
 
   var descriptions = Descriptions()
-  for each in documents {
+  for at, each in documents {
+    invariant every done in documents[..at] {
+      if done.reference is some(number) and not done.words.is_empty() {
+        descriptions.get((done.kind, number.key)) is some(all) and all.has(done.words)
+      }
+    }
+
     if each.reference is some(number) and not each.words.is_empty() {
       descriptions.get_or_insert((each.kind, number.key), []).push_unique(each.words)
     }

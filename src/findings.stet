@@ -51,6 +51,11 @@ spec fn is_borne_out(outcome: Outcome, names: [Label]) -> Bool {
     )
 }
 
+spec fn is_unblemished(outcome: Outcome, names: [Label]) -> Bool {
+  place = outcome.answer?.place else return false
+  is_offered(place, names) and fit.has_nothing_against(names[place.file], outcome.item)
+}
+
 // Whether the likeliest number in the answering file's path isn't the item's.
 spec fn has_other_number(outcome: Outcome, names: [Label]) -> Bool {
   place = outcome.answer?.place else return false
@@ -133,6 +138,31 @@ pub fn compare(items: [Expected], files: [Received], known: Vocabulary) -> Findi
   claim every outcome in result.outcomes {
     if outcome.status() is :confirmed {
       is_borne_out(outcome, as_read) and not has_other_number(outcome, as_read)
+    }
+  }
+
+  // Nothing is confirmed by a path with a warning word that the item lacks, or by a possible copy.
+  claim every outcome in result.outcomes {
+    if outcome.status() is :confirmed { is_unblemished(outcome, as_read) }
+  }
+
+  // So a file and its copy never both confirm something.
+  claim every first in result.outcomes {
+    every second in result.outcomes {
+      if first.status() is :confirmed
+          and second.status() is :confirmed
+          and first.answer is some(x)
+          and second.answer is some(y)
+          and copies.repeats(x.file.path, y.file.path) {
+        is_one_file(x.file, y.file)
+      }
+    }
+  }
+
+  // A path that has the description of an item's rival, and lacks its own, never answers it.
+  claim every outcome in result.outcomes {
+    if outcome.answer is some(answer) {
+      not fit.is_clearly_a_rivals(outcome.item, as_read[answer.place.file])
     }
   }
 
@@ -268,7 +298,15 @@ fn match_up(items: [Expected], files: [Received], names: [Label], kept: [Size]) 
 
   // A confirmed item's own kind and number were read from the path of its file.
   claim every outcome in result {
-    if outcome.status() is :confirmed { is_borne_out(outcome, names) }
+    if outcome.status() is :confirmed {
+      is_borne_out(outcome, names) and is_unblemished(outcome, names)
+    }
+  }
+
+  claim every outcome in result {
+    if outcome.answer is some(answer) {
+      not fit.is_clearly_a_rivals(outcome.item, names[answer.place.file])
+    }
   }
 
   // A document that's named as a listed one never keeps another number from being requested.

@@ -43,9 +43,21 @@ spec fn is_plain_reading(reading: Reading, label: Label, item: Expected) -> Bool
   is_described
     and agrees(reading, item)
     and reading.kind == item.kind
-    and label.warnings.all(word => item.words.has(word))
-    and label.original is none
+    and has_nothing_against(label, item)
     and not is_a_rivals(item, label)
+}
+
+pub spec fn has_nothing_against(label: Label, item: Expected) -> Bool {
+  label.warnings.all(word => item.words.has(word)) and label.original is none
+}
+
+// Whether a path has every word of a rival's description, and nothing like one of the item's words.
+pub spec fn is_clearly_a_rivals(item: Expected, label: Label) -> Bool {
+  item.rivals.any(rival => rival.all(word => label.all_words.has(word)))
+    and item.words.any(
+      word => not label.all_words.has(word)
+        and label.words.all(typed => not is_same_word(word, typed))
+    )
 }
 
 // Returns none if the offer can't be that document.
@@ -56,8 +68,10 @@ pub fn best(item: Expected, offer: Offer, label: Label) -> Fit? {
   }
 
   claim if result is some(fit) and fit.is_confirmed() {
-    offer.readings.any(reading => agrees(reading, item))
+    offer.readings.any(reading => agrees(reading, item)) and has_nothing_against(label, item)
   }
+
+  claim if is_clearly_a_rivals(item, label) { result is none }
 
   claim if is_plainly(offer, label, item) { result is some(fit) and fit.is_confirmed() }
 
@@ -146,7 +160,11 @@ fn judge(item: Expected, reading: Reading, label: Label) -> Fit? {
     fit.wanted == item.reference and fit.found == reading.reference
   }
 
-  claim if result is some(fit) and fit.is_confirmed() { agrees(reading, item) }
+  claim if result is some(fit) and fit.is_confirmed() {
+    agrees(reading, item) and has_nothing_against(label, item)
+  }
+
+  claim if is_clearly_a_rivals(item, label) { result is none }
 
   claim if is_plain_reading(reading, label, item) { result is some(fit) and fit.is_confirmed() }
 
@@ -166,6 +184,13 @@ fn judge(item: Expected, reading: Reading, label: Label) -> Fit? {
 
 // Whether the path is that of another listed document with the item's kind and number.
 fn is_a_rivals(item: Expected, label: Label) -> Bool {
+  claim if is_clearly_a_rivals(item, label) { result }
+
+  // An item always keeps a path that has its whole description.
+  claim if item.rivals.is_empty() or item.words.all(word => label.all_words.has(word)) {
+    not result
+  }
+
   item.rivals.any(rival => {
     has_description(label, rival, item.words) and not has_description(label, item.words, rival)
   })
@@ -213,6 +238,12 @@ fn unknown_kind_doubts(item: Expected, reading: Reading, label: Label) -> List<D
 }
 
 fn word_doubts(item: Expected, label: Label) -> List<Doubt> {
+  claim if result.is_empty() { label.warnings.all(word => item.words.has(word)) }
+  claim if label.warnings.all(word => item.words.has(word))
+      and (has_words(label, item) or (item.kind is not none and item.reference is not none)) {
+    result.is_empty()
+  }
+
   var doubts = List<Doubt>()
 
   // A kind and a number are enough to tell a document by. Without both, the other words matter.
