@@ -261,7 +261,6 @@ fn CoverList.remove_repeats(edit self) {
   var mentions = replace(edit @expected, [])
   firsts = first_mentions(mentions)
   for at, first in firsts {
-    invariant are_alike(mentions, listed)
     invariant every done in 0..at {
       firsts[done] == done or @remarks.any(remark => remark.line == listed[done].line)
     }

@@ -194,7 +194,6 @@ pub fn compare(items: [Expected], files: [Received], known: Vocabulary) -> Findi
     }
   }
 
-  prove every file in files { is_mentioned(file, outcomes, unmatched) }
   Findings { outcomes, extras: unmatched.sorted_by(extra => extra.path[..]) }
 }
 

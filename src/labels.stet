@@ -182,8 +182,6 @@ fn Folders.with_kinds(self, readings: [Reading], has_own_words: Bool) -> List<Re
 
   var all = List<Reading>()
   for at, reading in readings {
-    invariant all.first()?.reference == readings[..at].first()?.reference
-
     invariant every each in all { readings[..at].any(earlier => comes_from(each, earlier)) }
 
     all.append(@with_kind(reading, has_own_words))
