@@ -134,3 +134,7 @@ test "a warning word isn't left out with a count or a date beside it" {
   path = "BL 7701 {marked.replace("#", each(word, word.upper_ascii()))}.pdf"
   expect doubts_of("B/L 7701", path) == [:warning_word(word)]
 }
+
+test "a name that goes on to another kind gives that reason, whatever other numbers it has" {
+  expect doubts_of(each("invoice", "invoice 4410"), "job 9000 INV4410_PL.pdf") == [:side_kind]
+}

@@ -334,16 +334,16 @@ fn offer_of_any_kind(section: Section, numbers: [Reference?], doubts: [Doubt]) -
 fn side_readings(section: Section, main_number: Reference?) -> List<Reading> {
   claim every reading in result { not reading.doubts.is_empty() }
 
-  kind = section.meaning?.kind
+  (kind, kinds_after) = (section.meaning?.kind, section.later_kinds.size)
   var readings = List<Reading>()
   for at, run in section.runs {
     if run.whole is some(reference) {
-      readings.push(Reading { kind, reference, doubts: [:side_number] })
+      readings.push(Reading { kind, reference, doubts: [:side_number], kinds_after })
     }
 
     for reference in run.references {
       if at != section.main_run() {
-        readings.push(Reading { kind, reference, doubts: [:side_number] })
+        readings.push(Reading { kind, reference, doubts: [:side_number], kinds_after })
       }
 
       if run.owner is some(owner)
