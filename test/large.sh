@@ -38,3 +38,16 @@ done
 
 "$PROGRAM" list rivals > out || [ $? = 1 ]
 [ "$(head -n 1 out)" = '1999 expected: 1000 confirmed, 0 doubtful, 999 to request' ]
+
+# The longest range from two suppliers, of which only Bolt's came. Each of its invoices came twice,
+# and with a packing list that's named after it.
+mkdir -p suppliers/Bolt
+printf 'Acme invoices 1000 to 1999\nBolt invoices 1000 to 1999, each with packing list\n' > list
+for number in $(seq 1000 1999); do
+  echo x > "suppliers/Bolt/inv $number.pdf"
+  echo x > "suppliers/Bolt/inv $number (1).pdf"
+  echo x > "suppliers/Bolt/INV${number}_PL.pdf"
+done
+
+"$PROGRAM" list suppliers > out || [ $? = 1 ]
+[ "$(head -n 1 out)" = '3000 expected: 1000 confirmed, 1000 doubtful, 1000 to request' ]
