@@ -1,20 +1,11 @@
 # Notes
 
 ## Open questions
-These can make a shipment all clear while a document is missing:
-- **Should a file be doubtful if its linked names disagree?** For now it's confirmed under the best
-  one, even if another has a different number, says "draft", or is a partial download.
-- **Should "invoice 4410 KG" keep its number?** For now that's a weight, so any invoice confirms it.
-- **Should "Invoice 4410/1.pdf" confirm a listed invoice 1?** For now it does.
-- **Is "insurance 2026-2027" or "PL containers 1 to 3" one document?** For now each is a range.
-
-These at worst ask for too much, or get a remark:
-- **Should a line of nothing but "ETA 14 Feb" or "4500 kg" get no remark at all?** For now it gets
-  "isn't read as a document", with no CHECK, because of rule 6.
-- **Should "two packing lists per invoice" expect two for each invoice?** For now it expects two in
-  all, with a CHECK.
-- **Should "as per PO 7788" on a line of its own expect the order?** For now it does.
-- **Should "4410, 24 500 kg" be one number and a weight?** For now it also expects 4424.
+Each of these at worst asks for too much:
+- **Should "INV4410-4412_PL.pdf" answer one item for each of its numbers?** For now it answers one
+  in all, as INV4410_PL does, so the rest are requested.
+- **Should a copy confirm under the name of a link to it?** For now it doesn't, because of rule 9,
+  though a draft does.
 
 ## Rules that must always hold
 1. A file whose reference number differs from the list's is never shown as confirmed.
@@ -28,6 +19,7 @@ These at worst ask for too much, or get a remark:
 8. A file that plainly is one listed document never keeps another number off the list of what to
    request.
 9. A file and its copy never confirm two documents where the file alone confirms one.
+10. A path with a warning word is never confirmed, unless the list says that word too.
 
 ## Reading the list
 - Its everyday words, such as "to", "and" and "two", are English.
@@ -36,8 +28,8 @@ These at worst ask for too much, or get a remark:
   count.
 - "4410-4416" is a range after a plural, or if it has at most 100 numbers of three digits or more.
   Otherwise it's one number, as 2027-0041 is. "4410 to 16", "4410, 11-14" and "except 4413" work too.
-- Hyphenated numbers in one run that share the part before the hyphen are each one number, with no
-  remark. What follows "except" is read as the run is, so "4410-4416 except 4410-4411" has two ranges.
+- What follows "except" is read as its run is. So "4410-4416 except 4410-4411" has two ranges, while
+  "2027-041 to 2027-045 except 2027-043" leaves out one number.
 - An arrow or "--" is read as a spaced dash, and "up to and including" as "to". A range may wrap onto
   the next line. One that's interrupted, as in "4410 (Acme) to 4416", gets a CHECK.
 - "Without prices" and "excl. VAT" describe a document, on the list and in a name.
@@ -69,8 +61,8 @@ These at worst ask for too much, or get a remark:
   counts once toward its line's count. Only differing descriptions make two: "invoice 10", "invoice
   10 (Acme)" and "invoice 10 (Bolt)" are "invoice 10", which is Acme's, and "invoice 10 (Bolt)".
 - A later mention that says draft, cancelled or the like doesn't confirm a file that says so.
-- "Invoice 4410. Test report" is one document with a description, and gets a CHECK for each such
-  sentence. So does "each with packing list. Test report".
+- Each sentence that describes a numbered document gets its own CHECK, as does the one in "each with
+  packing list. Test report".
 - Words that name no known kind are expected as a document in those words, with a remark.
   Greetings, headings and signatures are skipped, with a remark.
 - A document is expected whatever is said of it, even "to follow" or "not required".
@@ -85,8 +77,7 @@ These at worst ask for too much, or get a remark:
 - Hidden and temporary files, pipes, devices, links to folders and what can't be opened are
   unusable. A hidden folder is reported once, and isn't entered.
 - A link that leaves the folder is unusable, and isn't followed, even to see if it's broken.
-- A file that may be a copy of another is doubtful if it answers an item, and otherwise an extra.
-  The reason gives the original's path.
+- A copy's reason gives the original's path. Names are in byte order, so PL.XLS is before PL.pdf.
 - A file with several names, by links, goes by the one that would confirm the most items, and then by
   the one that gives the most listed documents. Its other names are extras, and answer nothing.
 - The list, and a file that `--abbreviations` names, are left out if they're in the folder.
@@ -99,14 +90,11 @@ These at worst ask for too much, or get a remark:
   spare copy of a listed document may answer it.
 - One slip in a kind's name of seven letters or more doesn't make a match doubtful.
 - A match is doubtful if the path lacks the kind or the number, names a related kind (a house bill of
-  lading for a bill of lading), or says draft, void, page, instructions or the like, even as "draft2".
-- A packing declaration or a picking list is a kind of its own, and never answers a packing list.
+  lading for a bill of lading), or has a warning word, even as "draft2" or "2 drafts".
 - So "invoice 4410 proforma" and "Proforma/invoice 4410" are doubtful for the invoice. "Invoice 4410
   PI 77" isn't, since each kind has its own number.
-- INV4410_PL is doubtful for either kind, and answers one item at most. If several kinds need it for
-  that number, the last in the name gets it. The number may also come first, as in 4410_CI_PL.
-- Where listed documents share a kind and a number, a path that has all of one's description, and
-  not all of the other's, never answers the other. Unknown kinds count as one if they share a word.
+- 4410_CI_PL is read as INV4410_PL is. Of three kinds, the last that needs the file gets it.
+- In telling two suppliers' documents apart, unknown kinds count as one if they share a word.
 - A doubtful match isn't requested.
 - An item without a number takes any file of its kind. That's doubtful if the path lacks a word that
   describes the item, such as Hamburg.

@@ -74,8 +74,18 @@ The first refers to the documents just before it, and the others to every invoic
 "revised" make two as well. For a kind that isn't known, any differing word does. A document that's
 marked as cancelled is still expected.
 
-**Spare copies.** A second file for a listed document is an extra, and is never taken for a slip of
-another number. So a 4412 that was misnamed as the listed 4411 is requested.
+**Full stops.** Only a comma, "and" or the like, or a new line, sets an unknown kind apart. So "Invoice
+4410. Test report" is one document with a description, and gets a CHECK.
+- That takes a number before the stop and a space after it. "Invoice 4410 - test report" gets none.
+- A harmless description gets one too, as in "4410 Acme Ltd. Hamburg". The stops in "excl. VAT", in
+  "Co. Ltd" and within a description in brackets don't count.
+
+**Hyphens.** "Invoices 2027-041 and 2027-042" are two numbers, since they're in one run and share the
+part before the hyphen. So are "invoices 10-12, 10-15".
+- A run goes on over lines of bare numbers, and ends where a kind is named, even the same one.
+- A number that's alone in starting that way may be a range, as "invoices 2027-041" and "insurance
+  2026-2027" are. "PL containers 1 to 3" is a range too.
+- Such numbers can't be shortened: the last in "2027-041, 2027-042 and 43" is read as 2043.
 
 **Dates.** ETA, ETD, ATA or ATD is left out with its date, such as 14 Feb 2027, Feb 14, 14FEB27, 14/02
 or 2027-02-14. A port with a capital letter may come between them.
@@ -83,16 +93,57 @@ or 2027-02-14. A port with a capital letter may come between them.
   expected as documents.
 - "Invoice ATA-14/02" gives the invoice's number, and an ATA carnet is a document.
 
-**Weights.** A number directly before kg, kgs, lbs, tons or cbm is left out, even in "invoice 4410 KG".
-So is one of up to three digits before "containers" or "pallets".
+**Weights.** A number directly before kg, kgs, lbs, tons or cbm is left out, even in "invoice 4410 KG",
+which any invoice then confirms. So is one of up to three digits before "containers" or "pallets".
 - A number before "boxes", "bags", "drums" or the like is only left out if it follows a longer one.
   In a file's name, that goes for any word that ends in s, as in "inv 4410 and 15 photos".
 - Other units, and singulars such as "1 container", aren't recognized.
-- Digits that are grouped by spaces are separate numbers, so "24 500 kg" leaves a 24.
+- Digits that are grouped by spaces are separate numbers, so "4410, 24 500 kg" also expects 4424.
 - Words beside a date or a weight are read as usual, so ", gross weight 4500 kg" expects a document
   called "gross weight", with a remark.
 
 A line with only a date or a weight adds nothing, and is named under "About the list" with no CHECK.
+
+## How a name is read, and the limits of that
+
+**Warning words.** A path is doubtful if it says draft, void, cancelled, superseded, template, page,
+part, instruction, application or request, unless the list gives the document that word too.
+[src/english.stet](src/english.stet) has all their forms.
+- The list has to use the same form, so "shipping instruction.pdf" is doubtful for "shipping
+  instructions".
+- A word doesn't warn in a known kind's name, such as "letter of instruction", or in "3 pages".
+- Other words count for nothing, so "BL amendment.pdf" confirms a bill of lading.
+
+**Look-alike kinds.** A packing declaration or a picking list never answers a packing list. But
+"packing decl" and "picking" alone still do, unless the desk's abbreviations say otherwise.
+
+**Copies.** A file may be a copy if it adds "(1)" to "(9)" or "- Copy" to the name of a usable file in
+the same folder, whatever their extensions. Where names differ only in extension, the first by name
+is the original. A copy never confirms: it's doubtful if it answers an item, and otherwise an extra.
+- Contents aren't compared. "PL (1).pdf" and "PL (2).pdf" alone are two documents, and so are files
+  in different folders, or whose names differ in case.
+- "PL (10)", "PL copy" and "Copy of PL" aren't recognized, nor is "PL - Copy (2)" without "PL - Copy".
+- An extension has two to four characters, of which two are letters. So .7z and .numbers aren't any.
+
+**Spares.** A second file for a listed document is an extra, and is never taken for a slip of another
+number. So a 4412 that was misnamed as the listed 4411 is requested.
+
+**Two suppliers with one number.** If "invoice 10 (Acme)" and "invoice 10 (Bolt)" are listed, a path
+that has all of one description, and not all of the other, never answers the other.
+- A path with both or neither may confirm either. "Bolt/" doesn't have all of "Bolt GmbH".
+- A slip is allowed for in the file's own name, but not in a folder's.
+- If only Acme's is listed, "Bolt/inv 10.pdf" confirms it.
+
+**Two kinds in one name.** INV4410_PL.pdf is doubtful for either kind, and answers one item at most,
+even with a range of numbers. If both kinds need it for that number, the later one gets it.
+- A kind doesn't need it if another file answers its item, even doubtfully.
+- The first kind is still confirmed if the later one has a number, as in Invoice_4410_PO7788,
+  CI_PL_4410 and even INV4410_PL_2. It also is if "and", "with", "&", "+" or a comma comes between
+  them, even in "4410 Smith & Sons PL", or if only a folder gives the number.
+
+**Links and folders.** A file with several names is confirmed under the best one, even if another has
+a different number, says "draft" or is a partial download. But if one name makes it a copy, it's a
+copy under all of them. "Invoice 4410/1.pdf" confirms a listed invoice 1.
 
 ## The desk's abbreviations
 
@@ -113,7 +164,8 @@ loi = letter of indemnity
 The proofs start from what was read: the kinds, numbers and counts on each line of the list, and the
 documents that each path names. **That reading is only tested.** It covers abbreviations, ranges,
 "each with", telling a document's number from a date, an amount or a count, what counts as the same
-number, which folder's number applies, and how many documents a name holds.
+number, which folder's number applies, how many documents a name holds, a name with two kinds, the
+CHECK for a full stop, and finding a path's words, its warning words, its extension and a copy's mark.
 
 Proved, of the list:
 - Every number that's read from a line is expected with its kind, and no other number is. A count
@@ -125,8 +177,14 @@ Proved, of the list:
 Proved, of the match:
 - An item is only confirmed by a received file whose path gives the item's known kind and its number,
   where it has those. The number has to be the likeliest one there, so "invoice 4411 replaces 4412"
-  can't confirm 4412. That a draft isn't confirmed, and that an unknown kind or a description has to
-  be in the path, are only tested.
+  can't confirm 4412. That an unknown kind or a description has to be in the path is only tested.
+- A path in which a warning word was found confirms nothing, unless the item has that word too.
+- A file that's taken for a copy confirms nothing. Two files whose names differ only in extension, or
+  in that and a copy's mark, never both confirm, and no file is taken for a copy without such a
+  twin. Which of the two is the original is only tested.
+- Where two documents share a known kind and a number, a path that has every word of one's
+  description, and nothing like some word of the other's, never answers the other. Misspelled
+  descriptions and unknown kinds are only tested.
 - If a document's name or its folders give a listed kind and number, it never answers an item with
   another number. That includes an unknown kind whose words are all in the path, though misspelled
   ones are only tested. The exception is a number that the path puts first: "Invoice 4410/1.pdf" may
@@ -146,10 +204,10 @@ Proved, of the report:
 The search for the best match isn't proved, so two rules about it are checked on every run, and the
 program stops rather than print a report that breaks them. The rest of each is proved.
 - Each document that a name holds answers at most one item.
-- A file with exactly the listed kind and number, and no word such as "draft", confirms that item,
-  unless the item is confirmed by another file, or the document confirms another item with the same
-  number. An item without a number only goes unconfirmed if every such document of its kind and
-  description confirms something else.
+- A file with exactly the listed kind and number confirms that item, unless the item is confirmed by
+  another file, or the document confirms another item with the same number. An item without a number
+  only goes unconfirmed if every such document of its kind and description confirms something else.
+  This leaves out copies, and paths with a warning word, a second kind or another supplier's name.
 
 Also only tested: that the match is the best overall (against trying every pairing, on small cases),
 which near misses are doubtful, and the reasons given for doubts and extras. Generated shipments check
@@ -158,3 +216,5 @@ with" and "per invoice" lines, drafts, empty files, and hard, symbolic and broke
 
 Every item is compared with every file. A thousand of each take about 0.1 s, and five thousand
 about 2 s. Memory grows with the pairs that could match, at about 110 MB for a million.
+Descriptions of one kind and number are each compared with the others too, so a hundred suppliers
+with one invoice number take 0.01 s, but a thousand take about 6 s.
