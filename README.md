@@ -123,7 +123,8 @@ is the original. A copy never confirms: it's doubtful if it answers an item, and
 - Contents aren't compared. "PL (1).pdf" and "PL (2).pdf" alone are two documents, and so are files
   in different folders, or whose names differ in case.
 - "PL (10)", "PL copy" and "Copy of PL" aren't recognized, nor is "PL - Copy (2)" without "PL - Copy".
-- An extension has two to four characters, of which two are letters. So .7z and .numbers aren't any.
+- An extension has two to four characters with two letters among them, or is .7z or a longer word in
+  lower case. A warning word isn't one.
 
 **Spares.** A second file for a listed document is an extra, and is never taken for a slip of another
 number. So a 4412 that was misnamed as the listed 4411 is requested.
@@ -183,8 +184,8 @@ Proved, of the match:
   in that and a copy's mark, never both confirm, and no file is taken for a copy without such a
   twin. Which of the two is the original is only tested.
 - Where two documents share a known kind and a number, a path that has every word of one's
-  description, and nothing like some word of the other's, never answers the other. Misspelled
-  descriptions and unknown kinds are only tested.
+  description, and nothing like some word of the other's, never answers the other. Which words
+  are alike is only tested, and so are unknown kinds.
 - If a document's name or its folders give a listed kind and number, it never answers an item with
   another number. That includes an unknown kind whose words are all in the path, though misspelled
   ones are only tested. The exception is a number that the path puts first: "Invoice 4410/1.pdf" may

@@ -1,4 +1,5 @@
 // Tells from their names which files may be copies of others.
+import ./english
 import ./labels
 import ./received { Received }
 
@@ -70,7 +71,15 @@ fn first_by_stem(files: [Received]) -> Map<Text, Size> {
 fn stem_of(path: Str) -> Text {
   start = if path.find_last('/') is some(slash) { slash + 1 } else { 0 }
   end = without_mark(path)?.size else path.size
-  "{path[..start]}{labels.without_extension(path[start..end])}{path[end..]}"
+  "{path[..start]}{without_any_extension(path[start..end])}{path[end..]}"
+}
+
+// A label keeps these rarer ones, since each may instead be a word or a number of the name.
+fn without_any_extension(name: Str) -> Str {
+  (stem, some(ending)) = name.cut_last('.') else return name
+  is_long = ending.size > 4 and ending.bytes.all(byte => byte is 'a'..='z')
+  is_rare = ending == "7z" or (is_long and not english.warnings.has(ending))
+  if is_rare { stem } else { labels.without_extension(name) }
 }
 
 const marks: List<Text> = List.filled_by(9, at => "({at + 1})") + ["- copy"]

@@ -572,3 +572,8 @@ test "a later kind that's joined on, or has a number, leaves the first one sure"
   )
   expect answers("invoice 4410", [name]) == name
 }
+
+test "a copy may have an unusual extension, but a warning word isn't one" {
+  expect confirmed_count("2 PLs", ["PL.pdf", each("PL.numbers", "PL.7z", "PL (1).xhtml")]) == 1
+  expect answers("B/L 77", ["BL 77.draft", "BL 77.pdf"]) == "BL 77.pdf"
+}
