@@ -1,11 +1,10 @@
 # Notes
 
 ## Open questions
-Each of these at worst asks for too much:
-- **Should "INV4410-4412_PL.pdf" answer one item for each of its numbers?** For now it answers one
-  in all, as INV4410_PL does, so the rest are requested.
-- **Should a copy confirm under the name of a link to it?** For now it doesn't, because of rule 9,
-  though a draft does.
+- **Should a file that's rejected for its own number be offered as a slip of another?** For now it
+  isn't, because of rule 8. So with 4411 and 4412 listed, rejecting "inv 4411.pdf" requests both.
+- **Should a rejection for "packing list (1 of 2)" cover a packing list with another count, or with
+  none?** For now it only does if they have one number. The others each need a line.
 
 ## Rules that must always hold
 1. A file whose reference number differs from the list's is never shown as confirmed.
@@ -13,13 +12,18 @@ Each of these at worst asks for too much:
 3. An empty file or a broken link never answers anything.
 4. Every document that the list expects is in the report exactly once.
 5. A sure match is never given up to make room for guesses. A file with exactly the listed kind and
-   number in the name that it goes by, and nothing against it, is confirmed or is a spare.
+   number in the name that it goes by, and nothing against it, is confirmed or is a spare,
+   unless a decision about that file or that document says otherwise.
 6. No line of the list and no file in the folder is dropped without a word.
 7. The check changes nothing on the disk.
 8. A file that plainly is one listed document never keeps another number off the list of what to
-   request.
+   request, unless the clerk accepts it for that number.
 9. A file and its copy never confirm two documents where the file alone confirms one.
 10. A path with a warning word is never confirmed, unless the list says that word too.
+11. Every decision is either obeyed or gets a CHECK.
+12. No decision puts under Confirmed a file whose name wouldn't confirm that document. Rules 1 to 4,
+    9 and 10 hold whatever is decided.
+13. A line from `--questions` works once its `?` is changed to accept or reject.
 
 ## Reading the list
 - Its everyday words, such as "to", "and" and "two", are English.
@@ -80,7 +84,8 @@ Each of these at worst asks for too much:
 - A copy's reason gives the original's path. Names are in byte order, so PL.XLS is before PL.pdf.
 - A file with several names, by links, goes by the one that would confirm the most items, and then by
   the one that gives the most listed documents. Its other names are extras, and answer nothing.
-- The list, and a file that `--abbreviations` names, are left out if they're in the folder.
+- The list, and a file that `--abbreviations` names, are left out if they're in the folder. So is
+  the file of decisions, even if it's empty or hidden.
 
 ## Matching
 - The best match has the most confirmed items, and then the likeliest doubtful ones.
@@ -98,3 +103,24 @@ Each of these at worst asks for too much:
 - A doubtful match isn't requested.
 - An item without a number takes any file of its kind. That's doubtful if the path lacks a word that
   describes the item, such as Hamburg.
+
+## The clerk's decisions
+- The words accept, reject and waive are in lower case, and the `=` has a space on each side. Other
+  spaces around a line, a title or a path are ignored, unless a file's name has them.
+- A title or a path may have " = " in it, and a name may end like a size. The line is then read so
+  that it names an expected document and a usable file.
+- Names that print alike, with � for what can't be shown, are told apart by their sizes. If those are
+  alike too, an accept takes one of the files, and a reject covers all.
+- A repeated line is no conflict. A repeated accept takes another document with that title if the
+  file can answer it too, and a repeated waive waives another.
+- A waive takes the first document with its title that nothing answers. It doesn't steer the match,
+  so waiving "packing list (1 of 2)" does nothing if a file answers that one.
+- A file that's accepted for a near number gives "the file's number is" as its reason, even if its
+  own number is listed too.
+- An accepted document takes the one in a combined name that leaves the best match overall. So if
+  another document needs the one that would confirm it, it may be shown as accepted instead.
+- An accepted file with several names goes by one that fits all of its accepted documents, and
+  confirms the most of them. If none fits, it goes by the name in the decision.
+- In choosing among a file's names, a pair that the decisions rule out counts as no match.
+- A combined file that's rejected for one of its numbers "also holds" that one, under Extras. A file
+  that's accepted though its name doesn't match has no such line.
