@@ -469,6 +469,19 @@ fn CoverList.add_alike(edit self, document: Expected, count: Int) {
   }
 }
 
+// Whether they differ only in which of several they are, as "(1 of 2)" and "(2 of 2)" do. Those
+// with one number are counted together even if the list gives them several counts.
+pub fn Expected.is_counted_with(self, other: Expected) -> Bool {
+  (own, others) = (@title_parts(), other.title_parts())
+  own.0 == others.0 and (@reference is not none or own.1 == others.1)
+}
+
+// Returns the title's parts on either side of its ordinal.
+fn Expected.title_parts(self) -> (Str, Str?) {
+  ordinal = @ordinal else return (@title[..], none)
+  @title.cut_text(" ({ordinal} of ")
+}
+
 fn document(clause: Clause, number: Numbered?, line: Int) -> Expected {
   words = clause.words + (number?.words else [])
   description = words.map(word => word.typed).join(" ")

@@ -4,9 +4,11 @@ part proofs/findings
 import ./assignment { Candidate }
 import ./copies
 import ./cover_list { Expected }
+import ./decisions { Decision }
 import ./fit { Fit, ListedAs }
 import ./labels { Label, LabelReader }
-import ./received { Received }
+import ./received { Identity, Received }
+import ./rulings { Refusal, Rulings }
 import ./vocabulary { Vocabulary }
 
 // The position of a file among those received, and of one document among those that its name
@@ -32,7 +34,7 @@ pub type ExtraReason =
   | also_holds(List<Text>)  // a combined file, with the titles of the documents that aren't listed
   | same_file_as(Text)
 
-pub data Findings { outcomes: List<Outcome>, extras: List<Extra> }
+pub data Findings { outcomes: List<Outcome>, extras: List<Extra>, refusals: List<Refusal> }
 
 // Whether two names lead to one file.
 spec fn is_one_file(a: Received, b: Received) -> Bool {
@@ -100,7 +102,12 @@ spec fn is_mentioned(file: Received, outcomes: [Outcome], unmatched: [Extra]) ->
     or unmatched.any(extra => extra.path == file.path)
 }
 
-pub fn compare(items: [Expected], files: [Received], known: Vocabulary) -> Findings {
+pub fn compare(
+  items: [Expected],
+  files: [Received],
+  known: Vocabulary,
+  decided: [Decision],
+) -> Findings {
   spec as_read = read_names(items, files, known)
 
   // Every expected document has exactly one outcome.
@@ -182,9 +189,10 @@ pub fn compare(items: [Expected], files: [Received], known: Vocabulary) -> Findi
   claim every file in files { is_mentioned(file, result.outcomes, result.extras) }
 
   names = read_names(items, files, known)
-  chosen = best_names(items, files, names)
+  ruled = rulings.settle(decided, items, files)
+  chosen = best_names(items, files, names, ruled)
   kept = chosen.values()
-  outcomes = match_up(items, files, names, kept)
+  outcomes = match_up(items, files, names, kept, ruled)
 
   var unmatched = extras(outcomes, files, names, kept)
   for at, file in files {
@@ -194,7 +202,11 @@ pub fn compare(items: [Expected], files: [Received], known: Vocabulary) -> Findi
     }
   }
 
-  Findings { outcomes, extras: unmatched.sorted_by(extra => extra.path[..]) }
+  Findings {
+    outcomes,
+    extras: unmatched.sorted_by(extra => extra.path[..]),
+    refusals: ruled.refusals,
+  }
 }
 
 spec fn are_consistent(names: [Label]) -> Bool {
@@ -228,14 +240,19 @@ fn reader_for(items: [Expected], known: Vocabulary) -> LabelReader {
 
 // Links give one file several names, but it's still one file. So it goes by the name that suits the
 // list best, or in a tie by its real one. Returns that name's position for each file's identity.
-fn best_names(items: [Expected], files: [Received], names: [Label]) -> Map<(Int, Int), Size> {
+fn best_names(
+  items: [Expected],
+  files: [Received],
+  names: [Label],
+  ruled: Rulings,
+) -> Map<Identity, Size> {
   claim every identity, at in result { at < files.size and files[at].identity() == identity }
 
-  var chosen = Map<(Int, Int), Size>()
+  var chosen = Map<Identity, Size>()
   for at, file in files {
     if chosen.get(file.identity()) is some(rival) {
-      rank = (worth(names[at], items), not file.is_link)
-      if rank <= (worth(names[rival], items), not files[rival].is_link) { continue }
+      rank = (worth(names[at], file, items, ruled), not file.is_link)
+      if rank <= (worth(names[rival], file, items, ruled), not files[rival].is_link) { continue }
     }
 
     chosen[file.identity()] = at
@@ -246,12 +263,13 @@ fn best_names(items: [Expected], files: [Received], names: [Label]) -> Map<(Int,
 
 // Returns how many items a name would confirm if it had no competition, how many listed documents
 // it's named as, and its total score. So no number of guesses outweighs a listed document.
-fn worth(label: Label, items: [Expected]) -> (Int, Int, Int) {
+fn worth(label: Label, file: Received, items: [Expected], ruled: Rulings) -> (Int, Int, Int) {
   var best_fits = List<Fit>(), confirmable = Set<Int>()
   for offer in label.offers {
     var fits = List<Fit>()
     for at, item in items {
       found = fit.best(item, offer, label) else continue
+      if not ruled.allows(at, file.identity()) { continue }
       if found.is_confirmed() { confirmable.add(at) }
       fits.push(found)
     }
@@ -266,7 +284,13 @@ fn worth(label: Label, items: [Expected]) -> (Int, Int, Int) {
 }
 
 // `names` has each file's label, and `kept` the positions of the names that the files go by.
-fn match_up(items: [Expected], files: [Received], names: [Label], kept: [Size]) -> List<Outcome> {
+fn match_up(
+  items: [Expected],
+  files: [Received],
+  names: [Label],
+  kept: [Size],
+  ruled: Rulings,
+) -> List<Outcome> {
   proved require are_consistent(names)
   proved require every j in 0..kept.size {
     every i in 0..j { kept[i] != kept[j] }
@@ -316,7 +340,7 @@ fn match_up(items: [Expected], files: [Received], names: [Label], kept: [Size]) 
   claim every file in kept { confirms_its_items(file, result, names) }
 
   places = all_places(names, kept)
-  candidates = all_candidates(items, places, names)
+  candidates = all_candidates(items, places, files, names, ruled)
   choices = assignment.assign(items.size, places.size, candidates)
   var outcomes = List<Outcome>()
   for at, item in items {
@@ -385,7 +409,13 @@ spec fn is_plain_at(item: Expected, place: Place, names: [Label]) -> Bool {
     and fit.is_plainly(names[place.file].offers[place.offer], names[place.file], item)
 }
 
-fn all_candidates(items: [Expected], places: [Place], names: [Label]) -> List<Candidate> {
+fn all_candidates(
+  items: [Expected],
+  places: [Place],
+  files: [Received],
+  names: [Label],
+  ruled: Rulings,
+) -> List<Candidate> {
   proved require are_consistent(names)
   claim every pair in result {
     pair.item < items.size
@@ -414,6 +444,7 @@ fn all_candidates(items: [Expected], places: [Place], names: [Label]) -> List<Ca
   for item, expected in items {
     for offer, place in places {
       found = fit_at(expected, place, names) else continue
+      if not ruled.allows(item, files[place.file].identity()) { continue }
       if found.hides_number(listed[offer]) { continue }
       candidates.push(Candidate {
         item,

@@ -19,7 +19,7 @@ fn findings_for(list: Str, paths: [Text]) -> Findings {
   }
 
   known = Vocabulary.built_in()
-  compare(cover_list.parse(list, known).expected, files, known)
+  compare(cover_list.parse(list, known).expected, files, known, [])
 }
 
 // Gives each item's file, with a ? if it's doubtful, or a - if there's none.
@@ -103,7 +103,7 @@ test "a file with several names is one file, and goes by the most useful"
 
   known = Vocabulary.built_in()
   items = cover_list.parse("inv 7, 2 PLs", known).expected
-  found = compare(items, folder.scan("box", []).files, known)
+  found = compare(items, folder.scan("box", []).files, known, [])
   expect found.outcomes.map(outcome => outcome.answer?.file.path else "-") == ["inv 7", "PL b", "-"]
   expect found.extras == [
     Extra { path: "PL a", reason: :same_file_as("PL b") },

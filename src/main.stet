@@ -69,13 +69,13 @@ fn own_inputs(options: Options) -> List<io.Stat> {
 
 fn check(options: Options) -> Report {
   // The whole list is compared with the whole folder, and the report has all that comes of it.
-  claim before findings.compare(items, files, _) {
+  claim before findings.compare(items, files, _, _) {
     (any cover_list.parse(_, _) returned parsed { items == parsed.expected })
       and (any folder.scan(_, _) returned scanned { files == scanned.files })
   }
 
   claim if succeeds {
-    (any findings.compare(_, _, _) returned found {
+    (any findings.compare(_, _, _, _) returned found {
       is_permutation(result.confirmed + result.doubtful + result.missing, found.outcomes)
         and result.extras == found.extras
     })
@@ -92,7 +92,11 @@ fn check(options: Options) -> Report {
   }
 
   contents = folder.scan(options.folder.path(), own_inputs(options))
-  Report(findings.compare(list.expected, contents.files, known), contents.unusable, list.remarks)
+  Report(
+    findings.compare(list.expected, contents.files, known, []),
+    contents.unusable,
+    list.remarks,
+  )
 }
 
 fn main() -> u8 {

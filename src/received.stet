@@ -12,7 +12,9 @@ pub type Received {
   claim @stat.kind is :file and @stat.size > 0
 
 // It's the same for every name of one file.
-pub fn Received.identity(self) -> (Int, Int) { (@stat.device, @stat.inode) }
+pub type Identity = (Int, Int)
+
+pub fn Received.identity(self) -> Identity { (@stat.device, @stat.inode) }
 
 // Why something in the folder answers nothing.
 pub type Flaw =
