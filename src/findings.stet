@@ -8,7 +8,7 @@ import ./decisions { Decision }
 import ./fit { Fit, ListedAs }
 import ./labels { Label, LabelReader }
 import ./received { Identity, Received }
-import ./rulings { Refusal, Rulings }
+import ./rulings { Refusal, Ruling, Rulings }
 import ./vocabulary { Vocabulary }
 
 // The position of a file among those received, and of one document among those that its name
@@ -18,12 +18,12 @@ pub data Place { file: Size, offer: Size }
 pub data Answer { place: Place, file: Received, fit: Fit }
 
 // What became of one expected document.
-pub data Outcome { item: Expected, answer: Answer? }
+pub data Outcome { item: Expected, answer: Answer?, is_waived: Bool = false }
 
-pub type Status = confirmed | doubtful | missing
+pub type Status = confirmed | doubtful | waived | missing
 
 pub fn Outcome.status(self) -> Status {
-  answer = @answer else return :missing
+  answer = @answer else return if @is_waived { :waived } else { :missing }
   if answer.fit.is_confirmed() { :confirmed } else { :doubtful }
 }
 
@@ -359,7 +359,8 @@ fn match_up(
       answer = Answer { place, file: files[place.file], fit: found }
     }
 
-    outcomes.push(Outcome { item, answer })
+    is_waived = answer is none and has_waiver_left(ruled.by_item[at], item, outcomes)
+    outcomes.push(Outcome { item, answer, is_waived })
   }
 
   // Every plain match is a confirmed candidate, so it's enough that each of those is served.
@@ -372,6 +373,12 @@ fn match_up(
   }
 
   outcomes
+}
+
+// Where documents share a title, each waiver goes to the first that's left without an answer.
+fn has_waiver_left(ruling: Ruling, item: Expected, earlier: [Outcome]) -> Bool {
+  ruling.waivers > 0
+    and ruling.waivers > earlier.count(each => each.is_waived and each.item.title == item.title)
 }
 
 spec fn has_all_offers(places: [Place], file: Int, names: [Label]) -> Bool {

@@ -76,8 +76,10 @@ fn check(options: Options) -> Report {
 
   claim if succeeds {
     (any findings.compare(_, _, _, _) returned found {
-      is_permutation(result.confirmed + result.doubtful + result.missing, found.outcomes)
-        and result.extras == found.extras
+      is_permutation(
+        result.confirmed + result.doubtful + result.waived + result.missing,
+        found.outcomes,
+      ) and result.extras == found.extras
     })
       and (any cover_list.parse(_, _) returned parsed { result.remarks == parsed.remarks })
       and (any folder.scan(_, _) returned scanned { result.unusable == scanned.unusable })

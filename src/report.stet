@@ -8,6 +8,7 @@ import ./received { Unusable }
 pub data Report {
   confirmed: List<Outcome>,
   doubtful: List<Outcome>,
+  waived: List<Outcome>,
   missing: List<Outcome>,
   extras: List<Extra>,
   unusable: List<Unusable>,
@@ -16,7 +17,10 @@ pub data Report {
 
 pub fn Report.new(found: Findings, unusable: [Unusable], remarks: [Remark]) -> Report {
   // Each outcome is in exactly one section.
-  claim is_permutation(result.confirmed + result.doubtful + result.missing, found.outcomes)
+  claim is_permutation(
+    result.confirmed + result.doubtful + result.waived + result.missing,
+    found.outcomes,
+  )
   claim every outcome in result.confirmed {
     outcome.answer is some(answer) and answer.fit.doubts.is_empty()
   }
@@ -25,12 +29,14 @@ pub fn Report.new(found: Findings, unusable: [Unusable], remarks: [Remark]) -> R
     outcome.answer is some(answer) and not answer.fit.doubts.is_empty()
   }
 
-  claim every outcome in result.missing { outcome.answer is none }
+  claim every outcome in result.waived { outcome.answer is none and outcome.is_waived }
+  claim every outcome in result.missing { outcome.answer is none and not outcome.is_waived }
   claim result.extras == found.extras and result.unusable == unusable and result.remarks == remarks
 
   Report {
     confirmed: found.outcomes.filter(outcome => outcome.status() is :confirmed),
     doubtful: found.outcomes.filter(outcome => outcome.status() is :doubtful),
+    waived: found.outcomes.filter(outcome => outcome.status() is :waived),
     missing: found.outcomes.filter(outcome => outcome.status() is :missing),
     extras: found.extras,
     unusable,
@@ -50,12 +56,14 @@ pub fn Report.requests_text(self) -> Text {
 }
 
 pub fn Report.full_text(self) -> Text {
-  total = @confirmed.size + @doubtful.size + @missing.size
-  summary = "{@confirmed.size} confirmed, {@doubtful.size} doubtful, {@missing.size} to request"
+  total = @confirmed.size + @doubtful.size + @waived.size + @missing.size
+  var summary = "{@confirmed.size} confirmed, {@doubtful.size} doubtful, {@missing.size} to request"
+  if not @waived.is_empty() { summary.add(", {@waived.size} waived") }
   sections = [
     "{total} expected: {summary}\n",
     section("Confirmed", @confirmed.flat_map(outcome => outcome_rows(outcome))),
     section("Doubtful", @doubtful.flat_map(outcome => outcome_rows(outcome))),
+    section("Waived", @waived.flat_map(outcome => outcome_rows(outcome))),
     section("Extras", @extras.map(extra => extra_row(extra))),
     section("Unusable", @unusable.map(each => [each.path, each.flaw.explanation()])),
     section("About the list", @remarks.map(remark => remark_row(remark))),

@@ -13,7 +13,10 @@ pub table Obstacle | explanation: Str {
 pub data Refusal { line: Int, obstacle: Obstacle }
 
 // What's been decided about one expected document.
-pub data Ruling { rejected: Set<Identity> = Set() }
+pub data Ruling {
+  rejected: Set<Identity> = Set(),
+  waivers: Size = 0,  // how many of the documents with its title may go unanswered
+}
 
 pub data Rulings { by_item: List<Ruling>, refusals: List<Refusal> = [] }
 
@@ -31,6 +34,8 @@ pub fn settle(decided: [Decision], items: [Expected], files: [Received]) -> Ruli
       if titled.is_empty() { fail Obstacle.no_document }
       if decision.action is :reject(file) {
         rulings.reject(covered_by(titled, items), find_files(file, files, paths), files)
+      } else if decision.action is :waive {
+        for item in titled { rulings.by_item[item].waivers += 1 }
       }
     } catch obstacle {
       rulings.refusals.push(Refusal { line: decision.line, obstacle })

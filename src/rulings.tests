@@ -33,6 +33,7 @@ fn answers(list: Str, paths: [Text], decided: Str) -> Text {
     mark = match outcome.status() {
       :confirmed => ""
       :doubtful => "?"
+      :waived => "waived"
       :missing => "-"
     }
 
@@ -90,4 +91,19 @@ test "a decision that can't be obeyed gets the first reason that applies" {
     """
   expect answers("inv 7", ["inv 7", "broken -> gone"], decided)
     == "inv 7, line 1: no_document, line 2: no_file, line 3: no_file, line 4: size_changed"
+}
+
+test "a waived document is matched as usual" {
+  decided = "waive invoice 4412"
+  expect answers("inv 4412", ["inv 4412"], decided) == "inv 4412"
+  expect answers("inv 4412", ["inv 4421"], decided) == "inv 4421?"
+  expect answers("inv 4412, PL", ["menu"], decided) == "waived, -"
+  expect answers("inv 4412", ["inv 4412"], "{decided}\nreject invoice 4412 = inv 4412") == "waived"
+}
+
+test "each waiver takes one of the documents that share a title" {
+  decided = "waive packing list\n"
+  expect answers("PL\nPL\nPL", ["PL"], decided) == "PL, waived, -"
+  expect answers("PL\nPL\nPL", ["PL"], decided.repeat(each(2, 3, 4))) == "PL, waived, waived"
+  expect answers("2 PLs", ["menu"], "waive packing list (2 of 2)") == "-, waived"
 }
