@@ -5,17 +5,23 @@ pub const max_score = 6000
 pub type Score = Int where 1 <= it <= max_score
 
 // A pair that could be made.
-pub data Candidate { item: Size, offer: Size, is_confirmed: Bool, score: Score }
+pub data Candidate {
+  item: Size,
+  offer: Size,
+  is_confirmed: Bool,
+  score: Score,
+  is_required: Bool = false,  // whether its item has to be answered, whatever that costs the others
+}
 
 // Whether a confirmed pair's item is confirmed, or else its offer confirms another item, and to
-// make the pair all the same wouldn't raise the total score.
+// make the pair all the same wouldn't raise the total score. A required item may take any offer.
 pub spec fn is_given_its_due(pair: Candidate, candidates: [Candidate], choices: [Size?]) -> Bool {
   own = chosen_for(pair.item, candidates, choices)
   own?.is_confirmed == true or any item in 0..choices.size {
     chosen_for(item, candidates, choices) is some(rival)
       and rival.offer == pair.offer
-      and rival.is_confirmed
-      and pair.score <= rival.score + (own?.score else 0)
+      and (rival.is_required
+        or (rival.is_confirmed and pair.score <= rival.score + (own?.score else 0)))
   }
 }
 
@@ -23,8 +29,9 @@ pub spec fn chosen_for(item: Int, candidates: [Candidate], choices: [Size?]) -> 
   candidates.get(try (try choices.get(item)))
 }
 
-// Returns each item's position in `candidates`, or none if nothing answers it. The pairing has as
-// many confirmed pairs as possible, and then the highest total score.
+// Returns each item's position in `candidates`, or none if nothing answers it. The pairing
+// answers the required items, which has to be possible. Then it has as many confirmed pairs as it
+// can, and then the highest total score.
 pub fn assign(item_count: Size, offer_count: Size, candidates: [Candidate]) -> List<Size?> {
   claim result.size == item_count
   claim every item, choice in result {
@@ -42,7 +49,7 @@ pub fn assign(item_count: Size, offer_count: Size, candidates: [Candidate]) -> L
 
   // A sure match is never given up for guesses. This is checked, as the flow isn't proved.
   claim every pair in candidates {
-    if pair.is_confirmed { is_given_its_due(pair, candidates, result) }
+    if pair.is_confirmed and not pair.is_required { is_given_its_due(pair, candidates, result) }
   }
 
   var choices: List<Size?> = List.filled(item_count, none)
@@ -72,29 +79,33 @@ pub fn assign(item_count: Size, offer_count: Size, candidates: [Candidate]) -> L
 
 fn passes_over_sure_pair(offer_count: Size, candidates: [Candidate], choices: [Size?]) -> Bool {
   claim result or every pair in candidates {
-    if pair.is_confirmed { is_given_its_due(pair, candidates, choices) }
+    if pair.is_confirmed and not pair.is_required { is_given_its_due(pair, candidates, choices) }
   }
 
   chosen = choices.map(choice => choice.map(at => candidates[at]))
 
-  // The score with which each offer confirms an item, if it does.
+  // The score with which each offer confirms an item, if it does. A required item can't be outbid.
   var confirms: List<Score?> = List.filled(offer_count, none)
   for choice in chosen {
     invariant every offer, score in confirms {
       score is none or any item in 0..choices.size {
         chosen_for(item, candidates, choices) is some(rival)
           and rival.offer == offer
-          and rival.is_confirmed
-          and rival.score == score
+          and (rival.is_required or (rival.is_confirmed and rival.score == score))
       }
     }
 
-    if choice is some(pair) and pair.is_confirmed { confirms[pair.offer] = pair.score }
+    pair = choice else continue
+    if pair.is_required {
+      confirms[pair.offer] = max_score
+    } else if pair.is_confirmed {
+      confirms[pair.offer] = pair.score
+    }
   }
 
   for pair in candidates {
     own = chosen[pair.item]
-    if not pair.is_confirmed or own?.is_confirmed == true { continue }
+    if not pair.is_confirmed or pair.is_required or own?.is_confirmed == true { continue }
     rival_score = confirms[pair.offer] else return true
     if pair.score > rival_score + (own?.score else 0) { return true }
   }
@@ -103,7 +114,8 @@ fn passes_over_sure_pair(offer_count: Size, candidates: [Candidate], choices: [S
 }
 
 // Sends one unit from each item to the sink, either through an offer or, at the highest cost,
-// directly. Returns the positions of the candidates that carry one.
+// directly. A required item has no direct way. Returns the positions of the candidates that carry
+// one.
 fn cheapest_flow(item_count: Size, offer_count: Size, candidates: [Candidate]) -> List<Size> {
   // One more confirmed pair is worth more than all the scores together.
   confirmed_bonus = max_score * min(item_count, offer_count) + 1
@@ -111,15 +123,20 @@ fn cheapest_flow(item_count: Size, offer_count: Size, candidates: [Candidate]) -
   (source, sink) = (item_count + offer_count, item_count + offer_count + 1)
 
   var edges = List<(Int, Int)>(), costs = List<u32>()
+  var is_required = List.filled(item_count, false)
   for candidate in candidates {
+    if candidate.is_required { is_required[candidate.item] = true }
     gain = candidate.score + if candidate.is_confirmed { confirmed_bonus } else { 0 }
     edges.push((candidate.item, item_count + candidate.offer))
     costs.push(u32(unanswered_cost - gain))
   }
 
   for item in 0..item_count {
-    edges.extend([(source, item), (item, sink)])
-    costs.extend([0, u32(unanswered_cost)])
+    edges.push((source, item))
+    costs.push(0)
+    if is_required[item] { continue }
+    edges.push((item, sink))
+    costs.push(u32(unanswered_cost))
   }
 
   for offer in 0..offer_count {
