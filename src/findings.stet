@@ -15,16 +15,17 @@ import ./vocabulary { Vocabulary }
 // offers.
 pub data Place { file: Size, offer: Size }
 
-pub data Answer { place: Place, file: Received, fit: Fit }
+pub data Answer { place: Place, file: Received, fit: Fit, is_accepted: Bool }
 
 // What became of one expected document.
 pub data Outcome { item: Expected, answer: Answer?, is_waived: Bool = false }
 
-pub type Status = confirmed | doubtful | waived | missing
+pub type Status = confirmed | doubtful | accepted | waived | missing
 
 pub fn Outcome.status(self) -> Status {
   answer = @answer else return if @is_waived { :waived } else { :missing }
-  if answer.fit.is_confirmed() { :confirmed } else { :doubtful }
+  if answer.fit.is_confirmed() { return :confirmed }
+  if answer.is_accepted { :accepted } else { :doubtful }
 }
 
 pub data Extra { path: Text, reason: ExtraReason = :unused }
@@ -189,12 +190,12 @@ pub fn compare(
   claim every file in files { is_mentioned(file, result.outcomes, result.extras) }
 
   names = read_names(items, files, known)
-  ruled = rulings.settle(decided, items, files)
+  ruled = rulings.settle(decided, items, files, names)
   chosen = best_names(items, files, names, ruled)
   kept = chosen.values()
   outcomes = match_up(items, files, names, kept, ruled)
 
-  var unmatched = extras(outcomes, files, names, kept)
+  var unmatched = extras(outcomes, files, names, kept, ruled)
   for at, file in files {
     best = chosen.get(file.identity()) else panic("every file has a best name")
     if best != at {
@@ -250,6 +251,7 @@ fn best_names(
 
   var chosen = Map<Identity, Size>()
   for at, file in files {
+    if not ruled.allows_name(at, file.identity()) { continue }
     if chosen.get(file.identity()) is some(rival) {
       rank = (worth(names[at], file, items, ruled), not file.is_link)
       if rank <= (worth(names[rival], file, items, ruled), not files[rival].is_link) { continue }
@@ -261,10 +263,11 @@ fn best_names(
   chosen
 }
 
-// Returns how many items a name would confirm if it had no competition, how many listed documents
-// it's named as, and its total score. So no number of guesses outweighs a listed document.
-fn worth(label: Label, file: Received, items: [Expected], ruled: Rulings) -> (Int, Int, Int) {
-  var best_fits = List<Fit>(), confirmable = Set<Int>()
+// Returns how many of its file's accepted items a name would confirm, how many of all items if it
+// had no competition, how many listed documents it's named as, and its total score. So no number of
+// guesses outweighs a listed document.
+fn worth(label: Label, file: Received, items: [Expected], ruled: Rulings) -> (Int, Int, Int, Int) {
+  var best_fits = List<Fit>(), confirmable = Set<Size>()
   for offer in label.offers {
     var fits = List<Fit>()
     for at, item in items {
@@ -280,7 +283,8 @@ fn worth(label: Label, file: Received, items: [Expected], ruled: Rulings) -> (In
   // Several documents in one file may all suit the same item, which only one of them can have.
   confirmed = min(best_fits.count(each => each.is_confirmed()), confirmable.size)
   listed = label.offers.count(offer => fit.listed_as(items, offer, label) is :itself(_))
-  (confirmed, listed, best_fits.sum(each => Int(each.score())))
+  accepted = confirmable.count(at => ruled.by_item[at].accepted is not none)
+  (accepted, confirmed, listed, best_fits.sum(each => Int(each.score())))
 }
 
 // `names` has each file's label, and `kept` the positions of the names that the files go by.
@@ -352,14 +356,18 @@ fn match_up(
         and is_made_from(outcome, assignment.chosen_for(done, candidates, choices), places)
     }
 
+    ruling = ruled.by_item[at]
+    is_accepted = ruling.accepted is not none
     var answer: Answer? = none
     if choices[at] is some(choice) {
       place = places[candidates[choice].offer]
-      found = fit_at(item, place, names) else panic("a candidate has a fit")
-      answer = Answer { place, file: files[place.file], fit: found }
+      found = fit_at(at, place, items, files, names, ruled) else panic("a candidate has a fit")
+      answer = Answer { place, file: files[place.file], fit: found, is_accepted }
+    } else if is_accepted {
+      panic("the flow left out an accepted file")
     }
 
-    is_waived = answer is none and has_waiver_left(ruled.by_item[at], item, outcomes)
+    is_waived = answer is none and has_waiver_left(ruling, item, outcomes)
     outcomes.push(Outcome { item, answer, is_waived })
   }
 
@@ -432,7 +440,7 @@ fn all_candidates(
 
   // Each pair is rated as its fit is.
   claim every pair in result {
-    fit_at(items[pair.item], places[pair.offer], names) is some(found)
+    fit_at(pair.item, places[pair.offer], items, files, names, ruled) is some(found)
       and pair.is_confirmed == found.is_confirmed()
       and pair.score == found.score()
   }
@@ -448,16 +456,17 @@ fn all_candidates(
 
   listed = places.map(place => listed_at(items, place, names))
   var candidates = List<Candidate>()
-  for item, expected in items {
+  for item in 0..items.size {
+    is_required = ruled.by_item[item].accepted is not none
     for offer, place in places {
-      found = fit_at(expected, place, names) else continue
-      if not ruled.allows(item, files[place.file].identity()) { continue }
-      if found.hides_number(listed[offer]) { continue }
+      found = fit_at(item, place, items, files, names, ruled) else continue
+      if not is_required and found.hides_number(listed[offer]) { continue }
       candidates.push(Candidate {
         item,
         offer,
         is_confirmed: found.is_confirmed(),
         score: found.score(),
+        is_required,
       })
     }
   }
@@ -465,9 +474,19 @@ fn all_candidates(
   candidates
 }
 
-fn fit_at(item: Expected, place: Place, names: [Label]) -> Fit? {
-  label = names[place.file]
-  fit.best(item, label.offers[place.offer], label)
+// Returns none if the name or a decision keeps the document at `place` from answering the item.
+fn fit_at(
+  item: Size,
+  place: Place,
+  items: [Expected],
+  files: [Received],
+  names: [Label],
+  ruled: Rulings,
+) -> Fit? {
+  (file, label) = (files[place.file].identity(), names[place.file])
+  if not ruled.allows(item, file) { return none }
+  if ruled.misnamed.has(file) { return fit.mismatch(items[item]) }
+  fit.best(items[item], label.offers[place.offer], label)
 }
 
 fn listed_at(items: [Expected], place: Place, names: [Label]) -> ListedAs {
@@ -485,7 +504,13 @@ spec fn is_used_or_extra(
     or found.any(extra => extra.path == files.get(file)?.path)
 }
 
-fn extras(outcomes: [Outcome], files: [Received], names: [Label], kept: [Size]) -> List<Extra> {
+fn extras(
+  outcomes: [Outcome],
+  files: [Received],
+  names: [Label],
+  kept: [Size],
+  ruled: Rulings,
+) -> List<Extra> {
   claim every file in kept { is_used_or_extra(file, files, outcomes, result) }
 
   used = Set.of(outcomes.filter_map(outcome => outcome.answer?.place))
@@ -502,7 +527,7 @@ fn extras(outcomes: [Outcome], files: [Received], names: [Label], kept: [Size]) 
 
     if not is_used {
       found.push(Extra { path: files[file].path })
-    } else if not unlisted.is_empty() {
+    } else if not unlisted.is_empty() and not ruled.misnamed.has(files[file].identity()) {
       found.push(Extra { path: files[file].path, reason: :also_holds(unlisted) })
     }
   }

@@ -85,6 +85,17 @@ pub fn best(item: Expected, offer: Offer, label: Label) -> Fit? {
   chosen
 }
 
+// The fit of a file that the clerk accepts, though its name can't be that document.
+pub fn mismatch(item: Expected) -> Fit {
+  Fit {
+    wanted: item.reference,
+    found: none,
+    doubts: [:name_mismatch],
+    shared_words: 0,
+    kinds_after: 0,
+  }
+}
+
 pub fn Fit.rank(self) -> (Bool, Int) { (@is_confirmed(), @score()) }
 
 // The keys of the listed numbers that a document in a file has exactly, with their kinds.
@@ -298,5 +309,6 @@ fn penalty(doubt: Doubt) -> u8 {
     :number_differs(_, :one_character) => 140
     :side_number | :side_kind | :maybe_combined | :word_missing(_) | :warning_word(_) => 50
     :no_kind | :other_kind(_) | :only_folder | :maybe_copy(_) => 110
+    :name_mismatch => 250
   }
 }

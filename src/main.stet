@@ -77,7 +77,7 @@ fn check(options: Options) -> Report {
   claim if succeeds {
     (any findings.compare(_, _, _, _) returned found {
       is_permutation(
-        result.confirmed + result.doubtful + result.waived + result.missing,
+        result.confirmed + result.doubtful + result.accepted + result.waived + result.missing,
         found.outcomes,
       ) and result.extras == found.extras
     })

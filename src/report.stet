@@ -8,6 +8,7 @@ import ./received { Unusable }
 pub data Report {
   confirmed: List<Outcome>,
   doubtful: List<Outcome>,
+  accepted: List<Outcome>,
   waived: List<Outcome>,
   missing: List<Outcome>,
   extras: List<Extra>,
@@ -18,7 +19,7 @@ pub data Report {
 pub fn Report.new(found: Findings, unusable: [Unusable], remarks: [Remark]) -> Report {
   // Each outcome is in exactly one section.
   claim is_permutation(
-    result.confirmed + result.doubtful + result.waived + result.missing,
+    result.confirmed + result.doubtful + result.accepted + result.waived + result.missing,
     found.outcomes,
   )
   claim every outcome in result.confirmed {
@@ -26,7 +27,11 @@ pub fn Report.new(found: Findings, unusable: [Unusable], remarks: [Remark]) -> R
   }
 
   claim every outcome in result.doubtful {
-    outcome.answer is some(answer) and not answer.fit.doubts.is_empty()
+    outcome.answer is some(answer) and not answer.fit.doubts.is_empty() and not answer.is_accepted
+  }
+
+  claim every outcome in result.accepted {
+    outcome.answer is some(answer) and not answer.fit.doubts.is_empty() and answer.is_accepted
   }
 
   claim every outcome in result.waived { outcome.answer is none and outcome.is_waived }
@@ -36,6 +41,7 @@ pub fn Report.new(found: Findings, unusable: [Unusable], remarks: [Remark]) -> R
   Report {
     confirmed: found.outcomes.filter(outcome => outcome.status() is :confirmed),
     doubtful: found.outcomes.filter(outcome => outcome.status() is :doubtful),
+    accepted: found.outcomes.filter(outcome => outcome.status() is :accepted),
     waived: found.outcomes.filter(outcome => outcome.status() is :waived),
     missing: found.outcomes.filter(outcome => outcome.status() is :missing),
     extras: found.extras,
@@ -56,13 +62,15 @@ pub fn Report.requests_text(self) -> Text {
 }
 
 pub fn Report.full_text(self) -> Text {
-  total = @confirmed.size + @doubtful.size + @waived.size + @missing.size
+  total = @confirmed.size + @doubtful.size + @accepted.size + @waived.size + @missing.size
   var summary = "{@confirmed.size} confirmed, {@doubtful.size} doubtful, {@missing.size} to request"
+  if not @accepted.is_empty() { summary.add(", {@accepted.size} accepted") }
   if not @waived.is_empty() { summary.add(", {@waived.size} waived") }
   sections = [
     "{total} expected: {summary}\n",
     section("Confirmed", @confirmed.flat_map(outcome => outcome_rows(outcome))),
     section("Doubtful", @doubtful.flat_map(outcome => outcome_rows(outcome))),
+    section("Doubtful, but accepted", @accepted.flat_map(outcome => outcome_rows(outcome))),
     section("Waived", @waived.flat_map(outcome => outcome_rows(outcome))),
     section("Extras", @extras.map(extra => extra_row(extra))),
     section("Unusable", @unusable.map(each => [each.path, each.flaw.explanation()])),

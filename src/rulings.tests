@@ -2,7 +2,7 @@
 import file_details
 import io
 import system { FakeDisk }
-import ./findings { Findings }
+import ./findings { Extra, Findings }
 import ./folder
 import ./vocabulary { Vocabulary }
 
@@ -33,6 +33,7 @@ fn answers(list: Str, paths: [Text], decided: Str) -> Text {
     mark = match outcome.status() {
       :confirmed => ""
       :doubtful => "?"
+      :accepted => "!"
       :waived => "waived"
       :missing => "-"
     }
@@ -106,4 +107,130 @@ test "each waiver takes one of the documents that share a title" {
   expect answers("PL\nPL\nPL", ["PL"], decided) == "PL, waived, -"
   expect answers("PL\nPL\nPL", ["PL"], decided.repeat(each(2, 3, 4))) == "PL, waived, waived"
   expect answers("2 PLs", ["menu"], "waive packing list (2 of 2)") == "-, waived"
+}
+
+fn reasons(list: Str, paths: [Text], decided: Str) -> List<Text> {
+  found = findings_for(list, paths, decided).outcomes.filter_map(outcome => outcome.answer)
+  found.flat_map(answer => answer.fit.doubts.map(doubt => doubt.explanation()))
+}
+
+test "an accepted file keeps the reasons that its name gives" {
+  (path, reason) = each(
+    ("inv 4421", "the file's number is 4421: two digits are swapped"),
+    ("inv 4412 draft", "the name says \"draft\""),
+    ("inv 4413", "the file's number is 4413: one character differs"),
+    ("Form E", "the name doesn't match"),
+  )
+  decided = "accept invoice 4412 = {path}"
+  expect answers("inv 4412, 4413", [path], decided) == "{path}!, -"
+  expect reasons("inv 4412, 4413", [path], decided) == [Text(reason)]
+}
+
+test "an accepted file outranks a sure match, which is then a spare" {
+  expect answers("inv 4411, 4412", ["inv 4411", "scan"], "accept invoice 4411 = scan") == "scan!, -"
+  expect answers("inv 7, an invoice", ["inv 7"], "accept invoice = inv 7") == "-, inv 7"
+}
+
+test "accepting a copy, or another supplier's file, doesn't confirm it" {
+  expect answers("2 PLs", ["PL.pdf", "PL.xlsx"], "accept packing list (1 of 2) = PL.xlsx")
+    == "PL.xlsx!, PL.pdf"
+  expect answers(
+    "inv 10 (Acme), 10 (Bolt)",
+    ["inv 10 Bolt"],
+    "accept invoice 10 (Acme) = inv 10 Bolt",
+  ) == "inv 10 Bolt!, -"
+}
+
+test "a file whose name doesn't match answers nothing else" {
+  (list, name) = ("COO\ninv 4410, 4411", "inv 4410-4412")
+  (origin, invoice) = ("accept certificate of origin = {name}", "accept invoice 4410 = {name}")
+  expect findings_for(list, [name], origin).extras.is_empty()
+  expect answers(list, [name], "{origin}\n{invoice}") == "{name}!, -, -, line 2: conflict"
+  expect answers(list, [name], "{invoice}\n{origin}") == "-, {name}, {name}, line 2: conflict"
+}
+
+test "an accepted document leaves the others in a combined file to their own items" {
+  name = "inv 4410-4411"
+  number = each(4410, 4411)
+  expect answers("inv {number}, 4415", [name], "accept invoice 4415 = {name}") == "{name}, {name}!"
+  expect answers("an invoice\ninv {number}", [name], "accept invoice = {name}") == "{name}, {name}"
+}
+
+test "a file is accepted for no more documents than its name holds" {
+  name = "inv 4410-4411"
+  decided = ["", " 4410", " 4415"].map(number => "accept invoice{number} = {name}").join("\n")
+  expect answers("an invoice\ninv 4410, 4415", [name], decided)
+    == "{name}, {name}, -, line 3: conflict"
+  both = "accept invoice 7 = INV7_PL\naccept packing list 7 = INV7_PL"
+  expect answers("inv 7, PL 7", ["INV7_PL"], both) == "INV7_PL!, -, line 2: conflict"
+}
+
+test "accepting one of a file's two matches leaves the other as it was" {
+  name = "inv 7 and proforma invoice"
+  expect answers("2 invoices", [name], "") == "{name}, {name}?"
+  expect answers("2 invoices", [name], "accept invoice (1 of 2) = {name}") == "{name}, {name}?"
+  expect answers("2 invoices", [name], "accept invoice (2 of 2) = {name}") == "{name}, {name}!"
+}
+
+test "the earlier of two lines that conflict is obeyed" {
+  (accept, reject) =
+    ("accept packing list (1 of 2) = a", "reject packing list ({each(1, 2)} of 2) = a")
+  paths: List<Text> = ["a", "b"]
+  expect answers("2 PLs", paths, "{accept}\n{reject}") == "a!, -, line 2: conflict"
+  expect answers("2 PLs", paths, "{reject}\n{accept}") == "-, -, line 2: conflict"
+  expect answers("2 PLs", paths, "{accept}\naccept packing list (1 of 2) = b")
+    == "a!, -, line 2: conflict"
+}
+
+test "a line that was left out conflicts with nothing, and nor does a repeat or a waiver" {
+  decided = """
+    reject invoice 7 = a [2 bytes]
+    waive invoice 7
+    accept invoice 7 = a
+    accept invoice 7 = b
+    accept invoice 7 = a [1 bytes]
+    accept invoice 8 = b
+    """
+  expect answers("inv 7, 8", ["a", "b"], decided)
+    == "a!, b!, line 1: size_changed, line 4: conflict"
+}
+
+test "each accept takes one of the documents that share a title" {
+  decided = ["a", "a", "b", "c"].map(path => "accept packing list = {path}").join("\n")
+  expect answers("PL\nPL", ["a", "b", "c"], decided) == "a!, b!, line 4: conflict"
+  expect answers("PL\nPL", ["2 PLs"], "accept packing list = 2 PLs\n".repeat(2)) == "2 PLs!, 2 PLs!"
+  expect answers("PL\nPL", ["a"], "waive packing list\naccept packing list = a") == "a!, waived"
+}
+
+test "each accept takes one of the files whose names print alike" {
+  decided = "accept invoice 7 = \u{fffd}\naccept invoice 8 = \u{fffd}"
+  expect answers("inv 7, 8", ["\t", "\n"], decided) == "\t!, \n!"
+}
+
+test "an accepted file goes by the name that suits its document, whichever is given" {
+  paths: List<Text> = ["scan", "inv 7 draft -> scan", "inv 7 -> scan", "PL 101-102 -> scan"]
+  decided = "accept invoice 7 = {each("scan", "inv 7 draft", "inv 7", "PL 101-102")}"
+  expect answers("inv 7, PL 101, 102", paths, decided) == "inv 7, -, -"
+  expect answers(
+    "inv 101, 102",
+    ["inv 101", "inv 101-102 -> inv 101"],
+    "accept invoice 101 = inv 101",
+  ) == "inv 101-102, inv 101-102"
+}
+
+test "a file that no name suits goes by the one given, and answers nothing under the others" {
+  found = findings_for(
+    "COO, inv 7",
+    ["inv 7", "Form E -> inv 7"],
+    "accept certificate of origin = Form E",
+  )
+  expect found.outcomes.map(outcome => outcome.answer?.file.path) == [some("Form E"), none]
+  expect found.extras == [Extra { path: "inv 7", reason: :same_file_as("Form E") }]
+}
+
+test "links don't make one file into two" {
+  paths: List<Text> = ["inv 7", "PL 7 -> inv 7"]
+  second = each("accept packing list 7 = PL 7", "reject invoice 7 = PL 7")
+  expect answers("inv 7, PL 7", paths, "accept invoice 7 = inv 7\n{second}")
+    == "inv 7, -, line 2: conflict"
 }
