@@ -5,25 +5,30 @@ import cli
 import io
 import settings
 import system
-import ./cover_list
+import ./cover_list { Expected }
+import ./decisions { Decision }
 import ./findings
 import ./folder
+import ./received { Received }
 import ./report { Report }
 import ./vocabulary { Vocabulary }
 
 // Checks a shipper's list of documents against the files in a folder. Exits with 0 if every
-// document is confirmed, 1 if there's something to check or to request, and 2 on an error.
+// document is confirmed, accepted or waived, 1 if there's something to check or to request, and 2
+// on an error.
 data Options {
-  list: cli.FileOrDash,      // the list, as UTF-8 text, or - for standard input
-  folder: cli.File,          // the folder that came with it
+  list: cli.FileOrDash,  // the list, as UTF-8 text, or - for standard input
+  folder: cli.File,  // the folder that came with it
   abbreviations: cli.File?,  // the desk's own, in place of ~/.config/covercheck/abbreviations.txt
-  requests: Bool,            // print only the documents to request, ready to paste into a mail
+  decisions: cli.File?,  // lines that say accept TITLE = PATH, reject TITLE = PATH or waive TITLE
+  requests: Bool,  // print only the documents to request, ready to paste into a mail
 }
 
 Options is cli.Cli {
   list as "LIST",
   folder as "FOLDER",
   abbreviations as "-a --abbreviations FILE",
+  decisions as "--decisions FILE",
   requests as "-r --requests"
 }
 
@@ -54,6 +59,15 @@ fn load_vocabulary(abbreviations: Path?) -> Vocabulary {
   known
 }
 
+fn load_decisions(file: cli.File?, items: [Expected], files: [Received]) -> List<Decision> {
+  path = file?.path() else return []
+  (titles, paths) = (decisions.printed_titles(items), decisions.printed_paths(files))
+  decisions.parse(read_text(path, "{path}"), titles, paths) catch decisions.BadLine(bad) {
+    forms = "accept TITLE = PATH, reject TITLE = PATH or waive TITLE"
+    fail BadInput { message: "{path}: line {bad.line}: expected {forms}" }
+  }
+}
+
 // Returns the files that the check itself reads, which aren't documents even if they're in the
 // folder.
 fn own_inputs(options: Options) -> List<io.Stat> {
@@ -64,14 +78,16 @@ fn own_inputs(options: Options) -> List<io.Stat> {
   }
 
   desk = if options.abbreviations is some(file) { io.stat(file.path()) } else { none }
-  [list, desk].filter_map(stat => stat)
+  decided = if options.decisions is some(file) { io.stat(file.path()) } else { none }
+  [list, desk, decided].filter_map(stat => stat)
 }
 
 fn check(options: Options) -> Report {
   // The whole list is compared with the whole folder, and the report has all that comes of it.
-  claim before findings.compare(items, files, _, _) {
+  claim before findings.compare(items, files, _, decided) {
     (any cover_list.parse(_, _) returned parsed { items == parsed.expected })
       and (any folder.scan(_, _) returned scanned { files == scanned.files })
+      and (any load_decisions(_, _, _) returned loaded { decided == loaded })
   }
 
   claim if succeeds {
@@ -79,7 +95,9 @@ fn check(options: Options) -> Report {
       is_permutation(
         result.confirmed + result.doubtful + result.accepted + result.waived + result.missing,
         found.outcomes,
-      ) and result.extras == found.extras
+      )
+        and result.extras == found.extras
+        and result.refusals == found.refusals
     })
       and (any cover_list.parse(_, _) returned parsed { result.remarks == parsed.remarks })
       and (any folder.scan(_, _) returned scanned { result.unusable == scanned.unusable })
@@ -94,11 +112,9 @@ fn check(options: Options) -> Report {
   }
 
   contents = folder.scan(options.folder.path(), own_inputs(options))
-  Report(
-    findings.compare(list.expected, contents.files, known, []),
-    contents.unusable,
-    list.remarks,
-  )
+  decided = load_decisions(options.decisions, list.expected, contents.files)
+  found = findings.compare(list.expected, contents.files, known, decided)
+  Report(found, contents.unusable, list.remarks)
 }
 
 fn main() -> u8 {
@@ -110,7 +126,8 @@ fn main() -> u8 {
       or (result == 0)
         == (outcome.doubtful.is_empty()
           and outcome.missing.is_empty()
-          and outcome.remarks.all(remark => not remark.is_serious))
+          and outcome.remarks.all(remark => not remark.is_serious)
+          and outcome.refusals.is_empty())
   }
 
   options = cli.read<Options>("covercheck") catch e { return cli.report(e) }

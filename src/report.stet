@@ -4,6 +4,7 @@ import unicode
 import ./cover_list { Remark }
 import ./findings { Extra, Findings, Outcome }
 import ./received { Unusable }
+import ./rulings { Refusal }
 
 pub data Report {
   confirmed: List<Outcome>,
@@ -14,6 +15,7 @@ pub data Report {
   extras: List<Extra>,
   unusable: List<Unusable>,
   remarks: List<Remark>,
+  refusals: List<Refusal>,
 }
 
 pub fn Report.new(found: Findings, unusable: [Unusable], remarks: [Remark]) -> Report {
@@ -37,6 +39,7 @@ pub fn Report.new(found: Findings, unusable: [Unusable], remarks: [Remark]) -> R
   claim every outcome in result.waived { outcome.answer is none and outcome.is_waived }
   claim every outcome in result.missing { outcome.answer is none and not outcome.is_waived }
   claim result.extras == found.extras and result.unusable == unusable and result.remarks == remarks
+  claim result.refusals == found.refusals
 
   Report {
     confirmed: found.outcomes.filter(outcome => outcome.status() is :confirmed),
@@ -47,12 +50,13 @@ pub fn Report.new(found: Findings, unusable: [Unusable], remarks: [Remark]) -> R
     extras: found.extras,
     unusable,
     remarks,
+    refusals: found.refusals,
   }
 }
 
-// Whether there's a match or a line of the list that the clerk has to check by eye.
+// Whether there's a match, a line of the list or a decision that the clerk has to check by eye.
 pub fn Report.has_open_questions(self) -> Bool {
-  not @doubtful.is_empty() or @remarks.any(remark => remark.is_serious)
+  not @doubtful.is_empty() or @remarks.any(remark => remark.is_serious) or not @refusals.is_empty()
 }
 
 pub fn Report.is_all_clear(self) -> Bool { @missing.is_empty() and not @has_open_questions() }
@@ -75,6 +79,7 @@ pub fn Report.full_text(self) -> Text {
     section("Extras", @extras.map(extra => extra_row(extra))),
     section("Unusable", @unusable.map(each => [each.path, each.flaw.explanation()])),
     section("About the list", @remarks.map(remark => remark_row(remark))),
+    section("About the decisions", @refusals.map(refusal => refusal_row(refusal))),
     section("To request", @missing.flat_map(outcome => outcome_rows(outcome))),
   ]
   sections.filter(text => not text.is_empty()).join("\n")
@@ -105,4 +110,8 @@ fn extra_row(extra: Extra) -> List<Text> {
 
 fn remark_row(remark: Remark) -> List<Text> {
   ["line {remark.line}: {if remark.is_serious { "CHECK: " } else { "" }}{remark.text}"]
+}
+
+fn refusal_row(refusal: Refusal) -> List<Text> {
+  remark_row(Remark { line: refusal.line, text: refusal.obstacle.explanation, is_serious: true })
 }
