@@ -2,13 +2,14 @@
 import file_details
 import io
 import system
-import ./received { Flaw, Received, Unusable }
+import ./received { Flaw, Identity, Received, Unusable }
 
 // Both lists are sorted by path.
 pub data Contents { files: List<Received>, unusable: List<Unusable> }
 
-// `ignored` are the check's own inputs, since the list is often saved in the folder.
-pub fn scan(top: Path, ignored: [io.Stat]) -> Contents {
+// `ignored` are the check's own inputs, since the list is often saved in the folder. The entries
+// in `unreported` are left out even if they're empty, hidden or otherwise unusable.
+pub fn scan(top: Path, ignored: [io.Stat], unreported: [Identity] = []) -> Contents {
   var files = List<Received>(), unusable = List<Unusable>()
   entries = io.walk(
     top,
@@ -17,6 +18,7 @@ pub fn scan(top: Path, ignored: [io.Stat]) -> Contents {
   )
 
   for entry in entries {
+    if unreported.has((entry.stat.device, entry.stat.inode)) { continue }
     if received.is_hidden_or_temporary(entry.name) {
       unusable.push(Unusable { path: entry.name, flaw: :hidden_or_temporary })
     } else if entry.stat.kind is not :folder {

@@ -2,6 +2,7 @@
 //
 // Checks a shipper's list of enclosed documents against the files that came with it.
 import cli
+import file_details
 import io
 import settings
 import system
@@ -9,7 +10,7 @@ import ./cover_list { Expected }
 import ./decisions { Decision }
 import ./findings
 import ./folder
-import ./received { Received }
+import ./received { Identity, Received }
 import ./report { Report }
 import ./vocabulary { Vocabulary }
 
@@ -82,11 +83,20 @@ fn own_inputs(options: Options) -> List<io.Stat> {
   [list, desk, decided].filter_map(stat => stat)
 }
 
+// The file of decisions starts out empty, and may be hidden or a link to one elsewhere. None of
+// that is the shipper's doing. Returns the identities of the file and of its name, if that's a
+// link.
+fn decisions_entries(options: Options) -> List<Identity> {
+  file = options.decisions else return []
+  found = [true, false].filter_map(follow => file_details.metadata(file.path(), follow))
+  found.map(each => (each.device, each.inode))
+}
+
 fn check(options: Options) -> Report {
   // The whole list is compared with the whole folder, and the report has all that comes of it.
   claim before findings.compare(items, files, _, decided) {
     (any cover_list.parse(_, _) returned parsed { items == parsed.expected })
-      and (any folder.scan(_, _) returned scanned { files == scanned.files })
+      and (any folder.scan(_, _, _) returned scanned { files == scanned.files })
       and (any load_decisions(_, _, _) returned loaded { decided == loaded })
   }
 
@@ -100,7 +110,7 @@ fn check(options: Options) -> Report {
         and result.refusals == found.refusals
     })
       and (any cover_list.parse(_, _) returned parsed { result.remarks == parsed.remarks })
-      and (any folder.scan(_, _) returned scanned { result.unusable == scanned.unusable })
+      and (any folder.scan(_, _, _) returned scanned { result.unusable == scanned.unusable })
   }
 
   known = load_vocabulary(abbreviations_path(options))
@@ -111,7 +121,7 @@ fn check(options: Options) -> Report {
     fail BadInput { message: "{options.list.text()}: it lists no documents" }
   }
 
-  contents = folder.scan(options.folder.path(), own_inputs(options))
+  contents = folder.scan(options.folder.path(), own_inputs(options), decisions_entries(options))
   decided = load_decisions(options.decisions, list.expected, contents.files)
   found = findings.compare(list.expected, contents.files, known, decided)
   Report(found, contents.unusable, list.remarks)

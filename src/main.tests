@@ -889,3 +889,12 @@ test "a bad file of decisions is an error" with scenarios {
       == failure("d: line 2: expected accept TITLE = PATH, reject TITLE = PATH or waive TITLE")
   })
 }
+
+test "the file of decisions is left out of the folder, even if it's empty or hidden"
+    with scenarios {
+  (name, text) = (each("invoice 7.txt", ".decisions"), each("", "waive invoice 7"))
+  with_shipment("invoice 7", ["inv 7.pdf"], () => {
+    write_file("box/{name}", text)
+    expect run_command("--decisions 'box/{name}' list box") == CommandResult { stdout: all_clear }
+  })
+}

@@ -56,6 +56,16 @@ echo 'fac = invoice' > home/.config/covercheck/abbreviations.txt
 echo 'rg 101' | "$PROGRAM" - box > out
 echo 'fac 101' | env -u XDG_CONFIG_HOME HOME="$PWD/home" "$PROGRAM" - box > out
 
+# The decisions may come from a pipe, or be in the folder as a link to a file elsewhere.
+mkdir small
+echo x > small/scan.pdf
+echo 'invoice 101' > one
+echo 'accept invoice 101 = scan.pdf [2 bytes]' > elsewhere/decisions
+cat elsewhere/decisions | "$PROGRAM" --decisions /dev/stdin one small > expected
+ln -s ../elsewhere/decisions small/decisions
+"$PROGRAM" --decisions small/decisions one small > out 2>&1
+diff expected out
+
 # A report that can't be written is an error.
 code=0
 "$PROGRAM" list box > /dev/full 2> err || code=$?
