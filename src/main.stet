@@ -23,14 +23,16 @@ data Options {
   abbreviations: cli.File?,  // the desk's own, in place of ~/.config/covercheck/abbreviations.txt
   decisions: cli.File?,  // lines that say accept TITLE = PATH, reject TITLE = PATH or waive TITLE
   requests: Bool,  // print only the documents to request, ready to paste into a mail
-}
+  questions: Bool,  // print only the doubtful matches, as lines to add to the decisions
+} where not (requests and questions), "--requests and --questions can't be used together"
 
 Options is cli.Cli {
   list as "LIST",
   folder as "FOLDER",
   abbreviations as "-a --abbreviations FILE",
   decisions as "--decisions FILE",
-  requests as "-r --requests"
+  requests as "-r --requests",
+  questions as "--questions"
 }
 
 type BadInput { message: Text }
@@ -151,7 +153,14 @@ fn main() -> u8 {
     return io.report(2, "covercheck: {system.unquoted_line(message)}")
   }
 
-  text = if options.requests { checked.requests_text() } else { checked.full_text() }
+  text = if options.requests {
+    checked.requests_text()
+  } else if options.questions {
+    checked.questions_text()
+  } else {
+    checked.full_text()
+  }
+
   io.with_stdout(add => add(text)) catch e {
     return io.report(2, "covercheck: the report is incomplete: {e}")
   }

@@ -898,3 +898,57 @@ test "the file of decisions is left out of the folder, even if it's empty or hid
     expect run_command("--decisions 'box/{name}' list box") == CommandResult { stdout: all_clear }
   })
 }
+
+test "the questions are the doubtful matches that are left" with scenarios {
+  list =
+    "invoice 4410\ninvoice 4412\npacking list 4410\nbill of lading 7701\ncertificate of origin\n"
+  decided = """
+    accept packing list 4410 = INV4410_PL.pdf [5 bytes]
+    ? bill of lading 7701 = BL 7701 draft.pdf [6 bytes]
+
+    """
+  with_shipment(list, [], () => {
+    write_file("box/inv 4410.pdf", "scan\n")
+    write_file("box/Scans/INV4421.pdf", "second scan\n")
+    write_file("box/INV4410_PL.pdf", "scan\n")
+    write_file("box/BL 7701 draft.pdf", "draft\n")
+    write_file("decisions.txt", decided)
+    report = """
+      ? invoice 4412 = Scans/INV4421.pdf [12 bytes]
+      ? bill of lading 7701 = BL 7701 draft.pdf [6 bytes]
+
+      """
+    expect run_command("--questions --decisions decisions.txt list box")
+      == CommandResult { exit_code: 1, stdout: report }
+  })
+}
+
+test "no doubts make no questions, and they can't be had with the requests" with scenarios {
+  with_shipment("invoice 7", ["inv 7.pdf"], () => {
+    expect run_command("--questions list box") == CommandResult {}
+    expect run_command("--questions - box", input: "packing list") == CommandResult { exit_code: 1 }
+    both = run_command("--questions --requests list box")
+    expect both.exit_code == 2 and both.stdout.is_empty()
+    expect both.stderr.contains("--requests and --questions can't be used together")
+  })
+}
+
+test "a question can be answered, whatever its title and path have in them" with scenarios {
+  title = each("packing list", "packing list (cartons 1, = 50)")
+  path = each(
+    " PL draft ",
+    "PL = draft.pdf",
+    "PL draft [4 bytes]",
+    "PL  draft\n\u{202e}.pdf\r",
+    "# ?/PL draft é.pdf",
+  )
+  with_shipment(title, [path], () => {
+    question = run_command("--questions list box").stdout
+    expect question.starts_with("? {title} = ") and question.lines().size == 1
+    write_file("d", "accept{question[1..]}")
+    expect run_command("--requests --decisions d list box") == CommandResult {}
+    write_file("d", "reject{question[1..]}")
+    expect run_command("--requests --decisions d list box")
+      == CommandResult { exit_code: 1, stdout: "{title}\n" }
+  })
+}

@@ -65,6 +65,16 @@ pub fn Report.requests_text(self) -> Text {
   @missing.map(outcome => "{printf.replace_control_chars(outcome.item.title)}\n").join("")
 }
 
+// With accept or reject in place of its question mark, each line is a decision.
+pub fn Report.questions_text(self) -> Text {
+  @doubtful.map(outcome => "{printf.replace_control_chars(question(outcome))}\n").join("")
+}
+
+fn question(outcome: Outcome) -> Text {
+  answer = outcome.answer else panic("a doubtful match has a file")
+  "? {outcome.item.title} = {answer.file.path} [{answer.file.stat.size} bytes]"
+}
+
 pub fn Report.full_text(self) -> Text {
   total = @confirmed.size + @doubtful.size + @accepted.size + @waived.size + @missing.size
   var summary = "{@confirmed.size} confirmed, {@doubtful.size} doubtful, {@missing.size} to request"

@@ -66,6 +66,17 @@ ln -s ../elsewhere/decisions small/decisions
 "$PROGRAM" --decisions small/decisions one small > out 2>&1
 diff expected out
 
+# The clerk's round, from a file of decisions that doesn't exist yet, with names that aren't UTF-8
+# and so print alike.
+mkdir round
+echo x > "round/PL $(printf '\344') draft.pdf"
+echo x > "round/PL $(printf '\366') draft.pdf"
+echo 'two packing lists' > two
+"$PROGRAM" --questions --decisions round/decisions two round >> round/decisions || [ $? = 1 ]
+sed -i 's/^?/accept/' round/decisions
+"$PROGRAM" --decisions round/decisions two round > out
+[ "$(head -n 1 out)" = '2 expected: 0 confirmed, 0 doubtful, 0 to request, 2 accepted' ]
+
 # A report that can't be written is an error.
 code=0
 "$PROGRAM" list box > /dev/full 2> err || code=$?
