@@ -1,6 +1,10 @@
 # Notes
 
 ## Open questions
+- **What should the clerk write if "2 packing lists.pdf" turns out to hold one?** `--questions` gives
+  a line for "(1 of 2)" and one for "(2 of 2)". The ticket says that such lines always work, but also
+  that a rejection for one covers the other. For now, accepting one and rejecting the other is a
+  conflict, so the later line gets a CHECK. Rejecting the file requests both.
 - **Should a file that's rejected for its own number be offered as a slip of another?** For now it
   isn't, because of rule 8. So with 4411 and 4412 listed, rejecting "inv 4411.pdf" requests both.
 - **Should a rejection for "packing list (1 of 2)" cover a packing list with another count, or with
@@ -23,7 +27,8 @@
 11. Every decision is either obeyed or gets a CHECK.
 12. No decision puts under Confirmed a file whose name wouldn't confirm that document. Rules 1 to 4,
     9 and 10 hold whatever is decided.
-13. A line from `--questions` works once its `?` is changed to accept or reject.
+13. A line from `--questions` works once its `?` is changed to accept or reject, unless another line
+    decides the opposite for that pair.
 
 ## Reading the list
 - Its everyday words, such as "to", "and" and "two", are English.

@@ -234,3 +234,8 @@ test "links don't make one file into two" {
   expect answers("inv 7, PL 7", paths, "accept invoice 7 = inv 7\n{second}")
     == "inv 7, -, line 2: conflict"
 }
+
+test "a rejection covers documents that are counted together even if the file may hold both" {
+  decided = "accept packing list (1 of 2) = 2 PLs\nreject packing list (2 of 2) = 2 PLs"
+  expect answers("2 PLs", ["2 PLs"], decided) == "2 PLs!, 2 PLs?, line 2: conflict"
+}
