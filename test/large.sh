@@ -51,3 +51,25 @@ done
 
 "$PROGRAM" list suppliers > out || [ $? = 1 ]
 [ "$(head -n 1 out)" = '3000 expected: 1000 confirmed, 1000 doubtful, 1000 to request' ]
+
+# A decision for each of the most documents that two files can hold, and then one too many.
+mkdir combined
+printf 'invoices 1000 to 1999\n999 packing lists\nan invoice\n' > list
+echo x > 'combined/inv 1000 to 1999 draft.pdf'
+echo x > 'combined/999 packing lists.pdf'
+"$PROGRAM" --questions list combined > questions || [ $? = 1 ]
+sed 's/^?/accept/' questions > decisions
+echo 'accept invoice = inv 1000 to 1999 draft.pdf' >> decisions
+"$PROGRAM" --decisions decisions list combined > out || [ $? = 1 ]
+[ "$(head -n 1 out)" = '2000 expected: 0 confirmed, 0 doubtful, 1 to request, 1999 accepted' ]
+grep -q 'line 2000: CHECK: it conflicts with an earlier line' out
+
+# A decision for every file in the first folder, and a waiver for the largest count.
+printf 'invoices 1000 to 1999 and 999 packing lists\n' > list
+for number in $(seq 1 999); do
+  echo "accept invoice $((number + 1000)) = Invoices/scan0$((2000 - number)).pdf"
+  echo "reject packing list ($number of 999) = PL $((number + 1000)).pdf"
+  echo "waive packing list ($number of 999)"
+done > decisions
+"$PROGRAM" --decisions decisions list box > out || [ $? = 1 ]
+[ "$(head -n 1 out)" = '1999 expected: 1 confirmed, 1 doubtful, 0 to request, 999 accepted, 998 waived' ]
