@@ -11,6 +11,8 @@ pub data Candidate {
   is_confirmed: Bool,
   score: Score,
   is_required: Bool = false,  // whether its item has to be answered, whatever that costs the others
+  // for such an item, whether to avoid the pair even at a sure one's cost
+  is_last_resort: Bool = false,
 }
 
 // Whether a confirmed pair's item is confirmed, or else its offer confirms another item, and to
@@ -30,8 +32,8 @@ pub spec fn chosen_for(item: Int, candidates: [Candidate], choices: [Size?]) -> 
 }
 
 // Returns each item's position in `candidates`, or none if nothing answers it. The pairing
-// answers the required items, which has to be possible. Then it has as many confirmed pairs as it
-// can, and then the highest total score.
+// answers the required items, which has to be possible, and avoids their last resorts. Then it has
+// as many confirmed pairs as it can, and then the highest total score.
 pub fn assign(item_count: Size, offer_count: Size, candidates: [Candidate]) -> List<Size?> {
   claim result.size == item_count
   claim every item, choice in result {
@@ -128,7 +130,9 @@ fn cheapest_flow(item_count: Size, offer_count: Size, candidates: [Candidate]) -
     if candidate.is_required { is_required[candidate.item] = true }
     gain = candidate.score + if candidate.is_confirmed { confirmed_bonus } else { 0 }
     edges.push((candidate.item, item_count + candidate.offer))
-    costs.push(u32(unanswered_cost - gain))
+    costs.push(
+      u32(unanswered_cost - gain + if candidate.is_last_resort { unanswered_cost } else { 0 })
+    )
   }
 
   for item in 0..item_count {

@@ -460,13 +460,15 @@ fn all_candidates(
     is_required = ruled.by_item[item].accepted is not none
     for offer, place in places {
       found = fit_at(item, place, items, files, names, ruled) else continue
-      if not is_required and found.hides_number(listed[offer]) { continue }
+      hides_number = found.hides_number(listed[offer])
+      if hides_number and not is_required { continue }
       candidates.push(Candidate {
         item,
         offer,
         is_confirmed: found.is_confirmed(),
         score: found.score(),
         is_required,
+        is_last_resort: hides_number,
       })
     }
   }

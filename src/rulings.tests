@@ -239,3 +239,13 @@ test "a rejection covers documents that are counted together even if the file ma
   decided = "accept packing list (1 of 2) = 2 PLs\nreject packing list (2 of 2) = 2 PLs"
   expect answers("2 PLs", ["2 PLs"], decided) == "2 PLs!, 2 PLs?, line 2: conflict"
 }
+
+test "an accepted document only takes another listed one's place in a name if it has to" {
+  (list, name) = ("inv 4410-4412", "inv 4410 and proforma invoice")
+  decided = "accept invoice 4411 = {name}"
+  expect answers(list, ["inv 4410", name], "") == "inv 4410, {name}?, -"
+  expect answers(list, ["inv 4410", name], decided) == "inv 4410, {name}!, -"
+  expect reasons(list, ["inv 4410", name], decided) == reasons(list, ["inv 4410", name], "")
+  expect answers(list, ["inv 4410", name], "{decided}\naccept invoice 4412 = {name}")
+    == "inv 4410, {name}!, {name}!"
+}
