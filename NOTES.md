@@ -118,12 +118,15 @@
   alike too, an accept takes one of the files, and a reject covers all.
 - A repeated line is no conflict. A repeated accept takes another document with that title if the
   file can answer it too, and a repeated waive waives another.
+- If a file confirms one document and is doubtful for another with the same title, an accept settles
+  the doubtful one.
 - A waive takes the first document with its title that nothing answers. It doesn't steer the match,
   so waiving "packing list (1 of 2)" does nothing if a file answers that one.
 - A file that's accepted for a near number gives "the file's number is" as its reason, even if its
   own number is listed too.
-- An accepted document takes the one in a combined name that leaves the best match overall. So if
-  another document needs the one that would confirm it, it may be shown as accepted instead.
+- An accepted document takes the one in a combined name that leaves the best match overall, and
+  another listed number only if it has to. So if another document needs the one that would confirm
+  it, it may be shown as accepted instead.
 - An accepted file with several names goes by one that fits all of its accepted documents, and
   confirms the most of them. If none fits, it goes by the name in the decision.
 - In choosing among a file's names, a pair that the decisions rule out counts as no match.

@@ -346,6 +346,7 @@ fn match_up(
   places = all_places(names, kept)
   candidates = all_candidates(items, places, files, names, ruled)
   choices = assignment.assign(items.size, places.size, candidates)
+  accepted = accepted_items(items, places, choices.map(choice => choice.map(at => candidates[at])))
   var outcomes = List<Outcome>()
   for at, item in items {
     invariant outcomes.size == at
@@ -357,13 +358,12 @@ fn match_up(
     }
 
     ruling = ruled.by_item[at]
-    is_accepted = ruling.accepted is not none
     var answer: Answer? = none
     if choices[at] is some(choice) {
       place = places[candidates[choice].offer]
       found = fit_at(at, place, items, files, names, ruled) else panic("a candidate has a fit")
-      answer = Answer { place, file: files[place.file], fit: found, is_accepted }
-    } else if is_accepted {
+      answer = Answer { place, file: files[place.file], fit: found, is_accepted: accepted[at] }
+    } else if ruling.accepted is not none {
       panic("the flow left out an accepted file")
     }
 
@@ -381,6 +381,27 @@ fn match_up(
   }
 
   outcomes
+}
+
+// Returns whether each item's `chosen` pair is accepted. A file may confirm one document and be
+// doubtful for another with the same title. An accept can't say which it means, so it settles both.
+fn accepted_items(items: [Expected], places: [Place], chosen: [Candidate?]) -> List<Bool> {
+  var accepted = chosen.map(choice => choice?.is_required == true)
+  for choice in chosen {
+    sure = choice else continue
+    if not (sure.is_required and sure.is_confirmed) { continue }
+    for at, other in chosen {
+      pair = other else continue
+      if accepted[at] or pair.is_confirmed { continue }
+      if places[pair.offer].file == places[sure.offer].file
+          and items[at].title == items[sure.item].title {
+        accepted[at] = true
+        break
+      }
+    }
+  }
+
+  accepted
 }
 
 // Where documents share a title, each waiver goes to the first that's left without an answer.

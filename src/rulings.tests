@@ -249,3 +249,10 @@ test "an accepted document only takes another listed one's place in a name if it
   expect answers(list, ["inv 4410", name], "{decided}\naccept invoice 4412 = {name}")
     == "inv 4410, {name}!, {name}!"
 }
+
+test "where a file confirms one of two documents with a title, an accept settles the other" {
+  (name, decided) = ("PL + 2 PLs", "accept packing list = PL + 2 PLs\n")
+  expect answers("PL\nPL\nPL", [name], "") == "{name}, {name}?, {name}?"
+  expect answers("PL\nPL\nPL", [name], decided) == "{name}, {name}!, {name}?"
+  expect answers("PL\nPL\nPL", [name], decided.repeat(2)) == "{name}, {name}!, {name}!"
+}
