@@ -1,7 +1,7 @@
 // Reads the file in which the clerk settles what the names can't.
 import printf
 import ./cover_list { Expected }
-import ./received { Received }
+import ./received { Identity, Received }
 
 // Titles and paths are as the report prints them.
 pub data Decision { line: Int, title: Text, action: Action }
@@ -11,6 +11,34 @@ pub type Action = accept(NamedFile) | reject(NamedFile) | waive
 pub data NamedFile { path: Text, size: Int? = none }
 
 pub type BadLine { pub line: Int }
+
+pub spec fn is_about(decision: Decision, item: Expected) -> Bool {
+  printf.replace_control_chars(item.title) == decision.title
+}
+
+// Whether the file has the path and the size given, under any of its names.
+pub spec fn is_named(file: Identity, named: NamedFile, files: [Received]) -> Bool {
+  any each in files {
+    each.identity() == file
+      and printf.replace_control_chars(each.path) == named.path
+      and (named.size is none or named.size == each.stat.size)
+  }
+}
+
+pub spec fn accepts(decision: Decision, item: Expected, file: Identity, files: [Received]) -> Bool {
+  decision.action is :accept(named) and is_about(decision, item) and is_named(file, named, files)
+}
+
+pub spec fn waives(decision: Decision, item: Expected) -> Bool {
+  decision.action is :waive and is_about(decision, item)
+}
+
+pub spec fn mentions(decision: Decision, file: Identity, files: [Received]) -> Bool {
+  match decision.action {
+    :accept(named) | :reject(named) => is_named(file, named, files)
+    :waive => false
+  }
+}
 
 pub fn printed_titles(items: [Expected]) -> List<Text> {
   items.map(item => printf.replace_control_chars(item.title))

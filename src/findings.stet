@@ -76,25 +76,53 @@ spec fn hides_nothing(wanted: Expected, place: Place, items: [Expected], names: 
   fit.keeps_its_number(label.offers[place.offer], label, number.key, items)
 }
 
-// Whether every item that a document in the file at `file` plainly is gets its due.
-spec fn confirms_its_items(file: Int, outcomes: [Outcome], names: [Label]) -> Bool {
-  0 <= file < names.size and every offer, _ in names[file].offers {
-    every outcome in outcomes {
-      if fit.is_plainly(names[file].offers[offer], names[file], outcome.item) {
+// Whether every item that a document in the file at `file` plainly is gets its due, unless there's
+// a ruling on the pair.
+spec fn confirms_its_items(
+  file: Int,
+  outcomes: [Outcome],
+  files: [Received],
+  names: [Label],
+  ruled: Rulings,
+) -> Bool {
+  0 <= file < names.size and file < files.size and every offer, _ in names[file].offers {
+    every at, outcome in outcomes {
+      if fit.is_plainly(names[file].offers[offer], names[file], outcome.item)
+          and rulings.is_undecided(ruled, at, files[file].identity()) {
         is_served(outcome, file, offer, outcomes)
       }
     }
   }
 }
 
-// One document can't answer two items, so it may confirm another instead, with the same number.
+// One document can't answer two items, so it may confirm another instead, with the same number, or
+// be accepted for another.
 spec fn is_served(outcome: Outcome, file: Int, offer: Int, outcomes: [Outcome]) -> Bool {
   outcome.status() is :confirmed or any other in outcomes {
-    other.status() is :confirmed
-      and other.answer?.place.file == file
+    other.answer?.place.file == file
       and other.answer?.place.offer == offer
-      and (outcome.item.reference is none
-        or other.item.reference?.key == outcome.item.reference?.key)
+      and (other.answer?.is_accepted == true
+        or (other.status() is :confirmed
+          and (outcome.item.reference is none
+            or other.item.reference?.key == outcome.item.reference?.key)))
+  }
+}
+
+spec fn is_obeyed(decision: Decision, outcomes: [Outcome], files: [Received]) -> Bool {
+  match decision.action {
+    :accept(_) => any outcome in outcomes {
+      outcome.status() is :confirmed | :accepted
+        and outcome.answer is some(answer)
+        and decisions.accepts(decision, outcome.item, answer.file.identity(), files)
+    }
+    :reject(named) => every outcome in outcomes {
+      if decisions.is_about(decision, outcome.item) and outcome.answer is some(answer) {
+        not decisions.is_named(answer.file.identity(), named, files)
+      }
+    }
+    :waive => any outcome in outcomes {
+      decisions.is_about(decision, outcome.item) and outcome.status() is not :missing
+    }
   }
 }
 
@@ -110,6 +138,7 @@ pub fn compare(
   decided: [Decision],
 ) -> Findings {
   spec as_read = read_names(items, files, known)
+  spec as_ruled = rulings.settle(decided, items, files, as_read)
 
   // Every expected document has exactly one outcome.
   claim result.outcomes.size == items.size
@@ -167,23 +196,45 @@ pub fn compare(
     }
   }
 
-  // A path that has the description of an item's rival, and lacks its own, never answers it.
+  // A path that has the description of an item's rival, and lacks its own, never answers it unless
+  // it's accepted.
   claim every outcome in result.outcomes {
-    if outcome.answer is some(answer) {
+    if outcome.answer is some(answer) and not answer.is_accepted {
       not fit.is_clearly_a_rivals(outcome.item, as_read[answer.place.file])
     }
   }
 
-  // A document that's named as a listed one never keeps another number from being requested.
+  // A document that's named as a listed one never keeps another number from being requested,
+  // unless it's accepted for that number.
   claim every outcome in result.outcomes {
-    if outcome.answer is some(answer) { hides_nothing(outcome.item, answer.place, items, as_read) }
+    if outcome.answer is some(answer) and not answer.is_accepted {
+      hides_nothing(outcome.item, answer.place, items, as_read)
+    }
   }
 
   // A file with exactly the listed kind and number is confirmed, under the name that it goes by.
   claim every file in files {
     any at, name in files {
-      is_one_file(name, file) and confirms_its_items(at, result.outcomes, as_read)
+      is_one_file(name, file) and confirms_its_items(at, result.outcomes, files, as_read, as_ruled)
     }
+  }
+
+  // Every decision is either obeyed or refused.
+  claim every decision in decided {
+    is_obeyed(decision, result.outcomes, files)
+      or result.refusals.any(refusal => refusal.line == decision.line)
+  }
+
+  // Nothing is accepted or waived unless the clerk says so, and nothing else is ruled either.
+  claim rulings.are_grounded(as_ruled, decided, items, files)
+  claim every outcome in result.outcomes {
+    if outcome.answer is some(answer) and answer.is_accepted {
+      decided.any(each => decisions.accepts(each, outcome.item, answer.file.identity(), files))
+    }
+  }
+
+  claim every outcome in result.outcomes {
+    if outcome.is_waived { decided.any(each => decisions.waives(each, outcome.item)) }
   }
 
   // No file is dropped without a word.
@@ -194,9 +245,29 @@ pub fn compare(
   chosen = best_names(items, files, names, ruled)
   kept = chosen.values()
   outcomes = match_up(items, files, names, kept, ruled)
+  prove every decision in decided {
+    if rulings.is_recorded(decision, ruled.by_item, items, files) {
+      is_obeyed(decision, outcomes, files)
+    }
+  } by {
+    recorded_is_obeyed(decision, outcomes, items, files, ruled)
+  }
+
+  prove every file in kept { confirms_its_items(file, outcomes, files, as_read, as_ruled) }
 
   var unmatched = extras(outcomes, files, names, kept, ruled)
   for at, file in files {
+    invariant every done in files[..at] {
+      chosen.get(done.identity()) is some(best)
+        and kept.has(best)
+        and best < files.size
+        and is_one_file(files[best], done)
+        and confirms_its_items(best, outcomes, files, as_read, as_ruled)
+    }
+
+    invariant every done in files[..at] { is_mentioned(done, outcomes, unmatched) }
+    invariant every name in kept { is_used_or_extra(name, files, outcomes, unmatched) }
+
     best = chosen.get(file.identity()) else panic("every file has a best name")
     if best != at {
       unmatched.push(Extra { path: file.path, reason: :same_file_as(files[best].path) })
@@ -296,6 +367,8 @@ fn match_up(
   ruled: Rulings,
 ) -> List<Outcome> {
   proved require are_consistent(names)
+    and files.size == names.size
+    and ruled.by_item.size == items.size
   proved require every j in 0..kept.size {
     every i in 0..j { kept[i] != kept[j] }
   }
@@ -331,17 +404,21 @@ fn match_up(
   }
 
   claim every outcome in result {
-    if outcome.answer is some(answer) {
+    if outcome.answer is some(answer) and not answer.is_accepted {
       not fit.is_clearly_a_rivals(outcome.item, names[answer.place.file])
     }
   }
 
   // A document that's named as a listed one never keeps another number from being requested.
   claim every outcome in result {
-    if outcome.answer is some(answer) { hides_nothing(outcome.item, answer.place, items, names) }
+    if outcome.answer is some(answer) and not answer.is_accepted {
+      hides_nothing(outcome.item, answer.place, items, names)
+    }
   }
 
-  claim every file in kept { confirms_its_items(file, result, names) }
+  claim every file in kept { confirms_its_items(file, result, files, names, ruled) }
+  claim every at, outcome in result { follows_rulings(outcome, at, items, ruled) }
+  claim uses_waivers(result, ruled)
 
   places = all_places(names, kept)
   candidates = all_candidates(items, places, files, names, ruled)
@@ -356,6 +433,9 @@ fn match_up(
       outcome.item == items[done]
         and is_made_from(outcome, assignment.chosen_for(done, candidates, choices), places)
     }
+
+    invariant every done, outcome in outcomes { follows_rulings(outcome, done, items, ruled) }
+    invariant uses_waivers(outcomes, ruled)
 
     ruling = ruled.by_item[at]
     var answer: Answer? = none
@@ -373,7 +453,9 @@ fn match_up(
 
   // Every plain match is a confirmed candidate, so it's enough that each of those is served.
   prove every pair in candidates {
-    if pair.is_confirmed and is_plain_at(items[pair.item], places[pair.offer], names) {
+    if pair.is_confirmed
+        and not pair.is_required
+        and is_plain_at(items[pair.item], places[pair.offer], names) {
       is_served(outcomes[pair.item], places[pair.offer].file, places[pair.offer].offer, outcomes)
     }
   } by {
@@ -386,6 +468,14 @@ fn match_up(
 // Returns whether each item's `chosen` pair is accepted. A file may confirm one document and be
 // doubtful for another with the same title. An accept can't say which it means, so it settles both.
 fn accepted_items(items: [Expected], places: [Place], chosen: [Candidate?]) -> List<Bool> {
+  claim result.size == chosen.size
+  claim every at, choice in chosen { choice?.is_required != true or result[at] }
+  claim every at, is_accepted in result {
+    not is_accepted
+      or chosen[at]?.is_required == true
+      or has_required_twin(at, items, places, chosen)
+  }
+
   var accepted = chosen.map(choice => choice?.is_required == true)
   for choice in chosen {
     sure = choice else continue
@@ -445,6 +535,20 @@ spec fn is_plain_at(item: Expected, place: Place, names: [Label]) -> Bool {
     and fit.is_plainly(names[place.file].offers[place.offer], names[place.file], item)
 }
 
+spec fn is_open_and_plain(
+  item: Int,
+  place: Place,
+  items: [Expected],
+  files: [Received],
+  names: [Label],
+  ruled: Rulings,
+) -> Bool {
+  items.get(item) is some(expected)
+    and files.get(place.file) is some(file)
+    and is_plain_at(expected, place, names)
+    and rulings.is_undecided(ruled, item, file.identity())
+}
+
 fn all_candidates(
   items: [Expected],
   places: [Place],
@@ -456,7 +560,8 @@ fn all_candidates(
   claim every pair in result {
     pair.item < items.size
       and pair.offer < places.size
-      and hides_nothing(items[pair.item], places[pair.offer], items, names)
+      and pair.is_required == (ruled.by_item[pair.item].accepted is not none)
+      and (pair.is_required or hides_nothing(items[pair.item], places[pair.offer], items, names))
   }
 
   // Each pair is rated as its fit is.
@@ -467,9 +572,9 @@ fn all_candidates(
   }
 
   // No plain match is left out.
-  claim every item, expected in items {
+  claim every item in 0..items.size {
     every offer, place in places {
-      if is_plain_at(expected, place, names) {
+      if is_open_and_plain(item, place, items, files, names, ruled) {
         result.any(pair => pair.item == item and pair.offer == offer and pair.is_confirmed)
       }
     }
@@ -478,10 +583,25 @@ fn all_candidates(
   listed = places.map(place => listed_at(items, place, names))
   var candidates = List<Candidate>()
   for item in 0..items.size {
+    invariant every done in 0..item {
+      every offer, place in places {
+        if is_open_and_plain(done, place, items, files, names, ruled) {
+          candidates.any(pair => pair.item == done and pair.offer == offer and pair.is_confirmed)
+        }
+      }
+    }
+
     is_required = ruled.by_item[item].accepted is not none
     for offer, place in places {
+      invariant every done in 0..offer {
+        if is_open_and_plain(item, places[done], items, files, names, ruled) {
+          candidates.any(pair => pair.item == item and pair.offer == done and pair.is_confirmed)
+        }
+      }
+
       found = fit_at(item, place, items, files, names, ruled) else continue
       hides_number = found.hides_number(listed[offer])
+      prove if is_open_and_plain(item, place, items, files, names, ruled) { not hides_number }
       if hides_number and not is_required { continue }
       candidates.push(Candidate {
         item,
@@ -506,6 +626,10 @@ fn fit_at(
   names: [Label],
   ruled: Rulings,
 ) -> Fit? {
+  claim if is_open_and_plain(item, place, items, files, names, ruled) {
+    result is some(found) and found.is_confirmed()
+  }
+
   (file, label) = (files[place.file].identity(), names[place.file])
   if not ruled.allows(item, file) { return none }
   if ruled.misnamed.has(file) { return fit.mismatch(items[item]) }

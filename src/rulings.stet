@@ -39,10 +39,73 @@ pub fn Rulings.allows(self, item: Size, file: Identity) -> Bool {
   if ruling.accepted is some(accepted) { accepted == file } else { not @misnamed.has(file) }
 }
 
+// Whether a pair is left to the names alone.
+pub spec fn is_undecided(ruled: Rulings, item: Int, file: Identity) -> Bool {
+  ruled.by_item.get(item) is some(ruling)
+    and ruling.accepted is none
+    and not ruling.rejected.has(file)
+    and not ruled.misnamed.has(file)
+}
+
 // Whether a file can do all that it's accepted for under the name at that position.
 pub fn Rulings.allows_name(self, name: Size, file: Identity) -> Bool {
   if @misnamed.get(file) is some(given) { return name == given }
   @fitting.get(file) is not some(fitting) or fitting.has(name)
+}
+
+// Whether the rulings ask for all that the decision does.
+pub spec fn is_recorded(
+  decision: Decision,
+  by_item: [Ruling],
+  items: [Expected],
+  files: [Received],
+) -> Bool {
+  by_item.size == items.size and match decision.action {
+    :accept(_) => any at, item in items {
+      by_item[at].accepted is some(file) and decisions.accepts(decision, item, file, files)
+    }
+    :reject(named) => every at, item in items {
+      every file in files {
+        if decisions.is_about(decision, item)
+            and decisions.is_named(file.identity(), named, files) {
+          by_item[at].rejected.has(file.identity())
+        }
+      }
+    }
+    :waive => any at, item in items {
+      decisions.is_about(decision, item) and by_item[at].waivers > 0
+    }
+  }
+}
+
+// Whether the rulings ask for nothing but what some decision does.
+pub spec fn are_grounded(
+  ruled: Rulings,
+  decided: [Decision],
+  items: [Expected],
+  files: [Received],
+) -> Bool {
+  ruled.by_item.size == items.size
+    and (every at, ruling in ruled.by_item {
+      (ruling.accepted is not some(file)
+          or decided.any(each => decisions.accepts(each, items[at], file, files)))
+        and (ruling.waivers == 0 or decided.any(each => decisions.waives(each, items[at])))
+        and every file in ruling.rejected {
+          decided.any(each => decisions.mentions(each, file, files))
+        }
+    })
+    and every file, _ in ruled.misnamed {
+      decided.any(each => decisions.mentions(each, file, files))
+    }
+}
+
+// Whether nothing that was ruled has been taken back.
+spec fn extends(later: [Ruling], earlier: [Ruling]) -> Bool {
+  later.size == earlier.size and every at, ruling in earlier {
+    (ruling.accepted is none or later[at].accepted == ruling.accepted)
+      and later[at].waivers >= ruling.waivers
+      and every file in ruling.rejected { later[at].rejected.has(file) }
+  }
 }
 
 // `names` has each file's label.
@@ -52,9 +115,22 @@ pub fn settle(
   files: [Received],
   names: [Label],
 ) -> Rulings {
+  claim every decision in decided {
+    is_recorded(decision, result.by_item, items, files)
+      or result.refusals.any(refusal => refusal.line == decision.line)
+  }
+
+  claim are_grounded(result, decided, items, files)
+
   (titles, paths) = (decisions.printed_titles(items), decisions.printed_paths(files))
   var rulings = Rulings { by_item: items.map(_ => Ruling {}) }
-  for decision in decided {
+  for at, decision in decided {
+    invariant are_grounded(rulings, decided, items, files)
+    invariant every done in decided[..at] {
+      is_recorded(done, rulings.by_item, items, files)
+        or rulings.refusals.any(refusal => refusal.line == done.line)
+    }
+
     {
       titled = positions_of(decision.title, titles)
       if titled.is_empty() { fail Obstacle.no_document }
@@ -62,7 +138,7 @@ pub fn settle(
         :accept(file) => rulings.accept(titled, find_files(file, files, paths), items, files, names)
         :reject(file) =>
           rulings.reject(covered_by(titled, items), find_files(file, files, paths), files)
-        :waive => for item in titled { rulings.by_item[item].waivers += 1 }
+        :waive => rulings.waive(titled)
       }
     } catch obstacle {
       rulings.refusals.push(Refusal { line: decision.line, obstacle })
@@ -73,6 +149,9 @@ pub fn settle(
 }
 
 fn positions_of(text: Str, all: [Text]) -> List<Size> {
+  claim every at in result { all.get(at) == text }
+  claim every at, each in all { each != text or result.has(at) }
+
   var found = List<Size>()
   for at, each in all {
     if each == text { found.push(at) }
@@ -83,6 +162,21 @@ fn positions_of(text: Str, all: [Text]) -> List<Size> {
 
 // There may be several, since names that differ only in what can't be printed look alike.
 fn find_files(named: NamedFile, files: [Received], paths: [Text]) -> List<Size> {
+  proved require paths == decisions.printed_paths(files)
+  claim if succeeds {
+    every at in result {
+      at < files.size and decisions.is_named(files[at].identity(), named, files)
+    }
+  }
+
+  claim if succeeds {
+    every file in files {
+      if decisions.is_named(file.identity(), named, files) {
+        result.any(at => files[at].identity() == file.identity())
+      }
+    }
+  }
+
   with_path = positions_of(named.path, paths)
   if with_path.is_empty() { fail Obstacle.no_file }
   found = with_path.filter(at => named.size is none or named.size == files[at].stat.size)
@@ -92,6 +186,8 @@ fn find_files(named: NamedFile, files: [Received], paths: [Text]) -> List<Size> 
 
 // Returns the items that a rejection for the `titled` ones covers.
 fn covered_by(titled: [Size], items: [Expected]) -> List<Size> {
+  claim every at in titled { at >= items.size or result.has(at) }
+
   var covered = List<Size>()
   for at, item in items {
     if titled.has(at) or item.is_counted_with(items[titled[0]]) { covered.push(at) }
@@ -101,10 +197,43 @@ fn covered_by(titled: [Size], items: [Expected]) -> List<Size> {
 }
 
 fn Rulings.reject(edit self, covered: [Size], named: [Size], files: [Received]) {
+  claim identical(self, Rulings { ..old self, by_item: @by_item })
+  claim extends(@by_item, old @by_item)
+  claim every item, ruling in @by_item {
+    before = (old @by_item)[item]
+    ruling.accepted == before.accepted
+      and ruling.waivers == before.waivers
+      and every file in ruling.rejected {
+        before.rejected.has(file) or named.any(at => files.get(at)?.identity() == file)
+      }
+  }
+
+  claim if succeeds {
+    every item in covered {
+      every at in named { @by_item[item].rejected.has(files[at].identity()) }
+    }
+  }
+
   if @has_accepted(covered, named, files) { fail Obstacle.conflict }
   for item in covered {
     for at in named { @by_item[item].rejected.add(files[at].identity()) }
   }
+}
+
+fn Rulings.waive(edit self, titled: [Size]) {
+  claim identical(self, Rulings { ..old self, by_item: @by_item })
+  claim @by_item.size == (old @by_item).size
+  claim every item, ruling in @by_item {
+    before = (old @by_item)[item]
+    identical(ruling, Ruling { ..before, waivers: ruling.waivers })
+      and if titled.has(item) {
+        ruling.waivers > before.waivers
+      } else {
+        ruling.waivers == before.waivers
+      }
+  }
+
+  for item in titled { @by_item[item].waivers += 1 }
 }
 
 // Whether one of the `named` files is accepted for one of the items at these `positions`.
@@ -121,6 +250,28 @@ fn Rulings.accept(
   files: [Received],
   names: [Label],
 ) {
+  claim @refusals == old @refusals and @by_item.size == (old @by_item).size
+  claim every item, ruling in @by_item {
+    before = (old @by_item)[item]
+    identical(ruling, Ruling { ..before, accepted: ruling.accepted })
+      and (ruling.accepted == before.accepted
+        or (before.accepted is none
+          and titled.has(item)
+          and named.any(at => files.get(at)?.identity() == ruling.accepted)))
+  }
+
+  claim every file, _ in @misnamed {
+    (old @misnamed).has(file) or named.any(at => files.get(at)?.identity() == file)
+  }
+
+  claim if succeeds {
+    any item in titled {
+      any at in named {
+        at < files.size and @by_item.get(item)?.accepted == files[at].identity()
+      }
+    }
+  }
+
   if titled.first_where(item => @by_item[item].accepted is none) is some(item) {
     open = named.filter(at => @allows(item, files[at].identity()))
     for at in open {

@@ -1,4 +1,4 @@
-// Why a plain match is confirmed, given what the assignment checks.
+// Why a plain match is confirmed and the rulings are followed, given what the assignment checks.
 part of findings
 
 spec fn is_made_from(outcome: Outcome, choice: Candidate?, places: [Place]) -> Bool {
@@ -8,6 +8,45 @@ spec fn is_made_from(outcome: Outcome, choice: Candidate?, places: [Place]) -> B
     and answer.fit.wanted == outcome.item.reference
     and answer.fit.is_confirmed() == pair.is_confirmed
     and answer.fit.score() == pair.score
+    and (answer.is_accepted or not pair.is_required)
+}
+
+// Whether the outcome of the item at `at` is as ruled, and is only accepted or waived by a ruling.
+spec fn follows_rulings(outcome: Outcome, at: Int, items: [Expected], ruled: Rulings) -> Bool {
+  ruling = ruled.by_item.get(at) else return false
+  if outcome.is_waived and ruling.waivers == 0 { return false }
+  answer = outcome.answer else return ruling.accepted is none
+  file = answer.file.identity()
+  not ruling.rejected.has(file)
+    and (ruling.accepted is none or (ruling.accepted == file and answer.is_accepted))
+    and (not answer.is_accepted or any twin, item in items {
+      item.title == outcome.item.title and ruled.by_item.get(twin)?.accepted == file
+    })
+}
+
+// Whether each waived title has a document that isn't requested.
+spec fn uses_waivers(outcomes: [Outcome], ruled: Rulings) -> Bool {
+  every at, outcome in outcomes {
+    ruled.by_item.get(at)?.waivers == 0
+      or outcomes.any(
+        each => each.item.title == outcome.item.title and each.status() is not :missing
+      )
+  }
+}
+
+// Whether a required item with the same title is answered by the same file.
+spec fn has_required_twin(
+  at: Int,
+  items: [Expected],
+  places: [Place],
+  chosen: [Candidate?],
+) -> Bool {
+  chosen.get(at) is some(some(pair)) and any choice in chosen {
+    choice is some(twin)
+      and twin.is_required
+      and items.get(twin.item)?.title == items.get(at)?.title
+      and places.get(twin.offer)?.file == places.get(pair.offer)?.file
+  }
 }
 
 // An item without a number scores too little to take the document, and one with another is kept
@@ -32,8 +71,28 @@ proof fn sure_pair_serves(
   }
 
   require every outcome in outcomes {
-    if outcome.answer is some(answer) { hides_nothing(outcome.item, answer.place, items, names) }
+    if outcome.answer is some(answer)
+        and outcome.status() is :confirmed
+        and not answer.is_accepted {
+      hides_nothing(outcome.item, answer.place, items, names)
+    }
   }
 
   claim is_served(outcomes[pair.item], places[pair.offer].file, places[pair.offer].offer, outcomes)
+}
+
+proof fn recorded_is_obeyed(
+  decision: Decision,
+  outcomes: [Outcome],
+  items: [Expected],
+  files: [Received],
+  ruled: Rulings,
+) {
+  require rulings.is_recorded(decision, ruled.by_item, items, files)
+  require outcomes.size == items.size and uses_waivers(outcomes, ruled)
+  require every at, outcome in outcomes {
+    outcome.item == items[at] and follows_rulings(outcome, at, items, ruled)
+  }
+
+  claim is_obeyed(decision, outcomes, files)
 }
