@@ -593,6 +593,7 @@ fn all_candidates(
 
     is_required = ruled.by_item[item].accepted is not none
     for offer, place in places {
+      // The same holds of this item, as far as it has got.
       invariant every done in 0..offer {
         if is_open_and_plain(item, places[done], items, files, names, ruled) {
           candidates.any(pair => pair.item == item and pair.offer == done and pair.is_confirmed)
