@@ -114,8 +114,8 @@
   spaces around a line, a title or a path are ignored, unless a file's name has them.
 - A title or a path may have " = " in it, and a name may end like a size. The line is then read so
   that it names an expected document and a usable file.
-- Names that print alike, with � for what can't be shown, are told apart by their sizes. If those are
-  alike too, an accept takes one of the files, and a reject covers all.
+- Names that print alike, with � for what can't be shown, are told apart by their sizes. If those
+  are alike too, an accept takes one of the files, and a reject covers all.
 - A repeated line is no conflict. A repeated accept takes another document with that title if the
   file can answer it too, and a repeated waive waives another.
 - If a file confirms one document and is doubtful for another with the same title, an accept settles

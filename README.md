@@ -6,11 +6,12 @@ their folders, allowing for abbreviations, ranges and typing slips. It never rea
 
 Build it with `stet release -o out/covercheck`, and put `out` on your PATH.
 
-    covercheck [--abbreviations FILE] [--requests] LIST FOLDER
+    covercheck [--abbreviations FILE] [--decisions FILE] [--requests | --questions] LIST FOLDER
 
 LIST is UTF-8 text, or `-` for standard input. `--requests` prints only what to ask the shipper for.
-The exit code is 0 if everything is confirmed, 1 if there's something to check or request, and 2 on
-an error. Extras and unusable files alone don't make it 1.
+`--decisions` and `--questions` are for [settling doubts](#the-clerks-round). The exit code is 0 if
+everything is confirmed, accepted or waived, 1 if there's something to check or request, and 2 on an
+error. Extras and unusable files alone don't make it 1.
 
 ## An example
 
@@ -49,6 +50,84 @@ To request
 
 A section "About the list" names each line that was skipped or was unclear. CHECK there means that
 the line may expect more documents than the report shows.
+
+## The clerk's round
+
+What the names can't settle, the clerk can, in a file of decisions. Take this shipment:
+
+```sh
+mkdir box
+for name in "inv 4410" INV4421 "BL 7701 draft" "Form E"; do echo scan > "box/$name.pdf"; done
+echo "invoices 4410 and 4412, B/L 7701, certificate of origin, insurance certificate" > list.txt
+```
+
+**1. Ask for the questions.** Each doubtful match adds a line to the file, which may be in the folder.
+
+```sh
+covercheck --questions --decisions decisions.txt list.txt box >> decisions.txt
+```
+
+```text
+? invoice 4412 = INV4421.pdf [5 bytes]
+? bill of lading 7701 = BL 7701 draft.pdf [5 bytes]
+```
+
+**2. Open each of those files, and change its `?` to accept or reject.** Add any other decisions, with
+titles and paths as the report prints them. The size may be left out. Blank lines are skipped, and so
+are those that start with `#` or `?`.
+
+```text
+accept invoice 4412 = INV4421.pdf [5 bytes]
+reject bill of lading 7701 = BL 7701 draft.pdf [5 bytes]
+# Form E was under Extras, and the buyer insures.
+accept certificate of origin = Form E.pdf
+waive insurance certificate
+```
+
+**3. Check again,** with `covercheck --decisions decisions.txt list.txt box`. The rest is matched
+afresh, which may raise new doubts. If so, go back to step 1.
+
+```text
+5 expected: 1 confirmed, 0 doubtful, 1 to request, 2 accepted, 1 waived
+
+Confirmed
+  invoice 4410  inv 4410.pdf
+
+Doubtful, but accepted
+  invoice 4412           INV4421.pdf
+                         - the file's number is 4421: two digits are swapped
+  certificate of origin  Form E.pdf
+                         - the name doesn't match
+
+Waived
+  insurance certificate
+
+Extras
+  BL 7701 draft.pdf
+
+To request
+  bill of lading 7701
+```
+
+**4. Request what's missing.** With `--requests` added, that prints just "bill of lading 7701". Once
+"BL 7701.pdf" is in the folder, the check exits with 0.
+
+Decisions outrank names, even a sure match, and one on a file covers all its names by links.
+- **Accept** makes the file answer the document. It's only under Confirmed if its name would confirm
+  it. No file answers more documents than its name allows, or more than one if it doesn't match.
+- **Reject** keeps the file from answering the document, though it may answer others. A rejection for
+  "packing list (1 of 2)" covers "(2 of 2)" too, so one file can't be accepted for one of them and
+  rejected for the other.
+- **Waive** keeps a document from being requested. It's still matched as usual.
+- Where documents share a title, an accept or a waive takes one of them, and a reject covers all.
+
+A line of any other form is an error. A decision that can't be obeyed is left out, and gets a CHECK
+under "About the decisions", which makes the exit code 1. That happens if no such document is
+expected, no usable file has that path, the file's size has changed, or it conflicts with an earlier
+line.
+
+**A replacement of the same size goes unnoticed,** since contents are never read. If the shipper sends
+one under the old name, the old decision applies to it. So does a decision that gives no size.
 
 ## How a list is read, and the limits of that
 
@@ -175,7 +254,7 @@ Proved, of the list:
   documents share a kind and a number only if the list counts them, or words them differently.
 - Each entry gives a document or a remark. Joining lines into entries is only tested.
 
-Proved, of the match:
+Proved, of the match, whatever the decisions are:
 - An item is only confirmed by a received file whose path gives the item's known kind and its number,
   where it has those. The number has to be the likeliest one there, so "invoice 4411 replaces 4412"
   can't confirm 4412. That an unknown kind or a description has to be in the path is only tested.
@@ -184,36 +263,50 @@ Proved, of the match:
   in that and a copy's mark, never both confirm, and no file is taken for a copy without such a
   twin. Which of the two is the original is only tested.
 - Where two documents share a known kind and a number, a path that has every word of one's
-  description, and nothing like some word of the other's, never answers the other. Which words
-  are alike is only tested, and so are unknown kinds.
+  description, and nothing like some word of the other's, never answers the other unless it's
+  accepted for it. Which words are alike is only tested, and so are unknown kinds.
 - If a document's name or its folders give a listed kind and number, it never answers an item with
-  another number. That includes an unknown kind whose words are all in the path, though misspelled
-  ones are only tested. The exception is a number that the path puts first: "Invoice 4410/1.pdf" may
-  answer a listed invoice 1.
+  another number unless it's accepted for it. That includes an unknown kind whose words are all in
+  the path, though misspelled ones are only tested. The exception is a number that the path puts
+  first: "Invoice 4410/1.pdf" may answer a listed invoice 1.
 - A file answers under only one name, however many links it has. The rules here are about that name,
   and that it's the best one is only tested.
 - Every usable file answers an item or is an extra.
 - Only a regular file that the system reports as not empty can answer an item. Looking files up and
   following links is only tested.
 
+Proved, of the decisions as they were read:
+- A reject that gets no CHECK keeps its file, under every name, from answering any document with that
+  title. That it covers "(2 of 2)" too is only tested.
+- A waive that gets no CHECK leaves at least one document with that title unrequested. That it's an
+  unanswered one, and only one for each line, is only tested.
+- No document is accepted or waived without such a line for its title and, if accepted, its file.
+
+Reading the lines is only tested, and so is which of them get a CHECK and why, that a file whose name
+doesn't match answers nothing else, and that the lines from `--questions` work.
+
 Proved, of the report:
-- Each expected document goes into exactly one of Confirmed, Doubtful and To request, and a match
-  with any doubt is never in Confirmed. Printing the sections is only tested.
+- Each expected document goes into exactly one of Confirmed, Doubtful, "Doubtful, but accepted",
+  Waived and To request, and a match with any doubt is never in Confirmed. Printing the sections is
+  only tested.
 - Unless there's an error, a check exits with 0 just if nothing is doubtful, to request or marked CHECK.
 - The program changes no file.
 
-The search for the best match isn't proved, so two rules about it are checked on every run, and the
-program stops rather than print a report that breaks them. The rest of each is proved.
+The search for the best match isn't proved, so three rules about it are checked on every run, and
+the program stops rather than print a report that breaks them. The rest of each is proved.
 - Each document that a name holds answers at most one item.
+- An accept that gets no CHECK has its file answer a document with that title, confirmed or accepted.
 - A file with exactly the listed kind and number confirms that item, unless the item is confirmed by
   another file, or the document confirms another item with the same number. An item without a number
   only goes unconfirmed if every such document of its kind and description confirms something else.
   This leaves out copies, and paths with a warning word, a second kind or another supplier's name.
+  It also gives way where a decision is about that file, or the item is accepted with another.
 
 Also only tested: that the match is the best overall (against trying every pairing, on small cases),
 which near misses are doubtful, and the reasons given for doubts and extras. Generated shipments check
 the printed report against a plain model, with ranges, counts, exceptions, described repeats, "each
-with" and "per invoice" lines, drafts, empty files, and hard, symbolic and broken links.
+with" and "per invoice" lines, drafts, empty files, and hard, symbolic and broken links. Generated
+decisions, and rounds of questions, are tried on the same shipments.
 
 Every item is compared with every file. A thousand of each take about 0.1 s, and five thousand
 about 2 s. Memory grows with the pairs that could match, at about 110 MB for a million.
