@@ -309,6 +309,7 @@ with" and "per invoice" lines, drafts, empty files, and hard, symbolic and broke
 decisions, and rounds of questions, are tried on the same shipments.
 
 Every item is compared with every file. A thousand of each take about 0.1 s, and five thousand
-about 2 s. Memory grows with the pairs that could match, at about 110 MB for a million.
+about 2 s. Memory grows with the pairs that could match, at about 120 MB for a million.
 Descriptions of one kind and number are each compared with the others too, so a hundred suppliers
-with one invoice number take 0.01 s, but a thousand take about 6 s.
+with one invoice number take 0.01 s, but a thousand take about 6 s. A decision for every item
+may double the time, and a thousand that don't fit one combined file add about 4 s.

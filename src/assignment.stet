@@ -10,9 +10,8 @@ pub data Candidate {
   offer: Size,
   is_confirmed: Bool,
   score: Score,
-  is_required: Bool = false,  // whether its item has to be answered, whatever that costs the others
-  // for such an item, whether to avoid the pair even at a sure one's cost
-  is_last_resort: Bool = false,
+  is_required: Bool = false,     // its item has to be answered, whatever that costs the others
+  is_last_resort: Bool = false,  // such an item avoids this pair, even at the cost of a sure one
 }
 
 // Whether a confirmed pair's item is confirmed, or else its offer confirms another item, and to
