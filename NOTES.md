@@ -1,14 +1,15 @@
 # Notes
 
 ## Open questions
-- **What should the clerk write if "2 packing lists.pdf" turns out to hold one?** `--questions` gives
-  a line for "(1 of 2)" and one for "(2 of 2)". The ticket says that such lines always work, but also
-  that a rejection for one covers the other. For now, accepting one and rejecting the other is a
-  conflict, so the later line gets a CHECK. Rejecting the file requests both.
-- **Should a file that's rejected for its own number be offered as a slip of another?** For now it
-  isn't, because of rule 8. So with 4411 and 4412 listed, rejecting "inv 4411.pdf" requests both.
-- **Should a rejection for "packing list (1 of 2)" cover a packing list with another count, or with
-  none?** For now it only does if they have one number. The others each need a line.
+- **Should an empty or broken later version keep the older one from being confirmed?** For now it
+  doesn't, since it can't answer in the older one's place (rule 3). So with an empty "inv 4411
+  v2.pdf", v1 is confirmed and v2 is under Unusable, and the check may exit with 0.
+- **Is the V12 in "inv V12.pdf" a version, if the list has "invoice V12"?** The list's V12 is read as
+  the invoice's number. For now rule 5 wins, and "inv V13.pdf" doesn't replace that file. The same
+  goes for "packing list v1", which can't be told from it.
+- **May the clerk accept an older version?** For now yes, since decisions outrank names. It's under
+  "Doubtful, but accepted", with its replacement as a reason. So an accept that was written before
+  the later version came still holds, with no CHECK.
 
 ## Rules that must always hold
 1. A file whose reference number differs from the list's is never shown as confirmed.
@@ -17,7 +18,8 @@
 4. Every document that the list expects is in the report exactly once.
 5. A sure match is never given up to make room for guesses. A file with exactly the listed kind and
    number in the name that it goes by, and nothing against it, is confirmed or is a spare,
-   unless a decision about that file or that document says otherwise.
+   unless a decision about that file or that document says otherwise. A later version counts
+   against it.
 6. No line of the list and no file in the folder is dropped without a word.
 7. The check changes nothing on the disk.
 8. A file that plainly is one listed document never keeps another number off the list of what to
@@ -26,9 +28,11 @@
 10. A path with a warning word is never confirmed, unless the list says that word too.
 11. Every decision is either obeyed or gets a CHECK.
 12. No decision puts under Confirmed a file whose name wouldn't confirm that document. Rules 1 to 4,
-    9 and 10 hold whatever is decided.
+    9, 10, 14 and 15 hold whatever is decided.
 13. A line from `--questions` works once its `?` is changed to accept or reject, unless another line
     decides the opposite for that pair.
+14. A file and its later version never confirm two documents where the later one alone confirms one.
+15. Every replaced file is in the report, with the file that replaced it.
 
 ## Reading the list
 - Its everyday words, such as "to", "and" and "two", are English.
@@ -92,6 +96,16 @@
 - The list, and a file that `--abbreviations` names, are left out if they're in the folder. So is
   the file of decisions, even if it's empty or hidden.
 
+## Versions
+- The latest version of a file answers in place of the older ones, which are extras.
+- A mark takes all the spaces, hyphens and underscores before it, and a name has only one. So "PL v1
+  rev2" is no version of "PL v1". Even v0 is later than no mark, and v02 ties with v2.
+- A file that's replaced under one name is replaced under all of them, and each is an extra that says
+  so. But a file that also has the latest name, by a link, isn't replaced.
+- A copy of an older version, such as "PL v1 (1).pdf", is still a copy of it, and isn't replaced.
+- A name whose mark is a listed document's number still replaces older ones. It's only replaced by a
+  name with a further mark, as "inv V12" is by "inv V12 rev2".
+
 ## Matching
 - The best match has the most confirmed items, and then the likeliest doubtful ones.
 - A number with swapped digits, one character wrong, missing or extra, or other letters, zeros or
@@ -118,6 +132,11 @@
   are alike too, an accept takes one of the files, and a reject covers all.
 - A repeated line is no conflict. A repeated accept takes another document with that title if the
   file can answer it too, and a repeated waive waives another.
+- A file may be accepted for "(1 of 2)" and rejected for "(2 of 2)", in either order. A rejection
+  covers those of its count that the file isn't accepted for.
+- It doesn't cover an unnumbered document with another count, or with none.
+- A file that's rejected for its own number isn't offered as a slip of another.
+- Rejecting the latest version doesn't bring an older one back.
 - If a file confirms one document and is doubtful for another with the same title, an accept settles
   the doubtful one.
 - A waive takes the first document with its title that nothing answers. It doesn't steer the match,
