@@ -116,8 +116,8 @@ Decisions outrank names, even a sure match, and one on a file covers all its nam
 - **Accept** makes the file answer the document. It's only under Confirmed if its name would confirm
   it. No file answers more documents than its name allows, or more than one if it doesn't match.
 - **Reject** keeps the file from answering the document, though it may answer others. A rejection for
-  "packing list (1 of 2)" covers "(2 of 2)" too, so one file can't be accepted for one of them and
-  rejected for the other.
+  "packing list (1 of 2)" covers "(2 of 2)" too, unless the file is accepted for that one. So if "2
+  packing lists.pdf" holds only one, accept it for "(1 of 2)" and reject it for "(2 of 2)".
 - **Waive** keeps a document from being requested. It's still matched as usual.
 - Where documents share a title, an accept or a waive takes one of them, and a reject covers all.
 

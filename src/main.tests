@@ -858,6 +858,18 @@ test "a decision that conflicts with an earlier one gets a CHECK" with scenarios
   })
 }
 
+test "a file that holds only one of two is accepted for one and rejected for the other"
+    with scenarios {
+  accept = "accept packing list (1 of 2) = 2 packing lists.pdf [4 bytes]\n"
+  reject = "reject packing list (2 of 2) = 2 packing lists.pdf [4 bytes]\n"
+  decided = each(accept + reject, reject + accept)
+  with_shipment("two packing lists\n", ["2 packing lists.pdf"], () => {
+    write_file("decisions.txt", decided)
+    expect run_command("--decisions decisions.txt --requests list box")
+      == CommandResult { exit_code: 1, stdout: "packing list (2 of 2)\n" }
+  })
+}
+
 test "a decision's CHECK alone isn't all clear, and follows the list's remarks" with scenarios {
   with_shipment("Dear Ann,\ninvoice 7", ["inv 7.pdf"], () => {
     write_file("d", "\u{feff}waive invoice 8\r\n")
@@ -1003,7 +1015,7 @@ fn Decided.covers(self, other: Due?) -> Bool {
 fn Decided.contradicts(self, other: Decided) -> Bool {
   [@verb, other.verb] is [:accept, :reject] | [:reject, :accept]
     and @name?.file == other.name?.file
-    and @covers(other.due)
+    and @due?.title == other.due?.title
 }
 
 // Whether they're accepts that may want the same document or the same file.
@@ -1071,9 +1083,12 @@ test "any decisions are obeyed or get a CHECK, and the report keeps every rule" 
     for line in obeyed {
       match line.verb {
         :accept => expect (confirmed + accepted).any(each => line.is_for(each))
-        :reject => expect not answered.any(
-          each => line.covers(each.due) and each.name.file == line.name?.file
-        )
+        :reject => for each in answered {
+          if line.covers(each.due) and each.name.file == line.name?.file {
+            expect not line.is_for(each) and not doubtful.has(each)
+            expect obeyed.any(other => other.verb is :accept and other.is_for(each))
+          }
+        }
         :waive => {}
       }
     }
@@ -1113,10 +1128,11 @@ test "round after round, the clerk's answers all work" (
       expect run_command("--questions --decisions d list box").stdout == questions.join("")
       if doubtful.is_empty() { break }
 
-      // A file gets one answer for all the documents that a rejection would cover together.
+      // A file gets one answer for all the documents that share a title.
       for at, each in doubtful {
         file = each.name.file else panic("{each.name.path} isn't usable")
-        is_accepted = accepts[(file + (each.due.number else 0)) % 4]
+        first = dues.find_where(due => due.title == each.due.title) else panic("it's listed")
+        is_accepted = accepts[(file + first) % 4]
         decided.add("{if is_accepted { "accept" } else { "reject" }}{questions[at][1..]}")
       }
     }

@@ -20,6 +20,8 @@ pub data Refusal { line: Int, obstacle: Obstacle }
 pub data Ruling {
   accepted: Identity? = none,
   rejected: Set<Identity> = Set(),
+  // The files that are rejected for one of its count. Unlike those above, they can be accepted.
+  covered: Set<Identity> = Set(),
   waivers: Size = 0,  // how many of the documents with its title may go unanswered
 }
 
@@ -36,7 +38,8 @@ pub data Rulings {
 pub fn Rulings.allows(self, item: Size, file: Identity) -> Bool {
   ruling = @by_item[item]
   if ruling.rejected.has(file) { return false }
-  if ruling.accepted is some(accepted) { accepted == file } else { not @misnamed.has(file) }
+  if ruling.accepted is some(accepted) { return accepted == file }
+  not ruling.covered.has(file) and not @misnamed.has(file)
 }
 
 // Whether a pair is left to the names alone.
@@ -44,6 +47,7 @@ pub spec fn is_undecided(ruled: Rulings, item: Int, file: Identity) -> Bool {
   ruled.by_item.get(item) is some(ruling)
     and ruling.accepted is none
     and not ruling.rejected.has(file)
+    and not ruling.covered.has(file)
     and not ruled.misnamed.has(file)
 }
 
@@ -90,7 +94,10 @@ pub spec fn are_grounded(
       (ruling.accepted is not some(file)
           or decided.any(each => decisions.accepts(each, items[at], file, files)))
         and (ruling.waivers == 0 or decided.any(each => decisions.waives(each, items[at])))
-        and every file in ruling.rejected {
+        and (every file in ruling.rejected {
+          decided.any(each => decisions.mentions(each, file, files))
+        })
+        and every file in ruling.covered {
           decided.any(each => decisions.mentions(each, file, files))
         }
     })
@@ -137,7 +144,7 @@ pub fn settle(
       match decision.action {
         :accept(file) => rulings.accept(titled, find_files(file, files, paths), items, files, names)
         :reject(file) =>
-          rulings.reject(covered_by(titled, items), find_files(file, files, paths), files)
+          rulings.reject(titled, covered_by(titled, items), find_files(file, files, paths), files)
         :waive => rulings.waive(titled)
       }
     } catch obstacle {
@@ -184,39 +191,44 @@ fn find_files(named: NamedFile, files: [Received], paths: [Text]) -> List<Size> 
   found
 }
 
-// Returns the items that a rejection for the `titled` ones covers.
+// Returns the items that are counted with the `titled` ones.
 fn covered_by(titled: [Size], items: [Expected]) -> List<Size> {
-  claim every at in titled { at >= items.size or result.has(at) }
-
   var covered = List<Size>()
   for at, item in items {
-    if titled.has(at) or item.is_counted_with(items[titled[0]]) { covered.push(at) }
+    if item.is_counted_with(items[titled[0]]) { covered.push(at) }
   }
 
   covered
 }
 
-fn Rulings.reject(edit self, covered: [Size], named: [Size], files: [Received]) {
+fn Rulings.reject(edit self, titled: [Size], covered: [Size], named: [Size], files: [Received]) {
   claim identical(self, Rulings { ..old self, by_item: @by_item })
   claim extends(@by_item, old @by_item)
   claim every item, ruling in @by_item {
     before = (old @by_item)[item]
     ruling.accepted == before.accepted
       and ruling.waivers == before.waivers
-      and every file in ruling.rejected {
+      and (every file in ruling.rejected {
         before.rejected.has(file) or named.any(at => files.get(at)?.identity() == file)
+      })
+      and every file in ruling.covered {
+        before.covered.has(file) or named.any(at => files.get(at)?.identity() == file)
       }
   }
 
   claim if succeeds {
-    every item in covered {
+    every item in titled {
       every at in named { @by_item[item].rejected.has(files[at].identity()) }
     }
   }
 
-  if @has_accepted(covered, named, files) { fail Obstacle.conflict }
-  for item in covered {
+  if @has_accepted(titled, named, files) { fail Obstacle.conflict }
+  for item in titled {
     for at in named { @by_item[item].rejected.add(files[at].identity()) }
+  }
+
+  for item in covered {
+    for at in named { @by_item[item].covered.add(files[at].identity()) }
   }
 }
 
@@ -239,6 +251,10 @@ fn Rulings.waive(edit self, titled: [Size]) {
 // Whether one of the `named` files is accepted for one of the items at these `positions`.
 fn Rulings.has_accepted(self, positions: [Size], named: [Size], files: [Received]) -> Bool {
   positions.any(item => named.any(at => @by_item[item].accepted == files[at].identity()))
+}
+
+fn Rulings.can_accept(self, item: Size, file: Identity) -> Bool {
+  not @by_item[item].rejected.has(file) and not @misnamed.has(file)
 }
 
 // Gives one of the `named` files to the first of the `titled` items that has none yet.
@@ -273,7 +289,7 @@ fn Rulings.accept(
   }
 
   if titled.first_where(item => @by_item[item].accepted is none) is some(item) {
-    open = named.filter(at => @allows(item, files[at].identity()))
+    open = named.filter(at => @can_accept(item, files[at].identity()))
     for at in open {
       if @make_room(items[item], files[at].identity(), files, names) {
         @by_item[item].accepted = files[at].identity()

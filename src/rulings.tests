@@ -173,8 +173,7 @@ test "accepting one of a file's two matches leaves the other as it was" {
 }
 
 test "the earlier of two lines that conflict is obeyed" {
-  (accept, reject) =
-    ("accept packing list (1 of 2) = a", "reject packing list ({each(1, 2)} of 2) = a")
+  (accept, reject) = ("accept packing list (1 of 2) = a", "reject packing list (1 of 2) = a")
   paths: List<Text> = ["a", "b"]
   expect answers("2 PLs", paths, "{accept}\n{reject}") == "a!, -, line 2: conflict"
   expect answers("2 PLs", paths, "{reject}\n{accept}") == "-, -, line 2: conflict"
@@ -235,9 +234,19 @@ test "links don't make one file into two" {
     == "inv 7, -, line 2: conflict"
 }
 
-test "a rejection covers documents that are counted together even if the file may hold both" {
-  decided = "accept packing list (1 of 2) = 2 PLs\nreject packing list (2 of 2) = 2 PLs"
-  expect answers("2 PLs", ["2 PLs"], decided) == "2 PLs!, 2 PLs?, line 2: conflict"
+test "a rejection covers those of its count that the file isn't accepted for, in either order" {
+  (name, mark) = each(("3 PLs", "!"), ("PL", ""), ("a", "!"))
+  (accept, reject) =
+    ("accept packing list (2 of 3) = {name}", "reject packing list ({each(1, 3)} of 3) = {name}")
+  decided = each("{accept}\n{reject}", "{reject}\n{accept}")
+  expect answers("3 PLs", [name], decided) == "-, {name}{mark}, -"
+  expect answers("3 PLs", [name], "{decided}\nreject packing list (2 of 3) = {name}")
+    == "-, {name}{mark}, -, line 3: conflict"
+}
+
+test "a rejection still covers a document that only shares the accepted one's title" {
+  decided = "reject packing list (2 of 2) = 4 PLs\naccept packing list (1 of 2) = 4 PLs"
+  expect answers("2 PLs\n2 PLs", ["4 PLs"], decided) == "4 PLs!, -, -, -"
 }
 
 test "an accepted document only takes another listed one's place in a name if it has to" {
