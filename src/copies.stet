@@ -68,7 +68,7 @@ fn first_by_stem(files: [Received]) -> Map<Text, Size> {
 }
 
 // A path without its extension, which may come before a mark, as in "PL.pdf (1)".
-fn stem_of(path: Str) -> Text {
+pub fn stem_of(path: Str) -> Text {
   start = if path.find_last('/') is some(slash) { slash + 1 } else { 0 }
   end = without_mark(path)?.size else path.size
   "{path[..start]}{without_any_extension(path[start..end])}{path[end..]}"
