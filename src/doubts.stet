@@ -14,6 +14,7 @@ pub type Doubt =
   | word_missing(Text)
   | warning_word(Text)
   | maybe_copy(Text)
+  | replaced(Text)
   | name_mismatch
 
 pub fn Doubt.explanation(self) -> Text {
@@ -29,6 +30,7 @@ pub fn Doubt.explanation(self) -> Text {
     :word_missing(word) => "the name doesn't say \"{word}\""
     :warning_word(word) => "the name says \"{word}\""
     :maybe_copy(original) => "it may be a copy of {original}"
+    :replaced(latest) => "it's replaced by {latest}"
     :name_mismatch => "the name doesn't match"
   }
 }

@@ -9,6 +9,7 @@ import ./fit { Fit, ListedAs }
 import ./labels { Label, LabelReader }
 import ./received { Identity, Received }
 import ./rulings { Refusal, Ruling, Rulings }
+import ./versions
 import ./vocabulary { Vocabulary }
 
 // The position of a file among those received, and of one document among those that its name
@@ -34,6 +35,7 @@ pub type ExtraReason =
   | unused
   | also_holds(List<Text>)  // a combined file, with the titles of the documents that aren't listed
   | same_file_as(Text)
+  | replaced_by(Text)
 
 pub data Findings { outcomes: List<Outcome>, extras: List<Extra>, refusals: List<Refusal> }
 
@@ -270,7 +272,7 @@ pub fn compare(
 
     best = chosen.get(file.identity()) else panic("every file has a best name")
     if best != at {
-      unmatched.push(Extra { path: file.path, reason: :same_file_as(files[best].path) })
+      unmatched.push(left_over(file, names[at], :same_file_as(files[best].path)))
     }
   }
 
@@ -296,6 +298,7 @@ fn read_names(items: [Expected], files: [Received], known: Vocabulary) -> List<L
     identical(result[at], Label {
       ..reader_for(items, known).label(file.path),
       original: copies.originals(files).get(file.identity()),
+      replacement: versions.replacements(files)[at],
     })
   }
 
@@ -303,7 +306,12 @@ fn read_names(items: [Expected], files: [Received], known: Vocabulary) -> List<L
 
   reader = reader_for(items, known)
   originals = copies.originals(files)
-  files.map(file => Label { ..reader.label(file.path), original: originals.get(file.identity()) })
+  replacements = versions.replacements(files)
+  List.filled_by(files.size, at => Label {
+    ..reader.label(files[at].path),
+    original: originals.get(files[at].identity()),
+    replacement: replacements[at],
+  })
 }
 
 fn reader_for(items: [Expected], known: Vocabulary) -> LabelReader {
@@ -618,7 +626,8 @@ fn all_candidates(
   candidates
 }
 
-// Returns none if the name or a decision keeps the document at `place` from answering the item.
+// Returns none if the name, a later version or a decision keeps the document at `place` from
+// answering the item.
 fn fit_at(
   item: Size,
   place: Place,
@@ -633,7 +642,8 @@ fn fit_at(
 
   (file, label) = (files[place.file].identity(), names[place.file])
   if not ruled.allows(item, file) { return none }
-  if ruled.misnamed.has(file) { return fit.mismatch(items[item]) }
+  if label.replacement is not none and ruled.by_item[item].accepted is none { return none }
+  if ruled.misnamed.has(file) { return fit.mismatch(items[item], label) }
   fit.best(items[item], label.offers[place.offer], label)
 }
 
@@ -674,11 +684,22 @@ fn extras(
     }
 
     if not is_used {
-      found.push(Extra { path: files[file].path })
+      found.push(left_over(files[file], names[file], :unused))
     } else if not unlisted.is_empty() and not ruled.misnamed.has(files[file].identity()) {
       found.push(Extra { path: files[file].path, reason: :also_holds(unlisted) })
     }
   }
 
   found
+}
+
+// The extra for a name that answers nothing. That it's replaced outranks any other reason.
+fn left_over(file: Received, label: Label, take otherwise: ExtraReason) -> Extra {
+  reason = if label.replacement is some(latest) {
+    ExtraReason.replaced_by(latest)
+  } else {
+    otherwise
+  }
+
+  Extra { path: file.path, reason }
 }

@@ -577,3 +577,39 @@ test "a copy may have an unusual extension, but a warning word isn't one" {
   expect confirmed_count("2 PLs", ["PL.pdf", each("PL.numbers", "PL.7z", "PL (1).xhtml")]) == 1
   expect answers("B/L 77", ["BL 77.draft", "BL 77.pdf"]) == "BL 77.pdf"
 }
+
+fn replaced(path: Str, latest: Str) -> Extra { Extra { path, reason: :replaced_by(latest) } }
+
+test "an older version answers nothing, not even as a guess" {
+  expect answers("inv 4412, 4413, an invoice", ["inv 4421 v1", "inv 4421 v2"]).count("v1") == 0
+  expect answers("inv 4410, PL 4410", ["INV4410_PL", "INV4410_PL v2"]) == "-, INV4410_PL v2?"
+}
+
+test "a version on the list, or a word such as final, counts for nothing" {
+  list = "invoice 4411 {each("v1", "(rev 1)", "version 1")}"
+  expect answers(list, ["inv 4411 v1", "inv 4411 v2"]) == "inv 4411 v2"
+  expect confirmed_count("2 PLs", ["PL v2.pdf", each("PL final.pdf", "pl v1.pdf")]) == 2
+}
+
+test "a copy of an older version is still a copy" {
+  expect answers("2 PLs", ["PL.pdf", "PL (1).pdf", "PL v2.pdf"]) == "PL v2.pdf, PL (1).pdf?"
+}
+
+test "an older version is replaced under all of its names" {
+  found = findings_for("2 PLs", ["PL v1", "PL v2", "new PL -> PL v1", "DN -> PL v1", "DN v3"])
+  expect found.outcomes.map(outcome => outcome.answer?.file.path else "-") == ["PL v2", "-"]
+  expect found.extras == [
+    replaced("DN", "DN v3"),
+    Extra { path: "DN v3" },
+    replaced("PL v1", "PL v2"),
+    replaced("new PL", "PL v2"),
+  ]
+}
+
+test "a file that also has the latest name isn't replaced" {
+  found = findings_for("2 PLs", ["PL v1", "PL v2", "PL -> PL v2"])
+  expect found.outcomes.map(outcome => outcome.answer?.file.path else "-") == ["PL v2", "-"]
+  expect found.extras
+    == [Extra { path: "PL", reason: :same_file_as("PL v2") }, replaced("PL v1", "PL v2")]
+  expect answers("2 PLs", ["PL v1", "PL v2", "PL v3 -> PL v1"]) == "PL v1, -"
+}

@@ -48,7 +48,9 @@ spec fn is_plain_reading(reading: Reading, label: Label, item: Expected) -> Bool
 }
 
 pub spec fn has_nothing_against(label: Label, item: Expected) -> Bool {
-  label.warnings.all(word => item.words.has(word)) and label.original is none
+  label.warnings.all(word => item.words.has(word))
+    and label.original is none
+    and label.replacement is none
 }
 
 // Whether a path has every word of a rival's description, and nothing like one of the item's words.
@@ -86,14 +88,10 @@ pub fn best(item: Expected, offer: Offer, label: Label) -> Fit? {
 }
 
 // The fit of a file that the clerk accepts, though its name can't be that document.
-pub fn mismatch(item: Expected) -> Fit {
-  Fit {
-    wanted: item.reference,
-    found: none,
-    doubts: [:name_mismatch],
-    shared_words: 0,
-    kinds_after: 0,
-  }
+pub fn mismatch(item: Expected, label: Label) -> Fit {
+  var doubts: List<Doubt> = [:name_mismatch]
+  if label.replacement is some(path) { doubts.push(:replaced(path)) }
+  Fit { wanted: item.reference, found: none, doubts, shared_words: 0, kinds_after: 0 }
 }
 
 pub fn Fit.rank(self) -> (Bool, Int) { (@is_confirmed(), @score()) }
@@ -184,6 +182,7 @@ fn judge(item: Expected, reading: Reading, label: Label) -> Fit? {
   if is_a_rivals(item, label) { return none }
   var doubts = of_number + of_kind + reading.doubts + word_doubts(item, label)
   if label.original is some(path) { doubts.push(:maybe_copy(path)) }
+  if label.replacement is some(path) { doubts.push(:replaced(path)) }
   Fit {
     wanted: item.reference,
     found: reading.reference,
@@ -308,7 +307,7 @@ fn penalty(doubt: Doubt) -> u8 {
     :no_number => 120
     :number_differs(_, :one_character) => 140
     :side_number | :side_kind | :maybe_combined | :word_missing(_) | :warning_word(_) => 50
-    :no_kind | :other_kind(_) | :only_folder | :maybe_copy(_) => 110
+    :no_kind | :other_kind(_) | :only_folder | :maybe_copy(_) | :replaced(_) => 110
     :name_mismatch => 250
   }
 }

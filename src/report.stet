@@ -115,6 +115,7 @@ fn extra_row(extra: Extra) -> List<Text> {
     :unused => [extra.path]
     :also_holds(titles) => [extra.path, "also holds {titles.join(", ")}"]
     :same_file_as(other) => [extra.path, "it's the same file as {other}"]
+    :replaced_by(latest) => [extra.path, "replaced by {latest}"]
   }
 }
 

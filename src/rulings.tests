@@ -265,3 +265,18 @@ test "where a file confirms one of two documents with a title, an accept settles
   expect answers("PL\nPL\nPL", [name], decided) == "{name}, {name}!, {name}?"
   expect answers("PL\nPL\nPL", [name], decided.repeat(2)) == "{name}, {name}!, {name}!"
 }
+
+test "an older version answers only what it's accepted for, and confirms nothing" {
+  expect answers("2 PLs", ["PL v1", "PL v2"], "accept packing list (1 of 2) = PL v1")
+    == "PL v1!, PL v2"
+  expect answers("5 PLs", ["2 PLs v1", "2 PLs v2"], "accept packing list (1 of 5) = 2 PLs v1")
+    == "2 PLs v1!, 2 PLs v2?, 2 PLs v2?, -, -"
+  expect reasons("COO", ["a", "a v2"], "accept certificate of origin = a")
+    == ["the name doesn't match", "it's replaced by a v2"]
+}
+
+test "no decision about the latest version brings an older one back" {
+  paths: List<Text> = ["inv 7 v1", "inv 7 v2"]
+  expect answers("inv 7", paths, "reject invoice 7 = inv 7 v2") == "-"
+  expect answers("inv 7, PL", paths, "accept packing list = inv 7 v2") == "-, inv 7 v2!"
+}

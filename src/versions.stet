@@ -1,11 +1,50 @@
 // Tells from their names which files are older versions of others.
 import ./copies
+import ./received { Identity, Received }
 
 // The versions of one file share a `name`, which is a path without its mark and its extension.
 pub data Version { name: Text, number: Int }
 
 // The number of a name that has no mark. Even v0 is later.
 const unmarked = -1
+
+// Returns, for each name of a file that has a later version, the path of the latest one. One of a
+// file's names is enough for that, but it never replaces itself.
+pub fn replacements(files: [Received]) -> List<Text?> {
+  latest = latest_by_name(files)
+  by_own_name = files.map(file => later_path(version_of(file.path), file.identity(), latest))
+  var by_file = Map<Identity, Text>()
+  for at, file in files {
+    if by_own_name[at] is some(path) { by_file[file.identity()] = path }
+  }
+
+  List.filled_by(files.size, at => by_own_name[at] else by_file.get(files[at].identity()))
+}
+
+// Several `files` may tie for the latest version, and `path` is the first of them by name.
+data Latest { number: Int, path: Text, files: Set<Identity> = Set() }
+
+// A path without a mark replaces nothing, so it's left out.
+fn latest_by_name(files: [Received]) -> Map<Text, Latest> {
+  var found = Map<Text, Latest>()
+  for file in files {
+    version = version_of(file.path)
+    if version.number == unmarked { continue }
+    own = Latest { number: version.number, path: file.path }
+    edit latest = found.get_or_insert(version.name, own)
+    if own.number < latest.number { continue }
+    if own.number > latest.number { latest = own }
+    if file.path < latest.path { latest.path = file.path }
+    latest.files.add(file.identity())
+  }
+
+  found
+}
+
+fn later_path(version: Version, file: Identity, by_name: Map<Text, Latest>) -> Text? {
+  latest = try by_name.get(version.name)
+  if latest.files.has(file) { none } else { latest.path }
+}
 
 const digits = ascii_set("0123456789")
 const separators = ascii_set(" -_")
