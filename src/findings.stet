@@ -298,7 +298,10 @@ fn read_names(items: [Expected], files: [Received], known: Vocabulary) -> List<L
     identical(result[at], Label {
       ..reader_for(items, known).label(file.path),
       original: copies.originals(files).get(file.identity()),
-      replacement: versions.replacements(files)[at],
+      replacement: versions.replacements(
+        files,
+        versions.numbered_by_mark(files, items, reader_for(items, known)),
+      )[at],
     })
   }
 
@@ -306,7 +309,7 @@ fn read_names(items: [Expected], files: [Received], known: Vocabulary) -> List<L
 
   reader = reader_for(items, known)
   originals = copies.originals(files)
-  replacements = versions.replacements(files)
+  replacements = versions.replacements(files, versions.numbered_by_mark(files, items, reader))
   List.filled_by(files.size, at => Label {
     ..reader.label(files[at].path),
     original: originals.get(files[at].identity()),

@@ -613,3 +613,15 @@ test "a file that also has the latest name isn't replaced" {
     == [Extra { path: "PL", reason: :same_file_as("PL v2") }, replaced("PL v1", "PL v2")]
   expect answers("2 PLs", ["PL v1", "PL v2", "PL v3 -> PL v1"]) == "PL v1, -"
 }
+
+test "a mark that's a listed document's number doesn't make it an older version" {
+  expect answers("invoice V12\ninvoice V13", ["inv V12", "inv V13"]) == "inv V12, inv V13"
+  expect answers("invoice A-V1", ["Invoices/A-V1", "Invoices/A-V2"]) == "Invoices/A-V1"
+  expect findings_for("invoice V12", ["inv V11", "inv V12", "inv V12 rev2"]).extras
+    == [replaced("inv V11", "inv V12"), replaced("inv V12", "inv V12 rev2")]
+}
+
+test "the same mark is still a version in another document's name" {
+  paths: List<Text> = ["inv 4411 v1", "inv 4411 v2", "PL v1", "PL v2"]
+  expect answers("invoice V1\ninvoice 4411\na packing list", paths).ends_with("inv 4411 v2, PL v2")
+}

@@ -1,5 +1,8 @@
 // Tells from their names which files are older versions of others.
 import ./copies
+import ./cover_list { Expected }
+import ./fit
+import ./labels { LabelReader }
 import ./received { Identity, Received }
 
 // The versions of one file share a `name`, which is a path without its mark and its extension.
@@ -9,10 +12,12 @@ pub data Version { name: Text, number: Int }
 const unmarked = -1
 
 // Returns, for each name of a file that has a later version, the path of the latest one. One of a
-// file's names is enough for that, but it never replaces itself.
-pub fn replacements(files: [Received]) -> List<Text?> {
+// file's names is enough for that, but it never replaces itself. `numbered` is from
+// numbered_by_mark.
+pub fn replacements(files: [Received], numbered: Set<Text>) -> List<Text?> {
   latest = latest_by_name(files)
-  by_own_name = files.map(file => later_path(version_of(file.path), file.identity(), latest))
+  by_own_name =
+    files.map(file => later_path(own_version(file.path, numbered), file.identity(), latest))
   var by_file = Map<Identity, Text>()
   for at, file in files {
     if by_own_name[at] is some(path) { by_file[file.identity()] = path }
@@ -53,6 +58,33 @@ const mark_words: List<Text> = ["v", "rev", "version"]
 pub fn version_of(path: Str) -> Version {
   stem = copies.stem_of(path)
   cut_mark(stem) else Version { name: stem, number: unmarked }
+}
+
+// A mark that's a document's number doesn't make it older than its neighbors.
+fn own_version(path: Str, numbered: Set<Text>) -> Version {
+  if numbered.has(path) {
+    Version { name: copies.stem_of(path), number: unmarked }
+  } else {
+    version_of(path)
+  }
+}
+
+// Returns the paths whose marks make them listed documents, as the one in "inv V12.pdf" does if the
+// list has invoice V12.
+pub fn numbered_by_mark(files: [Received], items: [Expected], reader: LabelReader) -> Set<Text> {
+  Set.of(files.filter(file => needs_its_mark(file.path, items, reader)).map(file => file.path))
+}
+
+fn needs_its_mark(path: Str, items: [Expected], reader: LabelReader) -> Bool {
+  version = cut_mark(copies.stem_of(path)) else return false
+
+  // Any extension keeps the end of the name from being taken for one.
+  readings = reader.label("{version.name}.pdf").offers.flat_map(offer => offer.readings)
+  without_mark = Set.of(readings.filter_map(reading => reading.reference?.key))
+  label = reader.label(path)
+  label.offers.any(
+    offer => fit.listed_as(items, offer, label) is :itself(key) and not without_mark.has(key)
+  )
 }
 
 fn cut_mark(stem: Str) -> Version? {
