@@ -625,3 +625,61 @@ test "the same mark is still a version in another document's name" {
   paths: List<Text> = ["inv 4411 v1", "inv 4411 v2", "PL v1", "PL v2"]
   expect answers("invoice V1\ninvoice 4411\na packing list", paths).ends_with("inv 4411 v2, PL v2")
 }
+
+table Revision | text: Str      | age: Int {
+  unmarked     | ""             | 0
+  zeroth       | " v0"          | 1
+  second       | " v2"          | 2
+  also_second  | "_Rev.02"      | 2
+  ninth        | " - version 9" | 3
+  tenth        | "-REV10"       | 4
+}
+
+type Subject = packing | invoices | menu
+data Revised { is_below: Bool, subject: Subject, revision: Revision, extension: Extension }
+type Revisions = List<Revised> where 1 <= it.size <= 8
+
+fn Revised.path(self) -> Text {
+  name = match @subject {
+    :packing => "PL"
+    :invoices => "inv 4410-4411"
+    :menu => "menu"
+  }
+
+  "{if @is_below { "mail/" } else { "" }}{name}{@revision.text}.{@extension.name}"
+}
+
+// The ticket's rule.
+fn Revised.replacement(self, all: [Revised]) -> Text? {
+  same = all.filter(other => other.is_below == @is_below and other.subject == @subject)
+  latest = same.filter(one => same.all(other => other.revision.age <= one.revision.age))
+  if latest.has(self) { none } else { latest.map(each => each.path()).sorted()[0] }
+}
+
+fn shown(found: Findings) -> List<(Text?, Status)> {
+  found.outcomes.map(outcome => (outcome.answer?.file.path, outcome.status()))
+}
+
+test "older versions are extras that name the latest, and change nothing else" (all: Revisions) {
+  list = "3 PLs\ninv 4410-4412\nan invoice"
+  found = findings_for(list, all.map(file => file.path()))
+  alone =
+    findings_for(list, all.filter(file => file.replacement(all) is none).map(file => file.path()))
+  older = Set.of(all)
+    .keys()
+    .filter_map(file => file.replacement(all).map(it => replaced(file.path(), it)))
+  expect shown(found) == shown(alone)
+  expect found.extras == (alone.extras + older).sorted_by(extra => extra.path[..])
+}
+
+test "a file and its later version confirm as much as the later one alone" (
+  older: Revision,
+  later: Revision,
+) {
+  if older.age >= later.age { return }
+  list = "2 PLs\ninv 10 (Acme), 10 (Bolt), 4410, 4411\n2 invoices\n2 permits\nB/L V2"
+  name = each("PL", "inv 10", "inv.4410-4411", "CI+PL 4410", "Invoices/scan", "permits", "PL (2)")
+  alone = confirmed_count(list, ["{name}{later.text}.pdf"])
+  both: List<Text> = ["{name}{older.text}.doc", "{name}{later.text}.pdf"]
+  expect alone > 0 and confirmed_count(list, both) == alone
+}

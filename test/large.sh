@@ -52,6 +52,20 @@ done
 "$PROGRAM" list suppliers > out || [ $? = 1 ]
 [ "$(head -n 1 out)" = '3000 expected: 1000 confirmed, 1000 doubtful, 1000 to request' ]
 
+# The longest range and the largest count, with three versions of each invoice, and every version
+# that one packing list can have.
+mkdir versions
+printf 'invoices 1000 to 1999 and 999 packing lists\n' > list
+for number in $(seq 1000 1999); do
+  for mark in '' ' v2' '_rev10'; do echo x > "versions/inv $number$mark.pdf"; done
+done
+for number in $(seq 0 99); do echo x > "versions/PL v$number.pdf"; done
+
+"$PROGRAM" list versions > out || [ $? = 1 ]
+[ "$(head -n 1 out)" = '1999 expected: 1001 confirmed, 0 doubtful, 998 to request' ]
+[ "$(grep -c 'replaced by inv ...._rev10.pdf$' out)" = 2000 ]
+[ "$(grep -c 'replaced by PL v99.pdf$' out)" = 99 ]
+
 # A decision for each of the most documents that two files can hold, and then one too many.
 mkdir combined
 printf 'invoices 1000 to 1999\n999 packing lists\nan invoice\n' > list
