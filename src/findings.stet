@@ -87,6 +87,7 @@ spec fn confirms_its_items(
   names: [Label],
   ruled: Rulings,
 ) -> Bool {
+  opaque
   0 <= file < names.size and file < files.size and every offer, _ in names[file].offers {
     every at, outcome in outcomes {
       if fit.is_plainly(names[file].offers[offer], names[file], outcome.item)
@@ -128,9 +129,23 @@ spec fn is_obeyed(decision: Decision, outcomes: [Outcome], files: [Received]) ->
   }
 }
 
-spec fn is_mentioned(file: Received, outcomes: [Outcome], unmatched: [Extra]) -> Bool {
-  outcomes.any(outcome => outcome.answer is some(answer) and answer.file == file)
-    or unmatched.any(extra => extra.path == file.path)
+// Whether a file answers an item or is an extra, and is shown there with its `replacement`, if any.
+spec fn is_mentioned(
+  file: Received,
+  replacement: Text?,
+  outcomes: [Outcome],
+  unmatched: [Extra],
+) -> Bool {
+  outcomes.any(
+    outcome => outcome.answer is some(answer)
+      and answer.file == file
+      and fit.names_replacement(answer.fit, replacement)
+  ) or unmatched.any(extra => is_extra_for(extra, file, replacement))
+}
+
+spec fn is_extra_for(extra: Extra, file: Received, replacement: Text?) -> Bool {
+  extra.path == file.path
+    and (replacement is none or (extra.reason is :replaced_by(path) and replacement == path))
 }
 
 pub fn compare(
@@ -141,6 +156,7 @@ pub fn compare(
 ) -> Findings {
   spec as_read = read_names(items, files, known)
   spec as_ruled = rulings.settle(decided, items, files, as_read)
+  spec numbered = versions.numbered_by_mark(files, items, reader_for(items, known))
 
   // Every expected document has exactly one outcome.
   claim result.outcomes.size == items.size
@@ -198,6 +214,16 @@ pub fn compare(
     }
   }
 
+  // A file that has a later version never confirms, and only answers what it's accepted for.
+  claim every outcome in result.outcomes {
+    if outcome.answer is some(answer) and versions.is_outdated(answer.file, files, numbered) {
+      outcome.status() is :accepted
+    }
+  }
+
+  // Just those files are replaced, each by its latest version.
+  claim are_dated(as_read, files, numbered)
+
   // A path that has the description of an item's rival, and lacks its own, never answers it unless
   // it's accepted.
   claim every outcome in result.outcomes {
@@ -239,8 +265,10 @@ pub fn compare(
     if outcome.is_waived { decided.any(each => decisions.waives(each, outcome.item)) }
   }
 
-  // No file is dropped without a word.
-  claim every file in files { is_mentioned(file, result.outcomes, result.extras) }
+  // No file is dropped without a word, and one that's replaced is shown with what replaced it.
+  claim every at, file in files {
+    is_mentioned(file, as_read[at].replacement, result.outcomes, result.extras)
+  }
 
   names = read_names(items, files, known)
   ruled = rulings.settle(decided, items, files, names)
@@ -267,8 +295,11 @@ pub fn compare(
         and confirms_its_items(best, outcomes, files, as_read, as_ruled)
     }
 
-    invariant every done in files[..at] { is_mentioned(done, outcomes, unmatched) }
-    invariant every name in kept { is_used_or_extra(name, files, outcomes, unmatched) }
+    invariant every name in 0..files.size {
+      if name < at or kept.has(name) {
+        is_mentioned(files[name], names[name].replacement, outcomes, unmatched)
+      }
+    }
 
     best = chosen.get(file.identity()) else panic("every file has a best name")
     if best != at {
@@ -291,6 +322,15 @@ spec fn are_consistent(names: [Label]) -> Bool {
   }
 }
 
+spec fn are_dated(names: [Label], files: [Received], numbered: Set<Text>) -> Bool {
+  names.size == files.size and every at, file in files {
+    match names[at].replacement {
+      some(path) => versions.replaces(path, file, files, numbered)
+      none => not versions.is_outdated(file, files, numbered)
+    }
+  }
+}
+
 fn read_names(items: [Expected], files: [Received], known: Vocabulary) -> List<Label> {
   // Each label is read from its own file's path.
   claim result.size == files.size
@@ -306,6 +346,7 @@ fn read_names(items: [Expected], files: [Received], known: Vocabulary) -> List<L
   }
 
   claim are_consistent(result)
+  claim are_dated(result, files, versions.numbered_by_mark(files, items, reader_for(items, known)))
 
   reader = reader_for(items, known)
   originals = copies.originals(files)
@@ -427,6 +468,7 @@ fn match_up(
     }
   }
 
+  claim every outcome in result { heeds_replacement(outcome, names) }
   claim every file in kept { confirms_its_items(file, result, files, names, ruled) }
   claim every at, outcome in result { follows_rulings(outcome, at, items, ruled) }
   claim uses_waivers(result, ruled)
@@ -447,6 +489,7 @@ fn match_up(
 
     invariant every done, outcome in outcomes { follows_rulings(outcome, done, items, ruled) }
     invariant uses_waivers(outcomes, ruled)
+    invariant every outcome in outcomes { heeds_replacement(outcome, names) }
 
     ruling = ruled.by_item[at]
     var answer: Answer? = none
@@ -522,7 +565,7 @@ fn all_places(names: [Label], kept: [Size]) -> List<Place> {
     every i in 0..j { kept[i] != kept[j] }
   }
 
-  claim every place in result { kept.has(place.file) }
+  claim every place in result { kept.has(place.file) and is_offered(place, names) }
   claim every file in kept { has_all_offers(result, file, names) }
   claim every j in 0..result.size {
     every i in 0..j { result[i] != result[j] }
@@ -530,7 +573,7 @@ fn all_places(names: [Label], kept: [Size]) -> List<Place> {
 
   var places = List<Place>()
   for at, file in kept {
-    invariant every place in places { kept[..at].has(place.file) }
+    invariant every place in places { kept[..at].has(place.file) and is_offered(place, names) }
     invariant every j in 0..places.size {
       every i in 0..j { places[i] != places[j] }
     }
@@ -643,6 +686,11 @@ fn fit_at(
     result is some(found) and found.is_confirmed()
   }
 
+  claim if result is some(found) and names[place.file].replacement is not none {
+    ruled.by_item[item].accepted is not none
+      and fit.names_replacement(found, names[place.file].replacement)
+  }
+
   (file, label) = (files[place.file].identity(), names[place.file])
   if not ruled.allows(item, file) { return none }
   if label.replacement is not none and ruled.by_item[item].accepted is none { return none }
@@ -655,16 +703,6 @@ fn listed_at(items: [Expected], place: Place, names: [Label]) -> ListedAs {
   fit.listed_as(items, label.offers[place.offer], label)
 }
 
-spec fn is_used_or_extra(
-  file: Int,
-  files: [Received],
-  outcomes: [Outcome],
-  found: [Extra],
-) -> Bool {
-  outcomes.any(outcome => outcome.answer?.place.file == file)
-    or found.any(extra => extra.path == files.get(file)?.path)
-}
-
 fn extras(
   outcomes: [Outcome],
   files: [Received],
@@ -672,13 +710,26 @@ fn extras(
   kept: [Size],
   ruled: Rulings,
 ) -> List<Extra> {
-  claim every file in kept { is_used_or_extra(file, files, outcomes, result) }
+  proved require files.size == names.size and every outcome in outcomes {
+    heeds_replacement(outcome, names)
+      and (outcome.answer is not some(answer) or files.get(answer.place.file) == answer.file)
+  }
+
+  claim every file in kept {
+    file < files.size and is_mentioned(files[file], names[file].replacement, outcomes, result)
+  }
 
   used = Set.of(outcomes.filter_map(outcome => outcome.answer?.place))
   var found = List<Extra>()
-  for file in kept {
+  for count, file in kept {
+    invariant every done in kept[..count] {
+      done < files.size and is_mentioned(files[done], names[done].replacement, outcomes, found)
+    }
+
     var unlisted = List<Text>(), is_used = false
     for at, offer in names[file].offers {
+      invariant not is_used or outcomes.any(outcome => outcome.answer?.place.file == file)
+
       if used.has(Place { file, offer: at }) {
         is_used = true
       } else if offer.is_sure() {
@@ -698,6 +749,8 @@ fn extras(
 
 // The extra for a name that answers nothing. That it's replaced outranks any other reason.
 fn left_over(file: Received, label: Label, take otherwise: ExtraReason) -> Extra {
+  claim is_extra_for(result, file, label.replacement)
+
   reason = if label.replacement is some(latest) {
     ExtraReason.replaced_by(latest)
   } else {

@@ -53,6 +53,10 @@ pub spec fn has_nothing_against(label: Label, item: Expected) -> Bool {
     and label.replacement is none
 }
 
+pub spec fn names_replacement(found: Fit, replacement: Text?) -> Bool {
+  replacement is not some(path) or found.doubts.has(:replaced(path))
+}
+
 // Whether a path has every word of a rival's description, and nothing like one of the item's words.
 pub spec fn is_clearly_a_rivals(item: Expected, label: Label) -> Bool {
   item.rivals.any(rival => rival.all(word => label.all_words.has(word)))
@@ -74,6 +78,8 @@ pub fn best(item: Expected, offer: Offer, label: Label) -> Fit? {
   }
 
   claim if is_clearly_a_rivals(item, label) { result is none }
+
+  claim if result is some(fit) { names_replacement(fit, label.replacement) }
 
   claim if is_plainly(offer, label, item) { result is some(fit) and fit.is_confirmed() }
 
@@ -174,6 +180,8 @@ fn judge(item: Expected, reading: Reading, label: Label) -> Fit? {
   }
 
   claim if is_clearly_a_rivals(item, label) { result is none }
+
+  claim if result is some(fit) { names_replacement(fit, label.replacement) }
 
   claim if is_plain_reading(reading, label, item) { result is some(fit) and fit.is_confirmed() }
 

@@ -6,20 +6,81 @@ import ./labels { LabelReader }
 import ./received { Identity, Received }
 
 // The versions of one file share a `name`, which is a path without its mark and its extension.
-pub data Version { name: Text, number: Int }
+pub data Version { name: Text, number: Int where it >= unmarked }
 
 // The number of a name that has no mark. Even v0 is later.
 const unmarked = -1
+
+// Whether `later` is a later version of `name`, and that file has no other name that's as late.
+spec fn supersedes(
+  later: Received,
+  name: Received,
+  files: [Received],
+  numbered: Set<Text>,
+) -> Bool {
+  (own, other) = (own_version(name.path, numbered), version_of(later.path))
+  own.name == other.name and own.number < other.number and every link in files {
+    if link.identity() == name.identity() and version_of(link.path).name == other.name {
+      version_of(link.path).number < other.number
+    }
+  }
+}
+
+// Whether a file has a later version, under any of its names.
+pub spec fn is_outdated(file: Received, files: [Received], numbered: Set<Text>) -> Bool {
+  any name in files {
+    name.identity() == file.identity()
+      and any later in files { supersedes(later, name, files, numbered) }
+  }
+}
+
+// Whether no version of it is later, or as late and before it by name.
+spec fn is_latest(path: Str, files: [Received]) -> Bool {
+  every other in files {
+    if version_of(other.path).name == version_of(path).name {
+      version_of(other.path).number < version_of(path).number
+        or (version_of(other.path).number == version_of(path).number and path <= other.path)
+    }
+  }
+}
+
+// Whether `path` is that of the latest version of a file that's outdated.
+pub spec fn replaces(path: Str, file: Received, files: [Received], numbered: Set<Text>) -> Bool {
+  is_latest(path, files) and any name in files {
+    name.identity() == file.identity() and any later in files {
+      later.path == path and supersedes(later, name, files, numbered)
+    }
+  }
+}
 
 // Returns, for each name of a file that has a later version, the path of the latest one. One of a
 // file's names is enough for that, but it never replaces itself. `numbered` is from
 // numbered_by_mark.
 pub fn replacements(files: [Received], numbered: Set<Text>) -> List<Text?> {
+  claim result.size == files.size
+  claim every at, file in files {
+    if is_outdated(file, files, numbered) { result[at] is not none }
+  }
+
+  // No other file is replaced.
+  claim every at, file in files {
+    if result[at] is some(path) { replaces(path, file, files, numbered) }
+  }
+
   latest = latest_by_name(files)
-  by_own_name =
-    files.map(file => later_path(own_version(file.path, numbered), file.identity(), latest))
+  by_own_name = files.map(file => later_path(file, files, numbered, latest))
   var by_file = Map<Identity, Text>()
   for at, file in files {
+    invariant every done in 0..at {
+      by_own_name[done] is none or by_file.has(files[done].identity())
+    }
+
+    invariant every identity, path in by_file {
+      any done in 0..at {
+        files[done].identity() == identity and by_own_name[done] == path
+      }
+    }
+
     if by_own_name[at] is some(path) { by_file[file.identity()] = path }
   }
 
@@ -29,10 +90,37 @@ pub fn replacements(files: [Received], numbered: Set<Text>) -> List<Text?> {
 // Several `files` may tie for the latest version, and `path` is the first of them by name.
 data Latest { number: Int, path: Text, files: Set<Identity> = Set() }
 
+spec fn are_latest(by_name: Map<Text, Latest>, files: [Received]) -> Bool {
+  (every file in files {
+    version = version_of(file.path)
+    version.number == unmarked
+      or (by_name.get(version.name) is some(latest)
+        and (version.number < latest.number
+          or (version.number == latest.number
+            and latest.path <= file.path
+            and latest.files.has(file.identity()))))
+  })
+    and every name, latest in by_name {
+      latest.number > unmarked
+        and files.any(file => file.path == latest.path and has_version(file, name, latest.number))
+        and every identity in latest.files {
+          files.any(file => file.identity() == identity and has_version(file, name, latest.number))
+        }
+    }
+}
+
+spec fn has_version(file: Received, name: Str, number: Int) -> Bool {
+  version_of(file.path).name == name and version_of(file.path).number == number
+}
+
 // A path without a mark replaces nothing, so it's left out.
 fn latest_by_name(files: [Received]) -> Map<Text, Latest> {
+  claim are_latest(result, files)
+
   var found = Map<Text, Latest>()
-  for file in files {
+  for at, file in files {
+    invariant are_latest(found, files[..at])
+
     version = version_of(file.path)
     if version.number == unmarked { continue }
     own = Latest { number: version.number, path: file.path }
@@ -46,9 +134,26 @@ fn latest_by_name(files: [Received]) -> Map<Text, Latest> {
   found
 }
 
-fn later_path(version: Version, file: Identity, by_name: Map<Text, Latest>) -> Text? {
-  latest = try by_name.get(version.name)
-  if latest.files.has(file) { none } else { latest.path }
+// Only its claims look at `files`.
+fn later_path(
+  name: Received,
+  files: [Received],
+  numbered: Set<Text>,
+  by_name: Map<Text, Latest>,
+) -> Text? {
+  proved require are_latest(by_name, files) and files.has(name)
+  claim if result is none {
+    every later in files { not supersedes(later, name, files, numbered) }
+  }
+
+  claim if result is some(path) {
+    is_latest(path, files) and any later in files {
+      later.path == path and supersedes(later, name, files, numbered)
+    }
+  }
+
+  latest = try by_name.get(own_version(name.path, numbered).name)
+  if latest.files.has(name.identity()) { none } else { latest.path }
 }
 
 const digits = ascii_set("0123456789")

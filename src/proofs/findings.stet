@@ -24,6 +24,14 @@ spec fn follows_rulings(outcome: Outcome, at: Int, items: [Expected], ruled: Rul
     })
 }
 
+// Whether an answer by a replaced file is accepted, and has the replacement among its doubts.
+spec fn heeds_replacement(outcome: Outcome, names: [Label]) -> Bool {
+  answer = outcome.answer else return true
+  label = names.get(answer.place.file) else return false
+  label.replacement is none
+    or (answer.is_accepted and fit.names_replacement(answer.fit, label.replacement))
+}
+
 // Whether each waived title has a document that isn't requested.
 spec fn uses_waivers(outcomes: [Outcome], ruled: Rulings) -> Bool {
   every at, outcome in outcomes {
