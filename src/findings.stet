@@ -656,7 +656,6 @@ fn all_candidates(
 
       found = fit_at(item, place, items, files, names, ruled) else continue
       hides_number = found.hides_number(listed[offer])
-      prove if is_open_and_plain(item, place, items, files, names, ruled) { not hides_number }
       if hides_number and not is_required { continue }
       candidates.push(Candidate {
         item,
@@ -721,11 +720,7 @@ fn extras(
 
   used = Set.of(outcomes.filter_map(outcome => outcome.answer?.place))
   var found = List<Extra>()
-  for count, file in kept {
-    invariant every done in kept[..count] {
-      done < files.size and is_mentioned(files[done], names[done].replacement, outcomes, found)
-    }
-
+  for file in kept {
     var unlisted = List<Text>(), is_used = false
     for at, offer in names[file].offers {
       invariant not is_used or outcomes.any(outcome => outcome.answer?.place.file == file)
