@@ -97,7 +97,6 @@
   the file of decisions, even if it's empty or hidden.
 
 ## Versions
-- The latest version of a file answers in place of the older ones, which are extras.
 - A mark takes all the spaces, hyphens and underscores before it, and a name has only one. So "PL v1
   rev2" is no version of "PL v1". Even v0 is later than no mark, and v02 ties with v2.
 - A file that's replaced under one name is replaced under all of them, and each is an extra that says
@@ -132,11 +131,10 @@
   are alike too, an accept takes one of the files, and a reject covers all.
 - A repeated line is no conflict. A repeated accept takes another document with that title if the
   file can answer it too, and a repeated waive waives another.
-- A file may be accepted for "(1 of 2)" and rejected for "(2 of 2)", in either order. A rejection
-  covers those of its count that the file isn't accepted for.
-- It doesn't cover an unnumbered document with another count, or with none.
+- An accept for "(1 of 2)" and a rejection for "(2 of 2)" are both obeyed in either order, whatever
+  the file's name. Accepting and rejecting a file for one title is a conflict.
+- A rejection doesn't cover an unnumbered document with another count, or with none.
 - A file that's rejected for its own number isn't offered as a slip of another.
-- Rejecting the latest version doesn't bring an older one back.
 - If a file confirms one document and is doubtful for another with the same title, an accept settles
   the doubtful one.
 - A waive takes the first document with its title that nothing answers. It doesn't steer the match,

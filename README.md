@@ -205,6 +205,22 @@ is the original. A copy never confirms: it's doubtful if it answers an item, and
 - An extension has two to four characters with two letters among them, or is .7z or a longer word in
   lower case. A warning word isn't one.
 
+**Versions.** The latest version of a file answers in place of the older ones. Each of those answers
+nothing, and is under Extras with "replaced by" and the latest one's path. A version mark ends a name,
+before its extension: spaces, hyphens or underscores, then v, rev or version in any case, then perhaps
+a space or a full stop, then one or two digits. Usable files in one folder whose names differ only in
+that mark, or in having none, are versions of one file, whatever their extensions. No mark is the
+oldest, and rev10 is later than rev2. Those that tie for latest are all matched as usual.
+- **A version on the list counts for nothing,** so "inv 4411 v2.pdf" confirms "invoice 4411 v1". But
+  straight after a kind, as in "invoice V12" or "packing list v1", it's read as the document's number,
+  and a file that has that number isn't replaced by one with a higher mark.
+- **A word such as "final" counts for nothing,** so "PL final.pdf" and "PL v2.pdf" are two documents.
+  So are files in different folders, or whose names differ in case before the mark.
+- "PLv2", "PL (v2)", "PL rev. 2", "PL v1.2", "PL v2 signed" and "v2.pdf" have no mark.
+- **An empty or broken later version replaces nothing.** It's under Unusable, and the older one answers.
+- The clerk may accept an older version. It's then under "Doubtful, but accepted", with its
+  replacement as a reason. Rejecting the latest doesn't bring an older one back.
+
 **Spares.** A second file for a listed document is an extra, and is never taken for a slip of another
 number. So a 4412 that was misnamed as the listed 4411 is requested.
 
@@ -223,7 +239,8 @@ even with a range of numbers. If both kinds need it for that number, the later o
 
 **Links and folders.** A file with several names is confirmed under the best one, even if another has
 a different number, says "draft" or is a partial download. But if one name makes it a copy, it's a
-copy under all of them. "Invoice 4410/1.pdf" confirms a listed invoice 1.
+copy under all of them, and the same goes for an older version. "Invoice 4410/1.pdf" confirms a listed
+invoice 1.
 
 ## The desk's abbreviations
 
@@ -245,7 +262,8 @@ The proofs start from what was read: the kinds, numbers and counts on each line 
 documents that each path names. **That reading is only tested.** It covers abbreviations, ranges,
 "each with", telling a document's number from a date, an amount or a count, what counts as the same
 number, which folder's number applies, how many documents a name holds, a name with two kinds, the
-CHECK for a full stop, and finding a path's words, its warning words, its extension and a copy's mark.
+CHECK for a full stop, and finding a path's words, its warning words, its extension, a copy's mark
+and a version mark, and whether that's a listed number instead.
 
 Proved, of the list:
 - Every number that's read from a line is expected with its kind, and no other number is. A count
@@ -262,6 +280,11 @@ Proved, of the match, whatever the decisions are:
 - A file that's taken for a copy confirms nothing. Two files whose names differ only in extension, or
   in that and a copy's mark, never both confirm, and no file is taken for a copy without such a
   twin. Which of the two is the original is only tested.
+- A file that has a later version, under any of its names, confirms nothing, and only answers what
+  it's accepted for. That leaves out a file that has as late a name itself, by a link.
+- Each such file is an extra or an accepted answer that names its latest version, the first by name in
+  a tie. No other file is taken for an older version. That the latest is then matched just as if it
+  were alone is only tested.
 - Where two documents share a known kind and a number, a path that has every word of one's
   description, and nothing like some word of the other's, never answers the other unless it's
   accepted for it. Which words are alike is only tested, and so are unknown kinds.
@@ -277,7 +300,7 @@ Proved, of the match, whatever the decisions are:
 
 Proved, of the decisions as they were read:
 - A reject that gets no CHECK keeps its file, under every name, from answering any document with that
-  title. That it covers "(2 of 2)" too is only tested.
+  title. That it covers "(2 of 2)" too, unless the file is accepted for that, is only tested.
 - A waive that gets no CHECK leaves at least one document with that title unrequested. That it's an
   unanswered one, and only one for each line, is only tested.
 - No document is accepted or waived without such a line for its title and, if accepted, its file.
@@ -299,14 +322,16 @@ the program stops rather than print a report that breaks them. The rest of each 
 - A file with exactly the listed kind and number confirms that item, unless the item is confirmed by
   another file, or the document confirms another item with the same number. An item without a number
   only goes unconfirmed if every such document of its kind and description confirms something else.
-  This leaves out copies, and paths with a warning word, a second kind or another supplier's name.
-  It also gives way where a decision is about that file, or the item is accepted with another.
+  This leaves out copies, older versions, and paths with a warning word, a second kind or another
+  supplier's name. It also gives way where a decision is about that file, or the item is accepted
+  with another.
 
 Also only tested: that the match is the best overall (against trying every pairing, on small cases),
 which near misses are doubtful, and the reasons given for doubts and extras. Generated shipments check
 the printed report against a plain model, with ranges, counts, exceptions, described repeats, "each
 with" and "per invoice" lines, drafts, empty files, and hard, symbolic and broken links. Generated
-decisions, and rounds of questions, are tried on the same shipments.
+decisions, and rounds of questions, are tried on the same shipments. Generated folders of versions are
+checked against a model of their own.
 
 Every item is compared with every file. A thousand of each take about 0.1 s, and five thousand
 about 2 s. Memory grows with the pairs that could match, at about 120 MB for a million.
