@@ -258,73 +258,76 @@ loi = letter of indemnity
 
 ## What's proved, and what's only tested
 
-The proofs start from what was read: the kinds, numbers and counts on each line of the list, and the
-documents that each path names. **That reading is only tested.** It covers abbreviations, ranges,
-"each with", telling a document's number from a date, an amount or a count, what counts as the same
-number, which folder's number applies, how many documents a name holds, a name with two kinds, the
-CHECK for a full stop, and finding a path's words, its warning words, its extension, a copy's mark
-and a version mark, and whether that's a listed number instead.
+The proofs start from what was read from the list, the paths and the decisions. **That reading is only
+tested,** so a document that's misread can be left out or wrongly confirmed, with no CHECK. It covers:
+- On the list: which lines go together, which kinds, numbers and counts are a document's own, which
+  words describe it, ranges, "each with", and the CHECK for a full stop.
+- In a path: its kinds, numbers and words, which folder's number applies, how many documents it holds,
+  its warning words, its extension, and the mark of a copy or a version.
+- In both: abbreviations, telling a number from a date, an amount or a version, and which numbers and
+  words count as the same.
 
-Proved, of the list:
-- Every number that's read from a line is expected with its kind, and no other number is. A count
-  gives at least that many mentions, and no more unless its line has more numbers or repeats one.
-- Each mention is expected exactly once, in order, unless it repeats an earlier document. Two
-  documents share a kind and a number only if the list counts them, or words them differently.
-- Each entry gives a document or a remark. Joining lines into entries is only tested.
+Proved, of the list as it was read:
+- Every number that's taken for a document's own is expected with its kind, and no other number is.
+- A count gives that many documents, before repeats are merged. It only gives more if more numbers
+  follow it, or one of them is repeated.
+- Each document is expected exactly once, in the list's order. Two share a kind and a number only if
+  the list counts them, or describes them differently.
+- Each line, with any that continue it, gives a document or a remark. That doesn't mean that all of
+  the line was understood.
 
 Proved, of the match, whatever the decisions are:
-- An item is only confirmed by a received file whose path gives the item's known kind and its number,
-  where it has those. The number has to be the likeliest one there, so "invoice 4411 replaces 4412"
-  can't confirm 4412. That an unknown kind or a description has to be in the path is only tested.
-- A path in which a warning word was found confirms nothing, unless the item has that word too.
-- A file that's taken for a copy confirms nothing. Two files whose names differ only in extension, or
-  in that and a copy's mark, never both confirm, and no file is taken for a copy without such a
-  twin. Which of the two is the original is only tested.
-- A file that has a later version, under any of its names, confirms nothing, and only answers what
-  it's accepted for. That leaves out a file that has as late a name itself, by a link.
-- Each such file is an extra or an accepted answer that names its latest version, the first by name in
-  a tie. No other file is taken for an older version. That the latest is then matched just as if it
-  were alone is only tested.
-- Where two documents share a known kind and a number, a path that has every word of one's
-  description, and nothing like some word of the other's, never answers the other unless it's
-  accepted for it. Which words are alike is only tested, and so are unknown kinds.
-- If a document's name or its folders give a listed kind and number, it never answers an item with
-  another number unless it's accepted for it. That includes an unknown kind whose words are all in
-  the path, though misspelled ones are only tested. The exception is a number that the path puts
-  first: "Invoice 4410/1.pdf" may answer a listed invoice 1.
-- A file answers under only one name, however many links it has. The rules here are about that name,
+- Only a regular file that isn't empty can answer an item, and every usable file answers one or is an
+  extra. Finding the files and following links is only tested.
+- A file answers under only one name, however many links it has. The rules below are about that name,
   and that it's the best one is only tested.
-- Every usable file answers an item or is an extra.
-- Only a regular file that the system reports as not empty can answer an item. Looking files up and
-  following links is only tested.
+- An item is only confirmed by a path that gives its known kind and its number, where it has those.
+  The number has to be the likeliest one there, so "invoice 4411 replaces 4412" can't confirm 4412.
+  That an unknown kind or a description has to be in the path is only tested.
+- A path with a warning word confirms nothing, unless the item has that word too.
+- Two files whose names differ only in extension, or in that and a copy's mark, never both confirm.
+  No file is taken for a copy without such a twin. Which one is the original is only tested.
+- An older version confirms nothing, and only answers what it's accepted for. It's always shown with
+  its latest version, the first by name in a tie. That the latest is then matched as if it were alone
+  is only tested.
+- A file is an older version just if one of its names has a usable later version. There are two
+  exceptions. One is a file that has the latest name too, by a link. The other is a file whose mark is
+  taken for a listed number, so "PL v1.pdf" still confirms "packing list v1" beside v2. Which marks
+  are taken that way is only tested.
+- If "invoice 10 (Acme)" and "invoice 10 (Bolt)" are listed, a path that says Acme, and nothing like
+  Bolt, never answers Bolt's unless it's accepted for it. For unknown kinds that's only tested.
+- A document whose path gives a listed kind and number never answers another number, unless it's
+  accepted for it. For a misspelled unknown kind that's only tested. The exception is the number in
+  the file's own name: "Invoice 4410/1.pdf" may answer a listed invoice 1.
 
-Proved, of the decisions as they were read:
+Proved, of the decisions:
 - A reject that gets no CHECK keeps its file, under every name, from answering any document with that
-  title. That it covers "(2 of 2)" too, unless the file is accepted for that, is only tested.
+  title. That a reject for "(1 of 2)" covers "(2 of 2)" too, unless the file is accepted for that, is
+  only tested.
 - A waive that gets no CHECK leaves at least one document with that title unrequested. That it's an
   unanswered one, and only one for each line, is only tested.
 - No document is accepted or waived without such a line for its title and, if accepted, its file.
 
-Reading the lines is only tested, and so is which of them get a CHECK and why, that a file whose name
-doesn't match answers nothing else, and that the lines from `--questions` work.
+It's only tested which decisions get a CHECK and why, that a file whose name doesn't match answers
+nothing else, and that the lines from `--questions` work.
 
 Proved, of the report:
 - Each expected document goes into exactly one of Confirmed, Doubtful, "Doubtful, but accepted",
-  Waived and To request, and a match with any doubt is never in Confirmed. Printing the sections is
-  only tested.
-- Unless there's an error, a check exits with 0 just if nothing is doubtful, to request or marked CHECK.
+  Waived and To request, and a match with any doubt is never in Confirmed. Printing the sections, and
+  what `--requests` prints, is only tested.
+- Unless there's an error, a check exits with 0 just if nothing is under Doubtful or To request, and
+  there's no CHECK. So it may exit with 0 when an older version is accepted, or a file is unusable.
 - The program changes no file.
 
-The search for the best match isn't proved, so three rules about it are checked on every run, and
-the program stops rather than print a report that breaks them. The rest of each is proved.
+The search for the best match isn't proved. Instead, these three rules are checked on every run, and
+it's proved that the program stops rather than print a report that breaks one:
 - Each document that a name holds answers at most one item.
 - An accept that gets no CHECK has its file answer a document with that title, confirmed or accepted.
-- A file with exactly the listed kind and number confirms that item, unless the item is confirmed by
-  another file, or the document confirms another item with the same number. An item without a number
-  only goes unconfirmed if every such document of its kind and description confirms something else.
-  This leaves out copies, older versions, and paths with a warning word, a second kind or another
-  supplier's name. It also gives way where a decision is about that file, or the item is accepted
-  with another.
+- An item is confirmed if a file has exactly its kind and number, unless that document confirms
+  another item with the same number. An item without a number only goes unconfirmed if every document
+  of its kind and description confirms something else. This leaves out copies, older versions, and
+  paths with a warning word, a second kind or another supplier's name. It also gives way where a
+  decision is about that file, or the item is accepted with another.
 
 Also only tested: that the match is the best overall (against trying every pairing, on small cases),
 which near misses are doubtful, and the reasons given for doubts and extras. Generated shipments check
