@@ -92,3 +92,114 @@ A missing document passes:
 A list that spans the new year is misread:
 - `invoices 2026-118 and 2027-003` expects 94 invoices, with no remark. With both files there, 93 are
   doubtful.
+
+## 2027-01-09, a second review, at 24f98a2
+The code is the same as above, so I looked elsewhere, with about 600 handwritten runs of the built
+program. I tried lists in sentences, tables and sections by supplier, exceptions, currencies, letters
+in numbers, company names, other scripts and line endings, and unknown kinds in a kind's folder. I also
+tried the desk's abbreviations and where they're found, decisions, and a folder reached by a link.
+Nothing panicked. The slowest input, 30 files that each name the same 1,000 invoices, took 5 s.
+
+The bugs are numbered on from those above, and written the same way.
+
+### Bugs, worst first
+Bugs 8 to 16 each give exit code 0, with no CHECK, while a document is missing.
+
+**8. A sentence's document vanishes.**
+- Input: `B/L 7701 to follow. Invoice 4410 attached.`, with only `BL 7701.pdf`.
+- Right: request invoice 4410, as it does for `B/L 7701. Invoice 4410.` (SPEC.md, and rule 4).
+- Got: the bill is confirmed, and there's no word of an invoice. `B/L 7701 dated 5 Jan 2027. Invoice
+  4410 dated 6 Jan 2027. Packing list.` loses both later documents, and `invoice 4410 for USD 1,500.00.
+  Packing list.` loses the packing list.
+
+**9. An exception about something else removes the invoice.**
+- Input: `invoices 4410 to 4412, all signed except 4411`, with `inv 4410.pdf` and `inv 4412.pdf`.
+- Right: request invoice 4411, or give a CHECK. The line says that it's unsigned, not that it's absent.
+- Got: two confirmed, and no word of 4411. So it is with `all originals except 4411 (copy)`, and with
+  `invoices 4410 to 4412 without packing list 4411`. And `invoice 4410 (without packing list 4410)`
+  loses its number, so that `inv 9999.pdf` confirms it, against rule 1.
+
+**10. Two suppliers' runs of invoices are merged.**
+- Input: `invoices 1001 to 1003 from Acme` ⏎ `invoices 1001 to 1003 from Bolt`, with
+  `Acme/inv 1001-1003.pdf` and `Bolt/inv 1003.pdf`.
+- Right: request Bolt's 1001 and 1002, as it does for `Acme invoices …` ⏎ `Bolt invoices …`. README.md
+  says that differing descriptions make two documents.
+- Got: four confirmed, and 1001 and 1002 are "listed again". So it is with `(Acme)` and `(Bolt)`.
+
+**11. An invoice after a currency sign vanishes.**
+- Input: `Invoices (€): 4410, 4411, 4412`, with `inv 4411.pdf` and `inv 4412.pdf`.
+- Right: request invoice 4410, which is no amount.
+- Got: two confirmed, and no word of 4410. `invoices 4410 and 4411 (in €), 4412 and 4413 (in $)` loses
+  4412, though it doesn't with EUR and USD.
+
+**12. An invoice numbered 20xx vanishes after a date.**
+- Input: `invoices 2049, 2050 (5 Jan), 2051 (6 Jan)`, with `inv 2049.pdf` and `inv 2050.pdf`.
+- Right: request invoice 2051, as it does 2111 when the numbers are 2109 to 2111.
+- Got: two confirmed, and no word of 2051. `invoice 2010 dated 5 Jan, 2011 dated 6 Jan` loses 2011.
+
+**13. A file confirms the numbers that its name leaves out.**
+- Input: `invoices 4410 to 4414`, with only `inv 4410-4414 except 4411-12.pdf`.
+- Right: request 4411 and 4412, as it does with `except 4411-4412`. One file answers several items only
+  when its name says so (SPEC.md).
+- Got: all five are confirmed. `inv 4410 to 12 except 11.pdf` confirms 4411 too.
+
+**14. Another document in the invoices' folder is confirmed as the invoice.**
+- Input: `invoice 4410`, with only `Invoices/Debit note 4410.pdf`, or `Invoice 4410/Test report
+  4410.pdf`.
+- Right: doubtful at most, as `Invoice 4410/Debit note.pdf` is. The name says what the file is.
+- Got: confirmed. Even if the list has `debit note 4410` too, the file confirms the invoice, and the
+  debit note, which came, is requested.
+
+**15. Some letters in front of a number lose it, or go unnoticed.** With AB- in their place, the first
+two cases come out right.
+- `invoice RE-4410 to RE-4412`, with only `inv RE-4410.pdf`. Right: request the other two. Got: "invoice
+  4410" is confirmed, with no word of them. `invoice RE-4410, RE-4411` loses RE-4411.
+- `invoice 4410`, with `invoice SI-4410.pdf`. Right: doubtful (NOTES.md, "other letters"). Got: confirmed.
+- `invoice US-4410`, with `invoice ES-4410.pdf`. Right: doubtful (SPEC.md). Got: "invoice 4410" is
+  confirmed, with a CHECK that the line "doesn't say how many", and so exit code 1.
+- `invoices SI-4410, SI-4411`, with `invoice SI-4410.pdf` and `invoice SI-4411.pdf`. Right: both
+  confirmed (rule 5). Got: both are doubtful, since "the file's number is 4410" or 4411. Exit code 1.
+
+**16. Lines that end in a bare carriage return are run together.** That's rare today.
+- Input: `invoice 4410`, a carriage return, and `test report`, with only `inv 4410.pdf`.
+- Right: request the test report, as it does with CR LF, or refuse the list (rule 6).
+- Got: "invoice 4410 (test report)" is confirmed. So it is with U+2028 or a vertical tab. In the file of
+  decisions, a reject after a comment and such a line end is skipped with no CHECK, against rule 11.
+
+**17. A complete shipment has invoices requested, if their numbers have INV in them.**
+- Input: `three invoices: INV-4410, INV-4411, INV-4412`, with `INV-4410.pdf`, `INV-4411.pdf` and
+  `INV-4412.pdf`.
+- Right: three confirmed, and nothing to request.
+- Got: five expected, and "invoice 4410 (2 of 3)" and "(3 of 3)" are requested, with no CHECK.
+  `Invoices:` ⏎ `INV-4410` ⏎ `INV-4411` requests a third "invoice". Beside the file of just that name,
+  `invoice 2027-INV-001` requests "invoice 2027", and `invoice ACME-INV-4410` requests "invoice (ACME)".
+
+**18. A company's name in brackets is requested, and takes the next invoice's number.**
+- Input: `invoices 4410 (Smith & Sons), 4411 (Bolt)`, with `inv 4410.pdf` and `inv 4411.pdf`.
+- Right: both confirmed.
+- Got: "Sons Bolt 4411" is requested, and `inv 4411.pdf` is an extra. `invoice 4410 (Acme Co., Ltd.)`
+  requests "Ltd".
+
+### For the owner to decide
+README.md or NOTES.md allows each of these, or could be read to. The first six exit with 0 while a
+document is missing.
+- **A draft passes for the original.** `draft B/L 7701 and original B/L 7701` is one document, which
+  `BL 7701 draft.pdf` confirms. That file confirms `B/L 7701 (not the draft)` too. Likewise, `commercial
+  invoice 4410 and customs invoice 4410` is one document.
+- **A supplier's heading counts for nothing.** `Acme:` ⏎ `invoice 10` ⏎ `Bolt:` ⏎ `invoice 10` is one
+  invoice. Under such headings, two of Acme's files confirm Acme's packing list and Bolt's.
+- **README.md's own sample abbreviation, `c/o`, matches "Co".** With it, `Acme Co.pdf` or `Invoice 4410
+  Smith & Co.pdf` confirms a certificate of origin.
+- **A word that's only like a kind confirms it.** `Packing photos/IMG_0001.jpg`, `Parking permit.pdf`,
+  `Pls sign and return.pdf` and `P&L 2026.pdf` each confirm a packing list. `Insurance invoice 5521.pdf`
+  and `Invoice 4410 incl insurance.pdf` confirm an insurance certificate. `PL for invoice 4410 and
+  invoice 4411.pdf` confirms invoice 4411.
+- **A by-product counts as a document.** `PL.pdf` confirms `two packing lists` together with
+  `PL.pdf:Zone.Identifier`, `PL.pdf.p7s` or `PL.pdf.zip`. An unfinished `inv 4410.pdf.filepart` or
+  `inv 4410.pdf.download` confirms invoice 4410, and so does the shortcut `inv 4410.pdf.lnk`.
+- **An unknown kind in a greeting, or after thanks, is skipped,** with a remark but no CHECK. That's so
+  in `Hello, please find the test report`, and in `Thanks` ⏎ `PS: test report 77 also enclosed`.
+- **A short number before a name is a count.** `Invoices:` ⏎ `10 Acme` ⏎ `11 Bolt` requests ten of "Acme"
+  and eleven of "Bolt", though both invoices came.
+- **README.md's `>> decisions.txt` spoils the last line, if that has no line end.** The first question
+  is joined to it, so a waive there stops working, with a CHECK.
