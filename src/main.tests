@@ -1112,6 +1112,40 @@ test "an older version that's accepted is shown with its replacement" with scena
   })
 }
 
+test "a document in a line's second sentence is requested" with scenarios {
+  list = "B/L 7701 to follow. Invoice 4410 attached.\n"
+  paths: List<Text> = ["BL 7701.pdf"]
+  with_shipment(list, paths, () => {
+    report = """
+      2 expected: 1 confirmed, 0 doubtful, 1 to request
+
+      Confirmed
+        bill of lading 7701  BL 7701.pdf
+
+      To request
+        invoice 4410
+
+      """
+    expect run_command("list box") == CommandResult { exit_code: 1, stdout: report }
+  })
+}
+
+test "each sentence names its own documents, whatever stops its abbreviations have" with scenarios {
+  list = "B/L 7701 dated 5 Jan 2027. Invoice 4410 for USD 1,500.00."
+    + " Packing list for Comm. Inv. 4410. COO to follow! Delivery note 5510 attached.\n"
+  paths: List<Text> = ["BL 7701.pdf"]
+  with_shipment(list, paths, () => {
+    report = """
+      invoice 4410
+      packing list 4410
+      certificate of origin
+      delivery note 5510
+
+      """
+    expect run_command("--requests list box") == CommandResult { exit_code: 1, stdout: report }
+  })
+}
+
 // The numbers pick a document and a name. The one past the last is a document or a name that isn't
 // there.
 type Verb = accept | reject | waive
