@@ -720,3 +720,60 @@ test "a range stays one if only something outside its run starts as it does" {
   expect titles("invoices 2027-41, 2027-42 and DNs 2027-28")
     .ends_with("; delivery note 2027; delivery note 2028")
 }
+
+// Each names a known kind. Their starts and ends are what a neighbor could be run together with.
+const sentences: List<Text> = [
+  "B/L 7701 to follow",
+  "Invoice 4410 attached",
+  "invoice 4420 dated 5 Jan",
+  "B/L 7702 dated Jan. 8, 2027",
+  "Invoice 4430 for USD 1,500.00",
+  "Invoice 4440 for 20 pcs",
+  "Packing list for Comm. Inv. 4410",
+  "COO to follow",
+  "Enclosed is the B/L",
+  "2 packing lists",
+  "Inv. No. 4450 and packing list",
+  "P.O. 7788 with delivery note",
+  "re. invoice 4460",
+  "4470 invoice",
+  "Acme Ltd. invoice 10",
+  "Bolt invoice 10 (urgent)",
+  "Insurance",
+  "Phyto",
+  "Certificate of origin",
+  "invoices 4480 to 4483 except 4481",
+  "Each with packing list",
+  "one COO per invoice",
+  "the PL is from J. Smith",
+  "B/L 7703 is in house",
+  "DN-5510",
+  "3. Packing list",
+  "B/L 7704 ETA 14. Feb",
+  "invoice 4490 for 500 EUR",
+  "1 health cert 55",
+]
+
+type Stop = full_stop | exclamation | question
+data Sentence { choice: u8, stop: Stop }
+type Sentences = List<Sentence> where 2 <= it.size <= 5
+
+fn Sentence.typed(self) -> Text { pick(sentences, @choice) + [".", "!", "?"][Int(@stop)] }
+
+fn expect_same_on_one_line(typed: [Text], space: Str) {
+  apart = parse(typed.join("\n"), Vocabulary.built_in())
+  together = parse("\n{typed.join(space)}", Vocabulary.built_in())
+  expect together.expected == apart.expected.map(document => Expected { ..document, line: 2 })
+  expect together.remarks.map(remark => remark.text).sorted()
+    == apart.remarks.map(remark => remark.text).sorted()
+  expect together.remarks.all(remark => remark.line == 2)
+}
+
+test "any two sentences expect the same on one line as on two" {
+  first = each(sentences)
+  for second in sentences { expect_same_on_one_line(["{first}.", "{second}."], " ") }
+}
+
+test "sentences expect the same on one line as on several" (drawn: Sentences) {
+  expect_same_on_one_line(drawn.map(sentence => sentence.typed()), each(" ", "  ", "\t", "\u{a0}"))
+}
