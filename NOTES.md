@@ -33,12 +33,15 @@
     decides the opposite for that pair.
 14. A file and its later version never confirm two documents where the later one alone confirms one.
 15. Every replaced file is in the report, with the file that replaced it.
+16. Sentences that each name a known kind expect the same documents on one line as on several.
 
 ## Reading the list
 - Its everyday words, such as "to", "and" and "two", are English.
 - A line can have several kinds. A line of bare numbers continues the one above.
-- A line's own number, as in "2.", "2)", "2:" or "2-", is left out. With no mark after it, it's a
-  count.
+- A line's own number, as in "2.", "2)", "2:" or "2-", is left out. So is a sentence's "2.". With
+  no mark after it, it's a count.
+- A sentence that only refers to a known kind, as "Payment for invoice 4410" does, names it too. The
+  words before a line's first such sentence are a line of their own.
 - "4410-4416" is a range after a plural, or if it has at most 100 numbers of three digits or more.
   Otherwise it's one number, as 2027-0041 is. "4410 to 16", "4410, 11-14" and "except 4413" work too.
 - What follows "except" is read as its run is. So "4410-4416 except 4410-4411" has two ranges, while

@@ -153,8 +153,18 @@ The first refers to the documents just before it, and the others to every invoic
 "revised" make two as well. For a kind that isn't known, any differing word does. A document that's
 marked as cancelled is still expected.
 
-**Full stops.** Only a comma, "and" or the like, or a new line, sets an unknown kind apart. So "Invoice
-4410. Test report" is one document with a description, and gets a CHECK.
+**Sentences.** After a full stop, "!" or "?" and a space, a sentence that names a known kind is read
+as if it began a new line. Remarks keep the real line's number.
+- The stop of an abbreviation ends no sentence, even where it was meant to. So "for your ref. Invoice
+  4410" only refers to the invoice. [src/english.stet](src/english.stet) lists them, and initials such
+  as "e.g." and "J. Smith" count too. Any other, as in "Electr. B/L", is taken for a sentence's end.
+- After "Jan.", "pcs." or a kind such as "P.O.", it depends on what follows. The sentence goes on with
+  the rest of a date, the kind's number, or a word such as "and" or "for" in lower case.
+- The space has to come straight after the stop, as it doesn't in "(to follow.) Invoice 4410". A stop
+  in brackets ends nothing if they close before a kind is named.
+
+**Unknown kinds after a full stop.** Only a comma, "and" or the like, or a new line, sets an unknown
+kind apart. So "Invoice 4410. Test report" is one document with a description, and gets a CHECK.
 - That takes a number before the stop and a space after it. "Invoice 4410 - test report" gets none.
 - A harmless description gets one too, as in "4410 Acme Ltd. Hamburg". The stops in "excl. VAT", in
   "Co. Ltd" and within a description in brackets don't count.

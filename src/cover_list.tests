@@ -669,8 +669,10 @@ test "a description after a full stop gets a CHECK, and is read as it is without
 }
 
 test "each sentence that describes a document gets its own CHECK" {
-  expect remarks("Invoice 4410. Test report. Photos, B/L 77 Oslo")
+  expect remarks("Invoice 4410. Test report. Photos. B/L 77 Oslo")
     == `1! "Test report" may be another document; 1! "Photos" may be another document`
+  expect titles("Invoice 4410. Test report. Photos, B/L 77 Oslo")
+    == "invoice 4410 (Test report); Photos; bill of lading 77 (Oslo)"
 }
 
 test "other full stops get no CHECK" {
@@ -776,4 +778,37 @@ test "any two sentences expect the same on one line as on two" {
 
 test "sentences expect the same on one line as on several" (drawn: Sentences) {
   expect_same_on_one_line(drawn.map(sentence => sentence.typed()), each(" ", "  ", "\t", "\u{a0}"))
+}
+
+test "a stop that ends no sentence changes nothing" {
+  text = each(
+    "Packing list for Comm. Inv. 4410 and COO",
+    "Invoice No. 4410 and packing list",
+    "Packing list re. invoice 4410",
+    "Orig. B.L. 7701 and Cert. of origin",
+    "Phyto. Certificate No. 55 and EUR. 1 certificate",
+    "P.O. Acme 7788 and invoice 4410",
+    "P.O. 7788 invoice 4410",
+    "B/L. 7701 and invoice 4410",
+    "C.I. and P.L. 4410",
+    "invoices 4410 dated 5 Jan. 2027, 4411 dated Jan. 6 and a packing list",
+    "invoices 4410 and 4411 ETA 14. Feb. each with packing list",
+    "invoice 4410 dated 5. 1. 2027 and packing list",
+    "invoice 4410 from J. Smith and packing list",
+    "Acme S.A. invoice 4410",
+    "Pls. find invoice 4410",
+    "invoices 4410 (urgent. Call us), 4411 and a packing list",
+  )
+  expect titles(text) == titles(text.replace(". ", " "))
+  expect titles("invoices 4410.. {each("", "invoice ")}4412 and COO").contains("; invoice 4411; ")
+}
+
+test "a sentence without a kind stays with the one before, or is a line of its own" {
+  expect titles("Invoice 4410. Oslo. B/L 77") == "invoice 4410 (Oslo); bill of lading 77"
+  expect titles("Test report. Invoice 4410") == "Test report; invoice 4410"
+  expect remarks("Thank you! Invoice 4410") == `1: "Thank you!" isn't read as a document`
+}
+
+test "a sentence keeps its real line's number after a range that wraps" {
+  expect remarks("invoices 4410 to\n4412. Packing lists").starts_with("2! it doesn't say how many")
 }

@@ -34,6 +34,14 @@ pub const lacks = set_of("excluding excl without")
 // The full stop in "Acme Co. Ltd" ends no sentence.
 pub const company_forms = set_of("ltd inc llc kg")
 
+// The full stop after one of these ends no sentence.
+pub const abbreviations = set_of("""
+  no nos nr n num ref re dd dtd incl excl acc reg resp approx ca cf vs viz etc enc encl att attn ps
+  nb doc pg v rev ver inv invs invc comm cert certs decl ltr orig dupl sgd corr prelim prov suppl
+  addl cust exp imp intl dang cont ctr qty amt wt tel co corp inc ltd llc pte pvt pty bros mfg dept
+  st mr mrs ms messrs dr w
+  """)
+
 pub const range_words = set_of("to through thru till until")
 
 // Whether the words make a range of the numbers around them, as "up to and including" does.

@@ -1,15 +1,16 @@
 // Sorts the lines of a list, which may be pasted from a letter, into entries and other text.
+import unicode
 import ./english
 import ./pieces { Piece }
 import ./tokens
 import ./vocabulary { Vocabulary }
 
-// A line, with any lines of bare numbers that follow it.
+// A line or a sentence, with any lines of bare numbers that follow it.
 pub data Entry { line: Int, text: Text, pieces: List<Piece>, is_about_documents: Bool }
 
 pub fn split(text: Str, known: Vocabulary) -> List<Entry> {
   var entries = List<Entry>(), has_signed_off = false
-  for (number, line) in unwrapped_lines(text) {
+  for (number, line) in unwrapped_lines(text, known) {
     words = tokens.split(line)
     if words.is_empty() { continue }
     row = pieces_of(line, known)
@@ -50,14 +51,30 @@ fn pieces_of(line: Str, known: Vocabulary) -> List<Piece> {
 fn has_kind(row: [Piece]) -> Bool { row.any(piece => piece is :kind(_) | :mention(_)) }
 
 // Returns the lines with their numbers, and mends a range that a line break has cut in two.
-fn unwrapped_lines(text: Str) -> List<(Int, Text)> {
+fn unwrapped_lines(text: Str, known: Vocabulary) -> List<(Int, Text)> {
   var lines = List<(Int, Text)>()
-  for index, line in text.lines() {
-    if line.is_blank() { continue }
-    if edit lines.last() is some(above) and cuts_range(above.1, line) {
-      above.1.add(" {line}")
+  for index, typed in text.lines() {
+    if typed.is_blank() { continue }
+    for line in as_lines(typed, known) {
+      if edit lines.last() is some(above) and cuts_range(above.1, line) {
+        above.1.add(" {line}")
+      } else {
+        lines.push((index + 1, line))
+      }
+    }
+  }
+
+  lines
+}
+
+// A sentence that names a known kind is read as if it began a new line.
+fn as_lines(typed: Str, known: Vocabulary) -> List<Text> {
+  var lines = List<Text>()
+  for sentence in pieces.sentences(typed, known) {
+    if edit lines.last() is some(above) and not has_kind(pieces_of(sentence, known)) {
+      above.add(sentence)
     } else {
-      lines.push((index + 1, line))
+      lines.push(if lines.is_empty() { sentence } else { unicode.trim(sentence) })
     }
   }
 

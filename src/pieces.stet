@@ -1,6 +1,7 @@
 // Reads a line of the list, or the name of a file or a folder, as a row of meaningful pieces.
-part details, numbers, quantities
+part details, numbers, quantities, sentences
 
+import unicode
 import ./english
 import ./references { Range, Reference }
 import ./tokens { Token }
