@@ -1146,6 +1146,54 @@ test "each sentence names its own documents, whatever stops its abbreviations ha
   })
 }
 
+test "a number after a description or a date and a slash or a dash is expected" with scenarios {
+  list = """
+    invoices 4410, 4411 for Acme / 4412, 4413 for Bolt
+    delivery notes 5510 and 5511 dated 5 Jan - 5512 dated 6 Jan
+    """
+  paths: List<Text> = ["inv 4410.pdf", "inv 4411.pdf", "inv 4413.pdf", "DN 5510.pdf", "DN 5511.pdf"]
+  with_shipment(list, paths, () => {
+    report = """
+      invoice 4412
+      delivery note 5512
+
+      """
+    expect run_command("--requests list box") == CommandResult { exit_code: 1, stdout: report }
+  })
+}
+
+test "a number that's lost beside its neighbors gets a CHECK" with scenarios {
+  list = """
+    invoices 4410 to 4412, all signed except 4411
+    delivery notes 5510 to 5512 except 5511
+    credit note 4413 for invoice 4410
+    """
+  paths: List<Text> = [
+    "inv 4410.pdf",
+    "inv 4412.pdf",
+    "DN 5510.pdf",
+    "DN 5512.pdf",
+    "credit note 4413.pdf",
+  ]
+  with_shipment(list, paths, () => {
+    report = """
+      5 expected: 5 confirmed, 0 doubtful, 0 to request
+
+      Confirmed
+        invoice 4410        inv 4410.pdf
+        invoice 4412        inv 4412.pdf
+        delivery note 5510  DN 5510.pdf
+        delivery note 5512  DN 5512.pdf
+        credit note 4413    credit note 4413.pdf
+
+      About the list
+        line 1: CHECK: 4411 isn't taken as the number of an expected document
+
+      """
+    expect run_command("list box") == CommandResult { exit_code: 1, stdout: report }
+  })
+}
+
 // The numbers pick a document and a name. The one past the last is a document or a name that isn't
 // there.
 type Verb = accept | reject | waive
