@@ -812,3 +812,85 @@ test "a sentence without a kind stays with the one before, or is a line of its o
 test "a sentence keeps its real line's number after a range that wraps" {
   expect remarks("invoices 4410 to\n4412. Packing lists").starts_with("2! it doesn't say how many")
 }
+
+const asides: List<Text> = [
+  "for Acme",
+  "Acme",
+  "(Acme)",
+  "from Acme Ltd.",
+  "to follow",
+  "dated 5 Jan",
+  "dated 5 Jan.",
+  "dated 5 Jan 2027",
+  "dated Jan 5",
+  "dated Jan 5, 2027",
+  "(5 Jan)",
+  "of 5th January",
+  "dated the 5th",
+  "dated 5-Jan-27",
+  "dated 05/01/2027",
+  "dated 5/1",
+  "2027-01-05",
+  "ETA 14 Feb",
+  "ETA 14/02",
+  "for Acme ETA 14 Feb 2027",
+]
+
+test "a spaced slash or dash after a description or a date is a comma" {
+  (start, aside) = (each("invoice", "invoices"), each(asides))
+  for (first, next) in [("4410", "4411"), ("410", "411-413"), ("2010", "2011"), ("10", "11")] {
+    for mark in ["/", "-", "–"] {
+      text = "{start} {first} {aside} {mark} {next} {aside}"
+      plain = "{start} {first} {aside}, {next} {aside}"
+      expect titles(text) == titles(plain) and remarks(text) == remarks(plain)
+    }
+  }
+}
+
+// Only a slip of the reader can keep a number that's written in one of these from being expected.
+const misleading: List<Text> = [
+  "#",
+  "# Acme",
+  "(€): #",
+  "# (in $)",
+  "# KG",
+  "# (5 Jan)",
+  "# dated 5 Jan 1999",
+  "# for PO 7788",
+  "# for USD 500",
+  "USD #",
+  "RE-#",
+  "# to follow",
+  "all signed except #",
+  "for #",
+  "#.00 EUR",
+  "cartons #-9000",
+  "IMG #",
+]
+
+const links: List<Text> = [", ", " and ", " / ", "; ", " "]
+
+data Written { offset: Offset, wording: u8, link: u8 }
+type Writings = List<Written> where 1 <= it.size <= 5
+
+test "a number beside an expected one is expected too, or gets one CHECK" (drawn: Writings) {
+  // The first number may look like a year. A year that comes straight after a date is part of it.
+  first = each(4410, 2049)
+  var text = "invoices"
+  for at, written in drawn {
+    link = if at == 0 { " " } else { pick(links, written.link) }
+    if first == 2049 and link == " " and at > 0 { text.add(",") }
+    number = first + 4 * written.offset
+    text.add("{link}{pick(misleading, written.wording).replace("#", "{number}")}")
+  }
+
+  list = parse(text, Vocabulary.built_in())
+  expected = list.expected.filter_map(document => document.reference?.key.to_int())
+  if not expected.any(number => first <= number <= first + 20) { return }
+  for number in drawn.map(written => first + 4 * written.offset) {
+    if titles(text).contains(" {number}") { continue }
+    checks =
+      list.remarks.filter(remark => remark.is_serious and remark.text.starts_with("{number}"))
+    expect checks.size == 1
+  }
+}
