@@ -46,8 +46,8 @@
   Otherwise it's one number, as 2027-0041 is. "4410 to 16", "4410, 11-14" and "except 4413" work too.
 - What follows "except" is read as its run is. So "4410-4416 except 4410-4411" has two ranges, while
   "2027-041 to 2027-045 except 2027-043" leaves out one number.
-- An arrow or "--" is read as a spaced dash, and "up to and including" as "to". A range may wrap onto
-  the next line. One that's interrupted, as in "4410 (Acme) to 4416", gets a CHECK.
+- In a range, an arrow or "--" is read as a spaced dash, and "up to and including" as "to". A range
+  may wrap onto the next line. One that's interrupted, as in "4410 (Acme) to 4416", gets a CHECK.
 - "Without prices" and "excl. VAT" describe a document, on the list and in a name.
 - "Packing list cartons 101-150" is one document with a description, on the list and in a name. So is
   one for pallets, boxes, items or pages. "Packing lists for pallets 1 to 3" are three.

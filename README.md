@@ -169,6 +169,12 @@ kind apart. So "Invoice 4410. Test report" is one document with a description, a
 - A harmless description gets one too, as in "4410 Acme Ltd. Hamburg". The stops in "excl. VAT", in
   "Co. Ltd" and within a description in brackets don't count.
 
+**Slashes and dashes.** Between a description or a date and the next number, a slash or a dash with a
+space on each side is a comma, as in "invoices 4410 for Acme / 4411 for Bolt".
+- So "4410 (Acme) - 4416" is two invoices and no range, with no CHECK.
+- It isn't one after an amount, a weight or another document's number, as in "4410 for PO 77 / 4411".
+  Nor is it one in a file's name.
+
 **Hyphens.** "Invoices 2027-041 and 2027-042" are two numbers, since they're in one run and share the
 part before the hyphen. So are "invoices 10-12, 10-15".
 - A run goes on over lines of bare numbers, and ends where a kind is named, even the same one.

@@ -280,7 +280,7 @@ fn Splitter.add_word(edit self, word: Token) {
 
 // Some shippers number their documents by the date, so one counts if nothing marks it as a date.
 fn Splitter.is_date(self, reference: Reference) -> Bool {
-  is_dated = @previous is some(:relation(word)) and word.text is "dated" | "dd" | "date"
+  is_dated = @previous is some(:relation(word)) and english.date_words.has(word.text)
   if is_dated and reference.key.has('-') { return true }
   if not reference.is_like_date() { return false }
   if @previous is some(:relation(_)) { return true }

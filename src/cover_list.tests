@@ -894,3 +894,17 @@ test "a number beside an expected one is expected too, or gets one CHECK" (drawn
     expect checks.size == 1
   }
 }
+
+test "other slashes and dashes aren't commas" {
+  (text, expected) = each(
+    ("invoices 4410 A - 4412 A", "invoice 4410 A; invoice 4411 A; invoice 4412 A"),
+    ("invoices 27-01-05 - 27-01-07", "invoice 27-01-05; invoice 27-01-06; invoice 27-01-07"),
+    ("invoice 4410 ETA 14 / Feb / 27", "invoice 4410"),
+    ("invoice 4410 ETA 14 / 02 / 2027", "invoice 4410"),
+    ("invoice 4410 dated 5/1 - 7/1", "invoice 4410"),
+    ("invoice 4410 Acme - 2 originals Oslo", "invoice 4410 (Acme Oslo)"),
+    ("packing list Oslo - 2x", "packing list (Oslo) (1 of 2); packing list (Oslo) (2 of 2)"),
+    ("Invoices:\n5 Jan - 4410\n6 Jan - 4411", "invoice 4410; invoice 4411"),
+  )
+  expect titles(text) == expected and remarks(text) == ""
+}

@@ -18,6 +18,8 @@ pub const joiners = set_of("and plus with incl including")
 // What follows one of these is something else that the document is about.
 pub const relations = set_of("for of re per against under covering to from on by dated dd date")
 
+pub const date_words = set_of("dated dd date")
+
 // But a copy of a document is that document.
 pub const reproductions = set_of("copy copies original originals scan scans set sets")
 

@@ -1,5 +1,5 @@
 // Reads a line of the list, or the name of a file or a folder, as a row of meaningful pieces.
-part details, numbers, quantities, sentences
+part dashes, details, numbers, quantities, sentences
 
 import unicode
 import ./english
@@ -40,6 +40,7 @@ type Reader {
 
 pub fn read_pieces(text: Str, known: Vocabulary, source: Source) -> List<Piece> {
   var reader = Reader(tokens.split(text), known, source), at = 0
+  if source is :list { reader.turn_dashes_into_commas() }
   words = reader.without_details()
   if words.size < reader.words.size { reader = Reader(words, known, source) }
   var stops = List<Size>()
