@@ -68,6 +68,10 @@
   or two digits, so "invoice 103 originals" is invoice 103. "Invoices 11, 12 originals" are two.
 - What looks like a date is a number if another has its form, as in "invoices 20270100, 20270101".
 - An amount needs its currency in front, or else cents: "4410, 1200 USD" is two numbers.
+- In the CHECK for a number that's close to an expected one, ";", "&" and "+" set a year apart from
+  its date as a comma does. "But not" counts as "except", which may also follow "per invoice".
+- Numbers of several parts are close if only one part differs, as in 4410/27 and 4411/27. If the
+  letters differ too, the CHECK gives just the digits.
 - A line of nothing but a date or a weight doesn't end the run of bare numbers above it.
 - A count is from 1 to 999. If it's above the numbers given, the rest are expected without numbers.
   Any count that disagrees with several numbers gets a CHECK.

@@ -175,6 +175,16 @@ space on each side is a comma, as in "invoices 4410 for Acme / 4411 for Bolt".
 - It isn't one after an amount, a weight or another document's number, as in "4410 for PO 77 / 4411".
   Nor is it one in a file's name.
 
+**Numbers that aren't expected.** If a line gives a number of four digits or more and doesn't expect
+it, but expects one within 20 of it, that number gets a CHECK, once. So does 4411 in "invoices 4410 to
+4412, all signed except 4411", and even an amount or a weight that happens to be so close.
+- There's none for a known kind's number, as in "credit note 4412 for invoice 4410", for a year with
+  no comma or bracket before it, or for a date in figures. Nor is there for what "except" or the like
+  leaves out straight after its run, even in "invoices 4410 to 4412 without packing list 4411".
+- A number that's shorter or further off can still be lost without a word. So can one on a line that
+  expects no number at all, or one with over 18 digits in a row.
+- A line includes the lines of bare numbers below it, and a sentence that names a kind is on its own.
+
 **Hyphens.** "Invoices 2027-041 and 2027-042" are two numbers, since they're in one run and share the
 part before the hyphen. So are "invoices 10-12, 10-15".
 - A run goes on over lines of bare numbers, and ends where a kind is named, even the same one.

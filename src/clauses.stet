@@ -20,6 +20,8 @@ pub data Clause {
   is_after_comma: Bool = false,  // which may have an "and" after it
   each: Each? = none,
   oddities: List<Oddity> = [],
+  // The numbers that it gives but doesn't expect, with no plain reason.
+  passed_over: List<Reference> = [],
   positions: List<Size> = [],  // those of its pieces in the line
 }
 
@@ -42,9 +44,12 @@ fn Clause.is_blank(self) -> Bool {
 
 // What a number would mean at this point in a clause.
 type Mode =
-  | listing    // it's a document's own
-  | referring  // it's another document's, as in "invoice 4410 for PO 7788"
-  | excepting  // it isn't expected after all
+  | listing                       // it's a document's own
+  | referring                     // it's another document's, as in "invoice 4410 for PO 7788"
+  | excepting(follows_run: Bool)  // it isn't expected after all
+
+// Another kind that a clause refers to, and the last number that it has been given.
+data Citation { is_plural: Bool, last: Reference? = none }
 
 type Splitter {
   clauses: List<Clause> = [],
@@ -61,6 +66,9 @@ type Splitter {
   place: Size? = none,
   // The words since a full stop that came after the clause's number.
   sentence: List<Token>? = none,
+  // Whether the last number or kind was part of the clause's own run.
+  is_in_run: Bool = false,
+  citation: Citation? = none,
 }
 
 // "Invoices 2027-041 and 2027-042" has no ranges, since its numbers start alike. Which numbers go
@@ -97,15 +105,11 @@ fn shared_stems(numbers: [Numbered]) -> Set<Text> {
 
 fn divide(line: [Piece]) -> List<Clause> {
   var splitter = Splitter {}, done = 0
-  without_stops = line.filter(piece => piece is not :full_stop)
+  without_marks = line.filter(piece => not is_mark(piece))
   for at, piece in line {
-    if piece is :full_stop {
-      splitter.start_sentence()
-      continue
-    }
-
-    done += 1
-    splitter.add(piece, without_stops[done..])
+    if not is_mark(piece) { done += 1 }
+    splitter.add(piece, without_marks[done..])
+    if is_mark(piece) { continue }
     splitter.clause.positions.push(at)
     splitter.previous = piece
     if piece is not :joiner { splitter.is_after_comma = piece is :comma }
@@ -115,6 +119,9 @@ fn divide(line: [Piece]) -> List<Clause> {
   spread_each(edit splitter.clauses)
   take splitter.clauses
 }
+
+// These don't come between the pieces on either side of them.
+fn is_mark(piece: Piece) -> Bool { piece is :full_stop | :figure(_) }
 
 // "Each with packing list and COO" asks for both each time. Whether the COO is meant too isn't
 // clear in "each with packing list, COO and DN", or in "a COO and a packing list for each invoice".
@@ -164,6 +171,7 @@ fn Splitter.start_clause(edit self) {
   @mode = :listing
   @is_plural = false
   @early_numbers = 0
+  @citation = none
 }
 
 // Goes on with the numbers of the last clause of that kind, if it has any.
@@ -182,6 +190,9 @@ fn Splitter.add(edit self, piece: Piece, rest: [Piece]) {
     :kind(meaning) => @add_kind(meaning)
     :mention(meaning) => {
       @is_plural = @is_plural or meaning.is_plural
+      @is_in_run = @clause.numbers.is_empty()
+      is_other = meaning.kind != @clause.meaning?.kind
+      @citation = if is_other { Citation { is_plural: meaning.is_plural } } else { none }
 
       // In "one packing list per invoice as per PO 7788", the number is only the order's.
       is_aside =
@@ -194,24 +205,36 @@ fn Splitter.add(edit self, piece: Piece, rest: [Piece]) {
     } else {
       @add_count(count, rest)
     }
-    :number(reference) => if not @is_date(reference) { @add_numbers([reference]) }
-    :range(range) => @add_numbers(range.references())
+    :number(reference) => if @is_date(reference) {
+      @skip_date(reference)
+    } else {
+      @add_numbers([reference], rest)
+    }
+    :range(range) => @add_numbers(range.references(), rest)
     :maybe_range(whole, _) => {
-      @add_numbers([whole])
+      @add_numbers([whole], rest)
       @clause.oddities.push(:maybe_range(whole))
     }
     :bad_range(first, last) => {
-      @add_numbers([first, last])
+      @add_numbers([first, last], rest)
       @clause.oddities.push(:bad_range(first, last))
     }
     :word(word) => @add_word(word)
-    :relation(_) => if not @clause.numbers.is_empty() { @mode = :referring }
-    :exception => @mode = :excepting
+    :relation(_) => {
+      if not @clause.numbers.is_empty() { @mode = :referring }
+      if @citation?.last is not none { @citation = none }
+    }
+    :exception(follows_run) => {
+      @mode = :excepting(follows_run and @is_in_run)
+      @citation = none
+    }
     :resumed(kind) => @resume(kind)
     :each => @add_each(rest)
     :unclear_each => @coming_each = :unclear
     :comma => @coming_each = none
-    :joiner | :full_stop => {}
+    :full_stop => @start_sentence()
+    :figure(number) => @clause.passed_over.push(number)
+    :joiner => {}
   }
 }
 
@@ -259,6 +282,8 @@ fn Splitter.add_kind(edit self, meaning: Meaning) {
   @is_plural = meaning.is_plural
   @mode = :listing
   @early_numbers = @clause.numbers.size
+  @is_in_run = true
+  @citation = none
 }
 
 fn Splitter.add_word(edit self, word: Token) {
@@ -290,7 +315,14 @@ fn Splitter.is_date(self, reference: Reference) -> Bool {
     )
 }
 
-fn Splitter.add_numbers(edit self, numbers: [Reference]) {
+// The 4411/27 in "invoices 4410/27 dated 5 Jan 4411/27" only stands where a date would.
+fn Splitter.skip_date(edit self, reference: Reference) {
+  starts_with_day = reference.key.cut('-').0.size <= 2
+  if not reference.is_like_date() and not starts_with_day { @clause.passed_over.push(reference) }
+  @is_in_run = false
+}
+
+fn Splitter.add_numbers(edit self, numbers: [Reference], rest: [Piece]) {
   if @early_numbers > 0 and @follows_joiner() { @start_clause() }
   if @kind_continued_by(numbers[0]) is some(kind) { @resume(kind) }
 
@@ -302,15 +334,32 @@ fn Splitter.add_numbers(edit self, numbers: [Reference]) {
   @clause.numbers.remove_range(0, @early_numbers)
   @early_numbers = 0
 
-  if @mode is :excepting {
+  is_cited = @cite(numbers, rest)
+  @is_in_run = if @mode is :excepting(follows_run) { follows_run } else { @accepts(numbers[0]) }
+  if not @is_in_run and not is_cited { @clause.passed_over.extend(numbers) }
+
+  if @mode is :excepting(_) {
     for number in numbers { @leave_out(number) }
-  } else if @accepts(numbers[0]) {
+  } else if @is_in_run {
     @clause.numbers.append(numbers.map(reference => Numbered { reference }))
     @mode = :listing
     @end_sentence()
   } else if @mode is :listing or @follows_joiner() or @may_end_range(numbers[0]) {
     @clause.oddities.push(:unused_number(numbers[0]))
   }
+}
+
+// Returns whether the numbers are given as another kind's. The 4413 in "credit note 4412 for
+// invoice 4410 / 4413 for invoice 4411" isn't.
+fn Splitter.cite(edit self, numbers: [Reference], rest: [Piece]) -> Bool {
+  edit citation = @citation else return false
+  if citation.last is some(last) {
+    has_own_relation = not citation.is_plural and rest is [:relation(_), ..]
+    if has_own_relation or not references.is_close_after(last, numbers[0]) { return false }
+  }
+
+  citation.last = numbers.last()
+  true
 }
 
 // In "invoices 4410 PO 7788, 4411", nothing sets the order apart, and 4411 follows on from 4410.

@@ -3,6 +3,7 @@ import ./clauses { Clause, Numbered, Oddity }
 import ./companions
 import ./english
 import ./entries { Entry }
+import ./omissions
 import ./references { Reference }
 import ./vocabulary { Kind, Vocabulary }
 
@@ -107,6 +108,7 @@ pub fn parse(text: Str, known: Vocabulary) -> CoverList {
 fn settled_clauses(all: [Entry]) -> List<List<Clause>> {
   var lines = all.map(entry => clauses_of(entry))
   companions.settle(edit lines)
+  for edit line in lines { omissions.add_checks(edit line) }
   lines
 }
 

@@ -392,11 +392,14 @@ test "a line of nothing but a date or a weight adds nothing, but isn't dropped i
 test "the numbers beside a date or a weight are kept" {
   text = each(
     "invoices 2010 ETD 14 Jan, 2011 ETD 15 Jan",
-    "invoice 2010 ETD 14 Jan 2000 kg, 2011",
+    "invoice 2010 ETD 14 Jan 2040 kg, 2011",
     "invoices 2010 450 kg - 2011-2100 kg",
     "ETA 14/02 invoices 2010,2011 40 x 25 kg",
   )
   expect titles(text) == "invoice 2010; invoice 2011" and remarks(text) == ""
+  close_weight = "invoice 2010 ETD 14 Jan 2000 kg, 2011"
+  expect titles(close_weight) == "invoice 2010; invoice 2011"
+  expect remarks(close_weight) == "1! 2000 isn't taken as the number of an expected document"
   expect titles(each("inv 41/2026", "inv 41/2026 of 9 Dec 2026") + ", ETA Feb 14, 2027")
     == "invoice 41/2026"
   expect titles("ETA 14 Feb 12 invoices").ends_with("invoice (12 of 12)")
@@ -907,4 +910,59 @@ test "other slashes and dashes aren't commas" {
     ("Invoices:\n5 Jan - 4410\n6 Jan - 4411", "invoice 4410; invoice 4411"),
   )
   expect titles(text) == expected and remarks(text) == ""
+}
+
+fn unused(text: Str) -> Text {
+  found = parse(text, Vocabulary.built_in()).remarks.filter_map(remark => {
+    remark.text.strip_suffix(" isn't taken as the number of an expected document")
+  })
+
+  found.join(", ")
+}
+
+test "a number of four digits within 20 of an expected one gets a CHECK, once" {
+  (text, lost) = each(
+    ("invoice 4410 for job 4430 for job 4390", "4430, 4390"),
+    ("invoice 4410 for job 4431 for job 4389", ""),
+    ("invoice 995 for job 998 for job 1002", "1002"),
+    ("invoice 4410 resp. 4412 resp. 4412 for job 4412", "4412"),
+    ("invoice 4410 for job 4410", ""),
+    ("Invoices (€): 4410, 4411, 4412", "4410"),
+    ("invoice RE-4410 to RE-4412", "4412"),
+    ("invoices AB-4410 for Acme AB-4412", "AB-4412"),
+    ("invoices 4410 for Acme/4412", "4412"),
+    ("invoices 4410/27 dated 5 Jan 4411/27", "4411/27"),
+    ("invoice 9223372036854775807 for job 9223372036854775806", "9223372036854775806"),
+    ("Invoices:\n4410\n4411 for Acme 4412", "4412"),
+    ("invoice 4410\ninvoice 9000 for job 4411", ""),
+    ("Invoice 4410. Invoice 9000 for job 4411", ""),
+  )
+  expect unused(text) == lost
+}
+
+test "another kind's number gets no CHECK" {
+  cited = each("invoice 4410", "inv. no. 4410", "INV-4410/4411", "invoices 4405 to 4409 / 4411")
+  expect unused("{each("credit note", "test report")} 4412 for {cited}") == ""
+  expect unused("invoice 4412 for invoice 4410") == "4410"
+  expect unused("invoice 4412 for PO 7788 / 4413") == "4413"
+  expect unused("credit note 4412 for invoice 4410 / 4413 for invoice 4411") == "4413"
+}
+
+test "a year gets no CHECK, unless it's set apart from its date" {
+  date = each("5 Jan 2027", "Jan 2027", "05/01/2027", "01/2027", "2027-01-05", "5-Jan-2027")
+  expect unused("invoice 2026 {each("dated", "ETA")} {date}") == ""
+  expect unused("invoices 2049, 2050 {each("(5 Jan),", "(5 Jan)", "dated 5 Jan,")} 2051") == "2051"
+}
+
+test "an exception only gets no CHECK straight after its run" {
+  exception = each("except", "(excluding", "- without", "but not", "not", "except invoice")
+  expect unused("invoices 4410 to 4414{each(" ", ", ")}{exception} 4411 and 4413") == ""
+  between = each(", all signed", " originals", " (Acme)", " ETA 14 Feb", " for PO 77", " 8.1.2027")
+  expect unused("invoices 4410 to 4414{between} {exception} 4411 and 4413") == "4411, 4413"
+}
+
+test "each exception is judged by what it follows" {
+  expect unused("invoices 4410 to 4414 except 4411, not 4412, all signed except 4413") == "4413"
+  expect unused("invoices 4410-4412\n{each("one PL per invoice", "each with PL")} except 4411")
+    == ""
 }

@@ -39,7 +39,7 @@ fn Reader.follows_description(self, at: Int) -> Bool {
       or (@kinds[start] is some(phrase) and start + phrase.token_count == at)
   }
 
-  is_link = word_piece(last) is some(:joiner | :relation(_) | :exception)
+  is_link = word_piece(last) is some(:joiner | :relation(_) | :exception(_))
     or [english.range_words, english.number_signs].any(set => set.has(last.text))
   is_unit = [english.units, english.currencies].any(set => set.has(last.text))
   not is_part and not is_link and not is_unit and @follows_document(at)

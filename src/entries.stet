@@ -107,14 +107,14 @@ fn is_heading(line: Str) -> Bool { line.trim().ends_with(":") }
 // A line such as "ETA 14 Feb" or "4500 kg" doesn't end the numbers of the line above it.
 fn is_only_figures(entry: Entry) -> Bool {
   entry.is_about_documents
-    and entry.pieces.all(piece => piece is :comma | :full_stop)
+    and entry.pieces.all(piece => piece is :comma | :full_stop | :figure(_))
     and entry.text.bytes.any(byte => byte.is_digit())
 }
 
 fn can_be_continued(entry: Entry) -> Bool { entry.is_about_documents or is_heading(entry.text) }
 
 fn starts_with_number(row: [Piece]) -> Bool {
-  row.first() is some(:number(_) | :range(_) | :maybe_range(_, _) | :bad_range(_, _))
+  row.first() is some(first) and pieces.is_number(first)
 }
 
 const bullets = ascii_set(" \t-*>(")

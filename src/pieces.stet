@@ -20,11 +20,12 @@ pub type Piece =
   | relation(Token)
   | joiner
   | comma
-  | exception
+  | exception(follows_run: Bool)  // true if only punctuation is between it and a number or a kind
   | each  // before the joiner in "each with", or the relation in "for each" and "per"
   | unclear_each  // in "3 containers, each with", or another wording that doesn't settle the number
   | resumed(Kind)  // on the list, the invoices after the brackets in "invoices 10 (PO 77), 11"
   | full_stop  // on the list, one that may end a sentence
+  | figure(Reference)  // on the list, a long number that was read as part of an amount or the like
 
 // A file's name is read in the light of the list, whose numbers' keys are `listed`. That's how
 // 2027_0041 is known to be one number.
@@ -36,17 +37,24 @@ type Reader {
   source: Source,
   pieces: List<Piece> = [],
   outer_kind: Kind? = none,  // inside brackets, the kind that was named before them
+  run_end: Int? = none,      // the word after the last number or kind
 }
 
 pub fn read_pieces(text: Str, known: Vocabulary, source: Source) -> List<Piece> {
   var reader = Reader(tokens.split(text), known, source), at = 0
   if source is :list { reader.turn_dashes_into_commas() }
-  words = reader.without_details()
+  var (words, figures) = reader.without_details()
   if words.size < reader.words.size { reader = Reader(words, known, source) }
   var stops = List<Size>()
   while at < reader.words.size {
     if source is :list and reader.follows_full_stop(at) { stops.push(reader.pieces.size) }
-    at = reader.read_piece(at)
+    (start, earlier) = (at, reader.pieces.size)
+    at = reader.read_piece(start)
+    if reader.pieces[earlier..].any(piece => is_number(piece) or piece is :kind(_) | :mention(_)) {
+      reader.run_end = at
+    } else {
+      figures.append(figures_in(reader.words[start..at]))
+    }
   }
 
   // If the line ends by closing brackets, the one below may go on with the numbers before them.
@@ -54,8 +62,25 @@ pub fn read_pieces(text: Str, known: Vocabulary, source: Source) -> List<Piece> 
 
   // They go in last, since they change the meaning of no other piece.
   for stop in reverse stops { reader.pieces.insert(stop, :full_stop) }
+  if source is :list { reader.pieces.append(figures) }
   take reader.pieces
 }
+
+pub fn is_number(piece: Piece) -> Bool {
+  piece is :number(_) | :range(_) | :maybe_range(_, _) | :bad_range(_, _)
+}
+
+// Returns the long numbers among words that were read as something else. A date's own don't count,
+// unless they're set apart from it, as the 2051 in "2050 (5 Jan), 2051" is.
+fn figures_in(words: [Token]) -> List<Piece> {
+  is_date = has_month(words) or english.port_dates.has(words[0].text)
+  words
+    .filter(word => word.is_number and word.text.size >= references.min_long_digits)
+    .filter(word => not is_date or is_set_apart(word))
+    .map(word => Piece.figure(Reference { key: word.text, typed: word.typed }))
+}
+
+fn is_set_apart(word: Token) -> Bool { word.follows_joiner() or last_bracket(word.gap) is not none }
 
 fn Reader.new(take words: List<Token>, known: Vocabulary, source: Source) -> Reader {
   kinds = List.filled_by(words.size, at => kind_at(words, at, known))
@@ -186,9 +211,9 @@ fn Reader.word_piece_at(self, at: Int) -> Piece? {
   word = @words[at]
 
   // "Not 4413" leaves a document out, but "not signed" describes one.
-  if word.text == "not" and (@digit_count(at + 1) > 0 or @starts_kind(at + 1)) { return :exception }
-
+  is_negation = word.text == "not" and (@digit_count(at + 1) > 0 or @starts_kind(at + 1))
   if @says_what_it_lacks(at) { return :word(word) }
+  if is_negation or english.exceptions.has(word.text) { return :exception(@follows_run(at)) }
 
   // "Each with its own packing list" doesn't describe the packing list.
   if @pieces[..] is [.., :each, :joiner] and word.text is "its" | "their" | "own" { return none }
@@ -196,6 +221,12 @@ fn Reader.word_piece_at(self, at: Int) -> Piece? {
   // The A in "packing list A" isn't an article.
   if word.typed == "A" and @pieces.last() is some(:kind(_) | :word(_)) { return :word(word) }
   word_piece(word)
+}
+
+// "But not" is one phrase. Empty brackets stand for a detail that was taken out.
+fn Reader.follows_run(self, at: Int) -> Bool {
+  start = if @is_text(at - 1, "but") { at - 1 } else { at }
+  @run_end == start and not @words[start].gap.contains("()")
 }
 
 // "Without prices" describes a document, while "4410-4416 without the damaged 4413" leaves one out.
@@ -219,7 +250,7 @@ fn word_piece(word: Token) -> Piece? {
   if english.fillers.has(word.text) or word.text == "pls" { return none }
   if english.joiners.has(word.text) { return :joiner }
   if english.relations.has(word.text) { return :relation(word) }
-  if english.exceptions.has(word.text) { return :exception }
+  if english.exceptions.has(word.text) { return :exception(false) }
   :word(word)
 }
 
@@ -234,7 +265,7 @@ fn Reader.is_mention(self, at: Int, end: Int) -> Bool {
       true
     [.., :number(_) | :range(_) | :maybe_range(_, _), :comma, :relation(_)] => @follows_as_per(at)
     [.., :each, :relation(_), :mention(_), :relation(_)] => @follows_as_per(at)
-    [.., :exception] => true
+    [.., :exception(_)] => true
     // In "packing list INV-4410", the second kind is only the start of the number.
     [.., :kind(_)] => @words.get(end) is some(next)
       and next.is_number

@@ -12,7 +12,8 @@ fn shown(piece: Piece) -> Text {
     :joiner => "&"
     :comma => ","
     :full_stop => "."
-    :exception => "except"
+    :figure(number) => "[{number.key}]"
+    :exception(_) => "except"
     :each | :unclear_each => "each"
   }
 }
@@ -108,8 +109,9 @@ test "small numbers that aren't counts" {
 }
 
 test "dates, amounts and versions aren't numbers" {
-  aside = each("8 Jan 2027", "8th of January", "Jan 8, 2027", "USD 12,500.00", "(3 pages)", "v2")
+  aside = each("8 Jan 2027", "8th of January", "Jan 8 2027", "USD 12,500.00", "(3 pages)", "v2")
   expect in_list("invoice 4410 {aside}") == "<invoice> #4410"
+  expect in_list("invoice 4410 {each("Jan 8, 2027", "USD 2027")}") == "<invoice> #4410 [2027]"
   expect in_list(each("3/3 B/L 123", "three copies B/L 123")) == "<bill of lading> #123"
   expect in_name(each("inv 4410 (2)", "inv-4410-v2", "scan0007 inv 4410", "inv 4410 copy"))
     == "<invoice> #4410"

@@ -93,8 +93,8 @@ fn Reader.read_parts(edit self, at: Int) -> Int? {
 
 // Whether a number has been read since the last kind.
 fn Reader.has_number(self) -> Bool {
-  last = @pieces.last_where(piece => piece is not :word(_) | :relation(_))
-  last is some(:number(_) | :range(_) | :maybe_range(_, _) | :bad_range(_, _))
+  @pieces.last_where(piece => piece is not :word(_) | :relation(_)) is some(last)
+    and is_number(last)
 }
 
 // Returns the position of the number that goes on with the parts that end at `end`.

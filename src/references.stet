@@ -38,6 +38,13 @@ pub fn Reference.difference(self, other: Reference) -> Difference? {
 
 const not_digits = ascii_set_where(c => not c.is_digit())
 
+// A number with this many digits is long enough to warn of, if the list leaves it unexplained.
+pub const min_long_digits = 4
+
+pub fn Reference.digit_runs(self) -> List<Str> {
+  @key.split_in(not_digits).filter(run => not run.is_empty())
+}
+
 // Whether these digits are all of the other's digits, or a run of three or more among them, apart
 // from zeros in front. That holds for 4410 in 004410, A4410, 44/10 and 4410/27.
 fn Reference.is_main_number_of(self, other: Reference) -> Bool {

@@ -25,7 +25,7 @@ pub data Section {
 // The result has at least one section.
 pub fn split(name: [Piece]) -> List<Section> {
   var sections = List<Section>(), section = Section {}, owner: Kind? = none
-  end = name.find_where(piece => piece is :exception) else name.size
+  end = name.find_where(piece => piece is :exception(_)) else name.size
   for index, piece in name[..end] {
     before = name[..index]
     match piece {
@@ -60,9 +60,10 @@ pub fn split(name: [Piece]) -> List<Section> {
         | :relation(_)
         | :joiner
         | :comma
-        | :exception
+        | :exception(_)
         | :resumed(_)
         | :full_stop
+        | :figure(_)
         | :each
         | :unclear_each => {}
     }

@@ -111,7 +111,7 @@ fn Reader.links_back(self, at: Int) -> Bool {
   word = @words[at]
   if word.is_number { return word.gap.trim() != "." }
   is_link =
-    word_piece(word) is some(:joiner | :relation(_) | :exception) or word.text is "each" | "as"
+    word_piece(word) is some(:joiner | :relation(_) | :exception(_)) or word.text is "each" | "as"
   word.typed == word.text and is_link and word.text != "re"
 }
 
