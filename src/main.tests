@@ -1194,6 +1194,26 @@ test "a number that's lost beside its neighbors gets a CHECK" with scenarios {
   })
 }
 
+test "a sheet's number in a name isn't a second document" with scenarios {
+  list = "two packing lists\ntwo delivery notes\n"
+  paths: List<Text> = ["PL 4410, 1 of 2.pdf", "DN 5510, 11.pdf"]
+  with_shipment(list, paths, () => {
+    report = """
+      4 expected: 3 confirmed, 0 doubtful, 1 to request
+
+      Confirmed
+        packing list (1 of 2)   PL 4410, 1 of 2.pdf
+        delivery note (1 of 2)  DN 5510, 11.pdf
+        delivery note (2 of 2)  DN 5510, 11.pdf
+
+      To request
+        packing list (2 of 2)
+
+      """
+    expect run_command("list box") == CommandResult { exit_code: 1, stdout: report }
+  })
+}
+
 // The numbers pick a document and a name. The one past the last is a document or a name that isn't
 // there.
 type Verb = accept | reject | waive
