@@ -92,6 +92,12 @@
 - Folders fill in a kind or a number that a name lacks, the nearest first. FOLDER's own name doesn't.
 - A name says that it holds several by a range, a series (4410_4411), or "and", "with", "+", "&" or
   a comma. CI_PL_4410, "inv 4410-16" and "2 packing lists" only hint at it, which is doubtful.
+- A kind that's named twice with no number at all is one document too, unless each is followed by
+  different words, as in "PL Hamburg and PL Oslo". The 01 in "01 packing list" isn't its number. A
+  count, as in "PL 4410 + 2 PLs", still hints at further ones.
+- A further number in a name without a kind counts as listed if that's for its folder's kind, or for
+  any unknown kind. With no such folder, it's the kind that the first number is listed for.
+- In "PL for invoices 4410, 99812", the second number may be listed for either kind.
 - An ETA or a weight in a name is left out as on the list. But "inv 4410 KG" keeps its number if
   that's listed, and is over three digits long.
 - Hidden and temporary files, pipes, devices, links to folders and what can't be opened are

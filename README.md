@@ -256,6 +256,16 @@ that has all of one description, and not all of the other, never answers the oth
 - A slip is allowed for in the file's own name, but not in a folder's.
 - If only Acme's is listed, "Bolt/inv 10.pdf" confirms it.
 
+**Several numbers in one name.** A further number of one kind is a further document only if it's listed
+for that kind, belongs to a range, or has the first one's length and letters once written out. So "PL
+4410, 11.pdf" holds 4410 and 4411. Any other is read as if only a space came before it, so "PL 4410, 1
+of 2.pdf" is one document. So is "Packing list, PL 4410.pdf", which names its kind twice.
+- Whatever has the right form still passes for a document, as in "PL 4410, 2027", "PL 4410, 40 HC" and
+  "PL 4410, 11 of 12". So does any range, as in "PL 4410, 101-150".
+- "PL 9, 10" and "inv AB-4410, 4411" are one document each, unless the second number is listed as it's
+  written.
+- Numbers after one that's no document are none either, as 4411 isn't in "PL 4410, MSKU1234567, 4411".
+
 **Two kinds in one name.** INV4410_PL.pdf is doubtful for either kind, and answers one item at most,
 even with a range of numbers. If both kinds need it for that number, the later one gets it.
 - A kind doesn't need it if another file answers its item, even doubtfully.

@@ -156,7 +156,7 @@ pub fn compare(
 ) -> Findings {
   spec as_read = read_names(items, files, known)
   spec as_ruled = rulings.settle(decided, items, files, as_read)
-  spec numbered = versions.numbered_by_mark(files, items, reader_for(items, known))
+  spec numbered = versions.numbered_by_mark(files, items, LabelReader(known, items))
 
   // Every expected document has exactly one outcome.
   claim result.outcomes.size == items.size
@@ -336,19 +336,19 @@ fn read_names(items: [Expected], files: [Received], known: Vocabulary) -> List<L
   claim result.size == files.size
   claim every at, file in files {
     identical(result[at], Label {
-      ..reader_for(items, known).label(file.path),
+      ..LabelReader(known, items).label(file.path),
       original: copies.originals(files).get(file.identity()),
       replacement: versions.replacements(
         files,
-        versions.numbered_by_mark(files, items, reader_for(items, known)),
+        versions.numbered_by_mark(files, items, LabelReader(known, items)),
       )[at],
     })
   }
 
   claim are_consistent(result)
-  claim are_dated(result, files, versions.numbered_by_mark(files, items, reader_for(items, known)))
+  claim are_dated(result, files, versions.numbered_by_mark(files, items, LabelReader(known, items)))
 
-  reader = reader_for(items, known)
+  reader = LabelReader(known, items)
   originals = copies.originals(files)
   replacements = versions.replacements(files, versions.numbered_by_mark(files, items, reader))
   List.filled_by(files.size, at => Label {
@@ -356,10 +356,6 @@ fn read_names(items: [Expected], files: [Received], known: Vocabulary) -> List<L
     original: originals.get(files[at].identity()),
     replacement: replacements[at],
   })
-}
-
-fn reader_for(items: [Expected], known: Vocabulary) -> LabelReader {
-  LabelReader(known, items.filter_map(item => item.reference))
 }
 
 // Links give one file several names, but it's still one file. So it goes by the name that suits the

@@ -174,7 +174,7 @@ test "many jumbles in a row" (seed: u8) {
   for _ in 0..20 {
     text = jumbled(List.filled_by(rng.below(12), _ => (u8(rng.below(256)), u8(rng.below(256)))))
     list = cover_list.parse(text, known)
-    label = LabelReader(known, list.expected.filter_map(item => item.reference)).label(text)
+    label = LabelReader(known, list.expected).label(text)
 
     // Nothing is dropped without a word.
     expect text.is_empty() or not list.expected.is_empty() or not list.remarks.is_empty()

@@ -5,7 +5,7 @@ import ./vocabulary { Vocabulary }
 fn fit_of(line: Str, path: Str) -> Fit? {
   known = Vocabulary.built_in()
   item = cover_list.parse(line, known).expected[0]
-  label = LabelReader(known, [item].filter_map(each => each.reference)).label(path)
+  label = LabelReader(known, [item]).label(path)
   best(item, label.offers[0], label)
 }
 

@@ -1,6 +1,8 @@
 // Works out from a file's path which documents it may hold.
+import ./cover_list { Expected }
 import ./doubts { Doubt }
 import ./english
+import ./further { Evidence, ListedKinds }
 import ./pieces { Piece }
 import ./references { Reference }
 import ./sections { Run, Section }
@@ -58,15 +60,28 @@ pub data Label {
 }
 
 // Reads the names in one folder, in the light of one list.
-pub type LabelReader { known: read Vocabulary, listed: Set<Text>, lists_dates: Bool }
+pub type LabelReader {
+  known: read Vocabulary,
+  listed: Set<Text>,
+  listed_kinds: ListedKinds,
+  lists_dates: Bool,
+}
 
-pub fn LabelReader.new(known: Vocabulary, listed: [Reference]) -> LabelReader {
+pub fn LabelReader.new(known: Vocabulary, items: [Expected]) -> LabelReader {
   from known
+
+  var listed_kinds = ListedKinds()
+  for item in items {
+    if item.reference is some(number) {
+      listed_kinds.get_or_insert(number.key, []).push_unique(item.kind)
+    }
+  }
 
   LabelReader {
     known,
-    listed: Set.of(listed.map(reference => reference.key)),
-    lists_dates: listed.any(reference => reference.is_like_date()),
+    listed: Set.of(listed_kinds.keys()),
+    listed_kinds,
+    lists_dates: items.any(item => item.reference?.is_like_date() == true),
   }
 }
 
@@ -87,7 +102,8 @@ pub fn LabelReader.label(self, path: Str) -> Label {
 
   words = words_in(name)
   names_kind = name.any(piece => piece is :kind(_) | :mention(_))
-  offers = offers_in(name, folders).map(offer => folders.fill_in(offer, names_kind, words))
+  offers =
+    offers_in(name, folders, @listed_kinds).map(offer => folders.fill_in(offer, names_kind, words))
   all_words = folders.words.union(Set.of(words + tokens.split(path).map(run => run.text)))
 
   Label { offers, words, folder_words: folders.words, all_words, warnings }
@@ -233,13 +249,14 @@ fn words_in(name: [Piece]) -> List<Text> {
   name.filter_map(piece => if piece is :word(word) { some(word.text) } else { none })
 }
 
-fn offers_in(name: [Piece], folders: Folders) -> List<Offer> {
+fn offers_in(name: [Piece], folders: Folders, listed: ListedKinds) -> List<Offer> {
   claim every offer in result { offer.own_count == 1 and doubts_mentions(offer) }
 
-  all = sections.split(name)
+  (all, evidence) = (sections.split(name), Evidence(listed, folders.kinds, name))
+  numbered = List.filled_by(all.size, index => with_its_numbers(index, all, evidence))
   var offers = List<Offer>(), seen = Set<(Kind?, Text)>()
-  for index, section in all {
-    for offer in offers_of(with_shared_numbers(section, index, all), folders) {
+  for section in evidence.without_repeats(numbered) {
+    for offer in offers_of(section, folders) {
       // "Invoice 4410 and 4410" is still one document.
       first = offer.readings[0]
       if first.reference is some(reference) {
@@ -254,13 +271,17 @@ fn offers_in(name: [Piece], folders: Folders) -> List<Offer> {
   offers
 }
 
-// Gives both kinds in "CI+PL 4410" the number.
-fn with_shared_numbers(section: Section, index: Int, all: [Section]) -> Section {
+// Settles the numbers of the section at `index`. Both kinds in "CI+PL 4410" get the number.
+fn with_its_numbers(index: Int, all: [Section], evidence: Evidence) -> Section {
+  section = evidence.with_runs_cut(all[index], all[index].meaning?.kind)
   meaning = section.meaning else return section
   if not section.runs.is_empty() or section.count > 1 { return section }
   for at in [index + 1, index - 1] {
-    other = all.get(at) else continue
+    other = evidence.with_runs_cut(all.get(at) else continue, meaning.kind)
     run = other.runs[other.main_run() else continue]
+
+    // The packing list in "inv 4410 and packing list, PL 777" has a number of its own.
+    if other.meaning?.kind == meaning.kind { break }
 
     // "Invoices 4410-4416 and packing list" has just one packing list.
     fits = at > index or meaning.is_plural or run.references.size == 1

@@ -4,9 +4,9 @@ fn shown(reading: Reading) -> Text {
 }
 
 // Documents are separated by +, and the readings of one document by |.
-fn holds(path: Str, listed: [Text] = []) -> Text {
+fn holds(path: Str, list: Str = "") -> Text {
   known = Vocabulary.built_in()
-  reader = LabelReader(known, listed.map(key => Reference { key, typed: key }))
+  reader = LabelReader(known, cover_list.parse(list, known).expected)
   offers = reader.label(path).offers
   offers.map(offer => offer.readings.map(reading => shown(reading)).join(" | ")).join(" + ")
 }
@@ -22,7 +22,7 @@ test "a name that gives one document" {
   expect holds(name) == "invoice 4410"
   expect holds("packing list for invoice 4410.pdf") == "packing list 4410"
   expect holds("scan0001.pdf") == "*"
-  expect holds("invoice 20270108.pdf", ["20270109"]) == "invoice 20270108"
+  expect holds("invoice 20270108.pdf", "invoice 20270109") == "invoice 20270108"
 }
 
 test "a name that says it holds several" {
@@ -74,4 +74,31 @@ test "a name outranks its folders" {
 test "a folder's name never makes a file into several documents" {
   expect holds("Invoices 4410-4416/scan.pdf") == "invoice"
   expect holds("Invoices and PLs/4410.pdf") == "invoice 4410? | packing list 4410?"
+}
+
+test "a further number that's no document is read as if only a space came before it" {
+  further = each("1 of 2", "2x40HC", "MSKU1234567", "ref 99812", "777, 4411")
+  name = each("PL 4410#", "4410# PL", "CI+PL 4410#", "inv 4410# and PL", "Invoices/4410#")
+  expect holds(name.replace("#", "{each(",", " and")} {further}"), "B/L 99812")
+    == holds(name.replace("#", " {further}"), "B/L 99812")
+}
+
+test "a further number is a document if it's listed for its kind, in a range or of one form" {
+  expect holds("PL 4410, 11") == "packing list 4410 + packing list 4411"
+  expect holds("inv 998 to 1000 and 77001 to 2")
+    == "invoice 998 + invoice 999 + invoice 1000 + invoice 77001 + invoice 77002"
+  expect holds("inv AB-4410, AB-9000") == "invoice ab4410 + invoice ab9000"
+  expect not holds("4410, MSKU1234567, TGHU7654321, TGHU7654322 PL").contains("+")
+  expect holds("inv AB-4410, CD-4411") == "invoice ab4410 | invoice cd4411?"
+  expect holds(each("inv 999, 1000", "inv 999 1000"), "inv 1000") == "invoice 999 + invoice 1000"
+  expect holds("permits 555, 1234", "permit 1234") == "* 555 + * 1234"
+  expect holds("555, 1234", "invoices 555, 1234") == "* 555 + * 1234"
+  expect holds("CI+PL 4410, 777", "invoice 777")
+    == "invoice 4410 + invoice 777 + packing list 4410 | packing list 777?"
+}
+
+test "a kind that's named again may still be a further document" {
+  expect holds("PL Hamburg and PL Oslo") == "packing list + packing list"
+  expect holds("inv 4410 and CI+PL 4411") == "invoice 4410 + invoice 4411 + packing list 4411"
+  expect holds("inv 4410 and packing list, PL 777", "PL 777") == "invoice 4410 + packing list 777"
 }

@@ -34,14 +34,11 @@ pub fn add_checks(edit line: List<Clause>) {
 // The numbers that a line expects. `values` has those with just one run of digits.
 type Series { keys: Set<Text>, forms: Set<Form>, values: Set<Int> }
 
-// AB-2027-041 has the letters "ab", and the values 2027 and 41.
+// AB-2027-041 has the letters "ab-", and the values 2027 and 41.
 data Form { letters: List<u8>, values: List<Int> }
 
 fn Form.new(number: Reference) -> Form {
-  Form {
-    letters: number.key.bytes.filter(byte => not byte.is_digit() and byte != '-'),
-    values: number.digit_runs().filter_map(run => run.to_int()),
-  }
+  Form { letters: number.letters(), values: number.digit_runs().filter_map(run => run.to_int()) }
 }
 
 fn Series.new(numbers: [Reference]) -> Series {

@@ -38,6 +38,13 @@ pub fn Reference.difference(self, other: Reference) -> Difference? {
 
 const not_digits = ascii_set_where(c => not c.is_digit())
 
+// What's left of its key without the digits.
+pub fn Reference.letters(self) -> List<u8> { @key.bytes.filter(byte => not byte.is_digit()) }
+
+pub fn Reference.has_length_and_letters_of(self, other: Reference) -> Bool {
+  @key.size == other.key.size and @letters() == other.letters()
+}
+
 // A number with this many digits is long enough to warn of, if the list leaves it unexplained.
 pub const min_long_digits = 4
 

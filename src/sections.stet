@@ -17,6 +17,7 @@ pub data Section {
   // Those that follow a number, with none of their own and no joining word, as in INV4410_PL.
   later_kinds: List<Kind> = [],
   runs: List<Run> = [],
+  words: List<Text> = [],  // those after its kind
   count: Int = 1,
   // Whether the name clearly sets it apart from the section before.
   is_sure: Bool = true,
@@ -54,9 +55,9 @@ pub fn split(name: [Piece]) -> List<Section> {
       :bad_range(first, last) => for reference in [first, last] {
         section.runs.push(Run { references: [reference], owner })
       }
+      :word(word) => if section.meaning is not none { section.words.push(word.text) }
       :count(_)
         | :late_count(_)
-        | :word(_)
         | :relation(_)
         | :joiner
         | :comma
