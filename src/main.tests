@@ -1214,6 +1214,51 @@ test "a sheet's number in a name isn't a second document" with scenarios {
   })
 }
 
+test "the latest usable version is doubtful beside an empty later one" with scenarios {
+  list = "invoices 4410 and 4411\n"
+  paths: List<Text> = ["inv 4410 v2.pdf", "inv 4411.pdf", "inv 4411 v1.pdf"]
+  with_shipment(list, paths, () => {
+    write_file("box/inv 4410 v1.pdf", "")
+    write_file("box/inv 4411 v2.pdf", "")
+    report = """
+      2 expected: 1 confirmed, 1 doubtful, 0 to request
+
+      Confirmed
+        invoice 4410  inv 4410 v2.pdf
+
+      Doubtful
+        invoice 4411  inv 4411 v1.pdf
+                      - a later version is unusable: inv 4411 v2.pdf
+
+      Extras
+        inv 4411.pdf  replaced by inv 4411 v1.pdf
+
+      Unusable
+        inv 4410 v1.pdf  it's empty
+        inv 4411 v2.pdf  it's empty
+
+      """
+    expect run_command("list box") == CommandResult { exit_code: 1, stdout: report }
+  })
+}
+
+test "a partial download only counts against an earlier version" with scenarios {
+  list = "invoice 4411\npacking list\n"
+  paths: List<Text> = [
+    "inv 4411 v1.pdf",
+    "inv 4411 v2.pdf.crdownload",
+    "PL v2.pdf",
+    "PL v2.pdf.crdownload",
+  ]
+  with_shipment(list, paths, () => {
+    report = """
+      ? invoice 4411 = inv 4411 v1.pdf [4 bytes]
+
+      """
+    expect run_command("--questions list box") == CommandResult { exit_code: 1, stdout: report }
+  })
+}
+
 // The numbers pick a document and a name. The one past the last is a document or a name that isn't
 // there.
 type Verb = accept | reject | waive
