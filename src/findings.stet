@@ -7,7 +7,7 @@ import ./cover_list { Expected }
 import ./decisions { Decision }
 import ./fit { Fit, ListedAs }
 import ./labels { Label, LabelReader }
-import ./received { Identity, Received }
+import ./received { Identity, Received, Unusable }
 import ./rulings { Refusal, Ruling, Rulings }
 import ./versions
 import ./vocabulary { Vocabulary }
@@ -151,6 +151,7 @@ spec fn is_extra_for(extra: Extra, file: Received, replacement: Text?) -> Bool {
 pub fn compare(
   items: [Expected],
   files: [Received],
+  unusable: [Unusable],
   known: Vocabulary,
   decided: [Decision],
 ) -> Findings {
@@ -223,6 +224,13 @@ pub fn compare(
 
   // Just those files are replaced, each by its latest version.
   claim are_dated(as_read, files, numbered)
+
+  // Nothing is confirmed beside a later version that's empty, broken or partly downloaded.
+  claim every outcome in result.outcomes {
+    if outcome.answer is some(answer) and outcome.status() is :confirmed {
+      not versions.has_failed_update(answer.file, files, unusable, numbered)
+    }
+  }
 
   // A path that has the description of an item's rival, and lacks its own, never answers it unless
   // it's accepted.

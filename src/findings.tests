@@ -4,22 +4,23 @@ import random
 import system { FakeDisk }
 import ./folder
 
-// A path such as "a -> b" is a link.
+// A path such as "a -> b" is a link, and one that starts with ! is an empty file.
 fn findings_for(list: Str, paths: [Text]) -> Findings {
-  files = with Fs, Disk, FileInfo, FileControl = FakeDisk.new() {
+  contents = with Fs, Disk, FileInfo, FileControl = FakeDisk.new() {
     for path in paths {
       match path.cut_text(" -> ") {
         (link, some(target)) =>
           file_details.make_symlink_below(io.Folder.open_to_edit("box"), link, target)
+        _ if path.starts_with("!") => Fs.files["box/{path[1..]}"] = []
         else => Fs.files["box/{path}"] = ['x']
       }
     }
 
-    folder.scan("box", []).files
+    folder.scan("box", [])
   }
 
   known = Vocabulary.built_in()
-  compare(cover_list.parse(list, known).expected, files, known, [])
+  compare(cover_list.parse(list, known).expected, contents.files, contents.unusable, known, [])
 }
 
 // Gives each item's file, with a ? if it's doubtful, or a - if there's none.
@@ -103,7 +104,7 @@ test "a file with several names is one file, and goes by the most useful"
 
   known = Vocabulary.built_in()
   items = cover_list.parse("inv 7, 2 PLs", known).expected
-  found = compare(items, folder.scan("box", []).files, known, [])
+  found = compare(items, folder.scan("box", []).files, [], known, [])
   expect found.outcomes.map(outcome => outcome.answer?.file.path else "-") == ["inv 7", "PL b", "-"]
   expect found.extras == [
     Extra { path: "PL a", reason: :same_file_as("PL b") },
@@ -723,4 +724,60 @@ test "a kind that's named twice, once without a number, is one document" {
   outcomes = findings_for("packing list 4410\n2 packing lists", ["{name}.pdf"]).outcomes
   expect outcomes.count(outcome => outcome.answer is not none) == 1
   expect outcomes[0].status() is :confirmed or not name.contains("4410")
+}
+
+type Failure = empty | broken | looped | crdownload | part
+data Failed { file: Revised, failure: Failure }
+type Failures = List<Failed> where it.size <= 4
+
+// Its extension keeps it from having a usable file's path.
+fn Failed.path(self) -> Text {
+  ending = if @failure is :crdownload | :part { ".{@failure.name.upper_ascii()}" } else { "" }
+  "{@file.path().cut_last('.').0}.{["odt", "ods", "odp", "odg", "rtf"][Int(@failure)]}{ending}"
+}
+
+fn Failed.written(self) -> Text {
+  match @failure {
+    :empty => "!{@path()}"
+    :broken => "{@path()} -> gone"
+    :looped => "{@path()} -> {@path().split('/').last() else ""}"
+    :crdownload | :part => @path()
+  }
+}
+
+// The ticket's rule.
+fn Revised.failed_update(self, all: [Failed]) -> Text? {
+  later = all.filter(each => {
+    each.file.is_below == @is_below
+      and each.file.subject == @subject
+      and each.file.revision.age > @revision.age
+  })
+
+  later.map(each => (-each.file.revision.age, each.path())).min()?.1
+}
+
+test "the latest usable version is doubtful just if a later one is unusable" (
+  all: Revisions,
+  failures: Failures,
+) {
+  paths = all.map(file => file.path()) + ["mail/.keep"]
+  found = findings_for(
+    "8 PLs\n8 invoices\n8 menus",
+    paths + Set.of(failures.map(each => each.written())).keys(),
+  )
+  expect found.outcomes.any(outcome => outcome.answer is not none)
+  for outcome in found.outcomes {
+    answer = outcome.answer else continue
+    file = all.first_where(each => each.path() == answer.file.path) else panic("it was sent")
+    reasons = answer.fit.doubts.map(doubt => doubt.explanation())
+    expect file.replacement(all) is none
+    match file.failed_update(failures) {
+      some(path) => expect reasons.last() == "a later version is unusable: {path}"
+      none => expect not reasons.any(reason => reason.contains("later version"))
+    }
+  }
+
+  older = found.extras.filter(extra => extra.reason is :replaced_by(_))
+  expect Set.of(older.map(extra => extra.path))
+    == Set.of(all.filter(file => file.replacement(all) is not none).map(file => file.path()))
 }

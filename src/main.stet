@@ -96,14 +96,16 @@ fn decisions_entries(options: Options) -> List<Identity> {
 
 fn check(options: Options) -> Report {
   // The whole list is compared with the whole folder, and the report has all that comes of it.
-  claim before findings.compare(items, files, _, decided) {
+  claim before findings.compare(items, files, unusable, _, decided) {
     (any cover_list.parse(_, _) returned parsed { items == parsed.expected })
-      and (any folder.scan(_, _, _) returned scanned { files == scanned.files })
+      and (any folder.scan(_, _, _) returned scanned {
+        files == scanned.files and unusable == scanned.unusable
+      })
       and (any load_decisions(_, _, _) returned loaded { decided == loaded })
   }
 
   claim if succeeds {
-    (any findings.compare(_, _, _, _) returned found {
+    (any findings.compare(_, _, _, _, _) returned found {
       is_permutation(
         result.confirmed + result.doubtful + result.accepted + result.waived + result.missing,
         found.outcomes,
@@ -125,7 +127,7 @@ fn check(options: Options) -> Report {
 
   contents = folder.scan(options.folder.path(), own_inputs(options), decisions_entries(options))
   decided = load_decisions(options.decisions, list.expected, contents.files)
-  found = findings.compare(list.expected, contents.files, known, decided)
+  found = findings.compare(list.expected, contents.files, contents.unusable, known, decided)
   Report(found, contents.unusable, list.remarks)
 }
 

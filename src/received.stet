@@ -42,6 +42,18 @@ pub fn Flaw.explanation(self) -> Text {
 
 pub data Unusable { path: Text, flaw: Flaw }
 
+// Returns the path of the document that it stands for, if it's empty, a broken link or a partial
+// download. A link that leaves the folder isn't followed, so it may be broken too.
+pub fn Unusable.intended_path(self) -> Text? {
+  claim if @flaw is :empty | :broken_link | :link_loop { result == @path }
+
+  match @flaw {
+    :empty | :broken_link | :link_loop | :link_out => @path
+    :hidden_or_temporary => without_partial_ending(@path)
+    :link_to_folder | :not_a_file | :unreadable(_) => none
+  }
+}
+
 // `target` is what `path` leads to once links are followed, or none if that's nothing.
 pub fn receive(path: Str, target: io.Stat?, is_link: Bool) -> Received fails Flaw {
   claim succeeds == (target is some(found) and found.kind is :file and found.size > 0)
@@ -62,5 +74,10 @@ pub fn is_hidden_or_temporary(path: Str) -> Bool {
   lower.starts_with(".")
     or lower.starts_with("~$")
     or lower is "thumbs.db" | "desktop.ini" | "__macosx"
-    or [".part", ".partial", ".crdownload", ".tmp"].any(ending => lower.ends_with(ending))
+    or without_partial_ending(name) is not none
+}
+
+fn without_partial_ending(path: Str) -> Text? {
+  (start, some(ending)) = path.cut_last('.') else return none
+  if ending.lower_ascii() is "part" | "partial" | "crdownload" | "tmp" { start } else { none }
 }

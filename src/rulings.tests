@@ -23,7 +23,7 @@ fn findings_for(list: Str, paths: [Text], decided: Str) -> Findings {
   known = Vocabulary.built_in()
   items = cover_list.parse(list, known).expected
   lines = decisions.parse(decided, decisions.printed_titles(items), decisions.printed_paths(files))
-  findings.compare(items, files, known, lines)
+  findings.compare(items, files, [], known, lines)
 }
 
 // Gives each item's file with a mark for its status, and then the lines that were refused.

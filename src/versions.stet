@@ -3,7 +3,7 @@ import ./copies
 import ./cover_list { Expected }
 import ./fit
 import ./labels { LabelReader }
-import ./received { Identity, Received }
+import ./received { Identity, Received, Unusable }
 
 // The versions of one file share a `name`, which is a path without its mark and its extension.
 pub data Version { name: Text, number: Int where it >= unmarked }
@@ -12,13 +12,8 @@ pub data Version { name: Text, number: Int where it >= unmarked }
 const unmarked = -1
 
 // Whether `later` is a later version of `name`, and that file has no other name that's as late.
-spec fn supersedes(
-  later: Received,
-  name: Received,
-  files: [Received],
-  numbered: Set<Text>,
-) -> Bool {
-  (own, other) = (own_version(name.path, numbered), version_of(later.path))
+spec fn supersedes(later: Str, name: Received, files: [Received], numbered: Set<Text>) -> Bool {
+  (own, other) = (own_version(name.path, numbered), version_of(later))
   own.name == other.name and own.number < other.number and every link in files {
     if link.identity() == name.identity() and version_of(link.path).name == other.name {
       version_of(link.path).number < other.number
@@ -30,7 +25,21 @@ spec fn supersedes(
 pub spec fn is_outdated(file: Received, files: [Received], numbered: Set<Text>) -> Bool {
   any name in files {
     name.identity() == file.identity()
-      and any later in files { supersedes(later, name, files, numbered) }
+      and any later in files { supersedes(later.path, name, files, numbered) }
+  }
+}
+
+// Whether a later version of a file, under any of its names, failed to arrive.
+pub spec fn has_failed_update(
+  file: Received,
+  files: [Received],
+  unusable: [Unusable],
+  numbered: Set<Text>,
+) -> Bool {
+  any name in files {
+    name.identity() == file.identity() and any failed in unusable {
+      failed.intended_path() is some(later) and supersedes(later, name, files, numbered)
+    }
   }
 }
 
@@ -48,7 +57,7 @@ spec fn is_latest(path: Str, files: [Received]) -> Bool {
 pub spec fn replaces(path: Str, file: Received, files: [Received], numbered: Set<Text>) -> Bool {
   is_latest(path, files) and any name in files {
     name.identity() == file.identity() and any later in files {
-      later.path == path and supersedes(later, name, files, numbered)
+      later.path == path and supersedes(later.path, name, files, numbered)
     }
   }
 }
@@ -143,12 +152,12 @@ fn later_path(
 ) -> Text? {
   proved require are_latest(by_name, files) and files.has(name)
   claim if result is none {
-    every later in files { not supersedes(later, name, files, numbered) }
+    every later in files { not supersedes(later.path, name, files, numbered) }
   }
 
   claim if result is some(path) {
     is_latest(path, files) and any later in files {
-      later.path == path and supersedes(later, name, files, numbered)
+      later.path == path and supersedes(later.path, name, files, numbered)
     }
   }
 
