@@ -1,9 +1,8 @@
 # Notes
 
 ## Open questions
-- **Should an empty or broken later version keep the older one from being confirmed?** For now it
-  doesn't, since it can't answer in the older one's place (rule 3). So with an empty "inv 4411
-  v2.pdf", v1 is confirmed and v2 is under Unusable, and the check may exit with 0.
+- **Is a later version that's a link to somewhere outside the folder a broken one?** Such a link isn't
+  followed, so it may be. For now it makes the latest usable version doubtful, as rule 17 needs.
 - **Is the V12 in "inv V12.pdf" a version, if the list has "invoice V12"?** The list's V12 is read as
   the invoice's number. For now rule 5 wins, and "inv V13.pdf" doesn't replace that file. The same
   goes for "packing list v1", which can't be told from it.
@@ -19,7 +18,7 @@
 5. A sure match is never given up to make room for guesses. A file with exactly the listed kind and
    number in the name that it goes by, and nothing against it, is confirmed or is a spare,
    unless a decision about that file or that document says otherwise. A later version counts
-   against it.
+   against it, even one that's empty, broken or partly downloaded.
 6. No line of the list and no file in the folder is dropped without a word.
 7. The check changes nothing on the disk.
 8. A file that plainly is one listed document never keeps another number off the list of what to
@@ -34,6 +33,7 @@
 14. A file and its later version never confirm two documents where the later one alone confirms one.
 15. Every replaced file is in the report, with the file that replaced it.
 16. Sentences that each name a known kind expect the same documents on one line as on several.
+17. A file is never confirmed beside a later version that's empty or broken.
 
 ## Reading the list
 - Its everyday words, such as "to", "and" and "two", are English.
@@ -114,6 +114,9 @@
   rev2" is no version of "PL v1". Even v0 is later than no mark, and v02 ties with v2.
 - A file that's replaced under one name is replaced under all of them, and each is an extra that says
   so. But a file that also has the latest name, by a link, isn't replaced.
+- An unusable later version counts against a file under all of its names, unless it also has a usable
+  name that's as late. It's no reason against an older version that's accepted.
+- A file that's doubtful only for an unusable later version goes before a draft or a copy.
 - A copy of an older version, such as "PL v1 (1).pdf", is still a copy of it, and isn't replaced.
 - A name whose mark is a listed document's number still replaces older ones. It's only replaced by a
   name with a further mark, as "inv V12" is by "inv V12 rev2".

@@ -243,7 +243,12 @@ oldest, and rev10 is later than rev2. Those that tie for latest are all matched 
 - **A word such as "final" counts for nothing,** so "PL final.pdf" and "PL v2.pdf" are two documents.
   So are files in different folders, or whose names differ in case before the mark.
 - "PLv2", "PL (v2)", "PL rev. 2", "PL v1.2", "PL v2 signed" and "v2.pdf" have no mark.
-- **An empty or broken later version replaces nothing.** It's under Unusable, and the older one answers.
+- **An empty or broken later version replaces nothing,** and nor does a partial download. It's under
+  Unusable, and the latest usable version is at best doubtful, with "a later version is unusable" and
+  its path. The clerk may accept or reject that as usual.
+- A partial download ends in .part, .partial, .crdownload or .tmp, so "inv 4411 v2.pdf.download" is no
+  version at all. A link that loops or leaves the folder counts as broken. A later version that can't
+  be opened, or is a pipe or a link to a folder, counts for nothing.
 - The clerk may accept an older version. It's then under "Doubtful, but accepted", with its
   replacement as a reason. Rejecting the latest doesn't bring an older one back.
 

@@ -155,7 +155,7 @@ pub fn compare(
   known: Vocabulary,
   decided: [Decision],
 ) -> Findings {
-  spec as_read = read_names(items, files, known)
+  spec as_read = read_names(items, files, unusable, known)
   spec as_ruled = rulings.settle(decided, items, files, as_read)
   spec numbered = versions.numbered_by_mark(files, items, LabelReader(known, items))
 
@@ -232,6 +232,9 @@ pub fn compare(
     }
   }
 
+  // No other file is doubted for that.
+  claim are_updated(as_read, files, unusable, numbered)
+
   // A path that has the description of an item's rival, and lacks its own, never answers it unless
   // it's accepted.
   claim every outcome in result.outcomes {
@@ -278,7 +281,7 @@ pub fn compare(
     is_mentioned(file, as_read[at].replacement, result.outcomes, result.extras)
   }
 
-  names = read_names(items, files, known)
+  names = read_names(items, files, unusable, known)
   ruled = rulings.settle(decided, items, files, names)
   chosen = best_names(items, files, names, ruled)
   kept = chosen.values()
@@ -339,30 +342,52 @@ spec fn are_dated(names: [Label], files: [Received], numbered: Set<Text>) -> Boo
   }
 }
 
-fn read_names(items: [Expected], files: [Received], known: Vocabulary) -> List<Label> {
+// Whether just the latest usable versions that have a later, unusable one are marked so.
+spec fn are_updated(
+  names: [Label],
+  files: [Received],
+  unusable: [Unusable],
+  numbered: Set<Text>,
+) -> Bool {
+  names.size == files.size and every at, file in files {
+    (names[at].failed_update is not none)
+      == (not versions.is_outdated(file, files, numbered)
+        and versions.has_failed_update(file, files, unusable, numbered))
+  }
+}
+
+fn read_names(
+  items: [Expected],
+  files: [Received],
+  unusable: [Unusable],
+  known: Vocabulary,
+) -> List<Label> {
+  spec by_mark = versions.numbered_by_mark(files, items, LabelReader(known, items))
+
   // Each label is read from its own file's path.
   claim result.size == files.size
   claim every at, file in files {
     identical(result[at], Label {
       ..LabelReader(known, items).label(file.path),
       original: copies.originals(files).get(file.identity()),
-      replacement: versions.replacements(
-        files,
-        versions.numbered_by_mark(files, items, LabelReader(known, items)),
-      )[at],
+      replacement: versions.replacements(files, by_mark)[at],
+      failed_update: result[at].failed_update,
     })
   }
 
   claim are_consistent(result)
-  claim are_dated(result, files, versions.numbered_by_mark(files, items, LabelReader(known, items)))
+  claim are_dated(result, files, by_mark) and are_updated(result, files, unusable, by_mark)
 
   reader = LabelReader(known, items)
   originals = copies.originals(files)
-  replacements = versions.replacements(files, versions.numbered_by_mark(files, items, reader))
+  numbered = versions.numbered_by_mark(files, items, reader)
+  replacements = versions.replacements(files, numbered)
+  failed_updates = versions.failed_updates(files, unusable, numbered)
   List.filled_by(files.size, at => Label {
     ..reader.label(files[at].path),
     original: originals.get(files[at].identity()),
     replacement: replacements[at],
+    failed_update: if replacements[at] is none { failed_updates[at] } else { none },
   })
 }
 

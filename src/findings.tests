@@ -781,3 +781,13 @@ test "the latest usable version is doubtful just if a later one is unusable" (
   expect Set.of(older.map(extra => extra.path))
     == Set.of(all.filter(file => file.replacement(all) is not none).map(file => file.path()))
 }
+
+test "an unusable later version counts against every name of a file, but not against a later name" {
+  expect answers("inv 7", ["scan v1", "inv 7 -> scan v1", "!scan v2"]) == "inv 7?"
+  expect answers("inv 7", ["inv 7 v1", "inv 7 v3 -> inv 7 v1", "!inv 7 v2"]) == "inv 7 v1"
+  expect answers("invoice V12", ["inv V12", "!inv V13"]) == "inv V12"
+}
+
+test "a file with an unusable later version still goes before a draft or its own copy" {
+  expect answers("inv 7", ["inv 7 draft", "inv 7 v1 (1)", "inv 7 v1", "!inv 7 v2"]) == "inv 7 v1?"
+}

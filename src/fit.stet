@@ -51,6 +51,7 @@ pub spec fn has_nothing_against(label: Label, item: Expected) -> Bool {
   label.warnings.all(word => item.words.has(word))
     and label.original is none
     and label.replacement is none
+    and label.failed_update is none
 }
 
 pub spec fn names_replacement(found: Fit, replacement: Text?) -> Bool {
@@ -97,6 +98,7 @@ pub fn best(item: Expected, offer: Offer, label: Label) -> Fit? {
 pub fn mismatch(item: Expected, label: Label) -> Fit {
   var doubts: List<Doubt> = [:name_mismatch]
   if label.replacement is some(path) { doubts.push(:replaced(path)) }
+  if label.failed_update is some(path) { doubts.push(:failed_update(path)) }
   Fit { wanted: item.reference, found: none, doubts, shared_words: 0, kinds_after: 0 }
 }
 
@@ -191,6 +193,7 @@ fn judge(item: Expected, reading: Reading, label: Label) -> Fit? {
   var doubts = of_number + of_kind + reading.doubts + word_doubts(item, label)
   if label.original is some(path) { doubts.push(:maybe_copy(path)) }
   if label.replacement is some(path) { doubts.push(:replaced(path)) }
+  if label.failed_update is some(path) { doubts.push(:failed_update(path)) }
   Fit {
     wanted: item.reference,
     found: reading.reference,
@@ -311,7 +314,7 @@ pub fn Fit.score(self) -> Score {
 fn penalty(doubt: Doubt) -> u8 {
   match doubt {
     :number_differs(_, :written_differently) => 30
-    :number_differs(_, :swapped_digits) => 40
+    :number_differs(_, :swapped_digits) | :failed_update(_) => 40
     :no_number => 120
     :number_differs(_, :one_character) => 140
     :side_number | :side_kind | :maybe_combined | :word_missing(_) | :warning_word(_) => 50

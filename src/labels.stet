@@ -51,12 +51,13 @@ pub fn Offer.title(self) -> Text {
 
 pub data Label {
   offers: List<Offer>,
-  words: List<Text>,          // those of the file's own name that are neither kinds nor fillers
-  folder_words: Set<Text>,    // the same for the folders above it, and the keys of their numbers
-  all_words: Set<Text>,       // both of those, and any other in the path, as the Bolt in Bolt2027
-  warnings: List<Text>,       // any words in the path that warn against the file, such as "draft"
-  original: Text? = none,     // the path of the file that it may be a copy of
-  replacement: Text? = none,  // the path of its latest version, if it's an older one
+  words: List<Text>,            // those of the file's own name that are neither kinds nor fillers
+  folder_words: Set<Text>,      // the same for the folders above it, and the keys of their numbers
+  all_words: Set<Text>,         // both of those, and any other in the path, as the Bolt in Bolt2027
+  warnings: List<Text>,         // any words in the path that warn against the file, such as "draft"
+  original: Text? = none,       // the path of the file that it may be a copy of
+  replacement: Text? = none,    // the path of its latest version, if it's an older one
+  failed_update: Text? = none,  // or else that of a later version that's unusable
 }
 
 // Reads the names in one folder, in the light of one list.

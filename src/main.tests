@@ -1089,8 +1089,28 @@ test "versions that tie for latest are matched as usual" with scenarios {
 test "an empty later version is unusable, and replaces nothing" with scenarios {
   with_shipment("invoice 7", ["inv 7.pdf"], () => {
     write_file("box/inv 7 v2.pdf", "")
-    expect run_command("list box")
-      == CommandResult { stdout: "{all_clear}\nUnusable\n  inv 7 v2.pdf  it's empty\n" }
+    report = """
+      1 expected: 0 confirmed, 1 doubtful, 0 to request
+
+      Doubtful
+        invoice 7  inv 7.pdf
+                   - a later version is unusable: inv 7 v2.pdf
+
+      Unusable
+        inv 7 v2.pdf  it's empty
+
+      """
+    expect run_command("list box") == CommandResult { exit_code: 1, stdout: report }
+
+    write_file("d", "accept invoice 7 = inv 7.pdf\n")
+    accepted = report
+      .replace("1 doubtful, 0 to request", "0 doubtful, 0 to request, 1 accepted")
+      .replace("Doubtful", "Doubtful, but accepted")
+    expect run_command("--decisions d list box") == CommandResult { stdout: accepted }
+
+    write_file("d", "reject invoice 7 = inv 7.pdf\n")
+    expect run_command("--requests --decisions d list box")
+      == CommandResult { exit_code: 1, stdout: "invoice 7\n" }
   })
 }
 

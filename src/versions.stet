@@ -77,7 +77,27 @@ pub fn replacements(files: [Received], numbered: Set<Text>) -> List<Text?> {
   }
 
   latest = latest_by_name(files)
-  by_own_name = files.map(file => later_path(file, files, numbered, latest))
+  under_every_name(files.map(file => later_path(file, files, numbered, latest)), files)
+}
+
+// Gives each name that has no path the one that another name of its file has.
+fn under_every_name(by_own_name: [Text?], files: [Received]) -> List<Text?> {
+  require by_own_name.size == files.size
+  claim result.size == files.size
+  claim every at, file in files {
+    every other, name in files {
+      if name.identity() == file.identity() and by_own_name[other] is not none {
+        result[at] is not none
+      }
+    }
+  }
+
+  claim every at, file in files {
+    result[at] is none or any other, name in files {
+      name.identity() == file.identity() and by_own_name[other] == result[at]
+    }
+  }
+
   var by_file = Map<Identity, Text>()
   for at, file in files {
     invariant every done in 0..at {
@@ -163,6 +183,81 @@ fn later_path(
 
   latest = try by_name.get(own_version(name.path, numbered).name)
   if latest.files.has(name.identity()) { none } else { latest.path }
+}
+
+// Returns, for each name of a file, the path of an unusable version that's later than all of the
+// usable ones. It's the latest of those, and the first by name in a tie.
+pub fn failed_updates(files: [Received], unusable: [Unusable], numbered: Set<Text>) -> List<Text?> {
+  claim result.size == files.size
+  claim every at, file in files {
+    if not is_outdated(file, files, numbered) {
+      (result[at] is not none) == has_failed_update(file, files, unusable, numbered)
+    }
+  }
+
+  (latest, failed) = (latest_by_name(files), failed_by_name(unusable))
+  under_every_name(
+    files.map(file => failed_path(file, files, unusable, numbered, latest, failed)),
+    files,
+  )
+}
+
+data Failed { number: Int, path: Text }
+
+spec fn are_latest_failed(by_name: Map<Text, Failed>, unusable: [Unusable]) -> Bool {
+  (every each in unusable {
+    if each.intended_path() is some(path) {
+      by_name.get(version_of(path).name) is some(failed)
+        and version_of(path).number <= failed.number
+    }
+  })
+    and every name, failed in by_name {
+      any each in unusable {
+        each.intended_path() is some(path)
+          and version_of(path).name == name
+          and version_of(path).number == failed.number
+      }
+    }
+}
+
+fn failed_by_name(unusable: [Unusable]) -> Map<Text, Failed> {
+  claim are_latest_failed(result, unusable)
+
+  var found = Map<Text, Failed>()
+  for at, each in unusable {
+    invariant are_latest_failed(found, unusable[..at])
+
+    version = version_of(each.intended_path() else continue)
+    own = Failed { number: version.number, path: each.path }
+    edit failed = found.get_or_insert(version.name, own)
+    if own.number > failed.number or (own.number == failed.number and own.path < failed.path) {
+      failed = own
+    }
+  }
+
+  found
+}
+
+// Only its claims look at `files` and `unusable`.
+fn failed_path(
+  name: Received,
+  files: [Received],
+  unusable: [Unusable],
+  numbered: Set<Text>,
+  usable: Map<Text, Latest>,
+  by_name: Map<Text, Failed>,
+) -> Text? {
+  proved require are_latest(usable, files) and are_latest_failed(by_name, unusable)
+  claim if every later in files { not supersedes(later.path, name, files, numbered) } {
+    (result is not none) == any each in unusable {
+      each.intended_path() is some(later) and supersedes(later, name, files, numbered)
+    }
+  }
+
+  own = own_version(name.path, numbered)
+  failed = try by_name.get(own.name)
+  is_last = failed.number > max(own.number, usable.get(own.name)?.number else unmarked)
+  if is_last { failed.path } else { none }
 }
 
 const digits = ascii_set("0123456789")

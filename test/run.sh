@@ -82,3 +82,13 @@ code=0
 "$PROGRAM" list box > /dev/full 2> err || code=$?
 [ "$code" = 2 ]
 grep -q 'the report is incomplete' err
+
+# A later version that's a broken link may point anywhere.
+mkdir versions
+echo 'invoice 101' > list
+echo x > 'versions/inv 101.pdf'
+for target in gone.pdf /no/such/file; do
+  ln -sf "$target" 'versions/inv 101 v2.pdf'
+  "$PROGRAM" list versions > out || [ $? = 1 ]
+  grep -q 'a later version is unusable: inv 101 v2.pdf$' out
+done
