@@ -1279,6 +1279,30 @@ test "a partial download only counts against an earlier version" with scenarios 
   })
 }
 
+test "numbers that start with their kind's abbreviation are one run" with scenarios {
+  list = """
+    three invoices: INV-4410, INV-4411, INV-4412
+    Delivery notes:
+    DN-5510
+    DN5511
+    """
+  paths: List<Text> = ["INV-4410.pdf", "INV-4411.pdf", "INV-4412.pdf", "DN-5510.pdf", "DN5511.pdf"]
+  with_shipment(list, paths, () => {
+    report = """
+      5 expected: 5 confirmed, 0 doubtful, 0 to request
+
+      Confirmed
+        invoice 4410        INV-4410.pdf
+        invoice 4411        INV-4411.pdf
+        invoice 4412        INV-4412.pdf
+        delivery note 5510  DN-5510.pdf
+        delivery note 5511  DN5511.pdf
+
+      """
+    expect run_command("list box") == CommandResult { stdout: report }
+  })
+}
+
 // The numbers pick a document and a name. The one past the last is a document or a name that isn't
 // there.
 type Verb = accept | reject | waive
