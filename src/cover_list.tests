@@ -966,3 +966,50 @@ test "each exception is judged by what it follows" {
   expect unused("invoices 4410-4412\n{each("one PL per invoice", "each with PL")} except 4411")
     == ""
 }
+
+// Each @ is where the kind's abbreviation may be joined to a number.
+const runs: List<Text> = [
+  "three KINDs: @4410, @4411, @4412",
+  "2 KINDs @4410 @4411",
+  "KINDs (4): @4410/@4411 and @9000",
+  "KINDs:\n@4410\n@4411",
+  "KINDs:\n- @4410 Acme\nETA 14 Feb\n- @4411 Bolt",
+  "3 KINDs\n@4410, @4411\n@9000",
+  "KINDs @4410 to @4414 except @4411, @4413",
+  "KINDs @4410 to @4412 except\n@4411",
+  "KINDs @4410 -\n@4412",
+  "KINDs @4410\nto @4412",
+  "KINDs between @4410 and @4412",
+  "KINDs @4410 (Acme) to @4412",
+  "KINDs @4410, @11",
+  "KINDs @4400, @4410-16",
+  "KINDs @2027-041, @2027-042",
+  "2 KINDs @4410 (L/C 77), @4411 (L/C 78)",
+  "2 KINDs @4410 for Acme / @4411 for Bolt",
+  "KINDs @4410 dated 5 Jan - @4411 dated 6 Jan",
+  "KINDs:\n@4410\n@4411\n@4410\neach with COO",
+  "KINDs @4410 to @4412, all signed except @4411",
+  "COOs for KINDs @4410 and @4411",
+  "Acme KIND @4410, @4411",
+]
+
+test "in a kind's run, its abbreviation before a number changes nothing" (
+  run: u8,
+  are_joined: [Bool; 4],
+) {
+  (kind, short) = each(("invoice", "INV"), ("invoice", "ci"), ("proforma invoice", "PI"))
+  prefix = short + each("-", "")
+  parts = pick(runs, run).replace("KIND", kind).split('@').map(part => Text(part))
+  var text = copy parts[0]
+  for at, part in parts[1..] {
+    text.add(if are_joined[at] { prefix + part } else { part })
+  }
+
+  expect titles(text) == titles(parts.join("")) and remarks(text) == remarks(parts.join(""))
+}
+
+test "so it is in every such run, with the abbreviation before each number" {
+  text = each(runs).replace("KIND", "delivery note")
+  (joined, plain) = (text.replace("@", each("DN-", "DN")), text.replace("@", ""))
+  expect titles(joined) == titles(plain) and remarks(joined) == remarks(plain)
+}
