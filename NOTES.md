@@ -38,6 +38,10 @@
 ## Reading the list
 - Its everyday words, such as "to", "and" and "two", are English.
 - A line can have several kinds. A line of bare numbers continues the one above.
+- A line that starts with a number such as INV-4410 and names another kind only continues a heading.
+  It continues no run that ends with an exception or a "per".
+- "Packing lists for invoices INV-4410, INV-4411" expects no invoice. After "for invoice" in the
+  singular, a second such number is an expected invoice's.
 - A line's own number, as in "2.", "2)", "2:" or "2-", is left out. So is a sentence's "2.". With
   no mark after it, it's a count.
 - A sentence that only refers to a known kind, as "Payment for invoice 4410" does, names it too. The

@@ -185,9 +185,18 @@ it, but expects one within 20 of it, that number gets a CHECK, once. So does 441
   expects no number at all, or one with over 18 digits in a row.
 - A line includes the lines of bare numbers below it, and a sentence that names a kind is on its own.
 
+**Abbreviations in numbers.** In a kind's run, its own abbreviation or name counts for nothing if it's
+joined to a number directly or by a hyphen. So "three invoices: INV-4410, INV-4411, INV4412" are three,
+and a line of such numbers continues the one above, whose line number its remarks then have.
+- With a space or a slash, as in "INV 4411" or "INV/4411", it names the kind anew. A count before it
+  then asks for more documents. In the middle of a number, as in 2027-INV-001, it makes two numbers.
+- Such a number is still expected where a bare one would be in doubt, as in "INV-4410 for Acme,
+  INV-9000 for Bolt" and "INV-4412 replaces INV-4410".
+
 **Hyphens.** "Invoices 2027-041 and 2027-042" are two numbers, since they're in one run and share the
 part before the hyphen. So are "invoices 10-12, 10-15".
-- A run goes on over lines of bare numbers, and ends where a kind is named, even the same one.
+- A run goes on over lines of bare numbers, and ends where a kind is named, even the same one,
+  unless that only starts a number.
 - A number that's alone in starting that way may be a range, as "invoices 2027-041" and "insurance
   2026-2027" are. "PL containers 1 to 3" is a range too.
 - Such numbers can't be shortened: the last in "2027-041, 2027-042 and 43" is read as 2043.

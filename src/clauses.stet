@@ -68,6 +68,8 @@ type Splitter {
   sentence: List<Token>? = none,
   // Whether the last number or kind was part of the clause's own run.
   is_in_run: Bool = false,
+  // Whether the next number starts with the abbreviation of the clause's kind.
+  is_prefixed: Bool = false,
   citation: Citation? = none,
 }
 
@@ -112,6 +114,7 @@ fn divide(line: [Piece]) -> List<Clause> {
     if is_mark(piece) { continue }
     splitter.clause.positions.push(at)
     splitter.previous = piece
+    splitter.is_prefixed = false
     if piece is not :joiner { splitter.is_after_comma = piece is :comma }
   }
 
@@ -121,7 +124,7 @@ fn divide(line: [Piece]) -> List<Clause> {
 }
 
 // These don't come between the pieces on either side of them.
-fn is_mark(piece: Piece) -> Bool { piece is :full_stop | :figure(_) }
+fn is_mark(piece: Piece) -> Bool { piece is :full_stop | :prefix(_) | :figure(_) }
 
 // "Each with packing list and COO" asks for both each time. Whether the COO is meant too isn't
 // clear in "each with packing list, COO and DN", or in "a COO and a packing list for each invoice".
@@ -205,7 +208,7 @@ fn Splitter.add(edit self, piece: Piece, rest: [Piece]) {
     } else {
       @add_count(count, rest)
     }
-    :number(reference) => if @is_date(reference) {
+    :number(reference) => if @is_date(reference) and not @is_prefixed {
       @skip_date(reference)
     } else {
       @add_numbers([reference], rest)
@@ -233,6 +236,11 @@ fn Splitter.add(edit self, piece: Piece, rest: [Piece]) {
     :unclear_each => @coming_each = :unclear
     :comma => @coming_each = none
     :full_stop => @start_sentence()
+    :prefix(meaning) => {
+      // The run may have ended, as in "invoice 4410, test report 55, INV-4411".
+      if @clause.meaning?.kind != meaning.kind or @early_numbers > 0 { @add_kind(meaning) }
+      @is_prefixed = true
+    }
     :figure(number) => @clause.passed_over.push(number)
     :joiner => {}
   }
@@ -365,7 +373,7 @@ fn Splitter.cite(edit self, numbers: [Reference], rest: [Piece]) -> Bool {
 // In "invoices 4410 PO 7788, 4411", nothing sets the order apart, and 4411 follows on from 4410.
 fn Splitter.kind_continued_by(self, next: Reference) -> Kind? {
   is_set_apart = @clause.is_after_and or @clause.is_after_comma or @is_plural or @place is not none
-  if is_set_apart or @mode is not :listing or not @follows_joiner() { return none }
+  if is_set_apart or @is_prefixed or @mode is not :listing or not @follows_joiner() { return none }
   earlier = try @clauses.last()
   (cited, last) = (try @clause.numbers.last(), try earlier.numbers.last())
   if references.is_close_after(cited.reference, next) { return none }
@@ -381,6 +389,9 @@ fn Splitter.may_end_range(self, number: Reference) -> Bool {
 }
 
 fn Splitter.accepts(self, next: Reference) -> Bool {
+  // Where a bare number would be in doubt, its prefix says whose it is.
+  if @is_prefixed { return true }
+
   last = @clause.numbers.last() else return @mode is :listing or @clause.each is none
   is_in_series = references.is_close_after(last.reference, next)
   if @mode is :referring { return @follows_joiner() and is_in_series }

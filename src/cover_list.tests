@@ -1013,3 +1013,28 @@ test "so it is in every such run, with the abbreviation before each number" {
   (joined, plain) = (text.replace("@", each("DN-", "DN")), text.replace("@", ""))
   expect titles(joined) == titles(plain) and remarks(joined) == remarks(plain)
 }
+
+test "a number with its kind's abbreviation is expected even where a bare one would be in doubt" {
+  text = each(
+    "INV-4410 for Acme, INV-300",
+    "2 invoices INV-4410 dated 5 Jan\nINV-300 dated 6 Jan",
+    "INV-4410 INV-300",
+    "invoices 4410, 4411 except 4411\nINV-300",
+    "4410 invoice, INV-300",
+    "Invoices:\n1.INV-4410 (PO 77)\n2.INV-300 (PO 78)",
+  )
+  expect titles(text).replace(" (Acme)", "").starts_with("invoice 4410; invoice 300")
+  expect titles("invoices INV-10 Acme, INV-11 Bolt") == "invoice 10 (Acme); invoice 11 (Bolt)"
+  expect titles("INV-4410, INV-20270105") == "invoice 4410; invoice 20270105"
+}
+
+test "an abbreviation outside its kind's run still names the kind" {
+  (text, expected) = each(
+    ("invoice 4410, permit 55, INV-4411", "invoice 4410; permit 55; invoice 4411"),
+    ("Invoices:\nINV-4410\nPL-4410", "invoice 4410; packing list 4410"),
+    ("PL for INV-4410\nINV-4410", "packing list 4410; invoice 4410"),
+    ("PL for invoice INV-4410, INV-4410", "packing list 4410; invoice 4410"),
+    ("inv 8\none PL per invoice\nPL-77", "invoice 8; packing list 8; packing list 77"),
+  )
+  expect titles(text) == expected
+}

@@ -15,6 +15,10 @@ fn Reader.turn_dashes_into_commas(edit self) {
 
 // Whether a number starts here, and not a count, a date, an amount or a version.
 fn Reader.starts_plain_number(self, start: Int) -> Bool {
+  if @after_prefix(start) is not none {
+    return @repeats_kind(start) or @starts_prefix_of(start, @current_kind())
+  }
+
   at = if @is_word_in(start, english.number_signs) { start + 1 } else { start }
   is_count = @count_in_digits(at) is some((_, end)) and (end > at + 1 or @starts_kind(end))
   @reference_end(at) is not none

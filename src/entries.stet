@@ -2,8 +2,8 @@
 import unicode
 import ./english
 import ./pieces { Piece }
-import ./tokens
-import ./vocabulary { Vocabulary }
+import ./tokens { Token }
+import ./vocabulary { Kind, Vocabulary }
 
 // A line or a sentence, with any lines of bare numbers that follow it.
 pub data Entry { line: Int, text: Text, pieces: List<Piece>, is_about_documents: Bool }
@@ -16,13 +16,11 @@ pub fn split(text: Str, known: Vocabulary) -> List<Entry> {
     row = pieces_of(line, known)
     names_kind = has_kind(row)
 
-    if not names_kind
-        and starts_with_number(row)
-        and not has_signed_off
+    if not has_signed_off
         and edit entries.last_where(entry => not is_only_figures(entry)) is some(above)
-        and can_be_continued(above) {
+        and continuation(above, line, row, known) is some(numbers) {
       above.pieces.push(:comma)
-      above.pieces.append(row)
+      above.pieces.extend(numbers)
       above.is_about_documents = true
       continue
     }
@@ -39,13 +37,49 @@ pub fn split(text: Str, known: Vocabulary) -> List<Entry> {
   entries
 }
 
-fn pieces_of(line: Str, known: Vocabulary) -> List<Piece> {
-  if after_loose_numbering(line) is some(rest) {
-    row = pieces.read_pieces(rest, known, :list)
-    if has_kind(row) { return row }
+// Returns a line's pieces if it goes on with the numbers `above` it. `row` is how it reads alone.
+fn continuation(above: Entry, line: Str, row: [Piece], known: Vocabulary) -> List<Piece>? {
+  if not can_be_continued(above) { return none }
+  if not has_kind(row) {
+    return if starts_with_number(row) { copy row } else { none }
   }
 
-  pieces.read_pieces(without_numbering(line), known, :list)
+  // The kind may only be the start of its numbers, as in INV-4410.
+  run = try open_run(above.pieces)
+  if not is_named(run, row) { return none }
+  numbers = pieces_of(line, known, run)
+  goes_on = if numbers.first() is some(:prefix(_)) {
+    not has_kind(numbers) or is_heading(above.text)
+  } else {
+    not has_kind(numbers) and starts_with_number(numbers)
+  }
+
+  if goes_on { numbers } else { none }
+}
+
+// Returns the kind whose run reaches the end of a row. An exception or a "per" ends one.
+fn open_run(row: [Piece]) -> Kind? {
+  end = if row.last() is some(:exception(_)) { row.size - 1 } else { row.size }
+  match try row[..end].last_where(
+    piece => piece is :kind(_) | :resumed(_) | :exception(_) | :each
+  ) {
+    :kind(meaning) => meaning.kind
+    :resumed(kind) => kind
+    else => none
+  }
+}
+
+fn is_named(kind: Kind, row: [Piece]) -> Bool {
+  row.any(piece => piece is :kind(meaning) | :mention(meaning) and meaning.kind == kind)
+}
+
+fn pieces_of(line: Str, known: Vocabulary, run: Kind? = none) -> List<Piece> {
+  if after_loose_numbering(line) is some(rest) {
+    row = pieces.read_pieces(rest, known, :list, run)
+    if has_kind(row) or row.first() is some(:prefix(_)) { return row }
+  }
+
+  pieces.read_pieces(without_numbering(line), known, :list, run)
 }
 
 fn has_kind(row: [Piece]) -> Bool { row.any(piece => piece is :kind(_) | :mention(_)) }
@@ -56,7 +90,7 @@ fn unwrapped_lines(text: Str, known: Vocabulary) -> List<(Int, Text)> {
   for index, typed in text.lines() {
     if typed.is_blank() { continue }
     for line in as_lines(typed, known) {
-      if edit lines.last() is some(above) and cuts_range(above.1, line) {
+      if edit lines.last() is some(above) and cuts_range(above.1, line, known) {
         above.1.add(" {line}")
       } else {
         lines.push((index + 1, line))
@@ -81,12 +115,13 @@ fn as_lines(typed: Str, known: Vocabulary) -> List<Text> {
   lines
 }
 
-fn cuts_range(above: Str, below: Str) -> Bool {
+fn cuts_range(above: Str, below: Str, known: Vocabulary) -> Bool {
   if without_numbering(below) != below { return false }
   (before, after) = (tokens.split(above), tokens.split(below))
   start = (before.find_last_where(word => word.is_number) else return false) + 1
   end = after.find_where(word => word.is_number) else return false
-  link = before[start..] + after[..end].filter(word => not english.number_signs.has(word.text))
+  lead = after[..prefix_start(after, end, above, known) else end]
+  link = before[start..] + lead.filter(word => not english.number_signs.has(word.text))
   if link.is_empty() {
     is_dashed = above.trim().ends_with("-") and not below.trim().starts_with("-")
     return is_dashed and after[end].text.size >= 3
@@ -95,6 +130,18 @@ fn cuts_range(above: Str, below: Str) -> Bool {
   // A line that starts with "To" or "to 12" is more likely an address.
   is_address = start == before.size and (link[0].typed == "To" or after[end].text.size < 3)
   english.is_range_link(before[start..]) or (english.is_range_link(link) and not is_address)
+}
+
+// Finds the INV of INV-4412, if the line `above` names that kind.
+fn prefix_start(words: [Token], number: Size, above: Str, known: Vocabulary) -> Size? {
+  if words[number].gap is not "" | "-" { return none }
+  for start in 0..number {
+    phrase = known.phrase_at_start(words[start..]) else continue
+    if start + phrase.token_count != number { continue }
+    return if is_named(phrase.meaning.kind, pieces_of(above, known)) { start } else { none }
+  }
+
+  none
 }
 
 fn is_opening(line: Str) -> Bool {

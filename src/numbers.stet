@@ -3,10 +3,11 @@ part of pieces
 
 data Found { reference: Reference, end: Int }
 
-// Reads a number, a range or a series such as 4410/4411/4412, and returns where it ends.
-fn Reader.read_numbers(edit self, at: Int) -> Int? {
+// Reads a number, a range or a series such as 4410/4411/4412, and returns where it ends. `lead` is
+// where it starts along with any prefix.
+fn Reader.read_numbers(edit self, at: Int, lead: Int) -> Int? {
   first = try @reference_at(at)
-  if @range_end_after(at, first.end) is some(last) {
+  if @range_end_after(lead, first.end) is some(last) {
     @pieces.push(match Range.between(@completed(first.reference, last.end), last.reference) {
       some(range) => :range(range)
       none => :bad_range(first.reference, last.reference)

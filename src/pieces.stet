@@ -1,5 +1,5 @@
 // Reads a line of the list, or the name of a file or a folder, as a row of meaningful pieces.
-part dashes, details, numbers, quantities, sentences
+part dashes, details, numbers, prefixes, quantities, sentences
 
 import unicode
 import ./english
@@ -25,6 +25,7 @@ pub type Piece =
   | unclear_each  // in "3 containers, each with", or another wording that doesn't settle the number
   | resumed(Kind)  // on the list, the invoices after the brackets in "invoices 10 (PO 77), 11"
   | full_stop  // on the list, one that may end a sentence
+  | prefix(Meaning)  // on the list, the INV before the number in "invoices INV-4410"
   | figure(Reference)  // on the list, a long number that was read as part of an amount or the like
 
 // A file's name is read in the light of the list, whose numbers' keys are `listed`. That's how
@@ -40,11 +41,20 @@ type Reader {
   run_end: Int? = none,      // the word after the last number or kind
 }
 
-pub fn read_pieces(text: Str, known: Vocabulary, source: Source) -> List<Piece> {
+// If there's a `run`, the text is read as going on with that kind's numbers.
+pub fn read_pieces(text: Str, known: Vocabulary, source: Source, run: Kind? = none) -> List<Piece> {
   var reader = Reader(tokens.split(text), known, source), at = 0
+  if run is some(kind) {
+    reader.pieces = [:kind(Meaning { kind, is_plural: false }), :comma]
+  }
+
+  lead_in = copy reader.pieces
   if source is :list { reader.turn_dashes_into_commas() }
   var (words, figures) = reader.without_details()
-  if words.size < reader.words.size { reader = Reader(words, known, source) }
+  if words.size < reader.words.size {
+    reader = Reader { ..Reader(words, known, source), pieces: lead_in }
+  }
+
   var stops = List<Size>()
   while at < reader.words.size {
     if source is :list and reader.follows_full_stop(at) { stops.push(reader.pieces.size) }
@@ -63,7 +73,7 @@ pub fn read_pieces(text: Str, known: Vocabulary, source: Source) -> List<Piece> 
   // They go in last, since they change the meaning of no other piece.
   for stop in reverse stops { reader.pieces.insert(stop, :full_stop) }
   if source is :list { reader.pieces.append(figures) }
-  take reader.pieces
+  reader.pieces.split_off(lead_in.size)
 }
 
 pub fn is_number(piece: Piece) -> Bool {
@@ -110,6 +120,7 @@ fn Reader.read_piece(edit self, at: Int) -> Int {
   }
 
   if @source is :list and @each_at(at) is some(piece) { @pieces.push(piece) }
+  if @read_prefixed(at) is some(end) { return end }
   if @kinds[at] is some(phrase) {
     end = at + phrase.token_count
     @pieces.push(
@@ -127,7 +138,7 @@ fn Reader.read_piece(edit self, at: Int) -> Int {
     and @reference_at(at) is some(found)
     and listed.has(found.reference.key)
   is_counter = @starts_counter(at) and not is_listed and not @names_number(at)
-  if not is_counter and @read_numbers(at) is some(end) { return end }
+  if not is_counter and @read_numbers(at, lead: at) is some(end) { return end }
   if @word_piece_at(at) is some(piece) { @pieces.push(piece) }
   if is_counter { at + 2 } else { at + 1 }
 }
@@ -153,7 +164,8 @@ fn Reader.follow_brackets(edit self, at: Int) {
   if opens and @outer_kind is none { @outer_kind = @current_kind() }
   if closes and not opens {
     is_link = @is_word_in(at, english.joiners) or @is_word_in(at, english.range_words)
-    if @reference_end(if is_link { at + 1 } else { at }) is not none { @resume() }
+    next = if is_link { at + 1 } else { at }
+    if @reference_end(next) is not none or @starts_prefix_of(next, @outer_kind) { @resume() }
     @outer_kind = none
   }
 }

@@ -12,6 +12,7 @@ fn shown(piece: Piece) -> Text {
     :joiner => "&"
     :comma => ","
     :full_stop => "."
+    :prefix(meaning) => "<{meaning.kind}>-"
     :figure(number) => "[{number.key}]"
     :exception(_) => "except"
     :each | :unclear_each => "each"

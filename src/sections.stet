@@ -64,6 +64,7 @@ pub fn split(name: [Piece]) -> List<Section> {
         | :exception(_)
         | :resumed(_)
         | :full_stop
+        | :prefix(_)
         | :figure(_)
         | :each
         | :unclear_each => {}
