@@ -757,6 +757,9 @@ const sentences: List<Text> = [
   "B/L 7704 ETA 14. Feb",
   "invoice 4490 for 500 EUR",
   "1 health cert 55",
+  "B/L 7705 dated Jan 1st",
+  "B/L 7706 to follow in May",
+  "Enclosed is the D/N",
 ]
 
 type Stop = full_stop | exclamation | question
@@ -781,6 +784,14 @@ test "any two sentences expect the same on one line as on two" {
 
 test "sentences expect the same on one line as on several" (drawn: Sentences) {
   expect_same_on_one_line(drawn.map(sentence => sentence.typed()), each(" ", "  ", "\t", "\u{a0}"))
+}
+
+test "a month without a day ends its sentence, unless a day follows" {
+  for second in sentences.filter(sentence => not sentence.starts_with("3. ")) {
+    expect_same_on_one_line(["B/L 7707 to follow in Feb.", "{second}."], " ")
+  }
+
+  expect titles("B/L 7707 to follow by Feb. 3. Packing list") == "bill of lading 7707; packing list"
 }
 
 test "a stop that ends no sentence changes nothing" {

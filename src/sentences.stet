@@ -48,7 +48,10 @@ fn Reader.goes_on_at(self, at: Int) -> Bool {
 
   if not next.gap.starts_with(". ") { return false }
   if last.is_number { return @is_short_number(at - 1) and @goes_on_with_date(at) }
-  if english.abbreviations.has(last.text) { return true }
+
+  // The ends of "1st" and "D/N" aren't words of their own.
+  is_whole_word = not @is_glued(at - 1) and last.gap != "/"
+  if is_whole_word and english.abbreviations.has(last.text) { return true }
   if @end_of_short_kind(at - 1) is some(end) { return @goes_on_after_kind(at, end) }
 
   // These are often a sentence's last word too.
@@ -100,10 +103,11 @@ fn Reader.goes_on_with_date(self, at: Int) -> Bool {
 
 fn Reader.is_short_number(self, at: Int) -> Bool { 1 <= @digit_count(at) <= 2 }
 
-// As in "5 Jan. 2027" and "Jan. 5".
+// As in "5 Jan. 2027" and "Jan. 5", but not "in Jan. 2 invoices".
 fn Reader.goes_on_after_month(self, at: Int) -> Bool {
   has_day = @is_short_number(at - 2) or @is_word_in(at - 2, english.date_endings)
-  is_year(@words[at]) or (not has_day and @is_short_number(at))
+  is_count = @count_in_digits(at) is some((count, _)) and (count == 1 or @starts_plural(at + 1))
+  is_year(@words[at]) or (not has_day and @is_short_number(at) and not is_count)
 }
 
 // Whether no sentence would start this way, as with "and" in lower case or "/ 4411".
