@@ -66,6 +66,24 @@ for number in $(seq 0 99); do echo x > "versions/PL v$number.pdf"; done
 [ "$(grep -c 'replaced by inv ...._rev10.pdf$' out)" = 2000 ]
 [ "$(grep -c 'replaced by PL v99.pdf$' out)" = 99 ]
 
+# A later version of each of those invoices came empty.
+for number in $(seq 1000 1999); do : > "versions/inv $number v11.pdf"; done
+"$PROGRAM" list versions > out || [ $? = 1 ]
+[ "$(head -n 1 out)" = '1999 expected: 1 confirmed, 1000 doubtful, 998 to request' ]
+[ "$(grep -c 'a later version is unusable: inv .... v11.pdf$' out)" = 1000 ]
+
+# As many documents on one line, as sentences, between slashes, and with their abbreviation.
+mkdir nothing
+{
+  seq -f 'B/L %g to follow.' -s ' ' 3000 3999
+  echo "delivery notes $(seq -f '%g dated 5 Jan' -s ' / ' 4000 4999)"
+  echo "invoices: $(seq -f 'INV-%g' -s ', ' 5000 5999)"
+  echo 'COOs 6000 to 6999, all signed except 6001 to 6998'
+} > list
+"$PROGRAM" list nothing > out || [ $? = 1 ]
+[ "$(head -n 1 out)" = '3002 expected: 0 confirmed, 0 doubtful, 3002 to request' ]
+[ "$(grep -c 'CHECK' out)" = 40 ]
+
 # A decision for each of the most documents that two files can hold, and then one too many.
 mkdir combined
 printf 'invoices 1000 to 1999\n999 packing lists\nan invoice\n' > list
