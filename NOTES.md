@@ -95,7 +95,8 @@
 ## Reading the folder
 - Folders fill in a kind or a number that a name lacks, the nearest first. FOLDER's own name doesn't.
 - A name says that it holds several by a range, a series (4410_4411), or "and", "with", "+", "&" or
-  a comma. CI_PL_4410, "inv 4410-16" and "2 packing lists" only hint at it, which is doubtful.
+  a comma, if what follows can be a further document. CI_PL_4410, "inv 4410-16" and "2 packing lists"
+  only hint at it, which is doubtful.
 - A kind that's named twice with no number at all is one document too, unless each is followed by
   different words, as in "PL Hamburg and PL Oslo". The 01 in "01 packing list" isn't its number. A
   count, as in "PL 4410 + 2 PLs", still hints at further ones.

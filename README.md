@@ -248,7 +248,7 @@ that mark, or in having none, are versions of one file, whatever their extension
 oldest, and rev10 is later than rev2. Those that tie for latest are all matched as usual.
 - **A version on the list counts for nothing,** so "inv 4411 v2.pdf" confirms "invoice 4411 v1". But
   straight after a kind, as in "invoice V12" or "packing list v1", it's read as the document's number,
-  and a file that has that number isn't replaced by one with a higher mark.
+  and a file that has that number isn't replaced by one with a higher mark, or doubted for an empty one.
 - **A word such as "final" counts for nothing,** so "PL final.pdf" and "PL v2.pdf" are two documents.
   So are files in different folders, or whose names differ in case before the mark.
 - "PLv2", "PL (v2)", "PL rev. 2", "PL v1.2", "PL v2 signed" and "v2.pdf" have no mark.
@@ -310,10 +310,11 @@ loi = letter of indemnity
 
 The proofs start from what was read from the list, the paths and the decisions. **That reading is only
 tested,** so a document that's misread can be left out or wrongly confirmed, with no CHECK. It covers:
-- On the list: which lines go together, which kinds, numbers and counts are a document's own, which
-  words describe it, ranges, "each with", and the CHECK for a full stop.
+- On the list: where sentences end, which lines go together, which kinds, numbers and counts are a
+  document's own, which words describe it, ranges, "each with", and the CHECKs for a full stop and for
+  a number that's close to an expected one.
 - In a path: its kinds, numbers and words, which folder's number applies, how many documents it holds,
-  its warning words, its extension, and the mark of a copy or a version.
+  its warning words, its extension, and the mark of a copy, a version or a partial download.
 - In both: abbreviations, telling a number from a date, an amount or a version, and which numbers and
   words count as the same.
 
@@ -344,6 +345,9 @@ Proved, of the match, whatever the decisions are:
   exceptions. One is a file that has the latest name too, by a link. The other is a file whose mark is
   taken for a listed number, so "PL v1.pdf" still confirms "packing list v1" beside v2. Which marks
   are taken that way is only tested.
+- A file confirms nothing if one of its names has a later version that's empty, a broken link or a
+  partial download, with the same two exceptions. No other file is doubted for that. Finding those
+  versions on the disk, and which of them the reason names, is only tested.
 - If "invoice 10 (Acme)" and "invoice 10 (Bolt)" are listed, a path that says Acme, and nothing like
   Bolt, never answers Bolt's unless it's accepted for it. For unknown kinds that's only tested.
 - A document whose path gives a listed kind and number never answers another number, unless it's
@@ -375,16 +379,17 @@ it's proved that the program stops rather than print a report that breaks one:
 - An accept that gets no CHECK has its file answer a document with that title, confirmed or accepted.
 - An item is confirmed if a file has exactly its kind and number, unless that document confirms
   another item with the same number. An item without a number only goes unconfirmed if every document
-  of its kind and description confirms something else. This leaves out copies, older versions, and
-  paths with a warning word, a second kind or another supplier's name. It also gives way where a
-  decision is about that file, or the item is accepted with another.
+  of its kind and description confirms something else. This leaves out copies, older versions, files
+  with an unusable later version, and paths with a warning word, a second kind or another supplier's
+  name. It also gives way where a decision is about that file, or the item is accepted with another.
 
 Also only tested: that the match is the best overall (against trying every pairing, on small cases),
 which near misses are doubtful, and the reasons given for doubts and extras. Generated shipments check
 the printed report against a plain model, with ranges, counts, exceptions, described repeats, "each
 with" and "per invoice" lines, drafts, empty files, and hard, symbolic and broken links. Generated
-decisions, and rounds of questions, are tried on the same shipments. Generated folders of versions are
-checked against a model of their own.
+decisions, and rounds of questions, are tried on the same shipments. Generated folders of versions,
+usable or not, are checked against a model of their own. Generated sentences have to read the same on
+one line as on several, and generated runs the same with their kind's abbreviation as without it.
 
 Every item is compared with every file. A thousand of each take about 0.1 s, and five thousand
 about 2 s. Memory grows with the pairs that could match, at about 120 MB for a million.
