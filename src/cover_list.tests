@@ -380,7 +380,18 @@ test "a line reads the same with a port date, a weight or its containers" (
   (before, after) = pick(surroundings, surrounding)
   text = "{start}{before}{detail.written(is_tight)}{after}{end}"
   plain = if detail is :containers(_) { text.replace("containers", "pallets") } else { start + end }
-  expect titles(text) == titles(plain) and remarks(text) == remarks(plain)
+  expect titles(text) == titles(plain)
+  expect remarks(text) == remarks(plain) + detail.check(plain)
+}
+
+// The CHECK for a weight that could be a number in the series that a line expects.
+fn Detail.check(self, line: Str) -> Text {
+  :weight(amount, :whole | :decimal, _) = self else return ""
+  expected =
+    parse(line, Vocabulary.built_in()).expected.filter_map(each => each.reference?.key.to_int())
+  distance = expected.map(number => (number - amount).abs()).min() else return ""
+  if amount < 1000 or distance is not 1..=20 { return "" }
+  "1! {amount} isn't taken as the number of an expected document"
 }
 
 test "a line of nothing but a date or a weight adds nothing, but isn't dropped in silence" {
@@ -903,9 +914,10 @@ test "a number beside an expected one is expected too, or gets one CHECK" (drawn
   if not expected.any(number => first <= number <= first + 20) { return }
   for number in drawn.map(written => first + 4 * written.offset) {
     if titles(text).contains(" {number}") { continue }
-    checks =
-      list.remarks.filter(remark => remark.is_serious and remark.text.starts_with("{number}"))
-    expect checks.size == 1
+
+    // The range of cartons may be read as one number, which has a CHECK of its own.
+    checks = unused(text).split_text(", ").filter(check => check.starts_with("{number}"))
+    expect not checks.is_empty() and Set.of(checks).size == checks.size
   }
 }
 
