@@ -1,15 +1,5 @@
 # Notes
 
-## Open questions
-- **Is a later version that's a link to somewhere outside the folder a broken one?** Such a link isn't
-  followed, so it may be. For now it makes the latest usable version doubtful, as rule 17 needs.
-- **Is the V12 in "inv V12.pdf" a version, if the list has "invoice V12"?** The list's V12 is read as
-  the invoice's number. For now rule 5 wins, and "inv V13.pdf" doesn't replace that file. The same
-  goes for "packing list v1", which can't be told from it.
-- **May the clerk accept an older version?** For now yes, since decisions outrank names. It's under
-  "Doubtful, but accepted", with its replacement as a reason. So an accept that was written before
-  the later version came still holds, with no CHECK.
-
 ## Rules that must always hold
 1. A file whose reference number differs from the list's is never shown as confirmed.
 2. One file answers several items only when its name says so.
