@@ -1,5 +1,10 @@
 // Reads a line of the list, or the name of a file or a folder, as a row of meaningful pieces.
-part dashes, details, numbers, prefixes, quantities, sentences
+part pieces/list/dashes
+part pieces/details
+part pieces/numbers
+part pieces/list/prefixes
+part pieces/quantities
+part pieces/list/sentences
 
 import unicode
 import ./english
