@@ -75,11 +75,11 @@ fn is_named(kind: Kind, row: [Piece]) -> Bool {
 
 fn pieces_of(line: Str, known: Vocabulary, run: Kind? = none) -> List<Piece> {
   if after_loose_numbering(line) is some(rest) {
-    row = pieces.read_pieces(rest, known, :list, run)
+    row = pieces.read_line(rest, known, run)
     if has_kind(row) or row.first() is some(:prefix(_)) { return row }
   }
 
-  pieces.read_pieces(without_numbering(line), known, :list, run)
+  pieces.read_line(without_numbering(line), known, run)
 }
 
 fn has_kind(row: [Piece]) -> Bool { row.any(piece => piece is :kind(_) | :mention(_)) }

@@ -230,7 +230,7 @@ fn Folders.with_kind(self, reading: Reading, has_own_words: Bool) -> List<Readin
 
 // A date in a name is only a date, unless the shipper numbers documents that way.
 fn LabelReader.pieces_of(self, name: Str) -> List<Piece> {
-  pieces.read_pieces(name, @known, :name(@listed))
+  pieces.read_name(name, @known, @listed)
     .filter(piece => not (piece is :number(number) and @is_date(number)))
 }
 

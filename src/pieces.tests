@@ -25,12 +25,12 @@ fn shown_range(range: Range) -> Text {
 }
 
 fn in_list(text: Str) -> Text {
-  read_pieces(text, Vocabulary.built_in(), :list).map(piece => shown(piece)).join(" ")
+  read_line(text, Vocabulary.built_in()).map(piece => shown(piece)).join(" ")
 }
 
 fn in_name(text: Str, listed: [Text] = []) -> Text {
   keys = Set.of(listed)
-  read_pieces(text, Vocabulary.built_in(), :name(keys)).map(piece => shown(piece)).join(" ")
+  read_name(text, Vocabulary.built_in(), keys).map(piece => shown(piece)).join(" ")
 }
 
 test "a number is told from the kind and the words around it" {

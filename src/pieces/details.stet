@@ -2,15 +2,15 @@
 // That's done before the rest is read, since each could be taken for part of a number or a range.
 part of pieces
 
-// Returns the words that are left, and the figures among the rest.
-fn Reader.without_details(self) -> (List<Token>, List<Piece>) {
-  var kept = List<Token>(), figures = List<Piece>(), removed = "", at = 0
+// Returns the words of each detail that it took out.
+fn Reader.take_out_details(edit self, known: Vocabulary) -> List<List<Token>> {
+  var kept = List<Token>(), details = List<List<Token>>(), removed = "", at = 0
   while at < @words.size {
     word = @words[at]
     if @detail_end(at, kept) is some(end) {
       // The brackets keep the words on each side of it from running together.
       removed.add("{word.gap}()")
-      figures.append(figures_in(@words[at..end]))
+      details.push(copy @words[at..end])
       at = end
     } else {
       gap = if kept.is_empty() and at > 0 { "" } else { removed + word.gap }
@@ -20,7 +20,12 @@ fn Reader.without_details(self) -> (List<Token>, List<Piece>) {
     }
   }
 
-  (kept, figures)
+  if not details.is_empty() {
+    @kinds = kinds_in(kept, known)
+    @words = kept
+  }
+
+  details
 }
 
 // `earlier` has the words before it that were kept.

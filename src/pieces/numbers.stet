@@ -75,7 +75,7 @@ fn Reader.dashed_range(self, first: Found) -> (Piece, Int)? {
   // Ends of about one length, as in "invoices 4410 - 4146", were meant for a range.
   (a, b) = (first.reference.key.size, last.reference.key.size)
   is_slip = min(a, b) >= 3 and (a - b).abs() <= 1 and @aside_end(first.end) is none
-  if not is_slip or @source is not :list or not @follows_plural() { return none }
+  if not is_slip or @source is not :list(_) or not @follows_plural() { return none }
   (:bad_range(first.reference, last.reference), last.end)
 }
 
@@ -94,9 +94,9 @@ fn Reader.number_of_same_kind(self, start: Int) -> Found? {
 }
 
 fn Reader.last_meaning(self) -> Meaning? {
-  match try @pieces.last_where(piece => piece is :kind(_) | :mention(_)) {
-    :kind(meaning) | :mention(meaning) => meaning
-    else => none
+  match @pieces.last_where(piece => piece is :kind(_) | :mention(_)) {
+    some(:kind(meaning) | :mention(meaning)) => meaning
+    else => Meaning { kind: try @continued_kind(), is_plural: false }
   }
 }
 
@@ -193,7 +193,8 @@ fn Reader.continues_reference(self, at: Int, has_digits: Bool) -> Bool {
   if @source is :name(_) and @starts_date(at) { return false }
 
   if not has_digits {
-    is_tied = word.gap is "-" | "/" or (word.gap == " " and @source is :list and is_code(previous))
+    is_tied =
+      word.gap is "-" | "/" or (word.gap == " " and @source is :list(_) and is_code(previous))
     return is_tied and @can_be_in_number(previous) and (word.is_number or word.gap != " ")
   }
 
@@ -202,7 +203,7 @@ fn Reader.continues_reference(self, at: Int, has_digits: Bool) -> Bool {
   }
 
   if word.gap is "-" | "/" { return @can_be_in_number(word) }
-  is_article = @source is :list and word.typed == "a"
+  is_article = @source is :list(_) and word.typed == "a"
   word.gap is " " | "_" and word.text.size == 1 and word.text != "x" and not is_article
 }
 
@@ -214,7 +215,7 @@ fn is_code(word: Token) -> Bool {
 // A file's name has hyphens in place of spaces, so there they tie only a code to a number.
 fn Reader.can_be_in_number(self, word: Token) -> Bool {
   if word.text.size == 1 { return word.text != "x" }
-  word_piece(word) is some(:word(_)) and (@source is :list or is_code(word))
+  word_piece(word) is some(:word(_)) and (@source is :list(_) or is_code(word))
 }
 
 fn Reader.joined(self, start: Int, end: Int) -> Reference {

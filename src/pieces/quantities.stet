@@ -5,7 +5,7 @@ part of pieces
 fn Reader.read_count(edit self, at: Int) -> Int? {
   (count, end) = try (@count_in_words(at) else @count_in_digits(at))
   if @is_word_in(end, english.units) or @is_text(end, "page") { return end + 1 }
-  is_late = @source is :list and (@is_times_sign(at) or @is_bracketed(at))
+  is_late = @source is :list(_) and (@is_times_sign(at) or @is_bracketed(at))
   @pieces.push(if is_late { :late_count(count) } else { :count(count) })
   end
 }
@@ -34,7 +34,7 @@ fn Reader.count_in_digits(self, at: Int) -> (Int, Int)? {
   count = try @small_number(at)
   if @is_times_sign(at + 1) and @digit_count(at + 2) == 0 { return (count, at + 2) }
 
-  if @is_bracketed(at) and @source is :list and @follows_plural() { return (count, at + 1) }
+  if @is_bracketed(at) and @source is :list(_) and @follows_plural() { return (count, at + 1) }
   if @counts_what_follows(at) { (count, at + 1) } else { none }
 }
 
@@ -55,7 +55,7 @@ fn Reader.counts_what_follows(self, at: Int) -> Bool {
 
   // A line that counts one kind, as "2 invoices 3 packing lists" does, goes on that way.
   is_counting =
-    @digit_count(at) == 1 and @source is :list and @pieces[..] is [.., :count(_), :kind(_)]
+    @digit_count(at) == 1 and @source is :list(_) and @pieces[..] is [.., :count(_), :kind(_)]
   awaits_number = @pieces.last() is some(:kind(_) | :mention(_)) and not is_counting
   if awaits_number or @is_word_in(at - 1, english.number_signs) { return false }
   var has_words = false
@@ -63,7 +63,7 @@ fn Reader.counts_what_follows(self, at: Int) -> Bool {
     word = @words[next]
     if word.gap is not " " | "_" and not (word.gap == "" and @starts_kind(next)) { break }
     if @kinds[next] is some(phrase) {
-      return phrase.meaning.is_plural or (is_short and @source is :list)
+      return phrase.meaning.is_plural or (is_short and @source is :list(_))
     }
 
     if word.is_number or word_piece(word) is not none | some(:word(_)) { break }
@@ -72,7 +72,7 @@ fn Reader.counts_what_follows(self, at: Int) -> Bool {
   }
 
   // It may count a kind that nobody has told the program about.
-  is_short and has_words and @source is :list and @pieces.last() is none | some(:joiner | :comma)
+  is_short and has_words and @source is :list(_) and @pieces.last() is none | some(:joiner | :comma)
 }
 
 // Reads "cartons 101-150" or "pages 1 and 2" as a description, and returns where it ends.
@@ -226,11 +226,6 @@ fn Reader.starts_counter(self, at: Int) -> Bool {
   @digit_count(at + 1) <= 2
     or (@words[at + 1].text.starts_with("0") and @words[at].text != "copy")
     or @words[at].text is "img" | "dsc"
-}
-
-// On the list, "invoice V12" and "invoice DOC-0041" give the invoice's number.
-fn Reader.names_number(self, at: Int) -> Bool {
-  @source is :list and @pieces.last() is some(:kind(_)) and @gap_before(at + 1) != " "
 }
 
 // Whether a date such as 2027-01-08 starts here.

@@ -9,7 +9,8 @@ fn Reader.read_prefixed(edit self, at: Int) -> Int? {
   if not is_own and @cited_kind() != phrase.meaning.kind { return none }
 
   // What's only referred to, as in "4412 for INV-4410", needn't be expected.
-  is_referred_to = @is_mention(at, start) and @pieces.last() is not some(:kind(_))
+  is_referred_to =
+    @is_cited_by_per(at) or (@is_mention(at, start) and @pieces.last() is not some(:kind(_)))
   position = @pieces.size
   end = try @read_numbers(start, lead: at)
   if is_own and not is_referred_to { @pieces.insert(position, :prefix(phrase.meaning)) }
@@ -18,7 +19,7 @@ fn Reader.read_prefixed(edit self, at: Int) -> Int? {
 
 // If a kind is joined to a number here, returns where the number starts.
 fn Reader.after_prefix(self, at: Int) -> Int? {
-  if @source is not :list or not @starts_kind(at) or @starts_plural(at) { return none }
+  if not @starts_kind(at) or @starts_plural(at) { return none }
   start = at + (try @kinds[at]).token_count
   if @gap_before(start) is some("" | "-") and @reference_end(start) is not none {
     start

@@ -6,7 +6,7 @@ pub fn sentences(line: Str, known: Vocabulary) -> List<Str> {
   stops = spaces_after_stops(line)
   if stops.is_empty() { return [line] }
 
-  reader = Reader(tokens.split(line), known, :list)
+  reader = Reader(line, known, :list(none))
   var found = List<Str>(), start = 0, first_word = 0, previous_stop = 0, at = 0
   for stop in stops {
     at += tokens.split(line[previous_stop..stop]).size
