@@ -1,13 +1,10 @@
 // Reads a line of the list, or the name of a file or a folder, as a row of meaningful pieces.
-part pieces/list/dashes
-part pieces/details
-part pieces/name
-part pieces/list/each
-part pieces/list/line
-part pieces/numbers
-part pieces/list/prefixes
-part pieces/quantities
-part pieces/list/sentences
+//
+// A line is read by list/line.stet, with the other files in pieces/list/, and a name by name.stet.
+// This file and the other parts have the steps that both take.
+part pieces/details, pieces/name, pieces/numbers, pieces/quantities, pieces/sources
+part pieces/list/counts, pieces/list/dashes, pieces/list/each, pieces/list/line
+part pieces/list/prefixes, pieces/list/sentences
 
 import unicode
 import ./english
@@ -35,10 +32,6 @@ pub type Piece =
   | full_stop  // on the list, one that may end a sentence
   | prefix(Meaning)  // on the list, the INV before the number in "invoices INV-4410"
   | figure(Reference)  // on the list, a long number that was read as part of an amount or the like
-
-type Source =
-  | list(run: Kind?)  // a line, which may go on with a kind's numbers from the line above
-  | name(listed: read Set<Text>)  // a name, and the keys of the list's numbers
 
 type Reader {
   words: List<Token>,
@@ -100,11 +93,6 @@ fn Reader.current_kind(self) -> Kind? {
     some(:resumed(kind)) => kind
     else => @continued_kind()
   }
-}
-
-// Returns the kind whose numbers the text goes on with, from the line above.
-fn Reader.continued_kind(self) -> Kind? {
-  if @source is :list(run) { run } else { none }
 }
 
 // Reads a word that's part of nothing longer. `follows_run` is for an exception, and only the

@@ -33,9 +33,7 @@ fn Reader.detail_end(self, at: Int, earlier: [Token]) -> Int? {
   end = try (@weight_end(at) else @price_end(at) else @port_date_end(at, earlier))
 
   // "Invoice 4410 KG Logistics.pdf" has a number that the list gives.
-  is_listed = @source is :name(listed)
-    and any last in at..end { listed.has(@joined(at, last + 1).key) }
-  if is_listed { none } else { end }
+  if @starts_listed_number(at, end) { none } else { end }
 }
 
 // Finds "4500 kg", "1,250.5000 cbm" or "40 x 25 kg".

@@ -3,28 +3,36 @@ part of pieces
 
 data Found { reference: Reference, end: Int }
 
-// Reads a number, a range or a series such as 4410/4411/4412, and returns where it ends. `lead` is
-// where it starts along with any prefix.
-fn Reader.read_numbers(edit self, at: Int, lead: Int) -> Int? {
-  first = try @reference_at(at)
-  if @range_end_after(lead, first.end) is some(last) {
-    @pieces.push(match Range.between(@completed(first.reference, last.end), last.reference) {
-      some(range) => :range(range)
-      none => :bad_range(first.reference, last.reference)
-    })
+// A number, a range or a series such as 4410/4411/4412, and the word after it.
+data Numbers { pieces: List<Piece>, end: Int }
 
-    return last.end
+fn Reader.add_numbers(edit self, take numbers: Numbers) -> Int {
+  @pieces.append(take numbers.pieces)
+  numbers.end
+}
+
+// Finds the range that `first` begins. `lead` is where that starts along with any prefix.
+fn Reader.range_from(self, first: Found, lead: Int) -> Numbers? {
+  last = @range_end_after(lead, first.end) else return @dashed_range(first)
+  piece = match @range_between(first, last) {
+    some(range) => Piece.range(range)
+    none => :bad_range(first.reference, last.reference)
   }
 
-  if @dashed_range(first) is some((piece, end)) {
-    @pieces.push(piece)
-    return end
-  }
+  Numbers { pieces: [piece], end: last.end }
+}
 
-  is_listed = @source is :name(listed) and listed.has(first.reference.key)
-  several = if is_listed { none } else { @as_several(at, first) }
-  @pieces.append(several else [:number(@completed(first.reference, first.end))])
-  first.end
+fn Reader.range_between(self, first: Found, last: Found) -> Range? {
+  Range.between(@completed(first.reference, last.end), last.reference)
+}
+
+// Takes what's `found` at `start` for several numbers if it looks like that, or else for one.
+fn Reader.one_or_several(self, start: Int, found: Found) -> Numbers {
+  Numbers { pieces: @as_several(start, found) else return @just_one(found), end: found.end }
+}
+
+fn Reader.just_one(self, found: Found) -> Numbers {
+  Numbers { pieces: [:number(@completed(found.reference, found.end))], end: found.end }
 }
 
 // Reads the 11 in "4410, 11 and 12" or "4410, 11-14" as 4411. It or its range stops at `end`.
@@ -61,22 +69,21 @@ fn Reader.range_end_after(self, start: Int, end: Int) -> Found? {
 const max_link_words = 5
 
 // Finds a range such as "4410 - 4416" or INV4410-INV4416, whose ends were read as two numbers.
-fn Reader.dashed_range(self, first: Found) -> (Piece, Int)? {
-  dash = (try @gap_before(first.end)).trim_chars(padding)
-  if dash is not "-" | "--" | "->" | "-->" | "=>" | ">" | "→" { return none }
-  last = try @number_of_same_kind(first.end)
-  if Range.between(@completed(first.reference, last.end), last.reference) is some(range) {
-    // The 3 in "4410 - 3 pages" isn't short for 4413.
-    is_quantity = @aside_end(first.end) is not none or @starts_plural(first.end + 1)
-    if range.is_shortened and is_quantity { return none }
-    return if range.is_close() or @follows_plural() { (:range(range), last.end) } else { none }
-  }
+fn Reader.dashed_range(self, first: Found) -> Numbers? {
+  last = try @number_after_dash(first.end)
+  range = try @range_between(first, last)
 
-  // Ends of about one length, as in "invoices 4410 - 4146", were meant for a range.
-  (a, b) = (first.reference.key.size, last.reference.key.size)
-  is_slip = min(a, b) >= 3 and (a - b).abs() <= 1 and @aside_end(first.end) is none
-  if not is_slip or @source is not :list(_) or not @follows_plural() { return none }
-  (:bad_range(first.reference, last.reference), last.end)
+  // The 3 in "4410 - 3 pages" isn't short for 4413.
+  is_quantity = @aside_end(first.end) is not none or @starts_plural(first.end + 1)
+  if range.is_shortened and is_quantity { return none }
+  if not range.is_close() and not @follows_plural() { return none }
+  Numbers { pieces: [:range(range)], end: last.end }
+}
+
+fn Reader.number_after_dash(self, at: Int) -> Found? {
+  dash = (try @gap_before(at)).trim_chars(padding)
+  if dash is not "-" | "--" | "->" | "-->" | "=>" | ">" | "→" { return none }
+  @number_of_same_kind(at)
 }
 
 const spacing = ascii_set(" _")
@@ -146,32 +153,16 @@ fn Reader.parts_between(self, cuts: [Int]) -> List<Reference> {
   List.filled_by(cuts.size - 1, i => @joined(cuts[i], cuts[i + 1]))
 }
 
-// A listed number is looked for across at most this many spaces and underscores.
-const max_listed_parts = 4
-
 fn Reader.reference_at(self, start: Int) -> Found? {
-  var end = @reference_end(start)
-  if @source is :name(listed) {
-    var next = start
-    for _ in 0..max_listed_parts {
-      if next >= @words.size or @starts_kind(next) { break }
-      if next > start and @words[next].follows_joiner() { break }
-      next = @reference_end(next) else next + 1
-      if listed.has(@joined(start, next).key) { end = next }
-    }
-  }
-
-  found = try end
-  Found { reference: @joined(start, found), end: found }
+  end = try (@listed_number_end(start) else @reference_end(start))
+  Found { reference: @joined(start, end), end }
 }
 
 // Returns the end of the number that starts here, going by its punctuation alone.
 fn Reader.reference_end(self, start: Int) -> Int? {
   if start >= @words.size or @starts_kind(start) { return none }
   if @is_word_in(start, english.number_signs) { return none }
-
-  // A date in a name stands apart, as in 2027-01-08-invoice-4410-2027-01-09.
-  if @source is :name(_) and @starts_date(start) { return start + 3 }
+  if @starts_separate_date(start) { return start + 3 }
 
   var end = start, has_digits = false
   loop {
@@ -190,11 +181,10 @@ fn Reader.continues_reference(self, at: Int, has_digits: Bool) -> Bool {
   (previous, word) = (@words[at - 1], @words[at])
   if has_digits and @starts_counter(at) { return false }
   if word.gap == "" { return word.is_number or previous.is_number }
-  if @source is :name(_) and @starts_date(at) { return false }
+  if @starts_separate_date(at) { return false }
 
   if not has_digits {
-    is_tied =
-      word.gap is "-" | "/" or (word.gap == " " and @source is :list(_) and is_code(previous))
+    is_tied = word.gap is "-" | "/" or (word.gap == " " and @is_tied_by_space(previous))
     return is_tied and @can_be_in_number(previous) and (word.is_number or word.gap != " ")
   }
 
@@ -203,19 +193,7 @@ fn Reader.continues_reference(self, at: Int, has_digits: Bool) -> Bool {
   }
 
   if word.gap is "-" | "/" { return @can_be_in_number(word) }
-  is_article = @source is :list(_) and word.typed == "a"
-  word.gap is " " | "_" and word.text.size == 1 and word.text != "x" and not is_article
-}
-
-// Whether it looks like the letters in ABC-4410 or 4410 B.
-fn is_code(word: Token) -> Bool {
-  word.typed.size <= 4 and word.typed.bytes.all(byte => byte is 'A'..='Z')
-}
-
-// A file's name has hyphens in place of spaces, so there they tie only a code to a number.
-fn Reader.can_be_in_number(self, word: Token) -> Bool {
-  if word.text.size == 1 { return word.text != "x" }
-  word_piece(word) is some(:word(_)) and (@source is :list(_) or is_code(word))
+  word.gap is " " | "_" and word.text.size == 1 and word.text != "x" and not @is_article(word)
 }
 
 fn Reader.joined(self, start: Int, end: Int) -> Reference {

@@ -1,12 +1,11 @@
 // The numbers that aren't reference numbers: counts of documents, dates, amounts and page numbers.
 part of pieces
 
-// Reads "two", "2x", "x2" or the 2 in "2 packing lists", and returns where it ends.
-fn Reader.read_count(edit self, at: Int) -> Int? {
-  (count, end) = try (@count_in_words(at) else @count_in_digits(at))
+// Adds a count that stops at `end`, unless it only counts pages or the like. Returns where to go
+// on.
+fn Reader.add_count(edit self, take count: Piece, end: Int) -> Int {
   if @is_word_in(end, english.units) or @is_text(end, "page") { return end + 1 }
-  is_late = @source is :list(_) and (@is_times_sign(at) or @is_bracketed(at))
-  @pieces.push(if is_late { :late_count(count) } else { :count(count) })
+  @pieces.push(count)
   end
 }
 
@@ -14,6 +13,7 @@ fn Reader.is_bracketed(self, at: Int) -> Bool {
   @words[at].gap.ends_with("(") and (@gap_before(at + 1) else ")").starts_with(")")
 }
 
+// Finds "two" or "twenty-one", and returns it with its end.
 fn Reader.count_in_words(self, at: Int) -> (Int, Int)? {
   count = try english.number_word(@words[at].text)
 
@@ -29,13 +29,11 @@ fn Reader.count_in_words(self, at: Int) -> (Int, Int)? {
   (count, if is_restated { at + 2 } else { at + 1 })
 }
 
-fn Reader.count_in_digits(self, at: Int) -> (Int, Int)? {
+// The same for "2x" or "x2".
+fn Reader.count_with_times_sign(self, at: Int) -> (Int, Int)? {
   if @is_times_sign(at) { return (try @small_number(at + 1), at + 2) }
   count = try @small_number(at)
-  if @is_times_sign(at + 1) and @digit_count(at + 2) == 0 { return (count, at + 2) }
-
-  if @is_bracketed(at) and @source is :list(_) and @follows_plural() { return (count, at + 1) }
-  if @counts_what_follows(at) { (count, at + 1) } else { none }
+  if @is_times_sign(at + 1) and @digit_count(at + 2) == 0 { (count, at + 2) } else { none }
 }
 
 fn Reader.is_times_sign(self, at: Int) -> Bool {
@@ -49,30 +47,25 @@ fn Reader.small_number(self, at: Int) -> Int? {
   @words[at].text.to_int()
 }
 
-// Tells "2 signed packing lists" from "invoice 12 packing list 13" and "441 invoice".
-fn Reader.counts_what_follows(self, at: Int) -> Bool {
-  is_short = @digit_count(at) <= 2
+// Whether digits that came next would be a kind's number, as in "invoice 12 packing list 13".
+fn Reader.awaits_number(self) -> Bool { @pieces.last() is some(:kind(_) | :mention(_)) }
 
-  // A line that counts one kind, as "2 invoices 3 packing lists" does, goes on that way.
-  is_counting =
-    @digit_count(at) == 1 and @source is :list(_) and @pieces[..] is [.., :count(_), :kind(_)]
-  awaits_number = @pieces.last() is some(:kind(_) | :mention(_)) and not is_counting
-  if awaits_number or @is_word_in(at - 1, english.number_signs) { return false }
+type Counted = kind(Meaning) | other_words
+
+// Returns what the digits at `at` could be a count of, as in "2 signed packing lists".
+fn Reader.counted_by(self, at: Int) -> Counted? {
+  if @is_word_in(at - 1, english.number_signs) { return none }
   var has_words = false
   for next in at + 1..@words.size {
     word = @words[next]
     if word.gap is not " " | "_" and not (word.gap == "" and @starts_kind(next)) { break }
-    if @kinds[next] is some(phrase) {
-      return phrase.meaning.is_plural or (is_short and @source is :list(_))
-    }
-
+    if @kinds[next] is some(phrase) { return :kind(phrase.meaning) }
     if word.is_number or word_piece(word) is not none | some(:word(_)) { break }
     if @amount_end(next) is not none { break }
     if word_piece(word) is not none { has_words = true }
   }
 
-  // It may count a kind that nobody has told the program about.
-  is_short and has_words and @source is :list(_) and @pieces.last() is none | some(:joiner | :comma)
+  if has_words { :other_words } else { none }
 }
 
 // Reads "cartons 101-150" or "pages 1 and 2" as a description, and returns where it ends.
@@ -185,13 +178,6 @@ fn Reader.continues_short_series(self, at: Int) -> Bool {
     and not range.is_shortened
 }
 
-// Whether it's the word in "12 boxes". On the list, any other plural may be a kind of document.
-fn Reader.names_things(self, at: Int) -> Bool {
-  word = @words.get(at) else return false
-  is_plural = word.text.size > 3 and word.text.ends_with("s") and word_piece(word) is some(:word(_))
-  english.packages.has(word.text) or (@source is :name(_) and is_plural and not @starts_kind(at))
-}
-
 fn Reader.follows_longer_number(self, at: Int) -> Bool {
   before = if @is_word_in(at - 1, english.joiners) { at - 2 } else { at - 1 }
   @digit_count(before) > @digit_count(at)
@@ -204,7 +190,7 @@ fn Reader.figure_end(self, at: Int) -> Int? {
   end
 }
 
-// Finds the "of 3" in "1 of 3", the 3/3 of a full set of originals, and a copy's "(2)".
+// Finds the "of 3" in "1 of 3", and the 3/3 of a full set of originals.
 fn Reader.counter_end(self, at: Int) -> Int? {
   if @is_text(at, "of") and 1 <= @digit_count(at - 1) <= 2 and 1 <= @digit_count(at + 1) <= 2 {
     return at + 2
@@ -214,10 +200,7 @@ fn Reader.counter_end(self, at: Int) -> Int? {
     and @gap_before(at + 1) == "/"
     and @is_text(at + 1, @words[at].text)
     and @digit_count(at + 2) == 0
-  if is_full_set { return at + 2 }
-
-  is_short = 1 <= @digit_count(at) <= 2
-  if is_short and @source is :name(_) and @words[at].gap.ends_with("(") { at + 1 } else { none }
+  if is_full_set { at + 2 } else { none }
 }
 
 // Whether it's the word in "v2", "page 1" or "scan0007".

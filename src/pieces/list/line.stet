@@ -54,13 +54,28 @@ fn Reader.read_on_line(edit self, at: Int, follows_run: Bool) -> Int {
   if @read_prefixed(at) is some(end) { return end }
   if @read_kind(at, is_cited: @is_cited_by_per(at)) is some(end) { return end }
   if @aside_end(at) is some(end) { return end }
-  if @read_count(at) is some(end) { return end }
+  if @read_count_on_line(at) is some(end) { return end }
   if @read_parts(at) is some(end) { return end }
 
   is_counter = @starts_counter(at) and not @names_number(at)
-  if not is_counter and @read_numbers(at, lead: at) is some(end) { return end }
+  if not is_counter and @numbers_on_line(at, lead: at) is some(found) { return @add_numbers(found) }
   if not @refers_to_each(at) { @read_word(at, follows_run) }
   if is_counter { at + 2 } else { at + 1 }
+}
+
+// Finds the numbers that start at the word `at`, or at `lead` along with any prefix.
+fn Reader.numbers_on_line(self, at: Int, lead: Int) -> Numbers? {
+  first = try @reference_at(at)
+  @range_from(first, lead) else @mistyped_range(first) else @one_or_several(at, first)
+}
+
+// Ends of about one length, as in "invoices 4410 - 4146", were meant for a range.
+fn Reader.mistyped_range(self, first: Found) -> Numbers? {
+  last = try @number_after_dash(first.end)
+  (a, b) = (first.reference.key.size, last.reference.key.size)
+  is_slip = min(a, b) >= 3 and (a - b).abs() <= 1 and @range_between(first, last) is none
+  if not is_slip or @aside_end(first.end) is not none or not @follows_plural() { return none }
+  Numbers { pieces: [:bad_range(first.reference, last.reference)], end: last.end }
 }
 
 // "Invoice V12" and "invoice DOC-0041" give the invoice's number.

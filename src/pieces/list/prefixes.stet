@@ -11,10 +11,9 @@ fn Reader.read_prefixed(edit self, at: Int) -> Int? {
   // What's only referred to, as in "4412 for INV-4410", needn't be expected.
   is_referred_to =
     @is_cited_by_per(at) or (@is_mention(at, start) and @pieces.last() is not some(:kind(_)))
-  position = @pieces.size
-  end = try @read_numbers(start, lead: at)
-  if is_own and not is_referred_to { @pieces.insert(position, :prefix(phrase.meaning)) }
-  end
+  numbers = try @numbers_on_line(start, lead: at)
+  if is_own and not is_referred_to { @pieces.push(:prefix(phrase.meaning)) }
+  @add_numbers(numbers)
 }
 
 // If a kind is joined to a number here, returns where the number starts.
