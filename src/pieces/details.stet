@@ -2,31 +2,56 @@
 // That's done before the rest is read, since each could be taken for part of a number or a range.
 part of pieces
 
-// Returns the words of each detail that it took out.
-fn Reader.take_out_details(edit self, known: Vocabulary) -> List<List<Token>> {
-  var kept = List<Token>(), details = List<List<Token>>(), removed = "", at = 0
+// What's known of a text from before its details were taken out.
+data TakenOut {
+  details: List<List<Token>> = [],
+  lead_ins: List<LeadIn> = [],  // one for each word that's left
+}
+
+// What was typed between a word and the last one before it that's left.
+data LeadIn { opens_bracket: Bool = false, closes_bracket: Bool = false, has_aside: Bool = false }
+
+// Brackets that were typed with nothing in them are an aside, as a detail is, and enclose no word.
+fn LeadIn.add_gap(edit self, gap: Str) {
+  for index, marks in gap.split_text("()") {
+    if index > 0 { @has_aside = true }
+    if marks.has('(') or marks.has('[') { @opens_bracket = true }
+    if marks.has(')') or marks.has(']') { @closes_bracket = true }
+  }
+}
+
+fn Reader.take_out_details(edit self, known: Vocabulary) -> TakenOut {
+  var kept = List<Token>(), taken = TakenOut {}, gap = "", lead_in = LeadIn {}, at = 0
   while at < @words.size {
     word = @words[at]
+    gap.add(word.gap)
+    lead_in.add_gap(word.gap)
     if @detail_end(at, kept) is some(end) {
-      // The brackets keep the words on each side of it from running together.
-      removed.add("{word.gap}()")
-      details.push(copy @words[at..end])
+      taken.details.push(copy @words[at..end])
+      lead_in.has_aside = true
+      gap.add(divider)
       at = end
-    } else {
-      gap = if kept.is_empty() and at > 0 { "" } else { removed + word.gap }
-      kept.push(Token { ..word, gap })
-      removed = ""
-      at += 1
+      continue
     }
+
+    // Punctuation among the details that start a text has nothing to set apart.
+    if kept.is_empty() and at > 0 { (gap, lead_in) = ("", LeadIn {}) }
+    kept.push(Token { ..word, gap: replace(edit gap, "") })
+    taken.lead_ins.push(replace(edit lead_in, LeadIn {}))
+    at += 1
   }
 
-  if not details.is_empty() {
+  if not taken.details.is_empty() {
     @kinds = kinds_in(kept, known)
     @words = kept
   }
 
-  details
+  taken
 }
+
+// This takes a detail's place, so that the words on each side can't run together into one number,
+// range or kind. It's read like any other punctuation, and a LeadIn says what was really there.
+const divider = "()"
 
 // `earlier` has the words before it that were kept.
 fn Reader.detail_end(self, at: Int, earlier: [Token]) -> Int? {

@@ -5,9 +5,10 @@ part of pieces
 pub fn read_line(text: Str, known: Vocabulary, run: Kind? = none) -> List<Piece> {
   var reader = Reader(text, known, :list(run))
   reader.turn_dashes_into_commas()
-  figures = reader.take_out_details(known).flat_map(detail => figures_in(detail))
+  TakenOut { details, lead_ins } = reader.take_out_details(known)
+  figures = details.flat_map(detail => figures_in(detail))
 
-  var line = LineReader { reader, figures }, at = 0
+  var line = LineReader { reader, lead_ins, figures }, at = 0
   while at < line.reader.words.size { at = line.read_next(at) }
 
   // If the line ends by closing brackets, the one below may go on with the numbers before them.
@@ -20,6 +21,7 @@ pub fn read_line(text: Str, known: Vocabulary, run: Kind? = none) -> List<Piece>
 
 type LineReader {
   reader: Reader,
+  lead_ins: List<LeadIn>,
   // The reader's pieces, with full stops among them. The reader goes by the pieces before a word,
   // and a stop mustn't come between those, so it isn't shown any.
   row: List<Piece> = [],
@@ -84,11 +86,10 @@ fn Reader.names_number(self, at: Int) -> Bool {
 }
 
 fn LineReader.follow_brackets(edit self, at: Int) {
-  // Empty ones stand for a detail that was taken out.
-  gap = @reader.words[at].gap.replace("()", "")
-  (opens, closes) = (gap.has('(') or gap.has('['), gap.has(')') or gap.has(']'))
-  if opens and @outer_kind is none { @outer_kind = @reader.current_kind() }
-  if closes and not opens {
+  lead_in = @lead_ins[at]
+  if lead_in.opens_bracket {
+    if @outer_kind is none { @outer_kind = @reader.current_kind() }
+  } else if lead_in.closes_bracket {
     if @reader.goes_on_with_numbers(at, @outer_kind) and @resumption() is some(piece) {
       @reader.pieces.push(piece)
     }
@@ -110,10 +111,10 @@ fn LineReader.resumption(self) -> Piece? {
   if kind == @reader.current_kind() { none } else { :resumed(kind) }
 }
 
-// "But not" is one phrase. Empty brackets stand for a detail that was taken out.
+// Whether only punctuation is between the last number or kind and this word, or its "but not".
 fn LineReader.follows_run(self, at: Int) -> Bool {
   start = if @reader.is_text(at - 1, "but") { at - 1 } else { at }
-  @run_end == start and not @reader.words[start].gap.contains("()")
+  @run_end == start and not @lead_ins[start].has_aside
 }
 
 // Those in "No. 4410", "excl. VAT", "Co. Ltd" and "4410 (St. Louis)" don't count.
