@@ -2,7 +2,7 @@
 //
 // A line is read by list/line.stet, with the other files in pieces/list/, and a name by name.stet.
 // This file and the other parts have the steps that both take.
-part pieces/details, pieces/name, pieces/numbers, pieces/quantities, pieces/sources
+part pieces/dates, pieces/details, pieces/name, pieces/numbers, pieces/quantities, pieces/sources
 part pieces/list/counts, pieces/list/dashes, pieces/list/each, pieces/list/line
 part pieces/list/prefixes, pieces/list/sentences
 
@@ -173,6 +173,9 @@ fn Reader.is_text(self, at: Int, text: Str) -> Bool {
 fn Reader.digit_count(self, at: Int) -> Int {
   if @words.get(at) is some(word) and word.is_number { word.text.size } else { 0 }
 }
+
+// Whether the word is a number of one or two digits, as a day, a version or a count of copies is.
+fn Reader.is_short_number(self, at: Int) -> Bool { 1 <= @digit_count(at) <= 2 }
 
 fn Reader.gap_before(self, at: Int) -> Str? { (try @words.get(at)).gap[..] }
 

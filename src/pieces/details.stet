@@ -96,93 +96,3 @@ fn Reader.price_end(self, at: Int) -> Int? {
 }
 
 fn Reader.is_glued(self, at: Int) -> Bool { at > 0 and @gap_before(at) == "" }
-
-// As in "ETA Hong Kong on 14 Feb".
-const max_words_before_date = 3
-
-fn Reader.port_date_end(self, at: Int, earlier: [Token]) -> Int? {
-  if not @is_word_in(at, english.port_dates) { return none }
-
-  // "Invoice ATA-14/02" gives the invoice's number.
-  is_tied = @digit_count(at + 1) > 0 and @gap_before(at + 1) is some("" | "-" | "/")
-  lacks_number = not earlier.is_empty() and earlier.all(word => not word.is_number)
-  if is_tied and lacks_number and not @words[at].follows_joiner() { return none }
-
-  for start in at + 1..=at + 1 + max_words_before_date {
-    word = try @words.get(start)
-    if @date_end(start, earlier) is some(end) { return end }
-    is_place = word.typed[0] is 'A'..='Z'
-      and not english.port_documents.has(word.text)
-      and not english.warnings.has(word.text)
-    if not is_place and not english.before_dates.has(word.text) { break }
-    if word.follows_joiner() or @starts_kind(start) { break }
-  }
-
-  none
-}
-
-// Finds a date in any usual form, such as 14/02, 14FEB27, "14-16 Feb" or "Feb 14, 2027 10:30".
-fn Reader.date_end(self, start: Int, earlier: [Token]) -> Int? {
-  if @joined(start, start + 1).is_like_date() { return start + 1 }
-  if not is_date_part(@words[start]) { return none }
-  var end = start + 1
-  while end < @words.size and @continues_date(start, end, earlier) { end += 1 }
-  if not @words[start].is_number { return end }
-
-  // It takes more than one number to make a date.
-  has_more =
-    end > start + 1 and (not @words[start + 1].is_number or is_date_part(@words[start + 1]))
-  if has_more { end } else { none }
-}
-
-fn is_date_part(word: Token) -> Bool {
-  is_day = word.text.size <= 2 and word.text.to_int() is some(1..=31)
-  is_day or is_year(word) or english.months.has(word.text)
-}
-
-fn is_year(word: Token) -> Bool {
-  word.is_number and word.text.size == 4 and word.text.starts_with("20")
-}
-
-fn has_month(words: [Token]) -> Bool { words.any(word => english.months.has(word.text)) }
-
-// In "invoices 2010 ETD 14 Jan, 2011 ETD 15 Jan", the first number shows that the second is no
-// year.
-fn ends_in_number_like_year(words: [Token]) -> Bool {
-  last = words.last() else return false
-  is_year(last) and last.gap is not "/" | "-" | "." and not has_month(words)
-}
-
-// Whether the word at `at` belongs to the date that runs from `start` up to it.
-fn Reader.continues_date(self, start: Int, at: Int, earlier: [Token]) -> Bool {
-  (previous, word) = (@words[at - 1], @words[at])
-  if is_year(word) {
-    date = @words[start..at]
-    if date.any(each => is_year(each)) or @measures(at) { return false }
-    return not word.follows_joiner()
-      or (word.gap.trim() == "," and has_month(date) and not ends_in_number_like_year(earlier))
-  }
-
-  if word.follows_joiner() { return false }
-  if not word.is_number {
-    return english.months.has(word.text)
-      or (word.text == "of" and @is_word_in(at + 1, english.months))
-      or (english.date_endings.has(word.text) and (word.gap == "" or previous.gap == ":"))
-  }
-
-  if word.text.size > 2 { return false }
-  if at == start + 1 { return true }
-  if @measures(at) { return false }
-  is_time = @gap_before(at + 1) == ":" and @digit_count(at + 1) == 2
-  if is_time or word.gap is "" | "/" | "." | "-" | ":" | "'" { return true }
-
-  // What's left is a short year, as in "14 Feb 27", unless it's a count, as in "14 Feb 12
-  // invoices".
-  is_count = @starts_plural(at + 1)
-  is_third = english.months.has(previous.text) or (at == start + 2 and word.gap == previous.gap)
-  word.text.size == 2 and is_third and not (is_count and @gap_before(at + 1) == " ")
-}
-
-fn Reader.measures(self, at: Int) -> Bool {
-  @weight_end(at) is not none or @amount_end(at) is not none
-}

@@ -1,4 +1,4 @@
-// The numbers that aren't reference numbers: counts of documents, dates, amounts and page numbers.
+// The numbers that aren't reference numbers: counts of documents, amounts and page numbers.
 part of pieces
 
 // Adds a count that stops at `end`, unless it only counts pages or the like. Returns where to go
@@ -94,7 +94,7 @@ fn Reader.has_number(self) -> Bool {
 fn Reader.next_part(self, end: Int) -> Int? {
   is_range_word = @is_word_in(end, english.range_words)
   next = if is_range_word or @is_text(end, "and") { end + 1 } else { end }
-  if @digit_count(next) == 0 or @starts_date(next) { return none }
+  if @digit_count(next) == 0 or @starts_full_date(next) { return none }
   if is_range_word { return next }
 
   // A longer number is the document's own, as in "PL pallet 3 - 4410".
@@ -110,40 +110,6 @@ fn Reader.aside_end(self, at: Int) -> Int? {
   @written_date_end(at) else @amount_end(at) else @counter_end(at)
 }
 
-// Finds "8 Jan 2027", "8th of January", "8-10 Jan" or "Jan 8, 2027".
-fn Reader.written_date_end(self, at: Int) -> Int? {
-  var end = at
-  if 1 <= @digit_count(at) <= 2 and @pieces.last() is not some(:kind(_)) {
-    end = @day_end(at)
-    last_day = if @is_word_in(end, english.range_words) { end + 1 } else { end }
-    is_span = last_day > end or @gap_before(end) == "-"
-    if is_span and 1 <= @digit_count(last_day) <= 2 { end = @day_end(last_day) }
-    if @is_text(end, "of") { end += 1 }
-    if not @is_month(end) { return none }
-    end += 1
-  } else {
-    // MAR-0412 may be a reference number, so a space has to follow the month.
-    if not @is_word_in(at, english.months) or @gap_before(at + 1) is not some(" " | ". ") {
-      return none
-    }
-
-    end = if 1 <= @digit_count(at + 1) <= 2 { @day_end(at + 1) } else { at + 1 }
-  }
-
-  if @words.get(end) is some(next) and is_year(next) { end + 1 } else { end }
-}
-
-// "12 may follow" isn't a date.
-fn Reader.is_month(self, at: Int) -> Bool {
-  is_verb =
-    @words.get(at)?.typed == "may" and @gap_before(at + 1) == " " and @digit_count(at + 1) == 0
-  @is_word_in(at, english.months) and not is_verb
-}
-
-fn Reader.day_end(self, at: Int) -> Int {
-  if @words.get(at + 1)?.text is some("st" | "nd" | "rd" | "th") { at + 2 } else { at + 1 }
-}
-
 // Finds "USD 12,500.00", "$80" or "3 pages".
 fn Reader.amount_end(self, at: Int) -> Int? {
   if @is_word_in(at, english.currencies) and @gap_before(at + 1) == " " {
@@ -155,7 +121,7 @@ fn Reader.amount_end(self, at: Int) -> Int? {
 
   // Nobody sends a hundred copies, so the 103 in "invoice 103 originals" is the invoice's.
   is_short = if @is_word_in(end, english.copies) {
-    end == at + 1 and @digit_count(at) <= 2 and not @continues_short_series(at)
+    end == at + 1 and @is_short_number(at) and not @continues_short_series(at)
   } else {
     end > at + 1 or @digit_count(at) <= 3
   }
@@ -192,9 +158,7 @@ fn Reader.figure_end(self, at: Int) -> Int? {
 
 // Finds the "of 3" in "1 of 3", and the 3/3 of a full set of originals.
 fn Reader.counter_end(self, at: Int) -> Int? {
-  if @is_text(at, "of") and 1 <= @digit_count(at - 1) <= 2 and 1 <= @digit_count(at + 1) <= 2 {
-    return at + 2
-  }
+  if @is_text(at, "of") and @is_short_number(at - 1) and @is_short_number(at + 1) { return at + 2 }
 
   is_full_set = @digit_count(at) == 1
     and @gap_before(at + 1) == "/"
@@ -206,17 +170,7 @@ fn Reader.counter_end(self, at: Int) -> Int? {
 // Whether it's the word in "v2", "page 1" or "scan0007".
 fn Reader.starts_counter(self, at: Int) -> Bool {
   if not @is_word_in(at, english.counters) or @digit_count(at + 1) == 0 { return false }
-  @digit_count(at + 1) <= 2
+  @is_short_number(at + 1)
     or (@words[at + 1].text.starts_with("0") and @words[at].text != "copy")
     or @words[at].text is "img" | "dsc"
-}
-
-// Whether a date such as 2027-01-08 starts here.
-fn Reader.starts_date(self, at: Int) -> Bool {
-  @digit_count(at) > 0
-    and @digit_count(at + 1) > 0
-    and @digit_count(at + 2) > 0
-    and @words[at + 1].gap == @words[at + 2].gap
-    and max(@digit_count(at), @digit_count(at + 2)) == 4
-    and @joined(at, at + 3).is_like_date()
 }

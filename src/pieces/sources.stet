@@ -35,7 +35,9 @@ fn Reader.listed_number_end(self, start: Int) -> Int? {
 
 // A name has hyphens in place of spaces, so a date in it stands apart from the digits around it, as
 // in 2027-01-08-invoice-4410-2027-01-09.
-fn Reader.starts_separate_date(self, at: Int) -> Bool { @source is :name(_) and @starts_date(at) }
+fn Reader.starts_separate_date(self, at: Int) -> Bool {
+  @source is :name(_) and @starts_full_date(at)
+}
 
 // For the same reason, a hyphen in a name ties only a code to a number, and not any other word.
 fn Reader.can_be_in_number(self, word: Token) -> Bool {

@@ -30,10 +30,7 @@ fn Reader.starts_plain_number(self, start: Int) -> Bool {
 
 // Whether a document's description or date ends just before the word at `at`.
 fn Reader.follows_description(self, at: Int) -> Bool {
-  // The marks in "14 - Feb - 27" are part of the date.
-  last = @words[at - 1]
-  if is_date_part(last) and last.gap == @words[at].gap and @is_short_number(at - 2) { return false }
-
+  if @repeats_date_mark(at) { return false }
   for start in 0..at {
     if @is_date_between(start, at) { return @follows_document(start) }
   }
@@ -43,6 +40,7 @@ fn Reader.follows_description(self, at: Int) -> Bool {
       or (@kinds[start] is some(phrase) and start + phrase.token_count == at)
   }
 
+  last = @words[at - 1]
   is_link = word_piece(last) is some(:joiner | :relation(_) | :exception(_))
     or [english.range_words, english.number_signs].any(set => set.has(last.text))
   is_unit = [english.units, english.currencies].any(set => set.has(last.text))
@@ -51,23 +49,4 @@ fn Reader.follows_description(self, at: Int) -> Bool {
 
 fn Reader.follows_document(self, at: Int) -> Bool {
   @words[..at].any(word => word.is_number) or @kinds[..at].any(kind => kind is not none)
-}
-
-// Whether the words from `start` up to `end` are a date, in any form.
-fn Reader.is_date_between(self, start: Int, end: Int) -> Bool {
-  if (@written_date_end(start) else @port_date_end(start, [])) is some(found) {
-    if found == end or (found == end + 1 and is_year(@words[end])) { return true }
-  }
-
-  if not @words[start].is_number or @reference_end(start) != end { return false }
-  is_day = @is_short_number(start) and end > start + 1
-  if is_day and (@is_month(start + 1) or @is_word_in(start + 1, english.date_endings)) {
-    return true
-  }
-
-  // What comes before another of its form starts a range, as in "27-01-05 - 27-01-09".
-  (own, next) = (@joined(start, end), @joined(end, @reference_end(end) else end))
-  is_alike = own.key.count("-") == next.key.count("-") and (own.key.size - next.key.size).abs() <= 2
-  is_dated = is_day and @is_word_in(start - 1, english.date_words)
-  (own.is_like_date() or is_dated) and not is_alike
 }

@@ -91,25 +91,6 @@ fn Reader.goes_on_after_kind(self, at: Int, end: Int) -> Bool {
   @links_back(at) or (not is_for_next and @words[at..next_kind].any(word => word.is_number))
 }
 
-// As in "5. Jan" and "5. 1. 2027".
-fn Reader.goes_on_with_date(self, at: Int) -> Bool {
-  year = if @is_short_number(at) { at + 1 } else { at }
-  @is_month(at)
-    or (@words.get(year) is some(word)
-      and is_year(word)
-      and @is_short_number(year - 2)
-      and @words[year - 1].gap.trim() == ".")
-}
-
-fn Reader.is_short_number(self, at: Int) -> Bool { 1 <= @digit_count(at) <= 2 }
-
-// As in "5 Jan. 2027" and "Jan. 5", but not "in Jan. 2 invoices".
-fn Reader.goes_on_after_month(self, at: Int) -> Bool {
-  has_day = @is_short_number(at - 2) or @is_word_in(at - 2, english.date_endings)
-  is_count = @count_in_digits(at) is some((count, _)) and (count == 1 or @starts_plural(at + 1))
-  is_year(@words[at]) or (not has_day and @is_short_number(at) and not is_count)
-}
-
 // Whether no sentence would start this way, as with "and" in lower case or "/ 4411".
 fn Reader.links_back(self, at: Int) -> Bool {
   word = @words[at]
