@@ -1,6 +1,7 @@
 // Sorts the lines of a list, which may be pasted from a letter, into entries and other text.
 import unicode
 import ./english
+import ./numbering
 import ./pieces { Piece }
 import ./tokens { Token }
 import ./vocabulary { Kind, Vocabulary }
@@ -74,12 +75,12 @@ fn is_named(kind: Kind, row: [Piece]) -> Bool {
 }
 
 fn pieces_of(line: Str, known: Vocabulary, run: Kind? = none) -> List<Piece> {
-  if after_loose_numbering(line) is some(rest) {
+  if numbering.after_loose(line) is some(rest) {
     row = pieces.read_line(rest, known, run)
     if has_kind(row) or row.first() is some(:prefix(_)) { return row }
   }
 
-  pieces.read_line(without_numbering(line), known, run)
+  pieces.read_line(numbering.without_plain(line), known, run)
 }
 
 fn has_kind(row: [Piece]) -> Bool { row.any(piece => piece is :kind(_) | :mention(_)) }
@@ -116,11 +117,17 @@ fn as_lines(typed: Str, known: Vocabulary) -> List<Text> {
 }
 
 fn cuts_range(above: Str, below: Str, known: Vocabulary) -> Bool {
-  if without_numbering(below) != below { return false }
+  if numbering.without_plain(below) != below { return false }
   (before, after) = (tokens.split(above), tokens.split(below))
   start = (before.find_last_where(word => word.is_number) else return false) + 1
   end = after.find_where(word => word.is_number) else return false
-  lead = after[..prefix_start(after, end, above, known) else end]
+
+  // The INV of INV-4412 is no part of the link, if the line above names that kind.
+  lead = match pieces.prefix_before(after, end, known) {
+    some((prefix, kind)) if is_named(kind, pieces_of(above, known)) => after[..prefix]
+    else => after[..end]
+  }
+
   link = before[start..] + lead.filter(word => not english.number_signs.has(word.text))
   if link.is_empty() {
     is_dashed = above.trim().ends_with("-") and not below.trim().starts_with("-")
@@ -130,18 +137,6 @@ fn cuts_range(above: Str, below: Str, known: Vocabulary) -> Bool {
   // A line that starts with "To" or "to 12" is more likely an address.
   is_address = start == before.size and (link[0].typed == "To" or after[end].text.size < 3)
   english.is_range_link(before[start..]) or (english.is_range_link(link) and not is_address)
-}
-
-// Finds the INV of INV-4412, if the line `above` names that kind.
-fn prefix_start(words: [Token], number: Size, above: Str, known: Vocabulary) -> Size? {
-  if words[number].gap is not "" | "-" { return none }
-  for start in 0..number {
-    phrase = known.phrase_at_start(words[start..]) else continue
-    if start + phrase.token_count != number { continue }
-    return if is_named(phrase.meaning.kind, pieces_of(above, known)) { start } else { none }
-  }
-
-  none
 }
 
 fn is_opening(line: Str) -> Bool {
@@ -162,32 +157,4 @@ fn can_be_continued(entry: Entry) -> Bool { entry.is_about_documents or is_headi
 
 fn starts_with_number(row: [Piece]) -> Bool {
   row.first() is some(first) and pieces.is_number(first)
-}
-
-const bullets = ascii_set(" \t-*>(")
-
-// Removes the "1.", "2 -" or "c)" in front of a line, which would otherwise count or describe a
-// document.
-fn without_numbering(line: Str) -> Str {
-  rest = line.trim_start_chars(bullets)
-  end = rest.bytes.find_where(byte => not byte.is_digit() and not byte.is_letter()) else return line
-  (label, after) = (rest[..end], rest[end..])
-  is_label = label.size == 1 or (label.size == 2 and label.to_int() is not none)
-  is_marked = after.starts_with(")") or after.starts_with(". ") or after.starts_with(".\t")
-  if is_label and after.starts_with(" - ") { return after }
-  if is_label and is_marked { after[1..] } else { line }
-}
-
-// Returns what follows the "2." in "2.packing list", or a "2:" or "[2]". That's only the line's
-// number if a kind follows, as it doesn't in "10: Acme".
-fn after_loose_numbering(line: Str) -> Str? {
-  words = tokens.split(line)
-  [label, next, ..] = words[..] else return none
-  is_marked = next.gap.trim() is "." | ":" | "-" | "]" | ")" | ".)" or next.gap == "/ "
-  if not label.is_number or label.text.size > 2 or not is_marked { return none }
-
-  // 11.2 and 27-INV-0041 are whole numbers.
-  if next.is_number and not next.gap.ends_with(" ") { return none }
-  if next.gap == "-" and words.get(2)?.gap == "-" { return none }
-  line.cut_text(label.typed).1
 }

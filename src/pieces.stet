@@ -8,6 +8,7 @@ part pieces/list/prefixes, pieces/list/sentences
 
 import unicode
 import ./english
+import ./numbering
 import ./references { Range, Reference }
 import ./tokens { Token }
 import ./vocabulary { Kind, Meaning, Phrase, Vocabulary }

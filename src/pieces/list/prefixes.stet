@@ -16,15 +16,33 @@ fn Reader.read_prefixed(edit self, at: Int) -> Int? {
   @add_numbers(numbers)
 }
 
+// The gap between a prefix and its number. With a space or a slash, the kind is named anew.
+fn ties_prefix(gap: Str) -> Bool { gap is "" | "-" }
+
 // If a kind is joined to a number here, returns where the number starts.
 fn Reader.after_prefix(self, at: Int) -> Int? {
   if not @starts_kind(at) or @starts_plural(at) { return none }
   start = at + (try @kinds[at]).token_count
-  if @gap_before(start) is some("" | "-") and @reference_end(start) is not none {
+  if ties_prefix(try @gap_before(start)) and @reference_end(start) is not none {
     start
   } else {
     none
   }
+}
+
+// If a kind is joined to the `digits` at that position, returns where it starts, and the kind.
+//
+// This is for a range that wraps, which is mended before its lines are read. It differs from
+// after_prefix since all that's known by then is where the digits are, so it misses the INV in
+// INV-A12. And it takes a plural too, since a range's end may repeat the kind in any form.
+pub fn prefix_before(words: [Token], digits: Size, known: Vocabulary) -> (Size, Kind)? {
+  if not ties_prefix(words[digits].gap) { return none }
+  for start in 0..digits {
+    phrase = known.phrase_at_start(words[start..]) else continue
+    if start + phrase.token_count == digits { return (start, phrase.meaning.kind) }
+  }
+
+  none
 }
 
 fn Reader.starts_prefix_of(self, at: Int, kind: Kind?) -> Bool {

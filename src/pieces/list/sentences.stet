@@ -12,7 +12,7 @@ pub fn sentences(line: Str, known: Vocabulary) -> List<Str> {
     at += tokens.split(line[previous_stop..stop]).size
     previous_stop = stop
     is_between_words = first_word < at < reader.words.size
-    is_numbering = at == first_word + 1 and is_label(reader.words[first_word])
+    is_numbering = at == first_word + 1 and numbering.is_label(reader.words[first_word])
     if not is_between_words or is_numbering or reader.goes_on_at(at) { continue }
     if reader.closes_before_kind(at) and last_bracket(line[..stop]) is some('(' | '[') { continue }
     found.push(line[start..stop])
@@ -31,12 +31,6 @@ fn spaces_after_stops(line: Str) -> List<Size> {
   }
 
   found
-}
-
-// As in "2. Invoice", "b. Invoice" and "iv. Invoice".
-fn is_label(word: Token) -> Bool {
-  word.text.size <= (if word.is_number { 2 } else { 1 })
-    or word.text.bytes.all(byte => byte is 'i' | 'v' | 'x')
 }
 
 // Whether the stop before the word at `at` belongs to a range, a date or an abbreviation.
