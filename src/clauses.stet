@@ -20,8 +20,6 @@ pub data Clause {
   is_after_comma: Bool = false,  // which may have an "and" after it
   each: Each? = none,
   oddities: List<Oddity> = [],
-  // The numbers that it gives but doesn't expect, with no plain reason.
-  passed_over: List<Reference> = [],
   positions: List<Size> = [],  // those of its pieces in the line
 }
 
@@ -32,11 +30,20 @@ pub type Each =
   | unclear        // "one packing list per container"
 
 pub type Oddity =
-  | unused_number(Reference)
-  | unused_exception(Reference)
+  | omitted(Reference, Omission)
   | bad_range(Reference, Reference)
   | maybe_range(Reference)
   | maybe_document(List<Token>)  // the description in "invoice 4410. Test report"
+
+// Why a number that a clause gives isn't expected.
+pub type Omission =
+  | unexplained     // it stands where a document's own would, as in "invoice 4410 resp. 9000"
+  | idle_exception  // it's to be left out, but the clause doesn't have it
+  | passed_over     // it was taken for something else, so it only matters if it's close to one
+
+fn Clause.omit(edit self, numbers: [Reference], why: Omission) {
+  for number in numbers { @oddities.push(:omitted(number, why)) }
+}
 
 fn Clause.is_blank(self) -> Bool {
   @meaning is none and @count is none and @words.is_empty() and @numbers.is_empty()
@@ -241,7 +248,7 @@ fn Splitter.add(edit self, piece: Piece, rest: [Piece]) {
       if @clause.meaning?.kind != meaning.kind or @early_numbers > 0 { @add_kind(meaning) }
       @is_prefixed = true
     }
-    :figure(number) => @clause.passed_over.push(number)
+    :figure(number) => @clause.omit([number], :passed_over)
     :joiner => {}
   }
 }
@@ -326,7 +333,10 @@ fn Splitter.is_date(self, reference: Reference) -> Bool {
 // The 4411/27 in "invoices 4410/27 dated 5 Jan 4411/27" only stands where a date would.
 fn Splitter.skip_date(edit self, reference: Reference) {
   starts_with_day = reference.key.cut('-').0.size <= 2
-  if not reference.is_like_date() and not starts_with_day { @clause.passed_over.push(reference) }
+  if not reference.is_like_date() and not starts_with_day {
+    @clause.omit([reference], :passed_over)
+  }
+
   @is_in_run = false
 }
 
@@ -335,16 +345,13 @@ fn Splitter.add_numbers(edit self, numbers: [Reference], rest: [Piece]) {
   if @kind_continued_by(numbers[0]) is some(kind) { @resume(kind) }
 
   // In "shipment 8841: invoice 4410", the first number turns out not to be the invoice's.
-  for early in @clause.numbers[..@early_numbers].map(number => number.reference) {
-    @clause.oddities.push(:unused_number(early))
-  }
-
+  @clause.omit(@clause.numbers[..@early_numbers].map(number => number.reference), :unexplained)
   @clause.numbers.remove_range(0, @early_numbers)
   @early_numbers = 0
 
   is_cited = @cite(numbers, rest)
   @is_in_run = if @mode is :excepting(follows_run) { follows_run } else { @accepts(numbers[0]) }
-  if not @is_in_run and not is_cited { @clause.passed_over.extend(numbers) }
+  if not @is_in_run and not is_cited { @clause.omit(numbers, :passed_over) }
 
   if @mode is :excepting(_) {
     for number in numbers { @leave_out(number) }
@@ -353,7 +360,7 @@ fn Splitter.add_numbers(edit self, numbers: [Reference], rest: [Piece]) {
     @mode = :listing
     @end_sentence()
   } else if @mode is :listing or @follows_joiner() or @may_end_range(numbers[0]) {
-    @clause.oddities.push(:unused_number(numbers[0]))
+    @clause.omit(numbers[..1], :unexplained)
   }
 }
 
@@ -402,7 +409,7 @@ fn Splitter.accepts(self, next: Reference) -> Bool {
 
 fn Splitter.leave_out(edit self, unwanted: Reference) {
   if @clause.numbers.all(number => number.reference.key != unwanted.key) {
-    @clause.oddities.push(:unused_exception(unwanted))
+    @clause.omit([unwanted], :idle_exception)
   }
 
   @clause.numbers.retain(number => number.reference.key != unwanted.key)

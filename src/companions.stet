@@ -98,7 +98,7 @@ fn take_numbers(edit clause: Clause, each: Each, subjects: [Clause]) -> Bool {
 
 // The "except 4411" in "each with packing list except 4411" had no number to leave out until now.
 fn leaves_out(oddity: Oddity, number: Numbered) -> Bool {
-  oddity is :unused_exception(unwanted) and unwanted.key == number.reference.key
+  oddity is :omitted(unwanted, :idle_exception) and unwanted.key == number.reference.key
 }
 
 // Returns a number for each document. It keeps its description only where that tells two documents

@@ -108,7 +108,7 @@ pub fn parse(text: Str, known: Vocabulary) -> CoverList {
 fn settled_clauses(all: [Entry]) -> List<List<Clause>> {
   var lines = all.map(entry => clauses_of(entry))
   companions.settle(edit lines)
-  for edit line in lines { omissions.add_checks(edit line) }
+  for edit line in lines { omissions.keep_checks(edit line) }
   lines
 }
 
@@ -506,8 +506,7 @@ fn document(clause: Clause, number: Numbered?, line: Int) -> Expected {
 
 fn remark_on(oddity: Oddity, line: Int) -> Remark {
   text = match oddity {
-    :unused_number(number) | :unused_exception(number) =>
-      "{number.typed} isn't taken as the number of an expected document"
+    :omitted(number, _) => "{number.typed} isn't taken as the number of an expected document"
     :bad_range(first, last) =>
       "{first.typed} to {last.typed} isn't a likely range, so only those two are expected"
     :maybe_range(number) => "{number.typed} is taken as one number, and not as a range"

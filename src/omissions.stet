@@ -1,34 +1,39 @@
 // Warns of a number that a line gives but doesn't expect, if it's close to one that it does. The
 // wording has then most likely been misread.
-import ./clauses { Clause }
+import ./clauses { Clause, Oddity }
 import ./references { Reference, min_long_digits }
 
 const max_distance = 20
 
-// Gives each such number on a line exactly one CHECK.
-pub fn add_checks(edit line: List<Clause>) {
-  if line.all(clause => clause.passed_over.is_empty() and clause.oddities.is_empty()) { return }
+// Leaves just those omitted numbers on a line that need a CHECK, and a close one only once.
+pub fn keep_checks(edit line: List<Clause>) {
+  if line.all(clause => clause.oddities.is_empty()) { return }
   expected = Series(line.flat_map(clause => clause.numbers.map(number => number.reference)))
+  sure = Set.of(line.flat_map(clause => clause.oddities.filter_map(oddity => sure_check(oddity))))
+
   var checked = Set<Text>()
   for edit clause in line {
+    var close = List<Oddity>()
     for oddity in replace(edit clause.oddities, []) {
-      if oddity is :unused_number(number) | :unused_exception(number) {
-        if checked.has(number.key) and not expected.lost_in(number).is_empty() { continue }
-        checked.add(number.key)
-      }
-
-      clause.oddities.push(oddity)
-    }
-  }
-
-  for edit clause in line {
-    for number in clause.passed_over.filter(each => not checked.has(each.key)) {
-      for lost in expected.lost_in(number) {
-        if not checked.has(lost.key) { clause.oddities.push(:unused_number(lost)) }
-        checked.add(lost.key)
+      match oddity {
+        :omitted(number, :passed_over) => for lost in expected.lost_in(number) {
+          is_sure = sure.has(number.key) or sure.has(lost.key)
+          if not is_sure and checked.add(lost.key) { close.push(:omitted(lost, :passed_over)) }
+        }
+        :omitted(number, _) => if checked.add(number.key) or expected.lost_in(number).is_empty() {
+          clause.oddities.push(oddity)
+        }
+        else => clause.oddities.push(oddity)
       }
     }
+
+    clause.oddities.append(close)
   }
+}
+
+// Returns the key of an omitted number that gets a CHECK however far it is from the expected ones.
+fn sure_check(oddity: Oddity) -> Text? {
+  if oddity is :omitted(number, :unexplained | :idle_exception) { number.key } else { none }
 }
 
 // The numbers that a line expects. `values` has those with just one run of digits.
