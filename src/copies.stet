@@ -1,7 +1,7 @@
 // Tells from their names which files may be copies of others.
 import ./english
 import ./labels
-import ./received { Received }
+import ./received { Identity, Received }
 
 // Whether `path` differs from `other` only in its extension, or in that and a mark such as "(1)".
 pub spec fn repeats(path: Str, other: Str) -> Bool {
@@ -10,7 +10,7 @@ pub spec fn repeats(path: Str, other: Str) -> Bool {
 
 // Returns the path of the original for the identity of each file that may be a copy. One of a
 // file's names is enough for that, but it's never a copy of itself.
-pub fn originals(files: [Received]) -> Map<(Int, Int), Text> {
+pub fn originals(files: [Received]) -> Map<Identity, Text> {
   claim every a in files {
     every b in files {
       if a.identity() != b.identity() and repeats(a.path, b.path) {
@@ -29,7 +29,7 @@ pub fn originals(files: [Received]) -> Map<(Int, Int), Text> {
   }
 
   firsts = first_by_stem(files)
-  var found = Map<(Int, Int), Text>()
+  var found = Map<Identity, Text>()
   for at, file in files {
     invariant every done in files[..at] {
       found.has(done.identity()) or is_its_own_source(done, files, firsts)

@@ -15,7 +15,7 @@ pub type Doubt =
   | warning_word(Text)
   | maybe_copy(Text)
   | replaced(Text)
-  | failed_update(Text)
+  | unusable_later_version(Text)
   | name_mismatch
 
 pub fn Doubt.explanation(self) -> Text {
@@ -32,7 +32,7 @@ pub fn Doubt.explanation(self) -> Text {
     :warning_word(word) => "the name says \"{word}\""
     :maybe_copy(original) => "it may be a copy of {original}"
     :replaced(latest) => "it's replaced by {latest}"
-    :failed_update(later) => "a later version is unusable: {later}"
+    :unusable_later_version(later) => "a later version is unusable: {later}"
     :name_mismatch => "the name doesn't match"
   }
 }

@@ -223,17 +223,17 @@ pub fn compare(
   }
 
   // Just those files are replaced, each by its latest version.
-  claim are_dated(as_read, files, numbered)
+  claim marks_replaced_files(as_read, files, numbered)
 
   // Nothing is confirmed beside a later version that's empty, broken or partly downloaded.
   claim every outcome in result.outcomes {
     if outcome.answer is some(answer) and outcome.status() is :confirmed {
-      not versions.has_failed_update(answer.file, files, unusable, numbered)
+      not versions.has_unusable_later_version(answer.file, files, unusable, numbered)
     }
   }
 
   // No other file is doubted for that.
-  claim are_updated(as_read, files, unusable, numbered)
+  claim marks_unusable_later_versions(as_read, files, unusable, numbered)
 
   // A path that has the description of an item's rival, and lacks its own, never answers it unless
   // it's accepted.
@@ -278,7 +278,7 @@ pub fn compare(
 
   // No file is dropped without a word, and one that's replaced is shown with what replaced it.
   claim every at, file in files {
-    is_mentioned(file, as_read[at].replacement, result.outcomes, result.extras)
+    is_mentioned(file, as_read[at].replacement(), result.outcomes, result.extras)
   }
 
   names = read_names(items, files, unusable, known)
@@ -308,7 +308,7 @@ pub fn compare(
 
     invariant every name in 0..files.size {
       if name < at or kept.has(name) {
-        is_mentioned(files[name], names[name].replacement, outcomes, unmatched)
+        is_mentioned(files[name], names[name].replacement(), outcomes, unmatched)
       }
     }
 
@@ -333,9 +333,10 @@ spec fn are_consistent(names: [Label]) -> Bool {
   }
 }
 
-spec fn are_dated(names: [Label], files: [Received], numbered: Set<Text>) -> Bool {
+// Whether just the files that have a later, usable version are marked so, each with the latest.
+spec fn marks_replaced_files(names: [Label], files: [Received], numbered: Set<Text>) -> Bool {
   names.size == files.size and every at, file in files {
-    match names[at].replacement {
+    match names[at].replacement() {
       some(path) => versions.replaces(path, file, files, numbered)
       none => not versions.is_outdated(file, files, numbered)
     }
@@ -343,16 +344,16 @@ spec fn are_dated(names: [Label], files: [Received], numbered: Set<Text>) -> Boo
 }
 
 // Whether just the latest usable versions that have a later, unusable one are marked so.
-spec fn are_updated(
+spec fn marks_unusable_later_versions(
   names: [Label],
   files: [Received],
   unusable: [Unusable],
   numbered: Set<Text>,
 ) -> Bool {
   names.size == files.size and every at, file in files {
-    (names[at].failed_update is not none)
+    (names[at].later is some(:unusable(_)))
       == (not versions.is_outdated(file, files, numbered)
-        and versions.has_failed_update(file, files, unusable, numbered))
+        and versions.has_unusable_later_version(file, files, unusable, numbered))
   }
 }
 
@@ -370,24 +371,22 @@ fn read_names(
     identical(result[at], Label {
       ..LabelReader(known, items).label(file.path),
       original: copies.originals(files).get(file.identity()),
-      replacement: versions.replacements(files, by_mark)[at],
-      failed_update: result[at].failed_update,
+      later: versions.later_versions(files, unusable, by_mark)[at],
     })
   }
 
   claim are_consistent(result)
-  claim are_dated(result, files, by_mark) and are_updated(result, files, unusable, by_mark)
+  claim marks_replaced_files(result, files, by_mark)
+    and marks_unusable_later_versions(result, files, unusable, by_mark)
 
   reader = LabelReader(known, items)
   originals = copies.originals(files)
   numbered = versions.numbered_by_mark(files, items, reader)
-  replacements = versions.replacements(files, numbered)
-  failed_updates = versions.failed_updates(files, unusable, numbered)
+  later = versions.later_versions(files, unusable, numbered)
   List.filled_by(files.size, at => Label {
     ..reader.label(files[at].path),
     original: originals.get(files[at].identity()),
-    replacement: replacements[at],
-    failed_update: if replacements[at] is none { failed_updates[at] } else { none },
+    later: later[at],
   })
 }
 
@@ -714,14 +713,14 @@ fn fit_at(
     result is some(found) and found.is_confirmed()
   }
 
-  claim if result is some(found) and names[place.file].replacement is not none {
+  claim if result is some(found) and names[place.file].replacement() is not none {
     ruled.by_item[item].accepted is not none
-      and fit.names_replacement(found, names[place.file].replacement)
+      and fit.names_replacement(found, names[place.file].replacement())
   }
 
   (file, label) = (files[place.file].identity(), names[place.file])
   if not ruled.allows(item, file) { return none }
-  if label.replacement is not none and ruled.by_item[item].accepted is none { return none }
+  if label.later is some(:usable(_)) and ruled.by_item[item].accepted is none { return none }
   if ruled.misnamed.has(file) { return fit.mismatch(items[item], label) }
   fit.best(items[item], label.offers[place.offer], label)
 }
@@ -744,7 +743,7 @@ fn extras(
   }
 
   claim every file in kept {
-    file < files.size and is_mentioned(files[file], names[file].replacement, outcomes, result)
+    file < files.size and is_mentioned(files[file], names[file].replacement(), outcomes, result)
   }
 
   used = Set.of(outcomes.filter_map(outcome => outcome.answer?.place))
@@ -773,9 +772,9 @@ fn extras(
 
 // The extra for a name that answers nothing. That it's replaced outranks any other reason.
 fn left_over(file: Received, label: Label, take otherwise: ExtraReason) -> Extra {
-  claim is_extra_for(result, file, label.replacement)
+  claim is_extra_for(result, file, label.replacement())
 
-  reason = if label.replacement is some(latest) {
+  reason = if label.later is some(:usable(latest)) {
     ExtraReason.replaced_by(latest)
   } else {
     otherwise

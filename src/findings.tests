@@ -746,7 +746,7 @@ fn Failed.written(self) -> Text {
 }
 
 // The ticket's rule.
-fn Revised.failed_update(self, all: [Failed]) -> Text? {
+fn Revised.unusable_later_version(self, all: [Failed]) -> Text? {
   later = all.filter(each => {
     each.file.is_below == @is_below
       and each.file.subject == @subject
@@ -771,7 +771,7 @@ test "the latest usable version is doubtful just if a later one is unusable" (
     file = all.first_where(each => each.path() == answer.file.path) else panic("it was sent")
     reasons = answer.fit.doubts.map(doubt => doubt.explanation())
     expect file.replacement(all) is none
-    match file.failed_update(failures) {
+    match file.unusable_later_version(failures) {
       some(path) => expect reasons.last() == "a later version is unusable: {path}"
       none => expect not reasons.any(reason => reason.contains("later version"))
     }

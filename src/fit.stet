@@ -2,7 +2,7 @@
 import ./assignment { Score }
 import ./cover_list { Expected }
 import ./doubts { Doubt }
-import ./labels { Label, Offer, Reading }
+import ./labels { Label, LaterVersion, Offer, Reading }
 import ./references { Reference }
 import ./slips
 import ./vocabulary
@@ -50,8 +50,7 @@ spec fn is_plain_reading(reading: Reading, label: Label, item: Expected) -> Bool
 pub spec fn has_nothing_against(label: Label, item: Expected) -> Bool {
   label.warnings.all(word => item.words.has(word))
     and label.original is none
-    and label.replacement is none
-    and label.failed_update is none
+    and label.later is none
 }
 
 pub spec fn names_replacement(found: Fit, replacement: Text?) -> Bool {
@@ -80,7 +79,7 @@ pub fn best(item: Expected, offer: Offer, label: Label) -> Fit? {
 
   claim if is_clearly_a_rivals(item, label) { result is none }
 
-  claim if result is some(fit) { names_replacement(fit, label.replacement) }
+  claim if result is some(fit) { names_replacement(fit, label.replacement()) }
 
   claim if is_plainly(offer, label, item) { result is some(fit) and fit.is_confirmed() }
 
@@ -97,8 +96,7 @@ pub fn best(item: Expected, offer: Offer, label: Label) -> Fit? {
 // The fit of a file that the clerk accepts, though its name can't be that document.
 pub fn mismatch(item: Expected, label: Label) -> Fit {
   var doubts: List<Doubt> = [:name_mismatch]
-  if label.replacement is some(path) { doubts.push(:replaced(path)) }
-  if label.failed_update is some(path) { doubts.push(:failed_update(path)) }
+  if label.later is some(later) { doubts.push(doubt_from(later)) }
   Fit { wanted: item.reference, found: none, doubts, shared_words: 0, kinds_after: 0 }
 }
 
@@ -183,7 +181,7 @@ fn judge(item: Expected, reading: Reading, label: Label) -> Fit? {
 
   claim if is_clearly_a_rivals(item, label) { result is none }
 
-  claim if result is some(fit) { names_replacement(fit, label.replacement) }
+  claim if result is some(fit) { names_replacement(fit, label.replacement()) }
 
   claim if is_plain_reading(reading, label, item) { result is some(fit) and fit.is_confirmed() }
 
@@ -192,14 +190,20 @@ fn judge(item: Expected, reading: Reading, label: Label) -> Fit? {
   if is_a_rivals(item, label) { return none }
   var doubts = of_number + of_kind + reading.doubts + word_doubts(item, label)
   if label.original is some(path) { doubts.push(:maybe_copy(path)) }
-  if label.replacement is some(path) { doubts.push(:replaced(path)) }
-  if label.failed_update is some(path) { doubts.push(:failed_update(path)) }
+  if label.later is some(later) { doubts.push(doubt_from(later)) }
   Fit {
     wanted: item.reference,
     found: reading.reference,
     doubts,
     shared_words: shared_words(item, reading, label),
     kinds_after: reading.kinds_after,
+  }
+}
+
+fn doubt_from(later: LaterVersion) -> Doubt {
+  match later {
+    :usable(path) => :replaced(path)
+    :unusable(path) => :unusable_later_version(path)
   }
 }
 
@@ -314,7 +318,7 @@ pub fn Fit.score(self) -> Score {
 fn penalty(doubt: Doubt) -> u8 {
   match doubt {
     :number_differs(_, :written_differently) => 30
-    :number_differs(_, :swapped_digits) | :failed_update(_) => 40
+    :number_differs(_, :swapped_digits) | :unusable_later_version(_) => 40
     :no_number => 120
     :number_differs(_, :one_character) => 140
     :side_number | :side_kind | :maybe_combined | :word_missing(_) | :warning_word(_) => 50

@@ -51,13 +51,20 @@ pub fn Offer.title(self) -> Text {
 
 pub data Label {
   offers: List<Offer>,
-  words: List<Text>,            // those of the file's own name that are neither kinds nor fillers
-  folder_words: Set<Text>,      // the same for the folders above it, and the keys of their numbers
-  all_words: Set<Text>,         // both of those, and any other in the path, as the Bolt in Bolt2027
-  warnings: List<Text>,         // any words in the path that warn against the file, such as "draft"
-  original: Text? = none,       // the path of the file that it may be a copy of
-  replacement: Text? = none,    // the path of its latest version, if it's an older one
-  failed_update: Text? = none,  // or else that of a later version that's unusable
+  words: List<Text>,        // those of the file's own name that are neither kinds nor fillers
+  folder_words: Set<Text>,  // the same for the folders above it, and the keys of their numbers
+  all_words: Set<Text>,     // both of those, and any other in the path, as the Bolt in Bolt2027
+  warnings: List<Text>,     // any words in the path that warn against the file, such as "draft"
+  original: Text? = none,   // the path of the file that it may be a copy of
+  later: LaterVersion? = none,
+}
+
+// The path of a file's latest usable version, if it's an older one, or else that of a later version
+// that's empty, broken or partly downloaded.
+pub type LaterVersion = usable(Text) | unusable(Text)
+
+pub spec fn Label.replacement(self) -> Text? {
+  if @later is some(:usable(path)) { path } else { none }
 }
 
 // Reads the names in one folder, in the light of one list.

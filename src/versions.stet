@@ -1,8 +1,8 @@
-// Tells from their names which files are older versions of others.
+// Tells from their names which files have a later version, usable or not.
 import ./copies
 import ./cover_list { Expected }
 import ./fit
-import ./labels { LabelReader }
+import ./labels { LabelReader, LaterVersion }
 import ./received { Identity, Received, Unusable }
 
 // The versions of one file share a `name`, which is a path without its mark and its extension.
@@ -29,8 +29,8 @@ pub spec fn is_outdated(file: Received, files: [Received], numbered: Set<Text>) 
   }
 }
 
-// Whether a later version of a file, under any of its names, failed to arrive.
-pub spec fn has_failed_update(
+// Whether a later version of a file, under any of its names, is empty, broken or partly downloaded.
+pub spec fn has_unusable_later_version(
   file: Received,
   files: [Received],
   unusable: [Unusable],
@@ -62,22 +62,176 @@ pub spec fn replaces(path: Str, file: Received, files: [Received], numbered: Set
   }
 }
 
-// Returns, for each name of a file that has a later version, the path of the latest one. One of a
-// file's names is enough for that, but it never replaces itself. `numbered` is from
-// numbered_by_mark.
-pub fn replacements(files: [Received], numbered: Set<Text>) -> List<Text?> {
+// Returns the later version of each file that has one, under all of its names. A usable one comes
+// first. `numbered` is from numbered_by_mark.
+pub fn later_versions(
+  files: [Received],
+  unusable: [Unusable],
+  numbered: Set<Text>,
+) -> List<LaterVersion?> {
+  claim result.size == files.size
+
+  // Just the outdated files are replaced, each by its latest version.
+  claim every at, file in files {
+    if is_outdated(file, files, numbered) { result[at] is some(:usable(_)) }
+  }
+
+  claim every at, file in files {
+    if result[at] is some(:usable(path)) { replaces(path, file, files, numbered) }
+  }
+
+  claim every at, file in files {
+    if not is_outdated(file, files, numbered) {
+      (result[at] is not none) == has_unusable_later_version(file, files, unusable, numbered)
+    }
+  }
+
+  usable =
+    files.map(file => Arrival { path: file.path, intended: file.path, file: file.identity() })
+  failed = unusable.filter_map(each => {
+    Arrival { path: each.path, intended: try each.intended_path(), file: none }
+  })
+
+  // If no usable version is later than a file, then any that's later is unusable.
+  among_usable = later_paths(files, usable, numbered)
+  among_all = later_paths(files, usable + failed, numbered)
+  List.filled_by(files.size, at => match (among_usable[at], among_all[at]) {
+    (some(path), _) => some(LaterVersion.usable(path))
+    (none, some(path)) => some(LaterVersion.unusable(path))
+    (none, none) => none
+  })
+}
+
+// Something in the folder that stands for a version. A partial download was `intended` to have a
+// shorter path than it does, and only what's usable is a `file`.
+data Arrival { path: Text, intended: Text, file: Identity? }
+
+// Whether the usable arrivals are just these files.
+spec fn has_files(arrivals: [Arrival], files: [Received]) -> Bool {
+  (every file in files {
+    arrivals.any(each => each.intended == file.path and each.file == file.identity())
+  })
+    and every each in arrivals {
+      each.file is none
+        or files.any(file => each.intended == file.path and each.file == file.identity())
+    }
+}
+
+// Whether `path` is that of the latest of the arrivals that supersede `name`, and the first by name
+// in a tie.
+spec fn is_latest_after(
+  path: Str,
+  name: Received,
+  files: [Received],
+  arrivals: [Arrival],
+  numbered: Set<Text>,
+) -> Bool {
+  any later in arrivals {
+    version = version_of(later.intended)
+    later.path == path
+      and supersedes(later.intended, name, files, numbered)
+      and every other in arrivals {
+        if version_of(other.intended).name == version.name {
+          version_of(other.intended).number < version.number
+            or (version_of(other.intended).number == version.number and path <= other.path)
+        }
+      }
+  }
+}
+
+// Returns, for each name of a file that has a later version among the `arrivals`, the path of the
+// latest one. One of a file's names is enough for that, but it's never later than itself.
+fn later_paths(files: [Received], arrivals: [Arrival], numbered: Set<Text>) -> List<Text?> {
+  proved require has_files(arrivals, files)
   claim result.size == files.size
   claim every at, file in files {
-    if is_outdated(file, files, numbered) { result[at] is not none }
+    every name in files {
+      if result[at] is none and name.identity() == file.identity() {
+        every later in arrivals { not supersedes(later.intended, name, files, numbered) }
+      }
+    }
   }
 
-  // No other file is replaced.
   claim every at, file in files {
-    if result[at] is some(path) { replaces(path, file, files, numbered) }
+    if result[at] is some(path) {
+      any name in files {
+        name.identity() == file.identity()
+          and is_latest_after(path, name, files, arrivals, numbered)
+      }
+    }
   }
 
-  latest = latest_by_name(files)
-  under_every_name(files.map(file => later_path(file, files, numbered, latest)), files)
+  latest = latest_by_name(arrivals)
+  under_every_name(files.map(name => later_path(name, files, arrivals, numbered, latest)), files)
+}
+
+// Only its claims look at `files` and `arrivals`.
+fn later_path(
+  name: Received,
+  files: [Received],
+  arrivals: [Arrival],
+  numbered: Set<Text>,
+  by_name: Map<Text, Latest>,
+) -> Text? {
+  proved require are_latest(by_name, arrivals) and has_files(arrivals, files) and files.has(name)
+  claim if result is none {
+    every later in arrivals { not supersedes(later.intended, name, files, numbered) }
+  }
+
+  claim if result is some(path) { is_latest_after(path, name, files, arrivals, numbered) }
+
+  latest = try by_name.get(own_version(name.path, numbered).name)
+  if latest.files.has(name.identity()) { none } else { latest.path }
+}
+
+// Several arrivals may tie for the latest version. `path` is the first of them by name, and `files`
+// has the usable ones.
+data Latest { number: Int, path: Text, files: Set<Identity> = Set() }
+
+spec fn are_latest(by_name: Map<Text, Latest>, arrivals: [Arrival]) -> Bool {
+  (every each in arrivals {
+    version = version_of(each.intended)
+    version.number == unmarked
+      or (by_name.get(version.name) is some(latest)
+        and (version.number < latest.number
+          or (version.number == latest.number
+            and latest.path <= each.path
+            and (each.file is not some(file) or latest.files.has(file)))))
+  })
+    and every name, latest in by_name {
+      latest.number > unmarked
+        and arrivals.any(
+          each => each.path == latest.path and has_version(each, name, latest.number)
+        )
+        and every file in latest.files {
+          arrivals.any(each => each.file == file and has_version(each, name, latest.number))
+        }
+    }
+}
+
+spec fn has_version(arrival: Arrival, name: Str, number: Int) -> Bool {
+  version_of(arrival.intended).name == name and version_of(arrival.intended).number == number
+}
+
+// A path without a mark is later than nothing, so it's left out.
+fn latest_by_name(arrivals: [Arrival]) -> Map<Text, Latest> {
+  claim are_latest(result, arrivals)
+
+  var found = Map<Text, Latest>()
+  for at, each in arrivals {
+    invariant are_latest(found, arrivals[..at])
+
+    version = version_of(each.intended)
+    if version.number == unmarked { continue }
+    own = Latest { number: version.number, path: each.path }
+    edit latest = found.get_or_insert(version.name, own)
+    if own.number < latest.number { continue }
+    if own.number > latest.number { latest = own }
+    if each.path < latest.path { latest.path = each.path }
+    if each.file is some(file) { latest.files.add(file) }
+  }
+
+  found
 }
 
 // Gives each name that has no path the one that another name of its file has.
@@ -114,150 +268,6 @@ fn under_every_name(by_own_name: [Text?], files: [Received]) -> List<Text?> {
   }
 
   List.filled_by(files.size, at => by_own_name[at] else by_file.get(files[at].identity()))
-}
-
-// Several `files` may tie for the latest version, and `path` is the first of them by name.
-data Latest { number: Int, path: Text, files: Set<Identity> = Set() }
-
-spec fn are_latest(by_name: Map<Text, Latest>, files: [Received]) -> Bool {
-  (every file in files {
-    version = version_of(file.path)
-    version.number == unmarked
-      or (by_name.get(version.name) is some(latest)
-        and (version.number < latest.number
-          or (version.number == latest.number
-            and latest.path <= file.path
-            and latest.files.has(file.identity()))))
-  })
-    and every name, latest in by_name {
-      latest.number > unmarked
-        and files.any(file => file.path == latest.path and has_version(file, name, latest.number))
-        and every identity in latest.files {
-          files.any(file => file.identity() == identity and has_version(file, name, latest.number))
-        }
-    }
-}
-
-spec fn has_version(file: Received, name: Str, number: Int) -> Bool {
-  version_of(file.path).name == name and version_of(file.path).number == number
-}
-
-// A path without a mark replaces nothing, so it's left out.
-fn latest_by_name(files: [Received]) -> Map<Text, Latest> {
-  claim are_latest(result, files)
-
-  var found = Map<Text, Latest>()
-  for at, file in files {
-    invariant are_latest(found, files[..at])
-
-    version = version_of(file.path)
-    if version.number == unmarked { continue }
-    own = Latest { number: version.number, path: file.path }
-    edit latest = found.get_or_insert(version.name, own)
-    if own.number < latest.number { continue }
-    if own.number > latest.number { latest = own }
-    if file.path < latest.path { latest.path = file.path }
-    latest.files.add(file.identity())
-  }
-
-  found
-}
-
-// Only its claims look at `files`.
-fn later_path(
-  name: Received,
-  files: [Received],
-  numbered: Set<Text>,
-  by_name: Map<Text, Latest>,
-) -> Text? {
-  proved require are_latest(by_name, files) and files.has(name)
-  claim if result is none {
-    every later in files { not supersedes(later.path, name, files, numbered) }
-  }
-
-  claim if result is some(path) {
-    is_latest(path, files) and any later in files {
-      later.path == path and supersedes(later.path, name, files, numbered)
-    }
-  }
-
-  latest = try by_name.get(own_version(name.path, numbered).name)
-  if latest.files.has(name.identity()) { none } else { latest.path }
-}
-
-// Returns, for each name of a file, the path of an unusable version that's later than all of the
-// usable ones. It's the latest of those, and the first by name in a tie.
-pub fn failed_updates(files: [Received], unusable: [Unusable], numbered: Set<Text>) -> List<Text?> {
-  claim result.size == files.size
-  claim every at, file in files {
-    if not is_outdated(file, files, numbered) {
-      (result[at] is not none) == has_failed_update(file, files, unusable, numbered)
-    }
-  }
-
-  (latest, failed) = (latest_by_name(files), failed_by_name(unusable))
-  under_every_name(
-    files.map(file => failed_path(file, files, unusable, numbered, latest, failed)),
-    files,
-  )
-}
-
-data Failed { number: Int, path: Text }
-
-spec fn are_latest_failed(by_name: Map<Text, Failed>, unusable: [Unusable]) -> Bool {
-  (every each in unusable {
-    if each.intended_path() is some(path) {
-      by_name.get(version_of(path).name) is some(failed)
-        and version_of(path).number <= failed.number
-    }
-  })
-    and every name, failed in by_name {
-      any each in unusable {
-        each.intended_path() is some(path)
-          and version_of(path).name == name
-          and version_of(path).number == failed.number
-      }
-    }
-}
-
-fn failed_by_name(unusable: [Unusable]) -> Map<Text, Failed> {
-  claim are_latest_failed(result, unusable)
-
-  var found = Map<Text, Failed>()
-  for at, each in unusable {
-    invariant are_latest_failed(found, unusable[..at])
-
-    version = version_of(each.intended_path() else continue)
-    own = Failed { number: version.number, path: each.path }
-    edit failed = found.get_or_insert(version.name, own)
-    if own.number > failed.number or (own.number == failed.number and own.path < failed.path) {
-      failed = own
-    }
-  }
-
-  found
-}
-
-// Only its claims look at `files` and `unusable`.
-fn failed_path(
-  name: Received,
-  files: [Received],
-  unusable: [Unusable],
-  numbered: Set<Text>,
-  usable: Map<Text, Latest>,
-  by_name: Map<Text, Failed>,
-) -> Text? {
-  proved require are_latest(usable, files) and are_latest_failed(by_name, unusable)
-  claim if every later in files { not supersedes(later.path, name, files, numbered) } {
-    (result is not none) == any each in unusable {
-      each.intended_path() is some(later) and supersedes(later, name, files, numbered)
-    }
-  }
-
-  own = own_version(name.path, numbered)
-  failed = try by_name.get(own.name)
-  is_last = failed.number > max(own.number, usable.get(own.name)?.number else unmarked)
-  if is_last { failed.path } else { none }
 }
 
 const digits = ascii_set("0123456789")

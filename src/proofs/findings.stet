@@ -28,8 +28,8 @@ spec fn follows_rulings(outcome: Outcome, at: Int, items: [Expected], ruled: Rul
 spec fn heeds_replacement(outcome: Outcome, names: [Label]) -> Bool {
   answer = outcome.answer else return true
   label = names.get(answer.place.file) else return false
-  label.replacement is none
-    or (answer.is_accepted and fit.names_replacement(answer.fit, label.replacement))
+  label.replacement() is none
+    or (answer.is_accepted and fit.names_replacement(answer.fit, label.replacement()))
 }
 
 // Whether each waived title has a document that isn't requested.
