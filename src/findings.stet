@@ -7,6 +7,8 @@ import ./cover_list { Expected }
 import ./decisions { Decision }
 import ./fit { Fit, ListedAs }
 import ./labels { Label, LabelReader }
+import ./links
+import ./naming
 import ./received { Identity, Received, Unusable }
 import ./rulings { Refusal, Ruling, Rulings }
 import ./versions
@@ -155,7 +157,7 @@ pub fn compare(
   known: Vocabulary,
   decided: [Decision],
 ) -> Findings {
-  spec as_read = read_names(items, files, unusable, known)
+  spec as_read = naming.read_names(items, files, unusable, known)
   spec as_ruled = rulings.settle(decided, items, files, as_read)
   spec numbered = versions.numbered_by_mark(files, items, LabelReader(known, items))
 
@@ -223,7 +225,7 @@ pub fn compare(
   }
 
   // Just those files are replaced, each by its latest version.
-  claim marks_replaced_files(as_read, files, numbered)
+  claim naming.marks_replaced_files(as_read, files, numbered)
 
   // Nothing is confirmed beside a later version that's empty, broken or partly downloaded.
   claim every outcome in result.outcomes {
@@ -233,7 +235,7 @@ pub fn compare(
   }
 
   // No other file is doubted for that.
-  claim marks_unusable_later_versions(as_read, files, unusable, numbered)
+  claim naming.marks_unusable_later_versions(as_read, files, unusable, numbered)
 
   // A path that has the description of an item's rival, and lacks its own, never answers it unless
   // it's accepted.
@@ -281,9 +283,9 @@ pub fn compare(
     is_mentioned(file, as_read[at].replacement(), result.outcomes, result.extras)
   }
 
-  names = read_names(items, files, unusable, known)
+  names = naming.read_names(items, files, unusable, known)
   ruled = rulings.settle(decided, items, files, names)
-  chosen = best_names(items, files, names, ruled)
+  chosen = links.best_names(items, files, names, ruled)
   kept = chosen.values()
   outcomes = match_up(items, files, names, kept, ruled)
   prove every decision in decided {
@@ -325,119 +327,6 @@ pub fn compare(
   }
 }
 
-spec fn are_consistent(names: [Label]) -> Bool {
-  every label in names {
-    every offer in label.offers {
-      labels.has_no_rival_numbers(offer.readings) and labels.doubts_mentions(offer)
-    }
-  }
-}
-
-// Whether just the files that have a later, usable version are marked so, each with the latest.
-spec fn marks_replaced_files(names: [Label], files: [Received], numbered: Set<Text>) -> Bool {
-  names.size == files.size and every at, file in files {
-    match names[at].replacement() {
-      some(path) => versions.replaces(path, file, files, numbered)
-      none => not versions.is_outdated(file, files, numbered)
-    }
-  }
-}
-
-// Whether just the latest usable versions that have a later, unusable one are marked so.
-spec fn marks_unusable_later_versions(
-  names: [Label],
-  files: [Received],
-  unusable: [Unusable],
-  numbered: Set<Text>,
-) -> Bool {
-  names.size == files.size and every at, file in files {
-    (names[at].later is some(:unusable(_)))
-      == (not versions.is_outdated(file, files, numbered)
-        and versions.has_unusable_later_version(file, files, unusable, numbered))
-  }
-}
-
-fn read_names(
-  items: [Expected],
-  files: [Received],
-  unusable: [Unusable],
-  known: Vocabulary,
-) -> List<Label> {
-  spec by_mark = versions.numbered_by_mark(files, items, LabelReader(known, items))
-
-  // Each label is read from its own file's path.
-  claim result.size == files.size
-  claim every at, file in files {
-    identical(result[at], Label {
-      ..LabelReader(known, items).label(file.path),
-      original: copies.originals(files).get(file.identity()),
-      later: versions.later_versions(files, unusable, by_mark)[at],
-    })
-  }
-
-  claim are_consistent(result)
-  claim marks_replaced_files(result, files, by_mark)
-    and marks_unusable_later_versions(result, files, unusable, by_mark)
-
-  reader = LabelReader(known, items)
-  originals = copies.originals(files)
-  numbered = versions.numbered_by_mark(files, items, reader)
-  later = versions.later_versions(files, unusable, numbered)
-  List.filled_by(files.size, at => Label {
-    ..reader.label(files[at].path),
-    original: originals.get(files[at].identity()),
-    later: later[at],
-  })
-}
-
-// Links give one file several names, but it's still one file. So it goes by the name that suits the
-// list best, or in a tie by its real one. Returns that name's position for each file's identity.
-fn best_names(
-  items: [Expected],
-  files: [Received],
-  names: [Label],
-  ruled: Rulings,
-) -> Map<Identity, Size> {
-  claim every identity, at in result { at < files.size and files[at].identity() == identity }
-
-  var chosen = Map<Identity, Size>()
-  for at, file in files {
-    if not ruled.allows_name(at, file.identity()) { continue }
-    if chosen.get(file.identity()) is some(rival) {
-      rank = (worth(names[at], file, items, ruled), not file.is_link)
-      if rank <= (worth(names[rival], file, items, ruled), not files[rival].is_link) { continue }
-    }
-
-    chosen[file.identity()] = at
-  }
-
-  chosen
-}
-
-// Returns how many of its file's accepted items a name would confirm, how many of all items if it
-// had no competition, how many listed documents it's named as, and its total score. So no number of
-// guesses outweighs a listed document.
-fn worth(label: Label, file: Received, items: [Expected], ruled: Rulings) -> (Int, Int, Int, Int) {
-  var best_fits = List<Fit>(), confirmable = Set<Size>()
-  for offer in label.offers {
-    var fits = List<Fit>()
-    for at, item in items {
-      found = fit.best(item, offer, label) else continue
-      if not ruled.allows(at, file.identity()) { continue }
-      if found.is_confirmed() { confirmable.add(at) }
-      fits.push(found)
-    }
-
-    if fits.max_by(each => each.rank()) is some(best) { best_fits.push(best) }
-  }
-
-  // Several documents in one file may all suit the same item, which only one of them can have.
-  confirmed = min(best_fits.count(each => each.is_confirmed()), confirmable.size)
-  listed = label.offers.count(offer => fit.listed_as(items, offer, label) is :itself(_))
-  accepted = confirmable.count(at => ruled.by_item[at].accepted is not none)
-  (accepted, confirmed, listed, best_fits.sum(each => Int(each.score())))
-}
-
 // `names` has each file's label, and `kept` the positions of the names that the files go by.
 fn match_up(
   items: [Expected],
@@ -446,7 +335,7 @@ fn match_up(
   kept: [Size],
   ruled: Rulings,
 ) -> List<Outcome> {
-  proved require are_consistent(names)
+  proved require naming.are_consistent(names)
     and files.size == names.size
     and ruled.by_item.size == items.size
   proved require every j in 0..kept.size {
@@ -638,7 +527,7 @@ fn all_candidates(
   names: [Label],
   ruled: Rulings,
 ) -> List<Candidate> {
-  proved require are_consistent(names)
+  proved require naming.are_consistent(names)
   claim every pair in result {
     pair.item < items.size
       and pair.offer < places.size

@@ -70,7 +70,7 @@ proof fn sure_pair_serves(
 ) {
   require pair.item < items.size and pair.offer < places.size
   require outcomes.size == items.size and choices.size == items.size
-  require are_consistent(names) and is_plain_at(items[pair.item], places[pair.offer], names)
+  require naming.are_consistent(names) and is_plain_at(items[pair.item], places[pair.offer], names)
   require assignment.is_given_its_due(pair, candidates, choices)
   require items[pair.item].reference is none or pair.score >= 5000
   require every at, outcome in outcomes {
