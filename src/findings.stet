@@ -1,5 +1,5 @@
 // Compares the list with the folder.
-part proofs/findings
+part findings/candidates, findings/extras, findings/matching, findings/settling, findings/terms
 
 import ./assignment { Candidate }
 import ./copies
@@ -40,115 +40,6 @@ pub type ExtraReason =
   | replaced_by(Text)
 
 pub data Findings { outcomes: List<Outcome>, extras: List<Extra>, refusals: List<Refusal> }
-
-// Whether two names lead to one file.
-spec fn is_one_file(a: Received, b: Received) -> Bool {
-  a.stat.device == b.stat.device and a.stat.inode == b.stat.inode
-}
-
-spec fn is_offered(place: Place, names: [Label]) -> Bool {
-  place.file < names.size and place.offer < names[place.file].offers.size
-}
-
-spec fn is_borne_out(outcome: Outcome, names: [Label]) -> Bool {
-  place = outcome.answer?.place else return false
-  is_offered(place, names)
-    and names[place.file].offers[place.offer].readings.any(
-      reading => fit.agrees(reading, outcome.item)
-    )
-}
-
-spec fn is_unblemished(outcome: Outcome, names: [Label]) -> Bool {
-  place = outcome.answer?.place else return false
-  is_offered(place, names) and fit.has_nothing_against(names[place.file], outcome.item)
-}
-
-// Whether the likeliest number in the answering file's path isn't the item's.
-spec fn has_other_number(outcome: Outcome, names: [Label]) -> Bool {
-  place = outcome.answer?.place else return false
-  wanted = outcome.item.reference else return false
-  if not is_offered(place, names) { return false }
-  readings = names[place.file].offers[place.offer].readings
-  readings.first_where(reading => reading.reference is not none)?.reference?.key != wanted.key
-}
-
-// Whether the document at `place` can answer `wanted` without being passed off as another number.
-spec fn hides_nothing(wanted: Expected, place: Place, items: [Expected], names: [Label]) -> Bool {
-  number = wanted.reference else return true
-  if not is_offered(place, names) { return false }
-  label = names[place.file]
-  fit.keeps_its_number(label.offers[place.offer], label, number.key, items)
-}
-
-// Whether every item that a document in the file at `file` plainly is gets its due, unless there's
-// a ruling on the pair.
-spec fn confirms_its_items(
-  file: Int,
-  outcomes: [Outcome],
-  files: [Received],
-  names: [Label],
-  ruled: Rulings,
-) -> Bool {
-  opaque
-  0 <= file < names.size and file < files.size and every offer, _ in names[file].offers {
-    every at, outcome in outcomes {
-      if fit.is_plainly(names[file].offers[offer], names[file], outcome.item)
-          and rulings.is_undecided(ruled, at, files[file].identity()) {
-        is_served(outcome, file, offer, outcomes)
-      }
-    }
-  }
-}
-
-// One document can't answer two items, so it may confirm another instead, with the same number, or
-// be accepted for another.
-spec fn is_served(outcome: Outcome, file: Int, offer: Int, outcomes: [Outcome]) -> Bool {
-  outcome.status() is :confirmed or any other in outcomes {
-    other.answer?.place.file == file
-      and other.answer?.place.offer == offer
-      and (other.answer?.is_accepted == true
-        or (other.status() is :confirmed
-          and (outcome.item.reference is none
-            or other.item.reference?.key == outcome.item.reference?.key)))
-  }
-}
-
-spec fn is_obeyed(decision: Decision, outcomes: [Outcome], files: [Received]) -> Bool {
-  match decision.action {
-    :accept(_) => any outcome in outcomes {
-      outcome.status() is :confirmed | :accepted
-        and outcome.answer is some(answer)
-        and decisions.accepts(decision, outcome.item, answer.file.identity(), files)
-    }
-    :reject(named) => every outcome in outcomes {
-      if decisions.is_about(decision, outcome.item) and outcome.answer is some(answer) {
-        not decisions.is_named(answer.file.identity(), named, files)
-      }
-    }
-    :waive => any outcome in outcomes {
-      decisions.is_about(decision, outcome.item) and outcome.status() is not :missing
-    }
-  }
-}
-
-// Whether a file answers an item or is an extra, and is shown there with its `replacement`, if any.
-spec fn is_mentioned(
-  file: Received,
-  replacement: Text?,
-  outcomes: [Outcome],
-  unmatched: [Extra],
-) -> Bool {
-  outcomes.any(
-    outcome => outcome.answer is some(answer)
-      and answer.file == file
-      and fit.names_replacement(answer.fit, replacement)
-  ) or unmatched.any(extra => is_extra_for(extra, file, replacement))
-}
-
-spec fn is_extra_for(extra: Extra, file: Received, replacement: Text?) -> Bool {
-  extra.path == file.path
-    and (replacement is none or (extra.reason is :replaced_by(path) and replacement == path))
-}
 
 pub fn compare(
   items: [Expected],
@@ -325,349 +216,4 @@ pub fn compare(
     extras: unmatched.sorted_by(extra => extra.path[..]),
     refusals: ruled.refusals,
   }
-}
-
-// `names` has each file's label, and `kept` the positions of the names that the files go by.
-fn match_up(
-  items: [Expected],
-  files: [Received],
-  names: [Label],
-  kept: [Size],
-  ruled: Rulings,
-) -> List<Outcome> {
-  proved require naming.are_consistent(names)
-    and files.size == names.size
-    and ruled.by_item.size == items.size
-  proved require every j in 0..kept.size {
-    every i in 0..j { kept[i] != kept[j] }
-  }
-
-  claim result.size == items.size
-  claim every at, outcome in result { outcome.item == items[at] }
-
-  // An answer is one of the documents that its file's name offers.
-  claim every outcome in result {
-    if outcome.answer is some(answer) {
-      files.get(answer.place.file) == answer.file
-        and is_offered(answer.place, names)
-        and kept.has(answer.place.file)
-    }
-  }
-
-  // No such document answers two items, so a name that offers one answers at most one.
-  claim every a, first in result {
-    every b, second in result {
-      if a != b and first.answer is some(x) and second.answer is some(y) { x.place != y.place }
-    }
-  }
-
-  claim every outcome in result {
-    if outcome.answer is some(answer) { answer.fit.wanted == outcome.item.reference }
-  }
-
-  // A confirmed item's own kind and number were read from the path of its file.
-  claim every outcome in result {
-    if outcome.status() is :confirmed {
-      is_borne_out(outcome, names) and is_unblemished(outcome, names)
-    }
-  }
-
-  claim every outcome in result {
-    if outcome.answer is some(answer) and not answer.is_accepted {
-      not fit.is_clearly_a_rivals(outcome.item, names[answer.place.file])
-    }
-  }
-
-  // A document that's named as a listed one never keeps another number from being requested.
-  claim every outcome in result {
-    if outcome.answer is some(answer) and not answer.is_accepted {
-      hides_nothing(outcome.item, answer.place, items, names)
-    }
-  }
-
-  claim every outcome in result { heeds_replacement(outcome, names) }
-  claim every file in kept { confirms_its_items(file, result, files, names, ruled) }
-  claim every at, outcome in result { follows_rulings(outcome, at, items, ruled) }
-  claim uses_waivers(result, ruled)
-
-  places = all_places(names, kept)
-  candidates = all_candidates(items, places, files, names, ruled)
-  choices = assignment.assign(items.size, places.size, candidates)
-  accepted = accepted_items(items, places, choices.map(choice => choice.map(at => candidates[at])))
-  var outcomes = List<Outcome>()
-  for at, item in items {
-    invariant outcomes.size == at
-
-    // This carries what the assignment says of its pairs over to the outcomes.
-    invariant every done, outcome in outcomes {
-      outcome.item == items[done]
-        and is_made_from(outcome, assignment.chosen_for(done, candidates, choices), places)
-    }
-
-    invariant every done, outcome in outcomes { follows_rulings(outcome, done, items, ruled) }
-    invariant uses_waivers(outcomes, ruled)
-    invariant every outcome in outcomes { heeds_replacement(outcome, names) }
-
-    ruling = ruled.by_item[at]
-    var answer: Answer? = none
-    if choices[at] is some(choice) {
-      place = places[candidates[choice].offer]
-      found = fit_at(at, place, items, files, names, ruled) else panic("a candidate has a fit")
-      answer = Answer { place, file: files[place.file], fit: found, is_accepted: accepted[at] }
-    } else if ruling.accepted is not none {
-      panic("the flow left out an accepted file")
-    }
-
-    is_waived = answer is none and has_waiver_left(ruling, item, outcomes)
-    outcomes.push(Outcome { item, answer, is_waived })
-  }
-
-  // Every plain match is a confirmed candidate, so it's enough that each of those is served.
-  prove every pair in candidates {
-    if pair.is_confirmed
-        and not pair.is_required
-        and is_plain_at(items[pair.item], places[pair.offer], names) {
-      is_served(outcomes[pair.item], places[pair.offer].file, places[pair.offer].offer, outcomes)
-    }
-  } by {
-    sure_pair_serves(pair, candidates, choices, places, outcomes, items, names)
-  }
-
-  outcomes
-}
-
-// Returns whether each item's `chosen` pair is accepted. A file may confirm one document and be
-// doubtful for another with the same title. An accept can't say which it means, so it settles both.
-fn accepted_items(items: [Expected], places: [Place], chosen: [Candidate?]) -> List<Bool> {
-  claim result.size == chosen.size
-  claim every at, choice in chosen { choice?.is_required != true or result[at] }
-  claim every at, is_accepted in result {
-    not is_accepted
-      or chosen[at]?.is_required == true
-      or has_required_twin(at, items, places, chosen)
-  }
-
-  var accepted = chosen.map(choice => choice?.is_required == true)
-  for choice in chosen {
-    sure = choice else continue
-    if not (sure.is_required and sure.is_confirmed) { continue }
-    for at, other in chosen {
-      pair = other else continue
-      if accepted[at] or pair.is_confirmed { continue }
-      if places[pair.offer].file == places[sure.offer].file
-          and items[at].title == items[sure.item].title {
-        accepted[at] = true
-        break
-      }
-    }
-  }
-
-  accepted
-}
-
-// Where documents share a title, each waiver goes to the first that's left without an answer.
-fn has_waiver_left(ruling: Ruling, item: Expected, earlier: [Outcome]) -> Bool {
-  ruling.waivers > 0
-    and ruling.waivers > earlier.count(each => each.is_waived and each.item.title == item.title)
-}
-
-spec fn has_all_offers(places: [Place], file: Int, names: [Label]) -> Bool {
-  0 <= file < names.size and every offer in 0..names[file].offers.size {
-    places.any(place => place.file == file and place.offer == offer)
-  }
-}
-
-fn all_places(names: [Label], kept: [Size]) -> List<Place> {
-  proved require every j in 0..kept.size {
-    every i in 0..j { kept[i] != kept[j] }
-  }
-
-  claim every place in result { kept.has(place.file) and is_offered(place, names) }
-  claim every file in kept { has_all_offers(result, file, names) }
-  claim every j in 0..result.size {
-    every i in 0..j { result[i] != result[j] }
-  }
-
-  var places = List<Place>()
-  for at, file in kept {
-    invariant every place in places { kept[..at].has(place.file) and is_offered(place, names) }
-    invariant every j in 0..places.size {
-      every i in 0..j { places[i] != places[j] }
-    }
-
-    for offer in 0..names[file].offers.size { places.push(Place { file, offer }) }
-  }
-
-  places
-}
-
-spec fn is_plain_at(item: Expected, place: Place, names: [Label]) -> Bool {
-  is_offered(place, names)
-    and fit.is_plainly(names[place.file].offers[place.offer], names[place.file], item)
-}
-
-spec fn is_open_and_plain(
-  item: Int,
-  place: Place,
-  items: [Expected],
-  files: [Received],
-  names: [Label],
-  ruled: Rulings,
-) -> Bool {
-  items.get(item) is some(expected)
-    and files.get(place.file) is some(file)
-    and is_plain_at(expected, place, names)
-    and rulings.is_undecided(ruled, item, file.identity())
-}
-
-fn all_candidates(
-  items: [Expected],
-  places: [Place],
-  files: [Received],
-  names: [Label],
-  ruled: Rulings,
-) -> List<Candidate> {
-  proved require naming.are_consistent(names)
-  claim every pair in result {
-    pair.item < items.size
-      and pair.offer < places.size
-      and pair.is_required == (ruled.by_item[pair.item].accepted is not none)
-      and (pair.is_required or hides_nothing(items[pair.item], places[pair.offer], items, names))
-  }
-
-  // Each pair is rated as its fit is.
-  claim every pair in result {
-    fit_at(pair.item, places[pair.offer], items, files, names, ruled) is some(found)
-      and pair.is_confirmed == found.is_confirmed()
-      and pair.score == found.score()
-  }
-
-  // No plain match is left out.
-  claim every item in 0..items.size {
-    every offer, place in places {
-      if is_open_and_plain(item, place, items, files, names, ruled) {
-        result.any(pair => pair.item == item and pair.offer == offer and pair.is_confirmed)
-      }
-    }
-  }
-
-  listed = places.map(place => listed_at(items, place, names))
-  var candidates = List<Candidate>()
-  for item in 0..items.size {
-    invariant every done in 0..item {
-      every offer, place in places {
-        if is_open_and_plain(done, place, items, files, names, ruled) {
-          candidates.any(pair => pair.item == done and pair.offer == offer and pair.is_confirmed)
-        }
-      }
-    }
-
-    is_required = ruled.by_item[item].accepted is not none
-    for offer, place in places {
-      // The same holds of this item, as far as it has got.
-      invariant every done in 0..offer {
-        if is_open_and_plain(item, places[done], items, files, names, ruled) {
-          candidates.any(pair => pair.item == item and pair.offer == done and pair.is_confirmed)
-        }
-      }
-
-      found = fit_at(item, place, items, files, names, ruled) else continue
-      hides_number = found.hides_number(listed[offer])
-      if hides_number and not is_required { continue }
-      candidates.push(Candidate {
-        item,
-        offer,
-        is_confirmed: found.is_confirmed(),
-        score: found.score(),
-        is_required,
-        is_last_resort: hides_number,
-      })
-    }
-  }
-
-  candidates
-}
-
-// Returns none if the name, a later version or a decision keeps the document at `place` from
-// answering the item.
-fn fit_at(
-  item: Size,
-  place: Place,
-  items: [Expected],
-  files: [Received],
-  names: [Label],
-  ruled: Rulings,
-) -> Fit? {
-  claim if is_open_and_plain(item, place, items, files, names, ruled) {
-    result is some(found) and found.is_confirmed()
-  }
-
-  claim if result is some(found) and names[place.file].replacement() is not none {
-    ruled.by_item[item].accepted is not none
-      and fit.names_replacement(found, names[place.file].replacement())
-  }
-
-  (file, label) = (files[place.file].identity(), names[place.file])
-  if not ruled.allows(item, file) { return none }
-  if label.later is some(:usable(_)) and ruled.by_item[item].accepted is none { return none }
-  if ruled.misnamed.has(file) { return fit.mismatch(items[item], label) }
-  fit.best(items[item], label.offers[place.offer], label)
-}
-
-fn listed_at(items: [Expected], place: Place, names: [Label]) -> ListedAs {
-  label = names[place.file]
-  fit.listed_as(items, label.offers[place.offer], label)
-}
-
-fn extras(
-  outcomes: [Outcome],
-  files: [Received],
-  names: [Label],
-  kept: [Size],
-  ruled: Rulings,
-) -> List<Extra> {
-  proved require files.size == names.size and every outcome in outcomes {
-    heeds_replacement(outcome, names)
-      and (outcome.answer is not some(answer) or files.get(answer.place.file) == answer.file)
-  }
-
-  claim every file in kept {
-    file < files.size and is_mentioned(files[file], names[file].replacement(), outcomes, result)
-  }
-
-  used = Set.of(outcomes.filter_map(outcome => outcome.answer?.place))
-  var found = List<Extra>()
-  for file in kept {
-    var unlisted = List<Text>(), is_used = false
-    for at, offer in names[file].offers {
-      invariant not is_used or outcomes.any(outcome => outcome.answer?.place.file == file)
-
-      if used.has(Place { file, offer: at }) {
-        is_used = true
-      } else if offer.is_sure() {
-        unlisted.push(offer.title())
-      }
-    }
-
-    if not is_used {
-      found.push(left_over(files[file], names[file], :unused))
-    } else if not unlisted.is_empty() and not ruled.misnamed.has(files[file].identity()) {
-      found.push(Extra { path: files[file].path, reason: :also_holds(unlisted) })
-    }
-  }
-
-  found
-}
-
-// The extra for a name that answers nothing. That it's replaced outranks any other reason.
-fn left_over(file: Received, label: Label, take otherwise: ExtraReason) -> Extra {
-  claim is_extra_for(result, file, label.replacement())
-
-  reason = if label.later is some(:usable(latest)) {
-    ExtraReason.replaced_by(latest)
-  } else {
-    otherwise
-  }
-
-  Extra { path: file.path, reason }
 }
