@@ -1,5 +1,7 @@
-// Compares the list with the folder.
-part findings/candidates, findings/extras, findings/matching, findings/settling, findings/terms
+// Compares the list with the folder. This file has the program's main promises, as the claims on
+// compare, and findings/terms.stet defines the words that they use.
+part findings/candidates, findings/extras, findings/matching, findings/outcomes
+part findings/settling, findings/terms
 
 import ./assignment { Candidate }
 import ./copies
@@ -14,31 +16,6 @@ import ./rulings { Refusal, Ruling, Rulings }
 import ./versions
 import ./vocabulary { Vocabulary }
 
-// The position of a file among those received, and of one document among those that its name
-// offers.
-pub data Place { file: Size, offer: Size }
-
-pub data Answer { place: Place, file: Received, fit: Fit, is_accepted: Bool }
-
-// What became of one expected document.
-pub data Outcome { item: Expected, answer: Answer?, is_waived: Bool = false }
-
-pub type Status = confirmed | doubtful | accepted | waived | missing
-
-pub fn Outcome.status(self) -> Status {
-  answer = @answer else return if @is_waived { :waived } else { :missing }
-  if answer.fit.is_confirmed() { return :confirmed }
-  if answer.is_accepted { :accepted } else { :doubtful }
-}
-
-pub data Extra { path: Text, reason: ExtraReason = :unused }
-
-pub type ExtraReason =
-  | unused
-  | also_holds(List<Text>)  // a combined file, with the titles of the documents that aren't listed
-  | same_file_as(Text)
-  | replaced_by(Text)
-
 pub data Findings { outcomes: List<Outcome>, extras: List<Extra>, refusals: List<Refusal> }
 
 pub fn compare(
@@ -52,9 +29,18 @@ pub fn compare(
   spec as_ruled = rulings.settle(decided, items, files, as_read)
   spec numbered = versions.numbered_by_mark(files, items, LabelReader(known, items))
 
+  // --- Nothing is lost ---
+
   // Every expected document has exactly one outcome.
   claim result.outcomes.size == items.size
   claim every at, outcome in result.outcomes { outcome.item == items[at] }
+
+  // No file is dropped without a word, and one that's replaced is shown with what replaced it.
+  claim every at, file in files {
+    is_mentioned(file, as_read[at].replacement(), result.outcomes, result.extras)
+  }
+
+  // --- What may answer ---
 
   // An answer is one of the given files, and one of the documents that its name offers.
   claim every outcome in result.outcomes {
@@ -72,6 +58,31 @@ pub fn compare(
           and is_one_file(x.file, y.file) {
         x.place.file == y.place.file and x.place.offer != y.place.offer
       }
+    }
+  }
+
+  // A path that has the description of an item's rival, and lacks its own, never answers it unless
+  // it's accepted.
+  claim every outcome in result.outcomes {
+    if outcome.answer is some(answer) and not answer.is_accepted {
+      not fit.is_clearly_a_rivals(outcome.item, as_read[answer.place.file])
+    }
+  }
+
+  // A document that's named as a listed one never keeps another number from being requested,
+  // unless it's accepted for that number.
+  claim every outcome in result.outcomes {
+    if outcome.answer is some(answer) and not answer.is_accepted {
+      hides_nothing(outcome.item, answer.place, items, as_read)
+    }
+  }
+
+  // --- What is confirmed ---
+
+  // A file with exactly the listed kind and number is confirmed, under the name that it goes by.
+  claim every file in files {
+    any at, name in files {
+      is_one_file(name, file) and confirms_its_items(at, result.outcomes, files, as_read, as_ruled)
     }
   }
 
@@ -108,6 +119,8 @@ pub fn compare(
     }
   }
 
+  // --- Versions ---
+
   // A file that has a later version never confirms, and only answers what it's accepted for.
   claim every outcome in result.outcomes {
     if outcome.answer is some(answer) and versions.is_outdated(answer.file, files, numbered) {
@@ -128,28 +141,7 @@ pub fn compare(
   // No other file is doubted for that.
   claim naming.marks_unusable_later_versions(as_read, files, unusable, numbered)
 
-  // A path that has the description of an item's rival, and lacks its own, never answers it unless
-  // it's accepted.
-  claim every outcome in result.outcomes {
-    if outcome.answer is some(answer) and not answer.is_accepted {
-      not fit.is_clearly_a_rivals(outcome.item, as_read[answer.place.file])
-    }
-  }
-
-  // A document that's named as a listed one never keeps another number from being requested,
-  // unless it's accepted for that number.
-  claim every outcome in result.outcomes {
-    if outcome.answer is some(answer) and not answer.is_accepted {
-      hides_nothing(outcome.item, answer.place, items, as_read)
-    }
-  }
-
-  // A file with exactly the listed kind and number is confirmed, under the name that it goes by.
-  claim every file in files {
-    any at, name in files {
-      is_one_file(name, file) and confirms_its_items(at, result.outcomes, files, as_read, as_ruled)
-    }
-  }
+  // --- The clerk's decisions ---
 
   // Every decision is either obeyed or refused.
   claim every decision in decided {
@@ -169,10 +161,7 @@ pub fn compare(
     if outcome.is_waived { decided.any(each => decisions.waives(each, outcome.item)) }
   }
 
-  // No file is dropped without a word, and one that's replaced is shown with what replaced it.
-  claim every at, file in files {
-    is_mentioned(file, as_read[at].replacement(), result.outcomes, result.extras)
-  }
+  // --- The comparison itself ---
 
   names = naming.read_names(items, files, unusable, known)
   ruled = rulings.settle(decided, items, files, names)
@@ -189,31 +178,6 @@ pub fn compare(
 
   prove every file in kept { confirms_its_items(file, outcomes, files, as_read, as_ruled) }
 
-  var unmatched = extras(outcomes, files, names, kept, ruled)
-  for at, file in files {
-    invariant every done in files[..at] {
-      chosen.get(done.identity()) is some(best)
-        and kept.has(best)
-        and best < files.size
-        and is_one_file(files[best], done)
-        and confirms_its_items(best, outcomes, files, as_read, as_ruled)
-    }
-
-    invariant every name in 0..files.size {
-      if name < at or kept.has(name) {
-        is_mentioned(files[name], names[name].replacement(), outcomes, unmatched)
-      }
-    }
-
-    best = chosen.get(file.identity()) else panic("every file has a best name")
-    if best != at {
-      unmatched.push(left_over(file, names[at], :same_file_as(files[best].path)))
-    }
-  }
-
-  Findings {
-    outcomes,
-    extras: unmatched.sorted_by(extra => extra.path[..]),
-    refusals: ruled.refusals,
-  }
+  extras = all_extras(outcomes, files, names, chosen, ruled)
+  Findings { outcomes, extras, refusals: ruled.refusals }
 }

@@ -7,10 +7,12 @@ spec fn is_one_file(a: Received, b: Received) -> Bool {
   a.stat.device == b.stat.device and a.stat.inode == b.stat.inode
 }
 
+// Whether there is such a file, and its name offers such a document.
 spec fn is_offered(place: Place, names: [Label]) -> Bool {
   place.file < names.size and place.offer < names[place.file].offers.size
 }
 
+// Whether the answering file's path gives the item's kind and number, beyond doubt.
 spec fn is_borne_out(outcome: Outcome, names: [Label]) -> Bool {
   place = outcome.answer?.place else return false
   is_offered(place, names)
@@ -28,6 +30,8 @@ spec fn has_other_number(outcome: Outcome, names: [Label]) -> Bool {
   readings.first_where(reading => reading.reference is not none)?.reference?.key != wanted.key
 }
 
+// Whether the answering file is no copy, has no later version, and has no warning word that the
+// item lacks.
 spec fn is_unblemished(outcome: Outcome, names: [Label]) -> Bool {
   place = outcome.answer?.place else return false
   is_offered(place, names) and fit.has_nothing_against(names[place.file], outcome.item)
@@ -74,6 +78,7 @@ spec fn is_served(outcome: Outcome, file: Int, offer: Int, outcomes: [Outcome]) 
   }
 }
 
+// Whether the outcomes are as the decision asks.
 spec fn is_obeyed(decision: Decision, outcomes: [Outcome], files: [Received]) -> Bool {
   match decision.action {
     :accept(_) => any outcome in outcomes {
