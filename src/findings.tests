@@ -1,36 +1,8 @@
 import file_details
-import io
 import random
 import system { FakeDisk }
 import ./folder
-
-// A path such as "a -> b" is a link, and one that starts with ! is an empty file.
-fn findings_for(list: Str, paths: [Text]) -> Findings {
-  contents = with Fs, Disk, FileInfo, FileControl = FakeDisk.new() {
-    for path in paths {
-      match path.cut_text(" -> ") {
-        (link, some(target)) =>
-          file_details.make_symlink_below(io.Folder.open_to_edit("box"), link, target)
-        _ if path.starts_with("!") => Fs.files["box/{path[1..]}"] = []
-        else => Fs.files["box/{path}"] = ['x']
-      }
-    }
-
-    folder.scan("box", [])
-  }
-
-  known = Vocabulary.built_in()
-  compare(cover_list.parse(list, known).expected, contents.files, contents.unusable, known, [])
-}
-
-// Gives each item's file, with a ? if it's doubtful, or a - if there's none.
-fn answers(list: Str, paths: [Text]) -> Text {
-  shown = findings_for(list, paths).outcomes.map(outcome => {
-    "{outcome.answer?.file.path else "-"}{if outcome.status() is :doubtful { "?" } else { "" }}"
-  })
-
-  shown.join(", ")
-}
+import ./testing/folders { answers, confirmed_count, findings_for }
 
 test "a file goes to the item with its number, and not to an earlier one that it resembles" {
   expect answers("inv 4410, 4401", ["inv 4401"]) == "-, inv 4401"
@@ -445,10 +417,6 @@ test "just the files that may be copies are doubtful, and each names its origina
 
     expect answer.fit.doubts.map(doubt => doubt.explanation()) == reasons
   }
-}
-
-fn confirmed_count(list: Str, paths: [Text]) -> Int {
-  findings_for(list, paths).outcomes.count(outcome => outcome.status() is :confirmed)
 }
 
 test "a file and its copy confirm as much as the file alone" (mark: Mark, extension: Extension) {

@@ -1,48 +1,6 @@
 // These tests look at what the decisions do to the findings.
-import file_details
-import io
-import system { FakeDisk }
-import ./findings { Extra, Findings }
-import ./folder
-import ./vocabulary { Vocabulary }
-
-// A path such as "a -> b" is a link. Every file has one byte.
-fn findings_for(list: Str, paths: [Text], decided: Str) -> Findings {
-  files = with Fs, Disk, FileInfo, FileControl = FakeDisk.new() {
-    for path in paths {
-      match path.cut_text(" -> ") {
-        (link, some(target)) =>
-          file_details.make_symlink_below(io.Folder.open_to_edit("box"), link, target)
-        else => Fs.files["box/{path}"] = ['x']
-      }
-    }
-
-    folder.scan("box", []).files
-  }
-
-  known = Vocabulary.built_in()
-  items = cover_list.parse(list, known).expected
-  lines = decisions.parse(decided, decisions.printed_titles(items), decisions.printed_paths(files))
-  findings.compare(items, files, [], known, lines)
-}
-
-// Gives each item's file with a mark for its status, and then the lines that were refused.
-fn answers(list: Str, paths: [Text], decided: Str) -> Text {
-  found = findings_for(list, paths, decided)
-  shown = found.outcomes.map(outcome => {
-    mark = match outcome.status() {
-      :confirmed => ""
-      :doubtful => "?"
-      :accepted => "!"
-      :waived => "waived"
-      :missing => "-"
-    }
-
-    "{outcome.answer?.file.path else ""}{mark}"
-  })
-
-  (shown + found.refusals.map(each => "line {each.line}: {each.obstacle.name}")).join(", ")
-}
+import ./findings { Extra }
+import ./testing/folders { answers, findings_for }
 
 test "a rejected file gives way to the next best, even if it's a sure match" {
   decided = "reject invoice 4412 = inv 4412"
