@@ -1,3 +1,5 @@
+import ./testing/folders { answers }
+
 fn shown(reading: Reading) -> Text {
   number = if reading.reference is some(reference) { " {reference.key}" } else { "" }
   "{reading.kind else "*"}{number}{if reading.doubts.is_empty() { "" } else { "?" }}"
@@ -101,4 +103,33 @@ test "a kind that's named again may still be a further document" {
   expect holds("PL Hamburg and PL Oslo") == "packing list + packing list"
   expect holds("inv 4410 and CI+PL 4411") == "invoice 4410 + invoice 4411 + packing list 4411"
   expect holds("inv 4410 and packing list, PL 777", "PL 777") == "invoice 4410 + packing list 777"
+}
+
+test "paperwork about any document is doubtful, and never comes ahead of the document" {
+  kind = each("BL", "certificate of origin", "invoice", "letter of instruction", "permit")
+  word = each("instruction", "Application", "REQUEST") + each("", "s")
+  document = kind + each("", " 7701")
+  path = each("{document} {word}.pdf", "{word}_{document}.pdf", "{word}/{document}.pdf")
+  expect answers(document, [path]) == "{path}?"
+  expect answers(document, [path, "z/{document}.pdf"]) == "z/{document}.pdf"
+}
+
+test "a word that's part of a kind's name doesn't warn" {
+  name = each("letter of instruction", "Shipper's Letter of Instructions", "LetterOfInstruction")
+  path = each("{name} 77.pdf", "{name}/77.pdf")
+  expect answers("SLI 77", [path]) == path
+}
+
+test "a packing list and its look-alikes only answer their own kind" {
+  kinds: List<List<Text>> = [
+    ["packing list", "Packing_Lists", "packing slip", "pakcing list", "pcking list", "pck list"],
+    ["packing declaration", "PackingDeclarations", "packing delcaration"],
+    ["picking list", "PICKING-LISTS", "pickng list", "pick list", "picking slip"],
+  ]
+  (listed, sent) = (each(0..3), each(0..3))
+  name = kinds[sent][each(0..kinds[sent].size)]
+  path = each("{name} 4410.pdf", "{name}/4410.pdf")
+  expect answers(kinds[listed][0] + each("", " 4410"), [path])
+    == if listed == sent { path } else { "-" }
+  expect answers("{name} 4410", [kinds[listed][0] + " 4410"]).starts_with("-") == (listed != sent)
 }

@@ -1,3 +1,6 @@
+import ./testing/folders { answers }
+import ./vocabulary { Vocabulary }
+
 fn shown(piece: Piece) -> Text {
   match piece {
     :kind(meaning) => "<{meaning.kind}>"
@@ -129,4 +132,37 @@ test "a name's port dates and weights aren't numbers, unless the list gives them
 test "a number that looks like a version is kept if the list gives it" {
   expect in_list("invoice V12") == "<invoice> #v12"
   expect in_name("invoice V12", ["v12"]) == "<invoice> #v12"
+}
+
+test "a packing list without prices keeps its number" {
+  expect answers("PL 4410, 4411", ["PL without prices 4411"]) == "-, PL without prices 4411"
+}
+
+test "what a document is without only describes it" {
+  lack = "{each("without", "excl", "excluding")} {each("prices", "Vat", "the stamp")}"
+  (text, rest) = each(
+    ("PL {lack} 4411", "-"),
+    ("PL 4411 {lack}", "-"),
+    ("PL {lack} for invoice 4411", "-"),
+    ("PL 4411 {lack} and invoice 4411", "PL 4411 {lack} and invoice 4411"),
+  )
+  expect answers("PL 4410, 4411\ninvoice 4411", [text]) == "-, {text}, {rest}"
+  expect answers("PL 4410", ["4410/{text}"]) != "4410/{text}"
+  expect answers(text, ["PL 4411", "PL 7000"]).starts_with("PL 4411")
+  expect answers("PL 4410 {lack}, 4411", ["PL 4410", "PL 4411"]) == "PL 4410, PL 4411"
+}
+
+test "a described document can still be left out of a range" {
+  name = "inv 4410-4411 {each("without", "excluding", "except")} the damaged 4411"
+  expect answers("inv 4410, 4411", [name]) == "{name}, -"
+  expect answers("PL", ["all docs without revised PL"]) == "-"
+}
+
+test "a copy of a document is that document, whatever comes before it" {
+  before = each("", "certified ", "non-negotiable ", "Acme's ")
+  text =
+    "{before}{each("copy", "copies", "original", "scan", "full set")} of {each("", "the ")}BL 77"
+  expect answers(text, ["BL 77"]) == "BL 77"
+  expect answers("B/L 77", [text]) == text
+  expect answers("inv 4410{each(" ", " - ", ". ")}{text}", ["inv 4410"]) == "inv 4410, -"
 }

@@ -53,3 +53,6 @@ pub fn answers(list: Str, paths: [Text], decided: Str = "") -> Text {
 pub fn confirmed_count(list: Str, paths: [Text]) -> Int {
   findings_for(list, paths).outcomes.count(outcome => outcome.status() is :confirmed)
 }
+
+// These are in the order of their names.
+pub type Extension = doc | pdf | xlsx
