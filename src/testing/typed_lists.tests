@@ -1,5 +1,5 @@
-// Generated lists, and a plain model of the documents that they expect. It's written from NOTES.md,
-// and calls none of the program's code.
+// Generated lists, and a plain model of the documents that they expect. It's written from README.md
+// and NOTES.md, and calls none of the program's code.
 
 // These few numbers are swaps and neighbors of each other, so most files resemble several items.
 pub table Number | value: Int {
