@@ -38,7 +38,7 @@ type Reader {
   words: List<Token>,
   kinds: List<Phrase?>,  // the kind that starts at each word
   source: Source,
-  pieces: List<Piece> = [],  // those that have been read so far
+  pieces: List<Piece>,  // those that have been read so far
 }
 
 pub fn is_number(piece: Piece) -> Bool {
@@ -48,7 +48,9 @@ pub fn is_number(piece: Piece) -> Bool {
 fn Reader.new(text: Str, known: Vocabulary, source: Source) -> Reader {
   words = tokens.split(text)
   kinds = kinds_in(words, known)
-  Reader { words, kinds, source }
+  var pieces = List<Piece>()
+  pieces.reserve(words.size)
+  Reader { words, kinds, source, pieces }
 }
 
 fn kinds_in(words: [Token], known: Vocabulary) -> List<Phrase?> {

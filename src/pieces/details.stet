@@ -13,6 +13,7 @@ data LeadIn { opens_bracket: Bool = false, closes_bracket: Bool = false, has_asi
 
 // Brackets that were typed with nothing in them are an aside, as a detail is, and enclose no word.
 fn LeadIn.add_gap(edit self, gap: Str) {
+  if last_bracket(gap) is none { return }
   for index, marks in gap.split_text("()") {
     if index > 0 { @has_aside = true }
     if marks.has('(') or marks.has('[') { @opens_bracket = true }
@@ -22,6 +23,8 @@ fn LeadIn.add_gap(edit self, gap: Str) {
 
 fn Reader.take_out_details(edit self, known: Vocabulary) -> TakenOut {
   var kept = List<Token>(), taken = TakenOut {}, gap = "", lead_in = LeadIn {}, at = 0
+  kept.reserve(@words.size)
+  taken.lead_ins.reserve(@words.size)
   while at < @words.size {
     word = @words[at]
     gap.add(word.gap)

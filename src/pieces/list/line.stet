@@ -9,6 +9,7 @@ pub fn read_line(text: Str, known: Vocabulary, run: Kind? = none) -> List<Piece>
   figures = details.flat_map(detail => figures_in(detail))
 
   var line = LineReader { reader, lead_ins, figures }, at = 0
+  line.row.reserve(line.reader.words.size)
   while at < line.reader.words.size { at = line.read_next(at) }
 
   // If the line ends by closing brackets, the one below may go on with the numbers before them.
@@ -16,7 +17,8 @@ pub fn read_line(text: Str, known: Vocabulary, run: Kind? = none) -> List<Piece>
     line.row.push(piece)
   }
 
-  take line.row + take line.figures
+  line.row.append(take line.figures)
+  take line.row
 }
 
 type LineReader {
@@ -54,7 +56,8 @@ fn Reader.read_on_line(edit self, at: Int, follows_run: Bool) -> Int {
   @read_punctuation(at)
   if @each_at(at) is some(piece) { @pieces.push(piece) }
   if @read_prefixed(at) is some(end) { return end }
-  if @read_kind(at, is_cited: @is_cited_by_per(at)) is some(end) { return end }
+  is_cited = @starts_kind(at) and @is_cited_by_per(at)
+  if @read_kind(at, is_cited) is some(end) { return end }
   if @aside_end(at) is some(end) { return end }
   if @read_count_on_line(at) is some(end) { return end }
   if @read_parts(at) is some(end) { return end }
