@@ -42,11 +42,7 @@ fn all_candidates(
   }
 
   // Each pair is rated as its fit is.
-  claim every pair in result {
-    fit_at(pair.item, places[pair.offer], items, files, names, ruled) is some(found)
-      and pair.is_confirmed == found.is_confirmed()
-      and pair.score == found.score()
-  }
+  claim every pair in result { is_rated_by_fit(pair, items, places, files, names, ruled) }
 
   // No plain match is left out.
   claim every item in 0..items.size {
@@ -60,6 +56,7 @@ fn all_candidates(
   listed = places.map(place => listed_at(items, place, names))
   var candidates = List<Candidate>()
   for item in 0..items.size {
+    invariant every pair in candidates { is_rated_by_fit(pair, items, places, files, names, ruled) }
     invariant every done in 0..item {
       every offer, place in places {
         if is_open_and_plain(done, place, items, files, names, ruled) {
@@ -70,7 +67,11 @@ fn all_candidates(
 
     is_required = ruled.by_item[item].accepted is not none
     for offer, place in places {
-      // The same holds of this item, as far as it has got.
+      invariant every pair in candidates {
+        is_rated_by_fit(pair, items, places, files, names, ruled)
+      }
+
+      // No plain match of this item is left out either, as far as it has got.
       invariant every done in 0..offer {
         if is_open_and_plain(item, places[done], items, files, names, ruled) {
           candidates.any(pair => pair.item == item and pair.offer == done and pair.is_confirmed)
@@ -150,4 +151,19 @@ spec fn is_open_and_plain(
     and files.get(place.file) is some(file)
     and is_plain_at(expected, place, names)
     and rulings.is_undecided(ruled, item, file.identity())
+}
+
+spec fn is_rated_by_fit(
+  pair: Candidate,
+  items: [Expected],
+  places: [Place],
+  files: [Received],
+  names: [Label],
+  ruled: Rulings,
+) -> Bool {
+  places.get(pair.offer) is some(place)
+    and pair.item < items.size
+    and fit_at(pair.item, place, items, files, names, ruled) is some(found)
+    and pair.is_confirmed == found.is_confirmed()
+    and pair.score == found.score()
 }
