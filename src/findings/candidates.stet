@@ -57,6 +57,8 @@ fn all_candidates(
   var candidates = List<Candidate>()
   for item in 0..items.size {
     invariant every pair in candidates { is_rated_by_fit(pair, items, places, files, names, ruled) }
+
+    // No plain match of an earlier item is left out.
     invariant every done in 0..item {
       every offer, place in places {
         if is_open_and_plain(done, place, items, files, names, ruled) {
@@ -67,10 +69,6 @@ fn all_candidates(
 
     is_required = ruled.by_item[item].accepted is not none
     for offer, place in places {
-      invariant every pair in candidates {
-        is_rated_by_fit(pair, items, places, files, names, ruled)
-      }
-
       // No plain match of this item is left out either, as far as it has got.
       invariant every done in 0..offer {
         if is_open_and_plain(item, places[done], items, files, names, ruled) {
